@@ -1,0 +1,1 @@
+// Rebuilds train movements from signaling steps, and finds when work sites were free of traffic.
