@@ -1,0 +1,120 @@
+// The track map: which sections there are, and where a train can go from each.
+
+// A section's position in the map's list.
+pub type Section = Size
+
+// A train can step from one section straight to the other. Two-way track needs a link each way.
+pub data Link { from: Text, to: Text }
+
+pub type MapProblem = repeated_section(Text) | unknown_section(Text)
+
+pub type Track {
+  pub readonly names: List<Text>,
+  positions: Map<Text, Section>,
+  pub readonly next: List<List<Section>>,
+  previous: List<List<Section>>,
+}
+  claim @next.size == @names.size and @previous.size == @names.size
+  claim is_reverse(@next, @previous)
+
+spec fn is_reverse(next: [List<Section>], previous: [List<Section>]) -> Bool {
+  every from, targets in next {
+    every to in targets { to < previous.size and previous[to].has(from) }
+  }
+}
+
+pub fn Track.new(names: [Text], links: [Link]) -> Track fails MapProblem {
+  var positions = Map<Text, Section>()
+  for position, name in names {
+    if positions.has(name) { fail :repeated_section(name) }
+    positions[name] = position
+  }
+
+  var next = List.filled(names.size, List<Section>())
+  var previous = List.filled(names.size, List<Section>())
+  for link in links {
+    invariant next.size == names.size and previous.size == names.size and is_reverse(next, previous)
+
+    from = positions.get(link.from) else fail :unknown_section(link.from)
+    to = positions.get(link.to) else fail :unknown_section(link.to)
+    next[from].push(to)
+    previous[to].push(from)
+  }
+
+  Track { names, positions, next, previous }
+}
+
+pub fn Track.find(self, name: Str) -> Section? { try @positions.get(name) }
+
+pub fn Track.has_link(self, from: Section, to: Section) -> Bool { @next[from].has(to) }
+
+// Whether a train could go through these sections in turn.
+pub spec fn Track.is_path(self, path: [Section]) -> Bool {
+  path.size > 0
+    and (every section in path { section < @names.size })
+    and every i in 1..path.size { @next[path[i - 1]].has(path[i]) }
+}
+
+// Returns each section from which a train could get to `to`, including `to` itself.
+pub fn Track.upstream(self, to: Section) -> Set<Section> {
+  claim every path: [Section] {
+    if @is_path(path) and path[path.size - 1] == to { result.has(path[0]) }
+  }
+
+  found = search(@previous, to, none)
+  prove every path: [Section] {
+    if @is_path(path) and path[path.size - 1] == to { found.has(path[0]) }
+  } by {
+    found_backward(self, found, none, path, 0)
+  }
+
+  found
+}
+
+// Whether following a link out of any of these sections, apart from `stop`, stays among them.
+spec fn is_closed(links: [List<Section>], found: Set<Section>, stop: Section?) -> Bool {
+  every section in found { leads_within(links, found, section, stop) }
+}
+
+spec fn leads_within(
+  links: [List<Section>],
+  found: Set<Section>,
+  from: Section,
+  stop: Section?,
+) -> Bool {
+  from == stop or (from < links.size and every to in links[from] { found.has(to) })
+}
+
+// Returns all that the links lead to from `start` without going through `stop`, nearest first.
+fn search(links: [List<Section>], start: Section, stop: Section?) -> Set<Section> {
+  claim result.has(start) and is_closed(links, result, stop)
+
+  var found = Set.of([start]), done: Size = 0
+  while done < found.size {
+    invariant found.has(start) and done <= found.size
+    invariant every i in 0..done { leads_within(links, found, found.key_at(i), stop) }
+
+    section = found.key_at(done)
+    if section != stop { found.extend(links[section]) }
+    done += 1
+  }
+
+  found
+}
+
+// A search back from the end of a path finds each of its sections.
+proof fn found_backward(
+  track: Track,
+  found: Set<Section>,
+  stop: Section?,
+  path: [Section],
+  at: Int,
+) {
+  require track.is_path(path) and 0 <= at < path.size
+  require found.has(path[path.size - 1]) and is_closed(track.previous, found, stop)
+  require every i in 1..path.size { path[i] != stop }
+  claim found.has(path[at])
+  decreases path.size - at
+
+  if at < path.size - 1 { found_backward(track, found, stop, path, at + 1) }
+}
