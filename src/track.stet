@@ -1,5 +1,7 @@
 // The track map: which sections there are, and where a train can go from each.
 
+import graph { Graph }
+
 // A section's position in the map's list.
 pub type Section = Size
 
@@ -71,6 +73,58 @@ pub fn Track.upstream(self, to: Section) -> Set<Section> {
   found
 }
 
+// A route is a path that doesn't come back to its start, and stops the first time that it gets to
+// its end. Without that, one missed step on two-way track could have taken a train anywhere.
+pub spec fn Track.is_route(self, path: [Section], from: Section, to: Section) -> Bool {
+  @is_path(path)
+    and path[0] == from
+    and path[path.size - 1] == to
+    and every i in 1..path.size { path[i] != from and path[i - 1] != to }
+}
+
+// Returns each section that's on any route between two, including both, nearest to `from` first.
+// It's empty if there's no route.
+pub fn Track.on_any_route(self, from: Section, to: Section) -> List<Section> {
+  claim every path: [Section] {
+    if @is_route(path, from, to) {
+      every i in 0..path.size { result.has(path[i]) }
+    }
+  }
+
+  ahead = search(@next, from, to)
+  behind = search(@previous, to, from)
+  prove every path: [Section] {
+    if @is_route(path, from, to) {
+      every i in 0..path.size { ahead.has(path[i]) and behind.has(path[i]) }
+    }
+  } by {
+    prove every i in 0..path.size { ahead.has(path[i]) and behind.has(path[i]) } by {
+      found_forward(self, ahead, to, path, i)
+      found_backward(self, behind, from, path, i)
+    }
+  }
+
+  ahead.keys().filter(section => behind.has(section))
+}
+
+// Given what `on_any_route` found, returns the sections that no route avoids.
+pub fn Track.on_every_route(self, sections: [Section], from: Section, to: Section) -> Set<Section> {
+  nodes = Set.of(sections)
+  start = nodes.position(from) else panic("a route has its start")
+  end = nodes.position(to) else panic("a route has its end")
+  routes = Graph.of(sections, (edit edges, section) => {
+    edges.add_all(@next[section].filter_map(target => nodes.position(target)))
+  })
+
+  dominators = routes.dominators(start)
+  var unavoidable = Set<Section>()
+  for node, section in sections {
+    if dominators.dominates(node, end) { unavoidable.add(section) }
+  }
+
+  unavoidable
+}
+
 // Whether following a link out of any of these sections, apart from `stop`, stays among them.
 spec fn is_closed(links: [List<Section>], found: Set<Section>, stop: Section?) -> Bool {
   every section in found { leads_within(links, found, section, stop) }
@@ -100,6 +154,23 @@ fn search(links: [List<Section>], start: Section, stop: Section?) -> Set<Section
   }
 
   found
+}
+
+// A search from the start of a path finds each of its sections.
+proof fn found_forward(
+  track: Track,
+  found: Set<Section>,
+  stop: Section?,
+  path: [Section],
+  at: Int,
+) {
+  require track.is_path(path) and 0 <= at < path.size
+  require found.has(path[0]) and is_closed(track.next, found, stop)
+  require every i in 1..path.size { path[i - 1] != stop }
+  claim found.has(path[at])
+  decreases at
+
+  if at > 0 { found_forward(track, found, stop, path, at - 1) }
 }
 
 // A search back from the end of a path finds each of its sections.
