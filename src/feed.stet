@@ -1,0 +1,70 @@
+// The feed's clock: when it was down, and how far back its news can still reach.
+
+import ./timeline { Span }
+
+// What the caller knows about the feed and the railway. Each has to be more than zero.
+pub data Limits {
+  // A longer wait between two messages is an outage.
+  max_silence: Duration,
+
+  // A train that moves without a message is reported again within this long.
+  max_unseen: Duration,
+
+  // No train stays in one section for longer than this without being reported.
+  max_stand: Duration,
+}
+
+pub fn Limits.are_valid(self) -> Bool { @max_silence > 0s and @max_unseen > 0s and @max_stand > 0s }
+
+pub type Feed {
+  pub readonly limits: Limits,
+
+  // The time of the latest message.
+  pub readonly now: Moment,
+
+  // Any train that moved before this has had `max_unseen` of unbroken feed in which to be reported.
+  pub readonly horizon: Moment,
+  pub readonly is_down: Bool = false,
+  up_since: Moment,
+}
+  claim @horizon <= @up_since or @horizon <= @now - @limits.max_unseen
+  claim @horizon <= @now and @up_since <= @now and @limits.are_valid()
+
+pub fn Feed.new(start: Moment, limits: Limits) -> Feed {
+  require limits.are_valid()
+
+  Feed { limits, now: start, horizon: start, up_since: start }
+}
+
+// Moves the clock on to a new message. Returns the time since the last one, if that was an outage.
+pub fn Feed.advance(edit self, to: Moment) -> Span? {
+  require @now <= to
+
+  claim (result is not none) == (old @is_down or to - old @now > @limits.max_silence)
+  claim if result is some(outage) { outage.from == old @now and outage.until == to }
+  claim @now == to and not @is_down and @limits == old @limits and @horizon >= old @horizon
+
+  // An outage gives a hidden train no chance to show itself, so it settles nothing.
+  claim if result is not none { @horizon == old @horizon }
+
+  since = replace(edit @now, to)
+  if @is_down or to - since > @limits.max_silence {
+    @is_down = false
+    @up_since = to
+    return Span { from: since, until: to }
+  }
+
+  if to - @up_since >= @limits.max_unseen { @horizon = to - @limits.max_unseen }
+  none
+}
+
+// Takes the feed to be down from `since` until the next message, and returns the part of that which
+// has passed. It can't reach back beyond the horizon, where windows may have been reported.
+pub fn Feed.interrupt(edit self, since: Moment) -> Span {
+  claim identical(self, Feed { ..old self, is_down: true })
+  claim @horizon <= result.from <= result.until and result.until == @now
+  claim result.from <= max(since, @horizon)
+
+  @is_down = true
+  Span { from: max(@horizon, min(since, @now)), until: @now }
+}

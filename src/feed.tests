@@ -1,0 +1,36 @@
+fn at(seconds: Int) -> Moment { Moment.from_seconds(seconds) }
+fn span(from: Int, until: Int) -> Span { Span { from: at(from), until: at(until) } }
+
+fn new_feed() -> Feed {
+  Feed(at(0), Limits { max_silence: 10s, max_unseen: 15s, max_stand: 1h })
+}
+
+test "only a silence that's over the limit is an outage" {
+  var feed = new_feed()
+  expect feed.advance(at(10)) is none
+  expect feed.advance(at(21)) == span(10, 21)
+  expect feed.advance(at(21)) is none
+}
+
+test "an interruption is an outage, however short" {
+  var feed = new_feed()
+  _ = feed.advance(at(5))
+  expect feed.interrupt(at(99)) == span(5, 5)
+  expect feed.advance(at(6)) == span(5, 6)
+  expect feed.advance(at(7)) is none
+}
+
+test "an interruption reaches back as far as the horizon" {
+  var feed = new_feed()
+  for seconds in [10, 20] { _ = feed.advance(at(seconds)) }
+  expect feed.interrupt(at(12)) == span(12, 20)
+  expect feed.interrupt(at(1)) == span(5, 20)
+}
+
+test "the horizon waits for enough unbroken feed after an outage" {
+  var feed = new_feed()
+  for (seconds, horizon) in [(10, 0), (20, 5), (100, 5), (110, 5), (114, 5), (115, 100)] {
+    _ = feed.advance(at(seconds))
+    expect feed.horizon == at(horizon)
+  }
+}
