@@ -1,0 +1,191 @@
+// Follows each train over the map. It writes their runs, and marks wherever they may have been.
+
+import ./causes { Evidence, RunId, Train }
+import ./feed { Feed }
+import ./runs { Ending, Origin, Run, Visit }
+import ./track { Section, Track }
+
+// Where a train was or may have been, up to the present.
+pub data Mark { train: Train, section: Section, extent: Extent }
+
+pub type Extent =
+  | within(Moment)      // In the section, since this time.
+  | downstream(Moment)  // There or anywhere that it leads, since this time.
+  | upstream            // There or anywhere that leads to it, and nobody knows since when.
+
+// A train that's on the map.
+type Tracked {
+  id: RunId,
+  labels: List<Text>,
+  origin: Origin,
+  past: List<Visit> = [],
+
+  // The visit that's under way.
+  section: Section,
+  entered: Moment,
+  evidence: Evidence,
+
+  // Any step that was missed came after this.
+  last_seen: Moment,
+
+  // The train is given up as lost when the feed's horizon passes this.
+  deadline: Moment,
+}
+
+pub type Tracker {
+  pub readonly track: Track,
+  feed: Feed,
+  trains: Map<RunId, Tracked> = Map(),
+
+  // The trains that were last seen in each section, in order of arrival.
+  occupants: List<List<RunId>>,
+  last_id: RunId = 0,
+
+  // No train's deadline is before this, which saves looking at all of them for each message.
+  next_deadline: Moment,
+  marks: List<Mark> = [],
+  runs: List<Run> = [],
+}
+
+pub fn Tracker.new(take track: Track, feed: Feed) -> Tracker {
+  occupants = List.filled(track.names.size, List<RunId>())
+  Tracker { track, feed, occupants, next_deadline: feed.now }
+}
+
+pub fn Tracker.take_marks(edit self) -> List<Mark> { replace(edit @marks, []) }
+pub fn Tracker.take_runs(edit self) -> List<Run> { replace(edit @runs, []) }
+
+// Catches up with the feed's clock, and gives up on the trains that are overdue.
+pub fn Tracker.advance(edit self, feed: Feed) {
+  @feed = feed
+  if @next_deadline >= feed.horizon { return }
+
+  overdue = @trains.filter_map((id, train) => if train.deadline < feed.horizon { id } else { none })
+  for id in overdue.sorted() { @end(id, :lost) }
+  @next_deadline = @trains.map((_, train) => train.deadline).min() else feed.now
+}
+
+// Labels aren't unique, so a train that comes onto the map is always a new one.
+pub fn Tracker.enter(edit self, label: Str, section: Section) {
+  @confirm(@begin(label, section, :entered, @feed.now))
+}
+
+pub fn Tracker.step(edit self, label: Str, from: Section, to: Section) {
+  id = @locate(label, from)
+  @confirm(id)
+  @depart(id)
+  @arrive(id, to, @feed.now, :reported)
+  @confirm(id)
+}
+
+pub fn Tracker.leave(edit self, label: Str, section: Section) {
+  id = @locate(label, section)
+  @confirm(id)
+  @end(id, :left)
+}
+
+pub fn Tracker.see(edit self, label: Str, section: Section) { @confirm(@locate(label, section)) }
+
+pub fn Tracker.relabel(edit self, label: Str, section: Section, new_label: Str) {
+  id = @locate(label, section)
+  @confirm(id)
+  if new_label != label { @trains[id].labels.push(new_label) }
+}
+
+// The trains that were last seen in this section have gone, so they should be reported soon.
+pub fn Tracker.vacate(edit self, section: Section) {
+  for id in @occupants[section] {
+    @trains[id].deadline = min(@trains[id].deadline, @feed.now)
+    @next_deadline = min(@next_deadline, @feed.now)
+  }
+}
+
+pub fn Tracker.finish(edit self) {
+  for id in @trains.keys().sorted() { @end(id, :unfinished) }
+}
+
+// Returns the train that a message is about, having brought it to the section that's named.
+fn Tracker.locate(edit self, label: Str, section: Section) -> RunId {
+  if @occupants[section].last_where(id => @trains[id].label() == label) is some(id) { return id }
+  @discover(label, section)
+}
+
+fn Tracker.discover(edit self, label: Str, section: Section) -> RunId {
+  id = @begin(label, section, :found, @feed.horizon)
+  @mark(id, section, :upstream, :possible)
+  id
+}
+
+fn Tracker.begin(
+  edit self,
+  label: Str,
+  section: Section,
+  origin: Origin,
+  last_seen: Moment,
+) -> RunId {
+  @last_id += 1
+  id = @last_id
+  now = @feed.now
+  evidence: Evidence = if origin == :entered { :reported } else { :inferred }
+  @trains[id] = Tracked {
+    id,
+    labels: [label],
+    origin,
+    section,
+    entered: now,
+    evidence,
+    last_seen,
+    deadline: now,
+  }
+
+  @arrive(id, section, now, evidence)
+  id
+}
+
+// Records that a message has just put the train in the section where we have it.
+fn Tracker.confirm(edit self, id: RunId) {
+  @mark(id, @trains[id].section, :within(@trains[id].last_seen), :reported)
+  edit train = @trains[id]
+  train.last_seen = @feed.now
+  train.deadline = @feed.now + @feed.limits.max_stand
+  @next_deadline = min(@next_deadline, train.deadline)
+}
+
+fn Tracker.arrive(edit self, id: RunId, section: Section, entered: Moment, evidence: Evidence) {
+  @vacate(section)
+  @occupants[section].push(id)
+  edit train = @trains[id]
+  train.section = section
+  train.entered = entered
+  train.evidence = evidence
+}
+
+fn Tracker.depart(edit self, id: RunId) {
+  edit train = @trains[id]
+  @occupants[train.section].retain(other => other != id)
+  section = @track.names[train.section]
+  train.past.push(Visit {
+    section,
+    from: train.entered,
+    until: @feed.now,
+    evidence: train.evidence,
+  })
+}
+
+fn Tracker.end(edit self, id: RunId, ending: Ending) {
+  if ending != :left {
+    @mark(id, @trains[id].section, :downstream(@trains[id].last_seen), :possible)
+    @trains[id].evidence = :inferred
+  }
+
+  @depart(id)
+  train = @trains.swap_remove(id) else panic("a run ends once")
+  @runs.push(Run { id, labels: train.labels, visits: train.past, origin: train.origin, ending })
+}
+
+fn Tracker.mark(edit self, id: RunId, section: Section, extent: Extent, evidence: Evidence) {
+  train = Train { run: id, label: @trains[id].label(), evidence }
+  @marks.push(Mark { train, section, extent })
+}
+
+fn Tracked.label(self) -> Str { @labels[@labels.size - 1] }

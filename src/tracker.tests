@@ -1,0 +1,95 @@
+import ./feed { Limits }
+import ./maps { links_of, sections_of }
+
+fn tracker_of(lines: Str) -> Tracker {
+  limits = Limits { max_silence: 1h, max_unseen: 10s, max_stand: 100s }
+  Tracker(Track(sections_of(lines), links_of(lines)), Feed(Moment.epoch(), limits))
+}
+
+fn Tracker.wait_until(edit self, seconds: Int) {
+  var clock = copy @feed
+  _ = clock.advance(Moment.from_seconds(seconds))
+  @advance(clock)
+}
+
+// A test's sections are the first letters of the alphabet.
+const a = 0
+const b = 1
+const c = 2
+
+// Each run that has ended, as in "1A01 entered, A 0-5 reported, left".
+fn Tracker.stories(edit self) -> List<Text> {
+  @take_runs().map(run => {
+    visits = run.visits.map(v => "{v.section} {v.from.seconds()}-{v.until.seconds()} {v.evidence}")
+    "{run.labels.join("/")} {run.origin}, {visits.join(", ")}, {run.ending}"
+  })
+}
+
+test "a train stays one run through a relabeling, and is reported once" {
+  var tracker = tracker_of("AB")
+  tracker.enter("1A01", a)
+  tracker.wait_until(3)
+  tracker.relabel("1A01", a, "5A01")
+  tracker.wait_until(5)
+  tracker.step("5A01", a, b)
+  expect tracker.stories().is_empty()
+  tracker.wait_until(9)
+  tracker.leave("5A01", b)
+  expect tracker.stories() == ["1A01/5A01 entered, A 0-5 reported, B 5-9 reported, left"]
+  tracker.finish()
+  expect tracker.stories().is_empty()
+}
+
+test "two trains may share a label" {
+  var tracker = tracker_of("AB C")
+  tracker.enter("0Z00", a)
+  tracker.enter("0Z00", c)
+  tracker.wait_until(5)
+  tracker.step("0Z00", a, b)
+  tracker.leave("0Z00", c)
+  tracker.finish()
+  expect tracker.stories() == [
+    "0Z00 entered, C 0-5 reported, left",
+    "0Z00 entered, A 0-5 reported, B 5-5 inferred, unfinished",
+  ]
+}
+
+test "a train that's first reported in the middle of the map may have been anywhere upstream" {
+  var tracker = tracker_of("ABC")
+  tracker.wait_until(5)
+  tracker.leave("1A01", b)
+  expect tracker.take_marks().any(mark => mark.section == b and mark.extent == :upstream)
+  expect tracker.stories() == ["1A01 found, B 5-5 inferred, left"]
+}
+
+test "a train is lost once its section has been used or empty for max_unseen" {
+  var tracker = tracker_of("AB")
+  tracker.enter("1A01", a)
+  tracker.wait_until(5)
+  if each(true, false) { tracker.enter("2B02", a) } else { tracker.vacate(a) }
+  tracker.wait_until(15)
+  expect tracker.stories().is_empty()
+  tracker.wait_until(16)
+  expect tracker.stories() == ["1A01 entered, A 0-16 inferred, lost"]
+  expect tracker.take_marks().last()?.extent == :downstream(Moment.epoch())
+}
+
+test "a standing train is kept for max_stand and then max_unseen after its last report" {
+  var tracker = tracker_of("AB")
+  tracker.enter("1A01", a)
+  tracker.wait_until(50)
+  tracker.see("1A01", a)
+  tracker.wait_until(160)
+  expect tracker.stories().is_empty()
+  tracker.wait_until(161)
+  expect tracker.stories() == ["1A01 entered, A 0-161 inferred, lost"]
+}
+
+test "a follower that's reported just before the leader moves on isn't lost" {
+  var tracker = tracker_of("AB")
+  tracker.enter("1A01", a)
+  tracker.enter("2B02", a)
+  tracker.step("1A01", a, b)
+  tracker.wait_until(50)
+  expect tracker.stories().is_empty()
+}
