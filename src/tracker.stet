@@ -72,10 +72,25 @@ pub fn Tracker.enter(edit self, label: Str, section: Section) {
 
 pub fn Tracker.step(edit self, label: Str, from: Section, to: Section) {
   id = @locate(label, from)
-  @confirm(id)
-  @depart(id)
-  @arrive(id, to, @feed.now, :reported)
-  @confirm(id)
+  if @track.has_link(from, to) {
+    @confirm(id)
+    @depart(id)
+    @arrive(id, to, @feed.now, :reported)
+    @confirm(id)
+    return
+  }
+
+  // The step skips some sections. If the map has no way between its ends, nothing says where the
+  // train went, so we take it for two trains, which covers all that follows one and precedes the
+  // other.
+  routes = @track.on_any_route(from, to)
+  if routes.is_empty() {
+    @end(id, :lost)
+    @confirm(@discover(label, to))
+  } else {
+    @catch_up(id, to, routes)
+    @confirm(id)
+  }
 }
 
 pub fn Tracker.leave(edit self, label: Str, section: Section) {
@@ -107,7 +122,38 @@ pub fn Tracker.finish(edit self) {
 // Returns the train that a message is about, having brought it to the section that's named.
 fn Tracker.locate(edit self, label: Str, section: Section) -> RunId {
   if @occupants[section].last_where(id => @trains[id].label() == label) is some(id) { return id }
-  @discover(label, section)
+
+  // Some steps were missed. If several trains could be the one, any choice might clear the section
+  // that another still stands in, so they all stay where they are.
+  candidates = @trains.filter_map((id, train) => {
+    if train.label() != label { return none }
+    routes = @track.on_any_route(train.section, section)
+    if routes.is_empty() { none } else { (id, routes) }
+  })
+
+  [(id, routes)] = candidates else return @discover(label, section)
+  @catch_up(id, section, routes)
+  id
+}
+
+// Moves a train over steps that were missed, given the sections on its possible routes. It may have
+// been in each of them at any time since it was last seen.
+fn Tracker.catch_up(edit self, id: RunId, to: Section, routes: [Section]) {
+  (from, since) = (@trains[id].section, @trains[id].last_seen)
+  if from == to { return }
+
+  @trains[id].evidence = :inferred
+  @depart(id)
+  unavoidable = @track.on_every_route(routes, from, to)
+  for section in routes {
+    evidence: Evidence = if unavoidable.has(section) { :inferred } else { :possible }
+    @mark(id, section, :within(since), evidence)
+    if section == from or section == to { continue }
+    visit = Visit { section: @track.names[section], from: since, until: @feed.now, evidence }
+    @trains[id].past.push(visit)
+  }
+
+  @arrive(id, to, since, :inferred)
 }
 
 fn Tracker.discover(edit self, label: Str, section: Section) -> RunId {

@@ -16,6 +16,8 @@ fn Tracker.wait_until(edit self, seconds: Int) {
 const a = 0
 const b = 1
 const c = 2
+const d = 3
+const e = 4
 
 // Each run that has ended, as in "1A01 entered, A 0-5 reported, left".
 fn Tracker.stories(edit self) -> List<Text> {
@@ -92,4 +94,76 @@ test "a follower that's reported just before the leader moves on isn't lost" {
   tracker.step("1A01", a, b)
   tracker.wait_until(50)
   expect tracker.stories().is_empty()
+}
+
+test "missed steps are filled in from the map, with every route that's possible" {
+  var tracker = tracker_of("ABCE BDE")
+  tracker.enter("1A01", a)
+  tracker.wait_until(2)
+  tracker.see("1A01", a)
+  tracker.wait_until(9)
+  if each(true, false) { tracker.step("1A01", a, e) }
+  tracker.leave("1A01", e)
+  expect tracker.stories() == [
+    "1A01 entered, A 0-9 inferred, B 2-9 inferred, C 2-9 possible, D 2-9 possible, "
+      + "E 2-9 inferred, left",
+  ]
+}
+
+test "a relabeling is followed after a missed step" {
+  var tracker = tracker_of("AB")
+  tracker.enter("1A01", a)
+  tracker.wait_until(4)
+  tracker.relabel("1A01", b, "5A01")
+  tracker.leave("5A01", b)
+  expect tracker.stories() == ["1A01/5A01 entered, A 0-4 inferred, B 0-4 inferred, left"]
+}
+
+test "a train that another has displaced is picked up further on" {
+  var tracker = tracker_of("ABC")
+  tracker.enter("1A01", a)
+  tracker.wait_until(4)
+  tracker.enter("2B02", a)
+  tracker.wait_until(14)
+  tracker.step("1A01", b, c)
+  tracker.wait_until(50)
+  tracker.leave("1A01", c)
+  expect tracker.stories()
+    == ["1A01 entered, A 0-14 inferred, B 0-14 inferred, C 14-50 reported, left"]
+}
+
+test "a label where its train can't have got to is another train" {
+  var tracker = tracker_of("ABC")
+  tracker.enter("1A01", c)
+  tracker.leave("1A01", b)
+  tracker.leave("1A01", c)
+  expect tracker.stories()
+    == ["1A01 found, B 0-0 inferred, left", "1A01 entered, C 0-0 reported, left"]
+}
+
+test "a label that could be either of two trains moves neither" {
+  var tracker = tracker_of("AC BC")
+  tracker.enter("0Z00", a)
+  tracker.enter("0Z00", b)
+  tracker.leave("0Z00", c)
+  expect tracker.stories() == ["0Z00 found, C 0-0 inferred, left"]
+  expect tracker.trains.size == 2
+}
+
+test "a step that the map has no route for loses one train and finds another" {
+  var tracker = tracker_of("AB CD")
+  tracker.enter("1A01", a)
+  tracker.wait_until(5)
+  tracker.step("1A01", a, d)
+  tracker.leave("1A01", d)
+  expect tracker.stories()
+    == ["1A01 entered, A 0-5 inferred, lost", "1A01 found, D 5-5 inferred, left"]
+}
+
+test "a step that goes nowhere leaves the train where it is" {
+  var tracker = tracker_of("AB")
+  tracker.enter("1A01", a)
+  tracker.step("1A01", a, a)
+  tracker.leave("1A01", a)
+  expect tracker.stories() == ["1A01 entered, A 0-0 reported, left"]
 }
