@@ -1,1 +1,168 @@
 // Rebuilds train movements from signaling steps, and finds when work sites were free of traffic.
+//
+// The tracker marks wherever a train may have been, and each mark or outage is cut out of the
+// timelines of the sites that it touches. A mark can reach into the past, so a window is held back
+// until no later message could produce one that overlaps it.
+
+import ./src/causes { Cause }
+import ./src/checks { Checks }
+import ./src/events { Event }
+import ./src/feed { Feed, Limits }
+import ./src/runs { Run }
+import ./src/sites { Site, Sites, Watched, Window }
+import ./src/timeline { Span }
+import ./src/track { Link, Section, Track }
+import ./src/tracker { Mark, Sighting, Tracker }
+
+pub data Setup {
+  sections: List<Text>,
+  links: List<Link>,
+  sites: List<Site>,
+  limits: Limits,
+
+  // When the record begins. The feed is taken to be up from then.
+  start: Moment,
+}
+
+pub type SetupProblem =
+  | repeated_section(Text)
+  | unknown_section(Text)  // A link or a site names a section that isn't in the map.
+  | repeated_site(Text)
+  | empty_site(Text)
+  | invalid_limits
+
+// Why a message wasn't accepted.
+pub type Refusal =
+  | late(Moment)  // It's older than the latest message, whose time this is.
+  | unknown_section(Text)
+  | no_label
+
+// The runs are in the order that they ended, and the windows are by site and then by time.
+pub data Reports { runs: List<Run>, windows: List<Window> }
+
+pub type Finder { feed: Feed, tracker: Tracker, checks: Checks, sites: Sites }
+
+export fn Finder.new(setup: Setup) -> Finder fails SetupProblem {
+  if not setup.limits.are_valid() { fail :invalid_limits }
+
+  map = Track(setup.sections, setup.links) catch problem {
+    match problem {
+      :repeated_section(name) => fail :repeated_section(name)
+      :unknown_section(name) => fail :unknown_section(name)
+    }
+  }
+
+  watched = Sites(setup.sites, map, setup.start) catch problem {
+    match problem {
+      :repeated_site(name) => fail :repeated_site(name)
+      :empty_site(name) => fail :empty_site(name)
+      :unknown_section(name) => fail :unknown_section(name)
+    }
+  }
+
+  clock = Feed(setup.start, setup.limits)
+  Finder {
+    feed: clock,
+    tracker: Tracker(map, clock),
+    checks: Checks(setup.sections.size, setup.start),
+    sites: watched,
+  }
+}
+
+// Takes the feed's next message. One that's refused may have told of a train, so it counts as an
+// outage, which lasts until a message is accepted.
+export fn Finder.push(edit self, at: Moment, event: Event) fails Refusal {
+  if @refusal(at, event) is some(reason) {
+    @sites.block_all(@feed.interrupt(at), :outage)
+    fail reason
+  }
+
+  if @feed.advance(at) is some(outage) { @sites.block_all(outage, :outage) }
+  @checks.advance(@feed)
+  @tracker.advance(@feed)
+  @follow(event)
+  @apply_marks()
+  for name in event.sections() { @checks.add(@section(name), at) }
+}
+
+// Says that the feed is down, from the last message until the next.
+export fn Finder.interrupt(edit self) { @sites.block_all(@feed.interrupt(@feed.now), :outage) }
+
+// Takes out the runs that have ended, and the windows that no later message can change.
+export fn Finder.collect(edit self) -> Reports {
+  sightings = @tracker.sightings()
+  var windows = List<Window>()
+  for position in 0..@sites.all.size {
+    windows.append(@sites.release(position, @final_until(@sites.all[position], sightings)))
+  }
+
+  Reports { runs: @tracker.take_runs(), windows }
+}
+
+// Ends the record at the latest message, and returns all that hasn't been collected. Whatever is
+// still in doubt counts as occupied.
+export fn Finder.finish(take self) -> Reports {
+  @tracker.finish()
+  @apply_marks()
+  @checks.confirm_all()
+  for section in 0..@tracker.track.names.size {
+    @sites.block_section(section, @doubtful_span(section), :end_of_record)
+  }
+
+  @collect()
+}
+
+fn Finder.refusal(self, at: Moment, event: Event) -> Refusal? {
+  if at < @feed.now { return :late(@feed.now) }
+  if event.lacks_label() { return :no_label }
+  for name in event.sections() {
+    if @tracker.track.find(name) is none { return :unknown_section(name) }
+  }
+
+  none
+}
+
+fn Finder.section(self, name: Str) -> Section {
+  @tracker.track.find(name) else panic("a message with an unknown section is refused")
+}
+
+fn Finder.follow(edit self, event: Event) {
+  match event {
+    :step(step) => @tracker.step(step.label, @section(step.from), @section(step.to))
+    :enter(train) => @tracker.enter(train.label, @section(train.section))
+    :leave(train) => @tracker.leave(train.label, @section(train.section))
+    :seen(train) => @tracker.see(train.label, @section(train.section))
+    :relabel(train) => @tracker.relabel(train.label, @section(train.section), train.new_label)
+    :vacant(name) => @tracker.vacate(@section(name))
+    :heartbeat => {}
+  }
+}
+
+fn Finder.apply_marks(edit self) {
+  for mark in @tracker.take_marks() { @apply(mark) }
+}
+
+fn Finder.apply(edit self, mark: Mark) {
+  (cause, until) = (Cause.train(mark.train), @feed.now)
+  match mark.extent {
+    :within(from) => @sites.block_section(mark.section, Span { from, until }, cause)
+    :downstream(from) => @sites.block_downstream(mark.section, Span { from, until }, cause)
+    :upstream => for section in @tracker.track.upstream(mark.section) {
+      @sites.block_section(section, @doubtful_span(section), cause)
+    }
+  }
+}
+
+// When a hidden train could have been in the section.
+fn Finder.doubtful_span(self, section: Section) -> Span {
+  Span { from: @checks.doubtful_since(section), until: @feed.now }
+}
+
+// No later mark on the site can start before this. A hidden train's starts where a section's doubt
+// does, and a known train's starts when it was last seen.
+fn Finder.final_until(self, site: Watched, sightings: [Sighting]) -> Moment {
+  doubts = site.sections.map(section => @checks.doubtful_since(section))
+  doubt = doubts.min() else panic("a site has a section")
+  train = sightings.first_where(train => site.is_reachable_from(train.section)) else return doubt
+  min(doubt, train.at)
+}

@@ -13,6 +13,9 @@ pub type Extent =
   | downstream(Moment)  // There or anywhere that it leads, since this time.
   | upstream            // There or anywhere that leads to it, and nobody knows since when.
 
+// Where and when a train was last reported. By now it may have missed steps to anywhere downstream.
+pub data Sighting { run: RunId, label: Text, section: Section, at: Moment }
+
 // A train that's on the map.
 type Tracked {
   id: RunId,
@@ -54,6 +57,18 @@ pub fn Tracker.new(take track: Track, feed: Feed) -> Tracker {
 
 pub fn Tracker.take_marks(edit self) -> List<Mark> { replace(edit @marks, []) }
 pub fn Tracker.take_runs(edit self) -> List<Run> { replace(edit @runs, []) }
+
+// The trains that are on the map, starting with the one that has gone longest without a report.
+pub fn Tracker.sightings(self) -> List<Sighting> {
+  @trains
+    .map((run, train) => Sighting {
+      run,
+      label: train.label(),
+      section: train.section,
+      at: train.last_seen,
+    })
+    .sorted_by(sighting => (sighting.at, sighting.run))
+}
 
 // Catches up with the feed's clock, and gives up on the trains that are overdue.
 pub fn Tracker.advance(edit self, feed: Feed) {

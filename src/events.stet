@@ -1,0 +1,33 @@
+// What the feed can say.
+
+pub data Position { label: Text, section: Text }
+pub data Step { label: Text, from: Text, to: Text }
+pub data Relabeling { label: Text, section: Text, new_label: Text }
+
+pub type Event =
+  | step(Step)
+  | enter(Position)  // A train came onto the map here.
+  | leave(Position)  // A train went off the map from here.
+  | seen(Position)   // A train is here now.
+  | relabel(Relabeling)
+  | vacant(Text)  // No train is in this section now.
+  | heartbeat     // The feed is up.
+
+pub fn Event.sections(self) -> List<Str> {
+  match self {
+    :step(step) => [step.from, step.to]
+    :enter(train) | :leave(train) | :seen(train) => [train.section]
+    :relabel(train) => [train.section]
+    :vacant(section) => [section]
+    :heartbeat => []
+  }
+}
+
+pub fn Event.lacks_label(self) -> Bool {
+  match self {
+    :step(step) => step.label.is_empty()
+    :enter(train) | :leave(train) | :seen(train) => train.label.is_empty()
+    :relabel(train) => train.label.is_empty() or train.new_label.is_empty()
+    :vacant(_) | :heartbeat => false
+  }
+}
