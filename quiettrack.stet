@@ -4,7 +4,7 @@
 // timelines of the sites that it touches. A mark can reach into the past, so a window is held back
 // until no later message could produce one that overlaps it.
 
-import ./src/causes { Cause }
+import ./src/causes { Cause, Train }
 import ./src/checks { Checks }
 import ./src/events { Event }
 import ./src/feed { Feed, Limits }
@@ -39,6 +39,13 @@ pub type Refusal =
 
 // The runs are in the order that they ended, and the windows are by site and then by time.
 pub data Reports { runs: List<Run>, windows: List<Window> }
+
+// How far a site's windows have been reported, and what the rest are waiting for.
+pub data Progress { site: Text, final_until: Moment, waiting_for: Obstacle }
+
+pub type Obstacle =
+  | section(Text)  // A hidden train may have been in this section of the site.
+  | train(Train)   // This train may have got into the site since it was last reported.
 
 pub type Finder { feed: Feed, tracker: Tracker, checks: Checks, sites: Sites }
 
@@ -93,10 +100,17 @@ export fn Finder.collect(edit self) -> Reports {
   sightings = @tracker.sightings()
   var windows = List<Window>()
   for position in 0..@sites.all.size {
-    windows.append(@sites.release(position, @final_until(@sites.all[position], sightings)))
+    final_until = @progress_of(@sites.all[position], sightings).final_until
+    windows.append(@sites.release(position, final_until))
   }
 
   Reports { runs: @tracker.take_runs(), windows }
+}
+
+// Says for each site why its latest windows can't be collected yet.
+export fn Finder.progress(self) -> List<Progress> {
+  sightings = @tracker.sightings()
+  @sites.all.map(site => @progress_of(site, sightings))
 }
 
 // Ends the record at the latest message, and returns all that hasn't been collected. Whatever is
@@ -158,11 +172,21 @@ fn Finder.doubtful_span(self, section: Section) -> Span {
   Span { from: @checks.doubtful_since(section), until: @feed.now }
 }
 
-// No later mark on the site can start before this. A hidden train's starts where a section's doubt
-// does, and a known train's starts when it was last seen.
-fn Finder.final_until(self, site: Watched, sightings: [Sighting]) -> Moment {
-  doubts = site.sections.map(section => @checks.doubtful_since(section))
-  doubt = doubts.min() else panic("a site has a section")
-  train = sightings.first_where(train => site.is_reachable_from(train.section)) else return doubt
-  min(doubt, train.at)
+// No later mark on the site can start before `final_until`. A hidden train's starts where a
+// section's doubt does, and a known train's starts when it was last seen.
+fn Finder.progress_of(self, site: Watched, sightings: [Sighting]) -> Progress {
+  section = site.sections.min_by(section => @checks.doubtful_since(section))
+    else panic("a site has a section")
+  doubt = @checks.doubtful_since(section)
+  oldest = sightings.first_where(seen => site.is_reachable_from(seen.section))
+  if oldest is some(seen) and seen.at <= doubt {
+    train = Train { run: seen.run, label: seen.label, evidence: :possible }
+    return Progress { site: site.name, final_until: seen.at, waiting_for: :train(train) }
+  }
+
+  Progress {
+    site: site.name,
+    final_until: doubt,
+    waiting_for: :section(@tracker.track.names[section]),
+  }
 }

@@ -125,3 +125,81 @@ expect Finder(setup_of("AB", "Z")) fails SetupProblem.unknown_section("Z")
 expect Finder(setup_of("AB", "A A")) fails :repeated_site("A")
 expect Finder(setup_of("AB", "A", Limits { ..usual, max_unseen: 0s })) fails :invalid_limits
 expect Finder(Setup { ..setup_of("AB", ""), sections: ["A", "A"] }) fails :repeated_section("A")
+
+// What the first site is waiting for, as in "1A01 since 5".
+fn Finder.obstacle(self) -> Text {
+  progress = @progress()[0]
+  name = match progress.waiting_for {
+    :section(section) => section
+    :train(train) => train.label
+  }
+
+  "{name} since {progress.final_until.seconds() / 60}"
+}
+
+test "a window waits for a stabled train that could have crossed the site" {
+  var finder = Finder(setup_of("ABCD SB", "BC"))
+  expect finder.windows_after("0 5S01 enters S; {evening}; {morning}; 400").is_empty()
+  expect finder.obstacle() == "5S01 since 0"
+
+  // Only its next report shows whether it stayed in the siding.
+  (news, count) = each(("401 5S01 S B", 1), ("401 5S01 leaves D", 0))
+  finder.play(news)
+  expect finder.finish().windows.count(window => window.from == minute(3)) == count
+}
+
+test "a window doesn't wait for a train that can't get to the site" {
+  var finder = Finder(setup_of("ABCD DS", "BC"))
+  expect finder.windows_after("0 5S01 enters S; {evening}; {morning}; 400")
+    == ["BC 3-301 1A01 2B02"]
+}
+
+test "a window waits until every section of the site has been checked" {
+  var finder = Finder(setup_of("ABCD SB", "BCS"))
+  expect finder.windows_after("{evening}; {morning}; 400").is_empty()
+  expect finder.obstacle() == "S since 0"
+  expect finder.windows_after("401 vacant S; 412") == ["BCS 3-301 1A01 2B02"]
+}
+
+test "a window on an unused section waits no longer than a train could stand there" {
+  var finder = Finder(setup_of("ABCD SB", "BCS", Limits { ..usual, max_stand: 10h }))
+  expect finder.windows_after("{evening}; {morning}; 910").is_empty()
+  expect finder.windows_after("911") == ["BCS 3-301 1A01 2B02"]
+}
+
+test "a train that stood in the site since before the record began leaves no window" {
+  var finder = Finder(setup_of("ABCD SD", "BCS"))
+  expect finder.windows_after("{evening}; {morning}; 400 5S01 S D; 401 5S01 leaves D; 500")
+    .is_empty()
+  expect finder.finish().lines().is_empty()
+}
+
+test "a train that came in during an outage and stayed leaves no window" {
+  var finder = Finder(setup_of("ABCD ASD", "BCS"))
+  finder.play("{evening}; 20 vacant S")
+  finder.interrupt()
+  expect finder.windows_after("25; {morning}; 400 5S01 S D; 500") == ["BCS 3-20 1A01 outage"]
+  expect finder.finish().lines().is_empty()
+}
+
+test "a train whose step into a siding was missed is lost, but the siding isn't called quiet" {
+  var finder = Finder(setup_of("AS AB SB", "S"))
+  finder.play("5 vacant S; 10 5S01 enters A; 20 1A01 enters A; 21 1A01 A B; 22 1A01 leaves B; 40")
+  reports = finder.collect()
+  expect reports.runs.map(run => run.ending) == [:left, :lost] and reports.windows.is_empty()
+  finder.play("300 5S01 S B; 301 5S01 leaves B")
+  expect finder.finish().lines() == ["S 0-5 start 5S01?"]
+}
+
+test "a train that's on the map at the end may have been anywhere downstream" {
+  var finder = Finder(setup_of("ABC", "A C"))
+  finder.play("10 5S01 enters B; 60 vacant A; 60 vacant C")
+  expect finder.finish().lines() == ["A 0-60 start end", "C 0-10 start 5S01?"]
+}
+
+test "a message from the far future is an outage, and an empty record has no windows" {
+  var finder = Finder(setup_of("AB", "A"))
+  expect Finder(setup_of("AB", "A")).finish() == Reports { runs: [], windows: [] }
+  finder.play("10 vacant A; 9000000000 vacant A")
+  expect finder.finish().lines() == ["A 0-10 start outage"]
+}
