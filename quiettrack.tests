@@ -203,3 +203,12 @@ test "a message from the far future is an outage, and an empty record has no win
   finder.play("10 vacant A; 9000000000 vacant A")
   expect finder.finish().lines() == ["A 0-10 start outage"]
 }
+
+test "a hidden train is still in time exactly max_unseen after an outage" {
+  var finder = Finder(setup_of("AB", "A"))
+  finder.play("20 vacant A; 21")
+  finder.interrupt()
+  expect finder.windows_after("30; 40").is_empty()
+  finder.play("40 1A01 leaves B")
+  expect finder.finish().lines().is_empty()
+}

@@ -22,7 +22,7 @@ pub type Feed {
   // The time of the latest message.
   pub readonly now: Moment,
 
-  // Any train that moved before this has had `max_unseen` of unbroken feed in which to be reported.
+  // A train that moved before this has had over `max_unseen` of unbroken feed to be reported in.
   pub readonly horizon: Moment,
   pub readonly is_down: Bool = false,
   up_since: Moment,
@@ -54,7 +54,7 @@ pub fn Feed.advance(edit self, to: Moment) -> Span? {
     return Span { from: since, until: to }
   }
 
-  if to - @up_since >= @limits.max_unseen { @horizon = to - @limits.max_unseen }
+  if to - @up_since > @limits.max_unseen { @horizon = to - @limits.max_unseen }
   none
 }
 

@@ -29,7 +29,7 @@ test "an interruption reaches back as far as the horizon" {
 
 test "the horizon waits for enough unbroken feed after an outage" {
   var feed = new_feed()
-  for (seconds, horizon) in [(10, 0), (20, 5), (100, 5), (110, 5), (114, 5), (115, 100)] {
+  for (seconds, horizon) in [(10, 0), (20, 5), (100, 5), (110, 5), (115, 5), (116, 101)] {
     _ = feed.advance(at(seconds))
     expect feed.horizon == at(horizon)
   }

@@ -1,0 +1,199 @@
+// A simulated railway, which knows where its trains really were, and a feed that loses messages.
+// Time is in ticks of one second.
+
+import random { Rng }
+import /src/events { Event, Position, Relabeling, Step }
+import /src/feed { Limits }
+import /src/maps { sections_of }
+import /src/sites { Site }
+import /src/track { Link }
+import /quiettrack { Setup }
+
+pub const last_tick = 300
+const max_silence = 3
+const max_unseen = 6
+const max_stand = 60
+const longest_outage = 8
+
+pub data Stay {
+  train: Int,
+  section: Text,
+  from: Int,
+  until: Int,
+  first_label: Text,
+  last_label: Text,
+}
+
+pub type Railway {
+  pub setup: Setup,
+  pub stays: List<Stay> = [],
+  pub messages: List<(Int, Event)> = [],
+  pub outages: List<(Int, Int)> = [],
+  rng: Rng,
+  loss_percent: Int,
+  trains: List<RealTrain> = [],
+  train_count: Int = 0,
+  now: Int = 0,
+  up_since: Int = 0,
+}
+
+// `stay` is the one that's under way. A train never comes back to a section in its `path`.
+type RealTrain { stay: Stay, path: List<Text>, news: News, heard: Int }
+
+// The limits promise that a train that's `overdue` is reported in time, so the feed sees to that.
+type News =
+  | current       // Its last message arrived.
+  | hidden        // One message was missed, and it may now stand unseen for a long time.
+  | overdue(Int)  // At this tick, it left a section where nobody knew it to be.
+
+// With no loss there are no outages either, and the map starts empty.
+pub fn Railway.run(seed: u64, loss_percent: Int) -> Railway {
+  var rng = random.new(seed)
+  setup = random_setup(edit rng)
+  var railway = Railway { setup, rng, loss_percent }
+  if loss_percent > 0 { railway.add_train(is_missed: true) }
+  for tick in 1..last_tick {
+    railway.now = tick
+    railway.tick()
+  }
+
+  railway.now = last_tick
+  railway.take_stock()
+  railway
+}
+
+fn random_setup(edit rng: Rng) -> Setup {
+  sections: List<Text> = ["A", "B", "C", "D", "E", "F", "G"]
+  is_two_way = rng.below(3) == 0
+  var links = List<Link>()
+  for i, from in sections {
+    for to in sections[i + 1..].first_items(3) {
+      if rng.below(2) == 0 { links.push(Link { from, to }) }
+      if is_two_way and rng.below(3) == 0 { links.push(Link { from: to, to: from }) }
+    }
+  }
+
+  sites = "A B C D E F G ABC DF".words().map(name => Site { name, sections: sections_of(name) })
+  limits = Limits {
+    max_silence: max_silence * 1s,
+    max_unseen: max_unseen * 1s,
+    max_stand: max_stand * 1s,
+  }
+
+  Setup { sections, links, sites, limits, start: Moment.epoch() }
+}
+
+fn Railway.is_up(self) -> Bool { @now >= @up_since }
+
+fn Railway.is_free(self, section: Str) -> Bool {
+  @trains.all(train => train.stay.section != section)
+}
+
+fn Railway.chance(edit self, percent: Int) -> Bool { @rng.below(100) < percent }
+fn Railway.misses(edit self) -> Bool { not @is_up() or @chance(@loss_percent) }
+fn Railway.any_section(edit self) -> Text { @setup.sections[@rng.below(@setup.sections.size)] }
+
+fn Railway.tick(edit self) {
+  if @is_up() { @messages.push((@now, :heartbeat)) }
+  if @chance(6) { @add_train(@misses()) }
+  for i in reverse 0..@trains.size {
+    if @chance(2) { @relabel(i) }
+    if @chance(25) { @advance(i) }
+  }
+
+  if not @is_up() { return }
+  for i in 0..@trains.size {
+    if @must_report(@trains[i]) { @report_position(i) }
+  }
+
+  section = @any_section()
+  if @is_free(section) and @chance(30) { @messages.push((@now, :vacant(section))) }
+  if @loss_percent > 0 and @now < last_tick - longest_outage and @chance(2) {
+    @up_since = @now + max_silence + 1 + @rng.below(longest_outage - max_silence)
+    @outages.push((@now, @up_since))
+  }
+}
+
+fn Railway.must_report(self, train: RealTrain) -> Bool {
+  if train.news is :overdue(since) and @now - max(since, @up_since) >= max_unseen { return true }
+  @now - max(train.heard, train.stay.from) >= max_stand - longest_outage
+}
+
+fn Railway.report_position(edit self, i: Int) { @send(i, :seen(@trains[i].position()), false) }
+
+fn RealTrain.position(self) -> Position {
+  Position { label: @stay.last_label, section: @stay.section }
+}
+
+fn Railway.send(edit self, i: Int, event: Event, is_missed: Bool) {
+  edit train = @trains[i]
+  if not is_missed {
+    @messages.push((@now, event))
+    (train.news, train.heard) = (:current, @now)
+  } else if train.news == :current {
+    train.news = :hidden
+  } else if train.news == :hidden and event is :step(_) {
+    train.news = :overdue(@now)
+  }
+}
+
+fn Railway.add_train(edit self, is_missed: Bool) {
+  section = @any_section()
+  if not @is_free(section) { return }
+  @train_count += 1
+  label = "T{@train_count}"
+  stay = Stay {
+    train: @train_count,
+    section,
+    from: @now,
+    until: @now,
+    first_label: label,
+    last_label: label,
+  }
+
+  @trains.push(RealTrain { stay, path: [section], news: :current, heard: @now })
+  @send(@trains.size - 1, :enter(Position { label, section }), is_missed)
+}
+
+fn Railway.relabel(edit self, i: Int) {
+  Position { label, section } = @trains[i].position()
+  new_label = "{label}x"
+  @trains[i].stay.last_label = new_label
+  @send(i, :relabel(Relabeling { label, section, new_label }), @misses())
+}
+
+// Moves a train on if its way is free, or takes it off the map at the end of its line.
+fn Railway.advance(edit self, i: Int) {
+  Position { label, section: from } = @trains[i].position()
+  ways = @setup.links.filter(link => link.from == from and not @trains[i].path.has(link.to))
+  if ways.is_empty() or @chance(10) { return @remove_train(i) }
+
+  to = ways[@rng.below(ways.size)].to
+  if not @is_free(to) { return }
+  edit train = @trains[i]
+  @stays.push(Stay { ..train.stay, until: @now })
+  train.stay = Stay { ..train.stay, section: to, from: @now, first_label: label }
+  train.path.push(to)
+  @send(i, :step(Step { label, from, to }), @misses())
+}
+
+// A hidden train that left without a word couldn't be detected by any program, so it waits.
+fn Railway.remove_train(edit self, i: Int) {
+  is_missed = @misses()
+  if is_missed and @trains[i].news != :current { return }
+  @send(i, :leave(@trains[i].position()), is_missed)
+  @stays.push(Stay { ..@trains.remove(i).stay, until: @now })
+}
+
+// Ends the record by saying what's in each section, though a train that's just hidden stays so.
+fn Railway.take_stock(edit self) {
+  @messages.push((@now, :heartbeat))
+  for i in 0..@trains.size {
+    if @trains[i].news != :hidden { @report_position(i) }
+    @stays.push(Stay { ..@trains[i].stay, until: @now })
+  }
+
+  for section in @setup.sections {
+    if @is_free(section) { @messages.push((@now, :vacant(section))) }
+  }
+}
