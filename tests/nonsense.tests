@@ -1,0 +1,74 @@
+// Pushes messages that no real railway would send. Whatever they say, the reports have to agree
+// with them and with each other.
+
+import random { Rng }
+import /quiettrack { Finder, Reports, Setup }
+import /src/events { Event, Position, Relabeling, Step }
+import /src/feed { Limits }
+import /src/maps { links_of, sections_of }
+import /src/sites { Site }
+
+const limits = Limits { max_silence: 5s, max_unseen: 3s, max_stand: 20s }
+
+fn pick(edit rng: Rng, letters: Str) -> Text {
+  at = rng.below(letters.size)
+  letters[at..at + 1]
+}
+
+fn any_event(edit rng: Rng) -> Event {
+  label = pick(edit rng, "123")
+  section = if rng.below(50) == 0 { "?" } else { pick(edit rng, "ABCDE") }
+  match rng.below(16) {
+    0..=2 => :step(Step { label, from: section, to: pick(edit rng, "ABCDE") })
+    3 => :enter(Position { label, section })
+    4..=6 => :leave(Position { label, section })
+    7 => :seen(Position { label, section })
+    8 => :relabel(Relabeling { label, section, new_label: pick(edit rng, "123") })
+    9..=12 => :vacant(section)
+    else => :heartbeat
+  }
+}
+
+data Outcome { batches: List<Reports>, outages: List<(Moment, Moment)> }
+
+fn push_nonsense(setup: Setup, edit rng: Rng) -> Outcome {
+  var finder = Finder(setup), outcome = Outcome { batches: [], outages: [] }
+  var now = setup.start, is_down = false
+  for _ in 0..150 {
+    at = now + if rng.below(20) == 0 { (rng.below(16) - 6) * 1s } else { rng.below(4) * 1s }
+    finder.push(at, any_event(edit rng)) catch _ {
+      is_down = true
+      continue
+    }
+
+    if is_down or at - now > limits.max_silence { outcome.outages.push((now, at)) }
+    (now, is_down) = (at, false)
+    outcome.batches.push(finder.collect())
+  }
+
+  outcome.batches.push(finder.finish())
+  outcome
+}
+
+test "windows never overlap a visit, an outage or each other" (seed: u64, start: Moment) {
+  lines = each("ABCDE", "ABDE ACD", "ABCDEDCBA", "ABCA DD E")
+  sites = "A C E BD".words().map(name => Site { name, sections: sections_of(name) })
+  setup = Setup { sections: sections_of(lines), links: links_of(lines), sites, limits, start }
+  var rng = random.new(seed)
+  Outcome { batches, outages } = push_nonsense(setup, edit rng)
+
+  runs = batches.flat_map(batch => batch.runs)
+  expect runs.map(run => run.id).sorted() == List.filled_by(runs.size, i => i + 1)
+
+  visits = runs.flat_map(run => run.visits)
+  for site in sites {
+    busy =
+      outages + visits.filter(it => site.sections.has(it.section)).map(it => (it.from, it.until))
+    var reported_until = start
+    for window in batches.flat_map(batch => batch.windows).filter(it => it.site == site.name) {
+      expect reported_until <= window.from < window.until
+      expect busy.all(((from, until)) => until <= window.from or window.until <= from)
+      reported_until = window.until
+    }
+  }
+}
