@@ -1,0 +1,228 @@
+package quiettrack
+
+// #include "library.h"
+import "C"
+
+import (
+	"fmt"
+	"runtime"
+	"time"
+	"unicode/utf8"
+	"unsafe"
+)
+
+// The library's times are within 2^59 microseconds of 1970.
+var earliest, latest = time.UnixMicro(-1 << 59), time.UnixMicro(1 << 59)
+
+func isInRange(at time.Time) bool { return !at.Before(earliest) && !at.After(latest) }
+
+// payload reads a C union as one of its members.
+func payload[Member, Union any](union *Union) *Member { return (*Member)(unsafe.Pointer(union)) }
+
+// A lender lets the library read Go's memory in place, until Unpin.
+type lender struct{ runtime.Pinner }
+
+func (l *lender) text(text string) C.quiettrack_Text {
+	if text == "" {
+		return C.quiettrack_Text{}
+	}
+	data := unsafe.StringData(text)
+	l.Pin(data)
+	return C.quiettrack_Text{data: (*C.char)(unsafe.Pointer(data)), size: C.size_t(len(text))}
+}
+
+func lendAll[From, To any](l *lender, items []From, convert func(From) To) (*To, C.size_t) {
+	if len(items) == 0 {
+		return nil, 0
+	}
+	converted := make([]To, len(items))
+	for i, item := range items {
+		converted[i] = convert(item)
+	}
+	l.Pin(&converted[0])
+	return &converted[0], C.size_t(len(items))
+}
+
+func (l *lender) setup(setup Setup) (out C.quiettrack_Setup) {
+	out.sections.data, out.sections.size = lendAll(l, setup.Sections, l.text)
+	out.links.data, out.links.size = lendAll(l, setup.Links, func(link Link) C.quiettrack_Link {
+		return C.quiettrack_Link{from: l.text(link.From), to: l.text(link.To)}
+	})
+	out.sites.data, out.sites.size = lendAll(l, setup.Sites, func(site Site) (out C.quiettrack_Site) {
+		out.name = l.text(site.Name)
+		out.sections.data, out.sections.size = lendAll(l, site.Sections, l.text)
+		return out
+	})
+	out.limits.max_silence = C.quiettrack_Duration(setup.Limits.MaxSilence.Microseconds())
+	out.limits.max_unseen = C.quiettrack_Duration(setup.Limits.MaxUnseen.Microseconds())
+	out.limits.max_stand = C.quiettrack_Duration(setup.Limits.MaxStand.Microseconds())
+	out.start = C.quiettrack_Moment(setup.Start.UnixMicro())
+	return out
+}
+
+// event refuses what the library's types can't hold, since passing that would close the Finder.
+func (l *lender) event(m Message) (*C.quiettrack_Event, error) {
+	if !isInRange(m.At) {
+		return nil, fmt.Errorf("%w: its time is out of range", ErrMalformed)
+	}
+	for _, text := range []string{m.Label, m.From, m.To, m.Section, m.NewLabel} {
+		if !utf8.ValidString(text) {
+			return nil, fmt.Errorf("%w: %q isn't UTF-8", ErrMalformed, text)
+		}
+	}
+
+	event := new(C.quiettrack_Event)
+	position := func(kind C.uint8_t) {
+		event.kind = kind
+		*payload[C.quiettrack_Position](&event.anon0) =
+			C.quiettrack_Position{label: l.text(m.Label), section: l.text(m.Section)}
+	}
+	switch m.Kind {
+	case Step:
+		event.kind = C.quiettrack_Event_step
+		*payload[C.quiettrack_Step](&event.anon0) =
+			C.quiettrack_Step{label: l.text(m.Label), from: l.text(m.From), to: l.text(m.To)}
+	case Enter:
+		position(C.quiettrack_Event_enter)
+	case Leave:
+		position(C.quiettrack_Event_leave)
+	case Seen:
+		position(C.quiettrack_Event_seen)
+	case Relabel:
+		event.kind = C.quiettrack_Event_relabel
+		*payload[C.quiettrack_Relabeling](&event.anon0) = C.quiettrack_Relabeling{
+			label: l.text(m.Label), section: l.text(m.Section), new_label: l.text(m.NewLabel),
+		}
+	case Vacant:
+		event.kind = C.quiettrack_Event_vacant
+		*payload[C.quiettrack_Text](&event.anon0) = l.text(m.Section)
+	case Heartbeat:
+		event.kind = C.quiettrack_Event_heartbeat
+	default:
+		return nil, fmt.Errorf("%w: there's no kind %q", ErrMalformed, m.Kind)
+	}
+	return event, nil
+}
+
+// The rest copies the library's results into Go's memory.
+
+var (
+	evidences = []Evidence{
+		C.quiettrack_Evidence_reported: Reported,
+		C.quiettrack_Evidence_inferred: Inferred,
+		C.quiettrack_Evidence_possible: Possible,
+	}
+	origins = []Origin{C.quiettrack_Origin_entered: Entered, C.quiettrack_Origin_found: Found}
+	endings = []Ending{
+		C.quiettrack_Ending_left:       Left,
+		C.quiettrack_Ending_lost:       Lost,
+		C.quiettrack_Ending_unfinished: Unfinished,
+	}
+	reasons = []Reason{
+		C.quiettrack_Cause_train:           ByTrain,
+		C.quiettrack_Cause_outage:          Outage,
+		C.quiettrack_Cause_start_of_record: StartOfRecord,
+		C.quiettrack_Cause_end_of_record:   EndOfRecord,
+	}
+)
+
+func copyAll[From, To any](data *From, size C.size_t, convert func(*From) To) []To {
+	items := unsafe.Slice(data, size)
+	copies := make([]To, len(items))
+	for i := range items {
+		copies[i] = convert(&items[i])
+	}
+	return copies
+}
+
+func copyText(text *C.quiettrack_Text) string {
+	return string(unsafe.Slice((*byte)(unsafe.Pointer(text.data)), text.size))
+}
+
+func copyTime(at C.quiettrack_Moment) time.Time { return time.UnixMicro(int64(at)).UTC() }
+
+func copyTrain(train *C.quiettrack_Train) Train {
+	return Train{int64(train.run), copyText(&train.label), evidences[train.evidence]}
+}
+
+func copyCause(cause *C.quiettrack_Cause) Cause {
+	out := Cause{Reason: reasons[cause.kind]}
+	if out.Reason == ByTrain {
+		out.Train = copyTrain(payload[C.quiettrack_Train](&cause.anon0))
+	}
+	return out
+}
+
+func copyVisit(visit *C.quiettrack_Visit) Visit {
+	return Visit{
+		Section:  copyText(&visit.section),
+		From:     copyTime(visit.from),
+		Until:    copyTime(visit.until),
+		Evidence: evidences[visit.evidence],
+	}
+}
+
+func copyRun(run *C.quiettrack_Run) Run {
+	return Run{
+		ID:     int64(run.id),
+		Labels: copyAll(run.labels.data, run.labels.size, copyText),
+		Visits: copyAll(run.visits.data, run.visits.size, copyVisit),
+		Origin: origins[run.origin],
+		Ending: endings[run.ending],
+	}
+}
+
+func copyWindow(window *C.quiettrack_Window) Window {
+	return Window{
+		Site:     copyText(&window.site),
+		From:     copyTime(window.from),
+		Until:    copyTime(window.until),
+		OpenedBy: copyCause(&window.opened_by),
+		ClosedBy: copyCause(&window.closed_by),
+	}
+}
+
+func copyReports(reports *C.quiettrack_Reports) Reports {
+	return Reports{
+		Runs:    copyAll(reports.runs.data, reports.runs.size, copyRun),
+		Windows: copyAll(reports.windows.data, reports.windows.size, copyWindow),
+	}
+}
+
+func copyProgress(progress *C.quiettrack_Progress) Progress {
+	out := Progress{Site: copyText(&progress.site), FinalUntil: copyTime(progress.final_until)}
+	if obstacle := &progress.waiting_for; obstacle.kind == C.quiettrack_Obstacle_train {
+		out.Train = copyTrain(payload[C.quiettrack_Train](&obstacle.anon0))
+	} else {
+		out.Section = copyText(payload[C.quiettrack_Text](&obstacle.anon0))
+	}
+	return out
+}
+
+func setupError(problem *C.quiettrack_SetupProblem) error {
+	if problem.kind == C.quiettrack_SetupProblem_invalid_limits {
+		return fmt.Errorf("%w: each limit has to be at least a microsecond", ErrSetup)
+	}
+	description := []string{
+		C.quiettrack_SetupProblem_repeated_section: "repeated section",
+		C.quiettrack_SetupProblem_unknown_section:  "unknown section",
+		C.quiettrack_SetupProblem_repeated_site:    "repeated site",
+		C.quiettrack_SetupProblem_empty_site:       "empty site",
+	}[problem.kind]
+	name := copyText(payload[C.quiettrack_Text](&problem.anon0))
+	return fmt.Errorf("%w: %s %q", ErrSetup, description, name)
+}
+
+func refusalError(refusal *C.quiettrack_Refusal) error {
+	switch refusal.kind {
+	case C.quiettrack_Refusal_late:
+		now := copyTime(*payload[C.quiettrack_Moment](&refusal.anon0))
+		return fmt.Errorf("%w: the feed has reached %s", ErrLate, now.Format(time.RFC3339Nano))
+	case C.quiettrack_Refusal_unknown_section:
+		name := copyText(payload[C.quiettrack_Text](&refusal.anon0))
+		return fmt.Errorf("%w: %q", ErrUnknownSection, name)
+	case C.quiettrack_Refusal_no_label:
+		return fmt.Errorf("%w: it lacks a label", ErrMalformed)
+	}
+	panic("quiettrack: unknown kind of refusal")
+}

@@ -1,0 +1,161 @@
+package quiettrack
+
+// #cgo LDFLAGS: ${SRCDIR}/lib/libquiettrack.a
+// #include <stdlib.h>
+// #include "library.h"
+//
+// // The library keeps pointers to its heap, so that has to be in C's memory.
+// typedef struct { quiettrack_Heap heap; quiettrack_FinderOrSetupProblem made; } instance;
+import "C"
+
+import (
+	_ "embed"
+	"errors"
+	"fmt"
+	"runtime"
+	"sync"
+	"unsafe"
+)
+
+// Go's cache doesn't look at an archive in LDFLAGS. This makes it notice each new build.
+//
+//go:embed lib/libquiettrack.a
+var _ string
+
+// Finder follows one feed. Any goroutine may call its methods. Finish or Close frees its memory.
+type Finder struct {
+	mutex    sync.Mutex
+	instance *C.instance // It's nil once closed.
+}
+
+// New returns a Finder, or an ErrSetup.
+func New(setup Setup) (*Finder, error) {
+	if !isInRange(setup.Start) {
+		return nil, fmt.Errorf("%w: its start is out of range", ErrSetup)
+	}
+	var loan lender
+	defer loan.Unpin()
+	lent := loan.setup(setup)
+
+	f := &Finder{instance: (*C.instance)(C.calloc(1, C.sizeof_instance))}
+	if f.instance == nil {
+		return nil, fmt.Errorf("%w: out of memory", ErrStopped)
+	}
+	made := &f.instance.made
+	if err := f.call(func(heap *C.quiettrack_Heap, _ *C.quiettrack_Finder) C.quiettrack_TryStatus {
+		return C.quiettrack_try_Finder_new(heap, &lent, made)
+	}); err != nil {
+		return nil, fmt.Errorf("%w: %w", ErrSetup, err) // A name that isn't UTF-8 stops the call.
+	}
+	if made.kind != C.quiettrack_FinderOrSetupProblem_ok {
+		defer f.Close()
+		return nil, setupError(payload[C.quiettrack_SetupProblem](&made.anon0))
+	}
+	return f, nil
+}
+
+// Push takes the feed's next message. If it returns ErrLate, ErrUnknownSection or ErrMalformed, you
+// can carry on, but the message may have told of a train, so it counts as an outage.
+func (f *Finder) Push(message Message) error {
+	var loan lender
+	defer loan.Unpin()
+	event, err := loan.event(message)
+	if err != nil {
+		return errors.Join(err, f.Interrupt())
+	}
+
+	var refused error
+	err = f.call(func(heap *C.quiettrack_Heap, finder *C.quiettrack_Finder) C.quiettrack_TryStatus {
+		var result C.quiettrack_NothingOrRefusal
+		at := C.quiettrack_Moment(message.At.UnixMicro())
+		status := C.quiettrack_try_Finder_push(heap, finder, at, event, &result)
+		if status != C.quiettrack_RETURNED || result.kind == C.quiettrack_NothingOrRefusal_ok {
+			return status
+		}
+		refusal := payload[C.quiettrack_Refusal](&result.anon0)
+		refused = refusalError(refusal)
+		return C.quiettrack_try_drop_Refusal(heap, refusal)
+	})
+	return errors.Join(refused, err)
+}
+
+// Interrupt says that the feed is down, from the last message until the next.
+func (f *Finder) Interrupt() error {
+	return f.call(func(heap *C.quiettrack_Heap, finder *C.quiettrack_Finder) C.quiettrack_TryStatus {
+		return C.quiettrack_try_Finder_interrupt(heap, finder)
+	})
+}
+
+// Collect takes out the runs that have ended, and the windows that no later message can change.
+func (f *Finder) Collect() (reports Reports, err error) {
+	err = f.call(func(heap *C.quiettrack_Heap, finder *C.quiettrack_Finder) C.quiettrack_TryStatus {
+		var result C.quiettrack_Reports
+		if status := C.quiettrack_try_Finder_collect(heap, finder, &result); status != C.quiettrack_RETURNED {
+			return status
+		}
+		reports = copyReports(&result)
+		return C.quiettrack_try_drop_Reports(heap, &result)
+	})
+	return reports, err
+}
+
+// Progress says for each site why its latest windows can't be collected yet.
+func (f *Finder) Progress() (sites []Progress, err error) {
+	err = f.call(func(heap *C.quiettrack_Heap, finder *C.quiettrack_Finder) C.quiettrack_TryStatus {
+		var result C.quiettrack_ProgressList
+		if status := C.quiettrack_try_Finder_progress(heap, finder, &result); status != C.quiettrack_RETURNED {
+			return status
+		}
+		sites = copyAll(result.data, result.size, copyProgress)
+		return C.quiettrack_try_drop_ProgressList(heap, &result)
+	})
+	return sites, err
+}
+
+// Finish ends the record at the latest message, returns all that hasn't been collected, and closes
+// the Finder. Whatever is still in doubt counts as occupied.
+func (f *Finder) Finish() (reports Reports, err error) {
+	err = f.call(func(heap *C.quiettrack_Heap, finder *C.quiettrack_Finder) C.quiettrack_TryStatus {
+		var result C.quiettrack_Reports
+		status := C.quiettrack_try_Finder_finish(heap, C.quiettrack_FinderTaken{value: finder}, &result)
+		if status == C.quiettrack_RETURNED {
+			reports = copyReports(&result)
+			f.free()
+		}
+		return status
+	})
+	return reports, err
+}
+
+// Close discards the Finder and all that hasn't been collected. It's safe after Finish.
+func (f *Finder) Close() {
+	f.mutex.Lock()
+	defer f.mutex.Unlock()
+	f.free()
+}
+
+func (f *Finder) free() {
+	if f.instance != nil {
+		C.quiettrack_free_heap(&f.instance.heap)
+		C.free(unsafe.Pointer(f.instance))
+		f.instance = nil
+	}
+}
+
+// call gives one caller at a time the library's handle. A call that stops has lost all that it held.
+func (f *Finder) call(use func(*C.quiettrack_Heap, *C.quiettrack_Finder) C.quiettrack_TryStatus) error {
+	f.mutex.Lock()
+	defer f.mutex.Unlock()
+	if f.instance == nil {
+		return ErrClosed
+	}
+
+	// Why a call stopped belongs to the thread, so stay on one.
+	runtime.LockOSThread()
+	defer runtime.UnlockOSThread()
+	if use(&f.instance.heap, payload[C.quiettrack_Finder](&f.instance.made.anon0)) != C.quiettrack_RETURNED {
+		defer f.free()
+		return fmt.Errorf("%w: %s", ErrStopped, C.GoString(C.quiettrack_stopped()))
+	}
+	return nil
+}

@@ -1,0 +1,188 @@
+package quiettrack
+
+import (
+	"errors"
+	"fmt"
+	"reflect"
+	"sync"
+	"testing"
+	"time"
+)
+
+func minute(n int) time.Time { return time.Date(2027, 1, 9, 0, n, 0, 0, time.UTC) }
+
+// A train can get from A to D through B or through C. The site is B.
+func diamond() Setup {
+	return Setup{
+		Sections: []string{"A", "B", "C", "D"},
+		Links:    []Link{{"A", "B"}, {"B", "D"}, {"A", "C"}, {"C", "D"}},
+		Sites:    []Site{{"bridge", []string{"B"}}},
+		Limits:   Limits{MaxSilence: time.Hour, MaxUnseen: 5 * time.Minute, MaxStand: 72 * time.Hour},
+		Start:    minute(0),
+	}
+}
+
+func must[T any](value T, err error) T {
+	if err != nil {
+		panic(err)
+	}
+	return value
+}
+
+func open(t *testing.T, messages ...Message) *Finder {
+	finder := must(New(diamond()))
+	t.Cleanup(finder.Close)
+	push(t, finder, messages...)
+	return finder
+}
+
+func push(t *testing.T, finder *Finder, messages ...Message) {
+	t.Helper()
+	for _, message := range messages {
+		if err := finder.Push(message); err != nil {
+			t.Error(err)
+		}
+	}
+}
+
+func expect[T any](t *testing.T, got, want T) {
+	t.Helper()
+	if !reflect.DeepEqual(got, want) {
+		t.Errorf("\n got %+v\nwant %+v", got, want)
+	}
+}
+
+func TestRunsAndWindows(t *testing.T) {
+	finder := open(t,
+		Message{At: minute(10), Kind: Enter, Label: "1A01", Section: "A"},
+		Message{At: minute(11), Kind: Step, Label: "1A01", From: "A", To: "B"},
+		Message{At: minute(12), Kind: Relabel, Label: "1A01", Section: "B", NewLabel: "5Å01"},
+		Message{At: minute(13), Kind: Step, Label: "5Å01", From: "B", To: "D"},
+		Message{At: minute(14), Kind: Leave, Label: "5Å01", Section: "D"},
+		Message{At: minute(50), Kind: Enter, Label: "2B02", Section: "A"},
+		Message{At: minute(55), Kind: Seen, Label: "2B02", Section: "D"},
+	)
+	expect(t, must(finder.Collect()), Reports{
+		Runs: []Run{{1, []string{"1A01", "5Å01"}, []Visit{
+			{"A", minute(10), minute(11), Reported},
+			{"B", minute(11), minute(13), Reported},
+			{"D", minute(13), minute(14), Reported},
+		}, Entered, Left}},
+		Windows: []Window{
+			{"bridge", minute(0), minute(11), Cause{Reason: StartOfRecord}, Cause{ByTrain, Train{1, "1A01", Reported}}},
+		},
+	})
+
+	push(t, finder, Message{At: minute(70), Kind: Vacant, Section: "B"})
+	second := Cause{ByTrain, Train{2, "2B02", Possible}}
+	expect(t, must(finder.Finish()), Reports{
+		Runs: []Run{{2, []string{"2B02"}, []Visit{
+			{"A", minute(50), minute(55), Inferred},
+			{"B", minute(50), minute(55), Possible},
+			{"C", minute(50), minute(55), Possible},
+			{"D", minute(50), minute(70), Inferred},
+		}, Entered, Unfinished}},
+		Windows: []Window{
+			{"bridge", minute(13), minute(50), Cause{ByTrain, Train{1, "5Å01", Reported}}, second},
+			{"bridge", minute(55), minute(70), second, Cause{Reason: EndOfRecord}},
+		},
+	})
+}
+
+func TestProgress(t *testing.T) {
+	finder := open(t, Message{At: minute(1), Kind: Enter, Label: "5S01", Section: "A"})
+	expect(t, must(finder.Progress()), []Progress{{Site: "bridge", FinalUntil: minute(0), Section: "B"}})
+	push(t, finder, Message{At: minute(2), Kind: Vacant, Section: "B"}, Message{At: minute(9), Kind: Heartbeat})
+	expect(t, must(finder.Progress()),
+		[]Progress{{Site: "bridge", FinalUntil: minute(1), Train: Train{1, "5S01", Possible}}})
+}
+
+func TestRefusedMessageIsAnOutage(t *testing.T) {
+	for name, test := range map[string]struct {
+		message Message
+		want    error
+	}{
+		"late":       {Message{At: minute(9), Kind: Heartbeat}, ErrLate},
+		"section":    {Message{At: minute(11), Kind: Vacant, Section: "Z"}, ErrUnknownSection},
+		"no section": {Message{At: minute(11), Kind: Vacant}, ErrUnknownSection},
+		"no label":   {Message{At: minute(11), Kind: Enter, Section: "A"}, ErrMalformed},
+		"kind":       {Message{At: minute(11), Kind: "jump"}, ErrMalformed},
+		"bytes":      {Message{At: minute(11), Kind: Enter, Label: "\xff", Section: "A"}, ErrMalformed},
+		"time":       {Message{At: minute(0).AddDate(300_000, 0, 0), Kind: Heartbeat}, ErrMalformed},
+	} {
+		t.Run(name, func(t *testing.T) {
+			finder := open(t, Message{At: minute(10), Kind: Heartbeat})
+			if err := finder.Push(test.message); !errors.Is(err, test.want) {
+				t.Errorf("got %v, want %v", err, test.want)
+			}
+			push(t, finder, Message{At: minute(12), Kind: Heartbeat}, Message{At: minute(20), Kind: Vacant, Section: "B"})
+			down := minute(10)
+			if test.want == ErrLate {
+				down = test.message.At
+			}
+			expect(t, must(finder.Finish()).Windows, []Window{
+				{"bridge", minute(0), down, Cause{Reason: StartOfRecord}, Cause{Reason: Outage}},
+				{"bridge", minute(12), minute(20), Cause{Reason: Outage}, Cause{Reason: EndOfRecord}},
+			})
+		})
+	}
+}
+
+func TestInvalidSetup(t *testing.T) {
+	for want, spoil := range map[string]func(*Setup){
+		`repeated section "A"`:                        func(s *Setup) { s.Sections[1] = "A" },
+		`unknown section "Z"`:                         func(s *Setup) { s.Links[0].To = "Z" },
+		`repeated site "bridge"`:                      func(s *Setup) { s.Sites = append(s.Sites, s.Sites[0]) },
+		`empty site "bridge"`:                         func(s *Setup) { s.Sites[0].Sections = nil },
+		"each limit has to be at least a microsecond": func(s *Setup) { s.Limits.MaxStand = 0 },
+		"its start is out of range":                   func(s *Setup) { s.Start = s.Start.AddDate(-30_000, 0, 0) },
+	} {
+		setup := diamond()
+		spoil(&setup)
+		_, err := New(setup)
+		expect(t, fmt.Sprint(err), "invalid setup: "+want)
+	}
+
+	setup := diamond()
+	setup.Sites[0].Name = "\xff"
+	_, err := New(setup)
+	expect(t, errors.Is(err, ErrSetup), true)
+}
+
+func TestClosed(t *testing.T) {
+	finder := open(t)
+	must(finder.Finish())
+	_, err := finder.Collect()
+	expect(t, errors.Is(err, ErrClosed), true)
+	expect(t, errors.Is(finder.Push(Message{At: minute(1), Kind: Heartbeat}), ErrClosed), true)
+}
+
+func TestGoroutinesShareAFinder(t *testing.T) {
+	const workers, trains = 8, 200
+	finder := open(t)
+	runs := make([][]Run, workers)
+	var group sync.WaitGroup
+	for worker := range workers {
+		group.Add(1)
+		go func() {
+			defer group.Done()
+			for train := range trains {
+				label := fmt.Sprint(worker, "-", train)
+				push(t, finder,
+					Message{At: minute(1), Kind: Enter, Label: label, Section: "A"},
+					Message{At: minute(1), Kind: Leave, Label: label, Section: "A"})
+				runs[worker] = append(runs[worker], must(finder.Collect()).Runs...)
+			}
+		}()
+	}
+	group.Wait()
+
+	count, labels := 0, map[string]bool{}
+	for _, batch := range runs {
+		for _, run := range batch {
+			count++
+			labels[run.Labels[0]] = true
+		}
+	}
+	expect(t, []int{count, len(labels)}, []int{workers * trains, workers * trains})
+}

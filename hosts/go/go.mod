@@ -1,0 +1,3 @@
+module quiettrack
+
+go 1.24

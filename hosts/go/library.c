@@ -1,0 +1,2 @@
+#include "lib/quiettrack_rt.c"
+#include "lib/quiettrack_try.c"
