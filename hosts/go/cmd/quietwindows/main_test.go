@@ -1,0 +1,51 @@
+package main
+
+import (
+	"os"
+	"strings"
+	"testing"
+	"time"
+
+	"quiettrack"
+)
+
+func check(t *testing.T, feed, wantOut, wantWarnings string) {
+	limits := quiettrack.Limits{MaxSilence: time.Hour, MaxUnseen: 15 * time.Minute, MaxStand: 72 * time.Hour}
+	var out, warnings strings.Builder
+	if err := run("testdata/setup.json", limits, strings.NewReader(feed), &out, &warnings); err != nil {
+		t.Fatal(err)
+	}
+	if out.String() != wantOut || warnings.String() != wantWarnings {
+		t.Errorf("got\n%s%s\nwant\n%s%s", &out, &warnings, wantOut, wantWarnings)
+	}
+}
+
+// The night has a relabeling, missed steps with two routes, and an outage from 02:30 to 04:00.
+func TestNight(t *testing.T) {
+	feed, err := os.ReadFile("testdata/night.jsonl")
+	if err != nil {
+		t.Fatal(err)
+	}
+	check(t, string(feed), `run 1, 1A01 then 5A01: entered, West Bridge Main East, left
+run 2, 6F22: entered, West Bridge(inferred) Main(possible) Loop(possible) East(inferred), left
+run 3, 2B02: entered, West Bridge Main East, left
+bridge works: quiet for 11m0s from 2027-01-08T23:00:00Z, opened by start of record, closed by 1A01
+bridge works: quiet for 2h22m0s from 2027-01-08T23:20:00Z, opened by 5A01, closed by 6F22
+bridge works: quiet for 40m0s from 2027-01-09T01:50:00Z, opened by 6F22(possible), closed by outage
+bridge works: quiet for 1h31m0s from 2027-01-09T04:00:00Z, opened by outage, closed by 2B02
+loop works: quiet for 2h42m0s from 2027-01-08T23:00:00Z, opened by start of record, closed by 6F22(possible)
+loop works: quiet for 40m0s from 2027-01-09T01:50:00Z, opened by 6F22(possible), closed by outage
+loop works: quiet for 2h0m0s from 2027-01-09T04:00:00Z, opened by outage, closed by end of record
+`, "")
+}
+
+func TestUnreadableLinesAreAnOutage(t *testing.T) {
+	check(t, `{"at": "2027-01-08T23:10:00Z", "kind": "heartbeat"}
+{"at": "2027-01-08T23:11:00Z", "kind": "ent
+
+{"kind": "heartbeat"}
+{"at": "2027-01-08T23:20:00Z", "kind": "vacant", "section": "Loop"}`,
+		"loop works: quiet for 10m0s from 2027-01-08T23:00:00Z, opened by start of record, closed by outage\n",
+		"line 2 counts as an outage: invalid character '\\n' in string literal\n"+
+			"line 4 counts as an outage: it has no time\n")
+}
