@@ -48,6 +48,7 @@ pub type Obstacle =
   | train(Train)   // This train may have got into the site since it was last reported.
 
 pub type Finder { feed: Feed, tracker: Tracker, checks: Checks, sites: Sites }
+  claim every method except [finish] { @sites.remembers(old @sites) }
 
 export fn Finder.new(setup: Setup) -> Finder fails SetupProblem {
   if not setup.limits.are_valid() { fail :invalid_limits }
@@ -79,6 +80,18 @@ export fn Finder.new(setup: Setup) -> Finder fails SetupProblem {
 // Takes the feed's next message. One that's refused may have told of a train, so it counts as an
 // outage, which lasts until a message is accepted.
 export fn Finder.push(edit self, at: Moment, event: Event) fails Refusal {
+  claim fails
+    == (at < old @feed.now
+      or event.lacks_label()
+      or event.sections().any(name => (old @tracker.track).find(name) is none))
+  claim @feed.is_down == fails
+  claim @feed.now == if succeeds { at } else { old @feed.now }
+
+  // An outage is never quiet, at any site.
+  claim if succeeds and (old @feed.is_down or at - old @feed.now > old @feed.limits.max_silence) {
+    every site in @sites.all { site.was_busy(Span { from: old @feed.now, until: at }) }
+  }
+
   if @refusal(at, event) is some(reason) {
     @sites.block_all(@feed.interrupt(at), :outage)
     fail reason
@@ -97,6 +110,10 @@ export fn Finder.interrupt(edit self) { @sites.block_all(@feed.interrupt(@feed.n
 
 // Takes out the runs that have ended, and the windows that no later message can change.
 export fn Finder.collect(edit self) -> Reports {
+  claim every window in result.windows {
+    any site in @sites.all { site.gave_out(window) }
+  }
+
   sightings = @tracker.sightings()
   var windows = List<Window>()
   for position in 0..@sites.all.size {
@@ -157,6 +174,12 @@ fn Finder.apply_marks(edit self) {
 }
 
 fn Finder.apply(edit self, mark: Mark) {
+  claim if mark.extent is :within(from) {
+    every site in @sites.all {
+      if site.sections.has(mark.section) { site.was_busy(Span { from, until: @feed.now }) }
+    }
+  }
+
   (cause, until) = (Cause.train(mark.train), @feed.now)
   match mark.extent {
     :within(from) => @sites.block_section(mark.section, Span { from, until }, cause)

@@ -27,10 +27,38 @@ pub type Sites {
   // For each section of the map, the positions of the sites that include it.
   by_section: List<List<Size>>,
 }
+  claim every position, site in @all {
+    every section in site.sections {
+      section < @by_section.size and @by_section[section].has(position)
+    }
+  }
+  claim every method { @remembers(old self) }
+
+// No site changes, or forgets that it was busy, or that it gave out a window.
+pub spec fn Sites.remembers(self, before: Sites) -> Bool {
+  @all.size == before.all.size and every i in 0..@all.size {
+    @all[i].name == before.all[i].name
+      and @all[i].sections == before.all[i].sections
+      and (every span in before.all[i].timeline.busy { @all[i].was_busy(span) })
+      and every gap in before.all[i].timeline.released { @all[i].timeline.released.has(gap) }
+  }
+}
+
+// None of the site's windows overlaps such a span, by the timeline's own claims.
+pub spec fn Watched.was_busy(self, span: Span) -> Bool { @timeline.busy.has(span) }
+
+pub spec fn Watched.gave_out(self, window: Window) -> Bool {
+  window.site == @name
+    and any gap in @timeline.released { gap.from == window.from and gap.until == window.until }
+}
 
 pub fn Sites.new(sites: [Site], track: Track, start: Moment) -> Sites fails SiteProblem {
   var names = Set<Text>(), all = List<Watched>()
   for site in sites {
+    invariant every watched in all {
+      every section in watched.sections { section < track.names.size }
+    }
+
     if not names.add(site.name) { fail :repeated_site(site.name) }
     all.push(Watched(site, track, start))
   }
@@ -40,6 +68,10 @@ pub fn Sites.new(sites: [Site], track: Track, start: Moment) -> Sites fails Site
 }
 
 fn sites_with(all: [Watched], section: Section) -> List<Size> {
+  claim every position, site in all {
+    if site.sections.has(section) { result.has(position) }
+  }
+
   var positions = List<Size>()
   for position, site in all {
     if site.sections.has(section) { positions.push(position) }
@@ -49,6 +81,10 @@ fn sites_with(all: [Watched], section: Section) -> List<Size> {
 }
 
 fn Watched.new(site: Site, track: Track, start: Moment) -> Watched fails SiteProblem {
+  claim if succeeds {
+    every section in result.sections { section < track.names.size }
+  }
+
   if site.sections.is_empty() { fail :empty_site(site.name) }
 
   var sections = List<Section>(), is_upstream = List.filled(track.names.size, false)
@@ -66,7 +102,16 @@ pub fn Watched.is_reachable_from(self, section: Section) -> Bool { @is_upstream[
 
 // Blocks each site that includes the section.
 pub fn Sites.block_section(edit self, section: Section, span: Span, cause: Cause) {
-  for position in @by_section[section] { @all[position].timeline.block(span, cause) }
+  claim every site in @all {
+    if site.sections.has(section) { site.was_busy(span) }
+  }
+
+  for i, position in @by_section[section] {
+    invariant @remembers(old self)
+    invariant every done in @by_section[section][..i] { @all[done].was_busy(span) }
+
+    @all[position].timeline.block(span, cause)
+  }
 }
 
 // Blocks each site that a train could get into from the section.
@@ -77,11 +122,15 @@ pub fn Sites.block_downstream(edit self, section: Section, span: Span, cause: Ca
 }
 
 pub fn Sites.block_all(edit self, span: Span, cause: Cause) {
+  claim every site in @all { site.was_busy(span) }
+
   for edit site in @all { site.timeline.block(span, cause) }
 }
 
 // Takes out one site's windows that ended by `until`.
 pub fn Sites.release(edit self, position: Size, until: Moment) -> List<Window> {
+  claim every window in result { @all[position].gave_out(window) }
+
   edit site = @all[position]
   site.timeline.release(until).map(gap => Window {
     site: site.name,

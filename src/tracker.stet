@@ -154,6 +154,10 @@ fn Tracker.locate(edit self, label: Str, section: Section) -> RunId {
 // Moves a train over steps that were missed, given the sections on its possible routes. It may have
 // been in each of them at any time since it was last seen.
 fn Tracker.catch_up(edit self, id: RunId, to: Section, routes: [Section]) {
+  claim if old @trains[id].section != to {
+    every section in routes { @has_marked(section, old @trains[id].last_seen) }
+  }
+
   (from, since) = (@trains[id].section, @trains[id].last_seen)
   if from == to { return }
 
@@ -247,6 +251,10 @@ fn Tracker.end(edit self, id: RunId, ending: Ending) {
 fn Tracker.mark(edit self, id: RunId, section: Section, extent: Extent, evidence: Evidence) {
   train = Train { run: id, label: @trains[id].label(), evidence }
   @marks.push(Mark { train, section, extent })
+}
+
+spec fn Tracker.has_marked(self, section: Section, since: Moment) -> Bool {
+  any mark in @marks { mark.section == section and mark.extent == :within(since) }
 }
 
 fn Tracked.label(self) -> Str { @labels[@labels.size - 1] }
