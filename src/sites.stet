@@ -107,7 +107,6 @@ pub fn Sites.block_section(edit self, section: Section, span: Span, cause: Cause
   }
 
   for i, position in @by_section[section] {
-    invariant @remembers(old self)
     invariant every done in @by_section[section][..i] { @all[done].was_busy(span) }
 
     @all[position].timeline.block(span, cause)

@@ -35,8 +35,6 @@ pub fn Track.new(names: [Text], links: [Link]) -> Track fails MapProblem {
   var next = List.filled(names.size, List<Section>())
   var previous = List.filled(names.size, List<Section>())
   for link in links {
-    invariant next.size == names.size and previous.size == names.size and is_reverse(next, previous)
-
     from = positions.get(link.from) else fail :unknown_section(link.from)
     to = positions.get(link.to) else fail :unknown_section(link.to)
     next[from].push(to)
@@ -64,6 +62,8 @@ pub fn Track.upstream(self, to: Section) -> Set<Section> {
   }
 
   found = search(@previous, to, none)
+
+  // By induction, back along the path.
   prove every path: [Section] {
     if @is_path(path) and path[path.size - 1] == to { found.has(path[0]) }
   } by {
@@ -145,7 +145,6 @@ fn search(links: [List<Section>], start: Section, stop: Section?) -> Set<Section
 
   var found = Set.of([start]), done: Size = 0
   while done < found.size {
-    invariant found.has(start) and done <= found.size
     invariant every i in 0..done { leads_within(links, found, found.key_at(i), stop) }
 
     section = found.key_at(done)
