@@ -22,3 +22,25 @@
 5. I'm told of all the time that's known to be quiet, and each window names what opened and closed
    it.
 6. A train stays one run through a relabeling or a missed step, and each run is reported once.
+
+## Other rules
+- A step along a link is taken at its word. One that skips sections is filled in like a missed step.
+  If the map has no route for it, one run ends as lost and another begins as found.
+- Every route counts, however long, since the map has no distances or speeds. Each of its sections is
+  busy from the train's last report until its next.
+- Labels needn't be unique. `Enter` always starts a run. Any other message is about the train with
+  that label in that section, or else the only one with it that could have got there, or else a new
+  train, whose run begins as found.
+- A found train may have been in any section that leads to it, since that section was last used
+  `max_unseen` or more ago.
+- A train is lost `max_unseen` after another comes into its section or that's said to be vacant, or
+  `max_stand` plus `max_unseen` after its last report. Every section that it could get to is busy from
+  that report until it's lost, or until the end of the record if that comes first.
+- After an outage, the wait of `max_unseen` starts again.
+- A late message's outage starts at its own time, but no more than about `max_unseen` back, since
+  earlier windows may have been reported.
+- A message that's sent twice isn't recognized, and may look like a second train or a missed step.
+- A time far in the future is accepted, after an outage. Each true message after it is then late.
+- Every window is reported, however short, as long as it has some length. It may start at the instant
+  that a train leaves. In a tie, it names the last train to open it and the first to close it.
+- State is kept only in memory. After a restart, replay the feed or begin a new record.

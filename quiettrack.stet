@@ -49,6 +49,7 @@ pub type Obstacle =
 
 pub type Finder { feed: Feed, tracker: Tracker, checks: Checks, sites: Sites }
   claim every method except [finish] { @sites.remembers(old @sites) }
+  claim every pub method except [push, interrupt, finish] { identical(@feed, old @feed) }
 
 export fn Finder.new(setup: Setup) -> Finder fails SetupProblem {
   if not setup.limits.are_valid() { fail :invalid_limits }
@@ -106,7 +107,11 @@ export fn Finder.push(edit self, at: Moment, event: Event) fails Refusal {
 }
 
 // Says that the feed is down, from the last message until the next.
-export fn Finder.interrupt(edit self) { @sites.block_all(@feed.interrupt(@feed.now), :outage) }
+export fn Finder.interrupt(edit self) {
+  claim @feed.is_down and @feed.now == old @feed.now
+
+  @sites.block_all(@feed.interrupt(@feed.now), :outage)
+}
 
 // Takes out the runs that have ended, and the windows that no later message can change.
 export fn Finder.collect(edit self) -> Reports {
