@@ -121,6 +121,26 @@ test "a refused message counts as an outage" {
   ]
 }
 
+test "every kind of message needs its labels" {
+  words: List<Str> = each(
+    ["", "A", "B"],
+    ["", "enters", "A"],
+    ["", "leaves", "A"],
+    ["", "in", "A"],
+    ["", "in", "A", "becomes", "5A01"],
+    ["1A01", "in", "A", "becomes", ""],
+  )
+
+  var finder = Finder(setup_of("AB", "A"))
+  expect finder.push(minute(1), event_of(words)) fails :no_label
+}
+
+test "a train that's found by a step over several sections may have taken max_unseen on them" {
+  var finder = Finder(setup_of("ABC", "B"))
+  finder.play("30 1A01 A C; 31 1A01 leaves C; 60 vacant B")
+  expect finder.finish().lines() == ["B 0-20 start 1A01?", "B 30-60 1A01? end"]
+}
+
 expect Finder(setup_of("AB", "Z")) fails SetupProblem.unknown_section("Z")
 expect Finder(setup_of("AB", "A A")) fails :repeated_site("A")
 expect Finder(setup_of("AB", "A", Limits { ..usual, max_unseen: 0s })) fails :invalid_limits

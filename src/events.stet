@@ -23,7 +23,19 @@ pub fn Event.sections(self) -> List<Str> {
   }
 }
 
+// Every label that the message has, old or new.
+spec fn Event.labels(self) -> [Text] {
+  match self {
+    :step(step) => [step.label]
+    :enter(train) | :leave(train) | :seen(train) => [train.label]
+    :relabel(train) => [train.label, train.new_label]
+    :vacant(_) | :heartbeat => []
+  }
+}
+
 pub fn Event.lacks_label(self) -> Bool {
+  claim result == any label in @labels() { label.size == 0 }
+
   match self {
     :step(step) => step.label.is_empty()
     :enter(train) | :leave(train) | :seen(train) => train.label.is_empty()

@@ -56,6 +56,18 @@ test "two trains may share a label" {
   ]
 }
 
+test "of two trains with one label in one section, a message is about the later" {
+  var tracker = tracker_of("AB")
+  tracker.enter("0Z00", a)
+  tracker.wait_until(5)
+  tracker.enter("0Z00", a)
+  tracker.wait_until(7)
+  tracker.leave("0Z00", a)
+  tracker.wait_until(16)
+  expect tracker.stories()
+    == ["0Z00 entered, A 5-7 reported, left", "0Z00 entered, A 0-16 inferred, lost"]
+}
+
 test "a train that's first reported in the middle of the map may have been anywhere upstream" {
   var tracker = tracker_of("ABC")
   tracker.wait_until(5)
