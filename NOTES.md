@@ -37,8 +37,8 @@
   `max_stand` plus `max_unseen` after its last report. Every section that it could get to is busy from
   that report until it's lost, or until the end of the record if that comes first.
 - After an outage, the wait of `max_unseen` starts again.
-- A late message's outage starts at its own time, but no more than about `max_unseen` back, since
-  earlier windows may have been reported.
+- A late message's outage starts at its own time, however long ago that was, or for each site at the
+  end of the last window that was collected, if that's later.
 - A message that's sent twice isn't recognized, and may look like a second train or a missed step.
 - A time far in the future is accepted, after an outage. Each true message after it is then late.
 - Every window is reported, however short, as long as it has some length. It may start at the instant

@@ -93,8 +93,15 @@ export fn Finder.push(edit self, at: Moment, event: Event) fails Refusal {
     every site in @sites.all { site.was_busy(Span { from: old @feed.now, until: at }) }
   }
 
+  // Nor is the time since a late message, except for windows that were given out before it came.
+  claim if at < old @feed.now {
+    every site in @sites.all {
+      site.was_busy(site.unreleased(Span { from: at, until: @feed.now }))
+    }
+  }
+
   if @refusal(at, event) is some(reason) {
-    @sites.block_all(@feed.interrupt(at), :outage)
+    @sites.block_all_unreleased(@feed.interrupt(at))
     fail reason
   }
 

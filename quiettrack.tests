@@ -121,6 +121,23 @@ test "a refused message counts as an outage" {
   ]
 }
 
+test "a late message's outage starts at its own time, however long ago" {
+  var finder = Finder(setup_of("ABC", "B"))
+  finder.play("100")
+  expect finder.play("50") fails :late(minute(100))
+  finder.play("101; 200 vacant B")
+  expect finder.finish().lines() == ["B 0-50 start outage", "B 101-200 outage end"]
+}
+
+test "a late message leaves alone a window that was given out, but not another site's" {
+  var finder = Finder(setup_of("AB C", "B C"))
+  expect finder.windows_after("60 1A01 enters B; 61 1A01 leaves B; 100") == ["B 0-60 start 1A01"]
+  expect finder.play("50") fails :late(minute(100))
+  finder.play("101; 200 vacant B; 200 vacant C")
+  expect finder.finish().lines()
+    == ["B 101-200 outage end", "C 0-50 start outage", "C 101-200 outage end"]
+}
+
 test "every kind of message needs its labels" {
   words: List<Str> = each(
     ["", "A", "B"],

@@ -59,12 +59,11 @@ pub fn Feed.advance(edit self, to: Moment) -> Span? {
 }
 
 // Takes the feed to be down from `since` until the next message, and returns the part of that which
-// has passed. It can't reach back beyond the horizon, where windows may have been reported.
+// has passed.
 pub fn Feed.interrupt(edit self, since: Moment) -> Span {
   claim identical(self, Feed { ..old self, is_down: true })
-  claim @horizon <= result.from <= result.until and result.until == @now
-  claim result.from <= max(since, @horizon)
+  claim result.from == min(since, @now) and result.until == @now
 
   @is_down = true
-  Span { from: max(@horizon, min(since, @now)), until: @now }
+  Span { from: min(since, @now), until: @now }
 }

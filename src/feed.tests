@@ -20,11 +20,11 @@ test "an interruption is an outage, however short" {
   expect feed.advance(at(7)) is none
 }
 
-test "an interruption reaches back as far as the horizon" {
+test "an interruption reaches back to its own time, even beyond the horizon" {
   var feed = new_feed()
   for seconds in [10, 20] { _ = feed.advance(at(seconds)) }
   expect feed.interrupt(at(12)) == span(12, 20)
-  expect feed.interrupt(at(1)) == span(5, 20)
+  expect feed.interrupt(at(1)) == span(1, 20)
 }
 
 test "the horizon waits for enough unbroken feed after an outage" {

@@ -47,6 +47,13 @@ pub spec fn Sites.remembers(self, before: Sites) -> Bool {
 // None of the site's windows overlaps such a span, by the timeline's own claims.
 pub spec fn Watched.was_busy(self, span: Span) -> Bool { @timeline.busy.has(span) }
 
+// The part of a span that comes after the site's last window.
+pub fn Watched.unreleased(self, span: Span) -> Span {
+  claim result.until == span.until and result.from == max(span.from, @timeline.settled)
+
+  Span { ..span, from: max(span.from, @timeline.settled) }
+}
+
 pub spec fn Watched.gave_out(self, window: Window) -> Bool {
   window.site == @name
     and any gap in @timeline.released { gap.from == window.from and gap.until == window.until }
@@ -124,6 +131,14 @@ pub fn Sites.block_all(edit self, span: Span, cause: Cause) {
   claim every site in @all { site.was_busy(span) }
 
   for edit site in @all { site.timeline.block(span, cause) }
+}
+
+// Blocks every site for a message that was refused. If it's late, it may be older than a window
+// that was given out. That can't be taken back, but all the time since then is blocked.
+pub fn Sites.block_all_unreleased(edit self, span: Span) {
+  claim every site in @all { site.was_busy(site.unreleased(span)) }
+
+  for edit site in @all { site.timeline.block(site.unreleased(span), :outage) }
 }
 
 // Takes out one site's windows that ended by `until`.
