@@ -39,6 +39,10 @@
 - After an outage, the wait of `max_unseen` starts again.
 - A late message's outage starts at its own time, however long ago that was, or for each site at the
   end of the last window that was collected, if that's later.
+- A refused message changes no run, but its train counts, with an outage named as the cause. Every
+  section that it could get to is busy until it's lost, from the last known section that's named.
+  Unless it's entering, or a train on the map has had its label, it may also have been upstream, as
+  a found train may. A message that Go can't pass on, such as one that isn't UTF-8, is just an outage.
 - A message that's sent twice isn't recognized, and may look like a second train or a missed step.
 - A time far in the future is accepted, after an outage. Each true message after it is then late.
 - Every window is reported, however short, as long as it has some length. It may start at the instant

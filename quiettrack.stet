@@ -10,6 +10,7 @@ import ./src/events { Event }
 import ./src/feed { Feed, Limits }
 import ./src/runs { Run }
 import ./src/sites { Site, Sites, Watched, Window }
+import ./src/strays { Strays }
 import ./src/timeline { Span }
 import ./src/track { Link, Section, Track }
 import ./src/tracker { Mark, Sighting, Tracker }
@@ -47,7 +48,7 @@ pub type Obstacle =
   | section(Text)  // A hidden train may have been in this section of the site.
   | train(Train)   // This train may have got into the site since it was last reported.
 
-pub type Finder { feed: Feed, tracker: Tracker, checks: Checks, sites: Sites }
+pub type Finder { feed: Feed, tracker: Tracker, checks: Checks, strays: Strays, sites: Sites }
   claim every method except [finish] { @sites.remembers(old @sites) }
   claim every pub method except [push, interrupt, finish] { identical(@feed, old @feed) }
 
@@ -74,6 +75,7 @@ export fn Finder.new(setup: Setup) -> Finder fails SetupProblem {
     feed: clock,
     tracker: Tracker(map, clock),
     checks: Checks(setup.sections.size, setup.start),
+    strays: Strays(),
     sites: watched,
   }
 }
@@ -101,12 +103,16 @@ export fn Finder.push(edit self, at: Moment, event: Event) fails Refusal {
   }
 
   if @refusal(at, event) is some(reason) {
-    @sites.block_all_unreleased(@feed.interrupt(at))
+    outage = @feed.interrupt(at)
+    @sites.block_unreleased(outage.until, _ => outage.from)
+    @allow_for(outage.from, event)
     fail reason
   }
 
+  horizon = @feed.horizon
   if @feed.advance(at) is some(outage) { @sites.block_all(outage, :outage) }
   @checks.advance(@feed)
+  if @feed.horizon > horizon { block_strays(edit @sites, @strays.take_lost(@checks), at) }
   @tracker.advance(@feed)
   @follow(event)
   @apply_marks()
@@ -126,6 +132,7 @@ export fn Finder.collect(edit self) -> Reports {
     any site in @sites.all { site.gave_out(window) }
   }
 
+  block_strays(edit @sites, @strays.told, @feed.now)
   sightings = @tracker.sightings()
   var windows = List<Window>()
   for position in 0..@sites.all.size {
@@ -163,6 +170,35 @@ fn Finder.refusal(self, at: Moment, event: Event) -> Refusal? {
   }
 
   none
+}
+
+// Blocks wherever a refused message's train may have come from, and remembers where it was left.
+fn Finder.allow_for(edit self, at: Moment, event: Event) {
+  label = event.label() else return
+  named = event.sections().filter_map(name => @tracker.track.find(name))
+  if event is not :leave(_) and named.last() is some(section) { @strays.add(section, at) }
+
+  // The past of a train that we follow is marked when it's next reported, or lost.
+  if event is :enter(_) or @tracker.follows(label) { return }
+  is_link = named is [from, to] and @tracker.track.has_link(from, to)
+  for source in if is_link { named[..1] } else { named[..] } {
+    upstream = @tracker.track.upstream(source)
+    @sites.block_unreleased(@feed.now, site => {
+      site.sections
+        .filter(section => upstream.has(section))
+        .map(section => @checks.doubtful_before(section, at, @feed.limits))
+        .min()
+    })
+  }
+}
+
+// A stray may be anywhere downstream. Blocking that before each collection saves holding windows.
+fn block_strays(edit watched: Sites, told: Map<Section, Span>, now: Moment) {
+  for section, span in told {
+    watched.block_unreleased(now, site => {
+      if site.is_reachable_from(section) { span.from } else { none }
+    })
+  }
 }
 
 fn Finder.section(self, name: Str) -> Section {

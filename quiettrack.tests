@@ -102,22 +102,22 @@ test "a silence that's too long, or an interruption, isn't quiet" {
     == ["A 0-10 start outage", "A 16-20 outage outage", "A 21-25 outage end"]
 }
 
-test "a refused message counts as an outage" {
-  var finder = Finder(setup_of("AB", "A"))
+test "a refused message counts as an outage, even where its train can't get" {
+  var finder = Finder(setup_of("AB S", "S"))
   finder.play("20")
   expect finder.play("21 1A01 A Z") fails Refusal.unknown_section("Z")
   finder.play("22; 30")
   expect finder.play("27 1A01 enters A") fails :late(minute(30))
   finder.play("31; 40")
   expect finder.push(minute(40), event_of(["", "in", "A"])) fails :no_label
-  finder.play("42; 50 vacant A")
+  finder.play("42; 50 vacant S")
   reports = finder.finish()
   expect reports.runs.is_empty()
   expect reports.lines() == [
-    "A 0-20 start outage",
-    "A 22-27 outage outage",
-    "A 31-40 outage outage",
-    "A 42-50 outage end",
+    "S 0-20 start outage",
+    "S 22-27 outage outage",
+    "S 31-40 outage outage",
+    "S 42-50 outage end",
   ]
 }
 
@@ -136,6 +136,48 @@ test "a late message leaves alone a window that was given out, but not another s
   finder.play("101; 200 vacant B; 200 vacant C")
   expect finder.finish().lines()
     == ["B 101-200 outage end", "C 0-50 start outage", "C 101-200 outage end"]
+}
+
+test "no window overlaps the train of a late step, before the step or after it" {
+  var finder = Finder(setup_of("ABC", "A B C"))
+  finder.play("100")
+  expect finder.play("50 1A01 A B") fails :late(minute(100))
+  finder.play("101; 200 vacant A; 200 vacant B; 200 vacant C")
+  expect finder.finish().lines()
+    == ["A 101-200 outage end", "B 0-50 start outage", "C 0-50 start outage"]
+}
+
+test "a refused message's train is lost once its section has been used or empty for max_unseen" {
+  words: List<Str> =
+    each(["", "enters", "A"], ["", "in", "A"], ["1A01", "A", "Z"], ["1A01", "Z", "A"])
+  var finder = Finder(setup_of("AB", "B"))
+  finder.play("20")
+  expect finder.push(minute(20), event_of(words)) fails _
+  expect finder.windows_after("21; 30 vacant B; 50 vacant A; 60") == ["B 0-20 start outage"]
+  finder.play("61; 100 vacant B")
+  expect finder.finish().lines() == ["B 61-100 outage end"]
+}
+
+test "a late message takes no earlier quiet time if its train is already followed" {
+  var finder = Finder(setup_of("ABC", "A"))
+  finder.play("70 2B02 enters A; 71 2B02 A B; 72 2B02 in B becomes 5B02")
+  expect finder.play("71 2B02 in B") fails :late(minute(72))
+  expect finder.finish().lines() == ["A 0-70 start 2B02"]
+}
+
+test "a late message's train may have come by any route, since each section was last checked" {
+  (news, lines) = each(
+    ("95 1A01 leaves B", "B 0-30 start outage, B 101-200 outage end"),
+    ("95 1A01 A C", "B 0-30 start outage, B 101-200 outage end"),
+    ("95 1A01 enters C", "B 0-95 start outage, B 101-200 outage end"),
+    ("30 1A01 leaves B", "B 101-200 outage end"),
+  )
+
+  var finder = Finder(setup_of("ABC", "B"))
+  finder.play("30 vacant B; 100")
+  expect finder.play(news) fails :late(minute(100))
+  finder.play("101; 200 vacant B")
+  expect finder.finish().lines().join(", ") == lines
 }
 
 test "every kind of message needs its labels" {

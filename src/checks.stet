@@ -6,7 +6,7 @@
 // train at a time, so any hidden train has moved on by then. Once the feed's horizon has passed the
 // check, that train would have been reported too.
 
-import ./feed { Feed }
+import ./feed { Feed, Limits }
 import ./track { Section }
 
 pub type Checks {
@@ -42,4 +42,11 @@ pub fn Checks.confirm_all(edit self) {
 // The earliest that a train which is still hidden could have been in the section.
 pub fn Checks.doubtful_since(self, section: Section) -> Moment {
   max(@confirmed[section], @earliest_stand)
+}
+
+// The same, for a train that a late message tells of. A check that came after the message's time
+// says nothing about that train, and the earlier ones aren't kept.
+pub fn Checks.doubtful_before(self, section: Section, at: Moment, limits: Limits) -> Moment {
+  since = @doubtful_since(section)
+  if since < at { since } else { at - limits.max_unseen - limits.max_stand }
 }

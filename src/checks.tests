@@ -1,5 +1,3 @@
-import ./feed { Limits }
-
 fn at(seconds: Int) -> Moment { Moment.from_seconds(seconds) }
 
 fn feed_at(seconds: Int) -> Feed {

@@ -23,6 +23,16 @@ pub fn Event.sections(self) -> List<Str> {
   }
 }
 
+// The train that the message is about, under the label that it had before.
+pub fn Event.label(self) -> Str? {
+  match self {
+    :step(step) => step.label
+    :enter(train) | :leave(train) | :seen(train) => train.label
+    :relabel(train) => train.label
+    :vacant(_) | :heartbeat => none
+  }
+}
+
 // Every label that the message has, old or new.
 spec fn Event.labels(self) -> [Text] {
   match self {

@@ -133,12 +133,14 @@ pub fn Sites.block_all(edit self, span: Span, cause: Cause) {
   for edit site in @all { site.timeline.block(span, cause) }
 }
 
-// Blocks every site for a message that was refused. If it's late, it may be older than a window
-// that was given out. That can't be taken back, but all the time since then is blocked.
-pub fn Sites.block_all_unreleased(edit self, span: Span) {
-  claim every site in @all { site.was_busy(site.unreleased(span)) }
-
-  for edit site in @all { site.timeline.block(site.unreleased(span), :outage) }
+// Blocks each site from the time that `since` gives for it, if any, because a message was refused.
+// A late one may be older than a window that was given out. That can't be taken back, but all the
+// time after it is blocked.
+pub fn Sites.block_unreleased(edit self, now: Moment, since: fn(Watched) -> Moment?) {
+  for edit site in @all {
+    from = since(site) else continue
+    site.timeline.block(site.unreleased(Span { from, until: now }), :outage)
+  }
 }
 
 // Takes out one site's windows that ended by `until`.

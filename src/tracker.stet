@@ -70,6 +70,11 @@ pub fn Tracker.sightings(self) -> List<Sighting> {
     .sorted_by(sighting => (sighting.at, sighting.run))
 }
 
+// Whether any train on the map has had this label.
+pub fn Tracker.follows(self, label: Str) -> Bool {
+  @trains.any((_, train) => train.labels.has(label))
+}
+
 // Catches up with the feed's clock, and gives up on the trains that are overdue.
 pub fn Tracker.advance(edit self, feed: Feed) {
   @feed = feed

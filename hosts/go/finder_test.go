@@ -105,7 +105,7 @@ func TestRefusedMessageIsAnOutage(t *testing.T) {
 		"late":       {Message{At: minute(9), Kind: Heartbeat}, ErrLate},
 		"section":    {Message{At: minute(11), Kind: Vacant, Section: "Z"}, ErrUnknownSection},
 		"no section": {Message{At: minute(11), Kind: Vacant}, ErrUnknownSection},
-		"no label":   {Message{At: minute(11), Kind: Enter, Section: "A"}, ErrMalformed},
+		"no label":   {Message{At: minute(11), Kind: Enter, Section: "D"}, ErrMalformed},
 		"kind":       {Message{At: minute(11), Kind: "jump"}, ErrMalformed},
 		"bytes":      {Message{At: minute(11), Kind: Enter, Label: "\xff", Section: "A"}, ErrMalformed},
 		"time":       {Message{At: minute(0).AddDate(300_000, 0, 0), Kind: Heartbeat}, ErrMalformed},
@@ -126,6 +126,16 @@ func TestRefusedMessageIsAnOutage(t *testing.T) {
 			})
 		})
 	}
+}
+
+func TestNoWindowOverlapsALateTrain(t *testing.T) {
+	finder := open(t, Message{At: minute(30), Kind: Heartbeat})
+	err := finder.Push(Message{At: minute(10), Kind: Step, Label: "1A01", From: "A", To: "B"})
+	expect(t, errors.Is(err, ErrLate), true)
+	push(t, finder, Message{At: minute(31), Kind: Heartbeat}, Message{At: minute(50), Kind: Vacant, Section: "B"})
+	expect(t, must(finder.Finish()).Windows, []Window{
+		{"bridge", minute(0), minute(10), Cause{Reason: StartOfRecord}, Cause{Reason: Outage}},
+	})
 }
 
 func TestInvalidSetup(t *testing.T) {

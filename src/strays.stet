@@ -1,0 +1,24 @@
+// Trains that only a refused message told of. Such a message can't be fitted into a run, but its
+// train may stand where it was put, or go anywhere from there, long after the feed is back.
+
+import ./checks { Checks }
+import ./timeline { Span }
+import ./track { Section }
+
+// For each section, from the first time that a stray was put there until the last.
+pub type Strays { pub readonly told: Map<Section, Span> }
+
+pub fn Strays.new() -> Strays { Strays { told: Map() } }
+
+pub fn Strays.add(edit self, section: Section, at: Moment) {
+  edit span = @told.get_or_insert(section, Span { from: at, until: at })
+  span.from = min(span.from, at)
+  span.until = max(span.until, at)
+}
+
+// Takes out each section whose strays have since moved on, and had time to be reported.
+pub fn Strays.take_lost(edit self, checks: Checks) -> Map<Section, Span> {
+  lost = @told.filter((section, span) => span.until < checks.doubtful_since(section))
+  @told.retain((section, _) => not lost.has(section))
+  lost
+}
