@@ -291,3 +291,13 @@ test "a hidden train is still in time exactly max_unseen after an outage" {
   finder.play("40 1A01 leaves B")
   expect finder.finish().lines().is_empty()
 }
+
+test "a train that left its section and came back may have been wherever it could return from" {
+  var finder = Finder(setup_of("ABCBA CD", "C D"))
+  finder.play("10 T enters A; 11 T A B; 15 vacant B; 20 T B A; 31 T leaves A")
+  finder.play("100 vacant C; 100 vacant D")
+  reports = finder.finish()
+  expect reports.lines() == ["C 0-11 start T?", "C 20-100 T? end", "D 0-100 start end"]
+  expect reports.runs[0].visits.map(visit => "{visit.section} {visit.evidence}")
+    == ["A reported", "B inferred", "C possible", "A possible", "B inferred", "A reported"]
+}

@@ -107,7 +107,31 @@ pub fn Track.on_any_route(self, from: Section, to: Section) -> List<Section> {
   ahead.keys().filter(section => behind.has(section))
 }
 
-// Given what `on_any_route` found, returns the sections that no route avoids.
+// The same, but for a train that may have turned back, or gone beyond `to` and returned.
+pub fn Track.on_any_path(self, from: Section, to: Section) -> List<Section> {
+  claim every path: [Section] {
+    if @is_path(path) and path[0] == from and path[path.size - 1] == to {
+      every i in 0..path.size { result.has(path[i]) }
+    }
+  }
+
+  ahead = search(@next, from, none)
+  behind = search(@previous, to, none)
+  prove every path: [Section] {
+    if @is_path(path) and path[0] == from and path[path.size - 1] == to {
+      every i in 0..path.size { ahead.has(path[i]) and behind.has(path[i]) }
+    }
+  } by {
+    prove every i in 0..path.size { ahead.has(path[i]) and behind.has(path[i]) } by {
+      found_forward(self, ahead, none, path, i)
+      found_backward(self, behind, none, path, i)
+    }
+  }
+
+  ahead.keys().filter(section => behind.has(section))
+}
+
+// Given what either of those finds, returns the sections that no route avoids.
 pub fn Track.on_every_route(self, sections: [Section], from: Section, to: Section) -> Set<Section> {
   nodes = Set.of(sections)
   start = nodes.position(from) else panic("a route has its start")

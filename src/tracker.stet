@@ -31,6 +31,9 @@ type Tracked {
   // Any step that was missed came after this.
   last_seen: Moment,
 
+  // Its section was first said to be vacant or to hold another train then, so it had moved on.
+  gone_by: Moment? = none,
+
   // The train is given up as lost when the feed's horizon passes this.
   deadline: Moment,
 }
@@ -42,6 +45,9 @@ pub type Tracker {
 
   // The trains that were last seen in each section, in order of arrival.
   occupants: List<List<RunId>>,
+
+  // When each section was last said to be vacant or to hold a train.
+  last_checked: List<Moment>,
   last_id: RunId = 0,
 
   // No train's deadline is before this, which saves looking at all of them for each message.
@@ -52,7 +58,8 @@ pub type Tracker {
 
 pub fn Tracker.new(take track: Track, feed: Feed) -> Tracker {
   occupants = List.filled(track.names.size, List<RunId>())
-  Tracker { track, feed, occupants, next_deadline: feed.now }
+  last_checked = List.filled(track.names.size, feed.now)
+  Tracker { track, feed, occupants, last_checked, next_deadline: feed.now }
 }
 
 pub fn Tracker.take_marks(edit self) -> List<Mark> { replace(edit @marks, []) }
@@ -91,9 +98,8 @@ pub fn Tracker.enter(edit self, label: Str, section: Section) {
 }
 
 pub fn Tracker.step(edit self, label: Str, from: Section, to: Section) {
-  id = @locate(label, from)
   if @track.has_link(from, to) {
-    @confirm(id)
+    id = @place(label, from)
     @depart(id)
     @arrive(id, to, @feed.now, :reported)
     @confirm(id)
@@ -103,6 +109,7 @@ pub fn Tracker.step(edit self, label: Str, from: Section, to: Section) {
   // The step skips some sections. If the map has no way between its ends, nothing says where the
   // train went, so we take it for two trains, which covers all that follows one and precedes the
   // other.
+  id = @locate(label, from)
   routes = @track.on_any_route(from, to)
   if routes.is_empty() {
     @end(id, :lost)
@@ -114,29 +121,37 @@ pub fn Tracker.step(edit self, label: Str, from: Section, to: Section) {
 }
 
 pub fn Tracker.leave(edit self, label: Str, section: Section) {
-  id = @locate(label, section)
-  @confirm(id)
-  @end(id, :left)
+  @end(@place(label, section), :left)
 }
 
-pub fn Tracker.see(edit self, label: Str, section: Section) { @confirm(@locate(label, section)) }
+pub fn Tracker.see(edit self, label: Str, section: Section) { _ = @place(label, section) }
 
 pub fn Tracker.relabel(edit self, label: Str, section: Section, new_label: Str) {
-  id = @locate(label, section)
-  @confirm(id)
+  id = @place(label, section)
   if new_label != label { @trains[id].labels.push(new_label) }
 }
 
 // The trains that were last seen in this section have gone, so they should be reported soon.
 pub fn Tracker.vacate(edit self, section: Section) {
+  @last_checked[section] = @feed.now
   for id in @occupants[section] {
-    @trains[id].deadline = min(@trains[id].deadline, @feed.now)
+    edit train = @trains[id]
+    train.gone_by = train.gone_by else @feed.now
+    train.deadline = min(train.deadline, @feed.now)
     @next_deadline = min(@next_deadline, @feed.now)
   }
 }
 
 pub fn Tracker.finish(edit self) {
   for id in @trains.keys().sorted() { @end(id, :unfinished) }
+}
+
+// Records that a train with this label is in the section now, and returns it.
+fn Tracker.place(edit self, label: Str, section: Section) -> RunId {
+  id = @locate(label, section)
+  @catch_up(id, section, [section])  // It may have left the section and come back.
+  @confirm(id)
+  id
 }
 
 // Returns the train that a message is about, having brought it to the section that's named.
@@ -163,13 +178,31 @@ fn Tracker.catch_up(edit self, id: RunId, to: Section, routes: [Section]) {
     every section in routes { @has_marked(section, old @trains[id].last_seen) }
   }
 
-  (from, since) = (@trains[id].section, @trains[id].last_seen)
-  if from == to { return }
+  from = @trains[id].section
+  if @has_left(id, routes) {
+    direct = Set.of(routes)
+    detours = @track.on_any_path(from, to).filter(section => not direct.has(section))
+    if not detours.is_empty() { return @fill_in(id, to, routes + detours) }
+  }
 
+  if from != to { @fill_in(id, to, routes) }
+}
+
+// Whether the train has nowhere on its routes that it could have stood since it moved on. A section
+// that's cleared at the very time of the train's report shows only the order of the two messages.
+fn Tracker.has_left(self, id: RunId, routes: [Section]) -> Bool {
+  gone_by = @trains[id].gone_by else return false
+  gone_by < @feed.now and routes.all(section => @last_checked[section] >= gone_by)
+}
+
+fn Tracker.fill_in(edit self, id: RunId, to: Section, sections: [Section]) {
+  claim every section in sections { @has_marked(section, old @trains[id].last_seen) }
+
+  (from, since) = (@trains[id].section, @trains[id].last_seen)
   @trains[id].evidence = :inferred
   @depart(id)
-  unavoidable = @track.on_every_route(routes, from, to)
-  for section in routes {
+  unavoidable = @track.on_every_route(sections, from, to)
+  for section in sections {
     evidence: Evidence = if unavoidable.has(section) { :inferred } else { :possible }
     @mark(id, section, :within(since), evidence)
     if section == from or section == to { continue }
@@ -217,6 +250,8 @@ fn Tracker.confirm(edit self, id: RunId) {
   @mark(id, @trains[id].section, :within(@trains[id].last_seen), :reported)
   edit train = @trains[id]
   train.last_seen = @feed.now
+  train.gone_by = none
+  @last_checked[train.section] = @feed.now
   train.deadline = @feed.now + @feed.limits.max_stand
   @next_deadline = min(@next_deadline, train.deadline)
 }
@@ -226,6 +261,7 @@ fn Tracker.arrive(edit self, id: RunId, section: Section, entered: Moment, evide
   @occupants[section].push(id)
   edit train = @trains[id]
   train.section = section
+  train.gone_by = none
   train.entered = entered
   train.evidence = evidence
 }

@@ -179,3 +179,45 @@ test "a step that goes nowhere leaves the train where it is" {
   tracker.leave("1A01", a)
   expect tracker.stories() == ["1A01 entered, A 0-0 reported, left"]
 }
+
+test "a train that's reported where it was known to have left has been away and come back" {
+  var tracker = tracker_of("ABCBA CD")
+  tracker.enter("1A01", b)
+  tracker.wait_until(4)
+  if each(true, false) { tracker.vacate(b) } else { tracker.enter("2B02", b) }
+  tracker.wait_until(9)
+  tracker.leave("1A01", b)
+  expect tracker.stories()
+    == ["1A01 entered, B 0-9 inferred, C 0-9 possible, A 0-9 possible, B 0-9 inferred, left"]
+}
+
+test "a train has gone beyond its routes only if it had nowhere on them to wait" {
+  (checked, story) = each(
+    ("AB", "A 0-9 inferred, B 0-9 inferred, C 0-9 inferred"),
+    ("BCA", "A 0-9 inferred, B 0-9 inferred, C 0-9 inferred"),
+    ("ABCA", "A 0-9 inferred, B 0-9 inferred, D 0-9 possible, C 0-9 inferred"),
+  )
+
+  var tracker = tracker_of("ABCDC")
+  tracker.enter("1A01", a)
+  for i, letter in checked.bytes {
+    tracker.wait_until(i + 1)
+    tracker.vacate(letter - 'A')
+  }
+
+  tracker.wait_until(9)
+  if each(true, false) { tracker.step("1A01", a, c) }
+  tracker.leave("1A01", c)
+  expect tracker.stories() == ["1A01 entered, {story}, left"]
+}
+
+test "a section that's cleared at the time of its train's step shows no detour" {
+  var tracker = tracker_of("ABCBA")
+  tracker.enter("1A01", b)
+  tracker.wait_until(4)
+  tracker.vacate(b)
+  tracker.step("1A01", b, a)
+  tracker.wait_until(9)
+  tracker.leave("1A01", a)
+  expect tracker.stories() == ["1A01 entered, B 0-4 reported, A 4-9 reported, left"]
+}
