@@ -15,6 +15,9 @@ const max_unseen = 6
 const max_stand = 60
 const longest_outage = 8
 
+// Several trains may have this label at once. Each of the others has its own.
+pub const shared_label = "0Z00"
+
 pub data Stay {
   train: Int,
   section: Text,
@@ -37,8 +40,20 @@ pub type Railway {
   up_since: Int = 0,
 }
 
-// `stay` is the one that's under way. A train never comes back to a section in its `path`.
-type RealTrain { stay: Stay, path: List<Text>, news: News, heard: Int }
+type RealTrain {
+  // The stay that's under way.
+  stay: Stay,
+
+  // Where it has been since it entered, and since it was last reported.
+  path: List<Text>,
+  trail: List<Text>,
+
+  // When the feed first showed that it had left the start of its trail.
+  gone_by: Int? = none,
+  can_reverse: Bool,
+  news: News = :current,
+  heard: Int,
+}
 
 // The limits promise that a train that's `overdue` is reported in time, so the feed sees to that.
 type News =
@@ -64,12 +79,15 @@ pub fn Railway.run(seed: u64, loss_percent: Int) -> Railway {
 
 fn random_setup(edit rng: Rng) -> Setup {
   sections: List<Text> = ["A", "B", "C", "D", "E", "F", "G"]
-  is_two_way = rng.below(3) == 0
+  is_two_way = rng.below(2) == 0
   var links = List<Link>()
   for i, from in sections {
     for to in sections[i + 1..].first_items(3) {
-      if rng.below(2) == 0 { links.push(Link { from, to }) }
-      if is_two_way and rng.below(3) == 0 { links.push(Link { from: to, to: from }) }
+      is_linked = rng.below(2) == 0
+      if is_linked { links.push(Link { from, to }) }
+      if is_two_way and rng.below(3) < (if is_linked { 2 } else { 1 }) {
+        links.push(Link { from: to, to: from })
+      }
     }
   }
 
@@ -107,7 +125,7 @@ fn Railway.tick(edit self) {
   }
 
   section = @any_section()
-  if @is_free(section) and @chance(30) { @messages.push((@now, :vacant(section))) }
+  if @is_free(section) and @chance(30) { @deliver(:vacant(section)) }
   if @loss_percent > 0 and @now < last_tick - longest_outage and @chance(2) {
     @up_since = @now + max_silence + 1 + @rng.below(longest_outage - max_silence)
     @outages.push((@now, @up_since))
@@ -125,13 +143,30 @@ fn RealTrain.position(self) -> Position {
   Position { label: @stay.last_label, section: @stay.section }
 }
 
+fn RealTrain.shares_label(self) -> Bool { @stay.last_label == shared_label }
+
+fn Railway.deliver(edit self, event: Event) {
+  @messages.push((@now, event))
+  for edit train in @trains {
+    if event.sections().has(train.trail[0]) { train.gone_by = train.gone_by else @now }
+  }
+}
+
+// The library takes a label for the one train that fits, so the feed mustn't make that a wrong one.
+// It loses only the steps of a train with the shared label, and not while another's is missing.
+fn Railway.may_miss(self, i: Int, event: Event) -> Bool {
+  if not @trains[i].shares_label() { return true }
+  event is :step(_) and @trains.all(train => not train.shares_label() or train.news == :current)
+}
+
 fn Railway.send(edit self, i: Int, event: Event, is_missed: Bool) {
+  if not is_missed { @deliver(event) }
   edit train = @trains[i]
   if not is_missed {
-    @messages.push((@now, event))
     (train.news, train.heard) = (:current, @now)
+    (train.trail, train.gone_by) = ([train.stay.section], none)
   } else if train.news == :current {
-    train.news = :hidden
+    train.news = if train.shares_label() { :overdue(@now) } else { :hidden }
   } else if train.news == :hidden and event is :step(_) {
     train.news = :overdue(@now)
   }
@@ -141,7 +176,7 @@ fn Railway.add_train(edit self, is_missed: Bool) {
   section = @any_section()
   if not @is_free(section) { return }
   @train_count += 1
-  label = "T{@train_count}"
+  label: Text = if not is_missed and @chance(30) { shared_label } else { "T{@train_count}" }
   stay = Stay {
     train: @train_count,
     section,
@@ -151,11 +186,13 @@ fn Railway.add_train(edit self, is_missed: Bool) {
     last_label: label,
   }
 
-  @trains.push(RealTrain { stay, path: [section], news: :current, heard: @now })
+  can_reverse = @chance(50)
+  @trains.push(RealTrain { stay, path: [section], trail: [section], can_reverse, heard: @now })
   @send(@trains.size - 1, :enter(Position { label, section }), is_missed)
 }
 
 fn Railway.relabel(edit self, i: Int) {
+  if @trains[i].shares_label() { return }
   Position { label, section } = @trains[i].position()
   new_label = "{label}x"
   @trains[i].stay.last_label = new_label
@@ -165,23 +202,38 @@ fn Railway.relabel(edit self, i: Int) {
 // Moves a train on if its way is free, or takes it off the map at the end of its line.
 fn Railway.advance(edit self, i: Int) {
   Position { label, section: from } = @trains[i].position()
-  ways = @setup.links.filter(link => link.from == from and not @trains[i].path.has(link.to))
+  ways = @setup.links.filter(link => {
+    link.from == from and (@trains[i].can_reverse or not @trains[i].path.has(link.to))
+  })
+
   if ways.is_empty() or @chance(10) { return @remove_train(i) }
 
   to = ways[@rng.below(ways.size)].to
   if not @is_free(to) { return }
+
+  // No program could notice a train coming back unreported, unless it was known to have gone.
+  step = Event.step(Step { label, from, to })
+  is_return = @trains[i].trail.has(to)
+  is_shown = to == @trains[i].trail[0] and @trains[i].gone_by is some(at) and at < @now
+  must_send = not @may_miss(i, step) or (is_return and not is_shown)
+  if (must_send or is_return) and not @is_up() { return }
+
   edit train = @trains[i]
   @stays.push(Stay { ..train.stay, until: @now })
   train.stay = Stay { ..train.stay, section: to, from: @now, first_label: label }
   train.path.push(to)
-  @send(i, :step(Step { label, from, to }), @misses())
+  train.trail.push(to)
+  is_missed = not must_send and (@misses() or (is_return and @chance(50)))
+  @send(i, step, is_missed)
+  if is_missed and is_return { @report_position(i) }
 }
 
 // A hidden train that left without a word couldn't be detected by any program, so it waits.
 fn Railway.remove_train(edit self, i: Int) {
   is_missed = @misses()
-  if is_missed and @trains[i].news != :current { return }
-  @send(i, :leave(@trains[i].position()), is_missed)
+  leave = Event.leave(@trains[i].position())
+  if is_missed and (@trains[i].news != :current or not @may_miss(i, leave)) { return }
+  @send(i, leave, is_missed)
   @stays.push(Stay { ..@trains.remove(i).stay, until: @now })
 }
 
