@@ -31,11 +31,13 @@
 - A route doesn't come back to its start or go beyond its end. But if a train's section was said to be
   vacant or to hold another train before its next report, and every section on its routes has been
   since, then it may have turned back. Every section on any path between its two reports then counts.
-- Labels needn't be unique. `Enter` always starts a run. Any other message is about the train with
-  that label in that section, or else the only one with it that could have got there, or else a new
-  train, whose run begins as found.
+- Labels needn't be unique. `Enter` always starts a run. Any other message is about the latest
+  train with that label in that section, or else the only one with it that could have got there, or
+  else a new train, whose run begins as found. So is a step that skips sections, if several
+  trains with its label were last seen in its first.
 - A found train may have been in any section that leads to it, since that section was last used
-  `max_unseen` or more ago.
+  `max_unseen` or more ago. If it's found by a step that skips sections, that goes for the step's end
+  too, though its visits on the way reach back only about `max_unseen`.
 - A train is lost `max_unseen` after another comes into its section or that's said to be vacant, or
   `max_stand` plus `max_unseen` after its last report. Every section that it could get to is busy from
   that report until it's lost, or until the end of the record if that comes first.

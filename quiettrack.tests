@@ -194,9 +194,26 @@ test "every kind of message needs its labels" {
   expect finder.push(minute(1), event_of(words)) fails :no_label
 }
 
-test "a train that's found by a step over several sections may have taken max_unseen on them" {
+test "a train that's found by a step over several sections may have stood in one for long" {
   var finder = Finder(setup_of("ABC", "B"))
-  finder.play("30 1A01 A C; 31 1A01 leaves C; 60 vacant B")
+  finder.play("5 vacant B; 10 1A01 enters A; 12 vacant A; 40; 100 1A01 A C; 101 1A01 leaves C")
+  finder.play("200 vacant B")
+  reports = finder.finish()
+  expect reports.lines() == ["B 0-5 start 1A01?", "B 100-200 1A01? end"]
+  expect reports.runs[1].visits.map(visit => visit.from) == [minute(100), minute(90), minute(90)]
+}
+
+test "a step over several sections may be that of either train with its label there" {
+  var finder = Finder(setup_of("ABC", "B"))
+  finder.play("5 vacant B; 20 0Z00 enters A; 30 0Z00 enters A; 31 0Z00 A C; 32 0Z00 leaves C; 45")
+  expect finder.tracker.sightings().map(seen => (seen.run, seen.section)) == [(2, 0)]
+  finder.play("50 0Z00 leaves A; 60 vacant B")
+  expect finder.finish().lines() == ["B 0-5 start 0Z00?", "B 45-60 0Z00? end"]
+}
+
+test "a train that's found by a step with no route may have gone on for max_unseen" {
+  var finder = Finder(setup_of("AB C", "B"))
+  finder.play("30 1A01 A C; 60 vacant B")
   expect finder.finish().lines() == ["B 0-20 start 1A01?", "B 30-60 1A01? end"]
 }
 

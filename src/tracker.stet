@@ -106,15 +106,21 @@ pub fn Tracker.step(edit self, label: Str, from: Section, to: Section) {
     return
   }
 
-  // The step skips some sections. If the map has no way between its ends, nothing says where the
-  // train went, so we take it for two trains, which covers all that follows one and precedes the
-  // other.
-  id = @locate(label, from)
+  // The step skips some sections, so its train may have left the first long ago. If several with
+  // its label were last seen there, it could be any of them, so they all stay where they are.
+  known_ids = @last_id
+  namesakes = @occupants[from].count(id => @trains[id].label() == label)
+  id = if namesakes > 1 { @discover(label, from) } else { @locate(label, from) }
+
+  // If the map has no way between its ends, nothing says where the train went, so we take it for
+  // two trains, which covers all that follows one and precedes the other.
   routes = @track.on_any_route(from, to)
   if routes.is_empty() {
     @end(id, :lost)
     @confirm(@discover(label, to))
   } else {
+    // A train that this step finds may have been hidden on the way, as well as before it.
+    if id > known_ids { @mark(id, to, :upstream, :possible) }
     @catch_up(id, to, routes)
     @confirm(id)
   }
@@ -131,16 +137,7 @@ pub fn Tracker.relabel(edit self, label: Str, section: Section, new_label: Str) 
   if new_label != label { @trains[id].labels.push(new_label) }
 }
 
-// The trains that were last seen in this section have gone, so they should be reported soon.
-pub fn Tracker.vacate(edit self, section: Section) {
-  @last_checked[section] = @feed.now
-  for id in @occupants[section] {
-    edit train = @trains[id]
-    train.gone_by = train.gone_by else @feed.now
-    train.deadline = min(train.deadline, @feed.now)
-    @next_deadline = min(@next_deadline, @feed.now)
-  }
-}
+pub fn Tracker.vacate(edit self, section: Section) { @displace(section, none) }
 
 pub fn Tracker.finish(edit self) {
   for id in @trains.keys().sorted() { @end(id, :unfinished) }
@@ -251,13 +248,24 @@ fn Tracker.confirm(edit self, id: RunId) {
   edit train = @trains[id]
   train.last_seen = @feed.now
   train.gone_by = none
-  @last_checked[train.section] = @feed.now
   train.deadline = @feed.now + @feed.limits.max_stand
   @next_deadline = min(@next_deadline, train.deadline)
+  @displace(train.section, id)
+}
+
+// The trains that came into this section before `by` have gone, so they should be reported soon.
+fn Tracker.displace(edit self, section: Section, by: RunId?) {
+  @last_checked[section] = @feed.now
+  for id in @occupants[section] {
+    if id == by { break }
+    edit train = @trains[id]
+    train.gone_by = train.gone_by else @feed.now
+    train.deadline = min(train.deadline, @feed.now)
+    @next_deadline = min(@next_deadline, @feed.now)
+  }
 }
 
 fn Tracker.arrive(edit self, id: RunId, section: Section, entered: Moment, evidence: Evidence) {
-  @vacate(section)
   @occupants[section].push(id)
   edit train = @trains[id]
   train.section = section

@@ -221,3 +221,11 @@ test "a section that's cleared at the time of its train's step shows no detour" 
   tracker.leave("1A01", a)
   expect tracker.stories() == ["1A01 entered, B 0-4 reported, A 4-9 reported, left"]
 }
+
+test "a step over several sections doesn't displace the train that's now in its first" {
+  var tracker = tracker_of("ABC")
+  tracker.enter("2B02", a)
+  tracker.step("1A01", a, c)
+  tracker.wait_until(50)
+  expect tracker.stories().is_empty()
+}

@@ -148,7 +148,7 @@ fn RealTrain.shares_label(self) -> Bool { @stay.last_label == shared_label }
 fn Railway.deliver(edit self, event: Event) {
   @messages.push((@now, event))
   for edit train in @trains {
-    if event.sections().has(train.trail[0]) { train.gone_by = train.gone_by else @now }
+    if event.sections().last() == train.trail[0] { train.gone_by = train.gone_by else @now }
   }
 }
 
@@ -224,8 +224,17 @@ fn Railway.advance(edit self, i: Int) {
   train.path.push(to)
   train.trail.push(to)
   is_missed = not must_send and (@misses() or (is_return and @chance(50)))
-  @send(i, step, is_missed)
+  @send(i, if is_missed or is_return or @chance(70) { step } else { @long_step(i) }, is_missed)
   if is_missed and is_return { @report_position(i) }
+}
+
+// The latest step, said as one with those that were missed before it. Along a link it would be
+// taken at its word, so then it's said as it was.
+fn Railway.long_step(self, i: Int) -> Event {
+  trail = @trains[i].trail
+  (start, last, to) = (trail[0], trail[trail.size - 2], trail[trail.size - 1])
+  from = if @setup.links.has(Link { from: start, to }) { last } else { start }
+  :step(Step { label: @trains[i].stay.last_label, from, to })
 }
 
 // A hidden train that left without a word couldn't be detected by any program, so it waits.
