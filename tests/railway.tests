@@ -27,18 +27,32 @@ pub data Stay {
   last_label: Text,
 }
 
+pub data Faults {
+  loss_percent: Int = 0,
+
+  // How many of the messages that aren't lost are late or garbled, and so refused.
+  refusal_percent: Int = 0,
+  longest_delay: Int = max_unseen - 1,
+}
+
+// What the service does with the library.
+pub type Call = push(Int, Event) | refused(Int, Event) | interrupt | collect
+
 pub type Railway {
   pub setup: Setup,
   pub stays: List<Stay> = [],
-  pub messages: List<(Int, Event)> = [],
+  pub calls: List<Call> = [],
   pub outages: List<(Int, Int)> = [],
   rng: Rng,
-  loss_percent: Int,
+  faults: Faults,
+  delayed: List<Delayed> = [],
   trains: List<RealTrain> = [],
   train_count: Int = 0,
   now: Int = 0,
   up_since: Int = 0,
 }
+
+type Delayed { event: Event, sent: Int, due: Int }
 
 type RealTrain {
   // The stay that's under way.
@@ -62,11 +76,11 @@ type News =
   | overdue(Int)  // At this tick, it left a section where nobody knew it to be.
 
 // With no loss there are no outages either, and the map starts empty.
-pub fn Railway.run(seed: u64, loss_percent: Int) -> Railway {
+pub fn Railway.run(seed: u64, faults: Faults) -> Railway {
   var rng = random.new(seed)
   setup = random_setup(edit rng)
-  var railway = Railway { setup, rng, loss_percent }
-  if loss_percent > 0 { railway.add_train(is_missed: true) }
+  var railway = Railway { setup, rng, faults }
+  if faults.loss_percent > 0 { railway.add_train(is_missed: true) }
   for tick in 1..last_tick {
     railway.now = tick
     railway.tick()
@@ -108,11 +122,15 @@ fn Railway.is_free(self, section: Str) -> Bool {
 }
 
 fn Railway.chance(edit self, percent: Int) -> Bool { @rng.below(100) < percent }
-fn Railway.misses(edit self) -> Bool { not @is_up() or @chance(@loss_percent) }
+fn Railway.misses(edit self) -> Bool { not @is_up() or @chance(@faults.loss_percent) }
 fn Railway.any_section(edit self) -> Text { @setup.sections[@rng.below(@setup.sections.size)] }
 
 fn Railway.tick(edit self) {
-  if @is_up() { @messages.push((@now, :heartbeat)) }
+  if @is_up() {
+    @deliver(:heartbeat)
+    @deliver_delayed(@now)
+  }
+
   if @chance(6) { @add_train(@misses()) }
   for i in reverse 0..@trains.size {
     if @chance(2) { @relabel(i) }
@@ -126,10 +144,15 @@ fn Railway.tick(edit self) {
 
   section = @any_section()
   if @is_free(section) and @chance(30) { @deliver(:vacant(section)) }
-  if @loss_percent > 0 and @now < last_tick - longest_outage and @chance(2) {
-    @up_since = @now + max_silence + 1 + @rng.below(longest_outage - max_silence)
-    @outages.push((@now, @up_since))
-  }
+  if @faults.loss_percent > 0 and @now < last_tick - longest_outage and @chance(2) { @go_down() }
+}
+
+// An outage that's too short to show as a silence is announced.
+fn Railway.go_down(edit self) {
+  length = 1 + @rng.below(longest_outage)
+  if length <= max_silence { @calls.push(:interrupt) }
+  @up_since = @now + length
+  @outages.push((@now, @up_since))
 }
 
 fn Railway.must_report(self, train: RealTrain) -> Bool {
@@ -146,10 +169,40 @@ fn RealTrain.position(self) -> Position {
 fn RealTrain.shares_label(self) -> Bool { @stay.last_label == shared_label }
 
 fn Railway.deliver(edit self, event: Event) {
-  @messages.push((@now, event))
+  @calls.push(:push(@now, event))
+
+  // A window that's been collected can't allow for a message that's later than the limits say.
+  if @delayed.all(message => message.sent > @now - max_unseen) { @calls.push(:collect) }
   for edit train in @trains {
     if event.sections().last() == train.trail[0] { train.gone_by = train.gone_by else @now }
   }
+}
+
+fn Railway.deliver_delayed(edit self, due: Int) {
+  for message in @delayed.filter(message => message.due <= due) {
+    @calls.push(:refused(message.sent, message.event))
+    @outages.push((message.sent, @now))
+  }
+
+  @delayed.retain(message => message.due > due)
+}
+
+// Sends a train's message late, or without its label. The library was still told of the train, so
+// the feed owes it nothing more, and the train may go on to leave without a word.
+fn Railway.spoil(edit self, i: Int, event: Event) {
+  @trains[i].heard = @now
+  if @chance(50) {
+    due = @now + 1 + @rng.below(@faults.longest_delay)
+    @delayed.push(Delayed { event, sent: @now, due })
+    return
+  }
+
+  @calls.push(:refused(@now, match event {
+    :step(step) => :step(Step { ..step, label: "" })
+    :enter(train) => :enter(Position { ..train, label: "" })
+    :leave(train) => :leave(Position { ..train, label: "" })
+    else => :seen(Position { ..@trains[i].position(), label: "" })
+  }))
 }
 
 // The library takes a label for the one train that fits, so the feed mustn't make that a wrong one.
@@ -157,6 +210,13 @@ fn Railway.deliver(edit self, event: Event) {
 fn Railway.may_miss(self, i: Int, event: Event) -> Bool {
   if not @trains[i].shares_label() { return true }
   event is :step(_) and @trains.all(train => not train.shares_label() or train.news == :current)
+}
+
+// Sends a message that the limits don't depend on, so it may be refused.
+fn Railway.offer(edit self, i: Int, event: Event, is_missed: Bool) {
+  may_spoil = not is_missed and @trains[i].news == :current and not @trains[i].shares_label()
+  if may_spoil and @chance(@faults.refusal_percent) { return @spoil(i, event) }
+  @send(i, event, is_missed)
 }
 
 fn Railway.send(edit self, i: Int, event: Event, is_missed: Bool) {
@@ -188,7 +248,7 @@ fn Railway.add_train(edit self, is_missed: Bool) {
 
   can_reverse = @chance(50)
   @trains.push(RealTrain { stay, path: [section], trail: [section], can_reverse, heard: @now })
-  @send(@trains.size - 1, :enter(Position { label, section }), is_missed)
+  @offer(@trains.size - 1, :enter(Position { label, section }), is_missed)
 }
 
 fn Railway.relabel(edit self, i: Int) {
@@ -196,7 +256,7 @@ fn Railway.relabel(edit self, i: Int) {
   Position { label, section } = @trains[i].position()
   new_label = "{label}x"
   @trains[i].stay.last_label = new_label
-  @send(i, :relabel(Relabeling { label, section, new_label }), @misses())
+  @offer(i, :relabel(Relabeling { label, section, new_label }), @misses())
 }
 
 // Moves a train on if its way is free, or takes it off the map at the end of its line.
@@ -224,8 +284,12 @@ fn Railway.advance(edit self, i: Int) {
   train.path.push(to)
   train.trail.push(to)
   is_missed = not must_send and (@misses() or (is_return and @chance(50)))
-  @send(i, if is_missed or is_return or @chance(70) { step } else { @long_step(i) }, is_missed)
-  if is_missed and is_return { @report_position(i) }
+  if is_return {
+    @send(i, step, is_missed)
+    if is_missed { @report_position(i) }
+  } else {
+    @offer(i, if is_missed or @chance(70) { step } else { @long_step(i) }, is_missed)
+  }
 }
 
 // The latest step, said as one with those that were missed before it. Along a link it would be
@@ -242,19 +306,20 @@ fn Railway.remove_train(edit self, i: Int) {
   is_missed = @misses()
   leave = Event.leave(@trains[i].position())
   if is_missed and (@trains[i].news != :current or not @may_miss(i, leave)) { return }
-  @send(i, leave, is_missed)
+  @offer(i, leave, is_missed)
   @stays.push(Stay { ..@trains.remove(i).stay, until: @now })
 }
 
 // Ends the record by saying what's in each section, though a train that's just hidden stays so.
 fn Railway.take_stock(edit self) {
-  @messages.push((@now, :heartbeat))
+  @deliver(:heartbeat)
+  @deliver_delayed(Int.max_value())
   for i in 0..@trains.size {
     if @trains[i].news != :hidden { @report_position(i) }
     @stays.push(Stay { ..@trains[i].stay, until: @now })
   }
 
-  for section in @setup.sections {
-    if @is_free(section) { @messages.push((@now, :vacant(section))) }
+  for section in copy @setup.sections {
+    if @is_free(section) { @deliver(:vacant(section)) }
   }
 }

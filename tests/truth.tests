@@ -3,13 +3,17 @@
 import /quiettrack { Finder, Reports }
 import /src/causes { Cause }
 import /src/sites { Site, Window }
-import ./railway { Railway, Stay, last_tick }
+import ./railway { Faults, Railway, Stay, last_tick }
 
 fn replay(world: Railway, collect_every: Int) -> Reports {
   var finder = Finder(world.setup), batches = List<Reports>()
-  for i, (tick, event) in world.messages {
-    finder.push(Moment.from_seconds(tick), event)
-    if i % collect_every == 0 { batches.push(finder.collect()) }
+  for i, call in world.calls {
+    match call {
+      :push(tick, event) => finder.push(Moment.from_seconds(tick), event)
+      :refused(tick, event) => expect finder.push(Moment.from_seconds(tick), event) fails _
+      :interrupt => finder.interrupt()
+      :collect => if i % collect_every == 0 { batches.push(finder.collect()) }
+    }
   }
 
   batches.push(finder.finish())
@@ -24,8 +28,7 @@ fn overlaps(window: Window, from: Int, until: Int) -> Bool {
 // A site's name is its sections.
 fn is_in_site(stay: Stay, site: Str) -> Bool { site.contains(stay.section) }
 
-test "no window overlaps a real train or an outage, whatever the feed loses" (seed: u64) {
-  world = Railway.run(seed, each(3, 15, 50))
+fn expect_safe_windows(world: Railway) {
   for window in replay(world, 1).windows {
     for stay in world.stays {
       expect not (is_in_site(stay, window.site) and overlaps(window, stay.from, stay.until))
@@ -35,8 +38,16 @@ test "no window overlaps a real train or an outage, whatever the feed loses" (se
   }
 }
 
+fn any_faults() -> Faults {
+  Faults { loss_percent: each(0, 3, 15, 50), refusal_percent: each(0, 5), longest_delay: 20 }
+}
+
+test "no window overlaps a real train or an outage, whatever the feed loses or spoils" (seed: u64) {
+  expect_safe_windows(Railway.run(seed, any_faults()))
+}
+
 test "how often reports are collected doesn't change them" (seed: u64) {
-  world = Railway.run(seed, 15)
+  world = Railway.run(seed, Faults { loss_percent: 15, refusal_percent: each(0, 5) })
   expect replay(world, 1) == replay(world, 1_000_000)
 }
 
@@ -53,7 +64,7 @@ fn true_gaps(world: Railway, site: Str) -> List<(Int, Int)> {
 }
 
 test "with a perfect feed, the windows are exactly the true gaps" (seed: u64) {
-  world = Railway.run(seed, 0)
+  world = Railway.run(seed, Faults {})
   windows = replay(world, 1).windows
   for site in world.setup.sites {
     found = windows.filter(window => window.site == site.name)
@@ -62,7 +73,7 @@ test "with a perfect feed, the windows are exactly the true gaps" (seed: u64) {
 }
 
 test "with a perfect feed, each window names the trains that opened and closed it" (seed: u64) {
-  world = Railway.run(seed, 0)
+  world = Railway.run(seed, Faults {})
   for window in replay(world, 1).windows {
     stays = world.stays.filter(stay => is_in_site(stay, window.site))
     (from, until) = (window.from.seconds(), window.until.seconds())
@@ -81,7 +92,7 @@ test "with a perfect feed, each window names the trains that opened and closed i
 }
 
 test "with a perfect feed, each train is one run with its true visits" (seed: u64) {
-  world = Railway.run(seed, 0)
+  world = Railway.run(seed, Faults {})
   runs = replay(world, 1).runs
   expect runs.map(run => run.id).sorted() == Set.of(world.stays.map(it => it.train)).keys().sorted()
   for run in runs {
@@ -97,7 +108,7 @@ test "with a perfect feed, each train is one run with its true visits" (seed: u6
 test "most of the quiet time is still found when a few messages are lost" {
   var found = 0, quiet = 0
   for seed in 0..40 {
-    world = Railway.run(u64(seed), 3)
+    world = Railway.run(u64(seed), Faults { loss_percent: 3 })
     found += replay(world, 50).windows.sum(window => (window.until - window.from).seconds())
     quiet += world.setup.sites.sum(site => true_gaps(world, site.name).sum(gap => gap.1 - gap.0))
   }
