@@ -37,7 +37,7 @@
   trains with its label were last seen in its first.
 - A found train may have been in any section that leads to it, since that section was last used
   `max_unseen` or more ago. If it's found by a step that skips sections, that goes for the step's end
-  too, though its visits on the way reach back only about `max_unseen`.
+  too. Its visits on the way then reach back only about `max_unseen`, so they're called possible.
 - A train is lost `max_unseen` after another comes into its section or that's said to be vacant, or
   `max_stand` plus `max_unseen` after its last report. Every section that it could get to is busy from
   that report until it's lost, or until the end of the record if that comes first.

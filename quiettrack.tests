@@ -200,7 +200,8 @@ test "a train that's found by a step over several sections may have stood in one
   finder.play("200 vacant B")
   reports = finder.finish()
   expect reports.lines() == ["B 0-5 start 1A01?", "B 100-200 1A01? end"]
-  expect reports.runs[1].visits.map(visit => visit.from) == [minute(100), minute(90), minute(90)]
+  expect reports.runs[1].visits.map(it => "{it.section} {it.from.seconds() / 60} {it.evidence}")
+    == ["A 100 inferred", "B 90 possible", "C 90 inferred"]
 }
 
 test "a step over several sections may be that of either train with its label there" {

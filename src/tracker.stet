@@ -119,10 +119,18 @@ pub fn Tracker.step(edit self, label: Str, from: Section, to: Section) {
     @end(id, :lost)
     @confirm(@discover(label, to))
   } else {
-    // A train that this step finds may have been hidden on the way, as well as before it.
-    if id > known_ids { @mark(id, to, :upstream, :possible) }
     @catch_up(id, to, routes)
+    if id > known_ids { @doubt_past(id) }
     @confirm(id)
+  }
+}
+
+// A train that's found by a step that skips sections may have been hidden on the way, so it may
+// have crossed them before the times of its visits.
+fn Tracker.doubt_past(edit self, id: RunId) {
+  @mark(id, @trains[id].section, :upstream, :possible)
+  for i, edit visit in @trains[id].past {
+    if i > 0 { visit.evidence = :possible }
   }
 }
 

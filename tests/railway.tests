@@ -43,6 +43,9 @@ pub type Railway {
   pub stays: List<Stay> = [],
   pub calls: List<Call> = [],
   pub outages: List<(Int, Int)> = [],
+
+  // The trains that no program could follow all the way, given what the feed left out.
+  pub untraceable: Set<Int> = Set(),
   rng: Rng,
   faults: Faults,
   delayed: List<Delayed> = [],
@@ -61,6 +64,9 @@ type RealTrain {
   // Where it has been since it entered, and since it was last reported.
   path: List<Text>,
   trail: List<Text>,
+
+  // When it left the start of its trail.
+  moved: Int = 0,
 
   // When the feed first showed that it had left the start of its trail.
   gone_by: Int? = none,
@@ -135,6 +141,12 @@ fn Railway.tick(edit self) {
   for i in reverse 0..@trains.size {
     if @chance(2) { @relabel(i) }
     if @chance(25) { @advance(i) }
+  }
+
+  for train in @trains {
+    if train.trail.size > 1 and @now - train.moved >= max_unseen {
+      @untraceable.add(train.stay.train)
+    }
   }
 
   if not @is_up() { return }
@@ -215,8 +227,9 @@ fn Railway.may_miss(self, i: Int, event: Event) -> Bool {
 // Sends a message that the limits don't depend on, so it may be refused.
 fn Railway.offer(edit self, i: Int, event: Event, is_missed: Bool) {
   may_spoil = not is_missed and @trains[i].news == :current and not @trains[i].shares_label()
-  if may_spoil and @chance(@faults.refusal_percent) { return @spoil(i, event) }
-  @send(i, event, is_missed)
+  is_spoiled = may_spoil and @chance(@faults.refusal_percent)
+  if (is_missed or is_spoiled) and event is not :step(_) { @untraceable.add(@trains[i].stay.train) }
+  if is_spoiled { @spoil(i, event) } else { @send(i, event, is_missed) }
 }
 
 fn Railway.send(edit self, i: Int, event: Event, is_missed: Bool) {
@@ -282,6 +295,7 @@ fn Railway.advance(edit self, i: Int) {
   @stays.push(Stay { ..train.stay, until: @now })
   train.stay = Stay { ..train.stay, section: to, from: @now, first_label: label }
   train.path.push(to)
+  if train.trail.size == 1 { train.moved = @now }
   train.trail.push(to)
   is_missed = not must_send and (@misses() or (is_return and @chance(50)))
   if is_return {
@@ -316,6 +330,7 @@ fn Railway.take_stock(edit self) {
   @deliver_delayed(Int.max_value())
   for i in 0..@trains.size {
     if @trains[i].news != :hidden { @report_position(i) }
+    if @trains[i].trail.size > 1 { @untraceable.add(@trains[i].stay.train) }
     @stays.push(Stay { ..@trains[i].stay, until: @now })
   }
 

@@ -2,8 +2,9 @@
 
 import /quiettrack { Finder, Reports }
 import /src/causes { Cause }
+import /src/runs { Run, Visit }
 import /src/sites { Site, Window }
-import ./railway { Faults, Railway, Stay, last_tick }
+import ./railway { Faults, Railway, Stay, last_tick, shared_label }
 
 fn replay(world: Railway, collect_every: Int) -> Reports {
   var finder = Finder(world.setup), batches = List<Reports>()
@@ -101,6 +102,66 @@ test "with a perfect feed, each train is one run with its true visits" (seed: u6
       == stays.map(stay => (stay.section, stay.from, stay.until))
     expect run.labels.first() == stays[0].first_label
     expect run.labels.last() == stays[stays.size - 1].last_label
+  }
+}
+
+const letters = ascii_set("Tx")
+
+// A train's own labels are its number, with letters on each side.
+fn train_of(run: Run) -> Int? { run.labels[0].trim_chars(letters).to_int() }
+
+fn is_within(stay: Stay, visit: Visit) -> Bool {
+  stay.section == visit.section
+    and visit.from.seconds() <= stay.from
+    and stay.until <= visit.until.seconds()
+}
+
+fn expect_true_visits(world: Railway, run: Run) {
+  for i, visit in run.visits {
+    (from, until) = (visit.from.seconds(), visit.until.seconds())
+    stays = world.stays.filter(it => it.train == train_of(run) and it.section == visit.section)
+    match visit.evidence {
+      :reported => expect stays.any(stay => (stay.from, stay.until) == (from, until))
+      // A found train's first visit dates from when it was found, and it may have left by then.
+      :inferred if i == 0 and run.origin == :found => expect stays.any(stay => stay.from <= until)
+      :inferred => expect stays.any(stay => stay.from <= until and from <= stay.until)
+      :possible => {}
+    }
+  }
+}
+
+fn expect_true_runs(world: Railway) {
+  runs = replay(world, 1).runs
+  expect runs.map(run => run.id).sorted() == List.filled_by(runs.size, i => i + 1)
+  for run in runs.filter(run => run.labels[0] != shared_label) { expect_true_visits(world, run) }
+
+  for train, stays in world.stays.group_by(stay => stay.train) {
+    if world.untraceable.has(train) or stays[0].first_label == shared_label { continue }
+    own = runs.filter(run => train_of(run) == train)
+    expect own.size == 1
+    expect own[0].origin == :entered and own[0].ending != :lost
+    expect own[0].labels.last() == stays[stays.size - 1].last_label
+    for stay in stays { expect own[0].visits.any(visit => is_within(stay, visit)) }
+  }
+}
+
+test "whatever the feed loses, visits are true and a traceable train is one run" (seed: u64) {
+  expect_true_runs(Railway.run(seed, any_faults()))
+}
+
+// Generated seeds are too few to meet the rarer cases, such as two trains' labels getting mixed up.
+test "windows and runs are true on several hundred more railways" {
+  set_time_limit(120s)
+  for seed in 1000..1400 {
+    faults = Faults {
+      loss_percent: [3, 15][seed % 2],
+      refusal_percent: seed % 3,
+      longest_delay: 20,
+    }
+
+    world = Railway.run(u64(seed), faults)
+    expect_safe_windows(world)
+    expect_true_runs(world)
   }
 }
 
