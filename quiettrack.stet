@@ -49,6 +49,21 @@ pub type Obstacle =
   | train(Train)   // This train may have got into the site since it was last reported.
 
 pub type Finder { feed: Feed, tracker: Tracker, checks: Checks, strays: Strays, sites: Sites }
+  claim @tracker.feed.now == @feed.now and @tracker.feed.horizon == @feed.horizon
+  claim @tracker.marks.size == 0
+  claim @checks.follows(@feed) and @sites.ends_by(@feed.now)
+  claim every site in @sites.all { site.fits(@tracker.track) }
+  // A window is held until nothing can contradict it. So each one that was given out ended before
+  // any outage could start, any hidden train could have been in the site, or any mark can reach.
+  claim every site in @sites.all { site.timeline.settled <= @feed.horizon }
+  claim every site in @sites.all {
+    every section in site.sections { site.timeline.settled <= @checks.doubt(section) }
+  }
+  claim every site in @sites.all {
+    every section, is_upstream in site.is_upstream {
+      if is_upstream { site.timeline.settled <= @tracker.promised[section] }
+    }
+  }
   claim every method except [finish] { @sites.remembers(old @sites) }
   claim every pub method except [push, interrupt, finish] { identical(@feed, old @feed) }
 
@@ -114,9 +129,9 @@ export fn Finder.push(edit self, at: Moment, event: Event) fails Refusal {
   @checks.advance(@feed)
   if @feed.horizon > horizon { block_strays(edit @sites, @strays.take_lost(@checks), at) }
   @tracker.advance(@feed)
-  @follow(event)
-  @apply_marks()
-  for name in event.sections() { @checks.add(@section(name), at) }
+  @tracker.follow(event)
+  @apply_all(@tracker.take_marks())
+  for name in event.sections() { @checks.add(@tracker.section(name), at) }
 }
 
 // Says that the feed is down, from the last message until the next.
@@ -137,6 +152,7 @@ export fn Finder.collect(edit self) -> Reports {
   var windows = List<Window>()
   for position in 0..@sites.all.size {
     final_until = @progress_of(@sites.all[position], sightings).final_until
+    @tracker.promise(@sites.all[position].is_upstream, final_until)
     windows.append(@sites.release(position, final_until))
   }
 
@@ -153,13 +169,13 @@ export fn Finder.progress(self) -> List<Progress> {
 // still in doubt counts as occupied.
 export fn Finder.finish(take self) -> Reports {
   @tracker.finish()
-  @apply_marks()
-  @checks.confirm_all()
-  for section in 0..@tracker.track.names.size {
-    @sites.block_section(section, @doubtful_span(section), :end_of_record)
+  @apply_all(@tracker.take_marks())
+  block_strays(edit @sites, @strays.told, @feed.now)
+  for section, since in @checks.doubts_at_end() {
+    @sites.block_section(section, Span { from: since, until: @feed.now }, :end_of_record)
   }
 
-  @collect()
+  Reports { runs: @tracker.take_runs(), windows: @sites.release_all() }
 }
 
 fn Finder.refusal(self, at: Moment, event: Event) -> Refusal? {
@@ -194,6 +210,12 @@ fn Finder.allow_for(edit self, at: Moment, event: Event) {
 
 // A stray may be anywhere downstream. Blocking that before each collection saves holding windows.
 fn block_strays(edit watched: Sites, told: Map<Section, Span>, now: Moment) {
+  proved require watched.ends_by(now)
+
+  claim watched.ends_by(now)
+    and watched.remembers(old watched)
+    and watched.has_released_as(old watched)
+
   for section, span in told {
     watched.block_unreleased(now, site => {
       if site.is_reachable_from(section) { span.from } else { none }
@@ -201,27 +223,18 @@ fn block_strays(edit watched: Sites, told: Map<Section, Span>, now: Moment) {
   }
 }
 
-fn Finder.section(self, name: Str) -> Section {
-  @tracker.track.find(name) else panic("a message with an unknown section is refused")
-}
+fn Finder.apply_all(edit self, marks: [Mark]) {
+  proved require every mark in marks { mark.keeps(@tracker.promised, @feed.now) }
 
-fn Finder.follow(edit self, event: Event) {
-  match event {
-    :step(step) => @tracker.step(step.label, @section(step.from), @section(step.to))
-    :enter(train) => @tracker.enter(train.label, @section(train.section))
-    :leave(train) => @tracker.leave(train.label, @section(train.section))
-    :seen(train) => @tracker.see(train.label, @section(train.section))
-    :relabel(train) => @tracker.relabel(train.label, @section(train.section), train.new_label)
-    :vacant(name) => @tracker.vacate(@section(name))
-    :heartbeat => {}
-  }
-}
+  claim identical(self, Finder { ..old self, sites: @sites })
 
-fn Finder.apply_marks(edit self) {
-  for mark in @tracker.take_marks() { @apply(mark) }
+  for mark in marks { @apply(mark) }
 }
 
 fn Finder.apply(edit self, mark: Mark) {
+  proved require mark.keeps(@tracker.promised, @feed.now)
+
+  claim identical(self, Finder { ..old self, sites: @sites })
   claim if mark.extent is :within(from) {
     every site in @sites.all {
       if site.sections.has(mark.section) { site.was_busy(Span { from, until: @feed.now }) }
@@ -246,6 +259,12 @@ fn Finder.doubtful_span(self, section: Section) -> Span {
 // No later mark on the site can start before `final_until`. A hidden train's starts where a
 // section's doubt does, and a known train's starts when it was last seen.
 fn Finder.progress_of(self, site: Watched, sightings: [Sighting]) -> Progress {
+  claim every section in site.sections { result.final_until <= @checks.doubt(section) }
+  claim result.final_until <= @feed.horizon
+  claim if @tracker.is_listed_by(sightings) {
+    @tracker.has_seen_all(site.is_upstream, result.final_until)
+  }
+
   section = site.sections.min_by(section => @checks.doubtful_since(section))
     else panic("a site has a section")
   doubt = @checks.doubtful_since(section)

@@ -19,6 +19,23 @@ pub type Checks {
   // Any train that stood anywhere before this has since moved and been reported.
   earliest_stand: Moment,
 }
+  // A doubt that's been ruled out never comes back.
+  claim every method {
+    @confirmed.size == old @confirmed.size
+      and every section in 0..@confirmed.size { @doubt(section) >= (old self).doubt(section) }
+  }
+
+// What `doubtful_since` gives, for any section.
+pub spec fn Checks.doubt(self, section: Section) -> Moment {
+  max(@confirmed.get(section) else @earliest_stand, @earliest_stand)
+}
+
+// Whether no check is from the future, and none counts before the horizon has passed it.
+pub spec fn Checks.follows(self, feed: Feed) -> Bool {
+  @earliest_stand <= feed.horizon
+    and (every at in @confirmed { at <= feed.horizon })
+    and every (_, at) in @recent { at <= feed.now }
+}
 
 pub fn Checks.new(section_count: Size, start: Moment) -> Checks {
   Checks { confirmed: List.filled(section_count, start), earliest_stand: start }
@@ -27,20 +44,34 @@ pub fn Checks.new(section_count: Size, start: Moment) -> Checks {
 pub fn Checks.add(edit self, section: Section, now: Moment) { @recent.push_back((section, now)) }
 
 pub fn Checks.advance(edit self, feed: Feed) {
+  claim if (old self).follows(feed) { @follows(feed) }
+
   @earliest_stand = max(@earliest_stand, feed.horizon - feed.limits.max_stand)
   while @recent.first() is some((section, at)) and at < feed.horizon {
-    @confirmed[section] = at
+    @confirmed[section] = max(@confirmed[section], at)
     _ = @recent.pop_front()
   }
 }
 
-// At the end of the record there's no more news to wait for.
-pub fn Checks.confirm_all(edit self) {
-  while @recent.pop_front() is some((section, at)) { @confirmed[section] = at }
+// When each section's doubt starts if the record ends now, with no more news to wait for.
+pub fn Checks.doubts_at_end(self) -> List<Moment> {
+  claim result.size == @confirmed.size
+  claim every section, since in result { since >= @doubt(section) }
+  claim every feed: Feed {
+    if @follows(feed) {
+      every since in result { since <= feed.now }
+    }
+  }
+
+  var doubts = @confirmed.map(at => max(at, @earliest_stand))
+  for (section, at) in @recent { doubts[section] = max(doubts[section], at) }
+  doubts
 }
 
 // The earliest that a train which is still hidden could have been in the section.
 pub fn Checks.doubtful_since(self, section: Section) -> Moment {
+  claim result == @doubt(section)
+
   max(@confirmed[section], @earliest_stand)
 }
 

@@ -24,6 +24,5 @@ test "an unused section is in doubt only as far back as a train could have stood
 test "every check counts at the end" {
   var checks = Checks(1, at(0))
   for seconds in [3, 5] { checks.add(0, at(seconds)) }
-  checks.confirm_all()
-  expect checks.doubtful_since(0) == at(5)
+  expect checks.doubts_at_end() == [at(5)]
 }

@@ -17,7 +17,7 @@ pub type Watched {
   pub readonly sections: List<Section>,
 
   // For each section of the map, whether a train there could get into the site.
-  is_upstream: List<Bool>,
+  pub readonly is_upstream: List<Bool>,
   pub readonly timeline: Timeline,
 }
 
@@ -32,13 +32,38 @@ pub type Sites {
       section < @by_section.size and @by_section[section].has(position)
     }
   }
+  claim every section, positions in @by_section {
+    every position in positions {
+      position < @all.size and @all[position].sections.has(section)
+    }
+  }
   claim every method { @remembers(old self) }
+  claim every method except [release, release_all] { @has_released_as(old self) }
+
+pub spec fn Sites.has_released_as(self, before: Sites) -> Bool {
+  @all.size == before.all.size and every i in 0..@all.size {
+    @all[i].timeline.settled == before.all[i].timeline.settled
+      and @all[i].timeline.released == before.all[i].timeline.released
+  }
+}
+
+// Whether nothing has been recorded beyond this time.
+pub spec fn Sites.ends_by(self, now: Moment) -> Bool {
+  every site in @all { site.timeline.open_since <= now }
+}
+
+// Whether the site knows each section from which a train could get into it.
+pub spec fn Watched.fits(self, track: Track) -> Bool {
+  track.is_catchment(@is_upstream)
+    and every section in @sections { section < @is_upstream.size and @is_upstream[section] }
+}
 
 // No site changes, or forgets that it was busy, or that it gave out a window.
 pub spec fn Sites.remembers(self, before: Sites) -> Bool {
   @all.size == before.all.size and every i in 0..@all.size {
     @all[i].name == before.all[i].name
       and @all[i].sections == before.all[i].sections
+      and @all[i].is_upstream == before.all[i].is_upstream
       and (every span in before.all[i].timeline.busy { @all[i].was_busy(span) })
       and every gap in before.all[i].timeline.released { @all[i].timeline.released.has(gap) }
   }
@@ -59,12 +84,18 @@ pub spec fn Watched.gave_out(self, window: Window) -> Bool {
     and any gap in @timeline.released { gap.from == window.from and gap.until == window.until }
 }
 
+pub spec fn Watched.is_new(self, start: Moment) -> Bool {
+  @timeline.settled == start and @timeline.open_since == start
+}
+
 pub fn Sites.new(sites: [Site], track: Track, start: Moment) -> Sites fails SiteProblem {
+  claim if succeeds {
+    every site in result.all { site.fits(track) and site.is_new(start) }
+  }
+
   var names = Set<Text>(), all = List<Watched>()
   for site in sites {
-    invariant every watched in all {
-      every section in watched.sections { section < track.names.size }
-    }
+    invariant every watched in all { watched.fits(track) and watched.is_new(start) }
 
     if not names.add(site.name) { fail :repeated_site(site.name) }
     all.push(Watched(site, track, start))
@@ -79,6 +110,8 @@ fn sites_with(all: [Watched], section: Section) -> List<Size> {
     if site.sections.has(section) { result.has(position) }
   }
 
+  claim every position in result { position < all.size and all[position].sections.has(section) }
+
   var positions = List<Size>()
   for position, site in all {
     if site.sections.has(section) { positions.push(position) }
@@ -88,27 +121,41 @@ fn sites_with(all: [Watched], section: Section) -> List<Size> {
 }
 
 fn Watched.new(site: Site, track: Track, start: Moment) -> Watched fails SiteProblem {
-  claim if succeeds {
-    every section in result.sections { section < track.names.size }
-  }
+  claim if succeeds { result.fits(track) and result.is_new(start) }
 
   if site.sections.is_empty() { fail :empty_site(site.name) }
 
   var sections = List<Section>(), is_upstream = List.filled(track.names.size, false)
   for name in site.sections {
+    invariant track.is_catchment(is_upstream)
+    invariant every section in sections { section < is_upstream.size and is_upstream[section] }
+
     section = track.find(name) else fail :unknown_section(name)
     sections.push(section)
     if is_upstream[section] { continue }  // So is all that leads to it.
-    for source in track.upstream(section) { is_upstream[source] = true }
+    set_all(edit is_upstream, track.upstream(section))
   }
 
   Watched { name: site.name, sections, is_upstream, timeline: Timeline(start) }
+}
+
+fn set_all(edit flags: List<Bool>, sections: Set<Section>) {
+  claim flags.size == old flags.size
+  claim every section, flag in flags { flag == (old flags[section] or sections.has(section)) }
+
+  for section in sections { flags[section] = true }
 }
 
 pub fn Watched.is_reachable_from(self, section: Section) -> Bool { @is_upstream[section] }
 
 // Blocks each site that includes the section.
 pub fn Sites.block_section(edit self, section: Section, span: Span, cause: Cause) {
+  proved require @ends_by(span.until)
+  proved require every site in @all {
+    if site.sections.has(section) { site.timeline.can_block(span) }
+  }
+
+  claim @ends_by(span.until)
   claim every site in @all {
     if site.sections.has(section) { site.was_busy(span) }
   }
@@ -122,12 +169,25 @@ pub fn Sites.block_section(edit self, section: Section, span: Span, cause: Cause
 
 // Blocks each site that a train could get into from the section.
 pub fn Sites.block_downstream(edit self, section: Section, span: Span, cause: Cause) {
+  proved require @ends_by(span.until)
+  proved require every site in @all {
+    if site.is_upstream.get(section) == true { site.timeline.can_block(span) }
+  }
+
+  claim @ends_by(span.until)
+  claim every site in @all {
+    if site.is_upstream.get(section) == true { site.was_busy(span) }
+  }
+
   for edit site in @all {
     if site.is_reachable_from(section) { site.timeline.block(span, cause) }
   }
 }
 
 pub fn Sites.block_all(edit self, span: Span, cause: Cause) {
+  proved require every site in @all { site.timeline.can_block(span) }
+
+  claim @ends_by(span.until)
   claim every site in @all { site.was_busy(span) }
 
   for edit site in @all { site.timeline.block(span, cause) }
@@ -137,15 +197,22 @@ pub fn Sites.block_all(edit self, span: Span, cause: Cause) {
 // A late one may be older than a window that was given out. That can't be taken back, but all the
 // time after it is blocked.
 pub fn Sites.block_unreleased(edit self, now: Moment, since: fn(Watched) -> Moment?) {
+  proved require @ends_by(now)
+
+  claim @ends_by(now)
+
   for edit site in @all {
     from = since(site) else continue
-    site.timeline.block(site.unreleased(Span { from, until: now }), :outage)
+    site.timeline.block(site.unreleased(Span { from: min(from, now), until: now }), :outage)
   }
 }
 
 // Takes out one site's windows that ended by `until`.
 pub fn Sites.release(edit self, position: Size, until: Moment) -> List<Window> {
   claim every window in result { @all[position].gave_out(window) }
+  claim every other, site in @all { other == position or identical(site, old @all[other]) }
+  claim @all[position].timeline.open_since == old @all[position].timeline.open_since
+  claim @all[position].timeline.settled <= max(old @all[position].timeline.settled, until)
 
   edit site = @all[position]
   site.timeline.release(until).map(gap => Window {
@@ -155,4 +222,14 @@ pub fn Sites.release(edit self, position: Size, until: Moment) -> List<Window> {
     opened_by: gap.opened_by,
     closed_by: gap.closed_by,
   })
+}
+
+// Takes out every window that has closed.
+pub fn Sites.release_all(edit self) -> List<Window> {
+  var windows = List<Window>()
+  for position in 0..@all.size {
+    windows.append(@release(position, @all[position].timeline.open_since))
+  }
+
+  windows
 }

@@ -40,12 +40,18 @@ spec fn is_in_order(gaps: [Gap]) -> Bool {
   }
 }
 
+// Whether a span runs up to the present, and starts after the last gap that was released.
+pub spec fn Timeline.can_block(self, span: Span) -> Bool {
+  @settled <= span.from <= span.until and @open_since <= span.until
+}
+
 pub fn Timeline.new(start: Moment) -> Timeline { Timeline { open_since: start, settled: start } }
 
 // Records that the site was busy. A span always runs up to the present, however far back it starts.
 pub fn Timeline.block(edit self, span: Span, cause: Cause) {
   require @settled <= span.from, "a window that was reported is final"
   require span.from <= span.until and @open_since <= span.until
+  proved require @can_block(span)
 
   claim @busy == old @busy + [span] and @released == old @released
   claim @open_since == span.until and @opened_by == cause and @settled == old @settled
@@ -90,6 +96,7 @@ pub fn Timeline.release(edit self, until: Moment) -> List<Gap> {
   claim every gap in result { gap.until <= until }
   claim every gap in @pending { gap.until > until }
   claim @released == old @released + result and @busy == old @busy
+  claim old @settled <= @settled <= max(old @settled, until) and @open_since == old @open_since
 
   // No time is given out twice.
   claim is_in_order(result)

@@ -18,6 +18,7 @@ pub type Track {
 }
   claim @next.size == @names.size and @previous.size == @names.size
   claim is_reverse(@next, @previous)
+  claim every _, section in @positions { section < @names.size }
 
 spec fn is_reverse(next: [List<Section>], previous: [List<Section>]) -> Bool {
   every from, targets in next {
@@ -55,10 +56,38 @@ pub spec fn Track.is_path(self, path: [Section]) -> Bool {
     and every i in 1..path.size { @next[path[i - 1]].has(path[i]) }
 }
 
+// Whether each section has a time, and no link leads to a later one.
+pub spec fn Track.never_rises(self, times: [Moment]) -> Bool { falls_along(@next, times) }
+
+spec fn falls_along(links: [List<Section>], times: [Moment]) -> Bool {
+  times.size == links.size and every from, targets in links {
+    every to in targets { to < times.size and times[to] <= times[from] }
+  }
+}
+
+// Whether none of these sections has a later time than `from`.
+pub spec fn is_no_later(times: [Moment], sections: [Section], from: Section) -> Bool {
+  every section in sections {
+    section < times.size and from < times.size and times[section] <= times[from]
+  }
+}
+
+// Whether these flags are set for all that leads to any section which has one.
+pub spec fn Track.is_catchment(self, flags: [Bool]) -> Bool {
+  flags.size == @next.size and every from, targets in @next {
+    every to in targets { to < flags.size and (flags[from] or not flags[to]) }
+  }
+}
+
 // Returns each section from which a train could get to `to`, including `to` itself.
 pub fn Track.upstream(self, to: Section) -> Set<Section> {
   claim every path: [Section] {
     if @is_path(path) and path[path.size - 1] == to { result.has(path[0]) }
+  }
+
+  claim result.has(to)
+  claim every from, targets in @next {
+    every target in targets { result.has(from) or not result.has(target) }
   }
 
   found = search(@previous, to, none)
@@ -91,6 +120,11 @@ pub fn Track.on_any_route(self, from: Section, to: Section) -> List<Section> {
     }
   }
 
+  // They're all downstream of `from`.
+  claim every times: [Moment] {
+    if @never_rises(times) and from < times.size { is_no_later(times, result, from) }
+  }
+
   ahead = search(@next, from, to)
   behind = search(@previous, to, from)
   prove every path: [Section] {
@@ -113,6 +147,11 @@ pub fn Track.on_any_path(self, from: Section, to: Section) -> List<Section> {
     if @is_path(path) and path[0] == from and path[path.size - 1] == to {
       every i in 0..path.size { result.has(path[i]) }
     }
+  }
+
+  // They're all downstream of `from`.
+  claim every times: [Moment] {
+    if @never_rises(times) and from < times.size { is_no_later(times, result, from) }
   }
 
   ahead = search(@next, from, none)
@@ -166,10 +205,20 @@ spec fn leads_within(
 // Returns all that the links lead to from `start` without going through `stop`, nearest first.
 fn search(links: [List<Section>], start: Section, stop: Section?) -> Set<Section> {
   claim result.has(start) and is_closed(links, result, stop)
+  claim every times: [Moment] {
+    if falls_along(links, times) and start < times.size {
+      every section in result { section < times.size and times[section] <= times[start] }
+    }
+  }
 
   var found = Set.of([start]), done: Size = 0
   while done < found.size {
     invariant every i in 0..done { leads_within(links, found, found.key_at(i), stop) }
+    invariant every times: [Moment] {
+      if falls_along(links, times) and start < times.size {
+        every section in found { section < times.size and times[section] <= times[start] }
+      }
+    }
 
     section = found.key_at(done)
     if section != stop { found.extend(links[section]) }

@@ -1,9 +1,10 @@
 // Follows each train over the map. It writes their runs, and marks wherever they may have been.
 
 import ./causes { Evidence, RunId, Train }
+import ./events { Event }
 import ./feed { Feed }
 import ./runs { Ending, Origin, Run, Visit }
-import ./track { Section, Track }
+import ./track { Section, Track, is_no_later }
 
 // Where a train was or may have been, up to the present.
 pub data Mark { train: Train, section: Section, extent: Extent }
@@ -40,7 +41,7 @@ type Tracked {
 
 pub type Tracker {
   pub readonly track: Track,
-  feed: Feed,
+  pub readonly feed: Feed,
   trains: Map<RunId, Tracked> = Map(),
 
   // The trains that were last seen in each section, in order of arrival.
@@ -52,21 +53,88 @@ pub type Tracker {
 
   // No train's deadline is before this, which saves looking at all of them for each message.
   next_deadline: Moment,
-  marks: List<Mark> = [],
+  pub readonly marks: List<Mark> = [],
   runs: List<Run> = [],
+
+  // For each section, how far windows may have been given out for the sites that it leads to.
+  pub readonly promised: ProofOnly<List<Moment>>,
+}
+  claim every id, _ in @trains { id <= @last_id }
+  claim every section, ids in @occupants {
+    every id in ids { @trains.has(id) and @trains[id].section == section }
+  }
+  // No mark reaches back before that, and nor will one for a train that's known or yet to be found.
+  claim @track.never_rises(@promised)
+  claim every mark in @marks { mark.keeps(@promised, @feed.now) }
+  claim every _, train in @trains {
+    train.section < @promised.size and @promised[train.section] <= train.last_seen <= @feed.now
+  }
+  claim every time in @promised { time <= @feed.horizon }
+  claim every method { identical(@track, old @track) }
+  claim every method except [advance] { identical(@feed, old @feed) }
+  claim every method except [promise] { @promised == old @promised }
+
+pub spec fn Mark.keeps(self, promised: [Moment], now: Moment) -> Bool {
+  @section < promised.size and match @extent {
+    :within(since) | :downstream(since) => promised[@section] <= since <= now
+    :upstream => true
+  }
+}
+
+// Whether each train in these sections has been reported since the time.
+pub spec fn Tracker.has_seen_all(self, flags: [Bool], since: Moment) -> Bool {
+  every _, train in @trains {
+    if flags.get(train.section) == true { since <= train.last_seen }
+  }
 }
 
 pub fn Tracker.new(take track: Track, feed: Feed) -> Tracker {
   occupants = List.filled(track.names.size, List<RunId>())
   last_checked = List.filled(track.names.size, feed.now)
-  Tracker { track, feed, occupants, last_checked, next_deadline: feed.now }
+  spec start = last_checked.map(_ => feed.horizon)
+  Tracker {
+    track,
+    feed,
+    occupants,
+    last_checked,
+    next_deadline: feed.now,
+    promised: proof_only(start),
+  }
+}
+
+// Notes, for the proofs alone, that no train in these sections may be marked before `until`.
+pub fn Tracker.promise(edit self, flags: [Bool], until: Moment) {
+  proved require @track.is_catchment(flags) and @marks.size == 0
+  proved require @has_seen_all(flags, until) and until <= @feed.horizon
+
+  claim identical(self, Tracker { ..old self, promised: @promised })
+  claim every section, time in @promised {
+    time >= old @promised[section] and (time >= until or not flags[section])
+  }
+
+  @promised = proof_only(
+    range_list(0, flags.size).map(section => {
+      if flags[section] { max(@promised[section], until) } else { @promised[section] }
+    })
+  )
 }
 
 pub fn Tracker.take_marks(edit self) -> List<Mark> { replace(edit @marks, []) }
 pub fn Tracker.take_runs(edit self) -> List<Run> { replace(edit @runs, []) }
 
+pub spec fn Tracker.is_listed_by(self, sightings: [Sighting]) -> Bool {
+  (every _, train in @trains {
+    any seen in sightings { seen.section == train.section and seen.at == train.last_seen }
+  })
+    and every later in 0..sightings.size {
+      every earlier in 0..later { sightings[earlier].at <= sightings[later].at }
+    }
+}
+
 // The trains that are on the map, starting with the one that has gone longest without a report.
 pub fn Tracker.sightings(self) -> List<Sighting> {
+  claim @is_listed_by(result)
+
   @trains
     .map((run, train) => Sighting {
       run,
@@ -84,6 +152,9 @@ pub fn Tracker.follows(self, label: Str) -> Bool {
 
 // Catches up with the feed's clock, and gives up on the trains that are overdue.
 pub fn Tracker.advance(edit self, feed: Feed) {
+  proved require feed.now >= @feed.now and feed.horizon >= @feed.horizon
+  claim identical(@feed, feed)
+
   @feed = feed
   if @next_deadline >= feed.horizon { return }
 
@@ -92,12 +163,28 @@ pub fn Tracker.advance(edit self, feed: Feed) {
   @next_deadline = @trains.map((_, train) => train.deadline).min() else feed.now
 }
 
+pub fn Tracker.section(self, name: Str) -> Section {
+  @track.find(name) else panic("a message with an unknown section is refused")
+}
+
+pub fn Tracker.follow(edit self, event: Event) {
+  match event {
+    :step(step) => @step(step.label, @section(step.from), @section(step.to))
+    :enter(train) => @enter(train.label, @section(train.section))
+    :leave(train) => @leave(train.label, @section(train.section))
+    :seen(train) => @see(train.label, @section(train.section))
+    :relabel(train) => @relabel(train.label, @section(train.section), train.new_label)
+    :vacant(name) => @vacate(@section(name))
+    :heartbeat => {}
+  }
+}
+
 // Labels aren't unique, so a train that comes onto the map is always a new one.
-pub fn Tracker.enter(edit self, label: Str, section: Section) {
+fn Tracker.enter(edit self, label: Str, section: Section) {
   @confirm(@begin(label, section, :entered, @feed.now))
 }
 
-pub fn Tracker.step(edit self, label: Str, from: Section, to: Section) {
+fn Tracker.step(edit self, label: Str, from: Section, to: Section) {
   if @track.has_link(from, to) {
     id = @place(label, from)
     @depart(id)
@@ -115,7 +202,7 @@ pub fn Tracker.step(edit self, label: Str, from: Section, to: Section) {
   // If the map has no way between its ends, nothing says where the train went, so we take it for
   // two trains, which covers all that follows one and precedes the other.
   routes = @track.on_any_route(from, to)
-  if routes.is_empty() {
+  if not routes.has(to) {
     @end(id, :lost)
     @confirm(@discover(label, to))
   } else {
@@ -134,18 +221,16 @@ fn Tracker.doubt_past(edit self, id: RunId) {
   }
 }
 
-pub fn Tracker.leave(edit self, label: Str, section: Section) {
-  @end(@place(label, section), :left)
-}
+fn Tracker.leave(edit self, label: Str, section: Section) { @end(@place(label, section), :left) }
 
-pub fn Tracker.see(edit self, label: Str, section: Section) { _ = @place(label, section) }
+fn Tracker.see(edit self, label: Str, section: Section) { _ = @place(label, section) }
 
-pub fn Tracker.relabel(edit self, label: Str, section: Section, new_label: Str) {
+fn Tracker.relabel(edit self, label: Str, section: Section, new_label: Str) {
   id = @place(label, section)
   if new_label != label { @trains[id].labels.push(new_label) }
 }
 
-pub fn Tracker.vacate(edit self, section: Section) { @displace(section, none) }
+fn Tracker.vacate(edit self, section: Section) { @displace(section, none) }
 
 pub fn Tracker.finish(edit self) {
   for id in @trains.keys().sorted() { @end(id, :unfinished) }
@@ -161,24 +246,43 @@ fn Tracker.place(edit self, label: Str, section: Section) -> RunId {
 
 // Returns the train that a message is about, having brought it to the section that's named.
 fn Tracker.locate(edit self, label: Str, section: Section) -> RunId {
+  claim @trains.has(result) and @trains[result].section == section
+
   if @occupants[section].last_where(id => @trains[id].label() == label) is some(id) { return id }
 
   // Some steps were missed. If several trains could be the one, any choice might clear the section
   // that another still stands in, so they all stay where they are.
-  candidates = @trains.filter_map((id, train) => {
-    if train.label() != label { return none }
-    routes = @track.on_any_route(train.section, section)
-    if routes.is_empty() { none } else { (id, routes) }
-  })
-
-  [(id, routes)] = candidates else return @discover(label, section)
+  (id, routes) = @only_candidate(label, section) else return @discover(label, section)
   @catch_up(id, section, routes)
   id
+}
+
+// The one train with this label that could have got to the section, and the sections on its routes.
+fn Tracker.only_candidate(self, label: Str, to: Section) -> (RunId, List<Section>)? {
+  var found: (RunId, List<Section>)? = none
+  for id, train in @trains {
+    invariant if found is some((other, routes)) {
+      @trains.has(other)
+        and routes.has(to)
+        and is_no_later(@promised, routes, @trains[other].section)
+    }
+
+    if train.label() != label { continue }
+    routes = @track.on_any_route(train.section, to)
+    if not routes.has(to) { continue }
+    if found is not none { return none }
+    found = (id, routes)
+  }
+
+  found
 }
 
 // Moves a train over steps that were missed, given the sections on its possible routes. It may have
 // been in each of them at any time since it was last seen.
 fn Tracker.catch_up(edit self, id: RunId, to: Section, routes: [Section]) {
+  proved require @trains.has(id) and routes.has(to)
+  proved require is_no_later(@promised, routes, @trains[id].section)
+  claim @trains.has(id) and @trains[id].section == to
   claim if old @trains[id].section != to {
     every section in routes { @has_marked(section, old @trains[id].last_seen) }
   }
@@ -201,6 +305,9 @@ fn Tracker.has_left(self, id: RunId, routes: [Section]) -> Bool {
 }
 
 fn Tracker.fill_in(edit self, id: RunId, to: Section, sections: [Section]) {
+  proved require @trains.has(id) and sections.has(to)
+  proved require is_no_later(@promised, sections, @trains[id].section)
+  claim @trains.has(id) and @trains[id].section == to
   claim every section in sections { @has_marked(section, old @trains[id].last_seen) }
 
   (from, since) = (@trains[id].section, @trains[id].last_seen)
@@ -231,6 +338,9 @@ fn Tracker.begin(
   origin: Origin,
   last_seen: Moment,
 ) -> RunId {
+  require section < @track.names.size
+  proved require @feed.horizon <= last_seen <= @feed.now
+
   @last_id += 1
   id = @last_id
   now = @feed.now
@@ -274,6 +384,10 @@ fn Tracker.displace(edit self, section: Section, by: RunId?) {
 }
 
 fn Tracker.arrive(edit self, id: RunId, section: Section, entered: Moment, evidence: Evidence) {
+  proved require @trains.has(id) and section < @promised.size
+  proved require @promised[section] <= @trains[id].last_seen
+  proved require every ids in @occupants { not ids.has(id) }
+
   @occupants[section].push(id)
   edit train = @trains[id]
   train.section = section
@@ -283,6 +397,8 @@ fn Tracker.arrive(edit self, id: RunId, section: Section, entered: Moment, evide
 }
 
 fn Tracker.depart(edit self, id: RunId) {
+  claim every ids in @occupants { not ids.has(id) }
+
   edit train = @trains[id]
   @occupants[train.section].retain(other => other != id)
   section = @track.names[train.section]
@@ -306,6 +422,11 @@ fn Tracker.end(edit self, id: RunId, ending: Ending) {
 }
 
 fn Tracker.mark(edit self, id: RunId, section: Section, extent: Extent, evidence: Evidence) {
+  proved require section < @promised.size
+  proved require if extent is :within(since) | :downstream(since) {
+    @promised[section] <= since <= @feed.now
+  }
+
   train = Train { run: id, label: @trains[id].label(), evidence }
   @marks.push(Mark { train, section, extent })
 }
