@@ -105,6 +105,13 @@ export fn Finder.push(edit self, at: Moment, event: Event) fails Refusal {
   claim @feed.is_down == fails
   claim @feed.now == if succeeds { at } else { old @feed.now }
 
+  // A message about a train makes each site that has one of its sections busy.
+  claim if succeeds and event.label() is not none {
+    every name in event.sections() {
+      @tracker.track.find(name) is some(section) and @sites.were_busy(section, at, at)
+    }
+  }
+
   // An outage is never quiet, at any site.
   claim if succeeds and (old @feed.is_down or at - old @feed.now > old @feed.limits.max_silence) {
     every site in @sites.all { site.was_busy(Span { from: old @feed.now, until: at }) }
@@ -227,19 +234,36 @@ fn Finder.apply_all(edit self, marks: [Mark]) {
   proved require every mark in marks { mark.keeps(@tracker.promised, @feed.now) }
 
   claim identical(self, Finder { ..old self, sites: @sites })
+  claim every mark in marks { is_recorded(mark, @sites, @feed.now) }
 
-  for mark in marks { @apply(mark) }
+  for i, mark in marks {
+    invariant identical(self, Finder { ..old self, sites: @sites })
+    invariant @sites.remembers(old @sites)
+    invariant every done in marks[..i] { is_recorded(done, @sites, @feed.now) }
+
+    @apply(mark)
+  }
+}
+
+spec fn is_recorded(mark: Mark, watched: Sites, now: Moment) -> Bool {
+  every site in watched.all {
+    match mark.extent {
+      :within(from) => if site.sections.has(mark.section) {
+        site.was_busy(Span { from, until: now })
+      }
+      :downstream(from) => if site.is_upstream.get(mark.section) == true {
+        site.was_busy(Span { from, until: now })
+      }
+      :upstream => true
+    }
+  }
 }
 
 fn Finder.apply(edit self, mark: Mark) {
   proved require mark.keeps(@tracker.promised, @feed.now)
 
   claim identical(self, Finder { ..old self, sites: @sites })
-  claim if mark.extent is :within(from) {
-    every site in @sites.all {
-      if site.sections.has(mark.section) { site.was_busy(Span { from, until: @feed.now }) }
-    }
-  }
+  claim is_recorded(mark, @sites, @feed.now)
 
   (cause, until) = (Cause.train(mark.train), @feed.now)
   match mark.extent {

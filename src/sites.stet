@@ -47,6 +47,13 @@ pub spec fn Sites.has_released_as(self, before: Sites) -> Bool {
   }
 }
 
+// Whether each site that includes the section was busy for all of this time.
+pub spec fn Sites.were_busy(self, section: Section, from: Moment, until: Moment) -> Bool {
+  every site in @all {
+    if site.sections.has(section) { site.was_busy_during(from, until) }
+  }
+}
+
 // Whether nothing has been recorded beyond this time.
 pub spec fn Sites.ends_by(self, now: Moment) -> Bool {
   every site in @all { site.timeline.open_since <= now }
@@ -71,6 +78,11 @@ pub spec fn Sites.remembers(self, before: Sites) -> Bool {
 
 // None of the site's windows overlaps such a span, by the timeline's own claims.
 pub spec fn Watched.was_busy(self, span: Span) -> Bool { @timeline.busy.has(span) }
+
+// Whether the site was busy for the whole of a span, and perhaps before it.
+pub spec fn Watched.was_busy_during(self, from: Moment, until: Moment) -> Bool {
+  any span in @timeline.busy { span.from <= from and span.until == until }
+}
 
 // The part of a span that comes after the site's last window.
 pub fn Watched.unreleased(self, span: Span) -> Span {

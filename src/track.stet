@@ -111,14 +111,19 @@ pub spec fn Track.is_route(self, path: [Section], from: Section, to: Section) ->
     and every i in 1..path.size { path[i] != from and path[i - 1] != to }
 }
 
+// Whether these sections include all of every route between two.
+pub spec fn Track.has_all_routes(self, sections: [Section], from: Section, to: Section) -> Bool {
+  every path: [Section] {
+    if @is_route(path, from, to) {
+      every i in 0..path.size { sections.has(path[i]) }
+    }
+  }
+}
+
 // Returns each section that's on any route between two, including both, nearest to `from` first.
 // It's empty if there's no route.
 pub fn Track.on_any_route(self, from: Section, to: Section) -> List<Section> {
-  claim every path: [Section] {
-    if @is_route(path, from, to) {
-      every i in 0..path.size { result.has(path[i]) }
-    }
-  }
+  claim @has_all_routes(result, from, to)
 
   // They're all downstream of `from`.
   claim every times: [Moment] {

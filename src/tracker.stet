@@ -71,6 +71,9 @@ pub type Tracker {
   }
   claim every time in @promised { time <= @feed.horizon }
   claim every method { identical(@track, old @track) }
+  claim every method except [take_marks] {
+    every mark in old @marks { @marks.has(mark) }
+  }
   claim every method except [advance] { identical(@feed, old @feed) }
   claim every method except [promise] { @promised == old @promised }
 
@@ -78,6 +81,20 @@ pub spec fn Mark.keeps(self, promised: [Moment], now: Moment) -> Bool {
   @section < promised.size and match @extent {
     :within(since) | :downstream(since) => promised[@section] <= since <= now
     :upstream => true
+  }
+}
+
+// Whether a train is marked as in the section since the time, or earlier.
+pub spec fn Tracker.has_marked(self, section: Section, since: Moment) -> Bool {
+  any mark in @marks {
+    mark.section == section and mark.extent is :within(from) and from <= since
+  }
+}
+
+// Whether one is marked as there or anywhere downstream.
+pub spec fn Tracker.has_lost(self, section: Section, since: Moment) -> Bool {
+  any mark in @marks {
+    mark.section == section and mark.extent is :downstream(from) and from <= since
   }
 }
 
@@ -168,6 +185,13 @@ pub fn Tracker.section(self, name: Str) -> Section {
 }
 
 pub fn Tracker.follow(edit self, event: Event) {
+  claim if event.label() is not none {
+    every name in event.sections() {
+      @track.find(name) is some(section)
+        and (@has_marked(section, @feed.now) or @has_lost(section, @feed.now))
+    }
+  }
+
   match event {
     :step(step) => @step(step.label, @section(step.from), @section(step.to))
     :enter(train) => @enter(train.label, @section(train.section))
@@ -181,10 +205,14 @@ pub fn Tracker.follow(edit self, event: Event) {
 
 // Labels aren't unique, so a train that comes onto the map is always a new one.
 fn Tracker.enter(edit self, label: Str, section: Section) {
+  claim @has_marked(section, @feed.now)
+
   @confirm(@begin(label, section, :entered, @feed.now))
 }
 
 fn Tracker.step(edit self, label: Str, from: Section, to: Section) {
+  claim @has_marked(to, @feed.now) and (@has_marked(from, @feed.now) or @has_lost(from, @feed.now))
+
   if @track.has_link(from, to) {
     id = @place(label, from)
     @depart(id)
@@ -202,7 +230,7 @@ fn Tracker.step(edit self, label: Str, from: Section, to: Section) {
   // If the map has no way between its ends, nothing says where the train went, so we take it for
   // two trains, which covers all that follows one and precedes the other.
   routes = @track.on_any_route(from, to)
-  if not routes.has(to) {
+  if not (routes.has(from) and routes.has(to)) {
     @end(id, :lost)
     @confirm(@discover(label, to))
   } else {
@@ -215,6 +243,8 @@ fn Tracker.step(edit self, label: Str, from: Section, to: Section) {
 // A train that's found by a step that skips sections may have been hidden on the way, so it may
 // have crossed them before the times of its visits.
 fn Tracker.doubt_past(edit self, id: RunId) {
+  claim @trains.has(id) and @trains[id].section == old @trains[id].section
+
   @mark(id, @trains[id].section, :upstream, :possible)
   for i, edit visit in @trains[id].past {
     if i > 0 { visit.evidence = :possible }
@@ -238,6 +268,9 @@ pub fn Tracker.finish(edit self) {
 
 // Records that a train with this label is in the section now, and returns it.
 fn Tracker.place(edit self, label: Str, section: Section) -> RunId {
+  claim @trains.has(result) and @trains[result].section == section
+  claim @has_marked(section, @feed.now)
+
   id = @locate(label, section)
   @catch_up(id, section, [section])  // It may have left the section and come back.
   @confirm(id)
@@ -362,6 +395,9 @@ fn Tracker.begin(
 
 // Records that a message has just put the train in the section where we have it.
 fn Tracker.confirm(edit self, id: RunId) {
+  claim @has_marked(old @trains[id].section, old @trains[id].last_seen)
+  claim @trains.has(id) and @trains[id].section == old @trains[id].section
+
   @mark(id, @trains[id].section, :within(@trains[id].last_seen), :reported)
   edit train = @trains[id]
   train.last_seen = @feed.now
@@ -411,6 +447,8 @@ fn Tracker.depart(edit self, id: RunId) {
 }
 
 fn Tracker.end(edit self, id: RunId, ending: Ending) {
+  claim ending == :left or @has_lost(old @trains[id].section, old @trains[id].last_seen)
+
   if ending != :left {
     @mark(id, @trains[id].section, :downstream(@trains[id].last_seen), :possible)
     @trains[id].evidence = :inferred
@@ -429,10 +467,6 @@ fn Tracker.mark(edit self, id: RunId, section: Section, extent: Extent, evidence
 
   train = Train { run: id, label: @trains[id].label(), evidence }
   @marks.push(Mark { train, section, extent })
-}
-
-spec fn Tracker.has_marked(self, section: Section, since: Moment) -> Bool {
-  any mark in @marks { mark.section == section and mark.extent == :within(since) }
 }
 
 fn Tracked.label(self) -> Str { @labels[@labels.size - 1] }
