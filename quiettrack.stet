@@ -12,7 +12,7 @@ import ./src/runs { Run }
 import ./src/sites { Site, Sites, Watched, Window }
 import ./src/strays { Strays }
 import ./src/timeline { Span }
-import ./src/track { Link, Section, Track }
+import ./src/track { Link, Section, Track, leads_into }
 import ./src/tracker { Mark, Sighting, Tracker }
 
 pub data Setup {
@@ -112,6 +112,29 @@ export fn Finder.push(edit self, at: Moment, event: Event) fails Refusal {
     }
   }
 
+  // If it's the only train with its label, they're busy since its last report, and so is every
+  // route from where that was.
+  claim if succeeds and event.known_position() is some(train) {
+    @tracker.track.find(train.section) is some(section) and every seen: Sighting {
+      if (old @tracker).is_only(seen) and seen.label == train.label {
+        @sites.were_busy_between(@tracker.track, seen.section, section, seen.at, at)
+      }
+    }
+  }
+
+  // A step that skips sections makes every route between its ends busy.
+  claim if succeeds and event is :step(step) {
+    @tracker.track.find(step.from) is some(from)
+      and @tracker.track.find(step.to) is some(to)
+      and if not @tracker.track.next[from].has(to) {
+        @sites.were_busy_between(@tracker.track, from, to, at, at) and every seen: Sighting {
+          if (old @tracker).is_only(seen) and seen.label == step.label and seen.section == from {
+            @sites.were_busy_between(@tracker.track, from, to, seen.at, at)
+          }
+        }
+      }
+  }
+
   // An outage is never quiet, at any site.
   claim if succeeds and (old @feed.is_down or at - old @feed.now > old @feed.limits.max_silence) {
     every site in @sites.all { site.was_busy(Span { from: old @feed.now, until: at }) }
@@ -137,7 +160,9 @@ export fn Finder.push(edit self, at: Moment, event: Event) fails Refusal {
   if @feed.horizon > horizon { block_strays(edit @sites, @strays.take_lost(@checks), at) }
   @tracker.advance(@feed)
   @tracker.follow(event)
+  spec marked = @tracker
   @apply_all(@tracker.take_marks())
+  proof marks_reach_sites(marked, @sites, at)
   for name in event.sections() { @checks.add(@tracker.section(name), at) }
 }
 
@@ -271,6 +296,32 @@ fn Finder.apply(edit self, mark: Mark) {
     :downstream(from) => @sites.block_downstream(mark.section, Span { from, until }, cause)
     :upstream => for section in @tracker.track.upstream(mark.section) {
       @sites.block_section(section, @doubtful_span(section), cause)
+    }
+  }
+}
+
+// Once a tracker's marks are recorded, the sites are busy wherever it has marked or lost a train.
+proof fn marks_reach_sites(marked: Tracker, watched: Sites, now: Moment) {
+  require every mark in marked.marks { is_recorded(mark, watched, now) }
+  require every site in watched.all { site.fits(marked.track) }
+
+  claim every section: Section, since: Moment {
+    if marked.has_marked(section, since) or marked.has_lost(section, since) {
+      watched.were_busy(section, since, now)
+    }
+  }
+
+  claim every path: [Section], since: Moment {
+    if marked.track.is_path(path) and marked.has_lost(path[0], since) {
+      every i in 0..path.size { watched.were_busy(path[i], since, now) }
+    }
+  } by {
+    prove every i in 0..path.size { watched.were_busy(path[i], since, now) } by {
+      prove every site in watched.all {
+        site.is_upstream[path[0]] or not site.is_upstream[path[i]]
+      } by {
+        leads_into(marked.track, site.is_upstream, path, i)
+      }
     }
   }
 }

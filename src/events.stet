@@ -33,6 +33,16 @@ pub fn Event.label(self) -> Str? {
   }
 }
 
+// Where the message finds a train that was already on the map.
+pub spec fn Event.known_position(self) -> Position? {
+  match self {
+    :step(step) => Position { label: step.label, section: step.from }
+    :leave(train) | :seen(train) => train
+    :relabel(train) => Position { label: train.label, section: train.section }
+    :enter(_) | :vacant(_) | :heartbeat => none
+  }
+}
+
 // Every label that the message has, old or new.
 spec fn Event.labels(self) -> [Text] {
   match self {

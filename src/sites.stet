@@ -54,6 +54,22 @@ pub spec fn Sites.were_busy(self, section: Section, from: Moment, until: Moment)
   }
 }
 
+// The same, for every section of every route between two.
+pub spec fn Sites.were_busy_between(
+  self,
+  track: Track,
+  start: Section,
+  end: Section,
+  from: Moment,
+  until: Moment,
+) -> Bool {
+  every path: [Section] {
+    if track.is_route(path, start, end) {
+      every i in 0..path.size { @were_busy(path[i], from, until) }
+    }
+  }
+}
+
 // Whether nothing has been recorded beyond this time.
 pub spec fn Sites.ends_by(self, now: Moment) -> Bool {
   every site in @all { site.timeline.open_since <= now }

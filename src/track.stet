@@ -79,6 +79,15 @@ pub spec fn Track.is_catchment(self, flags: [Bool]) -> Bool {
   }
 }
 
+// All of a path that leads into a catchment is in it.
+pub proof fn leads_into(track: Track, flags: [Bool], path: [Section], at: Int) {
+  require track.is_catchment(flags) and track.is_path(path) and 0 <= at < path.size
+  claim flags[path[0]] or not flags[path[at]]
+  decreases at
+
+  if at > 0 { leads_into(track, flags, path, at - 1) }
+}
+
 // Returns each section from which a train could get to `to`, including `to` itself.
 pub fn Track.upstream(self, to: Section) -> Set<Section> {
   claim every path: [Section] {

@@ -98,6 +98,47 @@ pub spec fn Tracker.has_lost(self, section: Section, since: Moment) -> Bool {
   }
 }
 
+pub spec fn Tracker.has_marked_all(self, path: [Section], since: Moment) -> Bool {
+  every i in 0..path.size { @has_marked(path[i], since) }
+}
+
+// Whether this is the only train on the map with its label, and this is its last report.
+pub spec fn Tracker.is_only(self, seen: Sighting) -> Bool {
+  @trains.get(seen.run) is some(only)
+    and only.section == seen.section
+    and only.last_seen == seen.at
+    and every id, train in @trains { (train.labels.last() == seen.label) == (id == seen.run) }
+}
+
+// Whether the only train that had this label is marked on every route from its last report to here.
+pub spec fn Tracker.has_caught_up(self, before: Tracker, label: Str, to: Section) -> Bool {
+  every seen: Sighting, path: [Section] {
+    if before.is_only(seen) and seen.label == label and @track.is_route(path, seen.section, to) {
+      @has_marked_all(path, seen.at) or @has_lost(seen.section, seen.at)
+    }
+  }
+}
+
+// Whether every route between two sections is marked, since the last report if that was in the
+// first.
+pub spec fn Tracker.has_crossed(
+  self,
+  before: Tracker,
+  label: Str,
+  from: Section,
+  to: Section,
+) -> Bool {
+  every path: [Section] {
+    if @track.is_route(path, from, to) {
+      @has_marked_all(path, @feed.now) and every seen: Sighting {
+        if before.is_only(seen) and seen.label == label and seen.section == from {
+          @has_marked_all(path, seen.at)
+        }
+      }
+    }
+  }
+}
+
 // Whether each train in these sections has been reported since the time.
 pub spec fn Tracker.has_seen_all(self, flags: [Bool], since: Moment) -> Bool {
   every _, train in @trains {
@@ -171,12 +212,22 @@ pub fn Tracker.follows(self, label: Str) -> Bool {
 pub fn Tracker.advance(edit self, feed: Feed) {
   proved require feed.now >= @feed.now and feed.horizon >= @feed.horizon
   claim identical(@feed, feed)
+  claim every seen: Sighting {
+    if (old self).is_only(seen) { @is_only(seen) or @has_lost(seen.section, seen.at) }
+  }
 
   @feed = feed
   if @next_deadline >= feed.horizon { return }
 
   overdue = @trains.filter_map((id, train) => if train.deadline < feed.horizon { id } else { none })
-  for id in overdue.sorted() { @end(id, :lost) }
+  for id in overdue.sorted() {
+    invariant every seen: Sighting {
+      if (old self).is_only(seen) { @is_only(seen) or @has_lost(seen.section, seen.at) }
+    }
+
+    @end(id, :lost)
+  }
+
   @next_deadline = @trains.map((_, train) => train.deadline).min() else feed.now
 }
 
@@ -190,6 +241,16 @@ pub fn Tracker.follow(edit self, event: Event) {
       @track.find(name) is some(section)
         and (@has_marked(section, @feed.now) or @has_lost(section, @feed.now))
     }
+  }
+
+  claim if event.known_position() is some(train) {
+    @track.find(train.section) is some(section) and @has_caught_up(old self, train.label, section)
+  }
+
+  claim if event is :step(step) {
+    @track.find(step.from) is some(from)
+      and @track.find(step.to) is some(to)
+      and (@track.next[from].has(to) or @has_crossed(old self, step.label, from, to))
   }
 
   match event {
@@ -212,31 +273,58 @@ fn Tracker.enter(edit self, label: Str, section: Section) {
 
 fn Tracker.step(edit self, label: Str, from: Section, to: Section) {
   claim @has_marked(to, @feed.now) and (@has_marked(from, @feed.now) or @has_lost(from, @feed.now))
+  claim @has_caught_up(old self, label, from)
+  claim @track.next[from].has(to) or @has_crossed(old self, label, from, to)
 
-  if @track.has_link(from, to) {
-    id = @place(label, from)
-    @depart(id)
-    @arrive(id, to, @feed.now, :reported)
-    @confirm(id)
-    return
+  if not @track.has_link(from, to) { return @long_step(label, from, to) }
+  id = @place(label, from)
+  @depart(id)
+  @arrive(id, to, @feed.now, :reported)
+  @confirm(id)
+}
+
+// A step that skips sections. Its train may have left the first long ago, so if several with its
+// label were last seen there, it could be any of them, and they all stay where they are.
+fn Tracker.long_step(edit self, label: Str, from: Section, to: Section) {
+  claim @has_marked(to, @feed.now) and (@has_marked(from, @feed.now) or @has_lost(from, @feed.now))
+  claim @has_caught_up(old self, label, from)
+  claim @has_crossed(old self, label, from, to)
+
+  known_ids = @last_id
+  namesakes = @occupants[from].filter(id => @trains[id].label() == label)
+  is_in_doubt = namesakes.first() != namesakes.last()
+  id = if is_in_doubt { @discover(label, from) } else { @locate(label, from) }
+  prove every seen: Sighting {
+    if (old self).is_only(seen) and seen.label == label and seen.section == from {
+      not is_in_doubt and @trains[id].last_seen == seen.at
+    }
+  } by {
+    prove @track.is_route([from], from, from)
   }
 
-  // The step skips some sections, so its train may have left the first long ago. If several with
-  // its label were last seen there, it could be any of them, so they all stay where they are.
-  known_ids = @last_id
-  namesakes = @occupants[from].count(id => @trains[id].label() == label)
-  id = if namesakes > 1 { @discover(label, from) } else { @locate(label, from) }
+  @cross(id, label, to, is_new: id > known_ids)
+}
 
-  // If the map has no way between its ends, nothing says where the train went, so we take it for
-  // two trains, which covers all that follows one and precedes the other.
+fn Tracker.cross(edit self, id: RunId, label: Str, to: Section, is_new: Bool) {
+  spec train = old @trains[id]
+
+  claim @has_marked(to, @feed.now)
+  claim @has_marked(train.section, train.last_seen) or @has_lost(train.section, train.last_seen)
+  claim every path: [Section] {
+    if @track.is_route(path, train.section, to) { @has_marked_all(path, train.last_seen) }
+  }
+
+  from = @trains[id].section
   routes = @track.on_any_route(from, to)
-  if not (routes.has(from) and routes.has(to)) {
+  if routes.has(from) and routes.has(to) {
+    @catch_up(id, to, routes)
+    if is_new { @doubt_past(id) }
+    @confirm(id)
+  } else {
+    // Nothing says where the train went, so we take it for two trains, which covers all that
+    // follows one and precedes the other.
     @end(id, :lost)
     @confirm(@discover(label, to))
-  } else {
-    @catch_up(id, to, routes)
-    if id > known_ids { @doubt_past(id) }
-    @confirm(id)
   }
 }
 
@@ -244,6 +332,7 @@ fn Tracker.step(edit self, label: Str, from: Section, to: Section) {
 // have crossed them before the times of its visits.
 fn Tracker.doubt_past(edit self, id: RunId) {
   claim @trains.has(id) and @trains[id].section == old @trains[id].section
+  claim @trains[id].last_seen == old @trains[id].last_seen
 
   @mark(id, @trains[id].section, :upstream, :possible)
   for i, edit visit in @trains[id].past {
@@ -270,6 +359,7 @@ pub fn Tracker.finish(edit self) {
 fn Tracker.place(edit self, label: Str, section: Section) -> RunId {
   claim @trains.has(result) and @trains[result].section == section
   claim @has_marked(section, @feed.now)
+  claim @has_caught_up(old self, label, section)
 
   id = @locate(label, section)
   @catch_up(id, section, [section])  // It may have left the section and come back.
@@ -280,6 +370,15 @@ fn Tracker.place(edit self, label: Str, section: Section) -> RunId {
 // Returns the train that a message is about, having brought it to the section that's named.
 fn Tracker.locate(edit self, label: Str, section: Section) -> RunId {
   claim @trains.has(result) and @trains[result].section == section
+  claim every seen: Sighting, path: [Section] {
+    if (old self).is_only(seen)
+        and seen.label == label
+        and @track.is_route(path, seen.section, section) {
+      result == seen.run
+        and @trains[result].last_seen == seen.at
+        and (seen.section == section or @has_marked_all(path, seen.at))
+    }
+  }
 
   if @occupants[section].last_where(id => @trains[id].label() == label) is some(id) { return id }
 
@@ -292,12 +391,36 @@ fn Tracker.locate(edit self, label: Str, section: Section) -> RunId {
 
 // The one train with this label that could have got to the section, and the sections on its routes.
 fn Tracker.only_candidate(self, label: Str, to: Section) -> (RunId, List<Section>)? {
+  claim if result is some((id, routes)) {
+    @trains.has(id) and routes.has(to) and is_no_later(@promised, routes, @trains[id].section)
+  }
+
+  claim every seen: Sighting, path: [Section] {
+    if @is_only(seen) and seen.label == label and @track.is_route(path, seen.section, to) {
+      result is some((id, routes))
+        and id == seen.run
+        and @track.has_all_routes(routes, seen.section, to)
+    }
+  }
+
   var found: (RunId, List<Section>)? = none
   for id, train in @trains {
     invariant if found is some((other, routes)) {
       @trains.has(other)
         and routes.has(to)
         and is_no_later(@promised, routes, @trains[other].section)
+    }
+
+    invariant if found is some((other, routes)) {
+      not _rest.has(other)
+        and @trains[other].labels.last() == label
+        and @track.has_all_routes(routes, @trains[other].section, to)
+    }
+
+    invariant every seen: Sighting, path: [Section] {
+      if @is_only(seen) and seen.label == label and @track.is_route(path, seen.section, to) {
+        _rest.has(seen.run) or found is not none
+      }
     }
 
     if train.label() != label { continue }
@@ -316,6 +439,7 @@ fn Tracker.catch_up(edit self, id: RunId, to: Section, routes: [Section]) {
   proved require @trains.has(id) and routes.has(to)
   proved require is_no_later(@promised, routes, @trains[id].section)
   claim @trains.has(id) and @trains[id].section == to
+  claim @trains[id].last_seen == old @trains[id].last_seen
   claim if old @trains[id].section != to {
     every section in routes { @has_marked(section, old @trains[id].last_seen) }
   }
@@ -341,6 +465,7 @@ fn Tracker.fill_in(edit self, id: RunId, to: Section, sections: [Section]) {
   proved require @trains.has(id) and sections.has(to)
   proved require is_no_later(@promised, sections, @trains[id].section)
   claim @trains.has(id) and @trains[id].section == to
+  claim @trains[id].last_seen == old @trains[id].last_seen
   claim every section in sections { @has_marked(section, old @trains[id].last_seen) }
 
   (from, since) = (@trains[id].section, @trains[id].last_seen)
@@ -359,6 +484,10 @@ fn Tracker.fill_in(edit self, id: RunId, to: Section, sections: [Section]) {
 }
 
 fn Tracker.discover(edit self, label: Str, section: Section) -> RunId {
+  claim @trains.has(result) and @trains[result].section == section
+  claim @trains[result].last_seen == @feed.horizon
+  claim any mark in @marks { mark.section == section and mark.extent == :upstream }
+
   id = @begin(label, section, :found, @feed.horizon)
   @mark(id, section, :upstream, :possible)
   id
@@ -448,6 +577,9 @@ fn Tracker.depart(edit self, id: RunId) {
 
 fn Tracker.end(edit self, id: RunId, ending: Ending) {
   claim ending == :left or @has_lost(old @trains[id].section, old @trains[id].last_seen)
+  claim every seen: Sighting {
+    if (old self).is_only(seen) and seen.run != id { @is_only(seen) }
+  }
 
   if ending != :left {
     @mark(id, @trains[id].section, :downstream(@trains[id].last_seen), :possible)
