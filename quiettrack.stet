@@ -179,20 +179,33 @@ export fn Finder.collect(edit self) -> Reports {
     any site in @sites.all { site.gave_out(window) }
   }
 
-  block_strays(edit @sites, @strays.told, @feed.now)
-  sightings = @tracker.sightings()
-  var windows = List<Window>()
-  for position in 0..@sites.all.size {
-    final_until = @progress_of(@sites.all[position], sightings).final_until
-    @tracker.promise(@sites.all[position].is_upstream, final_until)
-    windows.append(@sites.release(position, final_until))
+  // No time is given twice, and no window is kept back once it's final.
+  claim @sites.gave_just(old @sites, result.windows)
+  claim every site in @sites.all {
+    every gap in site.timeline.pending { not @is_final(site, gap.until) }
   }
 
-  Reports { runs: @tracker.take_runs(), windows }
+  block_strays(edit @sites, @strays.told, @feed.now)
+  times = @progress().map(site => site.final_until)
+  for position, until in times { @tracker.promise(@sites.all[position].is_upstream, until) }
+  Reports { runs: @tracker.take_runs(), windows: @sites.release_each(times) }
+}
+
+// Whether no train, hidden or known, could still turn out to have been in the site before then.
+spec fn Finder.is_final(self, site: Watched, until: Moment) -> Bool {
+  (every section in site.sections { until <= @checks.doubt(section) })
+    and @tracker.has_seen_all(site.is_upstream, until)
 }
 
 // Says for each site why its latest windows can't be collected yet.
 export fn Finder.progress(self) -> List<Progress> {
+  claim result.size == @sites.all.size
+  claim every i, site in @sites.all {
+    result[i].site == site.name
+      and result[i].final_until <= @feed.horizon
+      and every until: Moment { @is_final(site, until) == (until <= result[i].final_until) }
+  }
+
   sightings = @tracker.sightings()
   @sites.all.map(site => @progress_of(site, sightings))
 }
@@ -207,7 +220,10 @@ export fn Finder.finish(take self) -> Reports {
     @sites.block_section(section, Span { from: since, until: @feed.now }, :end_of_record)
   }
 
-  Reports { runs: @tracker.take_runs(), windows: @sites.release_all() }
+  Reports {
+    runs: @tracker.take_runs(),
+    windows: @sites.release_each(@sites.all.map(_ => @feed.now)),
+  }
 }
 
 fn Finder.refusal(self, at: Moment, event: Event) -> Refusal? {
@@ -334,11 +350,10 @@ fn Finder.doubtful_span(self, section: Section) -> Span {
 // No later mark on the site can start before `final_until`. A hidden train's starts where a
 // section's doubt does, and a known train's starts when it was last seen.
 fn Finder.progress_of(self, site: Watched, sightings: [Sighting]) -> Progress {
-  claim every section in site.sections { result.final_until <= @checks.doubt(section) }
-  claim result.final_until <= @feed.horizon
-  claim if @tracker.is_listed_by(sightings) {
-    @tracker.has_seen_all(site.is_upstream, result.final_until)
-  }
+  proved require @tracker.is_listed_by(sightings)
+
+  claim result.site == site.name and result.final_until <= @feed.horizon
+  claim every until: Moment { @is_final(site, until) == (until <= result.final_until) }
 
   section = site.sections.min_by(section => @checks.doubtful_since(section))
     else panic("a site has a section")

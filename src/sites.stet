@@ -1,7 +1,7 @@
 // The proposed work sites, each with its timeline. A site is busy if any of its sections is.
 
 import ./causes { Cause }
-import ./timeline { Span, Timeline }
+import ./timeline { Gap, Span, Timeline }
 import ./track { Section, Track }
 
 // Sites may share sections.
@@ -37,8 +37,11 @@ pub type Sites {
       position < @all.size and @all[position].sections.has(section)
     }
   }
+  claim every later in 0..@all.size {
+    every earlier in 0..later { @all[earlier].name != @all[later].name }
+  }
   claim every method { @remembers(old self) }
-  claim every method except [release, release_all] { @has_released_as(old self) }
+  claim every method except [release, release_each] { @has_released_as(old self) }
 
 pub spec fn Sites.has_released_as(self, before: Sites) -> Bool {
   @all.size == before.all.size and every i in 0..@all.size {
@@ -123,6 +126,11 @@ pub fn Sites.new(sites: [Site], track: Track, start: Moment) -> Sites fails Site
 
   var names = Set<Text>(), all = List<Watched>()
   for site in sites {
+    invariant every watched in all { names.has(watched.name) }
+    invariant every later in 0..all.size {
+      every earlier in 0..later { all[earlier].name != all[later].name }
+    }
+
     invariant every watched in all { watched.fits(track) and watched.is_new(start) }
 
     if not names.add(site.name) { fail :repeated_site(site.name) }
@@ -149,7 +157,9 @@ fn sites_with(all: [Watched], section: Section) -> List<Size> {
 }
 
 fn Watched.new(site: Site, track: Track, start: Moment) -> Watched fails SiteProblem {
-  claim if succeeds { result.fits(track) and result.is_new(start) }
+  claim if succeeds {
+    result.name == site.name and result.fits(track) and result.is_new(start)
+  }
 
   if site.sections.is_empty() { fail :empty_site(site.name) }
 
@@ -236,28 +246,89 @@ pub fn Sites.block_unreleased(edit self, now: Moment, since: fn(Watched) -> Mome
 }
 
 // Takes out one site's windows that ended by `until`.
-pub fn Sites.release(edit self, position: Size, until: Moment) -> List<Window> {
-  claim every window in result { @all[position].gave_out(window) }
+fn Sites.release(edit self, position: Size, until: Moment) -> List<Window> {
   claim every other, site in @all { other == position or identical(site, old @all[other]) }
-  claim @all[position].timeline.open_since == old @all[position].timeline.open_since
-  claim @all[position].timeline.settled <= max(old @all[position].timeline.settled, until)
+  claim @all[position].has_released(old @all[position], until)
+  claim every window in result { @all[position].gave_new(old @all[position], window) }
+  claim @all[position].gave_all(old @all[position], result)
+  claim has_no_repeats(result)
 
   edit site = @all[position]
-  site.timeline.release(until).map(gap => Window {
-    site: site.name,
+  site.timeline.release(until).map(gap => site.window(gap))
+}
+
+// Takes out the windows that ended by each site's own time.
+pub fn Sites.release_each(edit self, times: [Moment]) -> List<Window> {
+  require times.size == @all.size
+
+  claim every i, site in @all { site.has_released(old @all[i], times[i]) }
+  claim @gave_just(old self, result)
+
+  var windows = List<Window>()
+  for position, until in times {
+    invariant @remembers(old self)
+    invariant every i in position..@all.size { identical(@all[i], old @all[i]) }
+    invariant every i in 0..position {
+      @all[i].has_released(old @all[i], times[i]) and @all[i].gave_all(old @all[i], windows)
+    }
+
+    invariant every window in windows {
+      any i in 0..position { @all[i].gave_new(old @all[i], window) }
+    }
+
+    invariant has_no_repeats(windows)
+
+    windows.append(@release(position, until))
+  }
+
+  windows
+}
+
+fn Watched.window(self, gap: Gap) -> Window {
+  Window {
+    site: @name,
     from: gap.from,
     until: gap.until,
     opened_by: gap.opened_by,
     closed_by: gap.closed_by,
-  })
+  }
 }
 
-// Takes out every window that has closed.
-pub fn Sites.release_all(edit self) -> List<Window> {
-  var windows = List<Window>()
-  for position in 0..@all.size {
-    windows.append(@release(position, @all[position].timeline.open_since))
-  }
+// Whether it has released the gaps that ended by `until`, and no others.
+pub spec fn Watched.has_released(self, before: Watched, until: Moment) -> Bool {
+  @timeline.settled <= max(before.timeline.settled, until)
+    and (every gap in @timeline.pending { gap.until > until })
+    and @timeline.open_since == before.timeline.open_since
+    and @timeline.busy == before.timeline.busy
+}
 
-  windows
+// Whether these windows are all that have been released since `before`, and each is there once.
+pub spec fn Sites.gave_just(self, before: Sites, windows: [Window]) -> Bool {
+  (every window in windows {
+    any i in 0..@all.size { @all[i].gave_new(before.all[i], window) }
+  })
+    and (every i in 0..@all.size { @all[i].gave_all(before.all[i], windows) })
+    and has_no_repeats(windows)
+}
+
+// Whether it gave out the window, and that came after all that it had given before.
+pub spec fn Watched.gave_new(self, before: Watched, window: Window) -> Bool {
+  @gave_out(window) and before.timeline.settled <= window.from < window.until
+}
+
+pub spec fn Watched.gave_all(self, before: Watched, windows: [Window]) -> Bool {
+  every gap in @timeline.released {
+    before.timeline.released.has(gap) or any window in windows {
+      window.site == @name and window.from == gap.from and window.until == gap.until
+    }
+  }
+}
+
+// Whether each site's windows are in order, and don't overlap.
+pub spec fn has_no_repeats(windows: [Window]) -> Bool {
+  every later in 0..windows.size {
+    every earlier in 0..later {
+      windows[earlier].site != windows[later].site or windows[earlier].until <= windows[later].from
+    }
+  }
 }

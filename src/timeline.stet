@@ -18,6 +18,7 @@ pub type Timeline {
   // The end of the last gap that was released. Nothing before this can change.
   pub readonly settled: Moment,
 
+  pub readonly start: ProofOnly<Moment>,
   pub readonly busy: ProofOnly<List<Span>> = proof_only([]),
   pub readonly released: ProofOnly<List<Gap>> = proof_only([]),
 }
@@ -28,6 +29,20 @@ pub type Timeline {
   claim @settled <= @open_since
   claim every gap in @pending { @settled <= gap.from < gap.until <= @open_since }
   claim is_in_order(@pending)
+  // No quiet time is lost.
+  claim every at: Moment {
+    if @start <= at < @open_since and @is_quiet_at(at) {
+      is_in_gap(at, @pending) or is_in_gap(at, @released)
+    }
+  }
+
+pub spec fn Timeline.is_quiet_at(self, at: Moment) -> Bool {
+  every span in @busy { at < span.from or span.until <= at }
+}
+
+pub spec fn is_in_gap(at: Moment, gaps: [Gap]) -> Bool {
+  any gap in gaps { gap.from <= at < gap.until }
+}
 
 // A span with no length still overlaps a gap that it's inside.
 pub spec fn is_clear(gap: Gap, busy: [Span]) -> Bool {
@@ -45,7 +60,9 @@ pub spec fn Timeline.can_block(self, span: Span) -> Bool {
   @settled <= span.from <= span.until and @open_since <= span.until
 }
 
-pub fn Timeline.new(start: Moment) -> Timeline { Timeline { open_since: start, settled: start } }
+pub fn Timeline.new(start: Moment) -> Timeline {
+  Timeline { open_since: start, settled: start, start: proof_only(start) }
+}
 
 // Records that the site was busy. A span always runs up to the present, however far back it starts.
 pub fn Timeline.block(edit self, span: Span, cause: Cause) {
@@ -93,7 +110,7 @@ fn cut_back(edit gaps: List<Gap>, end: Moment, cause: Cause) {
 // Takes out the gaps that ended by `until`. The caller must never block any time before that again.
 pub fn Timeline.release(edit self, until: Moment) -> List<Gap> {
   claim result + @pending == old @pending
-  claim every gap in result { gap.until <= until }
+  claim every gap in result { old @settled <= gap.from < gap.until <= until }
   claim every gap in @pending { gap.until > until }
   claim @released == old @released + result and @busy == old @busy
   claim old @settled <= @settled <= max(old @settled, until) and @open_since == old @open_since

@@ -184,6 +184,9 @@ pub spec fn Tracker.is_listed_by(self, sightings: [Sighting]) -> Bool {
   (every _, train in @trains {
     any seen in sightings { seen.section == train.section and seen.at == train.last_seen }
   })
+    and (every seen in sightings {
+      any _, train in @trains { seen.section == train.section and seen.at == train.last_seen }
+    })
     and every later in 0..sightings.size {
       every earlier in 0..later { sightings[earlier].at <= sightings[later].at }
     }
