@@ -9,7 +9,7 @@ import ./src/checks { Checks }
 import ./src/events { Event }
 import ./src/feed { Feed, Limits }
 import ./src/runs { Run }
-import ./src/sites { Site, Sites, Watched, Window }
+import ./src/sites { Site, Sites, Watched, Window, has_no_repeats }
 import ./src/strays { Strays }
 import ./src/timeline { Span }
 import ./src/track { Link, Section, Track, leads_into }
@@ -51,6 +51,7 @@ pub type Obstacle =
 pub type Finder { feed: Feed, tracker: Tracker, checks: Checks, strays: Strays, sites: Sites }
   claim @tracker.feed.now == @feed.now and @tracker.feed.horizon == @feed.horizon
   claim @tracker.marks.size == 0
+  claim @checks.confirmed.size == @tracker.track.names.size
   claim @checks.follows(@feed) and @sites.ends_by(@feed.now)
   claim every site in @sites.all { site.fits(@tracker.track) }
   // A window is held until nothing can contradict it. So each one that was given out ended before
@@ -213,17 +214,85 @@ export fn Finder.progress(self) -> List<Progress> {
 // Ends the record at the latest message, and returns all that hasn't been collected. Whatever is
 // still in doubt counts as occupied.
 export fn Finder.finish(take self) -> Reports {
+  spec before = old self
+
+  // No window overlaps a busy time, a time that's in doubt, or another window.
+  claim has_no_repeats(result.windows)
+  claim every window in result.windows {
+    any site in before.sites.all {
+      site.could_give(window) and before.is_final_at_end(site, window.until)
+    }
+  }
+
+  // All the other time is given, if no refused message's train is still about.
+  claim if before.strays.told.is_empty() {
+    every site in before.sites.all {
+      every at: Moment {
+        if site.is_owed(at) and at < before.feed.now and before.is_final_at_end(site, at + 1us) {
+          site.is_given(at, result.windows)
+        }
+      }
+    }
+  }
+
+  @close_trains()
+  spec closed = @sites
+  doubts = @checks.doubts_at_end()
+  windows = @sites.close(doubts, @feed.now)
+  prove every window in windows {
+    every i, site in closed.all {
+      if site.could_give(window) and site.is_ruled_out(doubts, window.until) {
+        before.sites.all[i].could_give(window)
+          and before.is_final_at_end(before.sites.all[i], window.until)
+      }
+    }
+  }
+
+  prove every i, site in before.sites.all {
+    every at: Moment {
+      if before.strays.told.is_empty()
+          and site.is_owed(at)
+          and at < before.feed.now
+          and before.is_final_at_end(site, at + 1us) {
+        closed.all[i].is_owed(at) and closed.all[i].is_ruled_out(doubts, at + 1us)
+      }
+    }
+  }
+
+  Reports { runs: @tracker.take_runs(), windows }
+}
+
+// Like `is_final`, but every check counts, since there's no more news to wait for.
+spec fn Finder.is_final_at_end(self, site: Watched, until: Moment) -> Bool {
+  (every section in site.sections { @checks.is_checked_since(section, until) })
+    and @tracker.has_seen_all(site.is_upstream, until)
+}
+
+// Gives up on each train that's still about, which may have been anywhere downstream.
+fn Finder.close_trains(edit self) {
+  claim identical(self, Finder { ..old self, tracker: @tracker, sites: @sites })
+  claim @sites.has_released_as(old @sites)
+  claim every site in @sites.all {
+    every window: Window {
+      if site.could_give(window) and window.until <= @feed.now {
+        (old @tracker).has_seen_all(site.is_upstream, window.until)
+      }
+    }
+  }
+
+  claim every i, site in @sites.all {
+    every at: Moment {
+      if @strays.told.is_empty()
+          and (old @tracker).has_seen_all(site.is_upstream, at + 1us)
+          and at < @feed.now {
+        site.stays_quiet(old @sites.all[i], at)
+      }
+    }
+  }
+
   @tracker.finish()
   @apply_all(@tracker.take_marks())
   block_strays(edit @sites, @strays.told, @feed.now)
-  for section, since in @checks.doubts_at_end() {
-    @sites.block_section(section, Span { from: since, until: @feed.now }, :end_of_record)
-  }
-
-  Reports {
-    runs: @tracker.take_runs(),
-    windows: @sites.release_each(@sites.all.map(_ => @feed.now)),
-  }
 }
 
 fn Finder.refusal(self, at: Moment, event: Event) -> Refusal? {
@@ -263,6 +332,7 @@ fn block_strays(edit watched: Sites, told: Map<Section, Span>, now: Moment) {
   claim watched.ends_by(now)
     and watched.remembers(old watched)
     and watched.has_released_as(old watched)
+  claim if told.is_empty() { identical(watched, old watched) }
 
   for section, span in told {
     watched.block_unreleased(now, site => {
@@ -276,10 +346,25 @@ fn Finder.apply_all(edit self, marks: [Mark]) {
 
   claim identical(self, Finder { ..old self, sites: @sites })
   claim every mark in marks { is_recorded(mark, @sites, @feed.now) }
+  claim @sites.has_released_as(old @sites)
+  claim every i, site in @sites.all {
+    every at: Moment {
+      if every mark in marks { spares(mark, site, at) } { site.stays_quiet(old @sites.all[i], at) }
+    }
+  }
 
   for i, mark in marks {
     invariant identical(self, Finder { ..old self, sites: @sites })
     invariant @sites.remembers(old @sites)
+    invariant @sites.has_released_as(old @sites)
+    invariant every position, site in @sites.all {
+      every at: Moment {
+        if every mark in marks { spares(mark, site, at) } {
+          site.stays_quiet(old @sites.all[position], at)
+        }
+      }
+    }
+
     invariant every done in marks[..i] { is_recorded(done, @sites, @feed.now) }
 
     @apply(mark)
@@ -300,11 +385,21 @@ spec fn is_recorded(mark: Mark, watched: Sites, now: Moment) -> Bool {
   }
 }
 
+// Whether this is a lost train's mark that starts later, or can't get to the site.
+spec fn spares(mark: Mark, site: Watched, at: Moment) -> Bool {
+  mark.extent is :downstream(from) and (at < from or site.is_upstream.get(mark.section) == false)
+}
+
 fn Finder.apply(edit self, mark: Mark) {
   proved require mark.keeps(@tracker.promised, @feed.now)
 
   claim identical(self, Finder { ..old self, sites: @sites })
-  claim is_recorded(mark, @sites, @feed.now)
+  claim is_recorded(mark, @sites, @feed.now) and @sites.has_released_as(old @sites)
+  claim every i, site in @sites.all {
+    every at: Moment {
+      if spares(mark, site, at) { site.stays_quiet(old @sites.all[i], at) }
+    }
+  }
 
   (cause, until) = (Cause.train(mark.train), @feed.now)
   match mark.extent {

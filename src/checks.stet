@@ -11,7 +11,7 @@ import ./track { Section }
 
 pub type Checks {
   // For each section, its latest check that the horizon has passed.
-  confirmed: List<Moment>,
+  pub readonly confirmed: List<Moment>,
 
   // The other checks, oldest first.
   recent: Deque<(Section, Moment)> = Deque(),
@@ -53,10 +53,19 @@ pub fn Checks.advance(edit self, feed: Feed) {
   }
 }
 
+// Whether the section has been checked since then, or is in no doubt before it.
+pub spec fn Checks.is_checked_since(self, section: Section, since: Moment) -> Bool {
+  since <= @doubt(section) or any (checked, at) in @recent { checked == section and since <= at }
+}
+
 // When each section's doubt starts if the record ends now, with no more news to wait for.
 pub fn Checks.doubts_at_end(self) -> List<Moment> {
   claim result.size == @confirmed.size
-  claim every section, since in result { since >= @doubt(section) }
+  claim every section, doubt in result {
+    doubt >= @doubt(section)
+      and every since: Moment { @is_checked_since(section, since) == (since <= doubt) }
+  }
+
   claim every feed: Feed {
     if @follows(feed) {
       every since in result { since <= feed.now }
@@ -64,7 +73,19 @@ pub fn Checks.doubts_at_end(self) -> List<Moment> {
   }
 
   var doubts = @confirmed.map(at => max(at, @earliest_stand))
-  for (section, at) in @recent { doubts[section] = max(doubts[section], at) }
+  for i, (section, at) in @recent {
+    invariant doubts.size == @confirmed.size
+    invariant every other, doubt in doubts {
+      doubt >= @doubt(other) and @is_checked_since(other, doubt)
+    }
+
+    invariant every j in 0..i {
+      @recent[j].0 < doubts.size and @recent[j].1 <= doubts[@recent[j].0]
+    }
+
+    doubts[section] = max(doubts[section], at)
+  }
+
   doubts
 }
 

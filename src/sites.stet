@@ -1,7 +1,7 @@
 // The proposed work sites, each with its timeline. A site is busy if any of its sections is.
 
 import ./causes { Cause }
-import ./timeline { Gap, Span, Timeline }
+import ./timeline { Gap, Span, Timeline, is_in_gap }
 import ./track { Section, Track }
 
 // Sites may share sections.
@@ -41,7 +41,7 @@ pub type Sites {
     every earlier in 0..later { @all[earlier].name != @all[later].name }
   }
   claim every method { @remembers(old self) }
-  claim every method except [release, release_each] { @has_released_as(old self) }
+  claim every method except [release, release_each, close] { @has_released_as(old self) }
 
 pub spec fn Sites.has_released_as(self, before: Sites) -> Bool {
   @all.size == before.all.size and every i in 0..@all.size {
@@ -80,7 +80,8 @@ pub spec fn Sites.ends_by(self, now: Moment) -> Bool {
 
 // Whether the site knows each section from which a train could get into it.
 pub spec fn Watched.fits(self, track: Track) -> Bool {
-  track.is_catchment(@is_upstream)
+  @sections.size > 0
+    and track.is_catchment(@is_upstream)
     and every section in @sections { section < @is_upstream.size and @is_upstream[section] }
 }
 
@@ -90,6 +91,7 @@ pub spec fn Sites.remembers(self, before: Sites) -> Bool {
     @all[i].name == before.all[i].name
       and @all[i].sections == before.all[i].sections
       and @all[i].is_upstream == before.all[i].is_upstream
+      and @all[i].timeline.start == before.all[i].timeline.start
       and (every span in before.all[i].timeline.busy { @all[i].was_busy(span) })
       and every gap in before.all[i].timeline.released { @all[i].timeline.released.has(gap) }
   }
@@ -101,6 +103,22 @@ pub spec fn Watched.was_busy(self, span: Span) -> Bool { @timeline.busy.has(span
 // Whether the site was busy for the whole of a span, and perhaps before it.
 pub spec fn Watched.was_busy_during(self, from: Moment, until: Moment) -> Bool {
   any span in @timeline.busy { span.from <= from and span.until == until }
+}
+
+pub spec fn Watched.stays_quiet(self, before: Watched, at: Moment) -> Bool {
+  @timeline.is_quiet_at(at) or not before.timeline.is_quiet_at(at)
+}
+
+// Whether this is a quiet time that comes after all that has been given out.
+pub spec fn Watched.is_owed(self, at: Moment) -> Bool {
+  @timeline.start <= at and @timeline.settled <= at and @timeline.is_quiet_at(at)
+}
+
+// Whether the window has some length, and is clear of all that's been given out or was busy.
+pub spec fn Watched.could_give(self, window: Window) -> Bool {
+  window.site == @name
+    and @timeline.settled <= window.from < window.until
+    and every span in @timeline.busy { span.until <= window.from or window.until <= span.from }
 }
 
 // The part of a span that comes after the site's last window.
@@ -198,10 +216,56 @@ pub fn Sites.block_section(edit self, section: Section, span: Span, cause: Cause
     if site.sections.has(section) { site.was_busy(span) }
   }
 
+  claim every i, site in @all {
+    every at: Moment {
+      if at < span.from or not site.sections.has(section) { site.stays_quiet(old @all[i], at) }
+    }
+  }
+
   for i, position in @by_section[section] {
     invariant every done in @by_section[section][..i] { @all[done].was_busy(span) }
 
     @all[position].timeline.block(span, cause)
+  }
+}
+
+// Blocks each section from its own time until the end of the record.
+fn Sites.block_each_section(edit self, times: [Moment], end: Moment) {
+  proved require @ends_by(end) and every since in times { since <= end }
+  proved require every site in @all {
+    every section in site.sections {
+      section < times.size and site.timeline.settled <= times[section]
+    }
+  }
+
+  claim @ends_by(end)
+  claim every site in @all {
+    every section in site.sections { site.was_busy(Span { from: times[section], until: end }) }
+  }
+
+  claim every i, site in @all {
+    every at: Moment {
+      if every section in site.sections { at < times[section] } {
+        site.stays_quiet(old @all[i], at)
+      }
+    }
+  }
+
+  for section, from in times {
+    invariant @remembers(old self) and @has_released_as(old self) and @ends_by(end)
+    invariant every site in @all {
+      every done in site.sections {
+        done >= section or site.was_busy(Span { from: times[done], until: end })
+      }
+    }
+
+    invariant every i, site in @all {
+      every at: Moment {
+        if every own in site.sections { at < times[own] } { site.stays_quiet(old @all[i], at) }
+      }
+    }
+
+    @block_section(section, Span { from, until: end }, :end_of_record)
   }
 }
 
@@ -215,6 +279,14 @@ pub fn Sites.block_downstream(edit self, section: Section, span: Span, cause: Ca
   claim @ends_by(span.until)
   claim every site in @all {
     if site.is_upstream.get(section) == true { site.was_busy(span) }
+  }
+
+  claim every i, site in @all {
+    every at: Moment {
+      if at < span.from or site.is_upstream.get(section) == false {
+        site.stays_quiet(old @all[i], at)
+      }
+    }
   }
 
   for edit site in @all {
@@ -282,6 +354,63 @@ pub fn Sites.release_each(edit self, times: [Moment]) -> List<Window> {
   }
 
   windows
+}
+
+// Ends the record, given when each section's doubt starts, and takes out all the windows.
+pub fn Sites.close(edit self, doubts: [Moment], end: Moment) -> List<Window> {
+  proved require @ends_by(end) and every since in doubts { since <= end }
+  proved require every site in @all {
+    site.sections.size > 0 and site.is_ruled_out(doubts, site.timeline.settled)
+  }
+
+  claim has_no_repeats(result)
+  claim every window in result {
+    any site in old @all {
+      site.could_give(window) and site.is_ruled_out(doubts, window.until)
+    }
+  }
+
+  claim every site in old @all {
+    every at: Moment {
+      if site.is_owed(at) and at < end and site.is_ruled_out(doubts, at + 1us) {
+        site.is_given(at, result)
+      }
+    }
+  }
+
+  @block_each_section(doubts, end)
+  spec blocked = self
+  prove every site in @all { site.timeline.open_since == end }
+  windows = @release_each(@all.map(_ => end))
+  prove every site in @all { site.timeline.pending.size == 0 }
+  prove every window in windows {
+    every i, site in @all {
+      if site.gave_new(blocked.all[i], window) {
+        (old @all)[i].could_give(window) and (old @all)[i].is_ruled_out(doubts, window.until)
+      }
+    }
+  }
+
+  prove every i, site in old @all {
+    every at: Moment {
+      if site.is_owed(at) and at < end and site.is_ruled_out(doubts, at + 1us) {
+        @all[i].timeline.is_quiet_at(at)
+          and is_in_gap(at, @all[i].timeline.released)
+          and site.is_given(at, windows)
+      }
+    }
+  }
+
+  windows
+}
+
+// Whether none of the site's sections is in doubt before then.
+pub spec fn Watched.is_ruled_out(self, doubts: [Moment], until: Moment) -> Bool {
+  every section in @sections { section < doubts.size and until <= doubts[section] }
+}
+
+pub spec fn Watched.is_given(self, at: Moment, windows: [Window]) -> Bool {
+  any window in windows { window.site == @name and window.from <= at < window.until }
 }
 
 fn Watched.window(self, gap: Gap) -> Window {

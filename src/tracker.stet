@@ -102,6 +102,13 @@ pub spec fn Tracker.has_marked_all(self, path: [Section], since: Moment) -> Bool
   every i in 0..path.size { @has_marked(path[i], since) }
 }
 
+// Whether this is the mark that one of the trains would get if it were lost.
+pub spec fn Tracker.would_lose(self, mark: Mark) -> Bool {
+  any _, train in @trains {
+    mark.section == train.section and mark.extent == :downstream(train.last_seen)
+  }
+}
+
 // Whether this is the only train on the map with its label, and this is its last report.
 pub spec fn Tracker.is_only(self, seen: Sighting) -> Bool {
   @trains.get(seen.run) is some(only)
@@ -355,7 +362,21 @@ fn Tracker.relabel(edit self, label: Str, section: Section, new_label: Str) {
 fn Tracker.vacate(edit self, section: Section) { @displace(section, none) }
 
 pub fn Tracker.finish(edit self) {
-  for id in @trains.keys().sorted() { @end(id, :unfinished) }
+  // Each train is marked as anywhere downstream since its last report, and that's all.
+  claim every _, train in old @trains { @has_lost(train.section, train.last_seen) }
+  claim every mark in @marks { (old @marks).has(mark) or (old self).would_lose(mark) }
+
+  ids = @trains.keys().sorted()
+  for i, id in ids {
+    invariant every other, train in @trains { identical((old @trains).get(other), train) }
+    invariant every done in ids[..i] {
+      @has_lost(old @trains[done].section, old @trains[done].last_seen)
+    }
+
+    invariant every mark in @marks { (old @marks).has(mark) or (old self).would_lose(mark) }
+
+    @end(id, :unfinished)
+  }
 }
 
 // Records that a train with this label is in the section now, and returns it.
@@ -580,6 +601,8 @@ fn Tracker.depart(edit self, id: RunId) {
 
 fn Tracker.end(edit self, id: RunId, ending: Ending) {
   claim ending == :left or @has_lost(old @trains[id].section, old @trains[id].last_seen)
+  claim every mark in @marks { (old @marks).has(mark) or (old self).would_lose(mark) }
+  claim every other, train in @trains { identical((old @trains).get(other), train) }
   claim every seen: Sighting {
     if (old self).is_only(seen) and seen.run != id { @is_only(seen) }
   }
