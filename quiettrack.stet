@@ -69,6 +69,13 @@ pub type Finder { feed: Feed, tracker: Tracker, checks: Checks, strays: Strays, 
   claim every pub method except [push, interrupt, finish] { identical(@feed, old @feed) }
 
 export fn Finder.new(setup: Setup) -> Finder fails SetupProblem {
+  // It has the whole map, and watches every section of every site.
+  claim if succeeds { result.tracker.track.has_map(setup.sections, setup.links) }
+  claim if succeeds { result.sites.watches_all(setup.sites, result.tracker.track) }
+  claim if succeeds {
+    result.feed.now == setup.start and result.feed.limits == setup.limits
+  }
+
   if not setup.limits.are_valid() { fail :invalid_limits }
 
   map = Track(setup.sections, setup.links) catch problem {

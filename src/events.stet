@@ -14,6 +14,10 @@ pub type Event =
   | heartbeat     // The feed is up.
 
 pub fn Event.sections(self) -> List<Str> {
+  claim if @known_position() is some(train) { result.first() == train.section }
+  claim if self is :step(step) { result.last() == step.to }
+  claim if self is :enter(train) { result.has(train.section) }
+
   match self {
     :step(step) => [step.from, step.to]
     :enter(train) | :leave(train) | :seen(train) => [train.section]
@@ -25,6 +29,8 @@ pub fn Event.sections(self) -> List<Str> {
 
 // The train that the message is about, under the label that it had before.
 pub fn Event.label(self) -> Str? {
+  claim (result is none) == (self is :vacant(_) | :heartbeat)
+
   match self {
     :step(step) => step.label
     :enter(train) | :leave(train) | :seen(train) => train.label

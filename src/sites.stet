@@ -137,13 +137,26 @@ pub spec fn Watched.is_new(self, start: Moment) -> Bool {
   @timeline.settled == start and @timeline.open_since == start
 }
 
+// Whether it has this site's name and just its sections.
+pub spec fn Watched.watches(self, site: Site, track: Track) -> Bool {
+  @name == site.name
+    and @sections.size == site.sections.size
+    and every i, section in @sections { track.names.get(section) == site.sections[i] }
+}
+
+pub spec fn Sites.watches_all(self, sites: [Site], track: Track) -> Bool {
+  @all.size == sites.size and every i, site in @all { site.watches(sites[i], track) }
+}
+
 pub fn Sites.new(sites: [Site], track: Track, start: Moment) -> Sites fails SiteProblem {
+  claim if succeeds { result.watches_all(sites, track) }
   claim if succeeds {
     every site in result.all { site.fits(track) and site.is_new(start) }
   }
 
   var names = Set<Text>(), all = List<Watched>()
-  for site in sites {
+  for position, site in sites {
+    invariant all.size == position and every i, watched in all { watched.watches(sites[i], track) }
     invariant every watched in all { names.has(watched.name) }
     invariant every later in 0..all.size {
       every earlier in 0..later { all[earlier].name != all[later].name }
@@ -176,13 +189,15 @@ fn sites_with(all: [Watched], section: Section) -> List<Size> {
 
 fn Watched.new(site: Site, track: Track, start: Moment) -> Watched fails SiteProblem {
   claim if succeeds {
-    result.name == site.name and result.fits(track) and result.is_new(start)
+    result.watches(site, track) and result.fits(track) and result.is_new(start)
   }
 
   if site.sections.is_empty() { fail :empty_site(site.name) }
 
   var sections = List<Section>(), is_upstream = List.filled(track.names.size, false)
-  for name in site.sections {
+  for position, name in site.sections {
+    invariant sections.size == position
+    invariant every i, section in sections { track.names.get(section) == site.sections[i] }
     invariant track.is_catchment(is_upstream)
     invariant every section in sections { section < is_upstream.size and is_upstream[section] }
 

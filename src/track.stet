@@ -18,7 +18,7 @@ pub type Track {
 }
   claim @next.size == @names.size and @previous.size == @names.size
   claim is_reverse(@next, @previous)
-  claim every _, section in @positions { section < @names.size }
+  claim is_index(@positions, @names)
 
 spec fn is_reverse(next: [List<Section>], previous: [List<Section>]) -> Bool {
   every from, targets in next {
@@ -26,16 +26,40 @@ spec fn is_reverse(next: [List<Section>], previous: [List<Section>]) -> Bool {
   }
 }
 
+// Whether it has these sections and just these links.
+pub spec fn Track.has_map(self, names: [Text], links: [Link]) -> Bool {
+  @names == names and are_linked(names, @next, links)
+}
+
+spec fn are_linked(names: [Text], next: [List<Section>], links: [Link]) -> Bool {
+  next.size == names.size and every from, targets in next {
+    every to in 0..names.size {
+      targets.has(to) == any link in links { link.from == names[from] and link.to == names[to] }
+    }
+  }
+}
+
+spec fn is_index(positions: Map<Text, Section>, names: [Text]) -> Bool {
+  (every section, name in names { positions.get(name) == section })
+    and every name, section in positions { section < names.size and names[section] == name }
+}
+
 pub fn Track.new(names: [Text], links: [Link]) -> Track fails MapProblem {
+  claim if succeeds { result.has_map(names, links) }
+
   var positions = Map<Text, Section>()
   for position, name in names {
+    invariant is_index(positions, names[..position])
+
     if positions.has(name) { fail :repeated_section(name) }
     positions[name] = position
   }
 
   var next = List.filled(names.size, List<Section>())
   var previous = List.filled(names.size, List<Section>())
-  for link in links {
+  for i, link in links {
+    invariant are_linked(names, next, links[..i])
+
     from = positions.get(link.from) else fail :unknown_section(link.from)
     to = positions.get(link.to) else fail :unknown_section(link.to)
     next[from].push(to)
@@ -45,7 +69,12 @@ pub fn Track.new(names: [Text], links: [Link]) -> Track fails MapProblem {
   Track { names, positions, next, previous }
 }
 
-pub fn Track.find(self, name: Str) -> Section? { try @positions.get(name) }
+pub fn Track.find(self, name: Str) -> Section? {
+  claim every section, own in @names { (result == section) == (own == name) }
+  claim if result is some(section) { section < @names.size }
+
+  try @positions.get(name)
+}
 
 pub fn Track.has_link(self, from: Section, to: Section) -> Bool { @next[from].has(to) }
 
