@@ -158,6 +158,9 @@ export fn Finder.push(edit self, at: Moment, event: Event) fails Refusal {
   if @refusal(at, event) is some(reason) {
     outage = @feed.interrupt(at)
     @sites.block_unreleased(outage.until, _ => outage.from)
+
+    // That stays recorded, whatever the message's train goes on to block.
+    prove every site in @sites.all { site.was_busy(site.unreleased(outage)) }
     @allow_for(outage.from, event)
     fail reason
   }
@@ -314,6 +317,8 @@ fn Finder.refusal(self, at: Moment, event: Event) -> Refusal? {
 
 // Blocks wherever a refused message's train may have come from, and remembers where it was left.
 fn Finder.allow_for(edit self, at: Moment, event: Event) {
+  claim @sites.has_released_as(old @sites) and identical(@feed, old @feed)
+
   label = event.label() else return
   named = event.sections().filter_map(name => @tracker.track.find(name))
   if event is not :leave(_) and named.last() is some(section) { @strays.add(section, at) }

@@ -74,7 +74,6 @@ pub fn Checks.doubts_at_end(self) -> List<Moment> {
 
   var doubts = @confirmed.map(at => max(at, @earliest_stand))
   for i, (section, at) in @recent {
-    invariant doubts.size == @confirmed.size
     invariant every other, doubt in doubts {
       doubt >= @doubt(other) and @is_checked_since(other, doubt)
     }

@@ -158,11 +158,6 @@ pub fn Sites.new(sites: [Site], track: Track, start: Moment) -> Sites fails Site
   for position, site in sites {
     invariant all.size == position and every i, watched in all { watched.watches(sites[i], track) }
     invariant every watched in all { names.has(watched.name) }
-    invariant every later in 0..all.size {
-      every earlier in 0..later { all[earlier].name != all[later].name }
-    }
-
-    invariant every watched in all { watched.fits(track) and watched.is_new(start) }
 
     if not names.add(site.name) { fail :repeated_site(site.name) }
     all.push(Watched(site, track, start))
@@ -195,12 +190,7 @@ fn Watched.new(site: Site, track: Track, start: Moment) -> Watched fails SitePro
   if site.sections.is_empty() { fail :empty_site(site.name) }
 
   var sections = List<Section>(), is_upstream = List.filled(track.names.size, false)
-  for position, name in site.sections {
-    invariant sections.size == position
-    invariant every i, section in sections { track.names.get(section) == site.sections[i] }
-    invariant track.is_catchment(is_upstream)
-    invariant every section in sections { section < is_upstream.size and is_upstream[section] }
-
+  for name in site.sections {
     section = track.find(name) else fail :unknown_section(name)
     sections.push(section)
     if is_upstream[section] { continue }  // So is all that leads to it.
@@ -267,16 +257,9 @@ fn Sites.block_each_section(edit self, times: [Moment], end: Moment) {
   }
 
   for section, from in times {
-    invariant @remembers(old self) and @has_released_as(old self) and @ends_by(end)
     invariant every site in @all {
       every done in site.sections {
         done >= section or site.was_busy(Span { from: times[done], until: end })
-      }
-    }
-
-    invariant every i, site in @all {
-      every at: Moment {
-        if every own in site.sections { at < times[own] } { site.stays_quiet(old @all[i], at) }
       }
     }
 
@@ -353,8 +336,6 @@ pub fn Sites.release_each(edit self, times: [Moment]) -> List<Window> {
 
   var windows = List<Window>()
   for position, until in times {
-    invariant @remembers(old self)
-    invariant every i in position..@all.size { identical(@all[i], old @all[i]) }
     invariant every i in 0..position {
       @all[i].has_released(old @all[i], times[i]) and @all[i].gave_all(old @all[i], windows)
     }

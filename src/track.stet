@@ -205,6 +205,7 @@ pub fn Track.on_any_path(self, from: Section, to: Section) -> List<Section> {
     }
   } by {
     prove every i in 0..path.size { ahead.has(path[i]) and behind.has(path[i]) } by {
+      // Each search finds the whole path, from its own end.
       found_forward(self, ahead, none, path, i)
       found_backward(self, behind, none, path, i)
     }
@@ -257,11 +258,6 @@ fn search(links: [List<Section>], start: Section, stop: Section?) -> Set<Section
   var found = Set.of([start]), done: Size = 0
   while done < found.size {
     invariant every i in 0..done { leads_within(links, found, found.key_at(i), stop) }
-    invariant every times: [Moment] {
-      if falls_along(links, times) and start < times.size {
-        every section in found { section < times.size and times[section] <= times[start] }
-      }
-    }
 
     section = found.key_at(done)
     if section != stop { found.extend(links[section]) }

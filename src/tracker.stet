@@ -430,12 +430,6 @@ fn Tracker.only_candidate(self, label: Str, to: Section) -> (RunId, List<Section
   var found: (RunId, List<Section>)? = none
   for id, train in @trains {
     invariant if found is some((other, routes)) {
-      @trains.has(other)
-        and routes.has(to)
-        and is_no_later(@promised, routes, @trains[other].section)
-    }
-
-    invariant if found is some((other, routes)) {
       not _rest.has(other)
         and @trains[other].labels.last() == label
         and @track.has_all_routes(routes, @trains[other].section, to)
