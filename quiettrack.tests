@@ -1,3 +1,4 @@
+import ./src/causes { Evidence }
 import ./src/events { Position, Relabeling, Step }
 import ./src/maps { links_of, sections_of }
 
@@ -93,6 +94,15 @@ test "a missed step blocks every route that it allows, and nothing else" {
   ]
 }
 
+test "a window says whether a train that missed steps must have crossed the site" {
+  var finder = Finder(setup_of("ABCE BDE", "B C"))
+  finder.play("10 1A01 enters A; 15 1A01 leaves E; 15 vacant B; 15 vacant C")
+  expect finder.finish().windows.map(it => it.closed_by)
+    == [Evidence.inferred, :possible].map(evidence => {
+      Cause.train(Train { run: 1, label: "1A01", evidence })
+    })
+}
+
 test "a silence that's too long, or an interruption, isn't quiet" {
   var finder = Finder(setup_of("AB", "A", Limits { ..usual, max_silence: 5m }))
   finder.play("5; 10; 16; 20")
@@ -180,6 +190,26 @@ test "a late message's train may have come by any route, since each section was 
   expect finder.finish().lines().join(", ") == lines
 }
 
+test "a late train may have been in any section of a site, for as long as it can stand" {
+  (time, max_stand, start) = each((95, 72h, "BC 0-30"), (55, 72h, "BC 0-30"), (45, 30m, "BC 0-5"))
+  var finder = Finder(setup_of("ABC", "BC", Limits { ..usual, max_stand }))
+  finder.play("30 vacant B; 50 vacant C; 100")
+  expect finder.play("{time} 1A01 leaves C") fails :late(minute(100))
+  expect finder.finish().lines() == ["{start} start outage"]
+}
+
+test "a second refused train doesn't hide the first, and a time in the future doesn't prolong it" {
+  var finder = Finder(setup_of("AB", "B"))
+  for time in [20, 30] {
+    finder.play("{time}")
+    expect finder.push(minute(9000), event_of(["", "enters", "A"])) fails :no_label
+    finder.play("{time + 1}")
+  }
+
+  finder.play("50 vacant A; 61; 100 vacant B")
+  expect finder.finish().lines() == ["B 0-20 start outage", "B 61-100 outage end"]
+}
+
 test "every kind of message needs its labels" {
   words: List<Str> = each(
     ["", "A", "B"],
@@ -256,6 +286,12 @@ test "a window waits until every section of the site has been checked" {
   expect finder.windows_after("{evening}; {morning}; 400").is_empty()
   expect finder.obstacle() == "S since 0"
   expect finder.windows_after("401 vacant S; 412") == ["BCS 3-301 1A01 2B02"]
+}
+
+test "a step checks the section that it leaves, as well as the one that it enters" {
+  var finder = Finder(setup_of("AB", "A"))
+  finder.play("5 1A01 enters A; 20 1A01 A B; 20 1A01 leaves B; 40")
+  expect finder.obstacle() == "A since 20"
 }
 
 test "a window on an unused section waits no longer than a train could stand there" {

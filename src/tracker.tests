@@ -229,3 +229,21 @@ test "a step over several sections doesn't displace the train that's now in its 
   tracker.wait_until(50)
   expect tracker.stories().is_empty()
 }
+
+test "a relabeling to the same label changes nothing" {
+  var tracker = tracker_of("AB")
+  tracker.enter("1A01", a)
+  tracker.relabel("1A01", a, "1A01")
+  tracker.leave("1A01", a)
+  expect tracker.stories() == ["1A01 entered, A 0-0 reported, left"]
+}
+
+test "a report that a train is still in its section clears the news that it had gone" {
+  var tracker = tracker_of("ABA")
+  tracker.enter("1A01", a)
+  tracker.vacate(a)
+  tracker.see("1A01", a)
+  tracker.wait_until(9)
+  tracker.leave("1A01", a)
+  expect tracker.stories() == ["1A01 entered, A 0-9 reported, left"]
+}
