@@ -66,6 +66,9 @@ pub type Finder { feed: Feed, tracker: Tracker, checks: Checks, strays: Strays, 
     }
   }
   claim every method except [finish] { @sites.remembers(old @sites) }
+  claim every method except [finish] {
+    identical(@tracker.track, old @tracker.track) and @feed.limits == old @feed.limits
+  }
   claim every pub method except [push, interrupt, finish] { identical(@feed, old @feed) }
 
 export fn Finder.new(setup: Setup) -> Finder fails SetupProblem {
@@ -73,7 +76,9 @@ export fn Finder.new(setup: Setup) -> Finder fails SetupProblem {
   claim if succeeds { result.tracker.track.has_map(setup.sections, setup.links) }
   claim if succeeds { result.sites.watches_all(setup.sites, result.tracker.track) }
   claim if succeeds {
-    result.feed.now == setup.start and result.feed.limits == setup.limits
+    result.feed.now == setup.start
+      and result.feed.limits == setup.limits
+      and every site in result.sites.all { site.is_new(setup.start) }
   }
 
   if not setup.limits.are_valid() { fail :invalid_limits }
@@ -120,8 +125,15 @@ export fn Finder.push(edit self, at: Moment, event: Event) fails Refusal {
     }
   }
 
-  // If it's the only train with its label, they're busy since its last report, and so is every
-  // route from where that was.
+  // Unless it has left, that's now its last report, which holds back the windows that it could
+  // reach.
+  claim if succeeds and event.new_position() is some(train) {
+    @tracker.track.find(train.section) is some(section)
+      and @tracker.has_just_seen(train.label, section)
+  }
+
+  // If it's the only train with its label, those sites are busy since the report before, and so is
+  // every route from where that was.
   claim if succeeds and event.known_position() is some(train) {
     @tracker.track.find(train.section) is some(section) and every seen: Sighting {
       if (old @tracker).is_only(seen) and seen.label == train.label {

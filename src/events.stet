@@ -49,6 +49,16 @@ pub spec fn Event.known_position(self) -> Position? {
   }
 }
 
+// Where it leaves a train that's still on the map.
+pub spec fn Event.new_position(self) -> Position? {
+  match self {
+    :step(step) => Position { label: step.label, section: step.to }
+    :enter(train) | :seen(train) => train
+    :relabel(train) => Position { label: train.new_label, section: train.section }
+    :leave(_) | :vacant(_) | :heartbeat => none
+  }
+}
+
 // Every label that the message has, old or new.
 spec fn Event.labels(self) -> [Text] {
   match self {

@@ -134,7 +134,10 @@ pub spec fn Watched.gave_out(self, window: Window) -> Bool {
 }
 
 pub spec fn Watched.is_new(self, start: Moment) -> Bool {
-  @timeline.settled == start and @timeline.open_since == start
+  @timeline.start == start
+    and @timeline.settled == start
+    and @timeline.open_since == start
+    and @timeline.busy.size == 0
 }
 
 // Whether it has this site's name and just its sections.

@@ -109,6 +109,14 @@ pub spec fn Tracker.would_lose(self, mark: Mark) -> Bool {
   }
 }
 
+spec fn Tracker.is_in(self, id: RunId, label: Str, section: Section) -> Bool {
+  @trains.get(id) is some(train) and train.labels.last() == label and train.section == section
+}
+
+pub spec fn Tracker.has_just_seen(self, label: Str, section: Section) -> Bool {
+  any id, train in @trains { @is_in(id, label, section) and train.last_seen == @feed.now }
+}
+
 // Whether this is the only train on the map with its label, and this is its last report.
 pub spec fn Tracker.is_only(self, seen: Sighting) -> Bool {
   @trains.get(seen.run) is some(only)
@@ -253,6 +261,10 @@ pub fn Tracker.follow(edit self, event: Event) {
     }
   }
 
+  claim if event.new_position() is some(train) {
+    @track.find(train.section) is some(section) and @has_just_seen(train.label, section)
+  }
+
   claim if event.known_position() is some(train) {
     @track.find(train.section) is some(section) and @has_caught_up(old self, train.label, section)
   }
@@ -276,14 +288,14 @@ pub fn Tracker.follow(edit self, event: Event) {
 
 // Labels aren't unique, so a train that comes onto the map is always a new one.
 fn Tracker.enter(edit self, label: Str, section: Section) {
-  claim @has_marked(section, @feed.now)
+  claim @has_marked(section, @feed.now) and @has_just_seen(label, section)
 
   @confirm(@begin(label, section, :entered, @feed.now))
 }
 
 fn Tracker.step(edit self, label: Str, from: Section, to: Section) {
   claim @has_marked(to, @feed.now) and (@has_marked(from, @feed.now) or @has_lost(from, @feed.now))
-  claim @has_caught_up(old self, label, from)
+  claim @has_just_seen(label, to) and @has_caught_up(old self, label, from)
   claim @track.next[from].has(to) or @has_crossed(old self, label, from, to)
 
   if not @track.has_link(from, to) { return @long_step(label, from, to) }
@@ -297,7 +309,7 @@ fn Tracker.step(edit self, label: Str, from: Section, to: Section) {
 // label were last seen there, it could be any of them, and they all stay where they are.
 fn Tracker.long_step(edit self, label: Str, from: Section, to: Section) {
   claim @has_marked(to, @feed.now) and (@has_marked(from, @feed.now) or @has_lost(from, @feed.now))
-  claim @has_caught_up(old self, label, from)
+  claim @has_just_seen(label, to) and @has_caught_up(old self, label, from)
   claim @has_crossed(old self, label, from, to)
 
   known_ids = @last_id
@@ -319,6 +331,7 @@ fn Tracker.cross(edit self, id: RunId, label: Str, to: Section, is_new: Bool) {
   spec train = old @trains[id]
 
   claim @has_marked(to, @feed.now)
+  claim if train.labels.last() == label { @has_just_seen(label, to) }
   claim @has_marked(train.section, train.last_seen) or @has_lost(train.section, train.last_seen)
   claim every path: [Section] {
     if @track.is_route(path, train.section, to) { @has_marked_all(path, train.last_seen) }
@@ -342,6 +355,7 @@ fn Tracker.cross(edit self, id: RunId, label: Str, to: Section, is_new: Bool) {
 // have crossed them before the times of its visits.
 fn Tracker.doubt_past(edit self, id: RunId) {
   claim @trains.has(id) and @trains[id].section == old @trains[id].section
+  claim @trains[id].labels == old @trains[id].labels
   claim @trains[id].last_seen == old @trains[id].last_seen
 
   @mark(id, @trains[id].section, :upstream, :possible)
@@ -381,8 +395,8 @@ pub fn Tracker.finish(edit self) {
 
 // Records that a train with this label is in the section now, and returns it.
 fn Tracker.place(edit self, label: Str, section: Section) -> RunId {
-  claim @trains.has(result) and @trains[result].section == section
-  claim @has_marked(section, @feed.now)
+  claim @is_in(result, label, section)
+  claim @has_marked(section, @feed.now) and @trains[result].last_seen == @feed.now
   claim @has_caught_up(old self, label, section)
 
   id = @locate(label, section)
@@ -393,7 +407,7 @@ fn Tracker.place(edit self, label: Str, section: Section) -> RunId {
 
 // Returns the train that a message is about, having brought it to the section that's named.
 fn Tracker.locate(edit self, label: Str, section: Section) -> RunId {
-  claim @trains.has(result) and @trains[result].section == section
+  claim @is_in(result, label, section)
   claim every seen: Sighting, path: [Section] {
     if (old self).is_only(seen)
         and seen.label == label
@@ -416,7 +430,10 @@ fn Tracker.locate(edit self, label: Str, section: Section) -> RunId {
 // The one train with this label that could have got to the section, and the sections on its routes.
 fn Tracker.only_candidate(self, label: Str, to: Section) -> (RunId, List<Section>)? {
   claim if result is some((id, routes)) {
-    @trains.has(id) and routes.has(to) and is_no_later(@promised, routes, @trains[id].section)
+    @trains.has(id)
+      and @trains[id].labels.last() == label
+      and routes.has(to)
+      and is_no_later(@promised, routes, @trains[id].section)
   }
 
   claim every seen: Sighting, path: [Section] {
@@ -456,7 +473,9 @@ fn Tracker.only_candidate(self, label: Str, to: Section) -> (RunId, List<Section
 fn Tracker.catch_up(edit self, id: RunId, to: Section, routes: [Section]) {
   proved require @trains.has(id) and routes.has(to)
   proved require is_no_later(@promised, routes, @trains[id].section)
-  claim @trains.has(id) and @trains[id].section == to
+  claim @trains.has(id)
+    and @trains[id].section == to
+    and @trains[id].labels == old @trains[id].labels
   claim @trains[id].last_seen == old @trains[id].last_seen
   claim if old @trains[id].section != to {
     every section in routes { @has_marked(section, old @trains[id].last_seen) }
@@ -482,7 +501,9 @@ fn Tracker.has_left(self, id: RunId, routes: [Section]) -> Bool {
 fn Tracker.fill_in(edit self, id: RunId, to: Section, sections: [Section]) {
   proved require @trains.has(id) and sections.has(to)
   proved require is_no_later(@promised, sections, @trains[id].section)
-  claim @trains.has(id) and @trains[id].section == to
+  claim @trains.has(id)
+    and @trains[id].section == to
+    and @trains[id].labels == old @trains[id].labels
   claim @trains[id].last_seen == old @trains[id].last_seen
   claim every section in sections { @has_marked(section, old @trains[id].last_seen) }
 
@@ -502,7 +523,7 @@ fn Tracker.fill_in(edit self, id: RunId, to: Section, sections: [Section]) {
 }
 
 fn Tracker.discover(edit self, label: Str, section: Section) -> RunId {
-  claim @trains.has(result) and @trains[result].section == section
+  claim @is_in(result, label, section)
   claim @trains[result].last_seen == @feed.horizon
   claim any mark in @marks { mark.section == section and mark.extent == :upstream }
 
@@ -544,6 +565,7 @@ fn Tracker.begin(
 fn Tracker.confirm(edit self, id: RunId) {
   claim @has_marked(old @trains[id].section, old @trains[id].last_seen)
   claim @trains.has(id) and @trains[id].section == old @trains[id].section
+  claim @trains[id].labels == old @trains[id].labels and @trains[id].last_seen == @feed.now
 
   @mark(id, @trains[id].section, :within(@trains[id].last_seen), :reported)
   edit train = @trains[id]
