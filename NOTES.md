@@ -10,7 +10,11 @@
 3. **Can the service say that a section is empty?** A train whose arrival was missed may be standing
    in any section. So a window waits until every section of its site has been used again, or is
    said to be vacant, or `max_stand` has passed. For a site with a seldom used siding, that's slow.
-4. **Can the service put messages in time order?** We assume so, and refuse a late one.
+4. **Can the service put messages in time order?** We assume so, and refuse a late one. That costs
+   all the quiet time since its own time that hasn't been collected, so one that's dated years ago
+   costs all of it.
+5. **Does a step that skips sections mean that its train has only just left the first?** We assume
+   not: it may have left at any time since its last report.
 
 ## Rules that must always hold
 1. A quiet window never overlaps a time when a train was, or may have been, in any section of the

@@ -33,7 +33,7 @@ to your go.mod, and start from [example_test.go](hosts/go/example_test.go).
 | Call | What it does |
 |-|-|
 | `New(setup)` | Takes the sections, their one-way links, the sites, the limits and the start time. |
-| `Push(message)` | Takes a `Step`, `Enter`, `Leave`, `Seen`, `Relabel`, `Vacant` or `Heartbeat`, in time order. A refused message returns an error, and counts as an outage. |
+| `Push(message)` | Takes a `Step`, `Enter`, `Leave`, `Seen`, `Relabel`, `Vacant` or `Heartbeat`, in time order. A refused message returns an error and counts as an outage, and its train counts as one that may be about. |
 | `Interrupt()` | Says that the feed, or any part of it, is down until the next message. |
 | `Collect()` | Takes out the runs that have ended and the windows that are final. Call it now and then, such as once a minute. |
 | `Progress()` | Says what each site's later windows are waiting for. |
@@ -60,29 +60,52 @@ No program can see a train that the feed never mentions. The windows are right i
 - A train that leaves a section unreported, after its arrival there was missed too, is reported
   within `MaxUnseen` of unbroken feed, and before `Finish`.
 - Between two reports, a train doesn't come back to where it was last seen, or go beyond where it's
-  next seen and return.
-- A label that turns up further on is the same train, if just one known train with that label could
-  have got there.
+  next seen and return. If the feed shows that it must have, that's allowed for.
+- A label that turns up in a section is the latest known train with that label there, or else the only
+  one that could have got there, if there is one.
+- No message is more than `MaxUnseen` late. One that is still cuts every window that hasn't been
+  collected, but it can't take back one that has.
 
 Larger values of `MaxUnseen` and `MaxStand` are safer, but delay windows and find less quiet time.
 
 ## What's proved, and what isn't
+The library records times as busy for each site, and its windows are the time in between. The proofs
+are about that record and the messages, in calls that return. They don't rule out every `ErrStopped`.
+
 **Proved:**
-- No window that `Collect` gives overlaps a time that's recorded as busy for its site, whether that
-  was recorded before or afterward. A site's timeline never gives out the same time twice, and
-  recording a busy time takes away none of the quiet time before it.
-- A silence that's too long is recorded as busy for every site, when the next message is accepted. So
-  is the time between the accepted messages on each side of a refusal or an interruption.
-- The search for missed steps finds every section of every route. Filling in those steps marks each
-  section that it's given from the train's last report, and applying such a mark makes every site with
-  that section busy.
+- **Setup.** The library has just the links that it was given, and watches every section of each site.
+- **Windows.** No window from `Collect` or `Finish` overlaps a time that's recorded as busy for its
+  site, whether that was recorded before or afterward. No time is given twice.
+- **Trains.** An accepted message about a train makes each site with a section that it names busy at
+  that moment. Unless the train leaves, that becomes its last report.
+- **Missed steps.** If just one train on the map has the label, every section of every route from its
+  last report to where the message finds it is busy for all the time between. A step that skips
+  sections makes every route between its ends busy too, since the last report if that train was last
+  seen at its start. For any other such step, only the moment of the step is proved.
+- **Outages.** A silence that's too long is recorded as busy for every site, when the next message is
+  accepted. So is the time between the accepted messages on each side of a refusal or an interruption,
+  and all the time since a late message's own, except up to the end of a window already collected.
+- **Holding.** A window isn't given until each train on the map that could get to the site has been
+  reported since it ended, and no section of the site is in doubt before its end. No accepted message
+  can then reach back into it. That's also checked on every call.
+- **Nothing is withheld.** `Collect` gives every window that has closed and meets those two
+  conditions, and `Progress` gives exactly the time up to which they hold. `Finish` gives only windows
+  that meet them, with no wait for `MaxUnseen`. It gives all such time that isn't recorded as busy,
+  though that's proved only if no refused message's train is still unaccounted for.
 
-**Checked on every call:** no later news reaches back into a window that was given out. If a bug let
-that happen, the call would return `ErrStopped`.
+**Only tested:**
+- That nothing is recorded as busy without a reason.
+- When a section stops being in doubt, when a train is given up as lost, and where a lost or found
+  train may have been.
+- Trains that share a label, trains that turn back, and the train that a refused message tells of.
+- The runs, the trains that a window names, and all of the Go code.
 
-**Only tested:** loading the map and sites; matching messages to trains and passing their marks on,
-and so that every real occupation is recorded; how long windows are held; `Finish`; the runs; the
-trains that a window names; and all of the Go code. A simulated railway with lost messages and outages
-checks that no window overlaps a real train, and that a perfect feed gives exactly the true windows
-and runs. Three days on 10,000 sections and 1,000 sites, which is 1.6 million messages, took about 14
-seconds and 130 MB.
+A simulated railway checks these against where its trains really were. They reverse, share labels and
+get new ones. Its feed loses messages, skips sections, goes down, and sends messages late or without a
+label, within the assumptions above. No window may overlap a real train or an outage, and a perfect
+feed has to give exactly the true windows and runs. With a faulty feed, a train with a label of its own
+has to have true visits, and to be one whole run if only steps were missed, each for less than
+`MaxUnseen`.
+
+Three days on 10,000 sections and 1,000 sites, which is 1.6 million messages, took about 12 seconds
+and 130 MB.

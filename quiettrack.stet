@@ -2,7 +2,8 @@
 //
 // The tracker marks wherever a train may have been, and each mark or outage is cut out of the
 // timelines of the sites that it touches. A mark can reach into the past, so a window is held back
-// until no later message could produce one that overlaps it.
+// until no later message could produce one that overlaps it. A refused message can reach further
+// back than that, so it cuts whatever hasn't been given out.
 
 import ./src/causes { Cause, Train }
 import ./src/checks { Checks }

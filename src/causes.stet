@@ -15,6 +15,6 @@ pub data Train { run: RunId, label: Text, evidence: Evidence }
 // What opened or closed a quiet window.
 pub type Cause =
   | train(Train)
-  | outage
+  | outage  // Or a train that only a refused message told of.
   | start_of_record
   | end_of_record  // The record ended before it could show that the site stayed empty any longer.

@@ -55,7 +55,8 @@ func New(setup Setup) (*Finder, error) {
 }
 
 // Push takes the feed's next message. If it returns ErrLate, ErrUnknownSection or ErrMalformed, you
-// can carry on, but the message may have told of a train, so it counts as an outage.
+// can carry on, but the message may have told of a train, so it counts as an outage. A late
+// one's starts at its own time, except for windows that have been collected.
 func (f *Finder) Push(message Message) error {
 	var loan lender
 	defer loan.Unpin()

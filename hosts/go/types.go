@@ -106,7 +106,7 @@ type Reason string
 
 const (
 	ByTrain       Reason = "train"
-	Outage        Reason = "outage"
+	Outage        Reason = "outage" // Or a train that only a refused message told of.
 	StartOfRecord Reason = "start of record"
 	EndOfRecord   Reason = "end of record" // It ended before it could show any more quiet time.
 )
@@ -132,6 +132,7 @@ type Reports struct {
 
 // Progress says how far a site's windows are final, and what the rest are waiting for. That's either
 // a Section of the site, where a hidden train may have been, or a Train that may have got in.
+// Only a refused message can still cut a window that's final but hasn't been collected.
 type Progress struct {
 	Site       string
 	FinalUntil time.Time
