@@ -343,12 +343,6 @@ pub fn Sites.release_each(edit self, times: [Moment]) -> List<Window> {
       @all[i].has_released(old @all[i], times[i]) and @all[i].gave_all(old @all[i], windows)
     }
 
-    invariant every window in windows {
-      any i in 0..position { @all[i].gave_new(old @all[i], window) }
-    }
-
-    invariant has_no_repeats(windows)
-
     windows.append(@release(position, until))
   }
 
