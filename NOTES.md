@@ -32,9 +32,10 @@
   If the map has no route for it, one run ends as lost and another begins as found.
 - Every route counts, however long, since the map has no distances or speeds. Each of its sections is
   busy from the train's last report until its next.
-- A route doesn't come back to its start or go beyond its end. But if a train's section was said to be
-  vacant or to hold another train before its next report, and every section on its routes has been
-  since, then it may have turned back. Every section on any path between its two reports then counts.
+- A route doesn't come back to its start or go beyond its end. But if a train's section was said to
+  be vacant or to hold another train before its next report, and every section on its routes has
+  been since, then it may have turned back. Every section on any path between its two reports then
+  counts.
 - Labels needn't be unique. `Enter` always starts a run. Any other message is about the latest
   train with that label in that section, or else the only one with it that could have got there, or
   else a new train, whose run begins as found. So is a step that skips sections, if several
@@ -43,15 +44,16 @@
   `max_unseen` or more ago. If it's found by a step that skips sections, that goes for the step's end
   too. Its visits on the way then reach back only about `max_unseen`, so they're called possible.
 - A train is lost `max_unseen` after another comes into its section or that's said to be vacant, or
-  `max_stand` plus `max_unseen` after its last report. Every section that it could get to is busy from
-  that report until it's lost, or until the end of the record if that comes first.
+  `max_stand` plus `max_unseen` after its last report. Every section that it could get to is busy
+  from that report until it's lost, or until the end of the record if that comes first.
 - After an outage, the wait of `max_unseen` starts again.
 - A late message's outage starts at its own time, however long ago that was, or for each site at the
   end of the last window that was collected, if that's later.
 - A refused message changes no run, but its train counts, with an outage named as the cause. Every
   section that it could get to is busy until it's lost, from the last known section that's named.
   Unless it's entering, or a train on the map has had its label, it may also have been upstream, as
-  a found train may. A message that Go can't pass on, such as one that isn't UTF-8, is just an outage.
+  a found train may. A message that Go can't pass on, such as one that isn't UTF-8, is just an
+  outage.
 - A message that's sent twice isn't recognized, and may look like a second train or a missed step.
 - A time far in the future is accepted, after an outage. Each true message after it is then late.
 - Every window is reported, however short, as long as it has some length. It may start at the instant

@@ -61,9 +61,9 @@ No program can see a train that the feed never mentions. The windows are right i
   within `MaxUnseen` of unbroken feed, and before `Finish`.
 - Between two reports, a train doesn't come back to where it was last seen, or go beyond where it's
   next seen and return. If the feed shows that it must have, that's allowed for.
-- A label that turns up in a section is the latest known train with that label there, or else the only
-  one that could have got there, if there is one.
-- No message is more than `MaxUnseen` late. One that is still cuts every window that hasn't been
+- A label that turns up in a section is the latest known train with that label there, or else the
+  only one that could have got there, if there is one.
+- No message is more than `MaxUnseen` late. A later one cuts every window that hasn't been
   collected, but it can't take back one that has.
 
 Larger values of `MaxUnseen` and `MaxStand` are safer, but delay windows and find less quiet time.
@@ -73,7 +73,8 @@ The library records times as busy for each site, and its windows are the time in
 are about that record and the messages, in calls that return. They don't rule out every `ErrStopped`.
 
 **Proved:**
-- **Setup.** The library has just the links that it was given, and watches every section of each site.
+- **Setup.** The library has just the links that it was given, and watches every section of each
+  site.
 - **Windows.** No window from `Collect` or `Finish` overlaps a time that's recorded as busy for its
   site, whether that was recorded before or afterward. No time is given twice.
 - **Trains.** An accepted message about a train makes each site with a section that it names busy at
@@ -82,16 +83,17 @@ are about that record and the messages, in calls that return. They don't rule ou
   last report to where the message finds it is busy for all the time between. A step that skips
   sections makes every route between its ends busy too, since the last report if that train was last
   seen at its start. For any other such step, only the moment of the step is proved.
-- **Outages.** A silence that's too long is recorded as busy for every site, when the next message is
-  accepted. So is the time between the accepted messages on each side of a refusal or an interruption,
-  and all the time since a late message's own, except up to the end of a window already collected.
+- **Outages.** A silence that's too long is recorded as busy for every site, when the next message
+  is accepted. So is the time between the accepted messages on each side of a refusal or an
+  interruption, and all the time since a late message's own, except up to the end of a window
+  already collected.
 - **Holding.** A window isn't given until each train on the map that could get to the site has been
   reported since it ended, and no section of the site is in doubt before its end. No accepted message
   can then reach back into it. That's also checked on every call.
 - **Nothing is withheld.** `Collect` gives every window that has closed and meets those two
-  conditions, and `Progress` gives exactly the time up to which they hold. `Finish` gives only windows
-  that meet them, with no wait for `MaxUnseen`. It gives all such time that isn't recorded as busy,
-  though that's proved only if no refused message's train is still unaccounted for.
+  conditions, and `Progress` gives exactly the time up to which they hold. `Finish` gives only
+  windows that meet them, with no wait for `MaxUnseen`. It gives all such time that isn't recorded
+  as busy, though that's proved only if no refused message's train is still unaccounted for.
 
 **Only tested:**
 - That nothing is recorded as busy without a reason.
@@ -100,12 +102,12 @@ are about that record and the messages, in calls that return. They don't rule ou
 - Trains that share a label, trains that turn back, and the train that a refused message tells of.
 - The runs, the trains that a window names, and all of the Go code.
 
-A simulated railway checks these against where its trains really were. They reverse, share labels and
-get new ones. Its feed loses messages, skips sections, goes down, and sends messages late or without a
-label, within the assumptions above. No window may overlap a real train or an outage, and a perfect
-feed has to give exactly the true windows and runs. With a faulty feed, a train with a label of its own
-has to have true visits, and to be one whole run if only steps were missed, each for less than
-`MaxUnseen`.
+A simulated railway checks the windows and runs against where its trains really were. They reverse,
+share labels and get new ones. Its feed loses messages, skips sections, goes down, and sends
+messages late or without a label, within the assumptions above. No window may overlap a real train
+or an outage, and a perfect feed has to give exactly the true windows and runs. With a faulty feed,
+a train with a label of its own has to have true visits, and to be one whole run if only steps were
+missed, each for less than `MaxUnseen`.
 
 Three days on 10,000 sections and 1,000 sites, which is 1.6 million messages, took about 12 seconds
 and 130 MB.
