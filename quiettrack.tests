@@ -210,6 +210,14 @@ test "a second refused train doesn't hide the first, and a time in the future do
   expect finder.finish().lines() == ["B 0-20 start outage", "B 61-100 outage end"]
 }
 
+test "a step over several sections doesn't show that a refused train has left its first" {
+  var finder = Finder(setup_of("ABC", "A"))
+  finder.play("10 1A01 enters A")
+  expect finder.push(minute(20), event_of(["", "enters", "A"])) fails :no_label
+  finder.play("21; 22 1A01 A C; 23 1A01 leaves C; 40; 200 vacant A")
+  expect finder.finish().lines() == ["A 0-10 start 1A01"]
+}
+
 test "every kind of message needs its labels" {
   words: List<Str> = each(
     ["", "A", "B"],
