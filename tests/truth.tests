@@ -6,7 +6,7 @@ import /src/runs { Run, Visit }
 import /src/sites { Site, Window }
 import ./railway { Faults, Railway, Stay, last_tick, shared_label }
 
-fn replay(world: Railway, collect_every: Int) -> Reports {
+pub fn replay(world: Railway, collect_every: Int) -> Reports {
   var finder = Finder(world.setup), batches = List<Reports>()
   for i, call in world.calls {
     match call {
@@ -22,7 +22,7 @@ fn replay(world: Railway, collect_every: Int) -> Reports {
   Reports { runs: batches.flat_map(batch => batch.runs), windows }
 }
 
-fn overlaps(window: Window, from: Int, until: Int) -> Bool {
+pub fn overlaps(window: Window, from: Int, until: Int) -> Bool {
   from < window.until.seconds() and until > window.from.seconds()
 }
 

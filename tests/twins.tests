@@ -1,0 +1,45 @@
+// Adds one train to a simulated railway, by a message that's accepted in one record and refused in
+// its twin. The train is never heard of again, so only that message can keep windows off it.
+
+import random
+import /src/events { Event, Position }
+import /src/track { Track }
+import ./railway { Call, Faults, Railway, last_tick }
+import ./truth { overlaps, replay }
+
+fn with_call(world: Railway, position: Int, call: Call) -> Railway {
+  var twin = copy world
+  twin.calls.insert(position, call)
+  twin
+}
+
+fn expect_twins_agree(world: Railway, tick: Int, section: Str) {
+  position = world.calls.find_where(call => call is :push(at, _) and at >= tick) else return
+  accepted = with_call(world, position, :push(tick, :enter(Position { label: "Z", section })))
+  refused = with_call(world, position, :refused(tick, :enter(Position { label: "", section })))
+  run = replay(accepted, 1).runs.first_where(it => it.labels == ["Z"]) else panic("it has a run")
+
+  map = Track(world.setup.sections, world.setup.links)
+  start = map.find(section) else panic("it's on the map")
+  for window in replay(refused, 1).windows {
+    is_downstream = map.names.any(name => {
+      window.site.contains(name) and map.find(name) is some(end) and map.upstream(end).has(start)
+    })
+
+    expect not (is_downstream and overlaps(window, tick, run.visits[0].until.seconds()))
+  }
+}
+
+test "a refused message's train keeps sites busy for as long as an accepted one's" {
+  set_time_limit(120s)
+  for seed in 0..200 {
+    world = Railway.run(u64(seed), Faults { loss_percent: 30 })
+    var rng = random.new(u64(seed))
+
+    // It comes in just behind a real train, which may not have been reported leaving.
+    stay = rng.choice(world.stays) else continue
+    tick = stay.until + 1
+    is_free = not world.stays.any(it => it.section == stay.section and it.from <= tick <= it.until)
+    if is_free and tick < last_tick { expect_twins_agree(world, tick, stay.section) }
+  }
+}
