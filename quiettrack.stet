@@ -187,7 +187,10 @@ export fn Finder.push(edit self, at: Moment, event: Event) fails Refusal {
   spec marked = @tracker
   @apply_all(@tracker.take_marks())
   proof marks_reach_sites(marked, @sites, at)
-  for name in event.sections() { @checks.add(@tracker.section(name), at) }
+  for name in event.sections() {
+    section = @tracker.section(name)
+    if @tracker.has_just_checked(section) { @checks.add(section, at) }
+  }
 }
 
 // Says that the feed is down, from the last message until the next.

@@ -226,6 +226,12 @@ pub fn Tracker.follows(self, label: Str) -> Bool {
   @trains.any((_, train) => train.labels.has(label))
 }
 
+// Whether the feed has just said what's in the section. A step that skips sections doesn't say that
+// of its first, which its train may have left long ago.
+pub fn Tracker.has_just_checked(self, section: Section) -> Bool {
+  @last_checked[section] == @feed.now
+}
+
 // Catches up with the feed's clock, and gives up on the trains that are overdue.
 pub fn Tracker.advance(edit self, feed: Feed) {
   proved require feed.now >= @feed.now and feed.horizon >= @feed.horizon
