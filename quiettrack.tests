@@ -218,6 +218,22 @@ test "a step over several sections doesn't show that a refused train has left it
   expect finder.finish().lines() == ["A 0-10 start 1A01"]
 }
 
+test "a refused train may stand for max_stand from its own time, however long the feed was silent" {
+  var finder = Finder(setup_of("AB", "A", Limits { ..usual, max_stand: 2h }))
+  finder.play("20")
+  expect finder.push(minute(300), event_of(["", "enters", "A"])) fails :no_label
+  finder.play("301; 312; 400 vacant A")
+  expect finder.finish().lines() == ["A 0-20 start outage"]
+}
+
+test "a refused message that overtook others still counts at its own time" {
+  var finder = Finder(setup_of("AB", "A B"))
+  finder.play("20")
+  expect finder.push(minute(25), event_of(["", "A", "B"])) fails :no_label
+  finder.play("22 vacant B; 26; 40; 200 vacant A; 200 vacant B")
+  expect finder.finish().lines() == ["A 26-200 outage end", "B 0-20 start outage"]
+}
+
 test "every kind of message needs its labels" {
   words: List<Str> = each(
     ["", "A", "B"],
