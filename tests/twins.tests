@@ -7,16 +7,19 @@ import /src/track { Track }
 import ./railway { Call, Faults, Railway, last_tick }
 import ./truth { overlaps, replay }
 
-fn with_call(world: Railway, position: Int, call: Call) -> Railway {
+// Makes the call just before the first message of this tick or a later one.
+fn with_call(world: Railway, tick: Int, call: Call) -> Railway {
+  position = world.calls.find_where(it => it is :push(at, _) and at >= tick)
+    else panic("the last tick has a heartbeat")
   var twin = copy world
   twin.calls.insert(position, call)
   twin
 }
 
-fn expect_twins_agree(world: Railway, tick: Int, section: Str) {
-  position = world.calls.find_where(call => call is :push(at, _) and at >= tick) else return
-  accepted = with_call(world, position, :push(tick, :enter(Position { label: "Z", section })))
-  refused = with_call(world, position, :refused(tick, :enter(Position { label: "", section })))
+// The refused message overtakes those of the last `lead` ticks.
+fn expect_twins_agree(world: Railway, tick: Int, section: Str, lead: Int) {
+  accepted = with_call(world, tick, :push(tick, :enter(Position { label: "Z", section })))
+  refused = with_call(world, tick - lead, :refused(tick, :enter(Position { label: "", section })))
   run = replay(accepted, 1).runs.first_where(it => it.labels == ["Z"]) else panic("it has a run")
 
   map = Track(world.setup.sections, world.setup.links)
@@ -27,19 +30,27 @@ fn expect_twins_agree(world: Railway, tick: Int, section: Str) {
     })
 
     expect not (is_downstream and overlaps(window, tick, run.visits[0].until.seconds()))
+    expect not overlaps(window, tick, tick)  // It's an outage at every site.
   }
 }
 
 test "a refused message's train keeps sites busy for as long as an accepted one's" {
   set_time_limit(120s)
   for seed in 0..200 {
-    world = Railway.run(u64(seed), Faults { loss_percent: 30 })
-    var rng = random.new(u64(seed))
+    var world = Railway.run(u64(seed), Faults { loss_percent: 30 }), rng = random.new(u64(seed))
+
+    // With no news of empty sections, more trains are lost by standing too long.
+    if seed % 2 == 0 {
+      world.calls.retain(call => not (call is :push(at, :vacant(_)) and at < last_tick))
+    }
 
     // It comes in just behind a real train, which may not have been reported leaving.
     stay = rng.choice(world.stays) else continue
     tick = stay.until + 1
     is_free = not world.stays.any(it => it.section == stay.section and it.from <= tick <= it.until)
-    if is_free and tick < last_tick { expect_twins_agree(world, tick, stay.section) }
+    if not is_free or tick >= last_tick { continue }
+    for lead in [0, world.setup.limits.max_unseen.seconds()] {
+      expect_twins_agree(world, tick, stay.section, lead)
+    }
   }
 }
