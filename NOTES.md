@@ -49,6 +49,8 @@
 - After an outage, the wait of `max_unseen` starts again.
 - A late message's outage starts at its own time, however long ago that was, or for each site at the
   end of the last window that was collected, if that's later.
+- A refused message that's dated ahead of the next accepted one counts at its own time, up to
+  `max_unseen` ahead. Its outage lasts until then.
 - A refused message changes no run, but its train counts, with an outage named as the cause. Every
   section that it could get to is busy until it's lost, from the last known section that's named.
   Unless it's entering, or a train on the map has had its label, it may also have been upstream, as

@@ -110,7 +110,7 @@ export fn Finder.new(setup: Setup) -> Finder fails SetupProblem {
 }
 
 // Takes the feed's next message. One that's refused may have told of a train, so it counts as an
-// outage, which lasts until a message is accepted.
+// outage, which lasts until a message is accepted that's no earlier.
 export fn Finder.push(edit self, at: Moment, event: Event) fails Refusal {
   claim fails
     == (at < old @feed.now
@@ -161,7 +161,17 @@ export fn Finder.push(edit self, at: Moment, event: Event) fails Refusal {
     every site in @sites.all { site.was_busy(Span { from: old @feed.now, until: at }) }
   }
 
-  // Nor is the time since a late message, except for windows that were given out before it came.
+  // A refused message's outage lasts until its own time, unless that's too far ahead to be true.
+  claim if fails { @feed.down_until == max(old @feed.down_until, at) }
+  claim if succeeds {
+    @feed.down_until == min(old @feed.down_until, at + @feed.limits.max_unseen)
+  }
+
+  claim if succeeds and old @feed.now < old @feed.down_until {
+    every site in @sites.all { site.was_busy(Span { from: old @feed.now, until: at }) }
+  }
+
+  // The time since a late message is busy too, except for windows that were given out before.
   claim if at < old @feed.now {
     every site in @sites.all {
       site.was_busy(site.unreleased(Span { from: at, until: @feed.now }))
@@ -174,12 +184,16 @@ export fn Finder.push(edit self, at: Moment, event: Event) fails Refusal {
 
     // That stays recorded, whatever the message's train goes on to block.
     prove every site in @sites.all { site.was_busy(site.unreleased(outage)) }
-    @allow_for(outage.from, event)
+    @allow_for(at, event)
     fail reason
   }
 
   horizon = @feed.horizon
-  if @feed.advance(at) is some(outage) { @sites.block_all(outage, :outage) }
+  if @feed.advance(at) is some(outage) {
+    @sites.block_all(outage, :outage)
+    @strays.limit_to(@feed.down_until)
+  }
+
   @checks.advance(@feed)
   if @feed.horizon > horizon { block_strays(edit @sites, @strays.take_lost(@checks), at) }
   @tracker.advance(@feed)
@@ -195,7 +209,7 @@ export fn Finder.push(edit self, at: Moment, event: Event) fails Refusal {
 
 // Says that the feed is down, from the last message until the next.
 export fn Finder.interrupt(edit self) {
-  claim @feed.is_down and @feed.now == old @feed.now
+  claim @feed.is_down and @feed.now == old @feed.now and @feed.down_until >= old @feed.down_until
 
   @sites.block_all(@feed.interrupt(@feed.now), :outage)
 }
@@ -337,7 +351,9 @@ fn Finder.allow_for(edit self, at: Moment, event: Event) {
 
   label = event.label() else return
   named = event.sections().filter_map(name => @tracker.track.find(name))
-  if event is not :leave(_) and named.last() is some(section) { @strays.add(section, at) }
+  if event is not :leave(_) and named.last() is some(section) {
+    @strays.add(section, Span { from: min(at, @feed.now), until: at })
+  }
 
   // The past of a train that we follow is marked when it's next reported, or lost.
   if event is :enter(_) or @tracker.follows(label) { return }

@@ -25,6 +25,9 @@ pub type Feed {
   // A train that moved before this has had over `max_unseen` of unbroken feed to be reported in.
   pub readonly horizon: Moment,
   pub readonly is_down: Bool = false,
+
+  // A refused message may have overtaken others, so its outage lasts until its own time at least.
+  pub readonly down_until: Moment,
   up_since: Moment,
 }
   claim @horizon <= @up_since or @horizon <= @now - @limits.max_unseen
@@ -33,22 +36,27 @@ pub type Feed {
 pub fn Feed.new(start: Moment, limits: Limits) -> Feed {
   require limits.are_valid()
 
-  Feed { limits, now: start, horizon: start, up_since: start }
+  Feed { limits, now: start, horizon: start, down_until: start, up_since: start }
 }
 
 // Moves the clock on to a new message. Returns the time since the last one, if that was an outage.
 pub fn Feed.advance(edit self, to: Moment) -> Span? {
   require @now <= to
 
-  claim (result is not none) == (old @is_down or to - old @now > @limits.max_silence)
+  claim (result is not none)
+    == (old @is_down or old @now < old @down_until or to - old @now > @limits.max_silence)
   claim if result is some(outage) { outage.from == old @now and outage.until == to }
   claim @now == to and not @is_down and @limits == old @limits and @horizon >= old @horizon
 
   // An outage gives a hidden train no chance to show itself, so it settles nothing.
   claim if result is not none { @horizon == old @horizon }
 
+  // No message is more than `max_unseen` late, so a refused one's time can't be further ahead.
+  claim @down_until == min(old @down_until, to + @limits.max_unseen)
+
   since = replace(edit @now, to)
-  if @is_down or to - since > @limits.max_silence {
+  @down_until = min(@down_until, to + @limits.max_unseen)
+  if @is_down or since < @down_until or to - since > @limits.max_silence {
     @is_down = false
     @up_since = to
     return Span { from: since, until: to }
@@ -58,12 +66,13 @@ pub fn Feed.advance(edit self, to: Moment) -> Span? {
   none
 }
 
-// Takes the feed to be down from `since` until the next message, and returns the part of that which
-// has passed.
-pub fn Feed.interrupt(edit self, since: Moment) -> Span {
-  claim identical(self, Feed { ..old self, is_down: true })
-  claim result.from == min(since, @now) and result.until == @now
+// Takes the feed to be down at this time, and between the messages on each side of the call.
+// Returns the part of that which has passed.
+pub fn Feed.interrupt(edit self, at: Moment) -> Span {
+  claim identical(self, Feed { ..old self, is_down: true, down_until: max(old @down_until, at) })
+  claim result.from == min(at, @now) and result.until == @now
 
   @is_down = true
-  Span { from: min(since, @now), until: @now }
+  @down_until = max(@down_until, at)
+  Span { from: min(at, @now), until: @now }
 }

@@ -15,9 +15,21 @@ test "only a silence that's over the limit is an outage" {
 test "an interruption is an outage, however short" {
   var feed = new_feed()
   _ = feed.advance(at(5))
-  expect feed.interrupt(at(99)) == span(5, 5)
+  expect feed.interrupt(at(5)) == span(5, 5)
   expect feed.advance(at(6)) == span(5, 6)
   expect feed.advance(at(7)) is none
+}
+
+test "an interruption lasts until its own time, or max_unseen beyond the next message" {
+  (time, end) = each((12, 12), (99, 21))
+  var feed = new_feed()
+  _ = feed.advance(at(5))
+  expect feed.interrupt(at(time)) == span(5, 5)
+  for seconds in 6..=end {
+    expect feed.advance(at(seconds)) == span(seconds - 1, seconds)
+  }
+
+  expect feed.advance(at(end + 1)) is none
 }
 
 test "an interruption reaches back to its own time, even beyond the horizon" {

@@ -10,10 +10,16 @@ pub type Strays { pub readonly told: Map<Section, Span> }
 
 pub fn Strays.new() -> Strays { Strays { told: Map() } }
 
-pub fn Strays.add(edit self, section: Section, at: Moment) {
-  edit span = @told.get_or_insert(section, Span { from: at, until: at })
-  span.from = min(span.from, at)
-  span.until = max(span.until, at)
+// Records that a stray was put in the section at some time in this span.
+pub fn Strays.add(edit self, section: Section, when: Span) {
+  edit span = @told.get_or_insert(section, when)
+  span.from = min(span.from, when.from)
+  span.until = max(span.until, when.until)
+}
+
+// Stops believing any time that's later than this, so that a garbled one can't last forever.
+pub fn Strays.limit_to(edit self, latest: Moment) {
+  for _, edit span in @told { span.until = min(span.until, latest) }
 }
 
 // Takes out each section whose strays have since moved on, and had time to be reported.

@@ -14,7 +14,10 @@ fn checked_at(seconds: Int) -> Checks {
 
 test "a section's strays count from the first, until it's checked after the last" {
   var strays = Strays()
-  for seconds in [10, 30, 20] { strays.add(0, at(seconds)) }
+  for seconds in [10, 30, 20] {
+    strays.add(0, Span { from: at(seconds), until: at(seconds) })
+  }
+
   expect strays.take_lost(checked_at(30)).is_empty()
   expect strays.take_lost(checked_at(31)).values() == [Span { from: at(10), until: at(30) }]
   expect strays.told.is_empty()
