@@ -175,6 +175,27 @@ test "a late message takes no earlier quiet time if its train is already followe
   expect finder.finish().lines() == ["A 0-70 start 2B02"]
 }
 
+test "a late message's train isn't taken for one with its label that can't have got there" {
+  var finder = Finder(setup_of("ABC X", "B"))
+  finder.play("5 0Z00 enters X; 100")
+  expect finder.play("95 0Z00 leaves B") fails :late(minute(100))
+  finder.play("101; 200 vacant B")
+  expect finder.finish().lines() == ["B 101-200 outage end"]
+}
+
+test "a late message shows that a followed train was in a siding that its run leaves out" {
+  (earlier, later, lines) = each(
+    ("61 1A01 A B", "62", "S 90-200 outage end"),
+    ("61", "62 1A01 A B", "S 0-10 start outage, S 90-200 outage end"),
+  )
+
+  var finder = Finder(setup_of("ASAB", "S"))
+  finder.play("10 1A01 enters A; {earlier}")
+  expect finder.play("60 1A01 S A") fails :late(minute(61))
+  finder.play("{later}; 63 1A01 leaves B; 70 vacant A; 90; 200 vacant S")
+  expect finder.finish().lines().join(", ") == lines
+}
+
 test "a late message's train may have come by any route, since each section was last checked" {
   (news, lines) = each(
     ("95 1A01 leaves B", "B 0-30 start outage, B 101-200 outage end"),
