@@ -33,6 +33,10 @@ pub data Faults {
   // How many of the messages that aren't lost are late or garbled, and so refused.
   refusal_percent: Int = 0,
   longest_delay: Int = max_unseen - 1,
+
+  // The same, for a train whose last message was lost. A refused one is then the only news of where
+  // it has been, so its run needn't be true.
+  hidden_refusal_percent: Int = 0,
 }
 
 // What the service does with the library.
@@ -224,10 +228,18 @@ fn Railway.may_miss(self, i: Int, event: Event) -> Bool {
   event is :step(_) and @trains.all(train => not train.shares_label() or train.news == :current)
 }
 
+fn Railway.spoils(edit self, i: Int) -> Bool {
+  if @trains[i].shares_label() { return false }
+  match @trains[i].news {
+    :current => @chance(@faults.refusal_percent)
+    :hidden => @faults.hidden_refusal_percent > 0 and @chance(@faults.hidden_refusal_percent)
+    :overdue(_) => false
+  }
+}
+
 // Sends a message that the limits don't depend on, so it may be refused.
 fn Railway.offer(edit self, i: Int, event: Event, is_missed: Bool) {
-  may_spoil = not is_missed and @trains[i].news == :current and not @trains[i].shares_label()
-  is_spoiled = may_spoil and @chance(@faults.refusal_percent)
+  is_spoiled = not is_missed and @spoils(i)
   if (is_missed or is_spoiled) and event is not :step(_) { @untraceable.add(@trains[i].stay.train) }
   if is_spoiled { @spoil(i, event) } else { @send(i, event, is_missed) }
 }
@@ -298,7 +310,9 @@ fn Railway.advance(edit self, i: Int) {
   if train.trail.size == 1 { train.moved = @now }
   train.trail.push(to)
   is_missed = not must_send and (@misses() or (is_return and @chance(50)))
-  if is_return {
+  if is_return and @faults.hidden_refusal_percent > 0 and not is_missed {
+    @offer(i, step, false)
+  } else if is_return {
     @send(i, step, is_missed)
     if is_missed { @report_position(i) }
   } else {

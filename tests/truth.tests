@@ -165,6 +165,14 @@ test "windows and runs are true on several hundred more railways" {
   }
 }
 
+test "no window overlaps a real train when a refused message is the only news of where it was" {
+  set_time_limit(120s)
+  for seed in 0..400 {
+    faults = Faults { loss_percent: [3, 15][seed % 2], hidden_refusal_percent: 80 }
+    expect_safe_windows(Railway.run(u64(seed), faults))
+  }
+}
+
 // Reporting nothing would pass the first test.
 test "most of the quiet time is still found when a few messages are lost" {
   var found = 0, quiet = 0
