@@ -355,18 +355,32 @@ fn Finder.allow_for(edit self, at: Moment, event: Event) {
     @strays.add(section, Span { from: min(at, @feed.now), until: at })
   }
 
-  // The past of a train that we follow is marked when it's next reported, or lost.
-  if event is :enter(_) or @tracker.follows(label) { return }
+  if event is :enter(_) { return }
   is_link = named is [from, to] and @tracker.track.has_link(from, to)
-  for source in if is_link { named[..1] } else { named[..] } {
-    upstream = @tracker.track.upstream(source)
+  for section in if is_link { named[..1] } else { named[..] } { @block_way_to(label, section, at) }
+}
+
+// Blocks the way by which a refused message's train may have come to the section.
+fn Finder.block_way_to(edit self, label: Str, to: Section, at: Moment) {
+  claim @sites.has_released_as(old @sites) and identical(@feed, old @feed)
+
+  if @tracker.has_visit(label, to, at) { return }
+  if @tracker.way_to(label, to, at) is some((routes, since)) {
+    crossed = Set.of(routes)
     @sites.block_unreleased(@feed.now, site => {
-      site.sections
-        .filter(section => upstream.has(section))
-        .map(section => @checks.doubtful_before(section, at, @feed.limits))
-        .min()
+      if site.sections.any(section => crossed.has(section)) { since } else { none }
     })
+
+    return
   }
+
+  upstream = @tracker.track.upstream(to)
+  @sites.block_unreleased(@feed.now, site => {
+    site.sections
+      .filter(section => upstream.has(section))
+      .map(section => @checks.doubtful_before(section, at, @feed.limits))
+      .min()
+  })
 }
 
 // A stray may be anywhere downstream. Blocking that before each collection saves holding windows.

@@ -196,6 +196,19 @@ test "a late message shows that a followed train was in a siding that its run le
   expect finder.finish().lines().join(", ") == lines
 }
 
+test "a followed train's late message reaches back to its last report, unless it turned back" {
+  (news, lines) = each(
+    ("75", "B 0-70 start outage, B 81-200 1A01? end, S 0-79 start outage, S 81-200 outage end"),
+    ("75 vacant A; 76 vacant B; 77 vacant C", "B 81-200 1A01? end, S 81-200 outage end"),
+  )
+
+  var finder = Finder(setup_of("ABC SA", "B S"))
+  finder.play("70 1A01 enters A; {news}; 80")
+  expect finder.play("79 1A01 leaves C") fails :late(minute(80))
+  finder.play("81 1A01 leaves C; 200 vacant B; 200 vacant S")
+  expect finder.finish().lines().join(", ") == lines
+}
+
 test "a late message's train may have come by any route, since each section was last checked" {
   (news, lines) = each(
     ("95 1A01 leaves B", "B 0-30 start outage, B 101-200 outage end"),

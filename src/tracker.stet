@@ -221,9 +221,23 @@ pub fn Tracker.sightings(self) -> List<Sighting> {
     .sorted_by(sighting => (sighting.at, sighting.run))
 }
 
-// Whether any train on the map has had this label.
-pub fn Tracker.follows(self, label: Str) -> Bool {
-  @trains.any((_, train) => train.labels.has(label))
+// Whether a train on the map has had this label, and its run puts it in the section at that time.
+pub fn Tracker.has_visit(self, label: Str, section: Section, at: Moment) -> Bool {
+  name = @track.names[section]
+  @trains.any((id, train) => {
+    if not train.labels.has(label) { return false }
+    (train.section == section and train.entered <= at and not @has_left(id, [section], at))
+      or train.past.any(visit => visit.section == name and visit.from <= at <= visit.until)
+  })
+}
+
+// The sections on the routes by which the only train that fits could have got to a section by that
+// time, and when it was last reported. It's none if it has been reported since, or has turned back.
+pub fn Tracker.way_to(self, label: Str, to: Section, at: Moment) -> (List<Section>, Moment)? {
+  (id, routes) = try @only_candidate(label, to)
+  last_seen = @trains[id].last_seen
+  if last_seen > at or @has_left(id, routes, at) { return none }
+  (routes, last_seen)
 }
 
 // Whether the feed has just said what's in the section. A step that skips sections doesn't say that
@@ -482,7 +496,7 @@ fn Tracker.catch_up(edit self, id: RunId, to: Section, routes: [Section]) {
   }
 
   from = @trains[id].section
-  if @has_left(id, routes) {
+  if @has_left(id, routes, @feed.now) {
     direct = Set.of(routes)
     detours = @track.on_any_path(from, to).filter(section => not direct.has(section))
     if not detours.is_empty() { return @fill_in(id, to, routes + detours) }
@@ -493,9 +507,9 @@ fn Tracker.catch_up(edit self, id: RunId, to: Section, routes: [Section]) {
 
 // Whether the train has nowhere on its routes that it could have stood since it moved on. A section
 // that's cleared at the very time of the train's report shows only the order of the two messages.
-fn Tracker.has_left(self, id: RunId, routes: [Section]) -> Bool {
+fn Tracker.has_left(self, id: RunId, routes: [Section], at: Moment) -> Bool {
   gone_by = @trains[id].gone_by else return false
-  gone_by < @feed.now and routes.all(section => @last_checked[section] >= gone_by)
+  gone_by < at and routes.all(section => @last_checked[section] >= gone_by)
 }
 
 fn Tracker.fill_in(edit self, id: RunId, to: Section, sections: [Section]) {
