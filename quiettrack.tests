@@ -232,6 +232,14 @@ test "a late train may have been in any section of a site, for as long as it can
   expect finder.finish().lines() == ["{start} start outage"]
 }
 
+test "a check just before a very late message's time doesn't rule out its train" {
+  var finder = Finder(setup_of("ABC", "B"))
+  finder.play("51 vacant B; 100")
+  expect finder.play("59 1A01 leaves C") fails :late(minute(100))
+  finder.play("101; 200 vacant B")
+  expect finder.finish().lines() == ["B 101-200 outage end"]
+}
+
 test "a second refused train doesn't hide the first, and a time in the future doesn't prolong it" {
   var finder = Finder(setup_of("AB", "B"))
   for time in [20, 30] {
