@@ -37,6 +37,9 @@ pub data Faults {
   // The same, for a train whose last message was lost. A refused one is then the only news of where
   // it has been, so its run needn't be true.
   hidden_refusal_percent: Int = 0,
+
+  // Whether the report of a train that's overdue comes late.
+  delays_overdue: Bool = false,
 }
 
 // What the service does with the library.
@@ -59,7 +62,8 @@ pub type Railway {
   up_since: Int = 0,
 }
 
-type Delayed { event: Event, sent: Int, due: Int }
+// It's the only news of what its train has done since the tick `owed`.
+type Delayed { event: Event, owed: Int, sent: Int, due: Int }
 
 type RealTrain {
   // The stay that's under way.
@@ -155,7 +159,7 @@ fn Railway.tick(edit self) {
 
   if not @is_up() { return }
   for i in 0..@trains.size {
-    if @must_report(@trains[i]) { @report_position(i) }
+    if @must_report(@trains[i]) and not @delay_overdue(i) { @report_position(i) }
   }
 
   section = @any_section()
@@ -178,6 +182,17 @@ fn Railway.must_report(self, train: RealTrain) -> Bool {
 
 fn Railway.report_position(edit self, i: Int) { @send(i, :seen(@trains[i].position()), false) }
 
+// Returns whether it sent the train's report late.
+fn Railway.delay_overdue(edit self, i: Int) -> Bool {
+  :overdue(owed) = @trains[i].news else return false
+  if not @faults.delays_overdue or @trains[i].shares_label() { return false }
+
+  due = @now + 1 + @rng.below(@faults.longest_delay)
+  @delayed.push(Delayed { event: :seen(@trains[i].position()), owed, sent: @now, due })
+  (@trains[i].news, @trains[i].heard) = (:hidden, @now)
+  true
+}
+
 fn RealTrain.position(self) -> Position {
   Position { label: @stay.last_label, section: @stay.section }
 }
@@ -188,7 +203,7 @@ fn Railway.deliver(edit self, event: Event) {
   @calls.push(:push(@now, event))
 
   // A window that's been collected can't allow for a message that's later than the limits say.
-  if @delayed.all(message => message.sent > @now - max_unseen) { @calls.push(:collect) }
+  if @delayed.all(message => message.owed > @now - max_unseen) { @calls.push(:collect) }
   for edit train in @trains {
     if event.sections().last() == train.trail[0] { train.gone_by = train.gone_by else @now }
   }
@@ -209,7 +224,7 @@ fn Railway.spoil(edit self, i: Int, event: Event) {
   @trains[i].heard = @now
   if @chance(50) {
     due = @now + 1 + @rng.below(@faults.longest_delay)
-    @delayed.push(Delayed { event, sent: @now, due })
+    @delayed.push(Delayed { event, owed: @now, sent: @now, due })
     return
   }
 

@@ -173,6 +173,14 @@ test "no window overlaps a real train when a refused message is the only news of
   }
 }
 
+test "no window that's yet to be collected overlaps a hidden train whose report is late" {
+  set_time_limit(120s)
+  for seed in 0..400 {
+    faults = Faults { loss_percent: 30, delays_overdue: true, longest_delay: [5, 20][seed % 2] }
+    expect_safe_windows(Railway.run(u64(seed), faults))
+  }
+}
+
 // Reporting nothing would pass the first test.
 test "most of the quiet time is still found when a few messages are lost" {
   var found = 0, quiet = 0
