@@ -55,7 +55,8 @@
   section that it could get to is busy until it's lost, from the last known section that's named.
   Unless it's entering, or the run of a train on the map already puts it there, the way there is busy
   too. That's every route since the last report, if just one train fits, has no later report and
-  hasn't turned back. Otherwise it's all that's upstream, as for a found train. A message that Go can't pass on, such as one that isn't UTF-8, is just an
+  hasn't turned back. Otherwise it's all that's upstream, as for a train that was found at the message's own time.
+  A message that Go can't pass on, such as one that isn't UTF-8, is just an
   outage.
 - A message that's sent twice isn't recognized, and may look like a second train or a missed step.
 - A time far in the future is accepted, after an outage. Each true message after it is then late.

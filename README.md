@@ -58,7 +58,8 @@ No program can see a train that the feed never mentions. The windows are right i
 - The feed is up whenever its messages are at most `MaxSilence` apart, unless you say otherwise.
 - No train stays in one section unreported for longer than `MaxStand`.
 - A train that leaves a section unreported, after its arrival there was missed too, is reported
-  within `MaxUnseen` of unbroken feed, and before `Finish`.
+  within `MaxUnseen` of unbroken feed, and before `Finish`. If the report comes late, that time
+  counts too.
 - Between two reports, a train doesn't come back to where it was last seen, or go beyond where it's
   next seen and return. If the feed shows that it must have, that's allowed for.
 - A label that turns up in a section is the latest known train with that label there, or else the

@@ -375,11 +375,12 @@ fn Finder.block_way_to(edit self, label: Str, to: Section, at: Moment) {
   }
 
   upstream = @tracker.track.upstream(to)
+  horizon = @feed.horizon_at(at)
   @sites.block_unreleased(@feed.now, site => {
-    site.sections
-      .filter(section => upstream.has(section))
-      .map(section => @checks.doubtful_before(section, at, @feed.limits))
-      .min()
+    sections = site.sections.filter(section => upstream.has(section))
+    if sections.is_empty() { return none }
+    known = horizon else return site.timeline.settled
+    sections.map(section => @checks.doubtful_at(section, known, @feed.limits)).min()
   })
 }
 

@@ -225,11 +225,18 @@ test "a late message's train may have come by any route, since each section was 
 }
 
 test "a late train may have been in any section of a site, for as long as it can stand" {
-  (time, max_stand, start) = each((95, 72h, "BC 0-30"), (55, 72h, "BC 0-30"), (45, 30m, "BC 0-5"))
+  (time, max_stand, lines) = each(
+    (95, 72h, "BC 0-30 start outage"),
+    (61, 72h, "BC 0-30 start outage"),
+    (60, 72h, ""),
+    (55, 72h, ""),
+    (45, 30m, "BC 0-5 start outage"),
+  )
+
   var finder = Finder(setup_of("ABC", "BC", Limits { ..usual, max_stand }))
   finder.play("30 vacant B; 50 vacant C; 100")
   expect finder.play("{time} 1A01 leaves C") fails :late(minute(100))
-  expect finder.finish().lines() == ["{start} start outage"]
+  expect finder.finish().lines().join(", ") == lines
 }
 
 test "a check just before a very late message's time doesn't rule out its train" {
@@ -238,6 +245,22 @@ test "a check just before a very late message's time doesn't rule out its train"
   expect finder.play("59 1A01 leaves C") fails :late(minute(100))
   finder.play("101; 200 vacant B")
   expect finder.finish().lines() == ["B 101-200 outage end"]
+}
+
+test "nor does a check that an outage kept from counting until after the message's time" {
+  var finder = Finder(setup_of("ABC", "B"))
+  finder.play("51 vacant B; 52")
+  finder.interrupt()
+  finder.play("80; 92")
+  expect finder.play("85 1A01 leaves C") fails :late(minute(92))
+  expect finder.finish().lines().is_empty()
+}
+
+test "a late message counts for a train that has been found since, with visits that reach back" {
+  var finder = Finder(setup_of("ABCD", "A"))
+  finder.play("51 vacant A; 65 1A01 B D")
+  expect finder.play("59 1A01 in C") fails :late(minute(65))
+  expect finder.finish().lines().is_empty()
 }
 
 test "a second refused train doesn't hide the first, and a time in the future doesn't prolong it" {

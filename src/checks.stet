@@ -95,9 +95,11 @@ pub fn Checks.doubtful_since(self, section: Section) -> Moment {
   max(@confirmed[section], @earliest_stand)
 }
 
-// The same, for a train that a late message tells of. A check that came after the message's time
-// says nothing about that train, and the earlier ones aren't kept.
-pub fn Checks.doubtful_before(self, section: Section, at: Moment, limits: Limits) -> Moment {
-  since = @doubtful_since(section)
-  if since < at { since } else { at - limits.max_unseen - limits.max_stand }
+// The same, for a train that a late message tells of, given the horizon at the message's time. A
+// check that has only come to count since then says nothing about that train, and the earlier ones
+// aren't kept.
+pub fn Checks.doubtful_at(self, section: Section, horizon: Moment, limits: Limits) -> Moment {
+  earliest_stand = horizon - limits.max_stand
+  checked = @confirmed[section]
+  if checked < horizon { max(checked, earliest_stand) } else { earliest_stand }
 }

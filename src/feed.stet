@@ -66,6 +66,13 @@ pub fn Feed.advance(edit self, to: Moment) -> Span? {
   none
 }
 
+// Where the horizon stood at this time. It's none if an outage makes that unknown.
+pub fn Feed.horizon_at(self, at: Moment) -> Moment? {
+  latest = at - @limits.max_unseen
+  if @horizon <= latest { return @horizon }
+  if @up_since < latest { latest } else { none }
+}
+
 // Takes the feed to be down at this time, and between the messages on each side of the call.
 // Returns the part of that which has passed.
 pub fn Feed.interrupt(edit self, at: Moment) -> Span {

@@ -46,3 +46,12 @@ test "the horizon waits for enough unbroken feed after an outage" {
     expect feed.horizon == at(horizon)
   }
 }
+
+test "the horizon at an earlier time is known unless it has moved since, after an outage" {
+  var feed = new_feed()
+  for seconds in [10, 20, 100] { _ = feed.advance(at(seconds)) }
+  expect feed.horizon_at(at(20)) == at(5) and feed.horizon_at(at(999)) == at(5)
+  for seconds in [110, 120] { _ = feed.advance(at(seconds)) }
+  expect feed.horizon_at(at(116)) == at(101)
+  expect feed.horizon_at(at(115)) is none
+}

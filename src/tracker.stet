@@ -221,11 +221,13 @@ pub fn Tracker.sightings(self) -> List<Sighting> {
     .sorted_by(sighting => (sighting.at, sighting.run))
 }
 
-// Whether a train on the map has had this label, and its run puts it in the section at that time.
+// Whether a train on the map has had this label, and its run had begun by that time and puts it in
+// the section then.
 pub fn Tracker.has_visit(self, label: Str, section: Section, at: Moment) -> Bool {
   name = @track.names[section]
   @trains.any((id, train) => {
-    if not train.labels.has(label) { return false }
+    began = train.past.first()?.from else train.entered
+    if not train.labels.has(label) or began > at { return false }
     (train.section == section and train.entered <= at and not @has_left(id, [section], at))
       or train.past.any(visit => visit.section == name and visit.from <= at <= visit.until)
   })

@@ -47,8 +47,18 @@ test "no window overlaps a real train or an outage, whatever the feed loses or s
   expect_safe_windows(Railway.run(seed, any_faults()))
 }
 
-test "how often reports are collected doesn't change them" (seed: u64) {
-  world = Railway.run(seed, Faults { loss_percent: 15, refusal_percent: each(0, 5) })
+test "collecting often changes no report, unless a late message would have cut it" (seed: u64) {
+  var world = Railway.run(seed, Faults { loss_percent: 15, refusal_percent: each(0, 5) })
+  (often, once) = (replay(world, 1), replay(world, 1_000_000))
+  expect often.runs == once.runs
+  for cut in once.windows {
+    expect often.windows.any(
+      it => it.site == cut.site and it.from <= cut.from and cut.until <= it.until
+    )
+  }
+
+  // The refused messages that have their labels are the late ones.
+  world.calls.retain(call => not (call is :refused(_, event) and not event.lacks_label()))
   expect replay(world, 1) == replay(world, 1_000_000)
 }
 
