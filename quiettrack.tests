@@ -444,3 +444,10 @@ test "a train that left its section and came back may have been wherever it coul
   expect reports.runs[0].visits.map(visit => "{visit.section} {visit.evidence}")
     == ["A reported", "B inferred", "C possible", "A possible", "B inferred", "A reported"]
 }
+
+test "a train that had nowhere to wait may have turned back, though its step starts further on" {
+  var finder = Finder(setup_of("ABCDED", "E"))
+  finder.play("10 T enters A; 11 vacant A; 12 vacant B; 13 vacant C; 14 vacant D")
+  finder.play("15 T B D; 16 T leaves D; 200 vacant E")
+  expect finder.finish().lines() == ["E 0-10 start T?", "E 15-200 T? end"]
+}
