@@ -105,7 +105,7 @@ pub fn Railway.run(seed: u64, faults: Faults) -> Railway {
   railway
 }
 
-fn random_setup(edit rng: Rng) -> Setup {
+pub fn random_setup(edit rng: Rng) -> Setup {
   sections: List<Text> = ["A", "B", "C", "D", "E", "F", "G"]
   is_two_way = rng.below(2) == 0
   var links = List<Link>()
