@@ -32,7 +32,7 @@ type Tracked {
   // Any step that was missed came after this.
   last_seen: Moment,
 
-  // Its section was first said to be vacant or to hold another train then, so it had moved on.
+  // The section of its last report was first said to be vacant or to hold another train then.
   gone_by: Moment? = none,
 
   // The train is given up as lost when the feed's horizon passes this.
@@ -415,8 +415,9 @@ fn Tracker.place(edit self, label: Str, section: Section) -> RunId {
   claim @has_marked(section, @feed.now) and @trains[result].last_seen == @feed.now
   claim @has_caught_up(old self, label, section)
 
+  was_here = @occupant(label, section) is not none
   id = @locate(label, section)
-  @catch_up(id, section, [section])  // It may have left the section and come back.
+  if was_here { @catch_up(id, section, [section]) }  // It may have left and come back.
   @confirm(id)
   id
 }
@@ -434,13 +435,18 @@ fn Tracker.locate(edit self, label: Str, section: Section) -> RunId {
     }
   }
 
-  if @occupants[section].last_where(id => @trains[id].label() == label) is some(id) { return id }
+  if @occupant(label, section) is some(id) { return id }
 
   // Some steps were missed. If several trains could be the one, any choice might clear the section
   // that another still stands in, so they all stay where they are.
   (id, routes) = @only_candidate(label, section) else return @discover(label, section)
   @catch_up(id, section, routes)
   id
+}
+
+// The latest train with this label that was last seen in the section.
+fn Tracker.occupant(self, label: Str, section: Section) -> RunId? {
+  try @occupants[section].last_where(id => @trains[id].label() == label)
 }
 
 // The one train with this label that could have got to the section, and the sections on its routes.
@@ -502,6 +508,9 @@ fn Tracker.catch_up(edit self, id: RunId, to: Section, routes: [Section]) {
     direct = Set.of(routes)
     detours = @track.on_any_path(from, to).filter(section => not direct.has(section))
     if not detours.is_empty() { return @fill_in(id, to, routes + detours) }
+  } else {
+    // It may have waited on these routes, so it needn't have left any that come after them.
+    @trains[id].gone_by = none
   }
 
   if from != to { @fill_in(id, to, routes) }
@@ -612,7 +621,6 @@ fn Tracker.arrive(edit self, id: RunId, section: Section, entered: Moment, evide
   @occupants[section].push(id)
   edit train = @trains[id]
   train.section = section
-  train.gone_by = none
   train.entered = entered
   train.evidence = evidence
 }
