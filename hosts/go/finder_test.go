@@ -138,6 +138,16 @@ func TestNoWindowOverlapsALateTrain(t *testing.T) {
 	})
 }
 
+func TestNoWindowOverlapsATrainWhoseLabelIsNotUTF8(t *testing.T) {
+	finder := open(t, Message{At: minute(10), Kind: Heartbeat})
+	err := finder.Push(Message{At: minute(11), Kind: Enter, Label: "5\xc501", Section: "B"})
+	expect(t, errors.Is(err, ErrMalformed), true)
+	push(t, finder, Message{At: minute(12), Kind: Heartbeat}, Message{At: minute(50), Kind: Vacant, Section: "B"})
+	expect(t, must(finder.Finish()).Windows, []Window{
+		{"bridge", minute(0), minute(10), Cause{Reason: StartOfRecord}, Cause{Reason: Outage}},
+	})
+}
+
 func TestInvalidSetup(t *testing.T) {
 	for want, spoil := range map[string]func(*Setup){
 		`repeated section "A"`:                        func(s *Setup) { s.Sections[1] = "A" },
