@@ -4,6 +4,7 @@ import (
 	"errors"
 	"fmt"
 	"reflect"
+	"slices"
 	"sync"
 	"testing"
 	"time"
@@ -146,6 +147,59 @@ func TestNoWindowOverlapsATrainWhoseLabelIsNotUTF8(t *testing.T) {
 	expect(t, must(finder.Finish()).Windows, []Window{
 		{"bridge", minute(0), minute(10), Cause{Reason: StartOfRecord}, Cause{Reason: Outage}},
 	})
+}
+
+// Whatever is wrong with a message, it can't leave quiet any time that it makes busy when it's right.
+func TestSpoilingAMessageGivesNoMoreQuietTime(t *testing.T) {
+	windows := func(message Message) ([]Window, error) {
+		finder := open(t, Message{At: minute(2), Kind: Vacant, Section: "B"}, Message{At: minute(10), Kind: Heartbeat})
+		err := finder.Push(message)
+		push(t, finder, Message{At: minute(12), Kind: Heartbeat}, Message{At: minute(50), Kind: Vacant, Section: "B"})
+		return must(finder.Finish()).Windows, err
+	}
+	var messages []Message
+	for _, link := range diamond().Links {
+		messages = append(messages, Message{At: minute(11), Kind: Step, Label: "1A01", From: link.From, To: link.To})
+	}
+	for _, section := range diamond().Sections {
+		for _, kind := range []Kind{Enter, Leave, Seen, Relabel} {
+			messages = append(messages, Message{At: minute(11), Kind: kind, Label: "1A01", Section: section, NewLabel: "5A01"})
+		}
+	}
+
+	for name, spoil := range map[string]func(*Message){
+		"no label":     func(m *Message) { m.Label = "" },
+		"label":        func(m *Message) { m.Label = "\xff" },
+		"new label":    func(m *Message) { m.NewLabel = "\xff" },
+		"kind":         func(m *Message) { m.Kind = "jump" },
+		"late":         func(m *Message) { m.At = minute(9) },
+		"far past":     func(m *Message) { m.At = m.At.AddDate(-300_000, 0, 0) },
+		"far future":   func(m *Message) { m.At = m.At.AddDate(300_000, 0, 0) },
+		"unused field": func(m *Message) { *unusedField(m) = "\xff" },
+	} {
+		for _, message := range messages {
+			quiet := must(windows(message))
+			spoil(&message)
+			found, err := windows(message)
+			if err == nil || errors.Is(err, ErrStopped) {
+				t.Errorf("%s: %+v gave %v", name, message, err)
+			}
+			for _, window := range found {
+				if !slices.ContainsFunc(quiet, func(it Window) bool {
+					return !it.From.After(window.From) && !it.Until.Before(window.Until)
+				}) {
+					t.Errorf("%s: %+v leaves %+v", name, message, window)
+				}
+			}
+		}
+	}
+}
+
+func unusedField(m *Message) *string {
+	if m.Kind == Step {
+		return &m.Section
+	}
+	return &m.From
 }
 
 func TestInvalidSetup(t *testing.T) {
