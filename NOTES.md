@@ -56,8 +56,8 @@
   Unless it's entering, or the run of a train on the map already puts it there, the way there is busy
   too. That's every route since the last report, if just one train fits, has no later report and
   hasn't turned back. Otherwise it's all that's upstream, as for a train that was found at the message's own time.
-  A message that Go can't pass on, such as one that isn't UTF-8, is just an
-  outage.
+- A message of an unknown kind may have told of a train in each section that it names. A line that
+  the quietwindows command can't read, or that has no time, is just an outage.
 - A message that's sent twice isn't recognized, and may look like a second train or a missed step.
 - A time far in the future is accepted, after an outage. Each true message after it is then late.
 - Every window is reported, however short, as long as it has some length. It may start at the instant

@@ -6,6 +6,7 @@ import "C"
 import (
 	"fmt"
 	"runtime"
+	"strings"
 	"time"
 	"unicode/utf8"
 	"unsafe"
@@ -60,17 +61,49 @@ func (l *lender) setup(setup Setup) (out C.quiettrack_Setup) {
 	return out
 }
 
-// event refuses what the library's types can't hold, since passing that would close the Finder.
-func (l *lender) event(m Message) (*C.quiettrack_Event, error) {
+// check refuses what the library's types can't hold, since passing that would close the Finder.
+func (m Message) check() error {
 	if !isInRange(m.At) {
-		return nil, fmt.Errorf("%w: its time is out of range", ErrMalformed)
+		return fmt.Errorf("%w: its time is out of range", ErrMalformed)
 	}
 	for _, text := range []string{m.Label, m.From, m.To, m.Section, m.NewLabel} {
 		if !utf8.ValidString(text) {
-			return nil, fmt.Errorf("%w: %q isn't UTF-8", ErrMalformed, text)
+			return fmt.Errorf("%w: %q isn't UTF-8", ErrMalformed, text)
 		}
 	}
+	switch m.Kind {
+	case Step, Enter, Leave, Seen, Relabel, Vacant, Heartbeat:
+		return nil
+	}
+	return fmt.Errorf("%w: there's no kind %q", ErrMalformed, m.Kind)
+}
 
+// salvage returns what a message that failed its check may have said about a train. Each part passes
+// the check but has no label, so the library refuses it, and allows for its train.
+func (m Message) salvage() []Message {
+	at := m.At
+	if at.Before(earliest) {
+		at = earliest
+	} else if at.After(latest) {
+		at = latest
+	}
+	valid := func(name string) string { return strings.ToValidUTF8(name, "\uFFFD") }
+	from, to, section := valid(m.From), valid(m.To), valid(m.Section)
+
+	switch m.Kind {
+	case Vacant, Heartbeat:
+		return nil
+	case Step, Enter, Leave, Seen, Relabel:
+		return []Message{{At: at, Kind: m.Kind, From: from, To: to, Section: section}}
+	}
+	return []Message{
+		{At: at, Kind: Seen, Section: from},
+		{At: at, Kind: Seen, Section: to},
+		{At: at, Kind: Seen, Section: section},
+	}
+}
+
+func (l *lender) event(m Message) *C.quiettrack_Event {
 	event := new(C.quiettrack_Event)
 	position := func(kind C.uint8_t) {
 		event.kind = kind
@@ -99,9 +132,9 @@ func (l *lender) event(m Message) (*C.quiettrack_Event, error) {
 	case Heartbeat:
 		event.kind = C.quiettrack_Event_heartbeat
 	default:
-		return nil, fmt.Errorf("%w: there's no kind %q", ErrMalformed, m.Kind)
+		panic("quiettrack: a message's kind is checked first")
 	}
-	return event, nil
+	return event
 }
 
 // The rest copies the library's results into Go's memory.

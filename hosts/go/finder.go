@@ -55,17 +55,26 @@ func New(setup Setup) (*Finder, error) {
 }
 
 // Push takes the feed's next message. If it returns ErrLate, ErrUnknownSection or ErrMalformed, you
-// can carry on, but the message may have told of a train, so it counts as an outage. A late
-// one's starts at its own time, except for windows that have been collected.
+// can carry on, but the message counts as an outage, and its train as one that may be about. A late
+// one's outage starts at its own time, except for windows that have been collected.
 func (f *Finder) Push(message Message) error {
+	malformed := message.check()
+	if malformed == nil {
+		return errors.Join(f.push(message))
+	}
+	for _, news := range message.salvage() {
+		if _, err := f.push(news); err != nil {
+			return errors.Join(malformed, err)
+		}
+	}
+	return errors.Join(malformed, f.Interrupt())
+}
+
+// push takes a message that has passed its check. The library may still refuse it, or stop.
+func (f *Finder) push(message Message) (refused, err error) {
 	var loan lender
 	defer loan.Unpin()
-	event, err := loan.event(message)
-	if err != nil {
-		return errors.Join(err, f.Interrupt())
-	}
-
-	var refused error
+	event := loan.event(message)
 	err = f.call(func(heap *C.quiettrack_Heap, finder *C.quiettrack_Finder) C.quiettrack_TryStatus {
 		var result C.quiettrack_NothingOrRefusal
 		at := C.quiettrack_Moment(message.At.UnixMicro())
@@ -77,7 +86,7 @@ func (f *Finder) Push(message Message) error {
 		refused = refusalError(refusal)
 		return C.quiettrack_try_drop_Refusal(heap, refusal)
 	})
-	return errors.Join(refused, err)
+	return refused, err
 }
 
 // Interrupt says that the feed is down, from the last message until the next.

@@ -108,7 +108,7 @@ func TestRefusedMessageIsAnOutage(t *testing.T) {
 		"no section": {Message{At: minute(11), Kind: Vacant}, ErrUnknownSection},
 		"no label":   {Message{At: minute(11), Kind: Enter, Section: "D"}, ErrMalformed},
 		"kind":       {Message{At: minute(11), Kind: "jump"}, ErrMalformed},
-		"bytes":      {Message{At: minute(11), Kind: Enter, Label: "\xff", Section: "A"}, ErrMalformed},
+		"bytes":      {Message{At: minute(11), Kind: Enter, Label: "\xff", Section: "D"}, ErrMalformed},
 		"time":       {Message{At: minute(0).AddDate(300_000, 0, 0), Kind: Heartbeat}, ErrMalformed},
 	} {
 		t.Run(name, func(t *testing.T) {
