@@ -12,9 +12,28 @@
    said to be vacant, or `max_stand` has passed. For a site with a seldom used siding, that's slow.
 4. **Can the service put messages in time order?** We assume so, and refuse a late one. That costs
    all the quiet time since its own time that hasn't been collected, so one that's dated years ago
-   costs all of it.
+   costs all of it. Each refusal also restarts the wait of `max_unseen`, so if they come more often
+   than that, `Collect` gives no windows at all. The service could sort messages in a short buffer.
 5. **Does a step that skips sections mean that its train has only just left the first?** We assume
    not: it may have left at any time since its last report.
+6. **Should a missed step count every place that a train could have turned back from?** Today it
+   does only in the case given below. If a train ducks into a siding behind it, unreported, to let
+   an oncoming one by, **the siding is called quiet**. Counting them always would be safe, but on
+   two-way track each missed step would then make the whole line busy.
+7. **Can a hidden train's report be both slow and late?** We assume that `max_unseen` covers the two
+   together. If not, **a window that's collected before the report arrives can overlap that train**.
+   Set `max_unseen` to their sum.
+8. **Can a train come and go with no message, or be hidden while another has its label?** We assume
+   not. One that comes in during an outage, stands in a site and leaves the map during the next
+   **leaves the time between called quiet**. So does a hidden train that's taken for its namesake.
+9. **Can the feed skip sections where there's also a direct link?** We assume not. With a link from
+   A to C and a loop through B, a step from A to C leaves B quiet.
+10. **Can a message come twice?** It isn't recognized. On one-way track it looks like a second train,
+    which splits the run and costs every site upstream its latest window. On two-way track it adds
+    visits that never happened. The service could drop repeats.
+11. **Should a time far in the future be refused?** It's accepted, after an outage, since it looks
+    like the end of a long one. Each true message after it is then late, and slow to refuse, and the
+    record finds no more quiet time. The service could check times against its own clock.
 
 ## Rules that must always hold
 1. A quiet window never overlaps a time when a train was, or may have been, in any section of the
@@ -25,7 +44,8 @@
    never given the same time twice.
 5. I'm told of all the time that's known to be quiet, and each window names what opened and closed
    it.
-6. A train stays one run through a relabeling or a missed step, and each run is reported once.
+6. A train stays one run through a relabeling or a missed step, and each run is reported once. One
+   that stays unreported until it's lost begins a new run when it's found.
 
 ## Other rules
 - A step along a link is taken at its word. One that skips sections is filled in like a missed step.
@@ -46,6 +66,7 @@
 - A train is lost `max_unseen` after another comes into its section or that's said to be vacant, or
   `max_stand` plus `max_unseen` after its last report. Every section that it could get to is busy
   from that report until it's lost, or until the end of the record if that comes first.
+- A step that skips sections doesn't count as a use of its first.
 - After an outage, the wait of `max_unseen` starts again.
 - A late message's outage starts at its own time, however long ago that was, or for each site at the
   end of the last window that was collected, if that's later.
@@ -53,13 +74,12 @@
   `max_unseen` ahead. Its outage lasts until then.
 - A refused message changes no run, but its train counts, with an outage named as the cause. Every
   section that it could get to is busy until it's lost, from the last known section that's named.
-  Unless it's entering, or the run of a train on the map already puts it there, the way there is busy
-  too. That's every route since the last report, if just one train fits, has no later report and
-  hasn't turned back. Otherwise it's all that's upstream, as for a train that was found at the message's own time.
+- The way by which that train came is busy too, unless it's entering, or the run of a train on the
+  map already puts it there. If just one train fits, and it has no later report and hasn't turned
+  back, that's every route since its last report. Otherwise it's all that's upstream, at least as for
+  a train that was found at the message's own time.
 - A message of an unknown kind may have told of a train in each section that it names. A line that
   the quietwindows command can't read, or that has no time, is just an outage.
-- A message that's sent twice isn't recognized, and may look like a second train or a missed step.
-- A time far in the future is accepted, after an outage. Each true message after it is then late.
 - Every window is reported, however short, as long as it has some length. It may start at the instant
   that a train leaves. In a tie, it names the last train to open it and the first to close it.
 - State is kept only in memory. After a restart, replay the feed or begin a new record.

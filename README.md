@@ -61,7 +61,9 @@ No program can see a train that the feed never mentions. The windows are right i
   within `MaxUnseen` of unbroken feed, and before `Finish`. If the report comes late, that time
   counts too.
 - Between two reports, a train doesn't come back to where it was last seen, or go beyond where it's
-  next seen and return. If the feed shows that it must have, that's allowed for.
+  next seen and return. That's allowed for only if its section, and from then on every other one on
+  its routes, is said to be vacant or to hold another train.
+- A step along a link went straight along it.
 - A label that turns up in a section is the latest known train with that label there, or else the
   only one that could have got there, if there is one.
 - No message is more than `MaxUnseen` late. A later one cuts every window that hasn't been
@@ -87,7 +89,8 @@ are about that record and the messages, in calls that return. They don't rule ou
 - **Outages.** A silence that's too long is recorded as busy for every site, when the next message
   is accepted. So is the time between the accepted messages on each side of a refusal or an
   interruption, and all the time since a late message's own, except up to the end of a window
-  already collected.
+  already collected. A refused message that's ahead of the feed keeps it down until its own time,
+  up to `MaxUnseen` beyond the next accepted message.
 - **Holding.** A window isn't given until each train on the map that could get to the site has been
   reported since it ended, and no section of the site is in doubt before its end. No accepted message
   can then reach back into it. That's also checked on every call.
@@ -98,6 +101,8 @@ are about that record and the messages, in calls that return. They don't rule ou
 
 **Only tested:**
 - That nothing is recorded as busy without a reason.
+- That a train stays on the map, with its label and last report, until it leaves or is lost. The
+  proofs about missed steps and holding cover only the trains that are on the map.
 - When a section stops being in doubt, when a train is given up as lost, and where a lost or found
   train may have been.
 - Trains that share a label, trains that turn back, and the train that a refused message tells of.
@@ -108,7 +113,8 @@ share labels and get new ones. Its feed loses messages, skips sections, goes dow
 messages late or without a label, within the assumptions above. No window may overlap a real train
 or an outage, and a perfect feed has to give exactly the true windows and runs. With a faulty feed,
 a train with a label of its own has to have true visits, and to be one whole run if only steps were
-missed, each for less than `MaxUnseen`.
+missed, each for less than `MaxUnseen`. A train that only a refused message tells of has to keep
+sites busy for as long as if that had been accepted.
 
 Three days on 10,000 sections and 1,000 sites, which is 1.6 million messages, took about 12 seconds
 and 130 MB.
