@@ -25,7 +25,8 @@
    Set `max_unseen` to their sum.
 8. **Can a train come and go with no message, or be hidden while another has its label?** We assume
    not. One that comes in during an outage, stands in a site and leaves the map during the next
-   **leaves the time between called quiet**. So does a hidden train that's taken for its namesake.
+   **leaves the time between called quiet**. And if a hidden train is taken for its namesake, the
+   way that it really came is called quiet.
 9. **Can the feed skip sections where there's also a direct link?** We assume not. With a link from
    A to C and a loop through B, a step from A to C leaves B quiet.
 10. **Can a message come twice?** It isn't recognized. On one-way track it looks like a second train,
