@@ -1,40 +1,7 @@
 # Notes
 
 ## Open questions for the owner
-1. **How long can a train go unreported?** A missed step only shows when the train is next
-   reported, so no window could ever be final without some bound. The spec gives none. The caller
-   sets three, with no defaults: `max_silence`, `max_unseen` and `max_stand`.
-2. **Does the feed announce a relabeling?** We assume so. A label that changes without a message
-   can't be told from two trains that both had steps missed, so it's taken as that: two runs, and
-   less quiet time.
-3. **Can the service say that a section is empty?** A train whose arrival was missed may be standing
-   in any section. So a window waits until every section of its site has been used again, or is
-   said to be vacant, or `max_stand` has passed. For a site with a seldom used siding, that's slow.
-4. **Can the service put messages in time order?** We assume so, and refuse a late one. That costs
-   all the quiet time since its own time that hasn't been collected, so one that's dated years ago
-   costs all of it. Each refusal also restarts the wait of `max_unseen`, so if they come more often
-   than that, `Collect` gives no windows at all. The service could sort messages in a short buffer.
-5. **Does a step that skips sections mean that its train has only just left the first?** We assume
-   not: it may have left at any time since its last report.
-6. **Should a missed step count every place that a train could have turned back from?** Today it
-   does only in the case given below. If a train ducks into a siding behind it, unreported, to let
-   an oncoming one by, **the siding is called quiet**. Counting them always would be safe, but on
-   two-way track each missed step would then make the whole line busy.
-7. **Can a hidden train's report be both slow and late?** We assume that `max_unseen` covers the two
-   together. If not, **a window that's collected before the report arrives can overlap that train**.
-   Set `max_unseen` to their sum.
-8. **Can a train come and go with no message, or be hidden while another has its label?** We assume
-   not. One that comes in during an outage, stands in a site and leaves the map during the next
-   **leaves the time between called quiet**. And if a hidden train is taken for its namesake, the
-   way that it really came is called quiet.
-9. **Can the feed skip sections where there's also a direct link?** We assume not. With a link from
-   A to C and a loop through B, a step from A to C leaves B quiet.
-10. **Can a message come twice?** It isn't recognized. On one-way track it looks like a second train,
-    which splits the run and costs every site upstream its latest window. On two-way track it adds
-    visits that never happened. The service could drop repeats.
-11. **Should a time far in the future be refused?** It's accepted, after an outage, since it looks
-    like the end of a long one. Each true message after it is then late, and slow to refuse, and the
-    record finds no more quiet time. The service could check times against its own clock.
+None.
 
 ## Rules that must always hold
 1. A quiet window never overlaps a time when a train was, or may have been, in any section of the
@@ -47,6 +14,9 @@
    it.
 6. A train stays one run through a relabeling or a missed step, and each run is reported once. One
    that stays unreported until it's lost begins a new run when it's found.
+7. If nothing is refused or interrupted, a feed that's out of order within `max_delay`, or has
+   repeats, gives me exactly the runs and windows of the same feed sorted and without them, however
+   often I collect.
 
 ## Other rules
 - A step along a link is taken at its word. One that skips sections is filled in like a missed step.
@@ -69,6 +39,8 @@
   from that report until it's lost, or until the end of the record if that comes first.
 - A step that skips sections doesn't count as a use of its first.
 - After an outage, the wait of `max_unseen` starts again.
+- An interruption or a refusal is an outage from the latest time accepted before it until the next
+  accepted message that's no earlier, even if messages dated between them follow.
 - A late message's outage starts at its own time, however long ago that was, or for each site at the
   end of the last window that was collected, if that's later.
 - A refused message that's dated ahead of the next accepted one counts at its own time, up to

@@ -52,20 +52,30 @@ before `Finish` too, or **a site with a section that hasn't been used since a wi
 window.**
 
 ## What it assumes
-No program can see a train that the feed never mentions. The windows are right if:
+No program can see a train that the feed never mentions. You set `MaxSilence`, `MaxUnseen` and
+`MaxStand`, which have no defaults. The windows are right within these limits:
 
 - The messages that arrive are true, the map has every link, and a section holds one train at a time.
 - The feed is up whenever its messages are at most `MaxSilence` apart, unless you say otherwise.
+- The feed announces each relabeling. A label that changes without one is taken for a second train,
+  which gives two runs and less quiet time.
 - No train stays in one section unreported for longer than `MaxStand`.
 - A train that leaves a section unreported, after its arrival there was missed too, is reported
-  within `MaxUnseen` of unbroken feed, and before `Finish`. If the report comes late, that time
-  counts too.
+  within `MaxUnseen` of unbroken feed, and before `Finish`.
+- If that report is also refused as late, `MaxUnseen` covers the two waits together, so set it to
+  their sum. Otherwise a window that's collected before the report arrives can overlap the train.
+- No train comes and goes with no message. One that comes in during an outage, stands in a site and
+  leaves the map during the next leaves the time between called quiet.
 - Between two reports, a train doesn't come back to where it was last seen, or go beyond where it's
   next seen and return. That's allowed for only if its section, and from then on every other one on
   its routes, is said to be vacant or to hold another train.
-- A step along a link went straight along it.
+- A step along a link went straight along it. With a link from A to C and a loop through B, a step
+  from A to C leaves B quiet.
+- A step that skips sections doesn't say when its train left the first. That may have been at any
+  time since its last report, so all of its routes are busy from then.
 - A label that turns up in a section is the latest known train with that label there, or else the
-  only one that could have got there, if there is one.
+  only one that could have got there, if there is one. If a hidden train is taken for its namesake,
+  the way that it really came is called quiet.
 - No message is more than `MaxUnseen` late. A later one cuts every window that hasn't been
   collected, but it can't take back one that has.
 
