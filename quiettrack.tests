@@ -451,3 +451,19 @@ test "a train that had nowhere to wait may have turned back, though its step sta
   finder.play("15 T B D; 16 T leaves D; 200 vacant E")
   expect finder.finish().lines() == ["E 0-10 start T?", "E 15-200 T? end"]
 }
+
+test "a train that let an oncoming one by may have been in the siding behind it" {
+  var finder = Finder(setup_of("WABCBAW ASA", "S"))
+  finder.play("10 T enters A; 15 U enters C; 20 U C B; 21 U B A; 22 U A W; 23 U leaves W")
+  finder.play("28 T leaves C; 100 vacant S")
+  reports = finder.finish()
+  expect reports.lines() == ["S 0-10 start T?", "S 28-100 T? end"]
+  expect reports.runs.map(run => run.labels.join(" ")) == ["U", "T"]
+}
+
+test "a train that's merely followed hasn't been in the siding behind it" {
+  var finder = Finder(setup_of("WABCBAW ASA", "S"))
+  finder.play("10 T enters A; 20 U enters W; 21 U W A; 28 T leaves C")
+  finder.play("29 U A B; 30 U B C; 31 U leaves C; 100 vacant S")
+  expect finder.finish().lines() == ["S 0-100 start end"]
+}
