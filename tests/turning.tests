@@ -1,8 +1,8 @@
-// A train goes for a walk with every step missed, and all the rest of the map is said to be vacant
-// while it waits beyond its routes. However it's next reported, no window may overlap the walk.
+// A train goes for a walk with every step missed, and the feed shows that it may have turned back.
+// However it's next reported, no window may overlap the walk.
 
 import random { Rng }
-import /quiettrack { Finder, Setup }
+import /quiettrack { Finder, Reports, Setup }
 import /src/events { Event, Position, Step }
 import /src/track { Link, Track }
 import ./railway { random_setup }
@@ -25,7 +25,8 @@ fn is_between(map: Track, name: Str, from: Str, to: Str) -> Bool {
   map.on_any_route(start, end).has(section)
 }
 
-// The walk lasts from second 1 to second 3, and at second 2 the train is waiting.
+// The walk lasts from second 1 to second 3. At second 2 the train is waiting, and all the rest of
+// the map is said to be vacant.
 fn expect_walk_is_busy(setup: Setup, walk: [Text], waiting_at: Int, report: Event) {
   var finder = Finder(setup)
   finder.push(Moment.from_seconds(1), :enter(Position { label: "T", section: walk[0] }))
@@ -64,6 +65,81 @@ test "no window overlaps a train that had nowhere on its routes to wait, however
         if is_between(map, siding, start, from) or is_between(map, siding, from, end) { continue }
         expect_walk_is_busy(setup, walk, waiting_at, :step(Step { label: "T", from, to: end }))
       }
+    }
+  }
+}
+
+// T and U wander over a map from second 1 to second 3, and never share a section. All of U's steps
+// are reported, and none of T's.
+data Outing { setup: Setup, walk: List<Text>, other_walk: List<Text> }
+
+fn random_outing(edit rng: Rng) -> Outing {
+  setup = random_setup(edit rng)
+  var starts = copy setup.sections
+  rng.shuffle(edit starts)
+  var walks: [List<Text>; 2] = [[starts[0]], [starts[1]]]
+  for _ in 0..16 {
+    mover = rng.below(2)
+    ways =
+      setup.links.filter(it => it.from == walks[mover].last() and it.to != walks[1 - mover].last())
+    if rng.choice(ways) is some(link) { walks[mover].push(link.to) }
+  }
+
+  Outing { setup, walk: walks[0], other_walk: walks[1] }
+}
+
+fn Outing.other_steps(self) -> List<Step> {
+  List.filled_by(@other_walk.size - 1, i => Step {
+    label: "U",
+    from: @other_walk[i],
+    to: @other_walk[i + 1],
+  })
+}
+
+fn Outing.play(self, report: Event) -> Reports {
+  var finder = Finder(@setup)
+  finder.push(Moment.from_seconds(1), :enter(Position { label: "T", section: @walk[0] }))
+  finder.push(Moment.from_seconds(1), :enter(Position { label: "U", section: @other_walk[0] }))
+  for i, step in @other_steps() { finder.push(Moment.from_seconds(2) + i * 1ms, :step(step)) }
+
+  at = Moment.from_seconds(3)
+  finder.push(at, :leave(Position { label: "U", section: @other_walk[@other_walk.size - 1] }))
+  finder.push(at, report)
+  finder.push(at, :leave(Position { label: "T", section: @walk[@walk.size - 1] }))
+  for section in @setup.sections { finder.push(at, :vacant(section)) }
+  finder.finish()
+}
+
+// The report finds T in `via`, and leaves it at the end of its walk.
+fn Outing.expect_meetings_count(self, via: Str, report: Event) {
+  map = Track(@setup.sections, @setup.links)
+  (first, last) = (@walk[0], @walk[@walk.size - 1])
+  routes =
+    @setup.sections.filter(it => is_between(map, it, first, via) or is_between(map, it, via, last))
+  has_met = @other_steps().any(step => step.to == first and routes.has(step.from))
+  reports = @play(report)
+  if has_met {
+    for window in reports.windows {
+      expect not (@walk.any(section => window.site.contains(section)) and overlaps(window, 1, 3))
+    }
+  } else if not @other_walk.has(via) {
+    // T had somewhere to wait, so U changes nothing.
+    for run in reports.runs.filter(run => run.labels == ["T"]) {
+      expect run.visits.all(visit => routes.has(visit.section))
+    }
+  }
+}
+
+test "no window overlaps a train that met another on its routes, and no other train moves it" {
+  set_time_limit(120s)
+  for seed in 0..3000 {
+    var rng = random.new(u64(seed))
+    outing = random_outing(edit rng)
+    to = outing.walk[outing.walk.size - 1]
+    outing.expect_meetings_count(to, :seen(Position { label: "T", section: to }))
+    for from in outing.walk {
+      if from == to or outing.setup.links.has(Link { from, to }) { continue }
+      outing.expect_meetings_count(from, :step(Step { label: "T", from, to }))
     }
   }
 }
