@@ -25,8 +25,9 @@ None.
   busy from the train's last report until its next.
 - A route doesn't come back to its start or go beyond its end. But if a train's section was said to
   be vacant or to hold another train before its next report, and every section on its routes has
-  been since, then it may have turned back. Every section on any path between its two reports then
-  counts.
+  been since, then it may have turned back. So it may if another train stepped into its section from
+  another on its routes, even at the very time of its next report. Every section on any path between
+  its two reports then counts.
 - Labels needn't be unique. `Enter` always starts a run. Any other message is about the latest
   train with that label in that section, or else the only one with it that could have got there, or
   else a new train, whose run begins as found. So is a step that skips sections, if several

@@ -67,8 +67,14 @@ No program can see a train that the feed never mentions. You set `MaxSilence`, `
 - No train comes and goes with no message. One that comes in during an outage, stands in a site and
   leaves the map during the next leaves the time between called quiet.
 - Between two reports, a train doesn't come back to where it was last seen, or go beyond where it's
-  next seen and return. That's allowed for only if its section, and from then on every other one on
-  its routes, is said to be vacant or to hold another train.
+  next seen and return. That's allowed for in two cases. In one, its section, and from then on every
+  other one on its routes, is said to be vacant or to hold another train. In the other, it meets a
+  train that steps into its section from another on its routes.
+- A meeting shows only in an accepted `Step` that ends where the train was last seen, and starts on
+  its routes. So a siding that it used to let another by can still be called quiet if that step was
+  missed or refused, or skipped sections from beyond those routes or to beyond that section, or if
+  the other train turned off, turned back or left the map before it got there. Nor does it show that
+  a train drew back to let a follower overtake.
 - A step along a link went straight along it. With a link from A to C and a loop through B, a step
   from A to C leaves B quiet.
 - A step that skips sections doesn't say when its train left the first. That may have been at any

@@ -467,3 +467,10 @@ test "a train that's merely followed hasn't been in the siding behind it" {
   finder.play("29 U A B; 30 U B C; 31 U leaves C; 100 vacant S")
   expect finder.finish().lines() == ["S 0-100 start end"]
 }
+
+test "a meeting counts for all of a step that skips sections, and not after it" {
+  var finder = Finder(setup_of("ABA BCDED", "E"))
+  finder.play("10 T enters A; 11 U enters B; 12 U B A; 13 U leaves A")
+  finder.play("15 T B D; 20 T leaves D; 200 vacant E")
+  expect finder.finish().lines() == ["E 0-10 start T?", "E 15-200 T? end"]
+}

@@ -35,6 +35,13 @@ type Tracked {
   // The section of its last report was first said to be vacant or to hold another train then.
   gone_by: Moment? = none,
 
+  // The sections from which other trains have since stepped into that one, and when each first did.
+  approaches: Map<Section, Moment> = Map(),
+
+  // Whether one of those is known to be on its routes. A step that skips sections moves a train
+  // twice, and a meeting on the first part counts for both.
+  has_turned: Bool = false,
+
   // The train is given up as lost when the feed's horizon passes this.
   deadline: Moment,
 }
@@ -238,7 +245,7 @@ pub fn Tracker.has_visit(self, label: Str, section: Section, at: Moment) -> Bool
 pub fn Tracker.way_to(self, label: Str, to: Section, at: Moment) -> (List<Section>, Moment)? {
   (id, routes) = try @only_candidate(label, to)
   last_seen = @trains[id].last_seen
-  if last_seen > at or @has_left(id, routes, at) { return none }
+  if last_seen > at or @has_left(id, routes, at) or @trains[id].has_met(routes, at) { return none }
   (routes, last_seen)
 }
 
@@ -318,7 +325,7 @@ fn Tracker.step(edit self, label: Str, from: Section, to: Section) {
   id = @place(label, from)
   @depart(id)
   @arrive(id, to, @feed.now, :reported)
-  @confirm(id)
+  @confirm(id, from)
 }
 
 // A step that skips sections. Its train may have left the first long ago, so if several with its
@@ -358,12 +365,12 @@ fn Tracker.cross(edit self, id: RunId, label: Str, to: Section, is_new: Bool) {
   if routes.has(from) and routes.has(to) {
     @catch_up(id, to, routes)
     if is_new { @doubt_past(id) }
-    @confirm(id)
+    @confirm(id, from)
   } else {
     // Nothing says where the train went, so we take it for two trains, which covers all that
     // follows one and precedes the other.
     @end(id, :lost)
-    @confirm(@discover(label, to))
+    @confirm(@discover(label, to), from)
   }
 }
 
@@ -389,7 +396,7 @@ fn Tracker.relabel(edit self, label: Str, section: Section, new_label: Str) {
   if new_label != label { @trains[id].labels.push(new_label) }
 }
 
-fn Tracker.vacate(edit self, section: Section) { @displace(section, none) }
+fn Tracker.vacate(edit self, section: Section) { @displace(section, none, none) }
 
 pub fn Tracker.finish(edit self) {
   // Each train is marked as anywhere downstream since its last report, and that's all.
@@ -504,7 +511,8 @@ fn Tracker.catch_up(edit self, id: RunId, to: Section, routes: [Section]) {
   }
 
   from = @trains[id].section
-  if @has_left(id, routes, @feed.now) {
+  if @trains[id].has_met(routes, @feed.now) { @trains[id].has_turned = true }
+  if @trains[id].has_turned or @has_left(id, routes, @feed.now) {
     direct = Set.of(routes)
     detours = @track.on_any_path(from, to).filter(section => not direct.has(section))
     if not detours.is_empty() { return @fill_in(id, to, routes + detours) }
@@ -521,6 +529,11 @@ fn Tracker.catch_up(edit self, id: RunId, to: Section, routes: [Section]) {
 fn Tracker.has_left(self, id: RunId, routes: [Section], at: Moment) -> Bool {
   gone_by = @trains[id].gone_by else return false
   gone_by < at and routes.all(section => @last_checked[section] >= gone_by)
+}
+
+// Whether another train had come at it along its routes by then, so it may have turned back.
+fn Tracked.has_met(self, routes: [Section], at: Moment) -> Bool {
+  @approaches.any((section, when) => when <= at and routes.has(section))
 }
 
 fn Tracker.fill_in(edit self, id: RunId, to: Section, sections: [Section]) {
@@ -586,8 +599,9 @@ fn Tracker.begin(
   id
 }
 
-// Records that a message has just put the train in the section where we have it.
-fn Tracker.confirm(edit self, id: RunId) {
+// Records that a message has just put the train in the section where we have it. If that's a step,
+// `from` is its first section.
+fn Tracker.confirm(edit self, id: RunId, from: Section? = none) {
   claim @has_marked(old @trains[id].section, old @trains[id].last_seen)
   claim @trains.has(id) and @trains[id].section == old @trains[id].section
   claim @trains[id].labels == old @trains[id].labels and @trains[id].last_seen == @feed.now
@@ -596,18 +610,24 @@ fn Tracker.confirm(edit self, id: RunId) {
   edit train = @trains[id]
   train.last_seen = @feed.now
   train.gone_by = none
+  train.approaches.clear()
+  train.has_turned = false
   train.deadline = @feed.now + @feed.limits.max_stand
   @next_deadline = min(@next_deadline, train.deadline)
-  @displace(train.section, id)
+  @displace(train.section, id, from)
 }
 
 // The trains that came into this section before `by` have gone, so they should be reported soon.
-fn Tracker.displace(edit self, section: Section, by: RunId?) {
+fn Tracker.displace(edit self, section: Section, by: RunId?, from: Section?) {
   @last_checked[section] = @feed.now
   for id in @occupants[section] {
     if id == by { break }
     edit train = @trains[id]
     train.gone_by = train.gone_by else @feed.now
+    if from is some(start) and start != section {
+      _ = train.approaches.get_or_insert(start, @feed.now)
+    }
+
     train.deadline = min(train.deadline, @feed.now)
     @next_deadline = min(@next_deadline, @feed.now)
   }

@@ -247,3 +247,19 @@ test "a report that a train is still in its section clears the news that it had 
   tracker.leave("1A01", a)
   expect tracker.stories() == ["1A01 entered, A 0-9 reported, left"]
 }
+
+test "a train's way isn't known once another has come at it, even by a step that skips sections" {
+  var tracker = tracker_of("ABCBA")
+  tracker.enter("1A01", a)
+  tracker.wait_until(4)
+  tracker.step("2B02", each(b, c), a)
+  expect tracker.way_to("1A01", c, Moment.from_seconds(3)) is not none
+  expect tracker.way_to("1A01", c, Moment.from_seconds(4)) is none
+}
+
+test "a step within one section isn't a meeting" {
+  var tracker = tracker_of(each("ABCBA", "AABCBA"))
+  tracker.enter("1A01", a)
+  tracker.step("2B02", a, a)
+  expect tracker.way_to("1A01", c, Moment.epoch()) is not none
+}
