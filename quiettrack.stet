@@ -116,11 +116,23 @@ export fn Finder.push(edit self, at: Moment, event: Event) fails Refusal {
     == (at < old @feed.now
       or event.lacks_label()
       or event.sections().any(name => (old @tracker.track).find(name) is none))
-  claim @feed.is_down == fails
-  claim @feed.now == if succeeds { at } else { old @feed.now }
+
+  if @refusal(at, event) is some(reason) {
+    @record_refusal(at, event)
+    fail reason
+  }
+
+  @record(at, event)
+}
+
+// Moves the record on to an accepted message.
+fn Finder.record(edit self, at: Moment, event: Event) {
+  proved require @feed.now <= at
+
+  claim @feed.now == at and not @feed.is_down
 
   // A message about a train makes each site that has one of its sections busy.
-  claim if succeeds and event.label() is not none {
+  claim if event.label() is not none {
     every name in event.sections() {
       @tracker.track.find(name) is some(section) and @sites.were_busy(section, at, at)
     }
@@ -128,14 +140,14 @@ export fn Finder.push(edit self, at: Moment, event: Event) fails Refusal {
 
   // Unless it has left, that's now its last report, which holds back the windows that it could
   // reach.
-  claim if succeeds and event.new_position() is some(train) {
+  claim if event.new_position() is some(train) {
     @tracker.track.find(train.section) is some(section)
       and @tracker.has_just_seen(train.label, section)
   }
 
   // If it's the only train with its label, those sites are busy since the report before, and so is
   // every route from where that was.
-  claim if succeeds and event.known_position() is some(train) {
+  claim if event.known_position() is some(train) {
     @tracker.track.find(train.section) is some(section) and every seen: Sighting {
       if (old @tracker).is_only(seen) and seen.label == train.label {
         @sites.were_busy_between(@tracker.track, seen.section, section, seen.at, at)
@@ -144,7 +156,7 @@ export fn Finder.push(edit self, at: Moment, event: Event) fails Refusal {
   }
 
   // A step that skips sections makes every route between its ends busy.
-  claim if succeeds and event is :step(step) {
+  claim if event is :step(step) {
     @tracker.track.find(step.from) is some(from)
       and @tracker.track.find(step.to) is some(to)
       and if not @tracker.track.next[from].has(to) {
@@ -157,36 +169,13 @@ export fn Finder.push(edit self, at: Moment, event: Event) fails Refusal {
   }
 
   // An outage is never quiet, at any site.
-  claim if succeeds and (old @feed.is_down or at - old @feed.now > old @feed.limits.max_silence) {
+  claim if old @feed.is_down
+      or old @feed.now < old @feed.down_until
+      or at - old @feed.now > old @feed.limits.max_silence {
     every site in @sites.all { site.was_busy(Span { from: old @feed.now, until: at }) }
   }
 
-  // A refused message's outage lasts until its own time, unless that's too far ahead to be true.
-  claim if fails { @feed.down_until == max(old @feed.down_until, at) }
-  claim if succeeds {
-    @feed.down_until == min(old @feed.down_until, at + @feed.limits.max_unseen)
-  }
-
-  claim if succeeds and old @feed.now < old @feed.down_until {
-    every site in @sites.all { site.was_busy(Span { from: old @feed.now, until: at }) }
-  }
-
-  // The time since a late message is busy too, except for windows that were given out before.
-  claim if at < old @feed.now {
-    every site in @sites.all {
-      site.was_busy(site.unreleased(Span { from: at, until: @feed.now }))
-    }
-  }
-
-  if @refusal(at, event) is some(reason) {
-    outage = @feed.interrupt(at)
-    @sites.block_unreleased(outage.until, _ => outage.from)
-
-    // That stays recorded, whatever the message's train goes on to block.
-    prove every site in @sites.all { site.was_busy(site.unreleased(outage)) }
-    @allow_for(at, event)
-    fail reason
-  }
+  claim @feed.down_until == min(old @feed.down_until, at + @feed.limits.max_unseen)
 
   horizon = @feed.horizon
   if @feed.advance(at) is some(outage) {
@@ -205,6 +194,29 @@ export fn Finder.push(edit self, at: Moment, event: Event) fails Refusal {
     section = @tracker.section(name)
     if @tracker.has_just_checked(section) { @checks.add(section, at) }
   }
+}
+
+// Records a refused message as an outage, and allows for its train.
+fn Finder.record_refusal(edit self, at: Moment, event: Event) {
+  claim @feed.is_down and @feed.now == old @feed.now
+
+  // Its outage lasts until its own time, unless that's too far ahead to be true.
+  claim @feed.down_until == max(old @feed.down_until, at)
+
+  // The time since a late message is busy too, except for windows that were given out before.
+  claim if at < @feed.now {
+    every site in @sites.all {
+      site.was_busy(site.unreleased(Span { from: at, until: @feed.now }))
+    }
+  }
+
+  outage = @feed.interrupt(at)
+  @sites.block_unreleased(outage.until, _ => outage.from)
+
+  // That stays recorded, whatever the message's train goes on to block.
+  prove every site in @sites.all { site.was_busy(site.unreleased(outage)) }
+  @add_stray(at, event)
+  @block_ways(at, event)
 }
 
 // Says that the feed is down, from the last message until the next.
@@ -345,17 +357,25 @@ fn Finder.refusal(self, at: Moment, event: Event) -> Refusal? {
   none
 }
 
-// Blocks wherever a refused message's train may have come from, and remembers where it was left.
-fn Finder.allow_for(edit self, at: Moment, event: Event) {
+// The sections that a refused message names, apart from any that aren't on the map.
+fn Finder.known_sections(self, event: Event) -> List<Section> {
+  event.sections().filter_map(name => @tracker.track.find(name))
+}
+
+// Remembers where a refused message's train was left.
+fn Finder.add_stray(edit self, at: Moment, event: Event) {
+  if event.label() is none or event is :leave(_) { return }
+  section = @known_sections(event).last() else return
+  @strays.add(section, Span { from: min(at, @feed.now), until: at })
+}
+
+// Blocks wherever a refused message's train may have come from.
+fn Finder.block_ways(edit self, at: Moment, event: Event) {
   claim @sites.has_released_as(old @sites) and identical(@feed, old @feed)
 
   label = event.label() else return
-  named = event.sections().filter_map(name => @tracker.track.find(name))
-  if event is not :leave(_) and named.last() is some(section) {
-    @strays.add(section, Span { from: min(at, @feed.now), until: at })
-  }
-
   if event is :enter(_) { return }
+  named = @known_sections(event)
   is_link = named is [from, to] and @tracker.track.has_link(from, to)
   for section in if is_link { named[..1] } else { named[..] } { @block_way_to(label, section, at) }
 }
