@@ -45,7 +45,10 @@ None.
 - A late message's outage starts at its own time, however long ago that was, or for each site at the
   end of the last window that was collected, if that's later.
 - A refused message that's dated ahead of the next accepted one counts at its own time, up to
-  `max_unseen` ahead. Its outage lasts until then.
+  `max_unseen` ahead. Its outage lasts until then. If it's further ahead but within `max_delay`, its
+  own time still stands.
+- A message that's within `max_delay` but refused for another reason gives that error, and costs as
+  much as a late one.
 - A refused message changes no run, but its train counts, with an outage named as the cause. Every
   section that it could get to is busy until it's lost, from the last known section that's named.
 - The way by which that train came is busy too, unless it's entering, or the run of a train on the

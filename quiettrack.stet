@@ -1,5 +1,6 @@
 // Rebuilds train movements from signaling steps, and finds when work sites were free of traffic.
 //
+// The inbox puts messages in time order, and the rest of the Finder records them as they come due.
 // The tracker marks wherever a train may have been, and each mark or outage is cut out of the
 // timelines of the sites that it touches. A mark can reach into the past, so a window is held back
 // until no later message could produce one that overlaps it. A refused message can reach further
@@ -9,6 +10,7 @@ import ./src/causes { Cause, Train }
 import ./src/checks { Checks }
 import ./src/events { Event }
 import ./src/feed { Feed, Limits }
+import ./src/inbox { Inbox, Message }
 import ./src/runs { Run }
 import ./src/sites { Site, Sites, Watched, Window, has_no_repeats }
 import ./src/strays { Strays }
@@ -35,7 +37,7 @@ pub type SetupProblem =
 
 // Why a message wasn't accepted.
 pub type Refusal =
-  | late(Moment)  // It's older than the latest message, whose time this is.
+  | late(Moment)  // It's too far behind the latest message, whose time this is.
   | unknown_section(Text)
   | no_label
 
@@ -49,7 +51,14 @@ pub type Obstacle =
   | section(Text)  // A hidden train may have been in this section of the site.
   | train(Train)   // This train may have got into the site since it was last reported.
 
-pub type Finder { feed: Feed, tracker: Tracker, checks: Checks, strays: Strays, sites: Sites }
+pub type Finder {
+  inbox: Inbox,
+  feed: Feed,
+  tracker: Tracker,
+  checks: Checks,
+  strays: Strays,
+  sites: Sites,
+}
   claim @tracker.feed.now == @feed.now and @tracker.feed.horizon == @feed.horizon
   claim @tracker.marks.size == 0
   claim @checks.confirmed.size == @tracker.track.names.size
@@ -66,8 +75,8 @@ pub type Finder { feed: Feed, tracker: Tracker, checks: Checks, strays: Strays, 
       if is_upstream { site.timeline.settled <= @tracker.promised[section] }
     }
   }
-  claim every method except [finish] { @sites.remembers(old @sites) }
-  claim every method except [finish] {
+  claim every method except [finish, close] { @sites.remembers(old @sites) }
+  claim every method except [finish, close] {
     identical(@tracker.track, old @tracker.track) and @feed.limits == old @feed.limits
   }
   claim every pub method except [push, interrupt, finish] { identical(@feed, old @feed) }
@@ -101,6 +110,7 @@ export fn Finder.new(setup: Setup) -> Finder fails SetupProblem {
 
   clock = Feed(setup.start, setup.limits)
   Finder {
+    inbox: Inbox(setup.start, setup.limits),
     feed: clock,
     tracker: Tracker(map, clock),
     checks: Checks(setup.sections.size, setup.start),
@@ -113,16 +123,29 @@ export fn Finder.new(setup: Setup) -> Finder fails SetupProblem {
 // outage, which lasts until a message is accepted that's no earlier.
 export fn Finder.push(edit self, at: Moment, event: Event) fails Refusal {
   claim fails
-    == (at < old @feed.now
+    == (at < old @inbox.earliest
       or event.lacks_label()
       or event.sections().any(name => (old @tracker.track).find(name) is none))
 
   if @refusal(at, event) is some(reason) {
-    @record_refusal(at, event)
+    @inbox.refuse(Message { at, event })
+    @record_due()
     fail reason
   }
 
-  @record(at, event)
+  @inbox.accept(Message { at, event })
+  @record_due()
+}
+
+// Records all the news that no later message can come before.
+fn Finder.record_due(edit self) {
+  while @inbox.take_due() is some(news) {
+    match news {
+      :accepted(message) => @record(message.at, message.event)
+      :refused(message) => @record_refusal(message.at, message.event)
+      :down_until(end) => @sites.block_all(@feed.interrupt(end), :outage)
+    }
+  }
 }
 
 // Moves the record on to an accepted message.
@@ -175,7 +198,7 @@ fn Finder.record(edit self, at: Moment, event: Event) {
     every site in @sites.all { site.was_busy(Span { from: old @feed.now, until: at }) }
   }
 
-  claim @feed.down_until == min(old @feed.down_until, at + @feed.limits.max_unseen)
+  claim @feed.down_until == old @feed.down_until
 
   horizon = @feed.horizon
   if @feed.advance(at) is some(outage) {
@@ -198,10 +221,7 @@ fn Finder.record(edit self, at: Moment, event: Event) {
 
 // Records a refused message as an outage, and allows for its train.
 fn Finder.record_refusal(edit self, at: Moment, event: Event) {
-  claim @feed.is_down and @feed.now == old @feed.now
-
-  // Its outage lasts until its own time, unless that's too far ahead to be true.
-  claim @feed.down_until == max(old @feed.down_until, at)
+  claim @feed.is_down and @feed.now == old @feed.now and @feed.down_until >= old @feed.down_until
 
   // The time since a late message is busy too, except for windows that were given out before.
   claim if at < @feed.now {
@@ -210,7 +230,7 @@ fn Finder.record_refusal(edit self, at: Moment, event: Event) {
     }
   }
 
-  outage = @feed.interrupt(at)
+  outage = @feed.interrupt(min(at, @feed.now))
   @sites.block_unreleased(outage.until, _ => outage.from)
 
   // That stays recorded, whatever the message's train goes on to block.
@@ -221,9 +241,10 @@ fn Finder.record_refusal(edit self, at: Moment, event: Event) {
 
 // Says that the feed is down, from the last message until the next.
 export fn Finder.interrupt(edit self) {
-  claim @feed.is_down and @feed.now == old @feed.now and @feed.down_until >= old @feed.down_until
+  claim @inbox.is_down and @inbox.latest == old @inbox.latest
 
-  @sites.block_all(@feed.interrupt(@feed.now), :outage)
+  @inbox.interrupt()
+  @record_due()
 }
 
 // Takes out the runs that have ended, and the windows that no later message can change.
@@ -238,10 +259,20 @@ export fn Finder.collect(edit self) -> Reports {
     every gap in site.timeline.pending { not @is_final(site, gap.until) }
   }
 
+  @block_refused()
   block_strays(edit @sites, @strays.told, @feed.now)
   times = @progress().map(site => site.final_until)
   for position, until in times { @tracker.promise(@sites.all[position].is_upstream, until) }
   Reports { runs: @tracker.take_runs(), windows: @sites.release_each(times) }
+}
+
+// A refused message that's still in the inbox may be dated in a window that's about to be given
+// out. So its outage and its train's way are blocked now, as far as the record has got.
+fn Finder.block_refused(edit self) {
+  if @inbox.earliest_refused() is some(since) and since < @feed.now {
+    @sites.block_unreleased(@feed.now, _ => since)
+    for message in @inbox.take_overtaken(@feed.now) { @block_ways(message.at, message.event) }
+  }
 }
 
 // Whether no train, hidden or known, could still turn out to have been in the site before then.
@@ -266,6 +297,13 @@ export fn Finder.progress(self) -> List<Progress> {
 // Ends the record at the latest message, and returns all that hasn't been collected. Whatever is
 // still in doubt counts as occupied.
 export fn Finder.finish(take self) -> Reports {
+  @inbox.close()
+  @record_due()
+  @close()
+}
+
+// Ends the record once the inbox is empty.
+fn Finder.close(take self) -> Reports {
   spec before = old self
 
   // No window overlaps a busy time, a time that's in doubt, or another window.
@@ -348,7 +386,7 @@ fn Finder.close_trains(edit self) {
 }
 
 fn Finder.refusal(self, at: Moment, event: Event) -> Refusal? {
-  if at < @feed.now { return :late(@feed.now) }
+  if at < @inbox.earliest { return :late(@inbox.latest) }
   if event.lacks_label() { return :no_label }
   for name in event.sections() {
     if @tracker.track.find(name) is none { return :unknown_section(name) }

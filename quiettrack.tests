@@ -474,3 +474,74 @@ test "a meeting counts for all of a step that skips sections, and not after it" 
   finder.play("15 T B D; 20 T leaves D; 200 vacant E")
   expect finder.finish().lines() == ["E 0-10 start T?", "E 15-200 T? end"]
 }
+
+const patient = Limits { ..usual, max_silence: 2h, max_delay: 5m }
+
+// Each run, as in "A 10-20 reported, B 20-22 inferred".
+fn Reports.journeys(self) -> List<Text> {
+  @runs.map(run => {
+    run.visits
+      .map(it => "{it.section} {it.from.seconds() / 60}-{it.until.seconds() / 60} {it.evidence}")
+      .join(", ")
+  })
+}
+
+expect Finder(setup_of("AB", "A", Limits { ..usual, max_delay: -1us })) fails :invalid_limits
+
+test "a message that's within max_delay takes its place in time order" {
+  var finder = Finder(setup_of("ABC", "B", patient))
+  finder.play("10 T enters A; 22 T B C; 20 T A B; 23 T leaves C; 100 vacant B")
+  reports = finder.finish()
+  expect reports.journeys() == ["A 10-20 reported, B 20-22 reported, C 22-23 reported"]
+  expect reports.lines() == ["B 0-20 start T", "B 22-100 T end"]
+}
+
+test "a message may be exactly max_delay late, and no more" {
+  var finder = Finder(setup_of("ABC", "B", patient))
+  finder.play("30")
+  is_late = each(false, true)
+  if is_late { expect finder.play("24") fails :late(minute(30)) } else { finder.play("25") }
+  finder.play("40; 100 vacant B")
+  expect finder.finish().lines().join(", ")
+    == if is_late { "B 0-24 start outage, B 40-100 outage end" } else { "B 0-100 start end" }
+}
+
+test "a message within max_delay still has its own error, and none may be before the start" {
+  var finder = Finder(setup_of("ABC", "B", patient))
+  finder.play("2; 0")
+  expect finder.play("-1") fails :late(minute(2))
+  expect finder.play("1 vacant Z") fails Refusal.unknown_section("Z")
+  expect finder.push(minute(1), event_of(["", "in", "A"])) fails :no_label
+}
+
+test "an outage lasts until the next message that's no earlier, whatever is dated in between" {
+  var finder = Finder(setup_of("ABC", "B", patient))
+  finder.play("10")
+  if each(true, false) { finder.interrupt() } else { expect finder.play("10 vacant Z") fails _ }
+  finder.play("8; 20; 18; 100 vacant B")
+  expect finder.finish().lines() == ["B 0-10 start outage", "B 20-100 outage end"]
+}
+
+test "a window is collected once the feed is max_delay past the message that makes it final" {
+  var finder = Finder(setup_of("AB", "B", patient))
+  expect finder.windows_after("60 T enters B; 61 T leaves B; 71; 75").is_empty()
+  expect finder.windows_after("76") == ["B 0-60 start T"]
+}
+
+test "a late message cuts a window that's collected while it's still in the inbox" {
+  (news, lines) =
+    each(("50", "B 0-50 start outage"), ("80 U leaves B", "B 0-60 start T"), ("50 U leaves B", ""))
+
+  var finder = Finder(setup_of("AB", "B", patient))
+  finder.play("30 vacant B; 60 T enters B; 61 T leaves B; 100; 110")
+  expect finder.play(news) fails :late(minute(110))
+  expect finder.collect().lines().join(", ") == lines
+}
+
+test "a refused message that overtook others by up to max_delay counts at its own time" {
+  var finder = Finder(setup_of("AB", "B", Limits { ..patient, max_delay: 30m }))
+  finder.play("10")
+  expect finder.push(minute(35), event_of(["", "enters", "B"])) fails :no_label
+  finder.play("12; 25 vacant B; 36; 50; 100 vacant B")
+  expect finder.finish().lines() == ["B 0-10 start outage"]
+}

@@ -2,7 +2,8 @@
 
 import ./timeline { Span }
 
-// What the caller knows about the feed and the railway. Each has to be more than zero.
+// What the caller knows about the feed and the railway. Each has to be more than zero, except that
+// `max_delay` may be zero.
 pub data Limits {
   // A longer wait between two messages is an outage.
   max_silence: Duration,
@@ -12,9 +13,14 @@ pub data Limits {
 
   // No train stays in one section for longer than this without being reported.
   max_stand: Duration,
+
+  // A message may be dated up to this long before the latest one.
+  max_delay: Duration = 0s,
 }
 
-pub fn Limits.are_valid(self) -> Bool { @max_silence > 0s and @max_unseen > 0s and @max_stand > 0s }
+pub fn Limits.are_valid(self) -> Bool {
+  @max_silence > 0s and @max_unseen > 0s and @max_stand > 0s and @max_delay >= 0s
+}
 
 pub type Feed {
   pub readonly limits: Limits,
@@ -26,7 +32,7 @@ pub type Feed {
   pub readonly horizon: Moment,
   pub readonly is_down: Bool = false,
 
-  // A refused message may have overtaken others, so its outage lasts until its own time at least.
+  // An outage lasts until this time at least, whatever messages are dated in it.
   pub readonly down_until: Moment,
   up_since: Moment,
 }
@@ -50,12 +56,9 @@ pub fn Feed.advance(edit self, to: Moment) -> Span? {
 
   // An outage gives a hidden train no chance to show itself, so it settles nothing.
   claim if result is not none { @horizon == old @horizon }
-
-  // No message is more than `max_unseen` late, so a refused one's time can't be further ahead.
-  claim @down_until == min(old @down_until, to + @limits.max_unseen)
+  claim @down_until == old @down_until
 
   since = replace(edit @now, to)
-  @down_until = min(@down_until, to + @limits.max_unseen)
   if @is_down or since < @down_until or to - since > @limits.max_silence {
     @is_down = false
     @up_since = to

@@ -20,11 +20,11 @@ test "an interruption is an outage, however short" {
   expect feed.advance(at(7)) is none
 }
 
-test "an interruption lasts until its own time, or max_unseen beyond the next message" {
-  (time, end) = each((12, 12), (99, 21))
+test "an interruption lasts until its own time" {
+  end = each(12, 99)
   var feed = new_feed()
   _ = feed.advance(at(5))
-  expect feed.interrupt(at(time)) == span(5, 5)
+  expect feed.interrupt(at(end)) == span(5, 5)
   for seconds in 6..=end {
     expect feed.advance(at(seconds)) == span(seconds - 1, seconds)
   }
