@@ -33,11 +33,19 @@ to your go.mod, and start from [example_test.go](hosts/go/example_test.go).
 | Call | What it does |
 |-|-|
 | `New(setup)` | Takes the sections, their one-way links, the sites, the limits and the start time. |
-| `Push(message)` | Takes a `Step`, `Enter`, `Leave`, `Seen`, `Relabel`, `Vacant` or `Heartbeat`, in time order. A refused message returns an error and counts as an outage, and its train counts as one that may be about. |
-| `Interrupt()` | Says that the feed, or any part of it, is down until the next message. |
+| `Push(message)` | Takes a `Step`, `Enter`, `Leave`, `Seen`, `Relabel`, `Vacant` or `Heartbeat`. A refused message returns an error and counts as an outage, and its train counts as one that may be about. |
+| `Interrupt()` | Says that the feed, or any part of it, is down until the next message that's no earlier than the latest. |
 | `Collect()` | Takes out the runs that have ended and the windows that are final. Call it now and then, such as once a minute. |
 | `Progress()` | Says what each site's later windows are waiting for. |
 | `Finish()` | Ends the record, and returns the rest. Whatever is still in doubt counts as occupied. |
+
+## An untidy feed
+**Out of order.** A message that's dated at most `MaxDelay` before the latest accepted one, and not
+before `Start`, takes its place in time order, with ties in the order pushed. An older one gives
+`ErrLate`, and costs all the quiet time since its own that hasn't been collected. If refusals come
+more often than `MaxUnseen`, `Collect` gives no more windows. `MaxDelay` is zero unless you set it,
+and the command's `-max-delay` is a minute. `Collect` and `Progress` leave a message out until the
+feed is `MaxDelay` past it, and `Finish` leaves none out.
 
 ## When a window is reported
 A missed step only shows later, so a window is held back until nothing can contradict it:
@@ -82,8 +90,8 @@ No program can see a train that the feed never mentions. You set `MaxSilence`, `
 - A label that turns up in a section is the latest known train with that label there, or else the
   only one that could have got there, if there is one. If a hidden train is taken for its namesake,
   the way that it really came is called quiet.
-- No message is more than `MaxUnseen` late. A later one cuts every window that hasn't been
-  collected, but it can't take back one that has.
+- No message is later than both `MaxDelay` and `MaxUnseen`. Such a one cuts every window that hasn't
+  been collected, but it can't take back one that has.
 
 Larger values of `MaxUnseen` and `MaxStand` are safer, but delay windows and find less quiet time.
 

@@ -239,7 +239,7 @@ fn Finder.record_refusal(edit self, at: Moment, event: Event) {
   @block_ways(at, event)
 }
 
-// Says that the feed is down, from the last message until the next.
+// Says that the feed is down, from the latest message until the next that's no earlier.
 export fn Finder.interrupt(edit self) {
   claim @inbox.is_down and @inbox.latest == old @inbox.latest
 

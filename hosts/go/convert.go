@@ -57,6 +57,7 @@ func (l *lender) setup(setup Setup) (out C.quiettrack_Setup) {
 	out.limits.max_silence = C.quiettrack_Duration(setup.Limits.MaxSilence.Microseconds())
 	out.limits.max_unseen = C.quiettrack_Duration(setup.Limits.MaxUnseen.Microseconds())
 	out.limits.max_stand = C.quiettrack_Duration(setup.Limits.MaxStand.Microseconds())
+	out.limits.max_delay = C.quiettrack_Duration(setup.Limits.MaxDelay.Microseconds())
 	out.start = C.quiettrack_Moment(setup.Start.UnixMicro())
 	return out
 }

@@ -33,6 +33,9 @@ func New(setup Setup) (*Finder, error) {
 	if !isInRange(setup.Start) {
 		return nil, fmt.Errorf("%w: its start is out of range", ErrSetup)
 	}
+	if setup.Limits.MaxDelay < 0 { // The library would take less than a microsecond for zero.
+		return nil, fmt.Errorf("%w: MaxDelay is negative", ErrSetup)
+	}
 	var loan lender
 	defer loan.Unpin()
 	lent := loan.setup(setup)
@@ -54,9 +57,11 @@ func New(setup Setup) (*Finder, error) {
 	return f, nil
 }
 
-// Push takes the feed's next message. If it returns ErrLate, ErrUnknownSection or ErrMalformed, you
-// can carry on, but the message counts as an outage, and its train as one that may be about. A late
-// one's outage starts at its own time, except for windows that have been collected.
+// Push takes the feed's next message, which may be up to MaxDelay out of order.
+//
+// If it returns ErrLate, ErrUnknownSection or ErrMalformed, you can carry on, but the message counts
+// as an outage, and its train as one that may be about. A late one's outage starts at its own time,
+// except for windows that have been collected.
 func (f *Finder) Push(message Message) error {
 	malformed := message.check()
 	if malformed == nil {
@@ -89,14 +94,15 @@ func (f *Finder) push(message Message) (refused, err error) {
 	return refused, err
 }
 
-// Interrupt says that the feed is down, from the last message until the next.
+// Interrupt says that the feed is down, from the latest message until the next that's no earlier.
 func (f *Finder) Interrupt() error {
 	return f.call(func(heap *C.quiettrack_Heap, finder *C.quiettrack_Finder) C.quiettrack_TryStatus {
 		return C.quiettrack_try_Finder_interrupt(heap, finder)
 	})
 }
 
-// Collect takes out the runs that have ended, and the windows that no later message can change.
+// Collect takes out the runs that have ended, and the windows that no later message can change. Like
+// Progress, it leaves a message out until the feed is MaxDelay past it.
 func (f *Finder) Collect() (reports Reports, err error) {
 	err = f.call(func(heap *C.quiettrack_Heap, finder *C.quiettrack_Finder) C.quiettrack_TryStatus {
 		var result C.quiettrack_Reports

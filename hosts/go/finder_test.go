@@ -129,6 +129,23 @@ func TestRefusedMessageIsAnOutage(t *testing.T) {
 	}
 }
 
+func TestMessagesWithinMaxDelayArePutInOrder(t *testing.T) {
+	setup := diamond()
+	setup.Limits.MaxDelay = 5 * time.Minute
+	finder := must(New(setup))
+	defer finder.Close()
+	push(t, finder,
+		Message{At: minute(10), Kind: Enter, Label: "1A01", Section: "A"},
+		Message{At: minute(25), Kind: Leave, Label: "1A01", Section: "B"},
+		Message{At: minute(20), Kind: Step, Label: "1A01", From: "A", To: "B"},
+	)
+	expect(t, errors.Is(finder.Push(Message{At: minute(19), Kind: Heartbeat}), ErrLate), true)
+	expect(t, must(finder.Finish()).Runs, []Run{{1, []string{"1A01"}, []Visit{
+		{"A", minute(10), minute(20), Reported},
+		{"B", minute(20), minute(25), Reported},
+	}, Entered, Left}})
+}
+
 func TestNoWindowOverlapsALateTrain(t *testing.T) {
 	finder := open(t, Message{At: minute(30), Kind: Heartbeat})
 	err := finder.Push(Message{At: minute(10), Kind: Step, Label: "1A01", From: "A", To: "B"})
@@ -209,6 +226,7 @@ func TestInvalidSetup(t *testing.T) {
 		`repeated site "bridge"`:                      func(s *Setup) { s.Sites = append(s.Sites, s.Sites[0]) },
 		`empty site "bridge"`:                         func(s *Setup) { s.Sites[0].Sections = nil },
 		"each limit has to be at least a microsecond": func(s *Setup) { s.Limits.MaxStand = 0 },
+		"MaxDelay is negative":                        func(s *Setup) { s.Limits.MaxDelay = -time.Nanosecond },
 		"its start is out of range":                   func(s *Setup) { s.Start = s.Start.AddDate(-30_000, 0, 0) },
 	} {
 		setup := diamond()

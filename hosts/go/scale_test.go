@@ -33,9 +33,11 @@ func network() Setup {
 }
 
 // Three days on 10,000 sections and 1,000 sites, with 1 in 100 steps missed. From 05:00 to 23:00, a
-// train starts down each line every 20 minutes, and takes a minute for each section.
+// train starts down each line every 20 minutes, and takes a minute for each section. Another 1 in 100
+// messages are a second late.
 func TestThreeDaysOnALargeNetwork(t *testing.T) {
 	setup := network()
+	setup.Limits.MaxDelay = time.Minute
 	finder := must(New(setup))
 	defer finder.Close()
 
@@ -72,6 +74,9 @@ func TestThreeDaysOnALargeNetwork(t *testing.T) {
 					continue
 				default:
 					message.Kind, message.From, message.To = Step, names[position-1], names[position]
+				}
+				if messages%100 == 0 {
+					message.At = message.At.Add(-time.Second)
 				}
 				push(t, finder, message)
 				messages++

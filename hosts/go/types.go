@@ -25,11 +25,13 @@ type Site struct {
 	Sections []string
 }
 
-// Limits are what the caller knows about the feed and the railway. Each has to be more than zero.
+// Limits are what the caller knows about the feed and the railway. Each has to be more than zero,
+// except that MaxDelay may be zero.
 type Limits struct {
 	MaxSilence time.Duration // A longer wait between two messages is an outage.
 	MaxUnseen  time.Duration // A train that moves without a message is reported again within this.
 	MaxStand   time.Duration // No train stays in one section unreported for longer than this.
+	MaxDelay   time.Duration // A message may be dated up to this long before the latest accepted one.
 }
 
 // Kind is what a Message says.

@@ -23,6 +23,7 @@ func main() {
 	flag.DurationVar(&limits.MaxSilence, "max-silence", 2*time.Minute, "a longer wait between messages is an outage")
 	flag.DurationVar(&limits.MaxUnseen, "max-unseen", 15*time.Minute, "how soon a train is reported after a missed step")
 	flag.DurationVar(&limits.MaxStand, "max-stand", 72*time.Hour, "how long a train may stand unreported")
+	flag.DurationVar(&limits.MaxDelay, "max-delay", time.Minute, "how far out of order a message may be")
 	flag.Parse()
 	if flag.NArg() != 1 {
 		fmt.Fprintln(os.Stderr, "usage: quietwindows [FLAGS] SETUP.json < FEED.jsonl")
