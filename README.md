@@ -64,6 +64,7 @@ No program can see a train that the feed never mentions. You set `MaxSilence`, `
 `MaxStand`, which have no defaults. The windows are right within these limits:
 
 - The messages that arrive are true, the map has every link, and a section holds one train at a time.
+- Messages with the same time are pushed in the order that they happened.
 - The feed is up whenever its messages are at most `MaxSilence` apart, unless you say otherwise.
 - The feed announces each relabeling. A label that changes without one is taken for a second train,
   which gives two runs and less quiet time.

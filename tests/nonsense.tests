@@ -33,7 +33,7 @@ data Outcome { batches: List<Reports>, outages: List<(Moment, Moment)> }
 
 fn push_nonsense(setup: Setup, edit rng: Rng) -> Outcome {
   var finder = Finder(setup), outcome = Outcome { batches: [], outages: [] }
-  var now = setup.start, is_down = false
+  var now = setup.start, is_down = false, times: List<Moment> = [setup.start]
   for _ in 0..150 {
     at = now + if rng.below(20) == 0 { (rng.below(16) - 6) * 1s } else { rng.below(4) * 1s }
     finder.push(at, any_event(edit rng)) catch _ {
@@ -41,9 +41,18 @@ fn push_nonsense(setup: Setup, edit rng: Rng) -> Outcome {
       continue
     }
 
-    if is_down or at - now > limits.max_silence { outcome.outages.push((now, at)) }
+    times.push(at)
+    if at < now { continue }  // It doesn't end an outage.
+    if is_down { outcome.outages.push((now, at)) }
     (now, is_down) = (at, false)
     outcome.batches.push(finder.collect())
+  }
+
+  times.sort()
+  for i in 1..times.size {
+    if times[i] - times[i - 1] > limits.max_silence {
+      outcome.outages.push((times[i - 1], times[i]))
+    }
   }
 
   outcome.batches.push(finder.finish())
@@ -53,7 +62,8 @@ fn push_nonsense(setup: Setup, edit rng: Rng) -> Outcome {
 test "windows never overlap a visit, an outage or each other" (seed: u64, start: Moment) {
   lines = each("ABCDE", "ABDE ACD", "ABCDEDCBA", "ABCA DD E")
   sites = "A C E BD".words().map(name => Site { name, sections: sections_of(name) })
-  setup = Setup { sections: sections_of(lines), links: links_of(lines), sites, limits, start }
+  var setup = Setup { sections: sections_of(lines), links: links_of(lines), sites, limits, start }
+  setup.limits.max_delay = each(0s, 4s)
   var rng = random.new(seed)
   Outcome { batches, outages } = push_nonsense(setup, edit rng)
 

@@ -30,9 +30,11 @@ pub data Stay {
 pub data Faults {
   loss_percent: Int = 0,
 
-  // How many of the messages that aren't lost are late or garbled, and so refused.
+  // How many of the messages that aren't lost are late or garbled. They're refused, unless they're
+  // within the library's `max_delay`.
   refusal_percent: Int = 0,
   longest_delay: Int = max_unseen - 1,
+  max_delay: Int = 0,
 
   // The same, for a train whose last message was lost. A refused one is then the only news of where
   // it has been, so its run needn't be true.
@@ -53,6 +55,9 @@ pub type Railway {
 
   // The trains that no program could follow all the way, given what the feed left out.
   pub untraceable: Set<Int> = Set(),
+
+  // The trains that have two messages with one time, which may be pushed the wrong way round.
+  pub misordered: Set<Int> = Set(),
   rng: Rng,
   faults: Faults,
   delayed: List<Delayed> = [],
@@ -73,6 +78,9 @@ type RealTrain {
   path: List<Text>,
   trail: List<Text>,
 
+  // When a message last reported it further along its trail, if that may be accepted late.
+  reported_late: Int? = none,
+
   // When it left the start of its trail.
   moved: Int = 0,
 
@@ -92,7 +100,8 @@ type News =
 // With no loss there are no outages either, and the map starts empty.
 pub fn Railway.run(seed: u64, faults: Faults) -> Railway {
   var rng = random.new(seed)
-  setup = random_setup(edit rng)
+  var setup = random_setup(edit rng)
+  setup.limits.max_delay = faults.max_delay * 1s
   var railway = Railway { setup, rng, faults }
   if faults.loss_percent > 0 { railway.add_train(is_missed: true) }
   for tick in 1..last_tick {
@@ -188,9 +197,19 @@ fn Railway.delay_overdue(edit self, i: Int) -> Bool {
   if not @faults.delays_overdue or @trains[i].shares_label() { return false }
 
   due = @now + 1 + @rng.below(@faults.longest_delay)
-  @delayed.push(Delayed { event: :seen(@trains[i].position()), owed, sent: @now, due })
+  @delay(i, Delayed { event: :seen(@trains[i].position()), owed, sent: @now, due })
   (@trains[i].news, @trains[i].heard) = (:hidden, @now)
   true
+}
+
+fn Railway.delay(edit self, i: Int, message: Delayed) {
+  @note_tie(i)
+  if min(message.due, last_tick) - @now <= @faults.max_delay { @trains[i].reported_late = @now }
+  @delayed.push(message)
+}
+
+fn Railway.note_tie(edit self, i: Int) {
+  if @trains[i].reported_late == @now { @misordered.add(@trains[i].stay.train) }
 }
 
 fn RealTrain.position(self) -> Position {
@@ -211,8 +230,12 @@ fn Railway.deliver(edit self, event: Event) {
 
 fn Railway.deliver_delayed(edit self, due: Int) {
   for message in @delayed.filter(message => message.due <= due) {
-    @calls.push(:refused(message.sent, message.event))
-    @outages.push((message.sent, @now))
+    if @now - message.sent <= @faults.max_delay {
+      @calls.push(:push(message.sent, message.event))
+    } else {
+      @calls.push(:refused(message.sent, message.event))
+      @outages.push((message.sent, @now))
+    }
   }
 
   @delayed.retain(message => message.due > due)
@@ -224,7 +247,7 @@ fn Railway.spoil(edit self, i: Int, event: Event) {
   @trains[i].heard = @now
   if @chance(50) {
     due = @now + 1 + @rng.below(@faults.longest_delay)
-    @delayed.push(Delayed { event, owed: @now, sent: @now, due })
+    @delay(i, Delayed { event, owed: @now, sent: @now, due })
     return
   }
 
@@ -260,11 +283,13 @@ fn Railway.offer(edit self, i: Int, event: Event, is_missed: Bool) {
 }
 
 fn Railway.send(edit self, i: Int, event: Event, is_missed: Bool) {
+  @note_tie(i)
   if not is_missed { @deliver(event) }
   edit train = @trains[i]
   if not is_missed {
     (train.news, train.heard) = (:current, @now)
     (train.trail, train.gone_by) = ([train.stay.section], none)
+    train.reported_late = none
   } else if train.news == :current {
     train.news = if train.shares_label() { :overdue(@now) } else { :hidden }
   } else if train.news == :hidden and event is :step(_) {
@@ -336,11 +361,17 @@ fn Railway.advance(edit self, i: Int) {
 }
 
 // The latest step, said as one with those that were missed before it. Along a link it would be
-// taken at its word, so then it's said as it was.
+// taken at its word, so then it's said as it was. So it is if an earlier step wasn't missed but
+// late.
 fn Railway.long_step(self, i: Int) -> Event {
   trail = @trains[i].trail
   (start, last, to) = (trail[0], trail[trail.size - 2], trail[trail.size - 1])
-  from = if @setup.links.has(Link { from: start, to }) { last } else { start }
+  from = if @setup.links.has(Link { from: start, to }) or @trains[i].reported_late is not none {
+    last
+  } else {
+    start
+  }
+
   :step(Step { label: @trains[i].stay.last_label, from, to })
 }
 

@@ -40,15 +40,17 @@ fn expect_safe_windows(world: Railway) {
 }
 
 fn any_faults() -> Faults {
-  Faults { loss_percent: each(0, 3, 15, 50), refusal_percent: each(0, 5), longest_delay: 20 }
+  (refusal_percent, max_delay) = each((0, 0), (5, 0), (5, 10))
+  Faults { loss_percent: each(0, 3, 15, 50), refusal_percent, longest_delay: 20, max_delay }
 }
 
 test "no window overlaps a real train or an outage, whatever the feed loses or spoils" (seed: u64) {
   expect_safe_windows(Railway.run(seed, any_faults()))
 }
 
-test "collecting often changes no report, unless a late message would have cut it" (seed: u64) {
-  var world = Railway.run(seed, Faults { loss_percent: 15, refusal_percent: each(0, 5) })
+test "collecting often changes no report, unless a message is refused as late" (seed: u64) {
+  (refusal_percent, max_delay) = each((0, 0), (5, 0), (20, 3))
+  var world = Railway.run(seed, Faults { loss_percent: 15, refusal_percent, max_delay })
   (often, once) = (replay(world, 1), replay(world, 1_000_000))
   expect often.runs == once.runs
   for cut in once.windows {
@@ -57,7 +59,7 @@ test "collecting often changes no report, unless a late message would have cut i
     )
   }
 
-  // The refused messages that have their labels are the late ones.
+  // The refused messages that have their labels are the late ones. Those within `max_delay` stay.
   world.calls.retain(call => not (call is :refused(_, event) and not event.lacks_label()))
   expect replay(world, 1) == replay(world, 1_000_000)
 }
@@ -143,10 +145,14 @@ fn expect_true_visits(world: Railway, run: Run) {
 fn expect_true_runs(world: Railway) {
   runs = replay(world, 1).runs
   expect runs.map(run => run.id).sorted() == List.filled_by(runs.size, i => i + 1)
-  for run in runs.filter(run => run.labels[0] != shared_label) { expect_true_visits(world, run) }
+  for run in runs {
+    train = train_of(run) else continue  // It has the shared label.
+    if not world.misordered.has(train) { expect_true_visits(world, run) }
+  }
 
   for train, stays in world.stays.group_by(stay => stay.train) {
     if world.untraceable.has(train) or stays[0].first_label == shared_label { continue }
+    if world.misordered.has(train) { continue }
     own = runs.filter(run => train_of(run) == train)
     expect own.size == 1
     expect own[0].origin == :entered and own[0].ending != :lost
@@ -162,11 +168,13 @@ test "whatever the feed loses, visits are true and a traceable train is one run"
 // Generated seeds are too few to meet the rarer cases, such as two trains' labels getting mixed up.
 test "windows and runs are true on several hundred more railways" {
   set_time_limit(120s)
+  max_delay = each(0, 4)
   for seed in 1000..1400 {
     faults = Faults {
       loss_percent: [3, 15][seed % 2],
       refusal_percent: seed % 3,
       longest_delay: 20,
+      max_delay,
     }
 
     world = Railway.run(u64(seed), faults)
@@ -177,16 +185,24 @@ test "windows and runs are true on several hundred more railways" {
 
 test "no window overlaps a real train when a refused message is the only news of where it was" {
   set_time_limit(120s)
+  max_delay = each(0, 3)
   for seed in 0..400 {
-    faults = Faults { loss_percent: [3, 15][seed % 2], hidden_refusal_percent: 80 }
+    faults = Faults { loss_percent: [3, 15][seed % 2], hidden_refusal_percent: 80, max_delay }
     expect_safe_windows(Railway.run(u64(seed), faults))
   }
 }
 
 test "no window that's yet to be collected overlaps a hidden train whose report is late" {
   set_time_limit(120s)
+  max_delay = each(0, 8)
   for seed in 0..400 {
-    faults = Faults { loss_percent: 30, delays_overdue: true, longest_delay: [5, 20][seed % 2] }
+    faults = Faults {
+      loss_percent: 30,
+      delays_overdue: true,
+      longest_delay: [5, 20][seed % 2],
+      max_delay,
+    }
+
     expect_safe_windows(Railway.run(u64(seed), faults))
   }
 }

@@ -1,0 +1,53 @@
+// Compares an untidy feed with the same one in order, which needs no `max_delay`.
+
+import random { Rng }
+import ./railway { Call, Faults, Railway }
+import ./truth { replay }
+
+fn with_max_delay(world: Railway, ticks: Int) -> Railway {
+  var twin = copy world
+  twin.setup.limits.max_delay = ticks * 1s
+  twin
+}
+
+fn tick_of(call: Call) -> Int {
+  :push(tick, _) = call else panic("it's an accepted message")
+  tick
+}
+
+// Holds each message up by at most this many ticks.
+fn shuffled(messages: [Call], ticks: Int, edit rng: Rng) -> List<Call> {
+  arrivals = messages.map(call => (tick_of(call) + rng.below(ticks + 1), rng.below(1000), call))
+  arrivals.sorted_by(it => (it.0, it.1)).map(it => it.2)
+}
+
+test "a feed that's out of order within max_delay gives the reports of the sorted one" (seed: u64) {
+  var tidy = Railway.run(seed, Faults { loss_percent: each(0, 15) }), rng = random.new(seed)
+  max_delay = each(1, 20)
+  messages = shuffled(tidy.calls.filter(call => call is :push(_, _)), max_delay, edit rng)
+  var untidy = with_max_delay(tidy, max_delay)
+  untidy.calls = messages.flat_map(message => [message, :collect])
+  tidy.calls = messages.sorted_by(tick_of)
+  expected = replay(tidy, 1)
+  for collect_every in [1, 7, 1_000_000] { expect replay(untidy, collect_every) == expected }
+}
+
+test "a refusal or an interruption costs the same with max_delay as without it" (seed: u64) {
+  var patient = Railway.run(seed, Faults {
+    loss_percent: 15,
+    refusal_percent: 20,
+    longest_delay: 12,
+    max_delay: 3,
+  })
+
+  // Those that came late but were accepted are left out.
+  var latest = 0
+  patient.calls.retain(call => {
+    :push(tick, _) = call else return true
+    latest = max(latest, tick)
+    tick == latest
+  })
+
+  patient.calls.retain(call => call != :collect)
+  expect replay(patient, 1) == replay(with_max_delay(patient, 0), 1)
+}
