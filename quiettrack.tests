@@ -545,3 +545,16 @@ test "a refused message that overtook others by up to max_delay counts at its ow
   finder.play("12; 25 vacant B; 36; 50; 100 vacant B")
   expect finder.finish().lines() == ["B 0-10 start outage"]
 }
+
+test "a message that's sent twice changes nothing" {
+  (max_delay, script) = each(
+    (0m, "10 T enters A; 11 T A B; 11 T A B; 12 T B C"),
+    (5m, "10 T enters A; 11 T A B; 12 T B C; 11 T A B"),
+  )
+
+  var finder = Finder(setup_of("ABC", "A", Limits { ..patient, max_delay }))
+  finder.play("{script}; 13 T leaves C; 100 vacant A")
+  reports = finder.finish()
+  expect reports.journeys() == ["A 10-11 reported, B 11-12 reported, C 12-13 reported"]
+  expect reports.lines() == ["A 0-10 start T", "A 11-100 T end"]
+}
