@@ -21,12 +21,26 @@ fn shuffled(messages: [Call], ticks: Int, edit rng: Rng) -> List<Call> {
   arrivals.sorted_by(it => (it.0, it.1)).map(it => it.2)
 }
 
-test "a feed that's out of order within max_delay gives the reports of the sorted one" (seed: u64) {
+// Sends some messages again, each at any later point where it's still within this many ticks.
+fn with_repeats(messages: [Call], ticks: Int, edit rng: Rng) -> List<Call> {
+  var calls = List<Call>(), latest = 0
+  for i, message in messages {
+    calls.push(message)
+    latest = max(latest, tick_of(message))
+    earlier = messages[i - rng.below(min(i + 1, 3 * ticks + 3))]
+    if tick_of(earlier) >= latest - ticks { calls.push(earlier) }
+  }
+
+  calls
+}
+
+test "disorder within max_delay and repeats give the reports of the tidy feed" (seed: u64) {
   var tidy = Railway.run(seed, Faults { loss_percent: each(0, 15) }), rng = random.new(seed)
-  max_delay = each(1, 20)
+  max_delay = each(0, 1, 20)
   messages = shuffled(tidy.calls.filter(call => call is :push(_, _)), max_delay, edit rng)
   var untidy = with_max_delay(tidy, max_delay)
-  untidy.calls = messages.flat_map(message => [message, :collect])
+  untidy.calls =
+    with_repeats(messages, max_delay, edit rng).flat_map(message => [message, :collect])
   tidy.calls = messages.sorted_by(tick_of)
   expected = replay(tidy, 1)
   for collect_every in [1, 7, 1_000_000] { expect replay(untidy, collect_every) == expected }
