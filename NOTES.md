@@ -47,6 +47,8 @@ None.
 - A refused message that's dated ahead of the next accepted one counts at its own time, up to
   `max_unseen` ahead. Its outage lasts until then. If it's further ahead but within `max_delay`, its
   own time still stands.
+- A repeat doesn't end an outage. A message with bytes that aren't UTF-8 is malformed and never a
+  repeat, even if they're in a field that its kind doesn't use.
 - A message that's within `max_delay` but refused for another reason gives that error, and costs as
   much as a late one.
 - A refused message changes no run, but its train counts, with an outage named as the cause. Every

@@ -47,6 +47,10 @@ more often than `MaxUnseen`, `Collect` gives no more windows. `MaxDelay` is zero
 and the command's `-max-delay` is a minute. `Collect` and `Progress` leave a message out until the
 feed is `MaxDelay` past it, and `Finish` leaves none out.
 
+**Repeats.** A message that matches an accepted one in time, to the microsecond, and in every field
+that its kind uses, returns no error and changes nothing. If it's more than `MaxDelay` old, it's late
+like any other.
+
 ## When a window is reported
 A missed step only shows later, so a window is held back until nothing can contradict it:
 
@@ -64,7 +68,8 @@ No program can see a train that the feed never mentions. You set `MaxSilence`, `
 `MaxStand`, which have no defaults. The windows are right within these limits:
 
 - The messages that arrive are true, the map has every link, and a section holds one train at a time.
-- Messages with the same time are pushed in the order that they happened.
+- Messages with the same time are pushed in the order that they happened, and no train does the same
+  thing twice at one time.
 - The feed is up whenever its messages are at most `MaxSilence` apart, unless you say otherwise.
 - The feed announces each relabeling. A label that changes without one is taken for a second train,
   which gives two runs and less quiet time.

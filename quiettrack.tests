@@ -558,3 +558,22 @@ test "a message that's sent twice changes nothing" {
   expect reports.journeys() == ["A 10-11 reported, B 11-12 reported, C 12-13 reported"]
   expect reports.lines() == ["A 0-10 start T", "A 11-100 T end"]
 }
+
+test "a repeat doesn't end an outage, and is late once it's over max_delay old" {
+  var finder = Finder(setup_of("ABC", "B", patient))
+  finder.play("10")
+  finder.interrupt()
+  finder.play("10; 20; 25; 20; 26")
+  expect finder.play("20") fails :late(minute(26))
+  expect finder.windows_after("27; 30 vacant B; 41; 50") == ["B 0-10 start outage"]
+}
+
+test "a message that differs in any field, or was refused before, isn't a repeat" {
+  var finder = Finder(setup_of("ABC", "B", patient))
+  finder.play("10 T enters A; 10 U enters A; 10 T enters B; 11 T enters A")
+  for _ in 0..2 {
+    expect finder.play("11 vacant Z") fails Refusal.unknown_section("Z")
+  }
+
+  expect finder.finish().runs.size == 4
+}

@@ -21,6 +21,11 @@ pub type Inbox {
   queue: SortedMap<(Moment, Int), News> = SortedMap(),
   count: Int = 0,
 
+  // The accepted messages since `earliest`, and some older ones. It's swept when that passes
+  // `swept`.
+  recent: Set<Message> = Set(),
+  swept: Moment,
+
   // Whether something was refused or interrupted, and no message has ended that outage yet.
   pub readonly is_down: Bool = false,
 
@@ -32,10 +37,13 @@ pub type Inbox {
 }
 
 pub fn Inbox.new(start: Moment, limits: Limits) -> Inbox {
-  Inbox { limits, latest: start, earliest: start, covered: (0, start) }
+  Inbox { limits, latest: start, earliest: start, swept: start, covered: (0, start) }
 }
 
+// A repeat changes nothing, so it doesn't end an outage either.
 pub fn Inbox.accept(edit self, take message: Message) {
+  if not @recent.add(message) { return }
+
   at = message.at
   if at >= @latest {
     if @is_down { @add(@latest, :down_until(@end_of_outage(at))) }
@@ -46,6 +54,10 @@ pub fn Inbox.accept(edit self, take message: Message) {
   }
 
   @add(at, :accepted(message))
+  if @earliest > @swept {
+    @recent = @recent.filter(other => other.at >= @earliest)
+    @swept = @latest
+  }
 }
 
 // A refused message may have overtaken others, so its outage lasts until its own time. But if

@@ -57,7 +57,8 @@ func New(setup Setup) (*Finder, error) {
 	return f, nil
 }
 
-// Push takes the feed's next message, which may be up to MaxDelay out of order.
+// Push takes the feed's next message, which may be up to MaxDelay out of order. A repeat of an
+// accepted message changes nothing, unless it's older than that.
 //
 // If it returns ErrLate, ErrUnknownSection or ErrMalformed, you can carry on, but the message counts
 // as an outage, and its train as one that may be about. A late one's outage starts at its own time,

@@ -146,6 +146,14 @@ func TestMessagesWithinMaxDelayArePutInOrder(t *testing.T) {
 	}, Entered, Left}})
 }
 
+func TestARepeatMayDifferInAnUnusedField(t *testing.T) {
+	message := Message{At: minute(10), Kind: Enter, Label: "1A01", Section: "A"}
+	finder := open(t, message)
+	*unusedField(&message) = "B"
+	push(t, finder, message)
+	expect(t, len(must(finder.Finish()).Runs), 1)
+}
+
 func TestNoWindowOverlapsALateTrain(t *testing.T) {
 	finder := open(t, Message{At: minute(30), Kind: Heartbeat})
 	err := finder.Push(Message{At: minute(10), Kind: Step, Label: "1A01", From: "A", To: "B"})
