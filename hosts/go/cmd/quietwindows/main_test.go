@@ -9,14 +9,23 @@ import (
 	"quiettrack"
 )
 
-func check(t *testing.T, feed, wantOut, wantWarnings string) {
-	limits := quiettrack.Limits{MaxSilence: time.Hour, MaxUnseen: 15 * time.Minute, MaxStand: 72 * time.Hour}
+func replay(t *testing.T, feed string, maxDelay time.Duration) (string, string) {
+	limits := quiettrack.Limits{
+		MaxSilence: time.Hour, MaxUnseen: 15 * time.Minute, MaxStand: 72 * time.Hour, MaxDelay: maxDelay,
+	}
 	var out, warnings strings.Builder
 	if err := run("testdata/setup.json", limits, strings.NewReader(feed), &out, &warnings); err != nil {
 		t.Fatal(err)
 	}
-	if out.String() != wantOut || warnings.String() != wantWarnings {
-		t.Errorf("got\n%s%s\nwant\n%s%s", &out, &warnings, wantOut, wantWarnings)
+	return out.String(), warnings.String()
+}
+
+func check(t *testing.T, feed, wantOut, wantWarnings string) {
+	t.Helper()
+	for _, maxDelay := range []time.Duration{0, time.Minute} {
+		if out, warnings := replay(t, feed, maxDelay); out != wantOut || warnings != wantWarnings {
+			t.Errorf("got\n%s%s\nwant\n%s%s", out, warnings, wantOut, wantWarnings)
+		}
 	}
 }
 
@@ -48,4 +57,18 @@ func TestUnreadableLinesAreAnOutage(t *testing.T) {
 		"loop works: quiet for 10m0s from 2027-01-08T23:00:00Z, opened by start of record, closed by outage\n",
 		"line 2 counts as an outage: invalid character '\\n' in string literal\n"+
 			"line 4 counts as an outage: it has no time\n")
+}
+
+func TestALineWithNoUsableTimeKeepsItsTrain(t *testing.T) {
+	for at, warning := range map[string]string{
+		``:                "it has no time",
+		`"at": "00:11", `: `parsing time "00:11" as "2006-01-02T15:04:05Z07:00": cannot parse "00:11" as "2006"`,
+	} {
+		check(t, `{"at": "2027-01-08T23:10:00Z", "kind": "heartbeat"}
+{`+at+`"kind": "enter", "label": "T", "section": "Loop"}
+{"at": "2027-01-08T23:12:00Z", "kind": "heartbeat"}
+{"at": "2027-01-09T00:00:00Z", "kind": "vacant", "section": "Loop"}`,
+			"loop works: quiet for 10m0s from 2027-01-08T23:00:00Z, opened by start of record, closed by outage\n",
+			"line 2 counts as an outage: "+warning+"\n")
+	}
 }
