@@ -1,7 +1,9 @@
 package main
 
 import (
+	"encoding/json"
 	"os"
+	"slices"
 	"strings"
 	"testing"
 	"time"
@@ -70,5 +72,38 @@ func TestALineWithNoUsableTimeKeepsItsTrain(t *testing.T) {
 {"at": "2027-01-09T00:00:00Z", "kind": "vacant", "section": "Loop"}`,
 			"loop works: quiet for 10m0s from 2027-01-08T23:00:00Z, opened by start of record, closed by outage\n",
 			"line 2 counts as an outage: "+warning+"\n")
+	}
+}
+
+// Each line of the night loses its time in turn, just after a heartbeat. It has to cost just what it
+// does if it has that heartbeat's time, and is refused for being a microsecond late.
+func TestALineWithNoUsableTimeIsARefusedMessage(t *testing.T) {
+	night, err := os.ReadFile("testdata/night.jsonl")
+	if err != nil {
+		t.Fatal(err)
+	}
+	lines := strings.Split(strings.TrimSpace(string(night)), "\n")
+	for i, line := range lines {
+		var message quiettrack.Message
+		if err := json.Unmarshal([]byte(line), &message); err != nil {
+			t.Fatal(err)
+		}
+		at := func(microseconds time.Duration) string {
+			return `"at": "` + message.At.Add(microseconds*time.Microsecond).Format(time.RFC3339Nano) + `",`
+		}
+		heartbeat := func(microseconds time.Duration) string { return "{" + at(microseconds) + `"kind": "heartbeat"}` }
+		output := func(middle ...string) string {
+			feed := slices.Concat(lines[:i], []string{heartbeat(1)}, middle, []string{heartbeat(3)}, lines[i+1:])
+			out, _ := replay(t, strings.Join(feed, "\n"), 0)
+			return out
+		}
+
+		_, rest, _ := strings.Cut(line, ",")
+		want := output(heartbeat(2), "{"+at(1)+rest)
+		for _, unusable := range []string{``, `"at": null,`, `"at": "",`, `"at": "00:11",`, `"at": 11,`, `"at": {},`} {
+			if out := output("{" + unusable + rest); out != want {
+				t.Errorf("line %d with %s gave\n%swant\n%s", i+1, unusable, out, want)
+			}
+		}
 	}
 }
