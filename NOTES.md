@@ -57,8 +57,7 @@ None.
   map already puts it there. If just one train fits, and it has no later report and hasn't turned
   back, that's every route since its last report. Otherwise it's all that's upstream, at least as for
   a train that was found at the message's own time.
-- A message of an unknown kind may have told of a train in each section that it names. A line that
-  the quietwindows command can't read, or that has no time, is just an outage.
+- A message of an unknown kind may have told of a train in each section that it names.
 - Every window is reported, however short, as long as it has some length. It may start at the instant
   that a train leaves. In a tie, it names the last train to open it and the first to close it.
 - State is kept only in memory. After a restart, replay the feed or begin a new record.

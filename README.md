@@ -34,6 +34,7 @@ to your go.mod, and start from [example_test.go](hosts/go/example_test.go).
 |-|-|
 | `New(setup)` | Takes the sections, their one-way links, the sites, the limits and the start time. |
 | `Push(message)` | Takes a `Step`, `Enter`, `Leave`, `Seen`, `Relabel`, `Vacant` or `Heartbeat`. A refused message returns an error and counts as an outage, and its train counts as one that may be about. |
+| `PushUntimed(message)` | Takes a message that has no usable time. It counts as a refused one, dated at the latest accepted. |
 | `Interrupt()` | Says that the feed, or any part of it, is down until the next message that's no earlier than the latest. |
 | `Collect()` | Takes out the runs that have ended and the windows that are final. Call it now and then, such as once a minute. |
 | `Progress()` | Says what each site's later windows are waiting for. |
@@ -50,6 +51,10 @@ feed is `MaxDelay` past it, and `Finish` leaves none out.
 **Repeats.** A message that matches an accepted one in time, to the microsecond, and in every field
 that its kind uses, returns no error and changes nothing. If it's more than `MaxDelay` old, it's late
 like any other.
+
+**Unreadable lines.** If a line's time is missing or unreadable but the rest can be read, the command
+passes it to `PushUntimed`, so its train counts. Any other unreadable line is just an outage, so a
+train that only that line told of isn't allowed for. Each gives a warning.
 
 ## When a window is reported
 A missed step only shows later, so a window is held back until nothing can contradict it:
@@ -70,6 +75,7 @@ No program can see a train that the feed never mentions. You set `MaxSilence`, `
 - The messages that arrive are true, the map has every link, and a section holds one train at a time.
 - Messages with the same time are pushed in the order that they happened, and no train does the same
   thing twice at one time.
+- A message with no usable time is in order: it comes after those before it, and before the rest.
 - The feed is up whenever its messages are at most `MaxSilence` apart, unless you say otherwise.
 - The feed announces each relabeling. A label that changes without one is taken for a second train,
   which gives two runs and less quiet time.

@@ -79,7 +79,9 @@ pub type Finder {
   claim every method except [finish, close] {
     identical(@tracker.track, old @tracker.track) and @feed.limits == old @feed.limits
   }
-  claim every pub method except [push, interrupt, finish] { identical(@feed, old @feed) }
+  claim every pub method except [push, push_untimed, interrupt, finish] {
+    identical(@feed, old @feed)
+  }
 
 export fn Finder.new(setup: Setup) -> Finder fails SetupProblem {
   // It has the whole map, and watches every section of every site.
@@ -237,6 +239,12 @@ fn Finder.record_refusal(edit self, at: Moment, event: Event) {
   prove every site in @sites.all { site.was_busy(site.unreleased(outage)) }
   @add_stray(at, event)
   @block_ways(at, event)
+}
+
+// Takes a message that has no usable time. It counts as refused, at the latest accepted one's.
+export fn Finder.push_untimed(edit self, event: Event) {
+  @inbox.refuse(Message { at: @inbox.latest, event })
+  @record_due()
 }
 
 // Says that the feed is down, from the latest message until the next that's no earlier.

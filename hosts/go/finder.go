@@ -14,6 +14,7 @@ import (
 	"fmt"
 	"runtime"
 	"sync"
+	"time"
 	"unsafe"
 )
 
@@ -93,6 +94,27 @@ func (f *Finder) push(message Message) (refused, err error) {
 		return C.quiettrack_try_drop_Refusal(heap, refusal)
 	})
 	return refused, err
+}
+
+// PushUntimed takes a message that has no usable time, and ignores its At. It counts as a refused
+// message that's dated at the latest accepted one. The only errors are ErrClosed and ErrStopped.
+func (f *Finder) PushUntimed(message Message) error {
+	message.At = time.Time{}
+	parts := []Message{message}
+	if message.check() != nil {
+		parts = append(message.salvage(), Message{Kind: Heartbeat}) // It's an outage even with no train.
+	}
+	var loan lender
+	defer loan.Unpin()
+	for _, part := range parts {
+		event := loan.event(part)
+		if err := f.call(func(heap *C.quiettrack_Heap, finder *C.quiettrack_Finder) C.quiettrack_TryStatus {
+			return C.quiettrack_try_Finder_push_untimed(heap, finder, event)
+		}); err != nil {
+			return err
+		}
+	}
+	return nil
 }
 
 // Interrupt says that the feed is down, from the latest message until the next that's no earlier.

@@ -174,6 +174,22 @@ func TestNoWindowOverlapsATrainWhoseLabelIsNotUTF8(t *testing.T) {
 	})
 }
 
+func TestAnUntimedMessageMayBeMalformedToo(t *testing.T) {
+	for message, count := range map[Message]int{
+		{Kind: Enter, Label: "\xff", Section: "B"}: 1,
+		{Kind: "jump", Label: "1A01", To: "B"}:     0,
+		{Kind: Vacant, Section: "\xff"}:            2,
+	} {
+		finder := open(t, Message{At: minute(10), Kind: Heartbeat})
+		expect(t, finder.PushUntimed(message), nil)
+		push(t, finder, Message{At: minute(12), Kind: Heartbeat}, Message{At: minute(50), Kind: Vacant, Section: "B"})
+		expect(t, must(finder.Finish()).Windows, []Window{
+			{"bridge", minute(0), minute(10), Cause{Reason: StartOfRecord}, Cause{Reason: Outage}},
+			{"bridge", minute(12), minute(50), Cause{Reason: Outage}, Cause{Reason: EndOfRecord}},
+		}[:count])
+	}
+}
+
 // Whatever is wrong with a message, it can't leave quiet any time that it makes busy when it's right.
 func TestSpoilingAMessageGivesNoMoreQuietTime(t *testing.T) {
 	windows := func(message Message) ([]Window, error) {

@@ -78,13 +78,22 @@ func pushLine(finder *quiettrack.Finder, line []byte) error {
 		return nil
 	}
 	var message quiettrack.Message
-	if err := json.Unmarshal(line, &message); err != nil {
+	err := json.Unmarshal(line, &message)
+	if err == nil {
+		if !message.At.IsZero() {
+			return finder.Push(message)
+		}
+		err = errors.New("it has no time")
+	}
+
+	var untimed struct {
+		quiettrack.Message
+		At json.RawMessage // This hides the message's own, so the rest is read whatever it holds.
+	}
+	if json.Unmarshal(line, &untimed) != nil {
 		return errors.Join(err, finder.Interrupt())
 	}
-	if message.At.IsZero() {
-		return errors.Join(errors.New("it has no time"), finder.Interrupt())
-	}
-	return finder.Push(message)
+	return errors.Join(err, finder.PushUntimed(untimed.Message))
 }
 
 func printFrom(source func() (quiettrack.Reports, error), out io.Writer) error {
