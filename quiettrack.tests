@@ -577,3 +577,13 @@ test "a message that differs in any field, or was refused before, isn't a repeat
 
   expect finder.finish().runs.size == 4
 }
+
+test "one time far in the future doesn't end the record" {
+  var finder = Finder(setup_of("ABC", "B", Limits { ..patient, max_delay: each(0m, 5m, 1h) }))
+  finder.play("10")
+  expect finder.play("525610") fails _
+  finder.play("12; 25; 30 T enters B; 31 T leaves B; 100 vacant B")
+  reports = finder.finish()
+  expect reports.journeys() == ["B 30-31 reported"]
+  expect reports.lines() == ["B 0-10 start outage", "B 25-30 outage T", "B 31-100 T end"]
+}
