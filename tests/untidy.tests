@@ -65,3 +65,19 @@ test "a refusal or an interruption costs the same with max_delay as without it" 
   patient.calls.retain(call => call != :collect)
   expect replay(patient, 1) == replay(with_max_delay(patient, 0), 1)
 }
+
+// A message that's refused for another reason already does no more harm than an outage.
+test "a time over a day ahead costs what any refused message does, wherever it comes" (seed: u64) {
+  var garbled = Railway.run(seed, Faults { loss_percent: 15, max_delay: each(0, 3) })
+  var rng = random.new(seed), unknown = copy garbled
+  spread = each(1, 1_000_000_000)
+  for position in reverse 0..garbled.calls.size {
+    :push(tick, event) = garbled.calls[position] else continue
+    if rng.below(50) > 0 or event.label() is not none { continue }
+    ahead = tick + 24 * 60 * 60 + 1 + rng.below(spread)
+    garbled.calls.insert(position + 1, :refused(ahead, event))
+    unknown.calls.insert(position + 1, :refused(ahead, :vacant("?")))
+  }
+
+  expect replay(garbled, 1) == replay(unknown, 1)
+}
