@@ -49,6 +49,8 @@ None.
   own time still stands.
 - A repeat doesn't end an outage. A message with bytes that aren't UTF-8 is malformed and never a
   repeat, even if they're in a field that its kind doesn't use.
+- A repeat, an interruption or a line that's just an outage doesn't come between the two messages
+  that end a long outage. Any other message does.
 - A message that's within `max_delay` but refused for another reason gives that error, and costs as
   much as a late one.
 - A refused message changes no run, but its train counts, with an outage named as the cause. Every

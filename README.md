@@ -52,6 +52,17 @@ feed is `MaxDelay` past it, and `Finish` leaves none out.
 that its kind uses, returns no error and changes nothing. If it's more than `MaxDelay` old, it's late
 like any other.
 
+**Times in the future.** An otherwise sound message gives `ErrFuture` if it's ahead of the latest
+accepted one, or of `Start`, by more than both a day and `MaxSilence`. But it's accepted if the
+message just before was refused for that reason and has an earlier time, since that's how a long
+outage ends. So these bad times still get through:
+
+- One that's ahead by no more than a day, or `MaxSilence` if that's longer. True messages are then
+  late until they're within `MaxDelay` of it, and that time is lost.
+- The second of two in a row that are further ahead and rising, as from a clock that's set wrong.
+  That ends the useful record, so check times against your own clock if it can happen.
+- One that's behind by no more than `MaxDelay`. Like one that's a little ahead, it's believed.
+
 **Unreadable lines.** If a line's time is missing or unreadable but the rest can be read, the command
 passes it to `PushUntimed`, so its train counts. Any other unreadable line is just an outage, so a
 train that only that line told of isn't allowed for. Each gives a warning.

@@ -40,6 +40,7 @@ pub type Refusal =
   | late(Moment)  // It's too far behind the latest message, whose time this is.
   | unknown_section(Text)
   | no_label
+  | future(Moment)  // It's too far ahead of the latest message, whose time this is.
 
 // The runs are in the order that they ended, and the windows are by site and then by time.
 pub data Reports { runs: List<Run>, windows: List<Window> }
@@ -127,10 +128,11 @@ export fn Finder.push(edit self, at: Moment, event: Event) fails Refusal {
   claim fails
     == (at < old @inbox.earliest
       or event.lacks_label()
-      or event.sections().any(name => (old @tracker.track).find(name) is none))
+      or event.sections().any(name => (old @tracker.track).find(name) is none)
+      or (old @inbox).is_too_far_ahead(at))
 
   if @refusal(at, event) is some(reason) {
-    @inbox.refuse(Message { at, event })
+    @inbox.refuse(Message { at, event }, is_leap: reason is :future(_))
     @record_due()
     fail reason
   }
@@ -400,6 +402,7 @@ fn Finder.refusal(self, at: Moment, event: Event) -> Refusal? {
     if @tracker.track.find(name) is none { return :unknown_section(name) }
   }
 
+  if @inbox.is_too_far_ahead(at) { return :future(@inbox.latest) }
   none
 }
 

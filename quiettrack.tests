@@ -422,7 +422,8 @@ test "a train that's on the map at the end may have been anywhere downstream" {
 test "a message from the far future is an outage, and an empty record has no windows" {
   var finder = Finder(setup_of("AB", "A"))
   expect Finder(setup_of("AB", "A")).finish() == Reports { runs: [], windows: [] }
-  finder.play("10 vacant A; 9000000000 vacant A")
+  expect finder.play("10 vacant A; 9000000000") fails :future(minute(10))
+  finder.play("9000000001 vacant A")
   expect finder.finish().lines() == ["A 0-10 start outage"]
 }
 
@@ -581,9 +582,56 @@ test "a message that differs in any field, or was refused before, isn't a repeat
 test "one time far in the future doesn't end the record" {
   var finder = Finder(setup_of("ABC", "B", Limits { ..patient, max_delay: each(0m, 5m, 1h) }))
   finder.play("10")
-  expect finder.play("525610") fails _
+  expect finder.play("525610") fails :future(minute(10))
   finder.play("12; 25; 30 T enters B; 31 T leaves B; 100 vacant B")
   reports = finder.finish()
   expect reports.journeys() == ["B 30-31 reported"]
   expect reports.lines() == ["B 0-10 start outage", "B 25-30 outage T", "B 31-100 T end"]
+}
+
+test "a long outage ends at its second message" {
+  var finder = Finder(setup_of("ABC", "B", patient))
+  expect finder.play("10; 3000") fails :future(minute(10))
+  finder.play("3001; 3060 vacant B")
+  expect finder.finish().lines() == ["B 0-10 start outage", "B 3001-3060 outage end"]
+}
+
+test "a time may be a day ahead, or max_silence if that's longer" {
+  (max_silence, last, lines) = each(
+    (2h, 1450, "B 0-10 start outage, B 1450-1510 outage end"),
+    (48h, 2890, "B 0-2950 start end"),
+  )
+
+  var finder = Finder(setup_of("ABC", "B", Limits { ..usual, max_silence }))
+  expect (copy finder).play("{last - 9}") fails :future(minute(0))
+  finder.play("10")
+  expect (copy finder).play("{last + 1}") fails :future(minute(10))
+  finder.play("{last}; {last + 1}; {last + 60} vacant B")
+  expect finder.finish().lines().join(", ") == lines
+}
+
+test "a time far ahead is accepted only straight after an earlier one that was refused as such" {
+  (between, next, is_accepted) = each(
+    ("10", "3001", true),  // A repeat changes nothing.
+    ("2998", "2999", true),
+    ("10", "3000", false),
+    ("10", "2999", false),
+    ("9", "3001", false),
+    ("11", "3001", false),
+    ("1", "3001", false),
+    ("2999 vacant Z", "3001", false),
+  )
+
+  var finder = Finder(setup_of("ABC", "B", patient))
+  expect finder.play("10; 3000") fails :future(minute(10))
+  finder.play(between) catch _ {}
+  finder.interrupt()  // That isn't a message.
+  if is_accepted { finder.play(next) } else { expect finder.play(next) fails :future(_) }
+}
+
+test "the train of a message that's far ahead counts" {
+  var finder = Finder(setup_of("ABC", "B", patient))
+  expect finder.play("10; 3000 T enters B") fails :future(minute(10))
+  finder.play("12; 25; 100 vacant B")
+  expect finder.finish().lines() == ["B 0-10 start outage"]
 }

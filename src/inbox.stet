@@ -32,6 +32,9 @@ pub type Inbox {
   // The times of that outage's refused messages, if they're after `latest`.
   pub readonly ahead: List<Moment> = [],
 
+  // The time of the last message, if that was refused for being too far ahead.
+  pub readonly leap: Moment? = none,
+
   // What `take_overtaken` has covered: the news up to this number, if it's dated before this time.
   covered: (Int, Moment),
 }
@@ -40,11 +43,18 @@ pub fn Inbox.new(start: Moment, limits: Limits) -> Inbox {
   Inbox { limits, latest: start, earliest: start, swept: start, covered: (0, start) }
 }
 
+// A time that's far ahead is either garbled or the end of a long outage. It's taken for the second
+// once a message follows on from it.
+pub fn Inbox.is_too_far_ahead(self, at: Moment) -> Bool {
+  at - @latest > max(24h, @limits.max_silence) and not (@leap is some(before) and before < at)
+}
+
 // A repeat changes nothing, so it doesn't end an outage either.
 pub fn Inbox.accept(edit self, take message: Message) {
   if not @recent.add(message) { return }
 
   at = message.at
+  @leap = none
   if at >= @latest {
     if @is_down { @add(@latest, :down_until(@end_of_outage(at))) }
     @is_down = false
@@ -72,7 +82,8 @@ fn Inbox.end_of_outage(self, next: Moment) -> Moment {
   end
 }
 
-pub fn Inbox.refuse(edit self, take message: Message) {
+pub fn Inbox.refuse(edit self, take message: Message, is_leap: Bool = false) {
+  @leap = if is_leap { message.at } else { none }
   @is_down = true
   if message.at > @latest { @ahead.push(message.at) }
   @add(@latest, :refused(message))

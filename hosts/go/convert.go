@@ -248,10 +248,15 @@ func setupError(problem *C.quiettrack_SetupProblem) error {
 }
 
 func refusalError(refusal *C.quiettrack_Refusal) error {
+	withLatest := func(err error) error {
+		now := copyTime(*payload[C.quiettrack_Moment](&refusal.anon0))
+		return fmt.Errorf("%w: the feed has reached %s", err, now.Format(time.RFC3339Nano))
+	}
 	switch refusal.kind {
 	case C.quiettrack_Refusal_late:
-		now := copyTime(*payload[C.quiettrack_Moment](&refusal.anon0))
-		return fmt.Errorf("%w: the feed has reached %s", ErrLate, now.Format(time.RFC3339Nano))
+		return withLatest(ErrLate)
+	case C.quiettrack_Refusal_future:
+		return withLatest(ErrFuture)
 	case C.quiettrack_Refusal_unknown_section:
 		name := copyText(payload[C.quiettrack_Text](&refusal.anon0))
 		return fmt.Errorf("%w: %q", ErrUnknownSection, name)

@@ -61,9 +61,9 @@ func New(setup Setup) (*Finder, error) {
 // Push takes the feed's next message, which may be up to MaxDelay out of order. A repeat of an
 // accepted message changes nothing, unless it's older than that.
 //
-// If it returns ErrLate, ErrUnknownSection or ErrMalformed, you can carry on, but the message counts
-// as an outage, and its train as one that may be about. A late one's outage starts at its own time,
-// except for windows that have been collected.
+// If it returns ErrLate, ErrFuture, ErrUnknownSection or ErrMalformed, you can carry on, but the
+// message counts as an outage, and its train as one that may be about. A late one's outage starts at
+// its own time, except for windows that have been collected.
 func (f *Finder) Push(message Message) error {
 	malformed := message.check()
 	if malformed == nil {
@@ -74,7 +74,8 @@ func (f *Finder) Push(message Message) error {
 			return errors.Join(malformed, err)
 		}
 	}
-	return errors.Join(malformed, f.Interrupt())
+	// It's an outage even with no train. Unlike Interrupt, this also counts as the last message.
+	return errors.Join(malformed, f.PushUntimed(Message{Kind: Heartbeat}))
 }
 
 // push takes a message that has passed its check. The library may still refuse it, or stop.

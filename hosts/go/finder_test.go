@@ -154,6 +154,19 @@ func TestARepeatMayDifferInAnUnusedField(t *testing.T) {
 	expect(t, len(must(finder.Finish()).Runs), 1)
 }
 
+func TestALongOutageEndsAtTwoMessagesInARow(t *testing.T) {
+	finder := open(t, Message{At: minute(10), Kind: Heartbeat})
+	refuse := func(message Message, want error) { expect(t, errors.Is(finder.Push(message), want), true) }
+	refuse(Message{At: minute(2998), Kind: Heartbeat}, ErrFuture)
+	refuse(Message{At: minute(2999), Kind: Heartbeat, Label: "\xff"}, ErrMalformed)
+	refuse(Message{At: minute(3000), Kind: Heartbeat}, ErrFuture)
+	push(t, finder, Message{At: minute(3001), Kind: Heartbeat}, Message{At: minute(3060), Kind: Vacant, Section: "B"})
+	expect(t, must(finder.Finish()).Windows, []Window{
+		{"bridge", minute(0), minute(10), Cause{Reason: StartOfRecord}, Cause{Reason: Outage}},
+		{"bridge", minute(3001), minute(3060), Cause{Reason: Outage}, Cause{Reason: EndOfRecord}},
+	})
+}
+
 func TestNoWindowOverlapsALateTrain(t *testing.T) {
 	finder := open(t, Message{At: minute(30), Kind: Heartbeat})
 	err := finder.Push(Message{At: minute(10), Kind: Step, Label: "1A01", From: "A", To: "B"})
@@ -214,6 +227,7 @@ func TestSpoilingAMessageGivesNoMoreQuietTime(t *testing.T) {
 		"new label":    func(m *Message) { m.NewLabel = "\xff" },
 		"kind":         func(m *Message) { m.Kind = "jump" },
 		"late":         func(m *Message) { m.At = minute(9) },
+		"future":       func(m *Message) { m.At = m.At.AddDate(1, 0, 0) },
 		"far past":     func(m *Message) { m.At = m.At.AddDate(-300_000, 0, 0) },
 		"far future":   func(m *Message) { m.At = m.At.AddDate(300_000, 0, 0) },
 		"unused field": func(m *Message) { *unusedField(m) = "\xff" },

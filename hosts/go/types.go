@@ -146,6 +146,7 @@ type Progress struct {
 var (
 	ErrSetup          = errors.New("invalid setup")
 	ErrLate           = errors.New("message is out of order")
+	ErrFuture         = errors.New("message is too far in the future")
 	ErrUnknownSection = errors.New("message has an unknown section")
 	ErrMalformed      = errors.New("message is malformed")
 	ErrClosed         = errors.New("finder is closed")
