@@ -146,8 +146,11 @@ fn Finder.record_due(edit self) {
   while @inbox.take_due() is some(news) {
     match news {
       :accepted(message) => @record(message.at, message.event)
-      :refused(message) => @record_refusal(message.at, message.event)
-      :down_until(end) => @sites.block_all(@feed.interrupt(end), :outage)
+      :refused(message) => {
+        @add_stray(message.at, message.event)
+        @block_ways(message.at, message.event)
+      }
+      :outage(span) => @record_outage(span)
     }
   }
 }
@@ -223,24 +226,18 @@ fn Finder.record(edit self, at: Moment, event: Event) {
   }
 }
 
-// Records a refused message as an outage, and allows for its train.
-fn Finder.record_refusal(edit self, at: Moment, event: Event) {
-  claim @feed.is_down and @feed.now == old @feed.now and @feed.down_until >= old @feed.down_until
+// Blocks what has passed of an outage, and keeps the feed down for the rest.
+fn Finder.record_outage(edit self, span: Span) {
+  claim @feed.is_down and @feed.now == old @feed.now
+  claim @feed.down_until == max(old @feed.down_until, span.until)
 
-  // The time since a late message is busy too, except for windows that were given out before.
-  claim if at < @feed.now {
-    every site in @sites.all {
-      site.was_busy(site.unreleased(Span { from: at, until: @feed.now }))
-    }
+  // It reaches back to a late message's time, except for windows that were given out before.
+  claim every site in @sites.all {
+    site.was_busy(site.unreleased(Span { from: min(span.from, @feed.now), until: @feed.now }))
   }
 
-  outage = @feed.interrupt(min(at, @feed.now))
-  @sites.block_unreleased(outage.until, _ => outage.from)
-
-  // That stays recorded, whatever the message's train goes on to block.
-  prove every site in @sites.all { site.was_busy(site.unreleased(outage)) }
-  @add_stray(at, event)
-  @block_ways(at, event)
+  @feed.interrupt(span.until)
+  @sites.block_unreleased(@feed.now, _ => span.from)
 }
 
 // Takes a message that has no usable time. It counts as refused, at the latest accepted one's.
@@ -253,7 +250,7 @@ export fn Finder.push_untimed(edit self, event: Event) {
 export fn Finder.interrupt(edit self) {
   claim @inbox.is_down and @inbox.latest == old @inbox.latest
 
-  @inbox.interrupt()
+  @inbox.interrupt(@inbox.latest)
   @record_due()
 }
 
@@ -279,7 +276,7 @@ export fn Finder.collect(edit self) -> Reports {
 // A refused message that's still in the inbox may be dated in a window that's about to be given
 // out. So its outage and its train's way are blocked now, as far as the record has got.
 fn Finder.block_refused(edit self) {
-  if @inbox.earliest_refused() is some(since) and since < @feed.now {
+  if @inbox.earliest_outage() is some(since) and since < @feed.now {
     @sites.block_unreleased(@feed.now, _ => since)
     for message in @inbox.take_overtaken(@feed.now) { @block_ways(message.at, message.event) }
   }

@@ -76,13 +76,10 @@ pub fn Feed.horizon_at(self, at: Moment) -> Moment? {
   if @up_since < latest { latest } else { none }
 }
 
-// Takes the feed to be down at this time, and between the messages on each side of the call.
-// Returns the part of that which has passed.
-pub fn Feed.interrupt(edit self, at: Moment) -> Span {
-  claim identical(self, Feed { ..old self, is_down: true, down_until: max(old @down_until, at) })
-  claim result.from == min(at, @now) and result.until == @now
+// Takes the feed to be down until the next message, and until this time at least.
+pub fn Feed.interrupt(edit self, until: Moment) {
+  claim identical(self, Feed { ..old self, is_down: true, down_until: max(old @down_until, until) })
 
   @is_down = true
-  @down_until = max(@down_until, at)
-  Span { from: min(at, @now), until: @now }
+  @down_until = max(@down_until, until)
 }

@@ -15,7 +15,7 @@ test "only a silence that's over the limit is an outage" {
 test "an interruption is an outage, however short" {
   var feed = new_feed()
   _ = feed.advance(at(5))
-  expect feed.interrupt(at(5)) == span(5, 5)
+  feed.interrupt(at(5))
   expect feed.advance(at(6)) == span(5, 6)
   expect feed.advance(at(7)) is none
 }
@@ -24,19 +24,12 @@ test "an interruption lasts until its own time" {
   end = each(12, 99)
   var feed = new_feed()
   _ = feed.advance(at(5))
-  expect feed.interrupt(at(end)) == span(5, 5)
+  feed.interrupt(at(end))
   for seconds in 6..=end {
     expect feed.advance(at(seconds)) == span(seconds - 1, seconds)
   }
 
   expect feed.advance(at(end + 1)) is none
-}
-
-test "an interruption reaches back to its own time, even beyond the horizon" {
-  var feed = new_feed()
-  for seconds in [10, 20] { _ = feed.advance(at(seconds)) }
-  expect feed.interrupt(at(12)) == span(12, 20)
-  expect feed.interrupt(at(1)) == span(1, 20)
 }
 
 test "the horizon waits for enough unbroken feed after an outage" {

@@ -5,10 +5,14 @@
 import sorted { SortedMap }
 import ./events { Event }
 import ./feed { Limits }
+import ./timeline { Span }
 
 pub data Message { at: Moment, event: Event }
 
-pub type News = accepted(Message) | refused(Message) | down_until(Moment)
+pub type News =
+  | accepted(Message)
+  | refused(Message)  // Its outage comes just before it.
+  | outage(Span)
 
 pub type Inbox {
   pub readonly limits: Limits,
@@ -56,7 +60,10 @@ pub fn Inbox.accept(edit self, take message: Message) {
   at = message.at
   @leap = none
   if at >= @latest {
-    if @is_down { @add(@latest, :down_until(@end_of_outage(at))) }
+    if @is_down {
+      @add(@latest, :outage(Span { from: @latest, until: @end_of_outage(at) }))
+    }
+
     @is_down = false
     @ahead.clear()
     @latest = at
@@ -84,14 +91,16 @@ fn Inbox.end_of_outage(self, next: Moment) -> Moment {
 
 pub fn Inbox.refuse(edit self, take message: Message, is_leap: Bool = false) {
   @leap = if is_leap { message.at } else { none }
-  @is_down = true
+  @interrupt(min(message.at, @latest))
   if message.at > @latest { @ahead.push(message.at) }
   @add(@latest, :refused(message))
 }
 
-pub fn Inbox.interrupt(edit self) {
+// Takes the feed to be down since this time, until a message is accepted that's no earlier than the
+// latest.
+pub fn Inbox.interrupt(edit self, from: Moment) {
   @is_down = true
-  @add(@latest, :down_until(@latest))
+  @add(@latest, :outage(Span { from, until: @latest }))
 }
 
 fn Inbox.add(edit self, at: Moment, take news: News) {
@@ -109,9 +118,9 @@ pub fn Inbox.take_due(edit self) -> News? {
   @queue.pop_first()?.value
 }
 
-// The earliest time of any refused message that's still waiting.
-pub fn Inbox.earliest_refused(self) -> Moment? {
-  @queue.iter().filter_map((_, news) => if news is :refused(it) { it.at } else { none }).min()
+// The earliest start of any outage that's still waiting.
+pub fn Inbox.earliest_outage(self) -> Moment? {
+  @queue.iter().filter_map((_, news) => if news is :outage(span) { span.from } else { none }).min()
 }
 
 // Returns the refused messages that are still waiting and are dated before `now`, apart from those

@@ -1,5 +1,6 @@
 fn at(seconds: Int) -> Moment { Moment.from_seconds(seconds) }
 fn heartbeat(seconds: Int) -> Message { Message { at: at(seconds), event: :heartbeat } }
+fn outage(from: Int, until: Int) -> News { :outage(Span { from: at(from), until: at(until) }) }
 
 fn new_inbox(max_delay: Duration) -> Inbox {
   Inbox(at(0), Limits { max_silence: 10s, max_unseen: 15s, max_stand: 1h, max_delay })
@@ -33,7 +34,7 @@ test "a refusal's outage lasts until its own time, or max_unseen beyond the next
   inbox.accept(heartbeat(6))
   inbox.close()
   expect inbox.all_due()[1..]
-    == [News.refused(heartbeat(time)), :down_until(at(end)), :accepted(heartbeat(6))]
+    == [outage(min(time, 5), 5), :refused(heartbeat(time)), outage(5, end), :accepted(heartbeat(6))]
 }
 
 test "a waiting refusal is taken once, when the record has passed its time" {
@@ -43,5 +44,5 @@ test "a waiting refusal is taken once, when the record has passed its time" {
   expect inbox.take_overtaken(at(12)) == [heartbeat(8)]
   inbox.refuse(heartbeat(9))
   expect inbox.take_overtaken(at(13)) == [heartbeat(12), heartbeat(9)]
-  expect inbox.take_overtaken(at(14)).is_empty() and inbox.earliest_refused() == at(8)
+  expect inbox.take_overtaken(at(14)).is_empty() and inbox.earliest_outage() == at(8)
 }
