@@ -10,7 +10,7 @@ import ./src/causes { Cause, Train }
 import ./src/checks { Checks }
 import ./src/events { Event }
 import ./src/feed { Feed, Limits }
-import ./src/inbox { Inbox, Message }
+import ./src/inbox { Inbox, Message, News }
 import ./src/runs { Run }
 import ./src/sites { Site, Sites, Watched, Window, has_no_repeats }
 import ./src/strays { Strays }
@@ -60,6 +60,7 @@ pub type Finder {
   strays: Strays,
   sites: Sites,
 }
+  claim @feed.now <= @inbox.passed and @inbox.limits == @feed.limits
   claim @tracker.feed.now == @feed.now and @tracker.feed.horizon == @feed.horizon
   claim @tracker.marks.size == 0
   claim @checks.confirmed.size == @tracker.track.names.size
@@ -80,6 +81,10 @@ pub type Finder {
   claim every method except [finish, close] {
     identical(@tracker.track, old @tracker.track) and @feed.limits == old @feed.limits
   }
+  // No message or outage is ever dropped.
+  claim every method except [finish, close] {
+    every news: News { @has_taken(news) or not (old self).has_taken(news) }
+  }
   claim every pub method except [push, push_untimed, interrupt, finish] {
     identical(@feed, old @feed)
   }
@@ -90,6 +95,8 @@ export fn Finder.new(setup: Setup) -> Finder fails SetupProblem {
   claim if succeeds { result.sites.watches_all(setup.sites, result.tracker.track) }
   claim if succeeds {
     result.feed.now == setup.start
+      and result.inbox.latest == setup.start
+      and result.inbox.earliest == setup.start
       and result.feed.limits == setup.limits
       and every site in result.sites.all { site.is_new(setup.start) }
   }
@@ -125,11 +132,44 @@ export fn Finder.new(setup: Setup) -> Finder fails SetupProblem {
 // Takes the feed's next message. One that's refused may have told of a train, so it counts as an
 // outage, which lasts until a message is accepted that's no earlier.
 export fn Finder.push(edit self, at: Moment, event: Event) fails Refusal {
-  claim fails
-    == (at < old @inbox.earliest
-      or event.lacks_label()
-      or event.sections().any(name => (old @tracker.track).find(name) is none)
-      or (old @inbox).is_too_far_ahead(at))
+  spec message = Message { at, event }
+  spec is_sound = not event.lacks_label()
+    and not event.sections().any(name => (old @tracker.track).find(name) is none)
+  spec is_leap = at > old @inbox.latest + 24h
+    and at > old @inbox.latest + old @feed.limits.max_silence
+    and not (old @inbox.leap is some(before) and before < at)
+  spec is_new = not (old @inbox.accepted).has(message)
+
+  claim fails == (at < old @inbox.earliest or not is_sound or is_leap)
+  claim @inbox.latest == if succeeds { max(old @inbox.latest, at) } else { old @inbox.latest }
+  claim @inbox.earliest == max(old @inbox.earliest, @inbox.latest - @feed.limits.max_delay)
+  claim if fails or is_new {
+    @inbox.leap == if is_sound and is_leap { at } else { none }
+  }
+
+  // An accepted message is taken once, and nothing is kept waiting for longer than it has to.
+  claim if succeeds and is_new {
+    @has_taken(:accepted(message)) and @inbox.accepted == old @inbox.accepted + [message]
+  }
+
+  claim if succeeds and not is_new { identical(self, old self) }
+  claim if fails or is_new { @inbox.is_drained() }
+
+  // A refusal is an outage from its own time or the latest, until a message that's no earlier.
+  claim if fails {
+    @inbox.is_down
+      and @has_taken(:outage(Span { from: min(at, @inbox.latest), until: @inbox.latest }))
+  }
+
+  claim if succeeds and old @inbox.is_down {
+    if is_new and at >= old @inbox.latest {
+      @has_taken(:outage(Span { from: old @inbox.latest, until: (old @inbox).end_of_outage(at) }))
+    } else {
+      @inbox.is_down and @inbox.ahead == old @inbox.ahead
+    }
+  }
+
+  claim if fails and at > @inbox.latest { @inbox.ahead == old @inbox.ahead + [at] }
 
   if @refusal(at, event) is some(reason) {
     @inbox.refuse(Message { at, event }, is_leap: reason is :future(_))
@@ -137,12 +177,35 @@ export fn Finder.push(edit self, at: Moment, event: Event) fails Refusal {
     fail reason
   }
 
-  @inbox.accept(Message { at, event })
-  @record_due()
+  if @inbox.accept(Message { at, event }) { @record_due() }
+}
+
+// Whether the news is waiting in the inbox, or has been recorded.
+spec fn Finder.has_taken(self, news: News) -> Bool { @inbox.has(news) or @has_recorded(news) }
+
+spec fn Finder.has_recorded(self, news: News) -> Bool {
+  match news {
+    :accepted(message) => message.at <= @feed.now
+      and if message.event.label() is not none {
+        every name in message.event.sections() {
+          @tracker.track.find(name) is some(section)
+            and @sites.were_busy(section, message.at, message.at)
+        }
+      }
+    :outage(span) => span.until <= @feed.down_until and every site in @sites.all {
+      every at: Moment {
+        if span.from <= at < min(span.until, @feed.now) { not site.is_owed(at) }
+      }
+    }
+    :refused(_) => true
+  }
 }
 
 // Records all the news that no later message can come before.
 fn Finder.record_due(edit self) {
+  claim @inbox.is_drained() and @inbox.is_later_than(old @inbox)
+  claim @sites.has_released_as(old @sites)
+
   while @inbox.take_due() is some(news) {
     match news {
       :accepted(message) => @record(message.at, message.event)
@@ -157,7 +220,7 @@ fn Finder.record_due(edit self) {
 
 // Moves the record on to an accepted message.
 fn Finder.record(edit self, at: Moment, event: Event) {
-  proved require @feed.now <= at
+  proved require @feed.now <= at <= @inbox.passed
 
   claim @feed.now == at and not @feed.is_down
 
@@ -230,25 +293,35 @@ fn Finder.record(edit self, at: Moment, event: Event) {
 fn Finder.record_outage(edit self, span: Span) {
   claim @feed.is_down and @feed.now == old @feed.now
   claim @feed.down_until == max(old @feed.down_until, span.until)
-
-  // It reaches back to a late message's time, except for windows that were given out before.
   claim every site in @sites.all {
     site.was_busy(site.unreleased(Span { from: min(span.from, @feed.now), until: @feed.now }))
   }
 
   @feed.interrupt(span.until)
-  @sites.block_unreleased(@feed.now, _ => span.from)
+  @block_since(span.from)
+}
+
+// An outage reaches back to a late message's time, except for windows that were given out before.
+fn Finder.block_since(edit self, since: Moment) {
+  claim identical(self, Finder { ..old self, sites: @sites }) and @sites.has_released_as(old @sites)
+  claim every site in @sites.all {
+    site.was_busy(site.unreleased(Span { from: min(since, @feed.now), until: @feed.now }))
+  }
+
+  @sites.block_unreleased(@feed.now, _ => since)
 }
 
 // Takes a message that has no usable time. It counts as refused, at the latest accepted one's.
 export fn Finder.push_untimed(edit self, event: Event) {
+  claim @inbox.is_down and @inbox.latest == old @inbox.latest and @inbox.ahead == old @inbox.ahead
+
   @inbox.refuse(Message { at: @inbox.latest, event })
   @record_due()
 }
 
 // Says that the feed is down, from the latest message until the next that's no earlier.
 export fn Finder.interrupt(edit self) {
-  claim @inbox.is_down and @inbox.latest == old @inbox.latest
+  claim @inbox.is_down and @inbox.latest == old @inbox.latest and @inbox.ahead == old @inbox.ahead
 
   @inbox.interrupt(@inbox.latest)
   @record_due()
@@ -258,6 +331,13 @@ export fn Finder.interrupt(edit self) {
 export fn Finder.collect(edit self) -> Reports {
   claim every window in result.windows {
     any site in @sites.all { site.gave_out(window) }
+  }
+
+  // No window reaches into an outage that's still in the inbox.
+  claim every span: Span {
+    if @inbox.has(:outage(span)) {
+      every window in result.windows { window.until <= span.from }
+    }
   }
 
   // No time is given twice, and no window is kept back once it's final.
@@ -276,10 +356,20 @@ export fn Finder.collect(edit self) -> Reports {
 // A refused message that's still in the inbox may be dated in a window that's about to be given
 // out. So its outage and its train's way are blocked now, as far as the record has got.
 fn Finder.block_refused(edit self) {
-  if @inbox.earliest_outage() is some(since) and since < @feed.now {
-    @sites.block_unreleased(@feed.now, _ => since)
-    for message in @inbox.take_overtaken(@feed.now) { @block_ways(message.at, message.event) }
+  claim identical(@feed, old @feed) and @sites.has_released_as(old @sites)
+  claim every span: Span {
+    if @inbox.has(:outage(span)) and span.from < @feed.now {
+      every site in @sites.all {
+        site.was_busy_during(max(span.from, site.timeline.settled), @feed.now)
+      }
+    }
   }
+
+  since = @inbox.earliest_outage() else return
+  if since >= @feed.now { return }
+
+  for message in @inbox.take_overtaken(@feed.now) { @block_ways(message.at, message.event) }
+  @block_since(since)
 }
 
 // Whether no train, hidden or known, could still turn out to have been in the site before then.
@@ -304,17 +394,75 @@ export fn Finder.progress(self) -> List<Progress> {
 // Ends the record at the latest message, and returns all that hasn't been collected. Whatever is
 // still in doubt counts as occupied.
 export fn Finder.finish(take self) -> Reports {
+  spec before = old self
+
+  claim has_no_repeats(result.windows)
+
+  // No window overlaps a busy time, or any news that was still in the inbox.
+  claim every window in result.windows {
+    any site in before.sites.all {
+      site.could_give(window) and every news: News {
+        if before.inbox.has(news) { is_clear_of(window, site, before.tracker.track, news) }
+      }
+    }
+  }
+
   @inbox.close()
   @record_due()
+  prove every news: News { @has_recorded(news) or not before.inbox.has(news) }
+  prove every i, site in @sites.all {
+    every window: Window, news: News {
+      if site.could_give(window) and window.until <= @feed.now and before.inbox.has(news) {
+        is_clear_of(window, before.sites.all[i], before.tracker.track, news)
+      }
+    }
+  } by {
+    if site.could_give(window) and window.until <= @feed.now and before.inbox.has(news) {
+      recorded_is_clear(self, site, window, news)
+    }
+  }
+
+  prove every i, site in @sites.all {
+    every window: Window {
+      before.sites.all[i].could_give(window) or not site.could_give(window)
+    }
+  }
+
   @close()
+}
+
+proof fn recorded_is_clear(finder: Finder, site: Watched, window: Window, news: News) {
+  require finder.has_recorded(news) and finder.sites.all.has(site)
+  require site.could_give(window) and window.until <= finder.feed.now
+  claim is_clear_of(window, site, finder.tracker.track, news)
+
+  if news is :outage(span) {
+    prove site.is_owed(max(window.from, span.from)) or max(window.from, span.from) >= window.until
+  }
+}
+
+spec fn is_clear_of(window: Window, site: Watched, map: Track, news: News) -> Bool {
+  match news {
+    :accepted(message) => if message.event.label() is not none
+        and window.from < message.at < window.until {
+      every name in message.event.sections() {
+        map.find(name) is some(section) and not site.sections.has(section)
+      }
+    }
+    :outage(span) => max(window.from, span.from) >= min(window.until, span.until)
+    :refused(_) => true
+  }
 }
 
 // Ends the record once the inbox is empty.
 fn Finder.close(take self) -> Reports {
+  proved require every news: News { not @inbox.has(news) }
+
   spec before = old self
 
   // No window overlaps a busy time, a time that's in doubt, or another window.
   claim has_no_repeats(result.windows)
+  claim every window in result.windows { window.until <= before.feed.now }
   claim every window in result.windows {
     any site in before.sites.all {
       site.could_give(window) and before.is_final_at_end(site, window.until)
@@ -417,7 +565,7 @@ fn Finder.add_stray(edit self, at: Moment, event: Event) {
 
 // Blocks wherever a refused message's train may have come from.
 fn Finder.block_ways(edit self, at: Moment, event: Event) {
-  claim @sites.has_released_as(old @sites) and identical(@feed, old @feed)
+  claim identical(self, Finder { ..old self, sites: @sites }) and @sites.has_released_as(old @sites)
 
   label = event.label() else return
   if event is :enter(_) { return }
@@ -428,7 +576,7 @@ fn Finder.block_ways(edit self, at: Moment, event: Event) {
 
 // Blocks the way by which a refused message's train may have come to the section.
 fn Finder.block_way_to(edit self, label: Str, to: Section, at: Moment) {
-  claim @sites.has_released_as(old @sites) and identical(@feed, old @feed)
+  claim identical(self, Finder { ..old self, sites: @sites }) and @sites.has_released_as(old @sites)
 
   if @tracker.has_visit(label, to, at) { return }
   if @tracker.way_to(label, to, at) is some((routes, since)) {

@@ -41,10 +41,55 @@ pub type Inbox {
 
   // What `take_overtaken` has covered: the news up to this number, if it's dated before this time.
   covered: (Int, Moment),
+
+  // The time of the last news that was taken out, and every message that has been accepted.
+  pub readonly passed: ProofOnly<Moment>,
+  pub readonly accepted: ProofOnly<List<Message>> = proof_only([]),
+}
+  claim @queue.is_valid() and @limits.are_valid()
+  // Nothing that's waiting, or is yet to be accepted, comes before what has been taken out.
+  claim @passed <= @earliest and @latest - @limits.max_delay <= @earliest <= @latest
+  claim every entry in @queue.entries() {
+    @passed <= entry.key.0 <= @latest
+      and entry.key.1 <= @count
+      and if entry.value is :accepted(message) { message.at == entry.key.0 }
+  }
+  // No message is forgotten while it could be repeated.
+  claim every message in @accepted { message.at < @earliest or @recent.has(message) }
+  claim every message in @recent { @accepted.has(message) }
+  claim every message in @accepted { message.at <= @latest }
+  claim every method { @limits == old @limits }
+  claim every method except [take_due] { @passed == old @passed and @has_all(old self) }
+
+pub spec fn Inbox.has(self, news: News) -> Bool {
+  any entry in @queue.entries() { entry.value == news }
+}
+
+pub spec fn Inbox.has_all(self, before: Inbox) -> Bool {
+  every news: News { @has(news) or not before.has(news) }
+}
+
+// Whether the only difference is that some news has been taken out.
+pub spec fn Inbox.is_later_than(self, before: Inbox) -> Bool {
+  identical(self, Inbox { ..before, queue: @queue, passed: @passed })
+}
+
+// Whether it has nothing that's due.
+pub spec fn Inbox.is_drained(self) -> Bool {
+  every entry in @queue.entries() { @earliest < entry.key.0 }
 }
 
 pub fn Inbox.new(start: Moment, limits: Limits) -> Inbox {
-  Inbox { limits, latest: start, earliest: start, swept: start, covered: (0, start) }
+  require limits.are_valid()
+
+  Inbox {
+    limits,
+    latest: start,
+    earliest: start,
+    swept: start,
+    covered: (0, start),
+    passed: proof_only(start),
+  }
 }
 
 // A time that's far ahead is either garbled or the end of a long outage. It's taken for the second
@@ -53,9 +98,28 @@ pub fn Inbox.is_too_far_ahead(self, at: Moment) -> Bool {
   at - @latest > max(24h, @limits.max_silence) and not (@leap is some(before) and before < at)
 }
 
-// A repeat changes nothing, so it doesn't end an outage either.
-pub fn Inbox.accept(edit self, take message: Message) {
-  if not @recent.add(message) { return }
+// Returns false for a repeat. That changes nothing, so it doesn't end an outage either.
+pub fn Inbox.accept(edit self, message: Message) -> ignorable Bool {
+  proved require @earliest <= message.at
+
+  spec is_repeat = (old @accepted).has(message)
+  spec is_latest = not is_repeat and message.at >= old @latest
+
+  claim result == not is_repeat
+  claim if is_repeat { identical(self, old self) }
+  claim if not is_repeat {
+    @has(:accepted(message)) and @accepted == old @accepted + [message] and @leap is none
+  }
+
+  claim @latest == (if is_latest { message.at } else { old @latest })
+    and @earliest == max(old @earliest, @latest - @limits.max_delay)
+  claim @is_down == (old @is_down and not is_latest)
+  claim if not is_latest { @ahead == old @ahead }
+  claim if is_latest and old @is_down {
+    @has(:outage(Span { from: old @latest, until: (old self).end_of_outage(message.at) }))
+  }
+
+  if @recent.has(message) { return false }
 
   at = message.at
   @leap = none
@@ -71,15 +135,24 @@ pub fn Inbox.accept(edit self, take message: Message) {
   }
 
   @add(at, :accepted(message))
+  @recent.add(message)
+  @accepted = proof_only(@accepted + [message])
   if @earliest > @swept {
     @recent = @recent.filter(other => other.at >= @earliest)
     @swept = @latest
   }
+
+  true
 }
 
 // A refused message may have overtaken others, so its outage lasts until its own time. But if
 // that's too far ahead of the next message to be true, it counts as just `max_unseen` ahead.
-fn Inbox.end_of_outage(self, next: Moment) -> Moment {
+pub fn Inbox.end_of_outage(self, next: Moment) -> Moment {
+  claim next <= result <= next + max(@limits.max_delay, @limits.max_unseen)
+  claim every at in @ahead {
+    min(at, next + @limits.max_unseen) <= result and (at <= result or at - next > @limits.max_delay)
+  }
+
   var end = next
   for at in @ahead {
     is_credible = at - next <= max(@limits.max_delay, @limits.max_unseen)
@@ -89,7 +162,11 @@ fn Inbox.end_of_outage(self, next: Moment) -> Moment {
   end
 }
 
-pub fn Inbox.refuse(edit self, take message: Message, is_leap: Bool = false) {
+pub fn Inbox.refuse(edit self, message: Message, is_leap: Bool = false) {
+  claim @has(:refused(message)) and @is_down
+  claim @has(:outage(Span { from: min(message.at, @latest), until: @latest }))
+  claim @ahead == if message.at > @latest { old @ahead + [message.at] } else { old @ahead }
+
   @leap = if is_leap { message.at } else { none }
   @interrupt(min(message.at, @latest))
   if message.at > @latest { @ahead.push(message.at) }
@@ -104,6 +181,10 @@ pub fn Inbox.interrupt(edit self, from: Moment) {
 }
 
 fn Inbox.add(edit self, at: Moment, take news: News) {
+  proved require @passed <= at <= @latest and if news is :accepted(message) { message.at == at }
+
+  claim @has(old news) and identical(self, Inbox { ..old self, queue: @queue, count: @count })
+
   @count += 1
   _ = @queue.put((at, @count), news)
 }
@@ -113,19 +194,45 @@ pub fn Inbox.close(edit self) { @earliest = @latest }
 
 // Takes out the next news, unless a message could still be accepted that comes before it.
 pub fn Inbox.take_due(edit self) -> News? {
+  claim @is_later_than(old self)
+  claim old @passed <= @passed and if result is some(:accepted(message)) { message.at == @passed }
+  claim every news: News {
+    if (old self).has(news) { @has(news) or result == news }
+  }
+
+  claim if result is none { @is_drained() }
+
   first = try @queue.first()
   if first.key.0 > @earliest { return none }
+  @passed = proof_only(first.key.0)
   @queue.pop_first()?.value
 }
 
 // The earliest start of any outage that's still waiting.
 pub fn Inbox.earliest_outage(self) -> Moment? {
-  @queue.iter().filter_map((_, news) => if news is :outage(span) { span.from } else { none }).min()
+  claim every span: Span {
+    if @has(:outage(span)) { result is some(since) and since <= span.from }
+  }
+
+  var earliest: Moment? = none
+  for entry in @queue.iter() {
+    invariant every other in @queue.entries() {
+      if other.value is :outage(span) {
+        _rest.entries().has(other) or (earliest is some(since) and since <= span.from)
+      }
+    }
+
+    if entry.value is :outage(span) { earliest = min(earliest else span.from, span.from) }
+  }
+
+  earliest
 }
 
 // Returns the refused messages that are still waiting and are dated before `now`, apart from those
 // that it has returned before.
 pub fn Inbox.take_overtaken(edit self, now: Moment) -> List<Message> {
+  claim identical(self, Inbox { ..old self, covered: @covered })
+
   (count, before) = replace(edit @covered, (@count, now))
   @queue.iter().filter_map((key, news) => {
     :refused(message) = news else return none

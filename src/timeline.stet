@@ -26,7 +26,7 @@ pub type Timeline {
   claim every gap in @released { gap.until <= @settled and is_clear(gap, @busy) }
   claim every gap in @pending { is_clear(gap, @busy) }
   claim every span in @busy { span.until <= @open_since }
-  claim @settled <= @open_since
+  claim @start <= @settled <= @open_since
   claim every gap in @pending { @settled <= gap.from < gap.until <= @open_since }
   claim is_in_order(@pending)
   // No quiet time is lost.
