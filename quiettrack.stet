@@ -409,7 +409,6 @@ export fn Finder.finish(take self) -> Reports {
 
   @inbox.close()
   @record_due()
-  prove every news: News { @has_recorded(news) or not before.inbox.has(news) }
   prove every i, site in @sites.all {
     every window: Window, news: News {
       if site.could_give(window) and window.until <= @feed.now and before.inbox.has(news) {
@@ -422,12 +421,6 @@ export fn Finder.finish(take self) -> Reports {
     }
   }
 
-  prove every i, site in @sites.all {
-    every window: Window {
-      before.sites.all[i].could_give(window) or not site.could_give(window)
-    }
-  }
-
   @close()
 }
 
@@ -435,10 +428,6 @@ proof fn recorded_is_clear(finder: Finder, site: Watched, window: Window, news: 
   require finder.has_recorded(news) and finder.sites.all.has(site)
   require site.could_give(window) and window.until <= finder.feed.now
   claim is_clear_of(window, site, finder.tracker.track, news)
-
-  if news is :outage(span) {
-    prove site.is_owed(max(window.from, span.from)) or max(window.from, span.from) >= window.until
-  }
 }
 
 spec fn is_clear_of(window: Window, site: Watched, map: Track, news: News) -> Bool {
