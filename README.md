@@ -58,7 +58,8 @@ message just before was refused for that reason and has an earlier time, since t
 outage ends. So these bad times still get through:
 
 - One that's ahead by no more than a day, or `MaxSilence` if that's longer. True messages are then
-  late until they're within `MaxDelay` of it, and that time is lost.
+  late until they're within `MaxDelay` of it, and that time is lost. They're also about a hundred
+  times slower to refuse than to accept, and are kept in memory until the feed moves on.
 - The second of two in a row that are further ahead and rising, as from a clock that's set wrong.
   That ends the useful record, so check times against your own clock if it can happen.
 - One that's behind by no more than `MaxDelay`. Like one that's a little ahead, it's believed.
@@ -125,6 +126,11 @@ are about that record and the messages, in calls that return. They don't rule ou
 **Proved:**
 - **Setup.** The library has just the links that it was given, and watches every section of each
   site.
+- **Accepting.** `Push` refuses a message just when it's late, lacks a label, names an unknown
+  section or is too far ahead, by the rules above. A repeat that isn't late changes nothing.
+- **Order.** Accepted messages are recorded in time order. Each waits no longer than until the feed
+  is `MaxDelay` past it, or until `Finish`, and no train's message or outage is dropped while it
+  waits. The rest is about messages once they're recorded.
 - **Windows.** No window from `Collect` or `Finish` overlaps a time that's recorded as busy for its
   site, whether that was recorded before or afterward. No time is given twice.
 - **Trains.** An accepted message about a train makes each site with a section that it names busy at
@@ -133,11 +139,12 @@ are about that record and the messages, in calls that return. They don't rule ou
   last report to where the message finds it is busy for all the time between. A step that skips
   sections makes every route between its ends busy too, since the last report if that train was last
   seen at its start. For any other such step, only the moment of the step is proved.
-- **Outages.** A silence that's too long is recorded as busy for every site, when the next message
-  is accepted. So is the time between the accepted messages on each side of a refusal or an
-  interruption, and all the time since a late message's own, except up to the end of a window
-  already collected. A refused message that's ahead of the feed keeps it down until its own time,
-  up to `MaxUnseen` beyond the next accepted message.
+- **Outages.** A silence that's too long is recorded as busy for every site, along with the message
+  that ends it. So is the time from the latest message before a refusal or an interruption until the
+  next that's no earlier, and all the time since a late message's own, except up to the end of a
+  window already collected. A refused message that's ahead of the feed keeps it down until its own
+  time, if that's within `MaxDelay` or `MaxUnseen` of that next message, and otherwise for
+  `MaxUnseen`. No window is given that overlaps an outage which is still waiting to be recorded.
 - **Holding.** A window isn't given until each train on the map that could get to the site has been
   reported since it ended, and no section of the site is in doubt before its end. No accepted message
   can then reach back into it. That's also checked on every call.
@@ -148,11 +155,13 @@ are about that record and the messages, in calls that return. They don't rule ou
 
 **Only tested:**
 - That nothing is recorded as busy without a reason.
+- That ties keep the order pushed, and that an untidy feed gives exactly the reports of the tidy one.
 - That a train stays on the map, with its label and last report, until it leaves or is lost. The
   proofs about missed steps and holding cover only the trains that are on the map.
 - When a section stops being in doubt, when a train is given up as lost, and where a lost or found
   train may have been.
-- Trains that share a label, trains that turn back, and the train that a refused message tells of.
+- Trains that share a label, trains that meet or turn back, and the train that a refused or untimed
+  message tells of.
 - The runs, the trains that a window names, and all of the Go code.
 
 A simulated railway checks the windows and runs against where its trains really were. They reverse,
@@ -161,7 +170,9 @@ messages late or without a label, within the assumptions above. No window may ov
 or an outage, and a perfect feed has to give exactly the true windows and runs. With a faulty feed,
 a train with a label of its own has to have true visits, and to be one whole run if only steps were
 missed, each for less than `MaxUnseen`. A train that only a refused message tells of has to keep
-sites busy for as long as if that had been accepted.
+sites busy for as long as if that had been accepted. A feed that's shuffled within `MaxDelay` and has
+repeats has to give the same reports as the sorted one, however often it's collected, and a refusal
+has to cost the same with `MaxDelay` as without.
 
-Three days on 10,000 sections and 1,000 sites, which is 1.6 million messages, took about 12 seconds
-and 130 MB.
+Three days on 10,000 sections and 1,000 sites, which is 1.6 million messages with 1% of them a second
+late, took about 13 seconds and 140 MB.

@@ -197,13 +197,13 @@ spec fn Finder.has_recorded(self, news: News) -> Bool {
         if span.from <= at < min(span.until, @feed.now) { not site.is_owed(at) }
       }
     }
-    :refused(_) => true
+    :refused(_) => true  // Its train is only tested.
   }
 }
 
 // Records all the news that no later message can come before.
 fn Finder.record_due(edit self) {
-  claim @inbox.is_drained() and @inbox.is_later_than(old @inbox)
+  claim @inbox.is_drained() and @inbox.only_gave_out(old @inbox)
   claim @sites.has_released_as(old @sites)
 
   while @inbox.take_due() is some(news) {
@@ -396,6 +396,8 @@ export fn Finder.progress(self) -> List<Progress> {
 export fn Finder.finish(take self) -> Reports {
   spec before = old self
 
+  // It returns just what `close` does, so all of that function's claims apply.
+  claim Finder.close returned result
   claim has_no_repeats(result.windows)
 
   // No window overlaps a busy time, or any news that was still in the inbox.
@@ -424,12 +426,15 @@ export fn Finder.finish(take self) -> Reports {
   @close()
 }
 
+// No window that a site could still give overlaps news that has been recorded.
 proof fn recorded_is_clear(finder: Finder, site: Watched, window: Window, news: News) {
   require finder.has_recorded(news) and finder.sites.all.has(site)
   require site.could_give(window) and window.until <= finder.feed.now
   claim is_clear_of(window, site, finder.tracker.track, news)
 }
 
+// Whether the window keeps out of an outage, or of the moment that a message has a train in its
+// site.
 spec fn is_clear_of(window: Window, site: Watched, map: Track, news: News) -> Bool {
   match news {
     :accepted(message) => if message.event.label() is not none

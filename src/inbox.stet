@@ -70,7 +70,7 @@ pub spec fn Inbox.has_all(self, before: Inbox) -> Bool {
 }
 
 // Whether the only difference is that some news has been taken out.
-pub spec fn Inbox.is_later_than(self, before: Inbox) -> Bool {
+pub spec fn Inbox.only_gave_out(self, before: Inbox) -> Bool {
   identical(self, Inbox { ..before, queue: @queue, passed: @passed })
 }
 
@@ -194,7 +194,7 @@ pub fn Inbox.close(edit self) { @earliest = @latest }
 
 // Takes out the next news, unless a message could still be accepted that comes before it.
 pub fn Inbox.take_due(edit self) -> News? {
-  claim @is_later_than(old self)
+  claim @only_gave_out(old self)
   claim old @passed <= @passed and if result is some(:accepted(message)) { message.at == @passed }
   claim every news: News {
     if (old self).has(news) { @has(news) or result == news }
