@@ -1,7 +1,10 @@
 # Notes
 
 ## Open questions for the owner
-None.
+- Should a refused message be able to make a stay unsure? The ticket on nights has a train surely in
+  a section between two reports there, and also says that a slot is spoiled only if a train really
+  was in the site. Those clash when a refused message shows that it left in between. For now the
+  second wins, so such a slot is unknown.
 
 ## Rules that must always hold
 1. A quiet window never overlaps a time when a train was, or may have been, in any section of the
@@ -17,6 +20,9 @@ None.
 7. If nothing is refused or interrupted, a feed that's out of order within `max_delay`, or has
    repeats, gives me exactly the runs and windows of the same feed sorted and without them, however
    often I collect.
+8. A slot is called clear only if one window that I've been given covers it, and spoiled only if a
+   train really was in the site during it.
+9. A verdict is given once, and nothing that the feed says later changes it.
 
 ## Other rules
 - A step along a link is taken at its word. One that skips sections is filled in like a missed step.
@@ -62,4 +68,14 @@ None.
 - A message of an unknown kind may have told of a train in each section that it names.
 - Every window is reported, however short, as long as it has some length. It may start at the instant
   that a train leaves. In a tie, it names the last train to open it and the first to close it.
+- A train that may have turned back isn't sure between its two reports, even if the map has no way
+  for it to come back. A step from a section to itself, with no such link, skips sections.
+- A stay between two reports isn't sure if a refused message, dated within it, says that the section
+  was vacant, or that a train came into it or left it. The two reports still are. A message with no
+  usable time, or one that's too far ahead, counts as just after the latest accepted one.
+- A job has to fit the shortest night. With no nights, any job that isn't negative is valid. Go rounds
+  a job up to a whole microsecond.
+- Spare time ends where the night does, even if the window goes on.
+- A train that's relabeled during a slot is named by the first label that it surely had there.
+- The command takes a job only from `-job`, and not from its setup.
 - State is kept only in memory. After a restart, replay the feed or begin a new record.
