@@ -11,6 +11,7 @@ import ./src/checks { Checks }
 import ./src/events { Event }
 import ./src/feed { Feed, Limits }
 import ./src/inbox { Inbox, Message, News }
+import ./src/nights { Night, are_in_order, is_valid_job }
 import ./src/runs { Run }
 import ./src/sites { Site, Sites, Watched, Window, has_no_repeats }
 import ./src/strays { Strays }
@@ -26,6 +27,7 @@ pub data Setup {
 
   // When the record begins. The feed is taken to be up from then.
   start: Moment,
+  nights: List<Night> = [],
 }
 
 pub type SetupProblem =
@@ -34,6 +36,8 @@ pub type SetupProblem =
   | repeated_site(Text)
   | empty_site(Text)
   | invalid_limits
+  | invalid_nights
+  | invalid_job(Text)  // This site's job is negative, or longer than a night.
 
 // Why a message wasn't accepted.
 pub type Refusal =
@@ -102,6 +106,10 @@ export fn Finder.new(setup: Setup) -> Finder fails SetupProblem {
   }
 
   if not setup.limits.are_valid() { fail :invalid_limits }
+  if not are_in_order(setup.nights, setup.start) { fail :invalid_nights }
+  for site in setup.sites {
+    if not is_valid_job(site.job, setup.nights) { fail :invalid_job(site.name) }
+  }
 
   map = Track(setup.sections, setup.links) catch problem {
     match problem {

@@ -635,3 +635,29 @@ test "the train of a message that's far ahead counts" {
   finder.play("12; 25; 100 vacant B")
   expect finder.finish().lines() == ["B 0-10 start outage"]
 }
+
+// The one site is B, and the nights are written as in "0..100 200..300".
+fn setup_with(nights: Str, job: Duration = 60m, lines: Str = "ABCD") -> Setup {
+  Setup {
+    ..setup_of(lines, ""),
+    sites: [Site { name: "B", sections: ["B"], job }],
+    nights: nights.words().map(night => {
+      [start, end] = night.split_text("..").filter_map(it => it.to_int()) else panic("not a night")
+      Night { start: minute(start), end: minute(end) }
+    }),
+  }
+}
+
+test "nights have some length, are in order, and don't overlap or begin before the record" {
+  nights = each("50..50", "60..50", "0..100 99..200", "200..300 0..100", "-1..100")
+  expect Finder(setup_with(nights, each(0m, 60m))) fails :invalid_nights
+}
+
+test "a job is neither negative nor longer than any night" {
+  (nights, job) = each(("0..100", 101m), ("0..100", -1m), ("", -1us), ("0..200 200..300", 101m))
+  expect Finder(setup_with(nights, job)) fails :invalid_job("B")
+}
+
+test "nights may touch, a job may fill one, and there needn't be any" {
+  _ = Finder(setup_with(each("0..100 100..200", ""), 100m))
+}

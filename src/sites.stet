@@ -4,8 +4,8 @@ import ./causes { Cause }
 import ./timeline { Gap, Span, Timeline, is_in_gap }
 import ./track { Section, Track }
 
-// Sites may share sections.
-pub data Site { name: Text, sections: List<Text> }
+// Sites may share sections. One whose job is zero gets no verdicts and no best slot.
+pub data Site { name: Text, sections: List<Text>, job: Duration = 0s }
 
 pub type SiteProblem = repeated_site(Text) | empty_site(Text) | unknown_section(Text)
 

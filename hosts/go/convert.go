@@ -4,6 +4,7 @@ package quiettrack
 import "C"
 
 import (
+	"cmp"
 	"fmt"
 	"runtime"
 	"strings"
@@ -52,6 +53,7 @@ func (l *lender) setup(setup Setup) (out C.quiettrack_Setup) {
 	out.sites.data, out.sites.size = lendAll(l, setup.Sites, func(site Site) (out C.quiettrack_Site) {
 		out.name = l.text(site.Name)
 		out.sections.data, out.sections.size = lendAll(l, site.Sections, l.text)
+		out.job = jobLength(site.Job)
 		return out
 	})
 	out.limits.max_silence = C.quiettrack_Duration(setup.Limits.MaxSilence.Microseconds())
@@ -59,7 +61,17 @@ func (l *lender) setup(setup Setup) (out C.quiettrack_Setup) {
 	out.limits.max_stand = C.quiettrack_Duration(setup.Limits.MaxStand.Microseconds())
 	out.limits.max_delay = C.quiettrack_Duration(setup.Limits.MaxDelay.Microseconds())
 	out.start = C.quiettrack_Moment(setup.Start.UnixMicro())
+	out.nights.data, out.nights.size = lendAll(l, setup.Nights, func(night Night) C.quiettrack_Night {
+		return C.quiettrack_Night{
+			start: C.quiettrack_Moment(night.Start.UnixMicro()), end: C.quiettrack_Moment(night.End.UnixMicro()),
+		}
+	})
 	return out
+}
+
+// jobLength rounds away from zero, so that a job is never shortened or taken for no job.
+func jobLength(job time.Duration) C.quiettrack_Duration {
+	return C.quiettrack_Duration(job.Microseconds() + int64(cmp.Compare(job%time.Microsecond, 0)))
 }
 
 // check refuses what the library's types can't hold, since passing that would close the Finder.
@@ -234,14 +246,18 @@ func copyProgress(progress *C.quiettrack_Progress) Progress {
 }
 
 func setupError(problem *C.quiettrack_SetupProblem) error {
-	if problem.kind == C.quiettrack_SetupProblem_invalid_limits {
+	switch problem.kind {
+	case C.quiettrack_SetupProblem_invalid_limits:
 		return fmt.Errorf("%w: each limit has to be at least a microsecond", ErrSetup)
+	case C.quiettrack_SetupProblem_invalid_nights:
+		return fmt.Errorf("%w: a night is empty, or begins before the record or the last one's end", ErrSetup)
 	}
 	description := []string{
 		C.quiettrack_SetupProblem_repeated_section: "repeated section",
 		C.quiettrack_SetupProblem_unknown_section:  "unknown section",
 		C.quiettrack_SetupProblem_repeated_site:    "repeated site",
 		C.quiettrack_SetupProblem_empty_site:       "empty site",
+		C.quiettrack_SetupProblem_invalid_job:      "job is negative or longer than a night at site",
 	}[problem.kind]
 	name := copyText(payload[C.quiettrack_Text](&problem.anon0))
 	return fmt.Errorf("%w: %s %q", ErrSetup, description, name)

@@ -37,6 +37,11 @@ func New(setup Setup) (*Finder, error) {
 	if setup.Limits.MaxDelay < 0 { // The library would take less than a microsecond for zero.
 		return nil, fmt.Errorf("%w: MaxDelay is negative", ErrSetup)
 	}
+	for _, night := range setup.Nights {
+		if !isInRange(night.Start) || !isInRange(night.End) {
+			return nil, fmt.Errorf("%w: a night is out of range", ErrSetup)
+		}
+	}
 	var loan lender
 	defer loan.Unpin()
 	lent := loan.setup(setup)

@@ -12,12 +12,14 @@ import (
 
 func minute(n int) time.Time { return time.Date(2027, 1, 9, 0, n, 0, 0, time.UTC) }
 
+func night(start, end int) Night { return Night{minute(start), minute(end)} }
+
 // A train can get from A to D through B or through C. The site is B.
 func diamond() Setup {
 	return Setup{
 		Sections: []string{"A", "B", "C", "D"},
 		Links:    []Link{{"A", "B"}, {"B", "D"}, {"A", "C"}, {"C", "D"}},
-		Sites:    []Site{{"bridge", []string{"B"}}},
+		Sites:    []Site{{Name: "bridge", Sections: []string{"B"}}},
 		Limits:   Limits{MaxSilence: time.Hour, MaxUnseen: 5 * time.Minute, MaxStand: 72 * time.Hour},
 		Start:    minute(0),
 	}
@@ -277,6 +279,34 @@ func TestInvalidSetup(t *testing.T) {
 	setup.Sites[0].Name = "\xff"
 	_, err := New(setup)
 	expect(t, errors.Is(err, ErrSetup), true)
+}
+
+func TestInvalidNightsAndJobs(t *testing.T) {
+	const (
+		badNight = "a night is empty, or begins before the record or the last one's end"
+		badJob   = `job is negative or longer than a night at site "bridge"`
+	)
+	for _, test := range []struct {
+		nights []Night
+		job    time.Duration
+		want   string
+	}{
+		{[]Night{night(50, 50)}, time.Hour, badNight},
+		{[]Night{night(0, 100), night(99, 200)}, time.Hour, badNight},
+		{[]Night{night(200, 300), night(0, 100)}, time.Hour, badNight},
+		{[]Night{night(-1, 100)}, time.Hour, badNight},
+		{[]Night{{minute(0), minute(0).AddDate(300_000, 0, 0)}}, time.Hour, "a night is out of range"},
+		{[]Night{night(0, 100)}, 101 * time.Minute, badJob},
+		{[]Night{night(0, 100)}, 100*time.Minute + time.Nanosecond, badJob},
+		{[]Night{night(0, 100)}, -time.Minute, badJob},
+		{nil, -time.Nanosecond, badJob},
+	} {
+		setup := diamond()
+		setup.Nights, setup.Sites[0].Job = test.nights, test.job
+		_, err := New(setup)
+		expect(t, errors.Is(err, ErrSetup), true)
+		expect(t, fmt.Sprint(err), "invalid setup: "+test.want)
+	}
 }
 
 func TestClosed(t *testing.T) {

@@ -24,7 +24,7 @@ func network() Setup {
 			setup.Sections = append(setup.Sections, name)
 			setup.Links = append(setup.Links, Link{name, sectionName(line, (position+1)%length)})
 			if position%10 == 5 {
-				setup.Sites = append(setup.Sites, Site{name, []string{name, sectionName(line, position+1)}})
+				setup.Sites = append(setup.Sites, Site{Name: name, Sections: []string{name, sectionName(line, position+1)}})
 				setup.Links = append(setup.Links, Link{name, sectionName((line+1)%lines, position+1)})
 			}
 		}

@@ -14,7 +14,11 @@ type Setup struct {
 	Sites    []Site
 	Limits   Limits
 	Start    time.Time // When the record begins. The feed is taken to be up from then.
+	Nights   []Night   // In order. They may touch but not overlap, and don't begin before Start.
 }
+
+// Night is a time when work could be booked. It has to have some length.
+type Night struct{ Start, End time.Time }
 
 // Link lets a train step from one section straight to another. Two-way track needs one each way.
 type Link struct{ From, To string }
@@ -23,6 +27,7 @@ type Link struct{ From, To string }
 type Site struct {
 	Name     string
 	Sections []string
+	Job      time.Duration // No longer than any night. If it's zero, there are no verdicts or best slot.
 }
 
 // Limits are what the caller knows about the feed and the railway. Each has to be more than zero,
