@@ -7,7 +7,14 @@ import ./runs { Ending, Origin, Run, Visit }
 import ./track { Section, Track, is_no_later }
 
 // Where a train was or may have been, up to the present.
-pub data Mark { train: Train, section: Section, extent: Extent }
+pub data Mark {
+  train: Train,
+  section: Section,
+  extent: Extent,
+
+  // If a message has just put the train in the section, it has surely been there since this time.
+  sure_since: Moment? = none,
+}
 
 pub type Extent =
   | within(Moment)      // In the section, since this time.
@@ -424,8 +431,9 @@ fn Tracker.place(edit self, label: Str, section: Section) -> RunId {
 
   was_here = @occupant(label, section) is not none
   id = @locate(label, section)
+  has_stood = was_here and not @has_left(id, [section], @feed.now)
   if was_here { @catch_up(id, section, [section]) }  // It may have left and come back.
-  @confirm(id)
+  @confirm(id, has_stood: has_stood)
   id
 }
 
@@ -600,13 +608,15 @@ fn Tracker.begin(
 }
 
 // Records that a message has just put the train in the section where we have it. If that's a step,
-// `from` is its first section.
-fn Tracker.confirm(edit self, id: RunId, from: Section? = none) {
+// `from` is its first section. `has_stood` says that it hasn't moved since its last report.
+fn Tracker.confirm(edit self, id: RunId, from: Section? = none, has_stood: Bool = false) {
   claim @has_marked(old @trains[id].section, old @trains[id].last_seen)
   claim @trains.has(id) and @trains[id].section == old @trains[id].section
   claim @trains[id].labels == old @trains[id].labels and @trains[id].last_seen == @feed.now
 
-  @mark(id, @trains[id].section, :within(@trains[id].last_seen), :reported)
+  since = @trains[id].last_seen
+  sure_since = if has_stood { since } else { @feed.now }
+  @mark(id, @trains[id].section, :within(since), :reported, sure_since)
   edit train = @trains[id]
   train.last_seen = @feed.now
   train.gone_by = none
@@ -677,14 +687,21 @@ fn Tracker.end(edit self, id: RunId, ending: Ending) {
   @runs.push(Run { id, labels: train.labels, visits: train.past, origin: train.origin, ending })
 }
 
-fn Tracker.mark(edit self, id: RunId, section: Section, extent: Extent, evidence: Evidence) {
+fn Tracker.mark(
+  edit self,
+  id: RunId,
+  section: Section,
+  extent: Extent,
+  evidence: Evidence,
+  sure_since: Moment? = none,
+) {
   proved require section < @promised.size
   proved require if extent is :within(since) | :downstream(since) {
     @promised[section] <= since <= @feed.now
   }
 
   train = Train { run: id, label: @trains[id].label(), evidence }
-  @marks.push(Mark { train, section, extent })
+  @marks.push(Mark { train, section, extent, sure_since })
 }
 
 fn Tracked.label(self) -> Str { @labels[@labels.size - 1] }

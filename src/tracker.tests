@@ -263,3 +263,67 @@ test "a step within one section isn't a meeting" {
   tracker.step("2B02", a, a)
   expect tracker.way_to("1A01", c, Moment.epoch()) is not none
 }
+
+// Where each train has surely been since the last call, as in "T B 0-5".
+fn Tracker.sure_stays(edit self) -> List<Text> {
+  @take_marks().filter_map(mark => {
+    since = try mark.sure_since
+    "{mark.train.label} {@track.names[mark.section]} {since.seconds()}-{@feed.now.seconds()}"
+  })
+}
+
+test "a step along a link is sure in both sections, and one that skips only in its last" {
+  (from, to, stays) = each(
+    (a, b, "T A 0-5, T B 5-5"),
+    (b, c, "T B 5-5, T C 5-5"),
+    (a, c, "T C 5-5"),
+    (a, a, "T A 5-5"),
+    (a, e, "T E 5-5"),
+  )
+
+  var tracker = tracker_of("ABCD E")
+  tracker.enter("T", a)
+  expect tracker.sure_stays() == ["T A 0-0"]
+  tracker.wait_until(5)
+  tracker.step("T", from, to)
+  expect tracker.sure_stays().join(", ") == stays
+}
+
+test "a train is sure between two reports in a section, under the label that it had" {
+  var tracker = tracker_of("AB")
+  tracker.enter("T", a)
+  _ = tracker.take_marks()
+  tracker.wait_until(3)
+  tracker.relabel("T", a, "U")
+  expect tracker.sure_stays() == ["T A 0-3"]
+  tracker.wait_until(5)
+  tracker.see("U", a)
+  expect tracker.sure_stays() == ["U A 3-5"]
+  tracker.wait_until(9)
+  tracker.leave("U", a)
+  expect tracker.sure_stays() == ["U A 5-9"]
+}
+
+test "a train that may have turned back is sure only at its report" {
+  (vacant_at, stay) = each((3, "T A 5-5"), (5, "T A 0-5"))
+  var tracker = tracker_of(each("ABA", "AB"))
+  tracker.enter("T", a)
+  _ = tracker.take_marks()
+  tracker.wait_until(vacant_at)
+  tracker.vacate(a)
+  tracker.wait_until(5)
+  tracker.see("T", a)
+  expect tracker.sure_stays() == [stay]
+}
+
+test "a train that's lost, found or unfinished is sure only at its reports" {
+  var tracker = tracker_of("AB")
+  tracker.enter("T", a)
+  _ = tracker.take_marks()
+  tracker.wait_until(200)
+  tracker.see("T", a)
+  expect tracker.sure_stays() == ["T A 200-200"]
+  tracker.wait_until(205)
+  tracker.finish()
+  expect tracker.sure_stays().is_empty()
+}
