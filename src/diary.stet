@@ -1,0 +1,57 @@
+// What's known about one site on one night: when it was quiet, and when a train was surely there.
+
+import ./causes { RunId }
+import ./nights { Night }
+import ./sites { Window }
+import ./timeline { Span }
+import ./track { Section }
+
+// A time when a train was surely in a section. It may be just a moment.
+pub data Stay { run: RunId, label: Text, section: Section, from: Moment, until: Moment }
+
+pub type Outcome =
+  | fits     // Some slot lies within a window.
+  | blocked  // A train was surely in the site during every slot.
+  | unknown
+
+pub type Diary {
+  pub readonly night: Night,
+  pub readonly job: Duration,
+
+  // These are cut to the night. `quiet` has each window that's then still long enough for the job.
+  pub readonly longest: Window? = none,
+  pub readonly quiet: List<Span> = [],
+  pub readonly stays: List<Stay> = [],
+}
+
+pub fn Diary.new(night: Night, job: Duration) -> Diary {
+  require 0s < job <= night.length()
+
+  Diary { night, job }
+}
+
+// Takes a window that overlaps the night. They have to come in order, so that the earliest wins a
+// tie.
+pub fn Diary.add_window(edit self, window: Window) {
+  (from, until) = (max(window.from, @night.start), min(window.until, @night.end))
+  if until - from >= @job { @quiet.push(Span { from, until }) }
+  if @longest is some(longest) and longest.until - longest.from >= until - from { return }
+  @longest = Window { ..window, from, until }
+}
+
+pub fn Diary.add_stay(edit self, stay: Stay) { @stays.push(stay) }
+
+pub fn Diary.outcome(self) -> Outcome {
+  if not @quiet.is_empty() { :fits } else if @is_blocked() { :blocked } else { :unknown }
+}
+
+// Whether the stays leave no gap that's long enough for the job.
+fn Diary.is_blocked(self) -> Bool {
+  var free_since = @night.start
+  for stay in @stays.sorted_by(stay => stay.from) {
+    if min(stay.from, @night.end) - free_since >= @job { return false }
+    free_since = max(free_since, stay.until)
+  }
+
+  @night.end - free_since < @job
+}

@@ -1,0 +1,43 @@
+import ./causes { Cause }
+
+fn at(seconds: Int) -> Moment { Moment.from_seconds(seconds) }
+
+// The night is from second 100 to second 200.
+fn diary_of(job: Duration, windows: [(Int, Int)], stays: [(Int, Int)]) -> Diary {
+  var diary = Diary(Night { start: at(100), end: at(200) }, job)
+  for (from, until) in windows { diary.add_window(window_of(from, until)) }
+  for (from, until) in stays {
+    diary.add_stay(Stay { run: 1, label: "T", section: 0, from: at(from), until: at(until) })
+  }
+
+  diary
+}
+
+fn window_of(from: Int, until: Int) -> Window {
+  (opened_by, closed_by) = (Cause.start_of_record, Cause.outage)
+  Window { site: "B", from: at(from), until: at(until), opened_by, closed_by }
+}
+
+test "a job fits only within one window, and within the night" {
+  expect diary_of(60s, [(140, 300)], []).outcome() == :fits
+  expect diary_of(60s, [(0, 159)], []).outcome() == :unknown
+  expect diary_of(60s, [(100, 150), (150, 200)], []).outcome() == :unknown
+}
+
+test "the longest stretch is cut to the night, and is the earliest in a tie" {
+  expect diary_of(60s, [(0, 130), (140, 170), (171, 900)], []).longest == window_of(100, 130)
+  expect diary_of(60s, [(0, 130), (169, 900)], []).longest == window_of(169, 200)
+  expect diary_of(60s, [], []).longest is none
+}
+
+test "a stay that only touches a slot doesn't spoil it" {
+  expect diary_of(60s, [], [(130, 140)]).outcome() == :unknown
+  expect diary_of(60s, [], [(160, 170)]).outcome() == :unknown
+  expect diary_of(60s, [], [(180, 190), (110, 120)]).outcome() == :unknown
+  expect diary_of(60s, [], [(130, 141)]).outcome() == :blocked
+  expect diary_of(60s, [], [(159, 159)]).outcome() == :blocked
+}
+
+test "a short stay doesn't hide a long one that's around it" {
+  expect diary_of(20s, [], [(110, 111), (50, 190)]).outcome() == :blocked
+}
