@@ -5,6 +5,9 @@
 // timelines of the sites that it touches. A mark can reach into the past, so a window is held back
 // until no later message could produce one that overlaps it. A refused message can reach further
 // back than that, so it cuts whatever hasn't been given out.
+//
+// The planner is told of each window that's given out and each mark that's sure, and judges the
+// nights from those.
 
 import ./src/causes { Cause, Train }
 import ./src/checks { Checks }
@@ -12,6 +15,7 @@ import ./src/events { Event }
 import ./src/feed { Feed, Limits }
 import ./src/inbox { Inbox, Message, News }
 import ./src/nights { Night, are_in_order, is_valid_job }
+import ./src/planner { Planner, Verdict }
 import ./src/runs { Run }
 import ./src/sites { Site, Sites, Watched, Window, has_no_repeats }
 import ./src/strays { Strays }
@@ -46,8 +50,8 @@ pub type Refusal =
   | no_label
   | future(Moment)  // It's too far ahead of the latest message, whose time this is.
 
-// The runs are in the order that they ended, and the windows are by site and then by time.
-pub data Reports { runs: List<Run>, windows: List<Window> }
+// The runs are in the order that they ended. The windows and verdicts are by site and then by time.
+pub data Reports { runs: List<Run>, windows: List<Window>, verdicts: List<Verdict> = [] }
 
 // How far a site's windows have been reported, and what the rest are waiting for.
 pub data Progress { site: Text, final_until: Moment, waiting_for: Obstacle }
@@ -63,6 +67,7 @@ pub type Finder {
   checks: Checks,
   strays: Strays,
   sites: Sites,
+  planner: Planner,
 }
   claim @feed.now <= @inbox.passed and @inbox.limits == @feed.limits
   claim @tracker.feed.now == @feed.now and @tracker.feed.horizon == @feed.horizon
@@ -134,6 +139,7 @@ export fn Finder.new(setup: Setup) -> Finder fails SetupProblem {
     checks: Checks(setup.sections.size, setup.start),
     strays: Strays(),
     sites: watched,
+    planner: Planner(setup.sites, setup.nights),
   }
 }
 
@@ -289,7 +295,9 @@ fn Finder.record(edit self, at: Moment, event: Event) {
   @tracker.advance(@feed)
   @tracker.follow(event)
   spec marked = @tracker
-  @apply_all(@tracker.take_marks())
+  marks = @tracker.take_marks()
+  @planner.add_stays(marks, @sites, at)
+  @apply_all(marks)
   proof marks_reach_sites(marked, @sites, at)
   for name in event.sections() {
     section = @tracker.section(name)
@@ -335,7 +343,8 @@ export fn Finder.interrupt(edit self) {
   @record_due()
 }
 
-// Takes out the runs that have ended, and the windows that no later message can change.
+// Takes out the runs that have ended, and the windows and verdicts that no later message can
+// change.
 export fn Finder.collect(edit self) -> Reports {
   claim every window in result.windows {
     any site in @sites.all { site.gave_out(window) }
@@ -358,7 +367,9 @@ export fn Finder.collect(edit self) -> Reports {
   block_strays(edit @sites, @strays.told, @feed.now)
   times = @progress().map(site => site.final_until)
   for position, until in times { @tracker.promise(@sites.all[position].is_upstream, until) }
-  Reports { runs: @tracker.take_runs(), windows: @sites.release_each(times) }
+  windows = @sites.release_each(times)
+  @planner.add_windows(windows)
+  Reports { runs: @tracker.take_runs(), windows, verdicts: @planner.judge(@sites, times) }
 }
 
 // A refused message that's still in the inbox may be dated in a window that's about to be given
@@ -506,7 +517,8 @@ fn Finder.close(take self) -> Reports {
     }
   }
 
-  Reports { runs: @tracker.take_runs(), windows }
+  @planner.add_windows(windows)
+  Reports { runs: @tracker.take_runs(), windows, verdicts: @planner.finish(@feed.now) }
 }
 
 // Like `is_final`, but every check counts, since there's no more news to wait for.

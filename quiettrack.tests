@@ -661,3 +661,141 @@ test "a job is neither negative nor longer than any night" {
 test "nights may touch, a job may fill one, and there needn't be any" {
   _ = Finder(setup_with(each("0..100 100..200", ""), 100m))
 }
+
+// Like `play`, but "T 20..30" is a stay in B, and "down" is an interruption.
+fn Finder.play_nights(edit self, script: Str) {
+  for line in script.split(';') {
+    match line.words().list() {
+      ["down"] => @interrupt()
+      [label, times] if times.cut_text("..") is (from, some(until)) =>
+        @play("{from} {label} enters B; {until} {label} leaves B")
+      else => @play(line)
+    }
+  }
+}
+
+fn finished(setup: Setup, script: Str) -> Reports {
+  var finder = Finder(setup)
+  finder.play_nights(script)
+  finder.finish()
+}
+
+// Each verdict, as in "fits 30-100 T U", with its longest stretch.
+fn Reports.judgments(self) -> List<Text> {
+  @verdicts.map(verdict => {
+    longest = verdict.longest else return "{verdict.outcome}"
+    times = "{longest.from.seconds() / 60}-{longest.until.seconds() / 60}"
+    "{verdict.outcome} {times} {describe(longest.opened_by)} {describe(longest.closed_by)}"
+  })
+}
+
+const three_nights = "0..100 200..300 400..500"
+
+test "a night fits, is blocked, or is unknown if the feed lost it" {
+  setup = setup_with(three_nights)
+  reports = finished(setup, "T 20..30; U 245..255; 440; down; 460; 600 vacant B")
+  expect reports.judgments()
+    == ["fits 30-100 T U", "blocked 200-245 T U", "unknown 400-440 U outage"]
+  expect reports.verdicts.map(it => it.night) == setup.nights
+}
+
+test "every night may fit though no slot is clear on all of them" {
+  script = "T 10..20; U 225..230; V 280..285; W 450..451; X 460..461; 600 vacant B"
+  reports = finished(setup_with(three_nights, 40m), script)
+  expect reports.judgments() == ["fits 20-100 T U", "fits 230-280 U V", "fits 400-450 V W"]
+}
+
+test "a slot may touch a train, but not have one inside it for even a moment" {
+  (stay, verdict) = each(
+    ("30..40", "fits 40-100 T end"),
+    ("30..41", "blocked 41-100 T end"),
+    ("50..50", "blocked 0-50 start T"),
+  )
+
+  reports = finished(setup_with("0..100"), "T {stay}; 200 vacant B")
+  expect reports.judgments() == [verdict]
+}
+
+test "only a train that was surely there blocks a night" {
+  (lines, script, verdict) = each(
+    ("ABCD", "45 T enters A; 55 T leaves C", "unknown 0-45 start T?"),
+    ("ABCD", "45 T enters A; 50 T B C; 55 T leaves C", "blocked 50-100 T end"),
+    ("ABCD", "10 T enters B; down; 90 T leaves B", "blocked 0-10 start T"),
+    ("ABCD", "10 T enters B; 90 T B D; 91 T leaves D", "unknown 0-10 start T"),
+    ("ABA", "10 T enters B; 85 vacant B; 90 T leaves B", "unknown 0-10 start T"),
+    ("ABCD", "10 T enters B", "unknown 0-10 start T"),
+  )
+
+  reports = finished(setup_with("0..100", 60m, lines), "{script}; 200 vacant B")
+  expect reports.judgments() == [verdict]
+}
+
+test "a refused message's train doesn't block a night" {
+  var finder = Finder(setup_with("0..100"))
+  expect finder.play("51; 50 T enters B") fails :late(minute(51))
+  finder.play("200 vacant B")
+  reports = finder.finish()
+  expect reports.judgments() == ["unknown 0-50 start outage"]
+}
+
+test "a verdict waits for the window that's open, and then nothing changes it" {
+  var finder = Finder(setup_with("0..100"))
+  finder.play_nights("T 10..20; 150 vacant B; 200")
+  first = finder.collect()
+  expect first.lines() == ["B 0-10 start T"] and first.verdicts.is_empty()
+  finder.play_nights("U 210..211; 230")
+  second = finder.collect()
+  expect second.lines() == ["B 20-210 T U"] and second.judgments() == ["fits 20-100 T U"]
+  expect finder.play("50") fails :late(minute(230))
+  finder.play("240")
+  last = finder.finish()
+  expect last.verdicts.is_empty()
+}
+
+test "a late message counts for a night that has had no verdict" {
+  var finder = Finder(setup_with("0..100"))
+  finder.play_nights("T 10..20; 150 vacant B; 200")
+  expect finder.collect().verdicts.is_empty()
+  expect finder.play("50") fails :late(minute(200))
+  finder.play_nights("U 210..211; 230")
+  second = finder.collect()
+  expect second.lines() == ["B 20-50 T outage"]
+  expect second.judgments() == ["unknown 20-50 T outage"]
+}
+
+test "a verdict waits for a window that's held back, and for a train that stands in the site" {
+  (before, after, verdict) = each(
+    ("100 vacant B; T 110..111; 115", "125", "fits 0-100 start T"),
+    ("0 T enters B; 150", "160 T leaves B; 171", "blocked"),
+  )
+
+  var finder = Finder(setup_with("0..100"))
+  finder.play_nights(before)
+  expect finder.collect().verdicts.is_empty()
+  finder.play_nights(after)
+  expect finder.collect().judgments() == [verdict]
+}
+
+test "finishing judges each night that began before the record ended" {
+  nights = "0..70 100..200 300..400 500..600 700..800"
+  reports = finished(setup_with(nights), "T 110..130; U 310..330; 550 vacant B")
+  expect reports.judgments()
+    == ["fits 0-70 start T", "fits 130-200 T U", "fits 330-400 U end", "unknown 500-550 U end"]
+  expect finished(setup_with("0..100 100..200"), "100 vacant B").verdicts.size == 1
+}
+
+test "one window or stay counts on every night that it overlaps" {
+  setup = setup_with("0..100 100..200", 100m)
+  expect finished(setup, "200 vacant B").judgments()
+    == ["fits 0-100 start end", "fits 100-200 start end"]
+  expect finished(setup, "T 99..101; 200 vacant B").verdicts.all(it => it.outcome == :blocked)
+}
+
+test "verdicts come by site and then by night, and a site with no job gets none" {
+  var setup = setup_with("0..100 100..200")
+  setup.sites.insert(0, Site { name: "DC", sections: ["D", "C"], job: 100m })
+  setup.sites.push(Site { name: "A", sections: ["A"] })
+  reports = finished(setup, "150 T enters C; 151 T leaves C; 200 vacant B; 200 vacant D")
+  expect reports.verdicts.map(it => "{it.site} {it.outcome}")
+    == ["DC fits", "DC blocked", "B fits", "B fits"]
+}

@@ -25,7 +25,7 @@ pub type Sites {
   pub readonly all: List<Watched>,
 
   // For each section of the map, the positions of the sites that include it.
-  by_section: List<List<Size>>,
+  pub readonly by_section: List<List<Size>>,
 }
   claim every position, site in @all {
     every section in site.sections {

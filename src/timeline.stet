@@ -128,3 +128,6 @@ pub fn Timeline.release(edit self, until: Moment) -> List<Gap> {
   @released = proof_only(@released + gaps)
   gaps
 }
+
+// No gap that's yet to be released starts before this.
+pub fn Timeline.next_start(self) -> Moment { @pending.first()?.from else @open_since }
