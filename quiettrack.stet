@@ -18,6 +18,7 @@ import ./src/nights { Night, are_in_order, is_valid_job }
 import ./src/planner { Planner, Verdict }
 import ./src/runs { Run }
 import ./src/sites { Site, Sites, Watched, Window, has_no_repeats }
+import ./src/slots { BestSlot }
 import ./src/strays { Strays }
 import ./src/timeline { Span }
 import ./src/track { Link, Section, Track, leads_into }
@@ -51,7 +52,12 @@ pub type Refusal =
   | future(Moment)  // It's too far ahead of the latest message, whose time this is.
 
 // The runs are in the order that they ended. The windows and verdicts are by site and then by time.
-pub data Reports { runs: List<Run>, windows: List<Window>, verdicts: List<Verdict> = [] }
+pub data Reports {
+  runs: List<Run>,
+  windows: List<Window>,
+  verdicts: List<Verdict> = [],
+  best_slots: List<BestSlot> = [],  // Only `finish` gives these.
+}
 
 // How far a site's windows have been reported, and what the rest are waiting for.
 pub data Progress { site: Text, final_until: Moment, waiting_for: Obstacle }
@@ -410,6 +416,9 @@ export fn Finder.progress(self) -> List<Progress> {
   @sites.all.map(site => @progress_of(site, sightings))
 }
 
+// The best slot of each site that has one, over the nights whose verdicts have been given.
+export fn Finder.best_slots(self) -> List<BestSlot> { @planner.best_slots() }
+
 // Ends the record at the latest message, and returns all that hasn't been collected. Whatever is
 // still in doubt counts as occupied.
 export fn Finder.finish(take self) -> Reports {
@@ -518,7 +527,8 @@ fn Finder.close(take self) -> Reports {
   }
 
   @planner.add_windows(windows)
-  Reports { runs: @tracker.take_runs(), windows, verdicts: @planner.finish(@feed.now) }
+  verdicts = @planner.finish(@feed.now)
+  Reports { runs: @tracker.take_runs(), windows, verdicts, best_slots: @planner.best_slots() }
 }
 
 // Like `is_final`, but every check counts, since there's no more news to wait for.

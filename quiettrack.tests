@@ -689,6 +689,20 @@ fn Reports.judgments(self) -> List<Text> {
   })
 }
 
+// Each best slot, as in "30+10, clear 0 200, spoiled 400 U V, unknown". A night is named by its
+// start.
+fn summaries(slots: [BestSlot]) -> List<Text> {
+  slots.map(slot => {
+    clear = slot.clear.map(night => " {night.start.seconds() / 60}").join("")
+    unknown = slot.unknown.map(night => " {night.start.seconds() / 60}").join("")
+    spoiled = slot.spoiled
+      .map(it => " {it.night.start.seconds() / 60} {it.trains.map(train => train.label).join(" ")}")
+      .join("")
+    times = "{slot.offset.seconds() / 60}+{slot.spare.seconds() / 60}"
+    "{times}, clear{clear}, spoiled{spoiled}, unknown{unknown}"
+  })
+}
+
 const three_nights = "0..100 200..300 400..500"
 
 test "a night fits, is blocked, or is unknown if the feed lost it" {
@@ -697,23 +711,25 @@ test "a night fits, is blocked, or is unknown if the feed lost it" {
   expect reports.judgments()
     == ["fits 30-100 T U", "blocked 200-245 T U", "unknown 400-440 U outage"]
   expect reports.verdicts.map(it => it.night) == setup.nights
+  expect summaries(reports.best_slots) == ["30+10, clear 0, spoiled 200 U, unknown 400"]
 }
 
 test "every night may fit though no slot is clear on all of them" {
   script = "T 10..20; U 225..230; V 280..285; W 450..451; X 460..461; 600 vacant B"
   reports = finished(setup_with(three_nights, 40m), script)
   expect reports.judgments() == ["fits 20-100 T U", "fits 230-280 U V", "fits 400-450 V W"]
+  expect summaries(reports.best_slots) == ["30+10, clear 0 200, spoiled 400 W X, unknown"]
 }
 
 test "a slot may touch a train, but not have one inside it for even a moment" {
-  (stay, verdict) = each(
-    ("30..40", "fits 40-100 T end"),
-    ("30..41", "blocked 41-100 T end"),
-    ("50..50", "blocked 0-50 start T"),
+  (stay, verdict, best) = each(
+    ("30..40", "fits 40-100 T end", "40+0, clear 0, spoiled, unknown"),
+    ("30..41", "blocked 41-100 T end", ""),
+    ("50..50", "blocked 0-50 start T", ""),
   )
 
   reports = finished(setup_with("0..100"), "T {stay}; 200 vacant B")
-  expect reports.judgments() == [verdict]
+  expect reports.judgments() == [verdict] and summaries(reports.best_slots).join("") == best
 }
 
 test "only a train that was surely there blocks a night" {
@@ -727,7 +743,7 @@ test "only a train that was surely there blocks a night" {
   )
 
   reports = finished(setup_with("0..100", 60m, lines), "{script}; 200 vacant B")
-  expect reports.judgments() == [verdict]
+  expect reports.judgments() == [verdict] and reports.best_slots.is_empty()
 }
 
 test "a refused message's train doesn't block a night" {
@@ -735,7 +751,7 @@ test "a refused message's train doesn't block a night" {
   expect finder.play("51; 50 T enters B") fails :late(minute(51))
   finder.play("200 vacant B")
   reports = finder.finish()
-  expect reports.judgments() == ["unknown 0-50 start outage"]
+  expect reports.judgments() == ["unknown 0-50 start outage"] and reports.best_slots.is_empty()
 }
 
 test "a verdict waits for the window that's open, and then nothing changes it" {
@@ -743,13 +759,16 @@ test "a verdict waits for the window that's open, and then nothing changes it" {
   finder.play_nights("T 10..20; 150 vacant B; 200")
   first = finder.collect()
   expect first.lines() == ["B 0-10 start T"] and first.verdicts.is_empty()
+  expect finder.best_slots().is_empty()
   finder.play_nights("U 210..211; 230")
   second = finder.collect()
   expect second.lines() == ["B 20-210 T U"] and second.judgments() == ["fits 20-100 T U"]
+  best = finder.best_slots()
+  expect summaries(best) == ["20+20, clear 0, spoiled, unknown"] and second.best_slots.is_empty()
   expect finder.play("50") fails :late(minute(230))
   finder.play("240")
   last = finder.finish()
-  expect last.verdicts.is_empty()
+  expect last.verdicts.is_empty() and last.best_slots == best
 }
 
 test "a late message counts for a night that has had no verdict" {
@@ -760,7 +779,7 @@ test "a late message counts for a night that has had no verdict" {
   finder.play_nights("U 210..211; 230")
   second = finder.collect()
   expect second.lines() == ["B 20-50 T outage"]
-  expect second.judgments() == ["unknown 20-50 T outage"]
+  expect second.judgments() == ["unknown 20-50 T outage"] and finder.best_slots().is_empty()
 }
 
 test "a verdict waits for a window that's held back, and for a train that stands in the site" {
@@ -781,6 +800,7 @@ test "finishing judges each night that began before the record ended" {
   reports = finished(setup_with(nights), "T 110..130; U 310..330; 550 vacant B")
   expect reports.judgments()
     == ["fits 0-70 start T", "fits 130-200 T U", "fits 330-400 U end", "unknown 500-550 U end"]
+  expect summaries(reports.best_slots) == ["30+10, clear 100 300, spoiled, unknown 0 500"]
   expect finished(setup_with("0..100 100..200"), "100 vacant B").verdicts.size == 1
 }
 
@@ -798,4 +818,26 @@ test "verdicts come by site and then by night, and a site with no job gets none"
   reports = finished(setup, "150 T enters C; 151 T leaves C; 200 vacant B; 200 vacant D")
   expect reports.verdicts.map(it => "{it.site} {it.outcome}")
     == ["DC fits", "DC blocked", "B fits", "B fits"]
+  expect reports.best_slots.map(it => it.site) == ["DC", "B"]
+}
+
+test "the best slot leaves out a night that has windows but no verdict yet" {
+  var finder = Finder(setup_with("0..100 100..200"))
+  finder.play_nights("T 30..31; U 170..171; 190")
+  expect finder.collect().lines() == ["B 0-30 start T", "B 31-170 T U"]
+  expect summaries(finder.best_slots()) == ["31+9, clear 0, spoiled, unknown"]
+}
+
+test "a slot that overruns a short night is unknown on it, even if a train was there" {
+  reports = finished(setup_with("0..70 100..200"), "T 35..36; U 110..130; 300 vacant B")
+  expect summaries(reports.best_slots) == ["30+10, clear 100, spoiled, unknown 0"]
+}
+
+test "a spoiled night names each train once, in order of run, by a label that it had in the slot" {
+  var finder = Finder(setup_with("0..100 100..200"))
+  finder.play_nights("S 0..20; 101 T enters A; 110 U enters B; 120 U in B becomes V; 125 V in B")
+  finder.play_nights("130 V leaves B; 140 T A B; 150 T in B becomes W; 160 W leaves B; X 180..181")
+  reports = finder.finish()
+  expect summaries(reports.best_slots) == ["20+20, clear 0, spoiled 100 T V, unknown"]
+  expect reports.best_slots[0].spoiled[0].trains.map(train => train.run) == [2, 3]
 }

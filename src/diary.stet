@@ -1,6 +1,6 @@
 // What's known about one site on one night: when it was quiet, and when a train was surely there.
 
-import ./causes { RunId }
+import ./causes { RunId, Train }
 import ./nights { Night }
 import ./sites { Window }
 import ./timeline { Span }
@@ -54,4 +54,25 @@ fn Diary.is_blocked(self) -> Bool {
   }
 
   @night.end - free_since < @job
+}
+
+// How much longer the slot that begins this long into the night could run. It's none unless the
+// slot is clear.
+pub fn Diary.spare_at(self, offset: Duration) -> Duration? {
+  span = try @quiet.first_where(span => {
+    span.from - @night.start <= offset and offset + @job <= span.until - @night.start
+  })
+
+  span.until - @night.start - (offset + @job)
+}
+
+// The trains that spoil that slot, in order of run. None does if it overruns the night.
+pub fn Diary.trains_at(self, offset: Duration) -> List<Train> {
+  if offset + @job > @night.length() { return [] }
+  var trains = @stays
+    .filter(stay => stay.from - @night.start < offset + @job and offset < stay.until - @night.start)
+    .map(stay => Train { run: stay.run, label: stay.label, evidence: :reported })
+  trains.sort_by(train => train.run)
+  trains.dedup_by(train => train.run)
+  trains
 }

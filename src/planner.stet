@@ -3,6 +3,7 @@
 import ./diary { Diary, Outcome, Stay }
 import ./nights { Night }
 import ./sites { Site, Sites, Window }
+import ./slots { BestSlot, best_slot }
 import ./tracker { Mark }
 
 // `longest` is the night's longest quiet stretch, which is a window that's cut to the night.
@@ -69,6 +70,10 @@ pub fn Planner.finish(edit self, end: Moment) -> List<Verdict> {
   }
 
   verdicts
+}
+
+pub fn Planner.best_slots(self) -> List<BestSlot> {
+  @plans.filter_map((site, plan) => best_slot(site, plan.diaries[..plan.judged]))
 }
 
 fn Plan.add_stay(edit self, stay: Stay) {
