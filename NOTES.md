@@ -1,10 +1,11 @@
 # Notes
 
 ## Open questions for the owner
-- Should a refused message be able to make a stay unsure? The ticket on nights has a train surely in
-  a section between two reports there, and also says that a slot is spoiled only if a train really
-  was in the site. Those clash when a refused message shows that it left in between. For now the
-  second wins, so such a slot is unknown.
+- Is it right that two more things make a stay unsure? The ticket on nights has a train surely in a
+  section between two reports there, but also says that a slot is spoiled only if a train really was
+  in the site. Those clash if a refused message shows that it left in between, or if a report
+  elsewhere, of a label that several trains share, may have been its own. For now rule 8 wins, so
+  such a stay spoils nothing but the moments of its two reports.
 
 ## Rules that must always hold
 1. A quiet window never overlaps a time when a train was, or may have been, in any section of the
@@ -70,6 +71,8 @@
   that a train leaves. In a tie, it names the last train to open it and the first to close it.
 - A train that may have turned back isn't sure between its two reports, even if the map has no way
   for it to come back. A step from a section to itself, with no such link, skips sections.
+- If a train is found where others with its label could have got, they may all be mixed up. Each of
+  those on the map isn't sure until its next report, and that report does the same to the rest.
 - A stay between two reports isn't sure if a refused message, dated within it, says that the section
   was vacant, or that a train came into it or left it. The two reports still are. A message with no
   usable time, or one that's too far ahead, counts as just after the latest accepted one.

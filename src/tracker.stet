@@ -49,6 +49,9 @@ type Tracked {
   // twice, and a meeting on the first part counts for both.
   has_turned: Bool = false,
 
+  // Whether it may have been mixed up with another train that has its label.
+  is_mixed_up: Bool = false,
+
   // The train is given up as lost when the feed's horizon passes this.
   deadline: Moment,
 }
@@ -431,7 +434,7 @@ fn Tracker.place(edit self, label: Str, section: Section) -> RunId {
 
   was_here = @occupant(label, section) is not none
   id = @locate(label, section)
-  has_stood = was_here and not @has_left(id, [section], @feed.now)
+  has_stood = was_here and not @has_left(id, [section], @feed.now) and not @trains[id].is_mixed_up
   if was_here { @catch_up(id, section, [section]) }  // It may have left and come back.
   @confirm(id, has_stood: has_stood)
   id
@@ -573,9 +576,18 @@ fn Tracker.discover(edit self, label: Str, section: Section) -> RunId {
   claim @trains[result].last_seen == @feed.horizon
   claim any mark in @marks { mark.section == section and mark.extent == :upstream }
 
+  is_mixed_up = @could_be_known(label, section)
   id = @begin(label, section, :found, @feed.horizon)
+  @trains[id].is_mixed_up = is_mixed_up
   @mark(id, section, :upstream, :possible)
   id
+}
+
+// Whether any train on the map with this label could have got to the section.
+fn Tracker.could_be_known(self, label: Str, to: Section) -> Bool {
+  @trains.any((_, train) => {
+    train.label() == label and @track.on_any_route(train.section, to).has(to)
+  })
 }
 
 fn Tracker.begin(
@@ -617,6 +629,7 @@ fn Tracker.confirm(edit self, id: RunId, from: Section? = none, has_stood: Bool 
   since = @trains[id].last_seen
   sure_since = if has_stood { since } else { @feed.now }
   @mark(id, @trains[id].section, :within(since), :reported, sure_since)
+  if @trains[id].is_mixed_up { @mix_up_namesakes(id) }
   edit train = @trains[id]
   train.last_seen = @feed.now
   train.gone_by = none
@@ -625,6 +638,15 @@ fn Tracker.confirm(edit self, id: RunId, from: Section? = none, has_stood: Bool 
   train.deadline = @feed.now + @feed.limits.max_stand
   @next_deadline = min(@next_deadline, train.deadline)
   @displace(train.section, id, from)
+}
+
+// A report that was taken for this train's may have been of any other with its label. So it's those
+// that may no longer be where we have them.
+fn Tracker.mix_up_namesakes(edit self, id: RunId) {
+  label = copy @trains[id].label()
+  for other, edit train in @trains {
+    if train.label() == label { train.is_mixed_up = other != id }
+  }
 }
 
 // The trains that came into this section before `by` have gone, so they should be reported soon.

@@ -327,3 +327,34 @@ test "a train that's lost, found or unfinished is sure only at its reports" {
   tracker.finish()
   expect tracker.sure_stays().is_empty()
 }
+
+test "a train isn't sure to have stood if a report in between may have been its own" {
+  var tracker = tracker_of("ABCB D")
+  for section in [a, b] { tracker.enter("T", section) }
+  tracker.enter("U", d)
+  tracker.wait_until(3)
+  tracker.see("T", c)
+  _ = tracker.take_marks()
+  tracker.wait_until(5)
+  tracker.see("T", b)
+  tracker.see("U", d)
+  expect tracker.sure_stays() == ["T B 5-5", "U D 0-5"]
+  tracker.wait_until(7)
+  tracker.see("T", b)
+  expect tracker.sure_stays() == ["T B 5-7"]
+
+  // Those reports in B may have been of the train that was found in C.
+  tracker.see("T", c)
+  expect tracker.sure_stays() == ["T C 7-7"]
+}
+
+test "a train is sure though another with its label enters, or is found where it can't get" {
+  var tracker = tracker_of("ABC")
+  tracker.enter("T", b)
+  tracker.wait_until(3)
+  if each(true, false) { tracker.enter("T", c) } else { tracker.see("T", a) }
+  _ = tracker.take_marks()
+  tracker.wait_until(5)
+  tracker.see("T", b)
+  expect tracker.sure_stays() == ["T B 0-5"]
+}
