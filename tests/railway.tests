@@ -5,6 +5,7 @@ import random { Rng }
 import /src/events { Event, Position, Relabeling, Step }
 import /src/feed { Limits }
 import /src/maps { sections_of }
+import /src/nights { Night }
 import /src/sites { Site }
 import /src/track { Link }
 import /quiettrack { Setup }
@@ -102,6 +103,7 @@ pub fn Railway.run(seed: u64, faults: Faults) -> Railway {
   var rng = random.new(seed)
   var setup = random_setup(edit rng)
   setup.limits.max_delay = faults.max_delay * 1s
+  add_nights(edit setup, seed)
   var railway = Railway { setup, rng, faults }
   if faults.loss_percent > 0 { railway.add_train(is_missed: true) }
   for tick in 1..last_tick {
@@ -136,6 +138,18 @@ pub fn random_setup(edit rng: Rng) -> Setup {
   }
 
   Setup { sections, links, sites, limits, start: Moment.epoch() }
+}
+
+// The nights differ in length, some touch, and the last ones may run past the end of the record.
+fn add_nights(edit setup: Setup, seed: u64) {
+  var rng = random.new(~seed), end = setup.start
+  while end.seconds() <= last_tick {
+    start = end + rng.below(3) * 5s
+    end = start + 12s + rng.below(20) * 1s
+    setup.nights.push(Night { start, end })
+  }
+
+  for edit site in setup.sites { site.job = rng.below(13) * 1s }
 }
 
 fn Railway.is_up(self) -> Bool { @now >= @up_since }

@@ -19,7 +19,12 @@ pub fn replay(world: Railway, collect_every: Int) -> Reports {
 
   batches.push(finder.finish())
   windows = batches.flat_map(batch => batch.windows).sorted_by(window => window.site[..])
-  Reports { runs: batches.flat_map(batch => batch.runs), windows }
+  Reports {
+    runs: batches.flat_map(batch => batch.runs),
+    windows,
+    verdicts: batches.flat_map(batch => batch.verdicts).sorted_by(verdict => verdict.site[..]),
+    best_slots: batches.flat_map(batch => batch.best_slots),
+  }
 }
 
 pub fn overlaps(window: Window, from: Int, until: Int) -> Bool {
@@ -27,7 +32,7 @@ pub fn overlaps(window: Window, from: Int, until: Int) -> Bool {
 }
 
 // A site's name is its sections.
-fn is_in_site(stay: Stay, site: Str) -> Bool { site.contains(stay.section) }
+pub fn is_in_site(stay: Stay, site: Str) -> Bool { site.contains(stay.section) }
 
 fn expect_safe_windows(world: Railway) {
   for window in replay(world, 1).windows {
@@ -39,7 +44,7 @@ fn expect_safe_windows(world: Railway) {
   }
 }
 
-fn any_faults() -> Faults {
+pub fn any_faults() -> Faults {
   (refusal_percent, max_delay) = each((0, 0), (5, 0), (5, 10))
   Faults { loss_percent: each(0, 3, 15, 50), refusal_percent, longest_delay: 20, max_delay }
 }
