@@ -11,6 +11,7 @@
 
 import ./src/causes { Cause, Train }
 import ./src/checks { Checks }
+import ./src/diary { Handover }
 import ./src/events { Event }
 import ./src/feed { Feed, Limits }
 import ./src/inbox { Inbox, Message, News }
@@ -192,6 +193,7 @@ export fn Finder.push(edit self, at: Moment, event: Event) fails Refusal {
   claim if fails and at > @inbox.latest { @inbox.ahead == old @inbox.ahead + [at] }
 
   if @refusal(at, event) is some(reason) {
+    @add_handovers(if @inbox.is_too_far_ahead(at) { none } else { at }, event)
     @inbox.refuse(Message { at, event }, is_leap: reason is :future(_))
     @record_due()
     fail reason
@@ -337,6 +339,7 @@ fn Finder.block_since(edit self, since: Moment) {
 export fn Finder.push_untimed(edit self, event: Event) {
   claim @inbox.is_down and @inbox.latest == old @inbox.latest and @inbox.ahead == old @inbox.ahead
 
+  @add_handovers(none, event)
   @inbox.refuse(Message { at: @inbox.latest, event })
   @record_due()
 }
@@ -578,6 +581,38 @@ fn Finder.refusal(self, at: Moment, event: Event) -> Refusal? {
 // The sections that a refused message names, apart from any that aren't on the map.
 fn Finder.known_sections(self, event: Event) -> List<Section> {
   event.sections().filter_map(name => @tracker.track.find(name))
+}
+
+// A refused message makes nothing sure, but it can show that a train didn't stay between its
+// reports. If it has no believable time, it comes just after the latest accepted one.
+fn Finder.add_handovers(edit self, at: Moment?, event: Event) {
+  claim identical(self, Finder { ..old self, planner: @planner })
+
+  (after, before) = if at is some(time) {
+    (time, time - 1us)
+  } else {
+    (@inbox.latest, @inbox.latest)
+  }
+
+  match event {
+    :enter(train) => @add_handover(train.section, before)
+    :leave(train) => @add_handover(train.section, after)
+    :vacant(name) => @add_handover(name, after)
+    :step(step) => {
+      @add_handover(step.to, before)
+
+      // One that skips sections doesn't say when its train left the first.
+      if @known_sections(event) is [from, to] and @tracker.track.has_link(from, to) {
+        @add_handover(step.from, after)
+      }
+    }
+    :seen(_) | :relabel(_) | :heartbeat => {}
+  }
+}
+
+fn Finder.add_handover(edit self, name: Str, at: Moment) {
+  section = @tracker.track.find(name) else return
+  @planner.add_handover(Handover { section, at }, @sites)
 }
 
 // Remembers where a refused message's train was left.

@@ -1,4 +1,5 @@
 import ./src/causes { Evidence }
+import ./src/diary { Outcome }
 import ./src/events { Position, Relabeling, Step }
 import ./src/maps { links_of, sections_of }
 
@@ -840,4 +841,54 @@ test "a spoiled night names each train once, in order of run, by a label that it
   reports = finder.finish()
   expect summaries(reports.best_slots) == ["20+20, clear 0, spoiled 100 T V, unknown"]
   expect reports.best_slots[0].spoiled[0].trains.map(train => train.run) == [2, 3]
+}
+
+test "a stay isn't sure if a refused message shows that it was broken, whenever that comes" {
+  (news, outcome) = each(
+    ("20 T B A", Outcome.unknown),
+    ("10 T B A", :unknown),
+    ("90 T A B", :unknown),
+    ("80 T enters B", :unknown),
+    ("20 T leaves B", :unknown),
+    ("20 vacant B", :unknown),
+    ("10 T A B", :blocked),
+    ("90 T leaves B", :blocked),
+    ("20 T in B", :blocked),
+    ("20 U B D", :blocked),
+    ("20 U C D", :blocked),
+    ("5 U leaves B", :blocked),
+  )
+
+  // It's refused for having no label if it's in order, and otherwise for being late.
+  var finder = Finder(setup_with("0..100", 60m, "ABCD BA"))
+  finder.play("10 T enters B")
+  words = news.words().list()
+  if each(true, false) and words[1] != "vacant" {
+    at = minute(words[0].to_int() else panic("not a time"))
+    expect finder.push(at, event_of([""] + words[2..])) fails _
+    finder.play("90")
+    expect finder.collect().verdicts.is_empty()
+    finder.play("90 T leaves B")
+  } else {
+    finder.play("90 T leaves B; 95")
+    expect finder.play(news) fails :late(_)
+  }
+
+  finder.play("200 vacant B")
+  expect finder.finish().verdicts.map(it => it.outcome) == [outcome]
+}
+
+test "a message with no believable time breaks the stay that's under way, but not its reports" {
+  (job, outcome) = each((60m, Outcome.unknown), (100m, Outcome.blocked))
+  var finder = Finder(setup_with("0..100", job, "ABA"))
+  finder.play("10 T enters B")
+  step = event_of(["T", "A", "B"])
+  if each(true, false) {
+    finder.push_untimed(step)
+  } else {
+    expect finder.push(minute(9000), step) fails _
+  }
+
+  finder.play("90 T leaves B; 200 vacant B")
+  expect finder.finish().verdicts.map(it => it.outcome) == [outcome]
 }

@@ -9,6 +9,14 @@ import ./track { Section }
 // A time when a train was surely in a section. It may be just a moment.
 pub data Stay { run: RunId, label: Text, section: Section, from: Moment, until: Moment }
 
+// A section was empty, or changed hands, between this moment and the next microsecond.
+pub data Handover { section: Section, at: Moment }
+
+// Shrinks the stay to its last report, if the train can't have stood there for all of it.
+pub fn Stay.allow_for(edit self, handover: Handover) {
+  if @section == handover.section and @from <= handover.at < @until { @from = @until }
+}
+
 pub type Outcome =
   | fits     // Some slot lies within a window.
   | blocked  // A train was surely in the site during every slot.
@@ -40,6 +48,10 @@ pub fn Diary.add_window(edit self, window: Window) {
 }
 
 pub fn Diary.add_stay(edit self, stay: Stay) { @stays.push(stay) }
+
+pub fn Diary.allow_for(edit self, handover: Handover) {
+  for edit stay in @stays { stay.allow_for(handover) }
+}
 
 pub fn Diary.outcome(self) -> Outcome {
   if not @quiet.is_empty() { :fits } else if @is_blocked() { :blocked } else { :unknown }

@@ -1,6 +1,6 @@
 // Keeps a diary of each night for each site that has a job, and gives each night's verdict once.
 
-import ./diary { Diary, Outcome, Stay }
+import ./diary { Diary, Handover, Outcome, Stay }
 import ./nights { Night }
 import ./sites { Site, Sites, Window }
 import ./slots { BestSlot, best_slot }
@@ -17,6 +17,9 @@ type Plan {
 
   // How many of the nights have had their verdicts.
   judged: Size = 0,
+
+  // These are kept for the stays that are still under way.
+  handovers: List<Handover> = [],
 }
 
 pub fn Planner.new(sites: [Site], nights: [Night]) -> Planner {
@@ -42,6 +45,16 @@ pub fn Planner.add_stays(edit self, marks: [Mark], sites: Sites, now: Moment) {
   }
 }
 
+// Notes one that only a refused message told of. It may come before or after the stay that it
+// breaks.
+pub fn Planner.add_handover(edit self, handover: Handover, sites: Sites) {
+  for position in sites.by_section[handover.section] {
+    edit plan = @plans.get(sites.all[position].name) else continue
+    for edit diary in plan.diaries[plan.judged..] { diary.allow_for(handover) }
+    plan.handovers.push(handover)
+  }
+}
+
 // Notes the windows that are being given out.
 pub fn Planner.add_windows(edit self, windows: [Window]) {
   for window in windows {
@@ -55,6 +68,7 @@ pub fn Planner.judge(edit self, sites: Sites, times: [Moment]) -> List<Verdict> 
   var verdicts = List<Verdict>()
   for position, site in sites.all {
     edit plan = @plans.get(site.name) else continue
+    plan.handovers.retain(handover => handover.at >= times[position])
     until = min(times[position], site.timeline.next_start())
     verdicts.append(plan.judge(site.name, night => night.end <= until))
   }
@@ -76,7 +90,8 @@ pub fn Planner.best_slots(self) -> List<BestSlot> {
   @plans.filter_map((site, plan) => best_slot(site, plan.diaries[..plan.judged]))
 }
 
-fn Plan.add_stay(edit self, stay: Stay) {
+fn Plan.add_stay(edit self, take stay: Stay) {
+  for handover in @handovers { stay.allow_for(handover) }
   for i in @first_after(stay.from)..@diaries.size {
     if @diaries[i].night.start >= stay.until { break }
     @diaries[i].add_stay(stay)

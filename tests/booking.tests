@@ -51,11 +51,15 @@ fn best_of(nights: [Night], job: Duration, windows: [Window]) -> (Int, Int, List
   (offset, spare, clear)
 }
 
+// The library assumes that a train's messages with one time come in the order that they happened.
+fn has_true_ties(world: Railway) -> Bool { world.misordered.is_empty() }
+
 // With a perfect feed, all that's true is sure too.
 fn expect_true_site(world: Railway, reports: Reports, site: Site, is_perfect: Bool) {
   nights = world.setup.nights.filter(it => site.job > 0s and it.start.seconds() < last_tick)
   windows = reports.windows.filter(it => it.site == site.name)
   stays = world.stays.filter(stay => is_in_site(stay, site.name))
+  can_be_sure = has_true_ties(world)
   verdicts = reports.verdicts.filter(it => it.site == site.name)
   expect verdicts.map(it => it.night) == nights
   for verdict in verdicts {
@@ -63,7 +67,9 @@ fn expect_true_site(world: Railway, reports: Reports, site: Site, is_perfect: Bo
     expect (verdict.outcome == :fits) == slots.any(slot => is_clear(slot, verdict.night, windows))
     expect verdict.longest == longest_of(verdict.night, windows)
     is_blocked = slots.all(slot => stays.any(stay => is_during(stay, slot)))
-    if is_perfect or not is_blocked { expect (verdict.outcome == :blocked) == is_blocked }
+    if is_perfect or (can_be_sure and not is_blocked) {
+      expect (verdict.outcome == :blocked) == is_blocked
+    }
   }
 
   best = reports.best_slots.first_where(it => it.site == site.name)
@@ -72,7 +78,7 @@ fn expect_true_site(world: Railway, reports: Reports, site: Site, is_perfect: Bo
   if best is some(slot) {
     listed = slot.clear + slot.spoiled.map(it => it.night) + slot.unknown
     expect listed.sorted_by(night => night.start) == nights
-    expect_true_trains(slot, site.job, stays, is_perfect)
+    if can_be_sure { expect_true_trains(slot, site.job, stays, is_perfect) }
   }
 }
 
@@ -152,9 +158,7 @@ test "a verdict comes with the first collection that has all of the night's wind
 // Each tick is a night that the job fills, so its verdict shows whether any train is sure then.
 fn expect_true_ticks(seed: Int, faults: Faults) {
   var world = Railway.run(u64(seed), faults)
-
-  // The library assumes that a train's messages with one time come in the order that they happened.
-  if not world.misordered.is_empty() { return }
+  if not has_true_ties(world) { return }
   world.setup.nights = List.filled_by(last_tick, tick => {
     Night { start: Moment.from_seconds(tick), end: Moment.from_seconds(tick + 1) }
   })
@@ -172,5 +176,14 @@ test "a train really was there at every tick that's called blocked" {
   for seed in 0..1400 {
     loss_percent = [3, 15, 50][seed % 3]
     expect_true_ticks(seed, Faults { loss_percent })
+  }
+}
+
+test "and so it was when a refused message is the only news that it left and came back" {
+  set_time_limit(120s)
+  max_delay = each(0, 3)
+  for seed in 0..400 {
+    faults = Faults { loss_percent: [3, 15][seed % 2], hidden_refusal_percent: 80, max_delay }
+    expect_true_ticks(seed, faults)
   }
 }

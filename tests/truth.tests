@@ -1,7 +1,6 @@
 // Compares the library's reports with what really happened on a simulated railway.
 
 import /quiettrack { Finder, Reports }
-import /src/causes { Cause }
 import /src/runs { Run, Visit }
 import /src/sites { Site, Window }
 import ./railway { Faults, Railway, Stay, last_tick, shared_label }
