@@ -170,6 +170,11 @@ var (
 		C.quiettrack_Cause_start_of_record: StartOfRecord,
 		C.quiettrack_Cause_end_of_record:   EndOfRecord,
 	}
+	outcomes = []Outcome{
+		C.quiettrack_Outcome_fits:    Fits,
+		C.quiettrack_Outcome_blocked: Blocked,
+		C.quiettrack_Outcome_unknown: Unknown,
+	}
 )
 
 func copyAll[From, To any](data *From, size C.size_t, convert func(*From) To) []To {
@@ -181,11 +186,24 @@ func copyAll[From, To any](data *From, size C.size_t, convert func(*From) To) []
 	return copies
 }
 
+// copyAny is like copyAll, but gives nil for an empty list.
+func copyAny[From, To any](data *From, size C.size_t, convert func(*From) To) []To {
+	if size == 0 {
+		return nil
+	}
+	return copyAll(data, size, convert)
+}
+
 func copyText(text *C.quiettrack_Text) string {
 	return string(unsafe.Slice((*byte)(unsafe.Pointer(text.data)), text.size))
 }
 
 func copyTime(at C.quiettrack_Moment) time.Time { return time.UnixMicro(int64(at)).UTC() }
+
+// The library's durations can be longer than Go's. Sub then gives the longest that Go has.
+func copyDuration(length C.quiettrack_Duration) time.Duration {
+	return time.UnixMicro(int64(length)).Sub(time.UnixMicro(0))
+}
 
 func copyTrain(train *C.quiettrack_Train) Train {
 	return Train{int64(train.run), copyText(&train.label), evidences[train.evidence]}
@@ -228,10 +246,40 @@ func copyWindow(window *C.quiettrack_Window) Window {
 	}
 }
 
+func copyNight(night *C.quiettrack_Night) Night {
+	return Night{copyTime(night.start), copyTime(night.end)}
+}
+
+func copyVerdict(verdict *C.quiettrack_Verdict) Verdict {
+	out := Verdict{Site: copyText(&verdict.site), Night: copyNight(&verdict.night), Outcome: outcomes[verdict.outcome]}
+	if verdict.longest.is_some {
+		longest := copyWindow(&verdict.longest.value)
+		out.Longest = &longest
+	}
+	return out
+}
+
+func copySpoiledNight(spoiled *C.quiettrack_SpoiledNight) SpoiledNight {
+	return SpoiledNight{copyNight(&spoiled.night), copyAll(spoiled.trains.data, spoiled.trains.size, copyTrain)}
+}
+
+func copyBestSlot(slot *C.quiettrack_BestSlot) BestSlot {
+	return BestSlot{
+		Site:    copyText(&slot.site),
+		Offset:  copyDuration(slot.offset),
+		Spare:   copyDuration(slot.spare),
+		Clear:   copyAny(slot.clear.data, slot.clear.size, copyNight),
+		Spoiled: copyAny(slot.spoiled.data, slot.spoiled.size, copySpoiledNight),
+		Unknown: copyAny(slot.unknown.data, slot.unknown.size, copyNight),
+	}
+}
+
 func copyReports(reports *C.quiettrack_Reports) Reports {
 	return Reports{
-		Runs:    copyAll(reports.runs.data, reports.runs.size, copyRun),
-		Windows: copyAll(reports.windows.data, reports.windows.size, copyWindow),
+		Runs:      copyAll(reports.runs.data, reports.runs.size, copyRun),
+		Windows:   copyAll(reports.windows.data, reports.windows.size, copyWindow),
+		Verdicts:  copyAny(reports.verdicts.data, reports.verdicts.size, copyVerdict),
+		BestSlots: copyAny(reports.best_slots.data, reports.best_slots.size, copyBestSlot),
 	}
 }
 

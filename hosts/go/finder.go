@@ -130,8 +130,8 @@ func (f *Finder) Interrupt() error {
 	})
 }
 
-// Collect takes out the runs that have ended, and the windows that no later message can change. Like
-// Progress, it leaves a message out until the feed is MaxDelay past it.
+// Collect takes out the runs that have ended, and the windows and verdicts that no later message can
+// change. Like Progress, it leaves a message out until the feed is MaxDelay past it.
 func (f *Finder) Collect() (reports Reports, err error) {
 	err = f.call(func(heap *C.quiettrack_Heap, finder *C.quiettrack_Finder) C.quiettrack_TryStatus {
 		var result C.quiettrack_Reports
@@ -157,8 +157,22 @@ func (f *Finder) Progress() (sites []Progress, err error) {
 	return sites, err
 }
 
-// Finish ends the record at the latest message, returns all that hasn't been collected, and closes
-// the Finder. Whatever is still in doubt counts as occupied.
+// BestSlots gives each site's best slot, over the nights whose verdicts have been collected. It
+// leaves out a site that has no job, or no slot that's ever clear.
+func (f *Finder) BestSlots() (slots []BestSlot, err error) {
+	err = f.call(func(heap *C.quiettrack_Heap, finder *C.quiettrack_Finder) C.quiettrack_TryStatus {
+		var result C.quiettrack_BestSlotList
+		if status := C.quiettrack_try_Finder_best_slots(heap, finder, &result); status != C.quiettrack_RETURNED {
+			return status
+		}
+		slots = copyAny(result.data, result.size, copyBestSlot)
+		return C.quiettrack_try_drop_BestSlotList(heap, &result)
+	})
+	return slots, err
+}
+
+// Finish ends the record at the latest message, returns all that hasn't been collected along with the
+// best slots, and closes the Finder. Whatever is still in doubt counts as occupied.
 func (f *Finder) Finish() (reports Reports, err error) {
 	err = f.call(func(heap *C.quiettrack_Heap, finder *C.quiettrack_Finder) C.quiettrack_TryStatus {
 		var result C.quiettrack_Reports

@@ -92,6 +92,39 @@ func TestRunsAndWindows(t *testing.T) {
 	})
 }
 
+func TestVerdictsAndBestSlots(t *testing.T) {
+	setup := diamond()
+	setup.Limits.MaxSilence = 24 * time.Hour
+	setup.Nights = []Night{night(0, 100), night(200, 300), night(400, 500)}
+	setup.Sites[0].Job = time.Hour
+	finder := must(New(setup))
+	defer finder.Close()
+	expect(t, must(finder.BestSlots()), nil)
+
+	push(t, finder,
+		Message{At: minute(20), Kind: Enter, Label: "T", Section: "B"},
+		Message{At: minute(30), Kind: Leave, Label: "T", Section: "B"},
+		Message{At: minute(245), Kind: Enter, Label: "U", Section: "B"},
+		Message{At: minute(255), Kind: Leave, Label: "U", Section: "B"},
+		Message{At: minute(390), Kind: Heartbeat},
+	)
+	first, second := Cause{ByTrain, Train{1, "T", Reported}}, Cause{ByTrain, Train{2, "U", Reported}}
+	expect(t, must(finder.Collect()).Verdicts,
+		[]Verdict{{"bridge", night(0, 100), Fits, &Window{"bridge", minute(30), minute(100), first, second}}})
+	best := BestSlot{Site: "bridge", Offset: 30 * time.Minute, Spare: 10 * time.Minute, Clear: setup.Nights[:1]}
+	expect(t, must(finder.BestSlots()), []BestSlot{best})
+
+	expect(t, finder.Interrupt(), nil)
+	push(t, finder, Message{At: minute(600), Kind: Vacant, Section: "B"})
+	reports := must(finder.Finish())
+	expect(t, reports.Verdicts, []Verdict{
+		{"bridge", night(200, 300), Blocked, &Window{"bridge", minute(200), minute(245), first, second}},
+		{"bridge", night(400, 500), Unknown, nil},
+	})
+	best.Spoiled, best.Unknown = []SpoiledNight{{night(200, 300), []Train{second.Train}}}, setup.Nights[2:]
+	expect(t, reports.BestSlots, []BestSlot{best})
+}
+
 func TestProgress(t *testing.T) {
 	finder := open(t, Message{At: minute(1), Kind: Enter, Label: "5S01", Section: "A"})
 	expect(t, must(finder.Progress()), []Progress{{Site: "bridge", FinalUntil: minute(0), Section: "B"}})
@@ -313,6 +346,8 @@ func TestClosed(t *testing.T) {
 	finder := open(t)
 	must(finder.Finish())
 	_, err := finder.Collect()
+	expect(t, errors.Is(err, ErrClosed), true)
+	_, err = finder.BestSlots()
 	expect(t, errors.Is(err, ErrClosed), true)
 	expect(t, errors.Is(finder.Push(Message{At: minute(1), Kind: Heartbeat}), ErrClosed), true)
 }

@@ -4,4 +4,5 @@
 // each file that uses one, and then refuses the package.
 #undef quiettrack_Text
 #undef quiettrack_ProgressList
+#undef quiettrack_BestSlotList
 #undef quiettrack_FinderTaken

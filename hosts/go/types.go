@@ -131,10 +131,47 @@ type Window struct {
 	OpenedBy, ClosedBy Cause
 }
 
-// Reports has runs in the order that they ended, and windows by site and then by time.
+// Outcome is whether a site's job would have fitted a night. A slot is any stretch of the night
+// that's as long as the job.
+type Outcome string
+
+const (
+	Fits    Outcome = "fits"    // Some slot lies within one window.
+	Blocked Outcome = "blocked" // A train was surely in the site during every slot.
+	Unknown Outcome = "unknown"
+)
+
+// Verdict is given once for each night, at each site that has a job.
+type Verdict struct {
+	Site    string
+	Night   Night
+	Outcome Outcome
+	Longest *Window // The longest quiet stretch, which is a window cut to the night. It's nil if there's none.
+}
+
+// BestSlot is the slot that's clear on the most nights, and the earliest in a tie. Each night that
+// has had its verdict is in one of the three lists.
+type BestSlot struct {
+	Site    string
+	Offset  time.Duration // How long after a night's start it begins.
+	Spare   time.Duration // How much longer it could run, and stay clear on all of its clear nights.
+	Clear   []Night
+	Spoiled []SpoiledNight
+	Unknown []Night
+}
+
+// SpoiledNight has each train that was surely in the site during the slot, in order of run.
+type SpoiledNight struct {
+	Night  Night
+	Trains []Train
+}
+
+// Reports has runs in the order that they ended, and windows and verdicts by site and then by time.
 type Reports struct {
-	Runs    []Run
-	Windows []Window
+	Runs      []Run
+	Windows   []Window
+	Verdicts  []Verdict
+	BestSlots []BestSlot // Only Finish gives these.
 }
 
 // Progress says how far a site's windows are final, and what the rest are waiting for. That's either
