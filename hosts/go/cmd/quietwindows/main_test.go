@@ -2,6 +2,8 @@ package main
 
 import (
 	"encoding/json"
+	"errors"
+	"io"
 	"os"
 	"slices"
 	"strings"
@@ -16,7 +18,7 @@ func replay(t *testing.T, feed string, maxDelay time.Duration) (string, string) 
 		MaxSilence: time.Hour, MaxUnseen: 15 * time.Minute, MaxStand: 72 * time.Hour, MaxDelay: maxDelay,
 	}
 	var out, warnings strings.Builder
-	if err := run("testdata/setup.json", limits, strings.NewReader(feed), &out, &warnings); err != nil {
+	if err := run("testdata/setup.json", limits, 0, strings.NewReader(feed), &out, &warnings); err != nil {
 		t.Fatal(err)
 	}
 	return out.String(), warnings.String()
@@ -105,5 +107,61 @@ func TestALineWithNoUsableTimeIsARefusedMessage(t *testing.T) {
 				t.Errorf("line %d with %s gave\n%swant\n%s", i+1, unusable, out, want)
 			}
 		}
+	}
+}
+
+// The nights are minutes 0-100, 200-300 and 400-500, and the feed's unreadable line is an interruption.
+func replayNights(job time.Duration, moreLines string) (string, error) {
+	feed, err := os.ReadFile("testdata/nights.jsonl")
+	if err != nil {
+		return "", err
+	}
+	limits := quiettrack.Limits{MaxSilence: 24 * time.Hour, MaxUnseen: 10 * time.Minute, MaxStand: 72 * time.Hour}
+	var out strings.Builder
+	err = run("testdata/nights.json", limits, job, strings.NewReader(string(feed)+moreLines), &out, io.Discard)
+	return out.String(), err
+}
+
+func TestAJobAddsVerdictsAndTheBestSlot(t *testing.T) {
+	const usual = `run 1, T: entered, B, left
+run 2, U: entered, B, left
+B: quiet for 20m0s from 2027-01-09T00:00:00Z, opened by start of record, closed by T
+B: quiet for 3h35m0s from 2027-01-09T00:30:00Z, opened by T, closed by U
+B: quiet for 3h5m0s from 2027-01-09T04:15:00Z, opened by U, closed by outage
+B: quiet for 2h20m0s from 2027-01-09T07:40:00Z, opened by outage, closed by end of record
+`
+	verdicts := func(first string) string {
+		return "B: night of 2027-01-09T00:00:00Z: " + first +
+			`, longest quiet for 1h10m0s from 2027-01-09T00:30:00Z, opened by T, closed by U
+B: night of 2027-01-09T03:20:00Z: blocked, longest quiet for 45m0s from 2027-01-09T03:20:00Z, opened by T, closed by U
+B: night of 2027-01-09T06:40:00Z: unknown, longest quiet for 40m0s from 2027-01-09T06:40:00Z, opened by U, closed by outage
+`
+	}
+	for job, want := range map[time.Duration]string{
+		0: usual,
+		time.Hour: usual + verdicts("fits") + `B: best slot begins 30m0s into the night, with 10m0s spare
+B: best slot on night of 2027-01-09T00:00:00Z: clear
+B: best slot on night of 2027-01-09T03:20:00Z: spoiled by U (run 2)
+B: best slot on night of 2027-01-09T06:40:00Z: unknown
+`,
+		80 * time.Minute: usual + verdicts("blocked") + "B: no best slot, since none is ever clear\n",
+	} {
+		if out, err := replayNights(job, ""); out != want || err != nil {
+			t.Errorf("a job of %s gave %v and\n%swant\n%s", job, err, out, want)
+		}
+	}
+
+	for _, job := range []time.Duration{-time.Minute, 101 * time.Minute} {
+		if _, err := replayNights(job, ""); !errors.Is(err, quiettrack.ErrSetup) {
+			t.Errorf("a job of %s gave %v", job, err)
+		}
+	}
+}
+
+func TestVerdictsArePrintedAsTheyCome(t *testing.T) {
+	out, err := replayNights(time.Hour, strings.Repeat("\n", 1000))
+	before, after, _ := strings.Cut(out, "closed by end of record")
+	if strings.Count(before, "B: night of") != 1 || strings.Count(after, "B: night of") != 2 || err != nil {
+		t.Errorf("got %v and\n%s", err, out)
 	}
 }

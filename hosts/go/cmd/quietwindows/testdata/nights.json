@@ -1,0 +1,11 @@
+{
+  "start": "2027-01-09T00:00:00Z",
+  "sections": ["A", "B", "C", "D"],
+  "links": [{"from": "A", "to": "B"}, {"from": "B", "to": "C"}, {"from": "C", "to": "D"}],
+  "sites": [{"name": "B", "sections": ["B"]}],
+  "nights": [
+    {"start": "2027-01-09T00:00:00Z", "end": "2027-01-09T01:40:00Z"},
+    {"start": "2027-01-09T03:20:00Z", "end": "2027-01-09T05:00:00Z"},
+    {"start": "2027-01-09T06:40:00Z", "end": "2027-01-09T08:20:00Z"}
+  ]
+}
