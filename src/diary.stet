@@ -53,6 +53,26 @@ pub fn Diary.allow_for(edit self, handover: Handover) {
   for edit stay in @stays { stay.allow_for(handover) }
 }
 
+// Joins each train's stays that meet, since a year of them is kept. They may be in different
+// sections, so this has to come after the last handover.
+pub fn Diary.compact(edit self) {
+  var joined = List<Stay>()
+  for stay in @stays.sorted_by(stay => (stay.run, stay.from)) {
+    if edit joined.last() is some(last) and last.runs_into(stay) {
+      last.until = max(last.until, stay.until)
+    } else {
+      joined.push(stay)
+    }
+  }
+
+  joined.shrink_to_fit()
+  @stays = joined
+}
+
+fn Stay.runs_into(self, next: Stay) -> Bool {
+  @run == next.run and @label == next.label and @from <= next.from <= @until
+}
+
 pub fn Diary.outcome(self) -> Outcome {
   if not @quiet.is_empty() { :fits } else if @is_blocked() { :blocked } else { :unknown }
 }

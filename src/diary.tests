@@ -41,3 +41,12 @@ test "a stay that only touches a slot doesn't spoil it" {
 test "a short stay doesn't hide a long one that's around it" {
   expect diary_of(20s, [], [(110, 111), (50, 190)]).outcome() == :blocked
 }
+
+test "a train's stays are joined where they meet, unless its label changes" {
+  var diary = diary_of(60s, [], [(120, 130), (110, 120), (115, 115), (131, 140)])
+  diary.add_stay(Stay { run: 1, label: "U", section: 0, from: at(140), until: at(150) })
+  diary.add_stay(Stay { run: 2, label: "U", section: 1, from: at(112), until: at(145) })
+  diary.compact()
+  expect diary.stays.map(it => "{it.run} {it.label} {it.from.seconds()}-{it.until.seconds()}")
+    == ["1 T 110-130", "1 T 131-140", "1 U 140-150", "2 U 112-145"]
+}

@@ -112,7 +112,8 @@ fn Plan.first_after(self, at: Moment) -> Size {
 
 fn Plan.judge(edit self, site: Str, is_due: fn(Night) -> Bool) -> List<Verdict> {
   var verdicts = List<Verdict>()
-  while @diaries.get(@judged) is some(diary) and is_due(diary.night) {
+  while edit @diaries.get(@judged) is some(diary) and is_due(diary.night) {
+    diary.compact()
     (night, outcome) = (diary.night, diary.outcome())
     verdicts.push(Verdict { site, night, outcome, longest: diary.longest })
     @judged += 1

@@ -90,3 +90,58 @@ func TestThreeDaysOnALargeNetwork(t *testing.T) {
 	expect(t, runs, trains)
 	expect(t, nights, 2*len(setup.Sites))
 }
+
+// A year of eight-hour nights on 300 sites, which share a line of 30 sections. A train starts down it
+// every 20 minutes, but the three after 02:00 run only once a week.
+func TestAYearOfNights(t *testing.T) {
+	const days, day, sections = 365, 24 * 60, 30
+	setup := Setup{
+		Limits: Limits{MaxSilence: 2 * time.Hour, MaxUnseen: 15 * time.Minute, MaxStand: 72 * time.Hour},
+		Start:  minute(0),
+	}
+	for position := range sections {
+		setup.Sections = append(setup.Sections, sectionName(0, position))
+		setup.Links = append(setup.Links, Link{sectionName(0, position), sectionName(0, (position+1)%sections)})
+	}
+	for i := range 300 {
+		setup.Sites = append(setup.Sites, Site{fmt.Sprint(i), setup.Sections[i%28:][:3], time.Hour})
+	}
+	for i := range days {
+		setup.Nights = append(setup.Nights, night(i*day, i*day+8*60))
+	}
+	finder := must(New(setup))
+	defer finder.Close()
+
+	outcomes := map[Outcome]int{}
+	count := func(reports Reports) []BestSlot {
+		for _, verdict := range reports.Verdicts {
+			outcomes[verdict.Outcome]++
+		}
+		return reports.BestSlots
+	}
+	for started := 0; started < days*day; started += 20 {
+		if offset := started % day; 120 < offset && offset < 200 && started/day%7 != 0 {
+			continue
+		}
+		at := func(position int) time.Time { return minute(started).Add(time.Duration(position) * 30 * time.Second) }
+		label, names := fmt.Sprint("T", started%day), setup.Sections
+		push(t, finder, Message{At: at(0), Kind: Enter, Label: label, Section: names[0]})
+		for i := 1; i < sections; i++ {
+			push(t, finder, Message{At: at(i), Kind: Step, Label: label, From: names[i-1], To: names[i]})
+		}
+		push(t, finder, Message{At: at(sections), Kind: Leave, Label: label, Section: names[sections-1]})
+		count(must(finder.Collect()))
+	}
+
+	asked := time.Now()
+	best := must(finder.BestSlots())
+	t.Logf("BestSlots took %s", time.Since(asked))
+	expect(t, count(must(finder.Finish())), best)
+	expect(t, outcomes, map[Outcome]int{Fits: 312 * 300, Blocked: 53 * 300})
+	expect(t, len(best), 300)
+	for i, slot := range best {
+		expect(t, slot.Offset, 2*time.Hour+time.Duration(i%28+3)*30*time.Second)
+		expect(t, slot.Spare, 18*time.Minute+30*time.Second)
+		expect(t, []int{len(slot.Clear), len(slot.Spoiled), len(slot.Spoiled[0].Trains)}, []int{312, 53, 3})
+	}
+}
