@@ -104,6 +104,10 @@ pub type Finder {
   claim every pub method except [push, push_untimed, interrupt, finish] {
     identical(@feed, old @feed)
   }
+  // Nothing changes a night that has been judged, and only windows that were given out count for
+  // one.
+  claim every method except [finish, close] { @planner.follows_from(old @planner) }
+  claim every method except [collect, finish, close] { @planner.given == old @planner.given }
 
 export fn Finder.new(setup: Setup) -> Finder fails SetupProblem {
   // It has the whole map, and watches every section of every site.
@@ -115,6 +119,10 @@ export fn Finder.new(setup: Setup) -> Finder fails SetupProblem {
       and result.inbox.earliest == setup.start
       and result.feed.limits == setup.limits
       and every site in result.sites.all { site.is_new(setup.start) }
+  }
+
+  claim if succeeds {
+    result.planner.is_for(setup.sites, setup.nights) and result.planner.given.size == 0
   }
 
   if not setup.limits.are_valid() { fail :invalid_limits }
@@ -372,6 +380,9 @@ export fn Finder.collect(edit self) -> Reports {
     every gap in site.timeline.pending { not @is_final(site, gap.until) }
   }
 
+  claim @planner.given == old @planner.given + result.windows
+  claim every verdict in result.verdicts { @planner.gave_new(old @planner, verdict) }
+
   @block_refused()
   block_strays(edit @sites, @strays.told, @feed.now)
   times = @progress().map(site => site.final_until)
@@ -420,7 +431,11 @@ export fn Finder.progress(self) -> List<Progress> {
 }
 
 // The best slot of each site that has one, over the nights whose verdicts have been given.
-export fn Finder.best_slots(self) -> List<BestSlot> { @planner.best_slots() }
+export fn Finder.best_slots(self) -> List<BestSlot> {
+  claim every slot in result { @planner.has_best(slot) }
+
+  @planner.best_slots()
+}
 
 // Ends the record at the latest message, and returns all that hasn't been collected. Whatever is
 // still in doubt counts as occupied.
@@ -504,6 +519,10 @@ fn Finder.close(take self) -> Reports {
       }
     }
   }
+
+  // The planner's claims apply to the rest.
+  claim Planner.add_windows(windows: result.windows) called
+  claim Planner.finish returned result.verdicts and Planner.best_slots returned result.best_slots
 
   @close_trains()
   spec closed = @sites

@@ -3,14 +3,22 @@
 import ./diary { Diary, Handover, Outcome, Stay }
 import ./nights { Night }
 import ./sites { Site, Sites, Window }
-import ./slots { BestSlot, best_slot }
+import ./slots { BestSlot, best_slot, is_best }
 import ./tracker { Mark }
 
 // `longest` is the night's longest quiet stretch, which is a window that's cut to the night.
 pub data Verdict { site: Text, night: Night, outcome: Outcome, longest: Window? }
 
 // The plans are by their sites' names.
-pub type Planner { plans: Map<Text, Plan> }
+pub type Planner {
+  plans: Map<Text, Plan>,
+
+  // Every window that has been given out.
+  pub readonly given: ProofOnly<List<Window>> = proof_only([]),
+}
+  claim every site, plan in @plans { plan.has_only(@given, site) }
+  claim every method { @follows_from(old self) }
+  claim every method except [add_windows] { @given == old @given }
 
 type Plan {
   diaries: List<Diary>,
@@ -21,8 +29,62 @@ type Plan {
   // These are kept for the stays that are still under way.
   handovers: List<Handover> = [],
 }
+  claim @judged <= @diaries.size
+
+// Whether each window in its diaries is one of these, and is of this site.
+spec fn Plan.has_only(self, windows: [Window], site: Str) -> Bool {
+  every diary in @diaries {
+    every window in diary.windows { window.site == site and windows.has(window) }
+  }
+}
+
+// The nights and jobs stay the same, and nothing changes about a night that has been judged.
+pub spec fn Planner.follows_from(self, before: Planner) -> Bool {
+  (every site, _ in @plans { before.plans.has(site) })
+    and every site, plan in before.plans { @plans.has(site) and @plans[site].follows_from(plan) }
+}
+
+spec fn Plan.follows_from(self, before: Plan) -> Bool {
+  @judged >= before.judged
+    and @diaries.size == before.diaries.size
+    and every i, diary in before.diaries {
+      @diaries[i].night == diary.night
+        and @diaries[i].job == diary.job
+        and (i >= before.judged or identical(@diaries[i], diary))
+    }
+}
+
+// Whether this is the verdict on a night that has been judged since `before`.
+pub spec fn Planner.gave_new(self, before: Planner, verdict: Verdict) -> Bool {
+  @plans.get(verdict.site) is some(plan)
+    and before.plans.get(verdict.site) is some(earlier)
+    and any i in earlier.judged..plan.judged { verdict.is_on(plan.diaries[i]) }
+}
+
+spec fn Verdict.is_on(self, diary: Diary) -> Bool {
+  @night == diary.night and diary.has_outcome(@outcome) and @longest == diary.longest
+}
+
+// Whether this is its site's best slot, over the nights that have been judged.
+pub spec fn Planner.has_best(self, slot: BestSlot) -> Bool {
+  @plans.get(slot.site) is some(plan)
+    and is_best(plan.diaries[..plan.judged], slot.offset)
+    and slot.describes(plan.diaries[..plan.judged])
+}
+
+// Whether each plan is for one of these sites, with its job and just these nights.
+pub spec fn Planner.is_for(self, sites: [Site], nights: [Night]) -> Bool {
+  (every site in sites { site.job == 0s or @plans.has(site.name) }) and every name, plan in @plans {
+    plan.judged == 0 and plan.diaries.size == nights.size and any site in sites {
+      site.name == name
+        and every i, diary in plan.diaries { diary.night == nights[i] and diary.job == site.job }
+    }
+  }
+}
 
 pub fn Planner.new(sites: [Site], nights: [Night]) -> Planner {
+  claim result.is_for(sites, nights) and result.given.size == 0
+
   var plans = Map<Text, Plan>()
   for site in sites {
     if site.job == 0s { continue }
@@ -57,6 +119,9 @@ pub fn Planner.add_handover(edit self, handover: Handover, sites: Sites) {
 
 // Notes the windows that are being given out.
 pub fn Planner.add_windows(edit self, windows: [Window]) {
+  claim @given == old @given + windows
+
+  @given = proof_only(@given + windows)
   for window in windows {
     if edit @plans.get(window.site) is some(plan) { plan.add_window(window) }
   }
@@ -65,8 +130,12 @@ pub fn Planner.add_windows(edit self, windows: [Window]) {
 // Gives the verdicts on the nights that have ended by each site's own time, and have no more
 // windows to come.
 pub fn Planner.judge(edit self, sites: Sites, times: [Moment]) -> List<Verdict> {
+  claim every verdict in result { @gave_new(old self, verdict) }
+
   var verdicts = List<Verdict>()
   for position, site in sites.all {
+    invariant @follows_from(old self) and every verdict in verdicts { @gave_new(old self, verdict) }
+
     edit plan = @plans.get(site.name) else continue
     plan.handovers.retain(handover => handover.at >= times[position])
     until = min(times[position], site.timeline.next_start())
@@ -78,6 +147,8 @@ pub fn Planner.judge(edit self, sites: Sites, times: [Moment]) -> List<Verdict> 
 
 // Gives the rest, for the nights that began before the record ended.
 pub fn Planner.finish(edit self, end: Moment) -> List<Verdict> {
+  claim every verdict in result { @gave_new(old self, verdict) }
+
   var verdicts = List<Verdict>()
   for site, edit plan in @plans {
     verdicts.append(plan.judge(site, night => night.start < end))
@@ -87,10 +158,15 @@ pub fn Planner.finish(edit self, end: Moment) -> List<Verdict> {
 }
 
 pub fn Planner.best_slots(self) -> List<BestSlot> {
+  claim every slot in result { @has_best(slot) }
+
   @plans.filter_map((site, plan) => best_slot(site, plan.diaries[..plan.judged]))
 }
 
 fn Plan.add_stay(edit self, take stay: Stay) {
+  claim @follows_from(old self)
+    and every i, diary in @diaries { diary.windows == old @diaries[i].windows }
+
   for handover in @handovers { stay.allow_for(handover) }
   for i in @first_after(stay.from)..@diaries.size {
     if @diaries[i].night.start >= stay.until { break }
@@ -99,6 +175,10 @@ fn Plan.add_stay(edit self, take stay: Stay) {
 }
 
 fn Plan.add_window(edit self, window: Window) {
+  claim @follows_from(old self) and every i, diary in @diaries {
+    every other in diary.windows { other == window or (old @diaries[i].windows).has(other) }
+  }
+
   for i in @first_after(window.from)..@diaries.size {
     if @diaries[i].night.start >= window.until { break }
     @diaries[i].add_window(window)
@@ -111,6 +191,12 @@ fn Plan.first_after(self, at: Moment) -> Size {
 }
 
 fn Plan.judge(edit self, site: Str, is_due: fn(Night) -> Bool) -> List<Verdict> {
+  claim @follows_from(old self)
+    and every i, diary in @diaries { diary.windows == old @diaries[i].windows }
+  claim result.size == @judged - old @judged and every i, verdict in result {
+    verdict.site == site and verdict.is_on(@diaries[old @judged + i])
+  }
+
   var verdicts = List<Verdict>()
   while edit @diaries.get(@judged) is some(diary) and is_due(diary.night) {
     diary.compact()
