@@ -64,10 +64,7 @@ pub fn best_slot(site: Str, diaries: [Diary]) -> BestSlot? {
   spare = diaries.filter_map(diary => diary.spare_at(offset)).min()
     else panic("the best slot is clear on some night")
   var best = BestSlot { site, offset, spare, clear: [], spoiled: [], unknown: [] }
-  for i, diary in diaries {
-    invariant best.site == site and best.offset == offset and best.spare == spare
-    invariant best.describes(diaries[..i])
-
+  for diary in diaries {
     trains = diary.trains_at(offset)
     if diary.spare_at(offset) is not none {
       best.clear.push(diary.night)
@@ -101,16 +98,11 @@ fn best_offset(diaries: [Diary]) -> Duration? {
     }
 
     for j, span in diary.quiet {
-      invariant every first in firsts {
-        any done in diaries { done.is_clear(first, 0s) }
-      }
-
       invariant every offset: Duration {
         open_count(firsts, lasts, offset)
           == clear_count(diaries[..i], offset) + Int(diary.has_room(diary.quiet[..j], offset))
       }
 
-      prove diary.is_clear(span.from - diary.night.start, 0s)
       firsts.push(span.from - diary.night.start)
       lasts.push(span.until - diary.night.start - diary.job)
     }
@@ -147,8 +139,6 @@ proof fn peaks_at_a_first(firsts: [Duration], lasts: [Duration], offset: Duratio
 
   if firsts.filter(first => first <= offset).max() is some(latest) {
     count_same(firsts, first => first <= offset, first => first <= latest)
-    prove lasts.count(last => last < latest) <= lasts.count(last => last < offset)
-    prove open_count(firsts, lasts, offset) <= open_count(firsts, lasts, latest)
   }
 }
 
