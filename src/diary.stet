@@ -127,10 +127,12 @@ pub fn Diary.add_window(edit self, window: Window) {
   @longest = Window { ..window, from, until }
 }
 
+// They have to come in the order that they ended.
 pub fn Diary.add_stay(edit self, stay: Stay) { @stays.push(stay) }
 
 pub fn Diary.allow_for(edit self, handover: Handover) {
-  for edit stay in @stays { stay.allow_for(handover) }
+  first = @stays.partition_point(stay => stay.until <= handover.at)
+  for edit stay in @stays[first..] { stay.allow_for(handover) }
 }
 
 // Joins each train's stays that meet, since a year of them is kept. They may be in different

@@ -26,7 +26,8 @@ type Plan {
   // How many of the nights have had their verdicts.
   judged: Size = 0,
 
-  // These are kept for the stays that are still under way.
+  // These are kept in time order, for the stays that are still under way. While refusals hold up
+  // the site's progress, there can be thousands.
   handovers: List<Handover> = [],
 }
   claim @judged <= @diaries.size
@@ -113,7 +114,7 @@ pub fn Planner.add_handover(edit self, handover: Handover, sites: Sites) {
   for position in sites.by_section[handover.section] {
     edit plan = @plans.get(sites.all[position].name) else continue
     for edit diary in plan.diaries[plan.judged..] { diary.allow_for(handover) }
-    plan.handovers.push(handover)
+    plan.handovers.insert(plan.handovers_before(handover.at), handover)
   }
 }
 
@@ -137,7 +138,7 @@ pub fn Planner.judge(edit self, sites: Sites, times: [Moment]) -> List<Verdict> 
     invariant @follows_from(old self) and every verdict in verdicts { @gave_new(old self, verdict) }
 
     edit plan = @plans.get(site.name) else continue
-    plan.handovers.retain(handover => handover.at >= times[position])
+    plan.handovers.remove_range(0, plan.handovers_before(times[position]))
     until = min(times[position], site.timeline.next_start())
     verdicts.append(plan.judge(site.name, night => night.end <= until))
   }
@@ -167,7 +168,7 @@ fn Plan.add_stay(edit self, take stay: Stay) {
   claim @follows_from(old self)
     and every i, diary in @diaries { diary.windows == old @diaries[i].windows }
 
-  for handover in @handovers { stay.allow_for(handover) }
+  for handover in @handovers[@handovers_before(stay.from)..] { stay.allow_for(handover) }
   for i in @first_after(stay.from)..@diaries.size {
     if @diaries[i].night.start >= stay.until { break }
     @diaries[i].add_stay(stay)
@@ -183,6 +184,10 @@ fn Plan.add_window(edit self, window: Window) {
     if @diaries[i].night.start >= window.until { break }
     @diaries[i].add_window(window)
   }
+}
+
+fn Plan.handovers_before(self, at: Moment) -> Size {
+  @handovers.partition_point(handover => handover.at < at)
 }
 
 // The first night that's yet to be judged and ends after this time.
