@@ -71,8 +71,9 @@
   that a train leaves. In a tie, it names the last train to open it and the first to close it.
 - A train that may have turned back isn't sure between its two reports, even if the map has no way
   for it to come back. A step from a section to itself, with no such link, skips sections.
-- If a train is found where others with its label could have got, they may all be mixed up. Each of
-  those on the map isn't sure until its next report, and that report does the same to the rest.
+- If a train is found where another with its label could have got, all the others on the map with
+  that label may be mixed up with it. Each is unsure from its last report until its next, and that
+  next report does the same to the rest.
 - A stay between two reports isn't sure if a refused message, dated within it, says that the section
   was vacant, or that a train came into it or left it. The two reports still are. A message with no
   usable time, or one that's too far ahead, counts as just after the latest accepted one.

@@ -3,7 +3,8 @@
 A library for Go that rebuilds train movements from a stream of signaling steps, and reports when
 whole work sites were really free of traffic. You give it a track map and the proposed sites, and
 push the feed's messages. It gives back each train's run, and each site's quiet windows with the
-trains that opened and closed them.
+trains that opened and closed them. Given your nights and a job's length, it also says whether the
+job would have fitted each night, and which hours to book.
 
 ## Try it
 You need Stet, Go and a C compiler. This builds the library, and replays a short night that has a
@@ -32,13 +33,54 @@ to your go.mod, and start from [example_test.go](hosts/go/example_test.go).
 
 | Call | What it does |
 |-|-|
-| `New(setup)` | Takes the sections, their one-way links, the sites, the limits and the start time. |
+| `New(setup)` | Takes the sections, their one-way links, the sites, the limits, the start time and any nights. |
 | `Push(message)` | Takes a `Step`, `Enter`, `Leave`, `Seen`, `Relabel`, `Vacant` or `Heartbeat`. A refused message returns an error and counts as an outage, and its train counts as one that may be about. |
 | `PushUntimed(message)` | Takes a message that has no usable time. It counts as a refused one, dated at the latest accepted. |
 | `Interrupt()` | Says that the feed, or any part of it, is down until the next message that's no earlier than the latest. |
-| `Collect()` | Takes out the runs that have ended and the windows that are final. Call it now and then, such as once a minute. |
+| `Collect()` | Takes out the runs that have ended and the windows and verdicts that are final. Call it now and then, such as once a minute. |
 | `Progress()` | Says what each site's later windows are waiting for. |
-| `Finish()` | Ends the record, and returns the rest. Whatever is still in doubt counts as occupied. |
+| `BestSlots()` | Gives each site's best slot, if it has one, over the nights whose verdicts you've been given. |
+| `Finish()` | Ends the record, and returns the rest, with the best slots. Whatever is still in doubt counts as occupied. |
+
+## Which hours are free night after night
+List the `Nights` in the setup, and give a site a `Job`. Nights have some length, are in order, may
+touch but not overlap, and don't begin before `Start`. A job can't be longer than any of them, and a
+site whose job is zero gets none of this. The command's `-job` gives every site the same one:
+
+```sh
+go run . -max-silence 24h -job 1h testdata/nights.json < testdata/nights.jsonl
+```
+```text
+...
+B: night of 2027-01-09T00:00:00Z: fits, longest quiet for 1h10m0s from 2027-01-09T00:30:00Z, opened by T, closed by U
+...
+B: best slot begins 30m0s into the night, with 10m0s spare
+B: best slot on night of 2027-01-09T00:00:00Z: clear
+B: best slot on night of 2027-01-09T03:20:00Z: spoiled by U (run 2)
+B: best slot on night of 2027-01-09T06:40:00Z: unknown
+```
+**A slot** is any stretch of a night that's as long as the job. It's *clear* if it lies within one
+window, *spoiled* if a train was surely in the site during it, and otherwise *unknown*. A train that
+only touches its start or end doesn't spoil it.
+
+**A verdict** says that a night *fits* if some slot is clear, is *blocked* if every slot is spoiled,
+and is otherwise *unknown*. It also has the night's longest quiet stretch. It comes once, with the
+first `Collect` after which the site's progress has reached the night's end and all the night's
+windows have been given. So it waits for the night's last window to close, however long that takes.
+`Finish` gives the rest, for each night that began before the record ended.
+
+**The best slot** is clear on the most nights, and is the earliest in a tie. It begins the same
+elapsed time after each night's start, and is unknown on a night that it overruns. It comes with its
+spare time, the nights on which it's clear, spoiled and unknown, and the trains that spoiled it.
+
+**Only a sure train spoils a slot.** A train was surely in a section at the moment that an accepted
+message has it there, which for a step that skips sections is only its last. It was also there from a
+report that left it there until its next, if that finds it still there. That doesn't hold if it may
+have turned back or been mixed up with a namesake, or if a refused message shows that the section
+changed hands. Nothing else is sure: not a missed step's route, nor where a lost, hidden or refused
+train may have been. So an unknown night may really have been busy, and a spoiled one may have had
+more trains than it lists. A stay between two reports rests on the assumptions below, even across an
+outage: a train that left and came back with no sign in the feed is taken to have stood there.
 
 ## An untidy feed
 **Out of order.** A message that's dated at most `MaxDelay` before the latest accepted one, and not
@@ -82,7 +124,7 @@ window.**
 
 ## What it assumes
 No program can see a train that the feed never mentions. You set `MaxSilence`, `MaxUnseen` and
-`MaxStand`, which have no defaults. The windows are right within these limits:
+`MaxStand`, which have no defaults. The reports are right within these limits:
 
 - The messages that arrive are true, the map has every link, and a section holds one train at a time.
 - Messages with the same time are pushed in the order that they happened, and no train does the same
@@ -152,6 +194,14 @@ are about that record and the messages, in calls that return. They don't rule ou
   conditions, and `Progress` gives exactly the time up to which they hold. `Finish` gives only
   windows that meet them, with no wait for `MaxUnseen`. It gives all such time that isn't recorded
   as busy, though that's proved only if no refused message's train is still unaccounted for.
+- **Nights.** Each site with a job has a diary of each night, which holds windows and sure stays. It
+  holds only windows of that site that you've been given. By what's in the diary, a verdict is *fits*
+  just when one window covers a slot, and otherwise *blocked* just when every slot is spoiled. Its
+  longest stretch is one of those windows cut to the night, and none is longer. `Collect` gives
+  verdicts only on nights that hadn't been judged, and nothing changes a judged night's diary.
+- **Best slots.** By the judged nights' diaries, no slot is clear on more nights, and no earlier one
+  on as many. One window covers it and its spare time on each night that's called clear. Each train
+  that's named has a stay during it, and a night is called unknown only if it's neither.
 
 **Only tested:**
 - That nothing is recorded as busy without a reason.
@@ -162,6 +212,11 @@ are about that record and the messages, in calls that return. They don't rule ou
   train may have been.
 - Trains that share a label, trains that meet or turn back, and the train that a refused or untimed
   message tells of.
+- Which stays are sure, and so that a train really was there in a spoiled slot. That each night's
+  diary gets all of its windows and stays.
+- Which setups are refused, when a verdict comes, and that each night gets just one. Ties between
+  longest stretches, that the spare time is all there is, and that a site with a clear slot gets a
+  best one.
 - The runs, the trains that a window names, and all of the Go code.
 
 A simulated railway checks the windows and runs against where its trains really were. They reverse,
@@ -172,7 +227,12 @@ a train with a label of its own has to have true visits, and to be one whole run
 missed, each for less than `MaxUnseen`. A train that only a refused message tells of has to keep
 sites busy for as long as if that had been accepted. A feed that's shuffled within `MaxDelay` and has
 repeats has to give the same reports as the sorted one, however often it's collected, and a refusal
-has to cost the same with `MaxDelay` as without.
+has to cost the same with `MaxDelay` as without. Verdicts and best slots are checked by trying
+every slot of every night. A slot that's called spoiled has to have had a real train in it, and a
+perfect feed has to give exactly the true verdicts and trains.
 
 Three days on 10,000 sections and 1,000 sites, which is 1.6 million messages with 1% of them a second
-late, took about 13 seconds and 140 MB.
+late, took about 13 seconds and 140 MB. A year of eight-hour nights on 300 sites, with 70 trains
+a day through each, took about 8 seconds and 260 MB, and `BestSlots` then took 50 ms. Any slot may
+turn out to be the best, so each night's trains are kept until the end, at about 100 bytes for each
+at each site. With nights that fill the day, that year took 850 MB.
