@@ -1,11 +1,10 @@
 # Notes
 
 ## Open questions for the owner
-- Is it right that two more things make a stay unsure? The ticket on nights has a train surely in a
-  section between two reports there, but also says that a slot is spoiled only if a train really was
-  in the site. Those clash if a refused message shows that it left in between, or if a report
-  elsewhere, of a label that several trains share, may have been its own. For now rule 8 wins, so
-  such a stay spoils nothing but the moments of its two reports.
+- Is a train still there once it's relabeled with a reminder's label? The ticket on reminders doesn't
+  say. If that counted as putting up a reminder, a site could be called quiet with the train in it.
+  For now rules 1, 6 and 8 win, so it stays a train and is reported under that label, but spoils no
+  slot meanwhile. If signalers only do this once the train has gone, that costs quiet time.
 
 ## Rules that must always hold
 1. A quiet window never overlaps a time when a train was, or may have been, in any section of the
@@ -24,6 +23,9 @@
 8. A slot is called clear only if one window that I've been given covers it, and spoiled only if a
    train really was in the site during it.
 9. A verdict is given once, and nothing that the feed says later changes it.
+10. Nothing that's known to be a reminder is reported to me as a train.
+11. With no reminder labels listed, every answer is as it would be if the library knew nothing of
+    reminders.
 
 ## Other rules
 - A step along a link is taken at its word. One that skips sections is filled in like a missed step.
@@ -82,4 +84,16 @@
 - Spare time ends where the night does, even if the window goes on.
 - A train that's relabeled during a slot is named by the first label that it surely had there.
 - The command takes a job only from `-job`, and not from its setup.
+- A reminder's message is a repeat only of the same message, and not of a heartbeat at its time.
+- A reminder that's relabeled with another reminder's label is still one. If it gets any other label,
+  that counts as a `Seen` of a train with the new one, which may have been there before.
+- A train that has been given a reminder's label is followed only by accepted messages that have that
+  label and start in the section of its last report. `Enter` is never about it, and nor is a step that
+  skips sections if it has no route or several such trains were last seen in its first. What's said of
+  it under that label makes no stay sure, and doesn't count as a use of a section.
+- Any other message with that label, accepted or not, is taken for a reminder's. But if it shows or
+  moves one where that train could have got, it may have been the train's. Until its next report,
+  that train may then have turned back, and is lost only by standing too long.
+- A refused message about a reminder makes no stay unsure. A message of an unknown kind isn't known to
+  be about a reminder, whatever its label, and nor is a relabeling to or from a missing label.
 - State is kept only in memory. After a restart, replay the feed or begin a new record.
