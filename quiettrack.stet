@@ -34,6 +34,9 @@ pub data Setup {
   // When the record begins. The feed is taken to be up from then.
   start: Moment,
   nights: List<Night> = [],
+
+  // The labels that signalers put up as reminders to themselves, which aren't trains.
+  reminders: List<Text> = [],
 }
 
 pub type SetupProblem =
@@ -44,6 +47,7 @@ pub type SetupProblem =
   | invalid_limits
   | invalid_nights
   | invalid_job(Text)  // This site's job is negative, or longer than a night.
+  | empty_reminder
 
 // Why a message wasn't accepted.
 pub type Refusal =
@@ -127,6 +131,7 @@ export fn Finder.new(setup: Setup) -> Finder fails SetupProblem {
 
   if not setup.limits.are_valid() { fail :invalid_limits }
   if not are_in_order(setup.nights, setup.start) { fail :invalid_nights }
+  if setup.reminders.any(label => label.is_empty()) { fail :empty_reminder }
   for site in setup.sites {
     if not is_valid_job(site.job, setup.nights) { fail :invalid_job(site.name) }
   }

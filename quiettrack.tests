@@ -892,3 +892,12 @@ test "a message with no believable time breaks the stay that's under way, but no
   finder.play("90 T leaves B; 200 vacant B")
   expect finder.finish().verdicts.map(it => it.outcome) == [outcome]
 }
+
+fn setup_with_reminders(lines: Str = "ABCD") -> Setup {
+  Setup { ..setup_with("0..100", 60m, lines), reminders: ["BLOK", "T3"] }
+}
+
+test "a reminder's label can't be empty, but may be listed twice" {
+  expect Finder(Setup { ..setup_with_reminders(), reminders: ["BLOK", ""] }) fails :empty_reminder
+  _ = Finder(Setup { ..setup_with_reminders(), reminders: ["BLOK", "BLOK"] })
+}

@@ -66,6 +66,7 @@ func (l *lender) setup(setup Setup) (out C.quiettrack_Setup) {
 			start: C.quiettrack_Moment(night.Start.UnixMicro()), end: C.quiettrack_Moment(night.End.UnixMicro()),
 		}
 	})
+	out.reminders.data, out.reminders.size = lendAll(l, setup.Reminders, l.text)
 	return out
 }
 
@@ -299,6 +300,8 @@ func setupError(problem *C.quiettrack_SetupProblem) error {
 		return fmt.Errorf("%w: each limit has to be at least a microsecond", ErrSetup)
 	case C.quiettrack_SetupProblem_invalid_nights:
 		return fmt.Errorf("%w: a night is empty, or begins before the record or the last one's end", ErrSetup)
+	case C.quiettrack_SetupProblem_empty_reminder:
+		return fmt.Errorf("%w: a reminder's label is empty", ErrSetup)
 	}
 	description := []string{
 		C.quiettrack_SetupProblem_repeated_section: "repeated section",

@@ -299,6 +299,7 @@ func TestInvalidSetup(t *testing.T) {
 		`repeated site "bridge"`:                      func(s *Setup) { s.Sites = append(s.Sites, s.Sites[0]) },
 		`empty site "bridge"`:                         func(s *Setup) { s.Sites[0].Sections = nil },
 		"each limit has to be at least a microsecond": func(s *Setup) { s.Limits.MaxStand = 0 },
+		"a reminder's label is empty":                 func(s *Setup) { s.Reminders = []string{"BLOK", ""} },
 		"MaxDelay is negative":                        func(s *Setup) { s.Limits.MaxDelay = -time.Nanosecond },
 		"its start is out of range":                   func(s *Setup) { s.Start = s.Start.AddDate(-30_000, 0, 0) },
 	} {

@@ -15,6 +15,10 @@ type Setup struct {
 	Limits   Limits
 	Start    time.Time // When the record begins. The feed is taken to be up from then.
 	Nights   []Night   // In order. They may touch but not overlap, and don't begin before Start.
+
+	// The labels that signalers put up as reminders, which aren't trains. They match exactly, and
+	// none may be empty.
+	Reminders []string
 }
 
 // Night is a time when work could be booked. It has to have some length.
