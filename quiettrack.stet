@@ -155,7 +155,7 @@ export fn Finder.new(setup: Setup) -> Finder fails SetupProblem {
   Finder {
     inbox: Inbox(setup.start, setup.limits),
     feed: clock,
-    tracker: Tracker(map, clock),
+    tracker: Tracker(map, clock, setup.reminders),
     checks: Checks(setup.sections.size, setup.start),
     strays: Strays(),
     sites: watched,
@@ -320,6 +320,9 @@ fn Finder.record(edit self, at: Moment, event: Event) {
   @planner.add_stays(marks, @sites, at)
   @apply_all(marks)
   proof marks_reach_sites(marked, @sites, at)
+
+  // A reminder's label doesn't rule out a hidden train, even if it's taken for another train's.
+  if event.has_only(@tracker.reminders) { return }
   for name in event.sections() {
     section = @tracker.section(name)
     if @tracker.has_just_checked(section) { @checks.add(section, at) }

@@ -901,3 +901,119 @@ test "a reminder's label can't be empty, but may be listed twice" {
   expect Finder(Setup { ..setup_with_reminders(), reminders: ["BLOK", ""] }) fails :empty_reminder
   _ = Finder(Setup { ..setup_with_reminders(), reminders: ["BLOK", "BLOK"] })
 }
+
+// Each run, as in "1 T BLOK entered left".
+fn Reports.trains(self) -> List<Text> {
+  @runs.map(run => "{run.id} {run.labels.join(" ")} {run.origin} {run.ending}")
+}
+
+test "a reminder has no run, and neither keeps a site busy nor spoils a slot" {
+  reminders: List<Text> = each(["BLOK", "T3"], ["BLOK", "BLOK"])
+  reports = finished(Setup { ..setup_with_reminders(), reminders }, "BLOK 10..90; 200 vacant B")
+  expect reports.runs.is_empty() and reports.lines() == ["B 0-200 start end"]
+  expect reports.judgments() == ["fits 0-100 start end"]
+  expect summaries(reports.best_slots) == ["0+40, clear 0, spoiled, unknown"]
+}
+
+test "with no reminder labels, a reminder is taken for a train" {
+  reports = finished(setup_with("0..100"), "BLOK 10..90; 200 vacant B")
+  expect reports.trains() == ["1 BLOK entered left"]
+  expect reports.lines() == ["B 0-10 start BLOK", "B 90-200 BLOK end"]
+  expect reports.judgments() == ["blocked 0-10 start BLOK"]
+}
+
+test "a reminder uses up no run number, and holds back no window or verdict" {
+  var finder = Finder(setup_with_reminders())
+  finder.play_nights("5 BLOK enters A; T 20..30; 40 T3 in B; 50 T3 B D; U 150..151; 170")
+  first = finder.collect()
+  expect first.trains() == ["1 T entered left", "2 U entered left"]
+  expect first.lines() == ["B 0-20 start T", "B 30-150 T U"]
+  expect first.judgments() == ["fits 30-100 T U"]
+  last = finder.finish()
+  expect last.runs.is_empty() and summaries(last.best_slots) == ["30+10, clear 0, spoiled, unknown"]
+}
+
+test "a message about a reminder shows that the feed is up" {
+  (news, lines, verdict) = each(
+    ("45 BLOK in B;", "B 0-95 start end", Outcome.fits),
+    ("45 BLOK in B becomes T3;", "B 0-95 start end", :fits),
+    ("", "B 0-20 start outage, B 70-95 outage end", :unknown),
+  )
+
+  setup = Setup { ..setup_with_reminders(), limits: Limits { ..usual, max_silence: 30m } }
+  reports = finished(setup, "20 BLOK enters B; {news} 70 BLOK leaves B; 95 vacant B")
+  expect reports.runs.is_empty() and reports.lines().join(", ") == lines
+  expect reports.verdicts.map(it => it.outcome) == [verdict]
+}
+
+test "it ends an outage too, unless it's a repeat" {
+  (news, lines) = each(
+    ("10 BLOK in B", "B 0-10 start outage, B 20-200 outage end"),
+    ("10 T3 in B", "B 0-10 start outage, B 10-200 outage end"),
+    ("15 BLOK in B", "B 0-10 start outage, B 15-200 outage end"),
+  )
+
+  reports = finished(setup_with_reminders(), "10; 10 BLOK in B; down; {news}; 20; 200 vacant B")
+  expect reports.lines().join(", ") == lines
+}
+
+test "a reminder doesn't show that a section is empty, or that its train has gone" {
+  news = each("BLOK enters B", "BLOK in B", "BLOK A B", "BLOK B C", "BLOK leaves B")
+  expect finished(setup_with_reminders(), "50 {news}; 200").windows.is_empty()
+  reports = finished(setup_with_reminders(), "10 T enters B; 50 {news}; 70; 90 T leaves B")
+  expect reports.trains() == ["1 T entered left"]
+  expect reports.judgments() == ["blocked 0-10 start T"]
+}
+
+test "a reminder's label has to match exactly" {
+  reports = finished(setup_with_reminders(), "blok 10..20; BLOK1 30..40; 200 vacant B")
+  expect reports.trains() == ["1 blok entered left", "2 BLOK1 entered left"]
+  expect reports.lines() == ["B 0-10 start blok", "B 20-30 blok BLOK1", "B 40-200 BLOK1 end"]
+}
+
+test "a train whose label takes a reminder's place is seen there, and may have come earlier" {
+  (before, train, lines) = each(
+    ("20 vacant B; 40", "1 T found left", "B 0-20 start T?, B 60-200 T end"),
+    ("40 T enters A", "1 T entered left", "B 0-40 start T?, B 60-200 T end"),
+  )
+
+  script = "10 BLOK enters B; {before}; 50 BLOK in B becomes T; 60 T leaves B; 200 vacant B"
+  reports = finished(setup_with_reminders(), script)
+  expect reports.trains() == [train] and reports.lines().join(", ") == lines
+}
+
+test "a train that's given a reminder's label stays one run, and keeps its site busy" {
+  (rest, train, window) = each(
+    ("90 BLOK leaves B", "1 T BLOK entered left", "B 90-200 BLOK end"),
+    ("90 BLOK B C; 91 BLOK leaves C", "1 T BLOK entered left", "B 90-200 BLOK end"),
+    ("90 BLOK B D; 91 BLOK leaves D", "1 T BLOK entered left", "B 90-200 BLOK? end"),
+    ("80 BLOK in B becomes U; 90 U leaves B", "1 T BLOK U entered left", "B 90-200 U end"),
+    ("80 BLOK in B becomes T3; 90 T3 leaves B", "1 T BLOK T3 entered left", "B 90-200 T3 end"),
+    ("79 vacant B; 90", "1 T BLOK entered lost", "B 90-200 BLOK? end"),
+  )
+
+  script = "10 T enters B; 20 T in B becomes BLOK; {rest}; 200 vacant B"
+  reports = finished(setup_with_reminders(), script)
+  expect reports.trains() == [train] and reports.lines() == ["B 0-10 start T", window]
+  expect reports.judgments() == ["unknown 0-10 start T"]
+}
+
+test "other reminders with that label neither move the train nor become trains" {
+  news = each("BLOK enters B", "BLOK in C", "BLOK C D", "BLOK B A", "BLOK leaves D", "BLOK A B")
+  script = "10 T enters B; 20 T in B becomes BLOK; 30 {news}; 90 BLOK leaves B; 200 vacant B"
+  reports = finished(setup_with_reminders(), script)
+  expect reports.journeys() == ["B 10-90 reported"]
+  expect reports.lines() == ["B 0-10 start T", "B 90-200 BLOK end"]
+}
+
+test "a step over several sections starts no run if two trains there bear its label" {
+  script = "10 T enters B; 10 T in B becomes BLOK; 20 U enters B; 20 U in B becomes BLOK"
+  expect finished(setup_with_reminders(), "{script}; 21 BLOK B D").runs.size == 2
+}
+
+test "a train under a reminder's label doesn't rule out a hidden one" {
+  script = "10 T enters A; 11 T in A becomes BLOK; 50 BLOK A B; 51 BLOK leaves B; 100"
+  var finder = Finder(setup_with_reminders())
+  expect finder.windows_after(script).is_empty()
+  expect finder.windows_after("101 vacant B; 112") == ["B 0-50 start BLOK"]
+}

@@ -79,3 +79,11 @@ pub fn Event.lacks_label(self) -> Bool {
     :vacant(_) | :heartbeat => false
   }
 }
+
+// Whether it has a label, and each one that it has, old or new, is one of these.
+pub fn Event.has_only(self, listed: Set<Text>) -> Bool {
+  claim result == (@labels().size > 0 and every label in @labels() { listed.has(label) })
+
+  if self is :relabel(train) and not listed.has(train.new_label) { return false }
+  @label() is some(label) and listed.has(label)
+}

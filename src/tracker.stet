@@ -1,4 +1,7 @@
 // Follows each train over the map. It writes their runs, and marks wherever they may have been.
+//
+// A signaler's reminder isn't followed. But a train that's relabeled with a reminder's label is
+// still a train, and is said here to bear that label.
 
 import ./causes { Evidence, RunId, Train }
 import ./events { Event }
@@ -59,6 +62,9 @@ type Tracked {
 pub type Tracker {
   pub readonly track: Track,
   pub readonly feed: Feed,
+
+  // The labels that are used for reminders.
+  pub readonly reminders: Set<Text>,
   trains: Map<RunId, Tracked> = Map(),
 
   // The trains that were last seen in each section, in order of arrival.
@@ -87,7 +93,9 @@ pub type Tracker {
     train.section < @promised.size and @promised[train.section] <= train.last_seen <= @feed.now
   }
   claim every time in @promised { time <= @feed.horizon }
-  claim every method { identical(@track, old @track) }
+  claim every method {
+    identical(@track, old @track) and identical(@reminders, old @reminders)
+  }
   claim every method except [take_marks] {
     every mark in old @marks { @marks.has(mark) }
   }
@@ -178,13 +186,14 @@ pub spec fn Tracker.has_seen_all(self, flags: [Bool], since: Moment) -> Bool {
   }
 }
 
-pub fn Tracker.new(take track: Track, feed: Feed) -> Tracker {
+pub fn Tracker.new(take track: Track, feed: Feed, reminders: [Text] = []) -> Tracker {
   occupants = List.filled(track.names.size, List<RunId>())
   last_checked = List.filled(track.names.size, feed.now)
   spec start = last_checked.map(_ => feed.horizon)
   Tracker {
     track,
     feed,
+    reminders: Set.of(reminders),
     occupants,
     last_checked,
     next_deadline: feed.now,
@@ -308,6 +317,15 @@ pub fn Tracker.follow(edit self, event: Event) {
       and (@track.next[from].has(to) or @has_crossed(old self, step.label, from, to))
   }
 
+  if @is_about_reminder(event) {
+    // A train's label may take its place, and the train may have been there for some time.
+    if event is :relabel(change) and not @reminders.has(change.new_label) {
+      @see(change.new_label, @section(change.section))
+    }
+
+    return
+  }
+
   match event {
     :step(step) => @step(step.label, @section(step.from), @section(step.to))
     :enter(train) => @enter(train.label, @section(train.section))
@@ -317,6 +335,22 @@ pub fn Tracker.follow(edit self, event: Event) {
     :vacant(name) => @vacate(@section(name))
     :heartbeat => {}
   }
+}
+
+// Whether the message has a reminder's label, and doesn't fit a train that bears it. No missed step
+// is filled in to make it fit, since another reminder would then draw the train out of its section.
+fn Tracker.is_about_reminder(self, event: Event) -> Bool {
+  label = event.label() else return false
+  if not @reminders.has(label) { return false }
+  if event is :enter(_) { return true }
+
+  from = @section(event.sections()[0])
+  bearers = @namesakes(label, from)
+  if event is :step(step) and not @track.has_link(from, @section(step.to)) {
+    return bearers.size != 1 or not @has_route(from, @section(step.to))
+  }
+
+  bearers.is_empty()
 }
 
 // Labels aren't unique, so a train that comes onto the map is always a new one.
@@ -346,7 +380,7 @@ fn Tracker.long_step(edit self, label: Str, from: Section, to: Section) {
   claim @has_crossed(old self, label, from, to)
 
   known_ids = @last_id
-  namesakes = @occupants[from].filter(id => @trains[id].label() == label)
+  namesakes = @namesakes(label, from)
   is_in_doubt = namesakes.first() != namesakes.last()
   id = if is_in_doubt { @discover(label, from) } else { @locate(label, from) }
   prove every seen: Sighting {
@@ -467,6 +501,15 @@ fn Tracker.occupant(self, label: Str, section: Section) -> RunId? {
   try @occupants[section].last_where(id => @trains[id].label() == label)
 }
 
+// All of those, in order of arrival.
+fn Tracker.namesakes(self, label: Str, section: Section) -> List<RunId> {
+  @occupants[section].filter(id => @trains[id].label() == label)
+}
+
+fn Tracker.has_route(self, from: Section, to: Section) -> Bool {
+  @track.on_any_route(from, to).has(to)
+}
+
 // The one train with this label that could have got to the section, and the sections on its routes.
 fn Tracker.only_candidate(self, label: Str, to: Section) -> (RunId, List<Section>)? {
   claim if result is some((id, routes)) {
@@ -585,9 +628,7 @@ fn Tracker.discover(edit self, label: Str, section: Section) -> RunId {
 
 // Whether any train on the map with this label could have got to the section.
 fn Tracker.could_be_known(self, label: Str, to: Section) -> Bool {
-  @trains.any((_, train) => {
-    train.label() == label and @track.on_any_route(train.section, to).has(to)
-  })
+  @trains.any((_, train) => train.label() == label and @has_route(train.section, to))
 }
 
 fn Tracker.begin(
@@ -628,7 +669,10 @@ fn Tracker.confirm(edit self, id: RunId, from: Section? = none, has_stood: Bool 
 
   since = @trains[id].last_seen
   sure_since = if has_stood { since } else { @feed.now }
-  @mark(id, @trains[id].section, :within(since), :reported, sure_since)
+
+  // A reminder's label may have stayed up after its train had gone.
+  is_sure = not @reminders.has(@trains[id].label())
+  @mark(id, @trains[id].section, :within(since), :reported, if is_sure { sure_since } else { none })
   if @trains[id].is_mixed_up { @mix_up_namesakes(id) }
   edit train = @trains[id]
   train.last_seen = @feed.now
