@@ -615,6 +615,7 @@ fn Finder.known_sections(self, event: Event) -> List<Section> {
 fn Finder.add_handovers(edit self, at: Moment?, event: Event) {
   claim identical(self, Finder { ..old self, planner: @planner })
 
+  if event.has_only(@tracker.reminders) { return }
   (after, before) = if at is some(time) {
     (time, time - 1us)
   } else {
@@ -644,7 +645,7 @@ fn Finder.add_handover(edit self, name: Str, at: Moment) {
 
 // Remembers where a refused message's train was left.
 fn Finder.add_stray(edit self, at: Moment, event: Event) {
-  if event.label() is none or event is :leave(_) { return }
+  if event.label() is none or event is :leave(_) or event.has_only(@tracker.reminders) { return }
   section = @known_sections(event).last() else return
   @strays.add(section, Span { from: min(at, @feed.now), until: at })
 }
@@ -654,7 +655,7 @@ fn Finder.block_ways(edit self, at: Moment, event: Event) {
   claim identical(self, Finder { ..old self, sites: @sites }) and @sites.has_released_as(old @sites)
 
   label = event.label() else return
-  if event is :enter(_) { return }
+  if event is :enter(_) or event.has_only(@tracker.reminders) { return }
   named = @known_sections(event)
   is_link = named is [from, to] and @tracker.track.has_link(from, to)
   for section in if is_link { named[..1] } else { named[..] } { @block_way_to(label, section, at) }

@@ -1017,3 +1017,57 @@ test "a train under a reminder's label doesn't rule out a hidden one" {
   expect finder.windows_after(script).is_empty()
   expect finder.windows_after("101 vacant B; 112") == ["B 0-50 start BLOK"]
 }
+
+test "a refused message about a reminder is an outage, with no train to allow for" {
+  news = each("enters B", "in B", "A B", "leaves B", "leaves C", "in B becomes T3")
+  var late = Finder(setup_with_reminders()), unknown = copy late, untimed = copy late
+  expect late.play("50; 40 BLOK {news}") fails :late(minute(50))
+  expect unknown.play("40; 50 BLOK A X") fails Refusal.unknown_section("X")
+  untimed.play("40")
+  untimed.push_untimed(event_of("BLOK {news}".words().list()))
+
+  var finder = each(late, unknown, untimed)
+  finder.play("60; 200 vacant B")
+  reports = finder.finish()
+  expect reports.runs.is_empty()
+  expect reports.lines() == ["B 0-40 start outage", "B 60-200 outage end"]
+}
+
+test "a reminder's message may be too far ahead, like any other" {
+  var finder = Finder(setup_with_reminders())
+  expect finder.play("40; 9000 BLOK enters B") fails :future(minute(40))
+  finder.play("41; 60; 200 vacant B")
+  expect finder.finish().lines() == ["B 0-40 start outage", "B 60-200 outage end"]
+}
+
+test "with no reminder labels, a refused reminder is a train to allow for" {
+  var finder = Finder(setup_with("0..100"))
+  expect finder.play("50; 40 BLOK enters B") fails :late(minute(50))
+  finder.play("60; 200 vacant B")
+  expect finder.finish().lines() == ["B 0-40 start outage"]
+}
+
+test "a refused relabeling has a train to allow for unless both its labels are listed" {
+  (label, new_label) = each(("BLOK", "T"), ("BLOK", ""), ("T", "BLOK"), ("", "BLOK"))
+  var finder = Finder(setup_with_reminders())
+  finder.play("20 vacant B; 50")
+  expect finder.push(minute(40), event_of([label, "in", "B", "becomes", new_label])) fails _
+  finder.play("60; 200 vacant B")
+  expect finder.finish().lines() == ["B 0-20 start outage"]
+}
+
+test "a late reminder that's still in the inbox cuts a window only by its outage" {
+  var finder = Finder(Setup { ..setup_with_reminders(), limits: patient })
+  finder.play("60 T enters B; 61 T leaves B; 100; 110")
+  expect finder.play("50 BLOK leaves B") fails :late(minute(110))
+  expect finder.collect().lines() == ["B 0-50 start outage"]
+}
+
+test "a refused message about a reminder doesn't break a train's stay" {
+  var finder = Finder(setup_with_reminders())
+  finder.play("10 T enters B; 90 T leaves B")
+  news = each("enters B", "leaves B", "A B", "B C")
+  expect finder.play("50 BLOK {news}") fails :late(minute(90))
+  finder.play("200 vacant B")
+  expect finder.finish().verdicts.map(it => it.outcome) == [:blocked]
+}
