@@ -247,6 +247,7 @@ fn Finder.record_due(edit self) {
       :refused(message) => {
         @add_stray(message.at, message.event)
         @block_ways(message.at, message.event)
+        @tracker.doubt_bearers(message.event)
       }
       :outage(span) => @record_outage(span)
     }

@@ -1071,3 +1071,41 @@ test "a refused message about a reminder doesn't break a train's stay" {
   finder.play("200 vacant B")
   expect finder.finish().verdicts.map(it => it.outcome) == [:blocked]
 }
+
+test "a train that bears a reminder's label isn't lost early if a message may have been its own" {
+  (news, lines) = each(
+    ("30 BLOK in B", "B 0-11 start BLOK?"),
+    ("30 BLOK B C", "B 0-11 start BLOK?"),
+    ("19 BLOK A B", "B 0-11 start BLOK?"),  // This one is refused as late.
+    ("30 T3 in B", "B 0-11 start BLOK?, B 42-200 BLOK? end"),
+    ("30 BLOK enters B", "B 0-11 start BLOK?, B 42-200 BLOK? end"),
+    ("30 BLOK leaves B", "B 0-11 start BLOK?, B 42-200 BLOK? end"),
+    ("30 BLOK in S", "B 0-11 start BLOK?, B 42-200 BLOK? end"),
+    ("30 BLOK B S", "B 0-11 start BLOK?, B 42-200 BLOK? end"),
+  )
+
+  (first, second) = each(("; 25 vacant A", ""), ("", "31 vacant A; "))
+  var finder = Finder(setup_with_reminders("SABC"))
+  finder.play("10 T enters A; 11 T in A becomes BLOK; 20{first}")
+  finder.play(news) catch :late(_) {}
+  finder.play("{second}42; 200 vacant B")
+  expect finder.finish().lines().join(", ") == lines
+}
+
+test "it's still lost once it has stood too long, or is displaced after its next report" {
+  (rest, window) = each(
+    ("31 vacant A; 100 BLOK in B; 141; 142", "B 142-200 BLOK? end"),
+    ("40 BLOK in A; 50 vacant A; 61", "B 61-200 BLOK? end"),
+  )
+
+  setup = Setup { ..setup_with_reminders(), limits: Limits { ..usual, max_stand: 2h } }
+  script = "10 T enters A; 11 T in A becomes BLOK; 30 BLOK in B; {rest}; 200 vacant B"
+  expect finished(setup, script).lines().last() == window
+}
+
+test "it may have been where a reminder was shown, if it could have come back" {
+  (map, lines) =
+    each(("AB", "B 0-200 start end"), ("ABA", "B 0-11 start BLOK?, B 50-200 BLOK? end"))
+  script = "10 T enters A; 11 T in A becomes BLOK; 30 BLOK in B; 50 BLOK leaves A; 200 vacant B"
+  expect finished(setup_with_reminders(map), script).lines().join(", ") == lines
+}

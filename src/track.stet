@@ -78,6 +78,8 @@ pub fn Track.find(self, name: Str) -> Section? {
 
 pub fn Track.has_link(self, from: Section, to: Section) -> Bool { @next[from].has(to) }
 
+pub fn Track.has_route(self, from: Section, to: Section) -> Bool { @on_any_route(from, to).has(to) }
+
 // Whether a train could go through these sections in turn.
 pub spec fn Track.is_path(self, path: [Section]) -> Bool {
   path.size > 0

@@ -55,6 +55,9 @@ type Tracked {
   // Whether it may have been mixed up with another train that has its label.
   is_mixed_up: Bool = false,
 
+  // Whether a message since its last report was taken for a reminder's, but may have been its own.
+  may_have_moved: Bool = false,
+
   // The train is given up as lost when the feed's horizon passes this.
   deadline: Moment,
 }
@@ -320,10 +323,10 @@ pub fn Tracker.follow(edit self, event: Event) {
   if @is_about_reminder(event) {
     // A train's label may take its place, and the train may have been there for some time.
     if event is :relabel(change) and not @reminders.has(change.new_label) {
-      @see(change.new_label, @section(change.section))
+      return @see(change.new_label, @section(change.section))
     }
 
-    return
+    return @doubt_bearers(event)
   }
 
   match event {
@@ -347,10 +350,26 @@ fn Tracker.is_about_reminder(self, event: Event) -> Bool {
   from = @section(event.sections()[0])
   bearers = @namesakes(label, from)
   if event is :step(step) and not @track.has_link(from, @section(step.to)) {
-    return bearers.size != 1 or not @has_route(from, @section(step.to))
+    return bearers.size != 1 or not @track.has_route(from, @section(step.to))
   }
 
   bearers.is_empty()
+}
+
+// A message that's taken to show or move a reminder may really be about a train that bears its
+// label, if that could have got there. The train's later messages wouldn't be recognized either, so
+// it's kept on the map for as long as it could stand.
+pub fn Tracker.doubt_bearers(edit self, event: Event) {
+  if event is :enter(_) | :leave(_) or not event.has_only(@reminders) { return }
+  named = event.sections().filter_map(name => @track.find(name))
+  if named.is_empty() { return }
+
+  for _, edit train in @trains {
+    if train.may_have_moved or train.label() != event.label() { continue }
+    if not named.all(section => @track.has_route(train.section, section)) { continue }
+    train.may_have_moved = true
+    train.deadline = train.last_seen + @feed.limits.max_stand
+  }
 }
 
 // Labels aren't unique, so a train that comes onto the map is always a new one.
@@ -506,10 +525,6 @@ fn Tracker.namesakes(self, label: Str, section: Section) -> List<RunId> {
   @occupants[section].filter(id => @trains[id].label() == label)
 }
 
-fn Tracker.has_route(self, from: Section, to: Section) -> Bool {
-  @track.on_any_route(from, to).has(to)
-}
-
 // The one train with this label that could have got to the section, and the sections on its routes.
 fn Tracker.only_candidate(self, label: Str, to: Section) -> (RunId, List<Section>)? {
   claim if result is some((id, routes)) {
@@ -566,7 +581,7 @@ fn Tracker.catch_up(edit self, id: RunId, to: Section, routes: [Section]) {
 
   from = @trains[id].section
   if @trains[id].has_met(routes, @feed.now) { @trains[id].has_turned = true }
-  if @trains[id].has_turned or @has_left(id, routes, @feed.now) {
+  if @trains[id].has_turned or @trains[id].may_have_moved or @has_left(id, routes, @feed.now) {
     direct = Set.of(routes)
     detours = @track.on_any_path(from, to).filter(section => not direct.has(section))
     if not detours.is_empty() { return @fill_in(id, to, routes + detours) }
@@ -628,7 +643,7 @@ fn Tracker.discover(edit self, label: Str, section: Section) -> RunId {
 
 // Whether any train on the map with this label could have got to the section.
 fn Tracker.could_be_known(self, label: Str, to: Section) -> Bool {
-  @trains.any((_, train) => train.label() == label and @has_route(train.section, to))
+  @trains.any((_, train) => train.label() == label and @track.has_route(train.section, to))
 }
 
 fn Tracker.begin(
@@ -679,6 +694,7 @@ fn Tracker.confirm(edit self, id: RunId, from: Section? = none, has_stood: Bool 
   train.gone_by = none
   train.approaches.clear()
   train.has_turned = false
+  train.may_have_moved = false
   train.deadline = @feed.now + @feed.limits.max_stand
   @next_deadline = min(@next_deadline, train.deadline)
   @displace(train.section, id, from)
@@ -704,6 +720,7 @@ fn Tracker.displace(edit self, section: Section, by: RunId?, from: Section?) {
       _ = train.approaches.get_or_insert(start, @feed.now)
     }
 
+    if train.may_have_moved { continue }
     train.deadline = min(train.deadline, @feed.now)
     @next_deadline = min(@next_deadline, @feed.now)
   }
