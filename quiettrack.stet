@@ -105,7 +105,7 @@ pub type Finder {
   claim every method except [finish, close] {
     every news: News { @has_taken(news) or not (old self).has_taken(news) }
   }
-  claim every pub method except [push, push_untimed, interrupt, finish] {
+  claim every pub method except [push, push_malformed, push_untimed, interrupt, finish] {
     identical(@feed, old @feed)
   }
   // Nothing changes a night that has been judged, and only windows that were given out count for
@@ -206,13 +206,25 @@ export fn Finder.push(edit self, at: Moment, event: Event) fails Refusal {
   claim if fails and at > @inbox.latest { @inbox.ahead == old @inbox.ahead + [at] }
 
   if @refusal(at, event) is some(reason) {
-    @add_handovers(if @inbox.is_too_far_ahead(at) { none } else { at }, event)
-    @inbox.refuse(Message { at, event }, is_leap: reason is :future(_))
-    @record_due()
+    @refuse(at, event, is_leap: reason is :future(_))
     fail reason
   }
 
   if @inbox.accept(Message { at, event }) { @record_due() }
+}
+
+// Takes what could be read of a message that the caller has found fault with. It counts as refused.
+export fn Finder.push_malformed(edit self, at: Moment, event: Event) {
+  claim @inbox.is_down and @inbox.latest == old @inbox.latest
+  claim @has_taken(:outage(Span { from: min(at, @inbox.latest), until: @inbox.latest }))
+
+  @refuse(at, event, is_leap: false)
+}
+
+fn Finder.refuse(edit self, at: Moment, event: Event, is_leap: Bool) {
+  @add_handovers(if @inbox.is_too_far_ahead(at) { none } else { at }, event)
+  @inbox.refuse(Message { at, event }, is_leap)
+  @record_due()
 }
 
 // Whether the news is waiting in the inbox, or has been recorded.

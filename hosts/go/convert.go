@@ -7,6 +7,7 @@ import (
 	"cmp"
 	"fmt"
 	"runtime"
+	"slices"
 	"strings"
 	"time"
 	"unicode/utf8"
@@ -93,8 +94,8 @@ func (m Message) check() error {
 }
 
 // salvage returns what a message that failed its check may have said about a train. Each part passes
-// the check but has no label, so the library refuses it, and allows for its train.
-func (m Message) salvage() []Message {
+// the check, and keeps only a label that's a reminder's, which shows that there's no train to allow for.
+func (m Message) salvage(reminders []string) []Message {
 	at := m.At
 	if at.Before(earliest) {
 		at = earliest
@@ -108,7 +109,14 @@ func (m Message) salvage() []Message {
 	case Vacant, Heartbeat:
 		return nil
 	case Step, Enter, Leave, Seen, Relabel:
-		return []Message{{At: at, Kind: m.Kind, From: from, To: to, Section: section}}
+		part := Message{At: at, Kind: m.Kind, From: from, To: to, Section: section}
+		if slices.Contains(reminders, m.Label) {
+			part.Label = m.Label
+		}
+		if slices.Contains(reminders, m.NewLabel) {
+			part.NewLabel = m.NewLabel
+		}
+		return []Message{part}
 	}
 	return []Message{
 		{At: at, Kind: Seen, Section: from},

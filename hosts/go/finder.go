@@ -13,6 +13,7 @@ import (
 	"errors"
 	"fmt"
 	"runtime"
+	"slices"
 	"sync"
 	"time"
 	"unsafe"
@@ -25,8 +26,9 @@ var _ string
 
 // Finder follows one feed. Any goroutine may call its methods. Finish or Close frees its memory.
 type Finder struct {
-	mutex    sync.Mutex
-	instance *C.instance // It's nil once closed.
+	mutex     sync.Mutex
+	instance  *C.instance // It's nil once closed.
+	reminders []string
 }
 
 // New returns a Finder, or an ErrSetup.
@@ -46,7 +48,7 @@ func New(setup Setup) (*Finder, error) {
 	defer loan.Unpin()
 	lent := loan.setup(setup)
 
-	f := &Finder{instance: (*C.instance)(C.calloc(1, C.sizeof_instance))}
+	f := &Finder{instance: (*C.instance)(C.calloc(1, C.sizeof_instance)), reminders: slices.Clone(setup.Reminders)}
 	if f.instance == nil {
 		return nil, fmt.Errorf("%w: out of memory", ErrStopped)
 	}
@@ -69,13 +71,15 @@ func New(setup Setup) (*Finder, error) {
 // If it returns ErrLate, ErrFuture, ErrUnknownSection or ErrMalformed, you can carry on, but the
 // message counts as an outage, and its train as one that may be about. A late one's outage starts at
 // its own time, except for windows that have been collected.
+//
+// A message about a reminder counts as a heartbeat. If it's refused, it's an outage with no train.
 func (f *Finder) Push(message Message) error {
 	malformed := message.check()
 	if malformed == nil {
 		return errors.Join(f.push(message))
 	}
-	for _, news := range message.salvage() {
-		if _, err := f.push(news); err != nil {
+	for _, news := range message.salvage(f.reminders) {
+		if err := f.pushMalformed(news); err != nil {
 			return errors.Join(malformed, err)
 		}
 	}
@@ -102,13 +106,23 @@ func (f *Finder) push(message Message) (refused, err error) {
 	return refused, err
 }
 
+// pushMalformed takes a part of a message that failed its check.
+func (f *Finder) pushMalformed(part Message) error {
+	var loan lender
+	defer loan.Unpin()
+	event := loan.event(part)
+	return f.call(func(heap *C.quiettrack_Heap, finder *C.quiettrack_Finder) C.quiettrack_TryStatus {
+		return C.quiettrack_try_Finder_push_malformed(heap, finder, C.quiettrack_Moment(part.At.UnixMicro()), event)
+	})
+}
+
 // PushUntimed takes a message that has no usable time, and ignores its At. It counts as a refused
 // message that's dated at the latest accepted one. The only errors are ErrClosed and ErrStopped.
 func (f *Finder) PushUntimed(message Message) error {
 	message.At = time.Time{}
 	parts := []Message{message}
 	if message.check() != nil {
-		parts = append(message.salvage(), Message{Kind: Heartbeat}) // It's an outage even with no train.
+		parts = append(message.salvage(f.reminders), Message{Kind: Heartbeat}) // It's an outage even with no train.
 	}
 	var loan lender
 	defer loan.Unpin()

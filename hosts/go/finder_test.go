@@ -285,6 +285,54 @@ func TestSpoilingAMessageGivesNoMoreQuietTime(t *testing.T) {
 	}
 }
 
+// windowsAround gives the windows if the feed is up at 10, and then again from 12.
+func windowsAround(t *testing.T, reminders []string, news func(*Finder)) []Window {
+	setup := diamond()
+	setup.Reminders = slices.Clone(reminders)
+	finder := must(New(setup))
+	clear(setup.Reminders) // The Finder has its own copy.
+	push(t, finder, Message{At: minute(10), Kind: Heartbeat})
+	news(finder)
+	push(t, finder, Message{At: minute(12), Kind: Heartbeat}, Message{At: minute(20), Kind: Heartbeat},
+		Message{At: minute(50), Kind: Vacant, Section: "B"})
+	return must(finder.Finish()).Windows
+}
+
+func TestAMalformedReminderIsAnOutageWithNoTrain(t *testing.T) {
+	for _, test := range []struct {
+		message  Message
+		down, up int
+	}{
+		{Message{At: minute(11), Kind: Step, Label: "BLOK", From: "B", To: "\xff"}, 10, 12},
+		{Message{At: minute(5), Kind: Enter, Label: "BLOK", Section: "B", To: "\xff"}, 5, 12},
+		{Message{At: minute(0).AddDate(300_000, 0, 0), Kind: Seen, Label: "BLOK", Section: "B"}, 10, 20},
+		{Message{At: minute(11), Kind: Relabel, Label: "BLOK", Section: "B", NewLabel: "T3", To: "\xff"}, 10, 12},
+	} {
+		outage := func(down, up int) []Window {
+			return []Window{
+				{"bridge", minute(0), minute(down), Cause{Reason: StartOfRecord}, Cause{Reason: Outage}},
+				{"bridge", minute(up), minute(50), Cause{Reason: Outage}, Cause{Reason: EndOfRecord}},
+			}
+		}
+		timed := func(finder *Finder) { expect(t, errors.Is(finder.Push(test.message), ErrMalformed), true) }
+		untimed := func(finder *Finder) { expect(t, finder.PushUntimed(test.message), nil) }
+		expect(t, windowsAround(t, []string{"BLOK", "T3"}, timed), outage(test.down, test.up))
+		expect(t, windowsAround(t, []string{"BLOK", "T3"}, untimed), outage(10, 12))
+	}
+}
+
+func TestAMalformedMessageThatMayBeATrainsIsAllowedFor(t *testing.T) {
+	for _, message := range []Message{
+		{At: minute(11), Kind: Relabel, Label: "BLOK", Section: "B", NewLabel: "\xff"},
+		{At: minute(11), Kind: Relabel, Label: "\xff", Section: "B", NewLabel: "BLOK"},
+		{At: minute(11), Kind: Seen, Label: "BLOK\xff", Section: "B", NewLabel: "BLOK"},
+		{At: minute(11), Kind: "jump", Label: "BLOK", Section: "B"},
+	} {
+		news := func(finder *Finder) { expect(t, errors.Is(finder.Push(message), ErrMalformed), true) }
+		expect(t, windowsAround(t, []string{"BLOK"}, news), []Window{})
+	}
+}
+
 func unusedField(m *Message) *string {
 	if m.Kind == Step {
 		return &m.Section
