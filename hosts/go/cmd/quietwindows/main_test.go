@@ -165,3 +165,40 @@ func TestVerdictsArePrintedAsTheyCome(t *testing.T) {
 		t.Errorf("got %v and\n%s", err, out)
 	}
 }
+
+func replayReminders(t *testing.T, job time.Duration, feed string) string {
+	limits := quiettrack.Limits{MaxSilence: 24 * time.Hour, MaxUnseen: 10 * time.Minute, MaxStand: 72 * time.Hour}
+	feed += `{"at": "2027-01-09T03:20:00Z", "kind": "vacant", "section": "B"}`
+	var out strings.Builder
+	if err := run("testdata/reminders.json", limits, job, strings.NewReader(feed), &out, io.Discard); err != nil {
+		t.Fatal(err)
+	}
+	return out.String()
+}
+
+func TestTheSetupListsTheReminders(t *testing.T) {
+	out := replayReminders(t, time.Hour, `{"at": "2027-01-09T00:10:00Z", "kind": "enter", "label": "BLOK", "section": "B"}
+{"at": "2027-01-09T01:30:00Z", "kind": "leave", "label": "BLOK", "section": "B"}
+`)
+	const want = `B: quiet for 3h20m0s from 2027-01-09T00:00:00Z, opened by start of record, closed by end of record
+B: night of 2027-01-09T00:00:00Z: fits, longest quiet for 1h40m0s from 2027-01-09T00:00:00Z, opened by start of record, closed by end of record
+B: best slot begins 0s into the night, with 40m0s spare
+B: best slot on night of 2027-01-09T00:00:00Z: clear
+`
+	if out != want {
+		t.Errorf("got\n%swant\n%s", out, want)
+	}
+}
+
+func TestAReminderWithNoUsableTimeIsJustAnOutage(t *testing.T) {
+	out := replayReminders(t, 0, `{"at": "2027-01-09T00:40:00Z", "kind": "heartbeat"}
+{"kind": "enter", "label": "BLOK", "section": "B"}
+{"at": "2027-01-09T01:00:00Z", "kind": "heartbeat"}
+`)
+	const want = `B: quiet for 40m0s from 2027-01-09T00:00:00Z, opened by start of record, closed by outage
+B: quiet for 2h20m0s from 2027-01-09T01:00:00Z, opened by outage, closed by end of record
+`
+	if out != want {
+		t.Errorf("got\n%swant\n%s", out, want)
+	}
+}
