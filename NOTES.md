@@ -93,7 +93,8 @@
   it under that label makes no stay sure, and doesn't count as a use of a section.
 - Any other message with that label, accepted or not, is taken for a reminder's. But if it shows or
   moves one where that train could have got, it may have been the train's. Until its next report,
-  that train may then have turned back, and is lost only by standing too long.
+  that train may then have turned back, and is lost only by standing too long. If the feed also shows
+  that it has left its section, even by a refused step, no later message is taken for its own.
 - A refused message about a reminder makes no stay unsure. A message of an unknown kind isn't known to
   be about a reminder, whatever its label, and nor is a relabeling to or from a missing label.
 - State is kept only in memory. After a restart, replay the feed or begin a new record.

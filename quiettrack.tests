@@ -1109,3 +1109,13 @@ test "it may have been where a reminder was shown, if it could have come back" {
   script = "10 T enters A; 11 T in A becomes BLOK; 30 BLOK in B; 50 BLOK leaves A; 200 vacant B"
   expect finished(setup_with_reminders(map), script).lines().join(", ") == lines
 }
+
+test "a reminder that's put up behind it isn't taken for it, once it's known to have gone" {
+  var finder = Finder(setup_with_reminders())
+  finder.play("10 T enters A; 11 T in A becomes BLOK; 20")
+  finder.play(each("19 BLOK A B", "21 BLOK in B; 22 vacant A")) catch :late(_) {}
+  finder.play("30 BLOK enters A; 40 BLOK leaves A; 200 vacant B")
+  reports = finder.finish()
+  expect reports.trains() == ["1 T BLOK entered unfinished"]
+  expect reports.lines() == ["B 0-11 start BLOK?"]
+}

@@ -42,7 +42,8 @@ type Tracked {
   // Any step that was missed came after this.
   last_seen: Moment,
 
-  // The section of its last report was first said to be vacant or to hold another train then.
+  // The section of its last report was first said to be vacant or to hold another train then. Or,
+  // if it bears a reminder's label, a step out of there couldn't be followed.
   gone_by: Moment? = none,
 
   // The sections from which other trains have since stepped into that one, and when each first did.
@@ -348,12 +349,15 @@ fn Tracker.is_about_reminder(self, event: Event) -> Bool {
   if event is :enter(_) { return true }
 
   from = @section(event.sections()[0])
-  bearers = @namesakes(label, from)
-  if event is :step(step) and not @track.has_link(from, @section(step.to)) {
-    return bearers.size != 1 or not @track.has_route(from, @section(step.to))
-  }
+  id = @occupant(label, from) else return true
 
-  bearers.is_empty()
+  // It's somewhere else by now, so a reminder has been put up behind it.
+  if @trains[id].may_have_moved and @trains[id].gone_by is not none { return true }
+
+  :step(step) = event else return false
+  to = @section(step.to)
+  if @track.has_link(from, to) { return false }
+  @namesakes(label, from).size > 1 or not @track.has_route(from, to)
 }
 
 // A message that's taken to show or move a reminder may really be about a train that bears its
@@ -365,10 +369,13 @@ pub fn Tracker.doubt_bearers(edit self, event: Event) {
   if named.is_empty() { return }
 
   for _, edit train in @trains {
-    if train.may_have_moved or train.label() != event.label() { continue }
+    if train.label() != event.label() { continue }
     if not named.all(section => @track.has_route(train.section, section)) { continue }
     train.may_have_moved = true
     train.deadline = train.last_seen + @feed.limits.max_stand
+    if event is :step(step) and step.from == @track.names[train.section] {
+      train.gone_by = train.gone_by else @feed.now
+    }
   }
 }
 

@@ -33,7 +33,7 @@ pub fn overlaps(window: Window, from: Int, until: Int) -> Bool {
 // A site's name is its sections.
 pub fn is_in_site(stay: Stay, site: Str) -> Bool { site.contains(stay.section) }
 
-fn expect_safe_windows(world: Railway) {
+pub fn expect_safe_windows(world: Railway) {
   for window in replay(world, 1).windows {
     for stay in world.stays {
       expect not (is_in_site(stay, window.site) and overlaps(window, stay.from, stay.until))

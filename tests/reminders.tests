@@ -1,0 +1,124 @@
+// Puts reminders on a simulated railway, and gives their labels to some of its trains.
+
+import random { Rng }
+import /quiettrack { Reports }
+import /src/events { Event, Position, Relabeling, Step }
+import ./railway { Call, Faults, Railway }
+import ./truth { expect_safe_windows, replay }
+
+// The simulated trains are T1, T2 and so on.
+const reminders: List<Text> = ["BLOK", "POSS"]
+
+fn pick(edit rng: Rng, names: [Text]) -> Text { names[rng.below(names.size)] }
+
+// It needn't have been put up, or move along a link.
+fn any_reminder(edit rng: Rng, sections: [Text]) -> Event {
+  (label, section) = (pick(edit rng, reminders), pick(edit rng, sections))
+  match rng.below(5) {
+    0 => :enter(Position { label, section })
+    1 => :seen(Position { label, section })
+    2 => :step(Step { label, from: section, to: pick(edit rng, sections) })
+    3 => :leave(Position { label, section })
+    else => :relabel(Relabeling { label, section, new_label: pick(edit rng, reminders) })
+  }
+}
+
+// Sends a message about a reminder in place of each heartbeat, even one that's refused.
+fn with_reminders(world: Railway, edit rng: Rng) -> Railway {
+  var twin = copy world
+  twin.setup.reminders = reminders
+  twin.calls = world.calls.map(call => match call {
+    :push(tick, :heartbeat) => Call.push(tick, any_reminder(edit rng, world.setup.sections))
+    :refused(tick, :heartbeat) => :refused(tick, any_reminder(edit rng, world.setup.sections))
+    else => call
+  })
+
+  twin
+}
+
+test "reminders give exactly the reports that heartbeats would" (seed: u64) {
+  max_delay = each(0, 10)
+  faults = Faults { loss_percent: 15, refusal_percent: 5, longest_delay: 20, max_delay }
+  var world = Railway.run(seed, faults), rng = random.new(seed)
+  for position in reverse 0..world.calls.size {
+    :push(tick, :heartbeat) = world.calls[position] else continue
+    if rng.below(60) > 0 { continue }
+    world.calls.insert(position + 1, :refused(tick - max_delay - 1 - rng.below(9), :heartbeat))
+  }
+
+  expect replay(with_reminders(world, edit rng), 1) == replay(world, 1)
+}
+
+// The label that a train gets from its first relabeling becomes a reminder's.
+fn disguise(label: Str) -> Text {
+  if label.ends_with("x") and not label.ends_with("xx") { "BLOK" } else { label }
+}
+
+fn disguised(event: Event) -> Event {
+  match event {
+    :step(step) => :step(Step { ..step, label: disguise(step.label) })
+    :leave(train) => :leave(Position { ..train, label: disguise(train.label) })
+    :seen(train) => :seen(Position { ..train, label: disguise(train.label) })
+    :relabel(train) => :relabel(Relabeling {
+      ..train,
+      label: disguise(train.label),
+      new_label: disguise(train.new_label),
+    })
+    :enter(_) | :vacant(_) | :heartbeat => event
+  }
+}
+
+// A perfect feed, with a reminder at each tick in some section that no train is in.
+fn railway_in_disguise(seed: u64) -> Railway {
+  var world = Railway.run(seed, Faults {}), rng = random.new(seed)
+  world.setup.reminders = reminders
+  world.calls = world.calls.map(call => {
+    :push(tick, event) = call else return call
+    if event != :heartbeat { return :push(tick, disguised(event)) }
+    free = world.setup.sections.filter(section => {
+      not world.stays.any(it => it.section == section and it.from <= tick <= it.until)
+    })
+
+    if free.is_empty() { call } else { :push(tick, any_reminder(edit rng, free)) }
+  })
+
+  world
+}
+
+fn expect_no_reminders(reports: Reports) {
+  expect reports.runs.all(run => not reminders.has(run.labels[0]))
+  for night in reports.best_slots.flat_map(slot => slot.spoiled) {
+    expect night.trains.all(train => not reminders.has(train.label))
+  }
+}
+
+test "a train that bears a reminder's label is one run, and no window overlaps it" (seed: u64) {
+  world = railway_in_disguise(seed)
+  expect_safe_windows(world)
+  reports = replay(world, 1)
+  expect_no_reminders(reports)
+  expect reports.runs.map(run => (run.id, run.labels, run.ending))
+    == replay(Railway.run(seed, Faults {}), 1).runs
+      .map(run => (run.id, run.labels.map(label => disguise(label)), run.ending))
+}
+
+fn expect_safe_when_refused(seed: u64) {
+  var world = railway_in_disguise(seed), rng = random.new(~seed)
+
+  // It can't be followed after that, so it has to be gone within `max_stand`.
+  world.setup.limits.max_stand = 1h
+  world.calls = world.calls.map(call => {
+    :push(tick, :step(step)) = call else return call
+    is_real = world.stays.any(it => it.section == step.to and it.from == tick)
+    if step.label != "BLOK" or not is_real or rng.below(3) > 0 { return call }
+    :refused(tick - 1, :step(step))
+  })
+
+  expect_safe_windows(world)
+  expect_no_reminders(replay(world, 1))
+}
+
+test "no window overlaps it when its steps are refused either" {
+  set_time_limit(120s)
+  for seed in 0..400 { expect_safe_when_refused(u64(seed)) }
+}
