@@ -99,7 +99,9 @@ pub type Finder {
   }
   claim every method except [finish, close] { @sites.remembers(old @sites) }
   claim every method except [finish, close] {
-    identical(@tracker.track, old @tracker.track) and @feed.limits == old @feed.limits
+    identical(@tracker.track, old @tracker.track)
+      and identical(@tracker.reminders, old @tracker.reminders)
+      and @feed.limits == old @feed.limits
   }
   // No message or outage is ever dropped.
   claim every method except [finish, close] {
@@ -125,6 +127,14 @@ export fn Finder.new(setup: Setup) -> Finder fails SetupProblem {
       and every site in result.sites.all { site.is_new(setup.start) }
   }
 
+  // It has just the reminders' labels that it was given, and none is empty.
+  claim if succeeds {
+    every label: Text {
+      result.tracker.reminders.has(label) == setup.reminders.has(label)
+    }
+  }
+
+  claim if setup.reminders.has("") { fails }
   claim if succeeds {
     result.planner.is_for(setup.sites, setup.nights) and result.planner.given.size == 0
   }
@@ -233,7 +243,7 @@ spec fn Finder.has_taken(self, news: News) -> Bool { @inbox.has(news) or @has_re
 spec fn Finder.has_recorded(self, news: News) -> Bool {
   match news {
     :accepted(message) => message.at <= @feed.now
-      and if message.event.label() is not none {
+      and if message.event.has_own_label(@tracker.reminders) {
         every name in message.event.sections() {
           @tracker.track.find(name) is some(section)
             and @sites.were_busy(section, message.at, message.at)
@@ -273,7 +283,7 @@ fn Finder.record(edit self, at: Moment, event: Event) {
   claim @feed.now == at and not @feed.is_down
 
   // A message about a train makes each site that has one of its sections busy.
-  claim if event.label() is not none {
+  claim if event.has_own_label(@tracker.reminders) {
     every name in event.sections() {
       @tracker.track.find(name) is some(section) and @sites.were_busy(section, at, at)
     }
@@ -281,14 +291,14 @@ fn Finder.record(edit self, at: Moment, event: Event) {
 
   // Unless it has left, that's now its last report, which holds back the windows that it could
   // reach.
-  claim if event.new_position() is some(train) {
+  claim if event.new_position() is some(train) and event.has_own_label(@tracker.reminders) {
     @tracker.track.find(train.section) is some(section)
       and @tracker.has_just_seen(train.label, section)
   }
 
   // If it's the only train with its label, those sites are busy since the report before, and so is
   // every route from where that was.
-  claim if event.known_position() is some(train) {
+  claim if event.known_position() is some(train) and not @tracker.reminders.has(train.label) {
     @tracker.track.find(train.section) is some(section) and every seen: Sighting {
       if (old @tracker).is_only(seen) and seen.label == train.label {
         @sites.were_busy_between(@tracker.track, seen.section, section, seen.at, at)
@@ -297,7 +307,7 @@ fn Finder.record(edit self, at: Moment, event: Event) {
   }
 
   // A step that skips sections makes every route between its ends busy.
-  claim if event is :step(step) {
+  claim if event is :step(step) and not @tracker.reminders.has(step.label) {
     @tracker.track.find(step.from) is some(from)
       and @tracker.track.find(step.to) is some(to)
       and if not @tracker.track.next[from].has(to) {
@@ -471,7 +481,7 @@ export fn Finder.finish(take self) -> Reports {
   claim every window in result.windows {
     any site in before.sites.all {
       site.could_give(window) and every news: News {
-        if before.inbox.has(news) { is_clear_of(window, site, before.tracker.track, news) }
+        if before.inbox.has(news) { is_clear_of(window, site, before.tracker, news) }
       }
     }
   }
@@ -481,7 +491,7 @@ export fn Finder.finish(take self) -> Reports {
   prove every i, site in @sites.all {
     every window: Window, news: News {
       if site.could_give(window) and window.until <= @feed.now and before.inbox.has(news) {
-        is_clear_of(window, before.sites.all[i], before.tracker.track, news)
+        is_clear_of(window, before.sites.all[i], before.tracker, news)
       }
     }
   } by {
@@ -497,17 +507,17 @@ export fn Finder.finish(take self) -> Reports {
 proof fn recorded_is_clear(finder: Finder, site: Watched, window: Window, news: News) {
   require finder.has_recorded(news) and finder.sites.all.has(site)
   require site.could_give(window) and window.until <= finder.feed.now
-  claim is_clear_of(window, site, finder.tracker.track, news)
+  claim is_clear_of(window, site, finder.tracker, news)
 }
 
 // Whether the window keeps out of an outage, or of the moment that a message has a train in its
 // site.
-spec fn is_clear_of(window: Window, site: Watched, map: Track, news: News) -> Bool {
+spec fn is_clear_of(window: Window, site: Watched, following: Tracker, news: News) -> Bool {
   match news {
-    :accepted(message) => if message.event.label() is not none
+    :accepted(message) => if message.event.has_own_label(following.reminders)
         and window.from < message.at < window.until {
       every name in message.event.sections() {
-        map.find(name) is some(section) and not site.sections.has(section)
+        following.track.find(name) is some(section) and not site.sections.has(section)
       }
     }
     :outage(span) => max(window.from, span.from) >= min(window.until, span.until)

@@ -87,3 +87,8 @@ pub fn Event.has_only(self, listed: Set<Text>) -> Bool {
   if self is :relabel(train) and not listed.has(train.new_label) { return false }
   @label() is some(label) and listed.has(label)
 }
+
+// Whether it has a label, old or new, that isn't a reminder's. It's then surely about a train.
+pub spec fn Event.has_own_label(self, reminders: Set<Text>) -> Bool {
+  any label in @labels() { not reminders.has(label) }
+}

@@ -300,22 +300,22 @@ pub fn Tracker.section(self, name: Str) -> Section {
 }
 
 pub fn Tracker.follow(edit self, event: Event) {
-  claim if event.label() is not none {
+  claim if event.has_own_label(@reminders) {
     every name in event.sections() {
       @track.find(name) is some(section)
         and (@has_marked(section, @feed.now) or @has_lost(section, @feed.now))
     }
   }
 
-  claim if event.new_position() is some(train) {
+  claim if event.new_position() is some(train) and event.has_own_label(@reminders) {
     @track.find(train.section) is some(section) and @has_just_seen(train.label, section)
   }
 
-  claim if event.known_position() is some(train) {
+  claim if event.known_position() is some(train) and not @reminders.has(train.label) {
     @track.find(train.section) is some(section) and @has_caught_up(old self, train.label, section)
   }
 
-  claim if event is :step(step) {
+  claim if event is :step(step) and not @reminders.has(step.label) {
     @track.find(step.from) is some(from)
       and @track.find(step.to) is some(to)
       and (@track.next[from].has(to) or @has_crossed(old self, step.label, from, to))
