@@ -23,7 +23,7 @@ import ./src/slots { BestSlot }
 import ./src/strays { Strays }
 import ./src/timeline { Span }
 import ./src/track { Link, Section, Track, leads_into }
-import ./src/tracker { Mark, Sighting, Tracker }
+import ./src/tracker { Mark, Sighting, Tracker, began_as_train }
 
 pub data Setup {
   sections: List<Text>,
@@ -411,6 +411,7 @@ export fn Finder.collect(edit self) -> Reports {
     every gap in site.timeline.pending { not @is_final(site, gap.until) }
   }
 
+  claim every run in result.runs { began_as_train(run.labels, @tracker.reminders) }
   claim @planner.given == old @planner.given + result.windows
   claim every verdict in result.verdicts { @planner.gave_new(old @planner, verdict) }
 
@@ -551,6 +552,8 @@ fn Finder.close(take self) -> Reports {
     }
   }
 
+  claim every run in result.runs { began_as_train(run.labels, before.tracker.reminders) }
+
   // The planner's claims apply to the rest.
   claim Planner.add_windows(windows: result.windows) called
   claim Planner.finish returned result.verdicts and Planner.best_slots returned result.best_slots
@@ -637,6 +640,7 @@ fn Finder.known_sections(self, event: Event) -> List<Section> {
 // reports. If it has no believable time, it comes just after the latest accepted one.
 fn Finder.add_handovers(edit self, at: Moment?, event: Event) {
   claim identical(self, Finder { ..old self, planner: @planner })
+  claim if event.has_only(@tracker.reminders) { identical(self, old self) }
 
   if event.has_only(@tracker.reminders) { return }
   (after, before) = if at is some(time) {
@@ -668,6 +672,8 @@ fn Finder.add_handover(edit self, name: Str, at: Moment) {
 
 // Remembers where a refused message's train was left.
 fn Finder.add_stray(edit self, at: Moment, event: Event) {
+  claim if event.has_only(@tracker.reminders) { identical(self, old self) }
+
   if event.label() is none or event is :leave(_) or event.has_only(@tracker.reminders) { return }
   section = @known_sections(event).last() else return
   @strays.add(section, Span { from: min(at, @feed.now), until: at })
@@ -676,6 +682,7 @@ fn Finder.add_stray(edit self, at: Moment, event: Event) {
 // Blocks wherever a refused message's train may have come from.
 fn Finder.block_ways(edit self, at: Moment, event: Event) {
   claim identical(self, Finder { ..old self, sites: @sites }) and @sites.has_released_as(old @sites)
+  claim if event.has_only(@tracker.reminders) { identical(self, old self) }
 
   label = event.label() else return
   if event is :enter(_) or event.has_only(@tracker.reminders) { return }

@@ -78,7 +78,10 @@ pub fn Track.find(self, name: Str) -> Section? {
 
 pub fn Track.has_link(self, from: Section, to: Section) -> Bool { @next[from].has(to) }
 
-pub fn Track.has_route(self, from: Section, to: Section) -> Bool { @on_any_route(from, to).has(to) }
+pub fn Track.has_route(self, from: Section, to: Section) -> Bool {
+  routes = @on_any_route(from, to)
+  routes.has(from) and routes.has(to)
+}
 
 // Whether a train could go through these sections in turn.
 pub spec fn Track.is_path(self, path: [Section]) -> Bool {

@@ -97,6 +97,12 @@ pub type Tracker {
     train.section < @promised.size and @promised[train.section] <= train.last_seen <= @feed.now
   }
   claim every time in @promised { time <= @feed.horizon }
+  // No run begins with a reminder's label, and nothing under one is sure.
+  claim every _, train in @trains { began_as_train(train.labels, @reminders) }
+  claim every run in @runs { began_as_train(run.labels, @reminders) }
+  claim every mark in @marks {
+    mark.sure_since is none or not @reminders.has(mark.train.label)
+  }
   claim every method {
     identical(@track, old @track) and identical(@reminders, old @reminders)
   }
@@ -105,6 +111,25 @@ pub type Tracker {
   }
   claim every method except [advance] { identical(@feed, old @feed) }
   claim every method except [promise] { @promised == old @promised }
+
+pub spec fn began_as_train(labels: [Text], reminders: Set<Text>) -> Bool {
+  labels.size > 0 and not reminders.has(labels[0])
+}
+
+// Whether all the message's labels are reminders', and no train on the map bears its own.
+pub spec fn Tracker.knows_as_reminder(self, event: Event) -> Bool {
+  event.has_only(@reminders) and every _, train in @trains { train.label() != event.label() }
+}
+
+// Whether a message with this label and section can be placed without a reminder becoming a train.
+spec fn Tracker.may_place(self, label: Str, section: Section) -> Bool {
+  not @reminders.has(label) or @occupant(label, section) is not none
+}
+
+// The same, for a step that skips sections.
+spec fn Tracker.may_skip(self, label: Str, from: Section, to: Section) -> Bool {
+  not @reminders.has(label) or (@namesakes(label, from).size == 1 and @track.has_route(from, to))
+}
 
 pub spec fn Mark.keeps(self, promised: [Moment], now: Moment) -> Bool {
   @section < promised.size and match @extent {
@@ -300,6 +325,7 @@ pub fn Tracker.section(self, name: Str) -> Section {
 }
 
 pub fn Tracker.follow(edit self, event: Event) {
+  claim if event is :heartbeat or (old self).knows_as_reminder(event) { identical(self, old self) }
   claim if event.has_own_label(@reminders) {
     every name in event.sections() {
       @track.find(name) is some(section)
@@ -357,13 +383,15 @@ fn Tracker.is_about_reminder(self, event: Event) -> Bool {
   :step(step) = event else return false
   to = @section(step.to)
   if @track.has_link(from, to) { return false }
-  @namesakes(label, from).size > 1 or not @track.has_route(from, to)
+  @namesakes(label, from).size != 1 or not @track.has_route(from, to)
 }
 
 // A message that's taken to show or move a reminder may really be about a train that bears its
 // label, if that could have got there. The train's later messages wouldn't be recognized either, so
 // it's kept on the map for as long as it could stand.
 pub fn Tracker.doubt_bearers(edit self, event: Event) {
+  claim if (old self).knows_as_reminder(event) { identical(self, old self) }
+
   if event is :enter(_) | :leave(_) or not event.has_only(@reminders) { return }
   named = event.sections().filter_map(name => @track.find(name))
   if named.is_empty() { return }
@@ -381,12 +409,16 @@ pub fn Tracker.doubt_bearers(edit self, event: Event) {
 
 // Labels aren't unique, so a train that comes onto the map is always a new one.
 fn Tracker.enter(edit self, label: Str, section: Section) {
+  proved require not @reminders.has(label)
   claim @has_marked(section, @feed.now) and @has_just_seen(label, section)
 
   @confirm(@begin(label, section, :entered, @feed.now))
 }
 
 fn Tracker.step(edit self, label: Str, from: Section, to: Section) {
+  proved require @may_place(label, from)
+    and (@track.has_link(from, to) or @may_skip(label, from, to))
+
   claim @has_marked(to, @feed.now) and (@has_marked(from, @feed.now) or @has_lost(from, @feed.now))
   claim @has_just_seen(label, to) and @has_caught_up(old self, label, from)
   claim @track.next[from].has(to) or @has_crossed(old self, label, from, to)
@@ -401,6 +433,8 @@ fn Tracker.step(edit self, label: Str, from: Section, to: Section) {
 // A step that skips sections. Its train may have left the first long ago, so if several with its
 // label were last seen there, it could be any of them, and they all stay where they are.
 fn Tracker.long_step(edit self, label: Str, from: Section, to: Section) {
+  proved require @may_place(label, from) and @may_skip(label, from, to)
+
   claim @has_marked(to, @feed.now) and (@has_marked(from, @feed.now) or @has_lost(from, @feed.now))
   claim @has_just_seen(label, to) and @has_caught_up(old self, label, from)
   claim @has_crossed(old self, label, from, to)
@@ -421,6 +455,8 @@ fn Tracker.long_step(edit self, label: Str, from: Section, to: Section) {
 }
 
 fn Tracker.cross(edit self, id: RunId, label: Str, to: Section, is_new: Bool) {
+  proved require not @reminders.has(label) or @track.has_route(@trains[id].section, to)
+
   spec train = old @trains[id]
 
   claim @has_marked(to, @feed.now)
@@ -457,11 +493,21 @@ fn Tracker.doubt_past(edit self, id: RunId) {
   }
 }
 
-fn Tracker.leave(edit self, label: Str, section: Section) { @end(@place(label, section), :left) }
+fn Tracker.leave(edit self, label: Str, section: Section) {
+  proved require @may_place(label, section)
 
-fn Tracker.see(edit self, label: Str, section: Section) { _ = @place(label, section) }
+  @end(@place(label, section), :left)
+}
+
+fn Tracker.see(edit self, label: Str, section: Section) {
+  proved require @may_place(label, section)
+
+  _ = @place(label, section)
+}
 
 fn Tracker.relabel(edit self, label: Str, section: Section, new_label: Str) {
+  proved require @may_place(label, section)
+
   id = @place(label, section)
   if new_label != label { @trains[id].labels.push(new_label) }
 }
@@ -488,6 +534,8 @@ pub fn Tracker.finish(edit self) {
 
 // Records that a train with this label is in the section now, and returns it.
 fn Tracker.place(edit self, label: Str, section: Section) -> RunId {
+  proved require @may_place(label, section)
+
   claim @is_in(result, label, section)
   claim @has_marked(section, @feed.now) and @trains[result].last_seen == @feed.now
   claim @has_caught_up(old self, label, section)
@@ -502,6 +550,8 @@ fn Tracker.place(edit self, label: Str, section: Section) -> RunId {
 
 // Returns the train that a message is about, having brought it to the section that's named.
 fn Tracker.locate(edit self, label: Str, section: Section) -> RunId {
+  proved require @may_place(label, section)
+
   claim @is_in(result, label, section)
   claim every seen: Sighting, path: [Section] {
     if (old self).is_only(seen)
@@ -637,6 +687,8 @@ fn Tracker.fill_in(edit self, id: RunId, to: Section, sections: [Section]) {
 }
 
 fn Tracker.discover(edit self, label: Str, section: Section) -> RunId {
+  proved require not @reminders.has(label)
+
   claim @is_in(result, label, section)
   claim @trains[result].last_seen == @feed.horizon
   claim any mark in @marks { mark.section == section and mark.extent == :upstream }
@@ -661,7 +713,7 @@ fn Tracker.begin(
   last_seen: Moment,
 ) -> RunId {
   require section < @track.names.size
-  proved require @feed.horizon <= last_seen <= @feed.now
+  proved require @feed.horizon <= last_seen <= @feed.now and not @reminders.has(label)
 
   @last_id += 1
   id = @last_id
@@ -789,6 +841,8 @@ fn Tracker.mark(
   proved require if extent is :within(since) | :downstream(since) {
     @promised[section] <= since <= @feed.now
   }
+
+  proved require sure_since is none or not @reminders.has(@trains[id].label())
 
   train = Train { run: id, label: @trains[id].label(), evidence }
   @marks.push(Mark { train, section, extent, sure_since })
