@@ -339,6 +339,7 @@ pub fn Sites.release_each(edit self, times: [Moment]) -> List<Window> {
 
   var windows = List<Window>()
   for position, until in times {
+    // Each earlier site has given all its windows, and releasing another leaves it alone.
     invariant every i in 0..position {
       @all[i].has_released(old @all[i], times[i]) and @all[i].gave_all(old @all[i], windows)
     }

@@ -89,6 +89,7 @@ fn best_offset(diaries: [Diary]) -> Duration? {
 
   var firsts = List<Duration>(), lasts = List<Duration>()
   for i, diary in diaries {
+    // Each night that's clear at an offset has just one range that's open there.
     invariant every offset: Duration {
       open_count(firsts, lasts, offset) == clear_count(diaries[..i], offset)
     }
