@@ -33,7 +33,7 @@ to your go.mod, and start from [example_test.go](hosts/go/example_test.go).
 
 | Call | What it does |
 |-|-|
-| `New(setup)` | Takes the sections, their one-way links, the sites, the limits, the start time and any nights. |
+| `New(setup)` | Takes the sections, their one-way links, the sites, the limits, the start time, and any nights and reminder labels. |
 | `Push(message)` | Takes a `Step`, `Enter`, `Leave`, `Seen`, `Relabel`, `Vacant` or `Heartbeat`. A refused message returns an error and counts as an outage, and its train counts as one that may be about. |
 | `PushUntimed(message)` | Takes a message that has no usable time. It counts as a refused one, dated at the latest accepted. |
 | `Interrupt()` | Says that the feed, or any part of it, is down until the next message that's no earlier than the latest. |
@@ -81,6 +81,21 @@ changed hands. Nothing else is sure: not a missed step's route, nor where a lost
 train may have been. So an unknown night may really have been busy, and a spoiled one may have had
 more trains than it lists. A stay between two reports rests on the assumptions below, even across an
 outage: a train that left and came back with no sign in the feed is taken to have stood there.
+
+## Reminders
+Signalers put up labels such as BLOK or T3 as reminders to themselves. List them in the setup's
+`Reminders`, or for the command as `"reminders": ["BLOK", "T3"]`. There are none by default. They
+match exactly, case included, and none may be empty.
+
+A reminder isn't a train. A message that puts one up, shows it, moves it or takes it down counts as a
+heartbeat, so it doesn't show that a section is empty either. It's refused for the usual reasons. If
+it's refused or has no usable time, it's an outage, but there's no train to allow for.
+
+**Relabelings.** If a reminder is given a train's label, that train is seen there. A train that's
+given a reminder's label is still a train. It stays one run, keeps sites busy and is named by that
+label, but spoils no slot while it has it. It's followed only from the section of its last report, so
+that other reminders aren't taken for it. If a message elsewhere, or a refused one, may have been its
+own, the track beyond stays in doubt until it's next followed, or for `MaxStand`.
 
 ## An untidy feed
 **Out of order.** A message that's dated at most `MaxDelay` before the latest accepted one, and not
@@ -133,6 +148,10 @@ No program can see a train that the feed never mentions. You set `MaxSilence`, `
 - The feed is up whenever its messages are at most `MaxSilence` apart, unless you say otherwise.
 - The feed announces each relabeling. A label that changes without one is taken for a second train,
   which gives two runs and less quiet time.
+- A train has a reminder's label only by an accepted `Relabel`, and no reminder with that label is
+  shown where the train was last reported. If it then misses a step, its next step or `Seen` comes
+  before it's lost, and it has left the map or has a label of its own within `MaxStand` of the last
+  report that was followed. Otherwise it's taken for a reminder, and its section may be called quiet.
 - No train stays in one section unreported for longer than `MaxStand`.
 - A train that leaves a section unreported, after its arrival there was missed too, is reported
   within `MaxUnseen` of unbroken feed, and before `Finish`.
@@ -167,7 +186,7 @@ are about that record and the messages, in calls that return. They don't rule ou
 
 **Proved:**
 - **Setup.** The library has just the links that it was given, and watches every section of each
-  site.
+  site. It keeps just the reminder labels that it was given, and refuses an empty one.
 - **Accepting.** `Push` refuses a message just when it's late, lacks a label, names an unknown
   section or is too far ahead, by the rules above. A repeat that isn't late changes nothing.
 - **Order.** Accepted messages are recorded in time order. Each waits no longer than until the feed
@@ -175,12 +194,15 @@ are about that record and the messages, in calls that return. They don't rule ou
   waits. The rest is about messages once they're recorded.
 - **Windows.** No window from `Collect` or `Finish` overlaps a time that's recorded as busy for its
   site, whether that was recorded before or afterward. No time is given twice.
-- **Trains.** An accepted message about a train makes each site with a section that it names busy at
-  that moment. Unless the train leaves, that becomes its last report.
-- **Missed steps.** If just one train on the map has the label, every section of every route from its
-  last report to where the message finds it is busy for all the time between. A step that skips
+- **Trains.** An accepted message with a label that isn't a reminder's makes each site with a section
+  that it names busy at that moment. Unless the train leaves, that becomes its last report.
+- **Missed steps.** If just one train on the map has such a label, every section of every route from
+  its last report to where the message finds it is busy for all the time between. A step that skips
   sections makes every route between its ends busy too, since the last report if that train was last
   seen at its start. For any other such step, only the moment of the step is proved.
+- **Reminders.** No run begins with a reminder's label, and no stay under one is marked as sure.
+  Apart from its time, a message that has only such labels changes nothing about the trains on the
+  map and uses no run number, unless one of them has its label.
 - **Outages.** A silence that's too long is recorded as busy for every site, along with the message
   that ends it. So is the time from the latest message before a refusal or an interruption until the
   next that's no earlier, and all the time since a late message's own, except up to the end of a
@@ -212,6 +234,8 @@ are about that record and the messages, in calls that return. They don't rule ou
   train may have been.
 - Trains that share a label, trains that meet or turn back, and the train that a refused or untimed
   message tells of.
+- That a reminder's message does all that a heartbeat does and no more, and that a refused one costs
+  only its outage. Following a train that has been given a reminder's label.
 - Which stays are sure, and so that a train really was there in a spoiled slot. That each night's
   diary gets all of its windows and stays.
 - Which setups are refused, when a verdict comes, and that each night gets just one. Ties between
@@ -229,7 +253,9 @@ sites busy for as long as if that had been accepted. A feed that's shuffled with
 repeats has to give the same reports as the sorted one, however often it's collected, and a refusal
 has to cost the same with `MaxDelay` as without. Verdicts and best slots are checked by trying
 every slot of every night. A slot that's called spoiled has to have had a real train in it, and a
-perfect feed has to give exactly the true verdicts and trains.
+perfect feed has to give exactly the true verdicts and trains. Reminders in place of its heartbeats
+have to change no report, and no window may overlap a train that's given a reminder's label, even if
+its steps are refused.
 
 Three days on 10,000 sections and 1,000 sites, which is 1.6 million messages with 1% of them a second
 late, took about 13 seconds and 140 MB. A year of eight-hour nights on 300 sites, with 70 trains
