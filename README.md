@@ -181,67 +181,77 @@ No program can see a train that the feed never mentions. You set `MaxSilence`, `
 Larger values of `MaxUnseen` and `MaxStand` are safer, but delay windows and find less quiet time.
 
 ## What's proved, and what isn't
-The library records times as busy for each site, and its windows are the time in between. The proofs
-are about that record and the messages, in calls that return. They don't rule out every `ErrStopped`.
+The library records times as busy for each site, and its windows are the time in between. It's proved
+that no window overlaps a busy time, and that the trains and outages below are recorded as busy.
+**That every real train is recorded is only tested,** and rests on the assumptions above.
+
+The proofs cover calls that return, so they don't rule out every `ErrStopped`. They cover none of the
+Go code or the command. Go itself refuses a message with an unknown kind, a time that's out of range
+or bytes that aren't UTF-8, and what such a message costs is only tested. REVIEWS.md has known bugs.
 
 **Proved:**
-- **Setup.** The library has just the links that it was given, and watches every section of each
-  site. It keeps just the reminder labels that it was given, and refuses an empty one.
-- **Accepting.** `Push` refuses a message just when it's late, lacks a label, names an unknown
+- **Setup.** The library has just the links and reminder labels that it was given, and watches every
+  section of each site. It refuses an empty reminder label.
+- **Accepting.** The library refuses a message just when it's late, lacks a label, names an unknown
   section or is too far ahead, by the rules above. A repeat that isn't late changes nothing.
-- **Order.** Accepted messages are recorded in time order. Each waits no longer than until the feed
-  is `MaxDelay` past it, or until `Finish`, and no train's message or outage is dropped while it
-  waits. The rest is about messages once they're recorded.
+- **Order.** Accepted messages are recorded in time order, as soon as the feed is `MaxDelay` past
+  them, or at `Finish`. No outage is dropped while it waits, and nor is an accepted message with a
+  train's label, which is any label that isn't a reminder's. The rest is about recorded messages.
 - **Windows.** No window from `Collect` or `Finish` overlaps a time that's recorded as busy for its
   site, whether that was recorded before or afterward. No time is given twice.
-- **Trains.** An accepted message with a label that isn't a reminder's makes each site with a section
-  that it names busy at that moment. Unless the train leaves, that becomes its last report.
-- **Missed steps.** If just one train on the map has such a label, every section of every route from
-  its last report to where the message finds it is busy for all the time between. A step that skips
-  sections makes every route between its ends busy too, since the last report if that train was last
-  seen at its start. For any other such step, only the moment of the step is proved.
-- **Reminders.** No run begins with a reminder's label, and no stay under one is marked as sure.
-  Apart from its time, a message that has only such labels changes nothing about the trains on the
-  map and uses no run number, unless one of them has its label.
-- **Outages.** A silence that's too long is recorded as busy for every site, along with the message
-  that ends it. So is the time from the latest message before a refusal or an interruption until the
-  next that's no earlier, and all the time since a late message's own, except up to the end of a
-  window already collected. A refused message that's ahead of the feed keeps it down until its own
-  time, if that's within `MaxDelay` or `MaxUnseen` of that next message, and otherwise for
-  `MaxUnseen`. No window is given that overlaps an outage which is still waiting to be recorded.
-- **Holding.** A window isn't given until each train on the map that could get to the site has been
-  reported since it ended, and no section of the site is in doubt before its end. No accepted message
-  can then reach back into it. That's also checked on every call.
-- **Nothing is withheld.** `Collect` gives every window that has closed and meets those two
-  conditions, and `Progress` gives exactly the time up to which they hold. `Finish` gives only
-  windows that meet them, with no wait for `MaxUnseen`. It gives all such time that isn't recorded
-  as busy, though that's proved only if no refused message's train is still unaccounted for.
-- **Nights.** Each site with a job has a diary of each night, which holds windows and sure stays. It
-  holds only windows of that site that you've been given. By what's in the diary, a verdict is *fits*
-  just when one window covers a slot, and otherwise *blocked* just when every slot is spoiled. Its
-  longest stretch is one of those windows cut to the night, and none is longer. `Collect` gives
-  verdicts only on nights that hadn't been judged, and nothing changes a judged night's diary.
+- **Trains.** An accepted message with a train's label makes a site busy at that moment, if it names
+  one of the site's sections. Unless the train leaves, that becomes its last report.
+- **Missed steps.** Say that an accepted message finds a train somewhere new, and no other train on
+  the map has its label. Every route from its last report to there is then busy for all the time
+  between. A route is any way that doesn't come back to its start or go beyond its end.
+- **Steps that skip sections.** Every route between the step's ends is busy at that moment. If its
+  train was last seen at its start, and no other has its label, they're busy since that report.
+- **Reminders.** No run begins with a reminder's label, and no train is marked as surely in a section
+  while it has one. A message with only reminders' labels moves no train and uses no run number,
+  unless a train on the map has been given its label.
+- **Outages.** These are recorded as busy for every site, and no window overlaps one that's still
+  waiting to be recorded:
+  - A silence that's too long, once a message ends it.
+  - The time from the latest message before a refusal or an interruption, until the next that's no
+    earlier.
+  - All the time since a late message's own, or since the site's last collected window if that's later.
+  - The time until a refused message's own, if it's ahead of the next accepted one. If it's ahead by
+    more than both `MaxDelay` and `MaxUnseen`, it counts as `MaxUnseen` ahead.
+- **Holding.** A window is *final* once each train on the map that could get to the site has been
+  reported since it ended, and no section of the site is in doubt before its end. Only final windows
+  are given, and no accepted message can then reach back into one. That's also checked on every call.
+- **Giving.** `Collect` gives every window that has closed and is final, and `Progress` gives exactly
+  the time up to which they're final. `Finish` doesn't wait for `MaxUnseen`. It gives all the final
+  time that isn't busy, though that's proved only if no refused message's train is still about.
+- **Verdicts.** They're worked out from a diary of each night, which holds the site's windows and its
+  trains' sure stays. It has only windows that you've been given, so a night that *fits* has one that
+  covers a slot. By the diary, a night fits whenever a window does that, and is otherwise *blocked*
+  just when every slot is spoiled. Its longest stretch is the longest window, cut to the night.
+  `Collect` judges only nights that hadn't been judged, and a judged night's diary never changes.
 - **Best slots.** By the judged nights' diaries, no slot is clear on more nights, and no earlier one
-  on as many. One window covers it and its spare time on each night that's called clear. Each train
-  that's named has a stay during it, and a night is called unknown only if it's neither.
+  on as many. On each night that's called clear, one window covers it and its spare time. Each train
+  that's named has a stay during it. A night is called unknown only if it's neither clear nor spoiled.
 
 **Only tested:**
-- That nothing is recorded as busy without a reason.
+- That you get all the time that's known to be quiet. The proofs would allow time to be recorded as
+  busy, or kept in doubt, for no reason.
 - That ties keep the order pushed, and that an untidy feed gives exactly the reports of the tidy one.
 - That a train stays on the map, with its label and last report, until it leaves or is lost. The
   proofs about missed steps and holding cover only the trains that are on the map.
 - When a section stops being in doubt, when a train is given up as lost, and where a lost or found
   train may have been.
-- Trains that share a label, trains that meet or turn back, and the train that a refused or untimed
-  message tells of.
-- That a reminder's message does all that a heartbeat does and no more, and that a refused one costs
-  only its outage. Following a train that has been given a reminder's label.
-- Which stays are sure, and so that a train really was there in a spoiled slot. That each night's
-  diary gets all of its windows and stays.
-- Which setups are refused, when a verdict comes, and that each night gets just one. Ties between
-  longest stretches, that the spare time is all there is, and that a site with a clear slot gets a
-  best one.
-- The runs, the trains that a window names, and all of the Go code.
+- Trains that share a label, and trains that meet or turn back.
+- That a refused or untimed message's train is allowed for at all. Only its outage is proved.
+- That a reminder keeps no site busy, spoils no slot and does all that a heartbeat does, and that a
+  refused one costs only its outage.
+- Following a train that has been given a reminder's label, and the way by which a train came if it
+  takes over from a reminder. The proofs about missed and skipping steps cover neither.
+- Which stays are sure, and so that a train really was there in a spoiled slot or a blocked night. That
+  each night's diary gets all of its windows and stays.
+- Which other setups are refused, when a verdict comes, and that each night gets just one. Ties between
+  longest stretches, that the spare time is all there is, that a spoiled night names all of its sure
+  trains, and that a site with a clear slot gets a best one.
+- The runs, and the trains that a window names.
 
 A simulated railway checks the windows and runs against where its trains really were. They reverse,
 share labels and get new ones. Its feed loses messages, skips sections, goes down, and sends
