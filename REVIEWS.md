@@ -96,3 +96,88 @@ to C to D, the site is B, and the feed ends with 200 B vacant.
 - A site with a section that's never used gets no window. With the site B and C, 10 T enters B and 20 T
   leaves B, there's none, even before 10.
 - Two rising times far ahead end the record. After 10; 100000; 100001, every true message is late.
+
+## 2027-01-09, a second review, at 07e0ecf
+The code is the same as above, so those bugs stand, and I looked elsewhere. From Go, I simulated over
+two million small railways with loops, then made one true message late, untimed or unlabeled, and
+compared the reports with where the trains were. I also tried the start of the record, the command's
+setup, and the large map with other links, feeds and delays. Two things held throughout. With no
+reminder labels, 100,000 random feeds gave exactly the reports and errors of d38a133, which knew
+nothing of reminders. And 50,000 shuffled feeds with repeats, half with trains relabeled BLOK, gave
+the reports of the tidy ones.
+
+Times, limits, labels, the job and the night are as above.
+
+### Bugs, worst first
+**6. A false window, when a train's message is dated just before `Start`.** That's likely whenever a
+record begins on a running feed. The map is one-way from A to B to C to D, and the site is B.
+- Input: -1 T steps A to B, which is refused as late; 1; 12; 150 B vacant; 170; 199 T leaves C; 200 B
+  vacant. T stood in B until 149, and only its step to C was missed.
+- Right: no window before 170, and the night is unknown. By NOTES.md a refused message's train keeps
+  B busy until it's lost, and nothing shows it gone until 150. That's the answer if the step is dated
+  0, whether it's accepted or refused as late.
+- Got: B is quiet 12-150 with T in it, the night fits, and the best slot begins at 12. The command
+  also says "fits", with its default limits, a heartbeat each minute and the step one second early.
+
+**7. A false window, when the `Vacant` that shows a train has turned back is refused.** The links are A
+to S, S to A and A to C, and the site is S.
+- Input: 10 T enters A; 21; 20 A vacant, which is refused as late; 22; 90 T is seen in A; 91 T leaves
+  A; 200 S vacant.
+- Right: no window in 10-90, and the night is unknown, as when that message is accepted. T wasn't in A
+  at 20 and was back by 90, so it can only have been in S. README.md says that a return is allowed for
+  if the train's section is said to be vacant, and it excepts refused messages only for meetings.
+- Got: S is quiet 0-20 and 22-200, and the night fits. With no time on that message, it's 0-19 and
+  22-200 if the heartbeat before is at 19.
+
+**8. A false window, when a step by a train that's relabeled BLOK is overtaken by its next.** The map
+and site are those of bug 7.
+- Input: 5 T enters A; 6 T is relabeled BLOK in A; 81 BLOK steps A to C; 80 BLOK steps S to A, which is
+  refused as late; 82 BLOK leaves C; 93; 200 S vacant. The train's step into S was missed.
+- Right: no window in 6-80, and the night is unknown, by rule 1. That's the answer if the two steps come
+  in order, if the late one is refused just before the step to C, or if T keeps its label.
+- Got: S is quiet 0-80 with the train in it, the night fits, and the best slot begins at 0.
+
+**9. A false window on the only route of a refused step that skips sections.** A and J are linked both
+ways, a one-way loop goes from J to B to S to J, and the site is S.
+- Input: 5 T enters A; 81; 80 T steps B to J, which is refused as late; 82 T steps J to A; 83 T leaves
+  A; 94; 200 S vacant.
+- Right: no window in 5-80, and the night is unknown. T can only get from B to J through S, and NOTES.md
+  says that the way by which a refused message's train came is busy. That's the answer if the step is
+  accepted, or if the refused one is from S to J.
+- Got: S is quiet 0-80, the night fits, and the best slot begins at 0. It's also "fits" if the step has
+  no time.
+
+**10. Missed steps take minutes on a large two-way map, even where each has just one short route.** The
+map is 200 two-way lines of 50 sections, with each line's first section linked both ways to the next
+line's, so it has no loops. The sites and traffic are those of `TestThreeDaysOnALargeNetwork`.
+- Input: one day, or 550,800 messages, with each step given as a `Seen` in the section that it leads to.
+- Right: seconds. As steps, the same day takes 2.6, and gives as many runs, visits and windows.
+- Got: 278 seconds. Three days of steps, with one in ten missed, take 95.
+
+**11. A train isn't lost until the next message after its time is up, which costs quiet time.** The map
+and site are those of bug 6. This errs on the safe side, and a busy feed hides it.
+- Input: 10 T enters A; 12 A vacant; 200 B vacant.
+- Right: by NOTES.md T is lost at 22, and the feed is up throughout. So by rule 5, B is quiet 0-10 and
+  22-200, and the night fits. With a heartbeat at 23, it's quiet from 23 and does fit.
+- Got: the only window is 0-10, and the night is unknown. Some tests expect this, so the owner may
+  prefer to change the note.
+
+### More gaps, for the owner to decide
+README.md or NOTES.md names all but the last.
+
+- **A train's own refused step doesn't show that it came back.** The map is a one-way loop from A to B
+  to S to A, and the site is S. 5 T enters A; 7; 6 T steps A to B, refused as late; 8 B vacant; 19; 150
+  T is seen in A; 151 T leaves A; 200 S vacant. S is quiet 19-200 and the night fits, though T had to
+  pass through it. If the step is accepted, there's no window before 150.
+- **A stay is sure though another train passed through.** A, C and S are each linked both ways to the
+  site, B. 10 T enters B; 40 U enters A; 50 U steps A to C; 51 U leaves C; 90 T is seen in B; 91 T leaves
+  B; 200 B vacant. The night is blocked, though U's own run has it in B at some time in 40-50.
+- **On two-way track with a loop, one missed step makes the whole loop busy.** With the large test's
+  lines made two-way, its three days give 4,200 windows, and take 129 seconds for 157 million visits.
+  A feed that misses nothing gives 162,000 windows on the test's own map.
+- **A few late messages cost every night.** With one message in 1,000 dated two minutes early, and so
+  refused, the large test's three days give no window at all, even at `Finish`.
+- **The command ignores a key that it doesn't know in its setup, with no warning.** Take
+  testdata/nights.json with `link` for `links`, and `-max-silence 24h -job 1h`. 10 T enters A; 90 T leaves
+  C; 199 B vacant. B is quiet 0-199 and the night fits, though T crossed it. The setup's `limits` are
+  ignored too, in favor of the flags.
