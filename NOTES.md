@@ -1,11 +1,5 @@
 # Notes
 
-## Open questions for the owner
-- Is a train still there once it's relabeled with a reminder's label? The ticket on reminders doesn't
-  say. If that counted as putting up a reminder, a site could be called quiet with the train in it.
-  For now rules 1, 6 and 8 win, so it stays a train and is reported under that label, but spoils no
-  slot meanwhile. If signalers only do this once the train has gone, that costs quiet time.
-
 ## Rules that must always hold
 1. A quiet window never overlaps a time when a train was, or may have been, in any section of the
    site.
@@ -44,9 +38,10 @@
 - A found train may have been in any section that leads to it, since that section was last used
   `max_unseen` or more ago. If it's found by a step that skips sections, that goes for the step's end
   too. Its visits on the way then reach back only about `max_unseen`, so they're called possible.
-- A train is lost `max_unseen` after another comes into its section or that's said to be vacant, or
-  `max_stand` plus `max_unseen` after its last report. Every section that it could get to is busy
-  from that report until it's lost, or until the end of the record if that comes first.
+- A train's time is up `max_unseen` after another comes into its section or that's said to be vacant,
+  or `max_stand` plus `max_unseen` after its last report. It's lost at the first accepted message
+  after that. Every section that it could get to is busy from that report until it's lost, or until
+  the end of the record if that comes first.
 - A step that skips sections doesn't count as a use of its first.
 - After an outage, the wait of `max_unseen` starts again.
 - An interruption or a refusal is an outage from the latest time accepted before it until the next
@@ -87,6 +82,7 @@
 - A reminder's message is a repeat only of the same message, and not of a heartbeat at its time.
 - A reminder that's relabeled with another reminder's label is still one. If it gets any other label,
   that counts as a `Seen` of a train with the new one, which may have been there before.
+- A train is still there once it's given a reminder's label.
 - A train that has been given a reminder's label is followed only by accepted messages that have that
   label and start in the section of its last report. `Enter` is never about it, and nor is a step that
   skips sections if it has no route or several such trains were last seen in its first. What's said of
