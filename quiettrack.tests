@@ -663,11 +663,14 @@ test "nights may touch, a job may fill one, and there needn't be any" {
   _ = Finder(setup_with(each("0..100 100..200", ""), 100m))
 }
 
-// Like `play`, but "T 20..30" is a stay in B, and "down" is an interruption.
+// Like `play`, but "T 20..30" is a stay in B, and "down" is an interruption. A message that begins
+// with "late" has to be refused as that, and one may have "untimed" in place of its time.
 fn Finder.play_nights(edit self, script: Str) {
   for line in script.split(';') {
     match line.words().list() {
       ["down"] => @interrupt()
+      ["late", ..] => expect @play(line.trim().trim_prefix("late")) fails :late(_)
+      ["untimed", ..] => @push_untimed(event_of(line.words().list()[1..]))
       [label, times] if times.cut_text("..") is (from, some(until)) =>
         @play("{from} {label} enters B; {until} {label} leaves B")
       else => @play(line)
@@ -1118,4 +1121,17 @@ test "a reminder that's put up behind it isn't taken for it, once it's known to 
   reports = finder.finish()
   expect reports.trains() == ["1 T BLOK entered unfinished"]
   expect reports.lines() == ["B 0-11 start BLOK?"]
+}
+
+test "the train of a message that's dated before the start counts from the start" {
+  news = "{each(-1, -500, -100_000)} T {each("A B", "enters B", "in B")}"
+  script = "late {news}; 1; 12; 150 vacant B; 170; 199 T leaves C; 200 vacant B"
+  reports = finished(setup_with_reminders(), script)
+  expect reports.lines() == ["B 199-200 T? end"] and reports.judgments() == ["unknown"]
+}
+
+test "a reminder that's dated before the start leaves no train to allow for" {
+  reports = finished(setup_with_reminders(), "late -1 BLOK enters B; 1; 12; 200 vacant B")
+  expect reports.lines() == ["B 1-200 outage end"]
+  expect reports.judgments() == ["fits 1-100 outage end"]
 }
