@@ -2,7 +2,7 @@
 // its twin. The train is never heard of again, so only that message can keep windows off it.
 
 import random
-import /src/events { Event, Position }
+import /src/events { Event, Position, Relabeling, Step }
 import /src/track { Track }
 import ./railway { Call, Faults, Railway, last_tick }
 import ./truth { overlaps, replay }
@@ -52,5 +52,26 @@ test "a refused message's train keeps sites busy for as long as an accepted one'
     for lead in [0, world.setup.limits.max_unseen.seconds()] {
       expect_twins_agree(world, tick, stay.section, lead)
     }
+  }
+}
+
+test "however early a refused message is, its train counts as if it were dated at the start" {
+  set_time_limit(120s)
+  for seed in 0..100 {
+    world = Railway.run(u64(seed), Faults { loss_percent: 30, max_delay: seed % 2 })
+    var rng = random.new(u64(seed))
+    sections = world.setup.sections
+    (from, section) = (sections[rng.below(sections.size)], sections[rng.below(sections.size)])
+    event: Event = match rng.below(5) {
+      0 => :enter(Position { label: "Z", section })
+      1 => :seen(Position { label: "Z", section })
+      2 => :leave(Position { label: "Z", section })
+      3 => :relabel(Relabeling { label: "Z", section, new_label: "Y" })
+      else => :step(Step { label: "Z", from, to: section })
+    }
+
+    (arrival, early) = (12 + rng.below(20), -1 - rng.below([3, 100, 1_000_000_000][seed % 3]))
+    expect replay(with_call(world, arrival, :refused(early, event)), 1)
+      == replay(with_call(world, arrival, :refused(0, event)), 1)
   }
 }
