@@ -100,10 +100,11 @@ own, the track beyond stays in doubt until it's next followed, or for `MaxStand`
 ## An untidy feed
 **Out of order.** A message that's dated at most `MaxDelay` before the latest accepted one, and not
 before `Start`, takes its place in time order, with ties in the order pushed. An older one gives
-`ErrLate`, and costs all the quiet time since its own that hasn't been collected. If refusals come
-more often than `MaxUnseen`, `Collect` gives no more windows. `MaxDelay` is zero unless you set it,
-and the command's `-max-delay` is a minute. `Collect` and `Progress` leave a message out until the
-feed is `MaxDelay` past it, and `Finish` leaves none out.
+`ErrLate`, and costs all the quiet time since its own that hasn't been collected. If it's before
+`Start`, its train counts as if it were dated at `Start`. If refusals come more often than
+`MaxUnseen`, `Collect` gives no more windows. `MaxDelay` is zero unless you set it, and the command's
+`-max-delay` is a minute. `Collect` and `Progress` leave a message out until the feed is `MaxDelay`
+past it, and `Finish` leaves none out.
 
 **Repeats.** A message that matches an accepted one in time, to the microsecond, and in every field
 that its kind uses, returns no error and changes nothing. If it's more than `MaxDelay` old, it's late

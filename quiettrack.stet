@@ -167,7 +167,7 @@ export fn Finder.new(setup: Setup) -> Finder fails SetupProblem {
     feed: clock,
     tracker: Tracker(map, clock, setup.reminders),
     checks: Checks(setup.sections.size, setup.start),
-    strays: Strays(),
+    strays: Strays(setup.start),
     sites: watched,
     planner: Planner(setup.sites, setup.nights),
   }

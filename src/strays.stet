@@ -5,13 +5,19 @@ import ./checks { Checks }
 import ./timeline { Span }
 import ./track { Section }
 
-// For each section, from the first time that a stray was put there until the last.
-pub type Strays { pub readonly told: Map<Section, Span> }
+pub type Strays {
+  start: Moment,
 
-pub fn Strays.new() -> Strays { Strays { told: Map() } }
+  // For each section, from the first time that a stray was put there until the last.
+  pub readonly told: Map<Section, Span> = Map(),
+}
 
-// Records that a stray was put in the section at some time in this span.
-pub fn Strays.add(edit self, section: Section, when: Span) {
+pub fn Strays.new(start: Moment) -> Strays { Strays { start } }
+
+// Records that a stray was put in the section at some time in this span. Every section counts as
+// checked when the record starts, so one that was put there earlier counts from then.
+pub fn Strays.add(edit self, section: Section, given: Span) {
+  when = Span { from: max(given.from, @start), until: max(given.until, @start) }
   edit span = @told.get_or_insert(section, when)
   span.from = min(span.from, when.from)
   span.until = max(span.until, when.until)

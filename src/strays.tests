@@ -13,7 +13,7 @@ fn checked_at(seconds: Int) -> Checks {
 }
 
 test "a section's strays count from the first, until it's checked after the last" {
-  var strays = Strays()
+  var strays = Strays(at(0))
   for seconds in [10, 30, 20] {
     strays.add(0, Span { from: at(seconds), until: at(seconds) })
   }
