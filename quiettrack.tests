@@ -1135,3 +1135,98 @@ test "a reminder that's dated before the start leaves no train to allow for" {
   expect reports.lines() == ["B 1-200 outage end"]
   expect reports.judgments() == ["fits 1-100 outage end"]
 }
+
+const relabeled = "10 T enters A; 11 T in A becomes BLOK"
+
+test "a train that bears a reminder's label and misses a step is lost only by standing too long" {
+  (rest, train, lines) = each(
+    ("150 BLOK B C; 200", "1 T BLOK entered unfinished", "B 0-11 start BLOK?"),
+    (
+      "1400; 2800; 4200; 4345; 5000",
+      "1 T BLOK entered lost",
+      "B 0-11 start BLOK?, B 4345-5000 BLOK? end",
+    ),
+  )
+
+  reports = finished(setup_with_reminders(), "{relabeled}; 20 vacant A; 31; {rest} vacant B")
+  expect reports.trains() == [train] and reports.lines().join(", ") == lines
+  expect reports.judgments() == ["unknown 0-11 start BLOK?"]
+}
+
+test "a reminder that's put up and taken down where it was last reported doesn't end its run" {
+  (script, window) = each(
+    (
+      "{relabeled}; 12 vacant A; 13 BLOK enters A; 14 BLOK leaves A; 150 BLOK leaves B",
+      "0-11 start BLOK?",
+    ),
+    (
+      "10 T enters A; 15 T in A becomes BLOK; 20 BLOK A B; 22 BLOK enters B; 25 BLOK leaves B; "
+        + "90 BLOK leaves B",
+      "0-20 start BLOK",
+    ),
+  )
+
+  reports = finished(setup_with_reminders(), "{script}; 200 vacant B")
+  expect reports.trains() == ["1 T BLOK entered unfinished"]
+  expect reports.lines() == ["B {window}"] and reports.judgments() == ["unknown {window}"]
+}
+
+// Each of these says that A is vacant or holds another train, or puts a BLOK there.
+fn any_news_of_a() -> Str {
+  each(
+    "vacant A",
+    "U enters A",
+    "U in A",
+    "U S A",
+    "U A B",
+    "U leaves A",
+    "U in A becomes V",
+    "T3 in A becomes U",
+    "BLOK enters A",
+    "BLOK S A",
+    "T3 in A becomes BLOK",
+  )
+}
+
+test "no message is taken for its own once its section may hold something else" {
+  news = "{each("20", "untimed", "21; late 20")} {any_news_of_a()}"
+  script = "{each("", "5 U enters A; ")}{relabeled}; {news}; 22 BLOK leaves A; 200 vacant B"
+  expect finished(setup_with_reminders("SABC"), script)
+    .trains()
+    .any(train => train.ends_with("T BLOK entered unfinished"))
+}
+
+test "it's still followed after news of other labels, other sections or earlier times" {
+  news = each(
+    "20 T3 enters A",
+    "20 T3 S A",
+    "20 BLOK enters B",
+    "20 BLOK in A becomes BLOK",
+    "20 U A C",
+    "untimed U A C",
+    "untimed vacant B",
+    "20; late 9 vacant A",
+    "20; late 9 BLOK enters A",
+  )
+
+  script = "{relabeled}; {news}; 22 BLOK leaves A; 200 vacant B"
+  expect finished(setup_with_reminders("SABC"), script).trains().has("1 T BLOK entered left")
+}
+
+test "a train whose messages all arrive is still followed under a reminder's label" {
+  script = "10 T enters A; 15 T in A becomes BLOK; 20 BLOK A B; 25 vacant A; 90 BLOK B C"
+  reports = finished(setup_with_reminders(), "{script}; 95 BLOK leaves C; 200 vacant B")
+  expect reports.trains() == ["1 T BLOK entered left"]
+  expect reports.lines() == ["B 0-20 start BLOK", "B 90-200 BLOK end"]
+}
+
+test "the train of a refused relabeling to a reminder's label is lost only by standing too long" {
+  news = "{each("16; late 15", "15; untimed")} T in {each("A", "X")} becomes BLOK"
+  (rest, lines) = each(
+    ("90 BLOK leaves B; 200", "B 0-10 start T?"),
+    ("1400; 2800; 4200; 4345; 4346; 5000", "B 0-10 start T?, B 4346-5000 outage end"),
+  )
+
+  script = "10 T enters A; {news}; 20 BLOK A B; 25 vacant A; 50; {rest} vacant B"
+  expect finished(setup_with_reminders(), script).lines().join(", ") == lines
+}
