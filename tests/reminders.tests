@@ -4,6 +4,7 @@ import random { Rng }
 import /quiettrack { Reports }
 import /src/events { Event, Position, Relabeling, Step }
 import ./railway { Call, Faults, Railway }
+import ./stories { Story, expect_busy, max_unseen, story_setup }
 import ./truth { expect_safe_windows, replay }
 
 // The simulated trains are T1, T2 and so on.
@@ -121,4 +122,63 @@ fn expect_safe_when_refused(seed: u64) {
 test "no window overlaps it when its steps are refused either" {
   set_time_limit(120s)
   for seed in 0..400 { expect_safe_when_refused(u64(seed)) }
+}
+
+fn Story.offer(edit self, event: Event, lag: Int, edit rng: Rng) {
+  if rng.below(3) == 0 { @refuse(event, lag, edit rng) } else { @tell(event) }
+}
+
+// While a train stands in `occupied`, a section is shown to be free, or a reminder comes and goes.
+fn Story.distract(edit self, occupied: Str, lag: Int, edit rng: Rng) {
+  (section, from) = (pick(edit rng, @setup.sections), pick(edit rng, @setup.sections))
+  reminder = Position { label: "BLOK", section }
+  match rng.below(5) {
+    0 | 1 if section == occupied => {}
+    0 => @offer(:vacant(section), lag, edit rng)
+    1 => {
+      @offer(:enter(Position { label: "U", section }), lag, edit rng)
+      @tell(:leave(Position { label: "U", section }))
+    }
+    else => {
+      arrivals: List<Event> = [
+        :enter(reminder),
+        :relabel(Relabeling { label: "POSS", section, new_label: "BLOK" }),
+        :step(Step { label: "BLOK", from, to: section }),
+      ]
+
+      arrival = arrivals[rng.below(if from == section or from == occupied { 2 } else { 3 })]
+      @offer(arrival, lag, edit rng)
+      @tell(:leave(reminder))
+    }
+  }
+}
+
+// A train is given a reminder's label and wanders off, standing for a long time in each section.
+// Any of its messages may be refused, and any step missed unless that brings it back.
+fn expect_bearer_is_kept(seed: u64, lag: Int) {
+  var rng = random.new(seed), story = Story(story_setup(edit rng))
+  var section = pick(edit rng, story.setup.sections), stays = List<(Text, Int, Int)>()
+  story.tell(:enter(Position { label: "T", section }))
+  var since = story.now
+  story.offer(:relabel(Relabeling { label: "T", section, new_label: "BLOK" }), lag, edit rng)
+  for _ in 0..4 {
+    for _ in 0..rng.below(4) { story.distract(section, lag, edit rng) }
+    story.wait(max_unseen + 10)
+    link = rng.choice(story.setup.links.filter(link => link.from == section)) else break
+    if stays.any(stay => stay.0 == link.to) or rng.below(2) == 0 {
+      story.offer(:step(Step { label: "BLOK", from: section, to: link.to }), lag, edit rng)
+    }
+
+    stays.push((section, since, story.now))
+    (section, since) = (link.to, story.now)
+  }
+
+  stays.push((section, since, story.now))
+  reports = story.finish(section)
+  for (name, from, until) in stays { expect_busy(reports, name, from, until) }
+}
+
+test "no window overlaps it, whatever steps it misses and whatever reminders come and go" {
+  set_time_limit(120s)
+  for seed in 0..1000 { expect_bearer_is_kept(u64(seed), 0) }
 }
