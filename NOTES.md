@@ -39,9 +39,10 @@
   `max_unseen` or more ago. If it's found by a step that skips sections, that goes for the step's end
   too. Its visits on the way then reach back only about `max_unseen`, so they're called possible.
 - A train's time is up `max_unseen` after another comes into its section or that's said to be vacant,
-  or `max_stand` plus `max_unseen` after its last report. It's lost at the first accepted message
-  after that. Every section that it could get to is busy from that report until it's lost, or until
-  the end of the record if that comes first.
+  or `max_stand` plus `max_unseen` after its last report. Only the second counts if it has a
+  reminder's label. It's lost at the first accepted message after its time is up. Every section that
+  it could get to is busy from that report until it's lost, or until the end of the record if that
+  comes first.
 - A step that skips sections doesn't count as a use of its first.
 - After an outage, the wait of `max_unseen` starts again.
 - An interruption or a refusal is an outage from the latest time accepted before it until the next
@@ -89,8 +90,14 @@
   it under that label makes no stay sure, and doesn't count as a use of a section.
 - Any other message with that label, accepted or not, is taken for a reminder's. But if it shows or
   moves one where that train could have got, it may have been the train's. Until its next report,
-  that train may then have turned back, and is lost only by standing too long. If the feed also shows
-  that it has left its section, even by a refused step, no later message is taken for its own.
+  that train may then have turned back.
+- No later message is taken for that train's own once the section of its last report is said to be
+  vacant or to hold another train, or a reminder with its label is put up, moved or relabeled there.
+  A refused message counts, unless it's dated before that report. So does a step out of that section
+  that may have been the train's but wasn't followed.
+- The train of a refused or untimed relabeling to a reminder's label is lost only by standing too
+  long, though any run that it had ends as usual. If the section is unknown, that goes for each train
+  on the map with the old label, from where it was last reported.
 - A refused message about a reminder makes no stay unsure. A message of an unknown kind isn't known to
   be about a reminder, whatever its label, and nor is a relabeling to or from a missing label.
 - State is kept only in memory. After a restart, replay the feed or begin a new record.

@@ -94,8 +94,10 @@ it's refused or has no usable time, it's an outage, but there's no train to allo
 **Relabelings.** If a reminder is given a train's label, that train is seen there. A train that's
 given a reminder's label is still a train. It stays one run, keeps sites busy and is named by that
 label, but spoils no slot while it has it. It's followed only from the section of its last report, so
-that other reminders aren't taken for it. If a message elsewhere, or a refused one, may have been its
-own, the track beyond stays in doubt until it's next followed, or for `MaxStand`.
+that other reminders aren't taken for it. It's no longer followed at all once that section is said to
+be vacant or to hold another train, or a reminder with its label is put up or moved there. It's lost
+only by standing too long, and so is the train of a refused or untimed message that gives it the
+label. So one missed step can keep all the track beyond it busy for `MaxStand`.
 
 ## An untidy feed
 **Out of order.** A message that's dated at most `MaxDelay` before the latest accepted one, and not
@@ -149,10 +151,12 @@ No program can see a train that the feed never mentions. You set `MaxSilence`, `
 - The feed is up whenever its messages are at most `MaxSilence` apart, unless you say otherwise.
 - The feed announces each relabeling. A label that changes without one is taken for a second train,
   which gives two runs and less quiet time.
-- A train has a reminder's label only by an accepted `Relabel`, and no reminder with that label is
-  shown where the train was last reported. If it then misses a step, its next step or `Seen` comes
-  before it's lost, and it has left the map or has a label of its own within `MaxStand` of the last
-  report that was followed. Otherwise it's taken for a reminder, and its section may be called quiet.
+- A train has a reminder's label only by a `Relabel` that you push, even if that's refused. It has left
+  the map or has a label of its own within `MaxStand` of that, or of the last report that was followed.
+  Otherwise it's taken for a reminder, and its section may be called quiet.
+- While such a train is followed, a message with its label that starts where it was last reported is
+  its own. A reminder with that label is taken for the train if it was there before that report, or got
+  there with no message. The train's run can then end while it still stands in a site.
 - No train stays in one section unreported for longer than `MaxStand`.
 - A train that leaves a section unreported, after its arrival there was missed too, is reported
   within `MaxUnseen` of unbroken feed, and before `Finish`.
@@ -209,7 +213,7 @@ or bytes that aren't UTF-8, and what such a message costs is only tested. REVIEW
   train was last seen at its start, and no other has its label, they're busy since that report.
 - **Reminders.** No run begins with a reminder's label, and no train is marked as surely in a section
   while it has one. A message with only reminders' labels moves no train and uses no run number,
-  unless a train on the map has been given its label.
+  unless a train on the map has been given one of them.
 - **Outages.** These are recorded as busy for every site, and no window overlaps one that's still
   waiting to be recorded:
   - A silence that's too long, once a message ends it.

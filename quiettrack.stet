@@ -269,7 +269,7 @@ fn Finder.record_due(edit self) {
       :refused(message) => {
         @add_stray(message.at, message.event)
         @block_ways(message.at, message.event)
-        @tracker.doubt_bearers(message.event)
+        @tracker.doubt_bearers(message.at, message.event)
       }
       :outage(span) => @record_outage(span)
     }
@@ -631,11 +631,6 @@ fn Finder.refusal(self, at: Moment, event: Event) -> Refusal? {
   none
 }
 
-// The sections that a refused message names, apart from any that aren't on the map.
-fn Finder.known_sections(self, event: Event) -> List<Section> {
-  event.sections().filter_map(name => @tracker.track.find(name))
-}
-
 // A refused message makes nothing sure, but it can show that a train didn't stay between its
 // reports. If it has no believable time, it comes just after the latest accepted one.
 fn Finder.add_handovers(edit self, at: Moment?, event: Event) {
@@ -657,7 +652,7 @@ fn Finder.add_handovers(edit self, at: Moment?, event: Event) {
       @add_handover(step.to, before)
 
       // One that skips sections doesn't say when its train left the first.
-      if @known_sections(event) is [from, to] and @tracker.track.has_link(from, to) {
+      if @tracker.known_sections(event) is [from, to] and @tracker.track.has_link(from, to) {
         @add_handover(step.from, after)
       }
     }
@@ -675,8 +670,16 @@ fn Finder.add_stray(edit self, at: Moment, event: Event) {
   claim if event.has_only(@tracker.reminders) { identical(self, old self) }
 
   if event.label() is none or event is :leave(_) or event.has_only(@tracker.reminders) { return }
-  section = @known_sections(event).last() else return
-  @strays.add(section, Span { from: min(at, @feed.now), until: at })
+  when = Span { from: min(at, @feed.now), until: at }
+  is_bearer = event is :relabel(change) and @tracker.reminders.has(change.new_label)
+  if @tracker.known_sections(event).last() is some(section) {
+    @strays.add(section, when, is_bearer)
+  } else if is_bearer {
+    // It doesn't say where, so it may be about any train that had the old label.
+    for seen in @tracker.sightings() {
+      if seen.label == event.label() { @strays.add(seen.section, when, is_bearer) }
+    }
+  }
 }
 
 // Blocks wherever a refused message's train may have come from.
@@ -686,7 +689,7 @@ fn Finder.block_ways(edit self, at: Moment, event: Event) {
 
   label = event.label() else return
   if event is :enter(_) or event.has_only(@tracker.reminders) { return }
-  named = @known_sections(event)
+  named = @tracker.known_sections(event)
   is_link = named is [from, to] and @tracker.track.has_link(from, to)
   for section in if is_link { named[..1] } else { named[..] } { @block_way_to(label, section, at) }
 }

@@ -992,17 +992,18 @@ test "a train that's given a reminder's label stays one run, and keeps its site 
     ("90 BLOK B D; 91 BLOK leaves D", "1 T BLOK entered left", "B 90-200 BLOK? end"),
     ("80 BLOK in B becomes U; 90 U leaves B", "1 T BLOK U entered left", "B 90-200 U end"),
     ("80 BLOK in B becomes T3; 90 T3 leaves B", "1 T BLOK T3 entered left", "B 90-200 T3 end"),
-    ("79 vacant B; 90", "1 T BLOK entered lost", "B 90-200 BLOK? end"),
+    ("79 vacant B; 1400; 2800; 4200; 4351", "1 T BLOK entered lost", "B 4351-5000 BLOK? end"),
   )
 
-  script = "10 T enters B; 20 T in B becomes BLOK; {rest}; 200 vacant B"
+  end = if train.ends_with("lost") { 5000 } else { 200 }
+  script = "10 T enters B; 20 T in B becomes BLOK; {rest}; {end} vacant B"
   reports = finished(setup_with_reminders(), script)
   expect reports.trains() == [train] and reports.lines() == ["B 0-10 start T", window]
   expect reports.judgments() == ["unknown 0-10 start T"]
 }
 
-test "other reminders with that label neither move the train nor become trains" {
-  news = each("BLOK enters B", "BLOK in C", "BLOK C D", "BLOK B A", "BLOK leaves D", "BLOK A B")
+test "reminders with that label in other sections neither move the train nor become trains" {
+  news = each("BLOK enters C", "BLOK in C", "BLOK C D", "BLOK B A", "BLOK leaves D", "BLOK A C")
   script = "10 T enters B; 20 T in B becomes BLOK; 30 {news}; 90 BLOK leaves B; 200 vacant B"
   reports = finished(setup_with_reminders(), script)
   expect reports.journeys() == ["B 10-90 reported"]
@@ -1075,16 +1076,16 @@ test "a refused message about a reminder doesn't break a train's stay" {
   expect finder.finish().verdicts.map(it => it.outcome) == [:blocked]
 }
 
-test "a train that bears a reminder's label isn't lost early if a message may have been its own" {
-  (news, lines) = each(
-    ("30 BLOK in B", "B 0-11 start BLOK?"),
-    ("30 BLOK B C", "B 0-11 start BLOK?"),
-    ("19 BLOK A B", "B 0-11 start BLOK?"),  // This one is refused as late.
-    ("30 T3 in B", "B 0-11 start BLOK?, B 42-200 BLOK? end"),
-    ("30 BLOK enters B", "B 0-11 start BLOK?, B 42-200 BLOK? end"),
-    ("30 BLOK leaves B", "B 0-11 start BLOK?, B 42-200 BLOK? end"),
-    ("30 BLOK in S", "B 0-11 start BLOK?, B 42-200 BLOK? end"),
-    ("30 BLOK B S", "B 0-11 start BLOK?, B 42-200 BLOK? end"),
+test "a train that bears a reminder's label isn't lost early, whatever reminders are shown" {
+  news = each(
+    "30 BLOK in B",
+    "30 BLOK B C",
+    "19 BLOK A B",  // This one is refused as late.
+    "30 T3 in B",
+    "30 BLOK enters B",
+    "30 BLOK leaves B",
+    "30 BLOK in S",
+    "30 BLOK B S",
   )
 
   (first, second) = each(("; 25 vacant A", ""), ("", "31 vacant A; "))
@@ -1092,13 +1093,13 @@ test "a train that bears a reminder's label isn't lost early if a message may ha
   finder.play("10 T enters A; 11 T in A becomes BLOK; 20{first}")
   finder.play(news) catch :late(_) {}
   finder.play("{second}42; 200 vacant B")
-  expect finder.finish().lines().join(", ") == lines
+  expect finder.finish().lines() == ["B 0-11 start BLOK?"]
 }
 
-test "it's still lost once it has stood too long, or is displaced after its next report" {
+test "it's still lost once it has stood too long since the last report that was followed" {
   (rest, window) = each(
     ("31 vacant A; 100 BLOK in B; 141; 142", "B 142-200 BLOK? end"),
-    ("40 BLOK in A; 50 vacant A; 61", "B 61-200 BLOK? end"),
+    ("40 BLOK in A; 50 vacant A; 61; 170; 171", "B 171-200 BLOK? end"),
   )
 
   setup = Setup { ..setup_with_reminders(), limits: Limits { ..usual, max_stand: 2h } }
@@ -1117,7 +1118,7 @@ test "a reminder that's put up behind it isn't taken for it, once it's known to 
   var finder = Finder(setup_with_reminders())
   finder.play("10 T enters A; 11 T in A becomes BLOK; 20")
   finder.play(each("19 BLOK A B", "21 BLOK in B; 22 vacant A")) catch :late(_) {}
-  finder.play("30 BLOK enters A; 40 BLOK leaves A; 200 vacant B")
+  finder.play("{each("30 BLOK enters A", "30")}; 40 BLOK leaves A; 200 vacant B")
   reports = finder.finish()
   expect reports.trains() == ["1 T BLOK entered unfinished"]
   expect reports.lines() == ["B 0-11 start BLOK?"]

@@ -17,7 +17,7 @@ pub type Checks {
   recent: Deque<(Section, Moment)> = Deque(),
 
   // Any train that stood anywhere before this has since moved and been reported.
-  earliest_stand: Moment,
+  pub readonly earliest_stand: Moment,
 }
   // A doubt that's been ruled out never comes back.
   claim every method {

@@ -59,8 +59,21 @@ pub spec fn Event.new_position(self) -> Position? {
   }
 }
 
+// Where it puts a label that wasn't there before.
+pub fn Event.arrival(self) -> Position? {
+  match self {
+    :step(step) => Position { label: step.label, section: step.to }
+    :enter(train) => train
+    :relabel(train) if train.new_label != train.label => Position {
+      label: train.new_label,
+      section: train.section,
+    }
+    else => none
+  }
+}
+
 // Every label that the message has, old or new.
-spec fn Event.labels(self) -> [Text] {
+pub spec fn Event.labels(self) -> [Text] {
   match self {
     :step(step) => [step.label]
     :enter(train) | :leave(train) | :seen(train) => [train.label]

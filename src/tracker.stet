@@ -42,8 +42,8 @@ type Tracked {
   // Any step that was missed came after this.
   last_seen: Moment,
 
-  // The section of its last report was first said to be vacant or to hold another train then. Or,
-  // if it bears a reminder's label, a step out of there couldn't be followed.
+  // The section of its last report was first said to be vacant or to hold another train then. If it
+  // bears a reminder's label, other news counts too, and no later message is taken for its own.
   gone_by: Moment? = none,
 
   // The sections from which other trains have since stepped into that one, and when each first did.
@@ -116,9 +116,11 @@ pub spec fn began_as_train(labels: [Text], reminders: Set<Text>) -> Bool {
   labels.size > 0 and not reminders.has(labels[0])
 }
 
-// Whether all the message's labels are reminders', and no train on the map bears its own.
+// Whether all the message's labels are reminders', and no train on the map bears any of them.
 pub spec fn Tracker.knows_as_reminder(self, event: Event) -> Bool {
-  event.has_only(@reminders) and every _, train in @trains { train.label() != event.label() }
+  event.has_only(@reminders) and every _, train in @trains {
+    every label in event.labels() { train.label() != label }
+  }
 }
 
 // Whether a message with this label and section can be placed without a reminder becoming a train.
@@ -353,7 +355,7 @@ pub fn Tracker.follow(edit self, event: Event) {
       return @see(change.new_label, @section(change.section))
     }
 
-    return @doubt_bearers(event)
+    return @doubt_bearers(@feed.now, event)
   }
 
   match event {
@@ -377,8 +379,8 @@ fn Tracker.is_about_reminder(self, event: Event) -> Bool {
   from = @section(event.sections()[0])
   id = @occupant(label, from) else return true
 
-  // It's somewhere else by now, so a reminder has been put up behind it.
-  if @trains[id].may_have_moved and @trains[id].gone_by is not none { return true }
+  // The label that's there now may be a reminder.
+  if @trains[id].gone_by is not none { return true }
 
   :step(step) = event else return false
   to = @section(step.to)
@@ -386,25 +388,50 @@ fn Tracker.is_about_reminder(self, event: Event) -> Bool {
   @namesakes(label, from).size != 1 or not @track.has_route(from, to)
 }
 
-// A message that's taken to show or move a reminder may really be about a train that bears its
-// label, if that could have got there. The train's later messages wouldn't be recognized either, so
-// it's kept on the map for as long as it could stand.
-pub fn Tracker.doubt_bearers(edit self, event: Event) {
+// Allows for a message that's refused, or is taken for a reminder's. A bearer that it ousts is no
+// longer followed. And if it shows or moves the label where a bearer could have got, it may really
+// be about that train.
+pub fn Tracker.doubt_bearers(edit self, at: Moment, event: Event) {
   claim if (old self).knows_as_reminder(event) { identical(self, old self) }
 
-  if event is :enter(_) | :leave(_) or not event.has_only(@reminders) { return }
-  named = event.sections().filter_map(name => @track.find(name))
-  if named.is_empty() { return }
-
-  for _, edit train in @trains {
-    if train.label() != event.label() { continue }
-    if not named.all(section => @track.has_route(train.section, section)) { continue }
-    train.may_have_moved = true
-    train.deadline = train.last_seen + @feed.limits.max_stand
-    if event is :step(step) and step.from == @track.names[train.section] {
-      train.gone_by = train.gone_by else @feed.now
+  named = @known_sections(event)
+  for section in named {
+    for id in @occupants[section] {
+      if @trains[id].last_seen <= at and @ousts(event, @trains[id].label(), section) {
+        @trains[id].gone_by = @trains[id].gone_by else @feed.now
+      }
     }
   }
+
+  if event is :enter(_) | :leave(_) or not event.has_only(@reminders) or named.is_empty() { return }
+  for _, edit train in @trains {
+    if train.label() != event.label() or train.gone_by is not none { continue }
+    if not named.all(section => @track.has_route(train.section, section)) { continue }
+    train.may_have_moved = true
+    if event is :step(step) and step.from == @track.names[train.section] {
+      train.gone_by = @feed.now
+    }
+  }
+}
+
+// Whether this is a reminder's label, and the message leaves it unknown whether what has that label
+// in the section is the train that bore it there.
+pub fn Tracker.ousts(self, event: Event, label: Str, section: Section) -> Bool {
+  if not @reminders.has(label) { return false }
+  @checked_by(event).has(section)
+    or (event.arrival() is some(it) and it.label == label and it.section == @track.names[section])
+}
+
+// The sections that a message names, apart from any that aren't on the map.
+pub fn Tracker.known_sections(self, event: Event) -> List<Section> {
+  event.sections().filter_map(name => @track.find(name))
+}
+
+// Those that it says are vacant or hold a train.
+pub fn Tracker.checked_by(self, event: Event) -> List<Section> {
+  if event.has_only(@reminders) { return [] }
+  named = @known_sections(event)
+  if named is [from, to] and not @track.has_link(from, to) { [to] } else { named }
 }
 
 // Labels aren't unique, so a train that comes onto the map is always a new one.
@@ -769,17 +796,25 @@ fn Tracker.mix_up_namesakes(edit self, id: RunId) {
 }
 
 // The trains that came into this section before `by` have gone, so they should be reported soon.
+// But a bearer's reports wouldn't be recognized, so it's kept for as long as it could stand.
 fn Tracker.displace(edit self, section: Section, by: RunId?, from: Section?) {
   @last_checked[section] = @feed.now
+  var is_earlier = true
   for id in @occupants[section] {
-    if id == by { break }
+    if id == by {
+      is_earlier = false
+      continue
+    }
+
     edit train = @trains[id]
+    is_bearer = @reminders.has(train.label())
+    if not is_earlier and not is_bearer { continue }
     train.gone_by = train.gone_by else @feed.now
     if from is some(start) and start != section {
       _ = train.approaches.get_or_insert(start, @feed.now)
     }
 
-    if train.may_have_moved { continue }
+    if is_bearer { continue }
     train.deadline = min(train.deadline, @feed.now)
     @next_deadline = min(@next_deadline, @feed.now)
   }

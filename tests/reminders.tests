@@ -140,14 +140,15 @@ fn Story.distract(edit self, occupied: Str, lag: Int, edit rng: Rng) {
       @tell(:leave(Position { label: "U", section }))
     }
     else => {
-      arrivals: List<Event> = [
-        :enter(reminder),
-        :relabel(Relabeling { label: "POSS", section, new_label: "BLOK" }),
-        :step(Step { label: "BLOK", from, to: section }),
-      ]
+      if from == section {
+        @offer(:relabel(Relabeling { label: "POSS", section, new_label: "BLOK" }), lag, edit rng)
+      } else if rng.below(2) == 0 {
+        @offer(:enter(reminder), lag, edit rng)
+      } else {
+        @offer(:enter(Position { ..reminder, section: from }), lag, edit rng)
+        @offer(:step(Step { label: "BLOK", from, to: section }), lag, edit rng)
+      }
 
-      arrival = arrivals[rng.below(if from == section or from == occupied { 2 } else { 3 })]
-      @offer(arrival, lag, edit rng)
       @tell(:leave(reminder))
     }
   }

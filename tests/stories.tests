@@ -54,7 +54,7 @@ pub fn Story.tell(edit self, event: Event) {
   @finder.push(Moment.from_seconds(@now), event)
 }
 
-// If it's late, it comes up to `lag` ticks after it could have been accepted.
+// If it's late, the next `lag` ticks of the story may overtake it.
 pub fn Story.refuse(edit self, event: Event, lag: Int, edit rng: Rng) {
   @wait(1)
   at = Moment.from_seconds(@now)
@@ -63,8 +63,9 @@ pub fn Story.refuse(edit self, event: Event, lag: Int, edit rng: Rng) {
     1 => @finder.push_malformed(at, event)
     2 => expect @finder.push(at + 48h, event) fails :future(_)
     else => {
-      due = @now + @setup.limits.max_delay.seconds() + 1 + rng.below(lag + 1)
-      @delayed.push(Delayed { event, sent: @now, due })
+      delay = @setup.limits.max_delay.seconds() + 1
+      @delayed.push(Delayed { event, sent: @now, due: @now + delay + rng.below(lag + 1) })
+      @wait(delay)
     }
   }
 }
