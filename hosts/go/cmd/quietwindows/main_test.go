@@ -5,6 +5,7 @@ import (
 	"errors"
 	"io"
 	"os"
+	"path/filepath"
 	"slices"
 	"strings"
 	"testing"
@@ -200,5 +201,71 @@ B: quiet for 2h20m0s from 2027-01-09T01:00:00Z, opened by outage, closed by end 
 `
 	if out != want {
 		t.Errorf("got\n%swant\n%s", out, want)
+	}
+}
+
+const soundSetup = `{
+  "start": "2027-01-09T00:00:00Z",
+  "sections": ["A", "B", "C", "D"],
+  "links": [{"from": "A", "to": "B"}, {"from": "B", "to": "C"}, {"from": "C", "to": "D"}],
+  "nights": [{"start": "2027-01-09T00:00:00Z", "end": "2027-01-09T01:40:00Z"}],
+  "reminders": ["BLOK"],
+  "sites": [{"name": "B", "sections": ["B"]}]
+}`
+
+// A train crosses the site unreported. Its first line has a key that the command doesn't use.
+func replaySetup(t *testing.T, setup string) (string, error) {
+	const feed = `{"at": "2027-01-09T00:10:00Z", "kind": "enter", "label": "T", "section": "A", "area": "West"}
+{"at": "2027-01-09T01:30:00Z", "kind": "leave", "label": "T", "section": "C"}
+{"at": "2027-01-09T03:19:00Z", "kind": "vacant", "section": "B"}`
+	path := filepath.Join(t.TempDir(), "setup.json")
+	if err := os.WriteFile(path, []byte(setup), 0o600); err != nil {
+		t.Fatal(err)
+	}
+	limits := quiettrack.Limits{MaxSilence: 24 * time.Hour, MaxUnseen: 10 * time.Minute, MaxStand: 72 * time.Hour}
+	var out strings.Builder
+	err := run(path, limits, time.Hour, strings.NewReader(feed), &out, &out)
+	return out.String(), err
+}
+
+func TestASoundSetupIsAccepted(t *testing.T) {
+	const want = `run 1, T: entered, A(inferred) B(inferred) C(inferred), left
+B: quiet for 10m0s from 2027-01-09T00:00:00Z, opened by start of record, closed by T(inferred)
+B: quiet for 1h49m0s from 2027-01-09T01:30:00Z, opened by T(inferred), closed by end of record
+`
+	const unknown = "B: night of 2027-01-09T00:00:00Z: unknown, longest quiet for 10m0s from 2027-01-09T00:00:00Z, " +
+		"opened by start of record, closed by T(inferred)\n"
+	const noSlot = "B: no best slot, since none is ever clear\n"
+	lines := strings.Split(soundSetup, "\n")
+	for setup, want := range map[string]string{
+		soundSetup: want + unknown + noSlot,
+		strings.Replace(soundSetup, "links", "Links", 1): want + unknown + noSlot,
+		strings.Join(slices.Delete(lines, 4, 6), "\n"):   want + noSlot, // It has no nights or reminders.
+	} {
+		if out, err := replaySetup(t, setup); out != want || err != nil {
+			t.Errorf("%s gave %v and\n%s", setup, err, out)
+		}
+	}
+}
+
+func expectRefused(t *testing.T, setup, key string) {
+	t.Helper()
+	if out, err := replaySetup(t, setup); out != "" || err == nil || !strings.Contains(err.Error(), `"`+key+`"`) {
+		t.Errorf("%s gave %v and\n%s", setup, err, out)
+	}
+}
+
+func TestASetupWithAnUnusedKeyIsRefused(t *testing.T) {
+	for _, edit := range []struct{ old, new, key string }{
+		{`"links"`, `"link"`, "link"},
+		{`"reminders"`, `"reminder"`, "reminder"},
+		{`"links"`, `"limits": {"maxStand": 1}, "links"`, "limits"},
+		{`"links"`, `"limits": "none", "links"`, "limits"},
+		{`"name"`, `"job": 60, "name"`, "job"},
+		{`"name"`, `"job": "1h", "name"`, "job"},
+		{`"to": "C"`, `"to": "C", "via": "D"`, "via"},
+		{`"sites"`, `"links": [], "sites"`, "links"},
+	} {
+		expectRefused(t, strings.Replace(soundSetup, edit.old, edit.new, 1), edit.key)
 	}
 }
