@@ -6,6 +6,7 @@ import (
 	"io"
 	"os"
 	"path/filepath"
+	"regexp"
 	"slices"
 	"strings"
 	"testing"
@@ -267,5 +268,21 @@ func TestASetupWithAnUnusedKeyIsRefused(t *testing.T) {
 		{`"sites"`, `"links": [], "sites"`, "links"},
 	} {
 		expectRefused(t, strings.Replace(soundSetup, edit.old, edit.new, 1), edit.key)
+	}
+}
+
+// Each key of the setup is misspelled in turn. Then each of its objects is given each key that belongs
+// elsewhere or nowhere, and each of its own a second time.
+func TestEveryKeyOfAnAcceptedSetupIsUsed(t *testing.T) {
+	keys := []string{"limits", "job", "maxUnseen", "", "-"}
+	for _, at := range regexp.MustCompile(`"(\w+)":`).FindAllStringSubmatchIndex(soundSetup, -1) {
+		key := soundSetup[at[2]:at[3]]
+		keys = append(keys, key, strings.ToUpper(key))
+		expectRefused(t, soundSetup[:at[3]]+"x"+soundSetup[at[3]:], key+"x")
+	}
+	for _, at := range regexp.MustCompile(`}`).FindAllStringIndex(soundSetup, -1) {
+		for _, key := range keys {
+			expectRefused(t, soundSetup[:at[0]]+`, "`+key+`": null`+soundSetup[at[0]:], key)
+		}
 	}
 }
