@@ -79,7 +79,8 @@
   a job up to a whole microsecond.
 - Spare time ends where the night does, even if the window goes on.
 - A train that's relabeled during a slot is named by the first label that it surely had there.
-- The command takes a job only from `-job`, and not from its setup.
+- A key in the command's setup may be in any case. One that's given twice in an object is refused,
+  since only one of its values could be used.
 - A reminder's message is a repeat only of the same message, and not of a heartbeat at its time.
 - A reminder that's relabeled with another reminder's label is still one. If it gets any other label,
   that counts as a `Seen` of a train with the new one, which may have been there before.

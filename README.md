@@ -24,6 +24,11 @@ bridge works: quiet for 2h22m0s from 2027-01-08T23:20:00Z, opened by 5A01, close
 bridge works: quiet for 40m0s from 2027-01-09T01:50:00Z, opened by 6F22(possible), closed by outage
 ...
 ```
+The setup's keys are `start`, `sections`, `links` (each with `from` and `to`), `sites` (`name` and
+`sections`), and any `nights` (`start` and `end`) and `reminders`. The limits and the job come only from
+flags. Given any other key, the command names it on standard error, prints no reports and exits with 1.
+The feed's lines may have extra keys.
+
 To ship it, build with `release` in place of `build`. test/hosts.sh runs the Go tests.
 
 ## Call it from Go

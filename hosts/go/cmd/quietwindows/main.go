@@ -43,8 +43,8 @@ func run(setupPath string, limits quiettrack.Limits, job time.Duration, feed io.
 	if err != nil {
 		return err
 	}
-	var setup quiettrack.Setup
-	if err := json.Unmarshal(contents, &setup); err != nil {
+	setup, err := parseSetup(contents)
+	if err != nil {
 		return fmt.Errorf("%s: %w", setupPath, err)
 	}
 	setup.Limits = limits
