@@ -1231,3 +1231,68 @@ test "the train of a refused relabeling to a reminder's label is lost only by st
   script = "10 T enters A; {news}; 20 BLOK A B; 25 vacant A; 50; {rest} vacant B"
   expect finished(setup_with_reminders(), script).lines().join(", ") == lines
 }
+
+// The one site is S.
+fn setup_with_siding(lines: Str = "ASA AC", limits: Limits = usual) -> Setup {
+  sites: List<Site> = [Site { name: "S", sections: ["S"], job: 60m }]
+  Setup { ..setup_with_reminders(lines), sites, limits }
+}
+
+test "a refused Vacant shows that a train turned back, and changes no run" {
+  news = each("21; late 20 vacant A", "19; untimed vacant A")
+  script = "10 T enters A; {news}; 22; 90 T in A; 91 T leaves A; 200 vacant S"
+  reports = finished(setup_with_siding(), script)
+  expect reports.lines() == ["S 0-10 start T?", "S 90-200 T? end"]
+  expect reports.judgments() == ["unknown 0-10 start T?"]
+  expect reports.journeys() == ["A 10-91 reported"]
+}
+
+test "it does even if it comes after the train's next report, or long after its run has ended" {
+  (rest, window) = each(
+    ("late 85 vacant A; 91 T leaves A", "S 91-200 outage end"),
+    (
+      "91 T leaves A; 120 U enters A; 121 U leaves A; 150; late 20 vacant A; 151",
+      "S 151-200 outage end",
+    ),
+  )
+
+  reports = finished(setup_with_siding(), "10 T enters A; 90 T in A; {rest}; 200 vacant S")
+  expect reports.lines() == ["S 0-10 start T?", window]
+}
+
+test "it shows nothing if the train had somewhere to wait, or wasn't there" {
+  (before, section, after) = each(
+    ("10 T enters A", "C", "90 T in A; 91 T leaves A"),
+    ("10 T enters A", "A", "90 T leaves C"),
+    ("10 T enters A; 20 T leaves A", "A", "90 U enters A; 91 U leaves A"),
+    ("21 T enters A", "A", "90 T leaves A"),
+    ("10 T enters A; 15 vacant C", "A", "90 T leaves C"),
+  )
+
+  script = "{before}; 21; late 20 vacant {section}; 22; {after}; 200 vacant S"
+  expect finished(setup_with_siding(), script).lines()
+    == ["S 0-20 start outage", "S 22-200 outage end"]
+}
+
+test "it may be the last of the news that leaves a train nowhere on its routes to wait" {
+  news = each(
+    "20 vacant A; 22; late 21 vacant C; 23; 25 T leaves C",
+    "21 vacant C; late 20 vacant A; 23; 25 T leaves C",
+    "22; late 21 vacant C; 25 T leaves C; late 20 vacant A; 25 vacant C",
+  )
+
+  reports = finished(setup_with_siding(), "10 T enters A; {news}; 200 vacant S")
+  expect reports.windows.map(it => (it.from, it.until))
+    == [(minute(0), minute(10)), (minute(25), minute(200))]
+}
+
+test "it counts while it's still in the inbox, but a window that was collected stays final" {
+  var finder = Finder(setup_with_siding("ASA", Limits { ..patient, max_silence: 24h }))
+  finder.play("10 T enters A; 30 U enters S; 31 U leaves S; 90 T in A; 96")
+  is_collected = each(false, true)
+  if is_collected { expect finder.collect().lines() == ["S 0-30 start U"] }
+  finder.play_nights("late 85 vacant A")
+  expect finder.collect().lines().join("") == if is_collected { "" } else { "S 0-10 start T?" }
+  finder.play("97 T leaves A; 200 vacant S")
+  expect finder.finish().lines() == ["S 97-200 outage end"]
+}

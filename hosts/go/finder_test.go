@@ -430,3 +430,31 @@ func TestGoroutinesShareAFinder(t *testing.T) {
 	}
 	expect(t, []int{count, len(labels)}, []int{workers * trains, workers * trains})
 }
+
+func TestAMalformedVacantShowsThatATrainTurnedBack(t *testing.T) {
+	setup := diamond()
+	setup.Links = []Link{{"A", "B"}, {"B", "A"}}
+	setup.Limits.MaxSilence = 24 * time.Hour
+	for _, at := range []time.Time{minute(20), latest.Add(time.Hour), earliest.Add(-time.Hour)} {
+		for _, isTimed := range []bool{true, false} {
+			finder := must(New(setup))
+			push(t, finder, Message{At: minute(10), Kind: Enter, Label: "T", Section: "A"}, Message{At: minute(19), Kind: Heartbeat})
+			vacant := Message{At: at, Kind: Vacant, Section: "A", NewLabel: "\xff"}
+			if isTimed {
+				expect(t, errors.Is(finder.Push(vacant), ErrMalformed), true)
+			} else {
+				expect(t, finder.PushUntimed(vacant), nil)
+			}
+			push(t, finder,
+				Message{At: minute(22), Kind: Heartbeat},
+				Message{At: minute(90), Kind: Leave, Label: "T", Section: "A"},
+				Message{At: minute(200), Kind: Vacant, Section: "B"},
+			)
+			train := Cause{ByTrain, Train{1, "T", Possible}}
+			expect(t, must(finder.Finish()).Windows, []Window{
+				{"bridge", minute(0), minute(10), Cause{Reason: StartOfRecord}, train},
+				{"bridge", minute(90), minute(200), train, Cause{Reason: EndOfRecord}},
+			})
+		}
+	}
+}
