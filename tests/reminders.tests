@@ -124,10 +124,6 @@ test "no window overlaps it when its steps are refused either" {
   for seed in 0..400 { expect_safe_when_refused(u64(seed)) }
 }
 
-fn Story.offer(edit self, event: Event, lag: Int, edit rng: Rng) {
-  if rng.below(3) == 0 { @refuse(event, lag, edit rng) } else { @tell(event) }
-}
-
 // While a train stands in `occupied`, a section is shown to be free, or a reminder comes and goes.
 fn Story.distract(edit self, occupied: Str, lag: Int, edit rng: Rng) {
   (section, from) = (pick(edit rng, @setup.sections), pick(edit rng, @setup.sections))

@@ -70,6 +70,11 @@ pub fn Story.refuse(edit self, event: Event, lag: Int, edit rng: Rng) {
   }
 }
 
+// One time in three, the message is refused.
+pub fn Story.offer(edit self, event: Event, lag: Int, edit rng: Rng) {
+  if rng.below(3) == 0 { @refuse(event, lag, edit rng) } else { @tell(event) }
+}
+
 // Ends it by saying that every section is vacant, unless a train is left in it.
 pub fn Story.finish(take self, occupied: Str) -> Reports {
   while not @delayed.is_empty() { @wait(1) }

@@ -6,6 +6,7 @@ import /quiettrack { Finder, Reports, Setup }
 import /src/events { Event, Position, Step }
 import /src/track { Link, Track }
 import ./railway { random_setup }
+import ./stories { Story, expect_busy, story_setup }
 import ./truth { overlaps }
 
 fn random_walk(setup: Setup, edit rng: Rng) -> List<Text> {
@@ -67,6 +68,47 @@ test "no window overlaps a train that had nowhere on its routes to wait, however
       }
     }
   }
+}
+
+// The same, but any of the news that the train has nowhere to wait may be refused, and may come
+// after its next report or after it has left.
+fn expect_refused_news_counts(seed: u64) {
+  var rng = random.new(seed), story = Story(story_setup(edit rng))
+  map = Track(story.setup.sections, story.setup.links)
+  walk = random_walk(story.setup, edit rng)
+  (start, end) = (walk[0], walk[walk.size - 1])
+  (siding, from) = (walk[rng.below(walk.size)], walk[rng.below(walk.size)])
+  via = if from == end or story.setup.links.has(Link { from, to: end }) { end } else { from }
+  if is_between(map, siding, start, via) or is_between(map, siding, via, end) { return }
+
+  story.tell(:enter(Position { label: "T", section: start }))
+  story.wait(5)
+  others = story.setup.sections.filter(section => section != start and section != siding)
+  for section in [start] + others {
+    if rng.below(3) > 0 {
+      story.offer(:vacant(section), 20, edit rng)
+    } else {
+      story.offer(:leave(Position { label: "U", section }), 20, edit rng)
+    }
+  }
+
+  story.tell(
+    if via == end {
+      :seen(Position { label: "T", section: end })
+    } else {
+      :step(Step { label: "T", from, to: end })
+    }
+  )
+
+  until = story.now
+  story.tell(:leave(Position { label: "T", section: end }))
+  reports = story.finish("")
+  for section in walk { expect_busy(reports, section, 1, until) }
+}
+
+test "nor does one if that news is refused, however and whenever that is" {
+  set_time_limit(120s)
+  for seed in 0..5000 { expect_refused_news_counts(u64(seed)) }
 }
 
 // T and U wander over a map from second 1 to second 3, and never share a section. All of U's steps
