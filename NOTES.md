@@ -31,6 +31,11 @@
   been since, then it may have turned back. So it may if another train stepped into its section from
   another on its routes, even at the very time of its next report. Every section on any path between
   its two reports then counts.
+- A refused message that's dated between those reports counts as saying that a section is vacant or
+  holds another train, even if it comes after the second. It does so for each section that it names,
+  apart from the first of a step that skips sections, unless it may be the train's own or is about a
+  reminder. A missing label counts as another train's. The paths are then busy and name the train,
+  but its run doesn't change, and it isn't lost any sooner.
 - Labels needn't be unique. `Enter` always starts a run. Any other message is about the latest
   train with that label in that section, or else the only one with it that could have got there, or
   else a new train, whose run begins as found. So is a step that skips sections, if several
@@ -73,8 +78,9 @@
   that label may be mixed up with it. Each is unsure from its last report until its next, and that
   next report does the same to the rest.
 - A stay between two reports isn't sure if a refused message, dated within it, says that the section
-  was vacant, or that a train came into it or left it. The two reports still are. A message with no
-  usable time, or one that's too far ahead, counts as just after the latest accepted one.
+  was vacant, or that a train came into it or left it. The two reports still are.
+- In what it shows of other trains, a message with no usable time, or one that's too far ahead, counts
+  as just after the latest accepted one.
 - A job has to fit the shortest night. With no nights, any job that isn't negative is valid. Go rounds
   a job up to a whole microsecond.
 - Spare time ends where the night does, even if the window goes on.

@@ -171,8 +171,10 @@ No program can see a train that the feed never mentions. You set `MaxSilence`, `
   leaves the map during the next leaves the time between called quiet.
 - Between two reports, a train doesn't come back to where it was last seen, or go beyond where it's
   next seen and return. That's allowed for in two cases. In one, its section, and from then on every
-  other one on its routes, is said to be vacant or to hold another train. In the other, it meets a
-  train that steps into its section from another on its routes.
+  other one on its routes, is said to be vacant or to hold another train, even by a refused or untimed
+  message. In the other, it meets a train that steps into its section from another on its routes.
+- A late message that shows where a train went between two reports comes before the second, or before
+  the next `Collect`. Otherwise a window that the second made final may have been collected, and stays.
 - A meeting shows only in an accepted `Step` that ends where the train was last seen, and starts on
   its routes. So a siding that it used to let another by can still be called quiet if that step was
   missed or refused, or skipped sections from beyond those routes or to beyond that section, or if
@@ -186,7 +188,8 @@ No program can see a train that the feed never mentions. You set `MaxSilence`, `
   only one that could have got there, if there is one. If a hidden train is taken for its namesake,
   the way that it really came is called quiet.
 - No message is later than both `MaxDelay` and `MaxUnseen`. Such a one cuts every window that hasn't
-  been collected, but it can't take back one that has.
+  been collected, but it can't take back one that has. It shows where a followed train went only if
+  that train's next report is still to come, or is among the feed's last 10,000.
 
 Larger values of `MaxUnseen` and `MaxStand` are safer, but delay windows and find less quiet time.
 

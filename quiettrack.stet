@@ -15,6 +15,7 @@ import ./src/diary { Handover }
 import ./src/events { Event }
 import ./src/feed { Feed, Limits }
 import ./src/inbox { Inbox, Message, News }
+import ./src/legs { Detour, Hint, Legs }
 import ./src/nights { Night, are_in_order, is_valid_job }
 import ./src/planner { Planner, Verdict }
 import ./src/runs { Run }
@@ -77,6 +78,7 @@ pub type Finder {
   tracker: Tracker,
   checks: Checks,
   strays: Strays,
+  legs: Legs,
   sites: Sites,
   planner: Planner,
 }
@@ -168,6 +170,7 @@ export fn Finder.new(setup: Setup) -> Finder fails SetupProblem {
     tracker: Tracker(map, clock, setup.reminders),
     checks: Checks(setup.sections.size, setup.start),
     strays: Strays(setup.start),
+    legs: Legs(),
     sites: watched,
     planner: Planner(setup.sites, setup.nights),
   }
@@ -269,6 +272,7 @@ fn Finder.record_due(edit self) {
       :refused(message) => {
         @add_stray(message.at, message.event)
         @block_ways(message.at, message.event)
+        @add_hint(message.at, message.event)
         @tracker.doubt_bearers(message.at, message.event)
       }
       :outage(span) => @record_outage(span)
@@ -341,6 +345,7 @@ fn Finder.record(edit self, at: Moment, event: Event) {
   spec marked = @tracker
   marks = @tracker.take_marks()
   @planner.add_stays(marks, @sites, at)
+  @end_leg()
   @apply_all(marks)
   proof marks_reach_sites(marked, @sites, at)
 
@@ -350,6 +355,14 @@ fn Finder.record(edit self, at: Moment, event: Event) {
     section = @tracker.section(name)
     if @tracker.has_just_checked(section) { @checks.add(section, at) }
   }
+}
+
+// A refused message may have shown that the train which has just been reported went further.
+fn Finder.end_leg(edit self) {
+  claim identical(@feed, old @feed) and @sites.has_released_as(old @sites)
+
+  leg = @tracker.take_leg() else return
+  block_detours(edit @sites, @legs.add(leg, @tracker.track, @feed), @feed.now)
 }
 
 // Blocks what has passed of an outage, and keeps the feed down for the rest.
@@ -439,7 +452,11 @@ fn Finder.block_refused(edit self) {
   since = @inbox.earliest_outage() else return
   if since >= @feed.now { return }
 
-  for message in @inbox.take_overtaken(@feed.now) { @block_ways(message.at, message.event) }
+  for message in @inbox.take_overtaken(@feed.now) {
+    @block_ways(message.at, message.event)
+    @add_hint(message.at, message.event)
+  }
+
   @block_since(since)
 }
 
@@ -682,6 +699,22 @@ fn Finder.add_stray(edit self, at: Moment, event: Event) {
   }
 }
 
+// Keeps what a refused message says about the trains that are followed, and blocks what it shows of
+// the legs that have ended. If it has no believable time, it comes just after the latest one.
+fn Finder.add_hint(edit self, at: Moment, event: Event) {
+  claim identical(self, Finder { ..old self, legs: @legs, sites: @sites })
+  claim @sites.has_released_as(old @sites)
+
+  if @tracker.known_sections(event).is_empty() { return }
+  hint = Hint {
+    at: if at - @feed.now > @feed.limits.max_lead() { @feed.now } else { at },
+    label: if event is :enter(_) | :leave(_) { none } else { event.label() },
+    checked: @tracker.checked_by(event),
+  }
+
+  block_detours(edit @sites, @legs.add_hint(hint, @tracker.track, @feed), @feed.now)
+}
+
 // Blocks wherever a refused message's train may have come from.
 fn Finder.block_ways(edit self, at: Moment, event: Event) {
   claim identical(self, Finder { ..old self, sites: @sites }) and @sites.has_released_as(old @sites)
@@ -700,12 +733,8 @@ fn Finder.block_way_to(edit self, label: Str, to: Section, at: Moment) {
 
   if @tracker.has_visit(label, to, at) { return }
   if @tracker.way_to(label, to, at) is some((routes, since)) {
-    crossed = Set.of(routes)
-    @sites.block_unreleased(@feed.now, site => {
-      if site.sections.any(section => crossed.has(section)) { since } else { none }
-    })
-
-    return
+    way = Detour { sections: Set.of(routes), since, cause: :outage }
+    return block_detours(edit @sites, [way], @feed.now)
   }
 
   upstream = @tracker.track.upstream(to)
@@ -716,6 +745,21 @@ fn Finder.block_way_to(edit self, label: Str, to: Section, at: Moment) {
     known = horizon else return site.timeline.settled
     sections.map(section => @checks.doubtful_at(section, known, @feed.limits)).min()
   })
+}
+
+fn block_detours(edit watched: Sites, detours: [Detour], now: Moment) {
+  proved require watched.ends_by(now)
+
+  claim watched.ends_by(now)
+    and watched.remembers(old watched)
+    and watched.has_released_as(old watched)
+
+  for detour in detours {
+    if detour.sections.is_empty() { continue }
+    watched.block_unreleased(now, site => {
+      if site.sections.any(section => detour.sections.has(section)) { detour.since } else { none }
+    }, detour.cause)
+  }
 }
 
 // A stray may be anywhere downstream. Blocking that before each collection saves holding windows.

@@ -22,6 +22,9 @@ pub fn Limits.are_valid(self) -> Bool {
   @max_silence > 0s and @max_unseen > 0s and @max_stand > 0s and @max_delay >= 0s
 }
 
+// A message that's further ahead of the latest than this isn't believed.
+pub fn Limits.max_lead(self) -> Duration { max(24h, @max_silence) }
+
 pub type Feed {
   pub readonly limits: Limits,
 

@@ -95,7 +95,7 @@ pub fn Inbox.new(start: Moment, limits: Limits) -> Inbox {
 // A time that's far ahead is either garbled or the end of a long outage. It's taken for the second
 // once a message follows on from it.
 pub fn Inbox.is_too_far_ahead(self, at: Moment) -> Bool {
-  at - @latest > max(24h, @limits.max_silence) and not (@leap is some(before) and before < at)
+  at - @latest > @limits.max_lead() and not (@leap is some(before) and before < at)
 }
 
 // Returns false for a repeat. That changes nothing, so it doesn't end an outage either.

@@ -307,14 +307,19 @@ pub fn Sites.block_all(edit self, span: Span, cause: Cause) {
 // Blocks each site from the time that `since` gives for it, if any, because a message was refused.
 // A late one may be older than a window that was given out. That can't be taken back, but all the
 // time after it is blocked.
-pub fn Sites.block_unreleased(edit self, now: Moment, since: fn(Watched) -> Moment?) {
+pub fn Sites.block_unreleased(
+  edit self,
+  now: Moment,
+  since: fn(Watched) -> Moment?,
+  cause: Cause = :outage,
+) {
   proved require @ends_by(now)
 
   claim @ends_by(now)
 
   for edit site in @all {
     from = since(site) else continue
-    site.timeline.block(site.unreleased(Span { from: min(from, now), until: now }), :outage)
+    site.timeline.block(site.unreleased(Span { from: min(from, now), until: now }), cause)
   }
 }
 

@@ -6,6 +6,7 @@
 import ./causes { Evidence, RunId, Train }
 import ./events { Event }
 import ./feed { Feed }
+import ./legs { Leg }
 import ./runs { Ending, Origin, Run, Visit }
 import ./track { Section, Track, is_no_later }
 
@@ -82,6 +83,9 @@ pub type Tracker {
   next_deadline: Moment,
   pub readonly marks: List<Mark> = [],
   runs: List<Run> = [],
+
+  // The leg that the latest message ended, if any.
+  leg: Leg? = none,
 
   // For each section, how far windows may have been given out for the sites that it leads to.
   pub readonly promised: ProofOnly<List<Moment>>,
@@ -251,6 +255,7 @@ pub fn Tracker.promise(edit self, flags: [Bool], until: Moment) {
 
 pub fn Tracker.take_marks(edit self) -> List<Mark> { replace(edit @marks, []) }
 pub fn Tracker.take_runs(edit self) -> List<Run> { replace(edit @runs, []) }
+pub fn Tracker.take_leg(edit self) -> Leg? { @leg.take() }
 
 pub spec fn Tracker.is_listed_by(self, sightings: [Sighting]) -> Bool {
   (every _, train in @trains {
@@ -663,6 +668,7 @@ fn Tracker.catch_up(edit self, id: RunId, to: Section, routes: [Section]) {
     every section in routes { @has_marked(section, old @trains[id].last_seen) }
   }
 
+  @extend_leg(id, to, routes)
   from = @trains[id].section
   if @trains[id].has_met(routes, @feed.now) { @trains[id].has_turned = true }
   if @trains[id].has_turned or @trains[id].may_have_moved or @has_left(id, routes, @feed.now) {
@@ -675,6 +681,24 @@ fn Tracker.catch_up(edit self, id: RunId, to: Section, routes: [Section]) {
   }
 
   if from != to { @fill_in(id, to, routes) }
+}
+
+// A step that skips sections catches its train up twice, and both parts are one leg.
+fn Tracker.extend_leg(edit self, id: RunId, to: Section, routes: [Section]) {
+  claim identical(self, Tracker { ..old self, leg: @leg })
+
+  train = @trains[id]
+  var leg = @leg.take() else Leg {
+    train: Train { run: id, label: train.label(), evidence: :possible },
+    since: train.last_seen,
+    until: @feed.now,
+    stops: [train.section],
+    gone_by: train.gone_by,
+  }
+
+  leg.stops.push(to)
+  for section in routes { leg.checked[section] = @last_checked[section] }
+  @leg = leg
 }
 
 // Whether the train has nowhere on its routes that it could have stood since it moved on. A section

@@ -93,7 +93,7 @@ func (m Message) check() error {
 	return fmt.Errorf("%w: there's no kind %q", ErrMalformed, m.Kind)
 }
 
-// salvage returns what a message that failed its check may have said about a train. Each part passes
+// salvage returns what a message that failed its check may have said about the trains. Each part passes
 // the check, and keeps only a label that's a reminder's, which shows that there's no train to allow for.
 func (m Message) salvage(reminders []string) []Message {
 	at := m.At
@@ -106,8 +106,10 @@ func (m Message) salvage(reminders []string) []Message {
 	from, to, section := valid(m.From), valid(m.To), valid(m.Section)
 
 	switch m.Kind {
-	case Vacant, Heartbeat:
+	case Heartbeat:
 		return nil
+	case Vacant:
+		return []Message{{At: at, Kind: Vacant, Section: section}}
 	case Step, Enter, Leave, Seen, Relabel:
 		part := Message{At: at, Kind: m.Kind, From: from, To: to, Section: section}
 		if slices.Contains(reminders, m.Label) {

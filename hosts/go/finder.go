@@ -78,6 +78,9 @@ func (f *Finder) Push(message Message) error {
 	if malformed == nil {
 		return errors.Join(f.push(message))
 	}
+	if message.Kind == Vacant && !isInRange(message.At) {
+		return errors.Join(malformed, f.PushUntimed(message))
+	}
 	for _, news := range message.salvage(f.reminders) {
 		if err := f.pushMalformed(news); err != nil {
 			return errors.Join(malformed, err)

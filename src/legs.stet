@@ -1,0 +1,111 @@
+// A refused message changes no run, but it can show that a train went further between two reports
+// than its run says. It may come before the second report or after it, so both the messages and the
+// trains' latest legs are kept here, and each is tried against the other.
+
+import ./causes { Cause, Train }
+import ./feed { Feed }
+import ./track { Section, Track }
+
+// A train's way from one accepted report to its next.
+pub data Leg {
+  train: Train,
+  since: Moment,
+  until: Moment,
+
+  // Where those had it. A step that skips sections has it in two.
+  stops: List<Section>,
+
+  // When the first of those was first said to be vacant or to hold another train.
+  gone_by: Moment?,
+
+  // The sections on its routes, which are busy already, and when that was last said of each.
+  checked: Map<Section, Moment> = Map(),
+}
+
+// What a refused message said.
+pub data Hint {
+  at: Moment,
+
+  // It may be about a train with this label, which it leaves on the map.
+  label: Text?,
+
+  // The sections that it says are vacant or hold a train.
+  checked: List<Section>,
+}
+
+// Where a train may also have been, up to the present.
+pub data Detour { sections: Set<Section>, since: Moment, cause: Cause }
+
+pub type Legs {
+  // These are in the order that they ended, and the hints are in time order.
+  recent: Deque<Leg> = Deque(),
+  hints: List<Hint> = [],
+}
+
+// A leg is kept while a message within the limits could be dated in it. So are this many in any
+// case, for one that's later still.
+const spare_legs = 10_000
+
+pub fn Legs.new() -> Legs { Legs {} }
+
+// Takes a leg that has just ended.
+pub fn Legs.add(edit self, take leg: Leg, track: Track, feed: Feed) -> List<Detour> {
+  var is_hinted = false
+  for hint in @hints[@hints_before(leg.since)..] {
+    if hint.at > leg.until { break }
+    if leg.allow_for(hint) { is_hinted = true }
+  }
+
+  detours = if is_hinted { leg.detours(track) } else { [] }
+  @recent.push_back(leg)
+  oldest = feed.now - max(feed.limits.max_unseen, feed.limits.max_delay)
+  while @recent.size > spare_legs and @recent[0].until < oldest { @recent.pop_front() }
+  detours
+}
+
+// Takes a hint, which changes nothing if it has been taken before.
+pub fn Legs.add_hint(edit self, take hint: Hint, track: Track, feed: Feed) -> List<Detour> {
+  var detours = List<Detour>()
+  for i in reverse 0..@recent.size {
+    edit leg = @recent[i]
+    if leg.until < hint.at { break }
+    if leg.since <= hint.at and leg.allow_for(hint) { detours.append(leg.detours(track)) }
+  }
+
+  // No train that's still on the map was last reported before this.
+  @hints.remove_range(0, @hints_before(feed.horizon - feed.limits.max_stand))
+  @hints.insert(@hints_before(hint.at + 1us), hint)
+  detours
+}
+
+fn Legs.hints_before(self, at: Moment) -> Size { @hints.partition_point(hint => hint.at < at) }
+
+// Notes a hint that's dated in the leg. Returns whether it says anything about it.
+fn Leg.allow_for(edit self, hint: Hint) -> Bool {
+  if hint.label == @train.label { return false }
+
+  var is_relevant = false
+  for section in hint.checked {
+    edit checked = @checked.get(section) else continue
+    checked = max(checked, hint.at)
+    if section == @stops[0] { @gone_by = min(@gone_by else hint.at, hint.at) }
+    is_relevant = true
+  }
+
+  is_relevant
+}
+
+// As in the tracker, a train that had nowhere on its routes to wait may have been on any path.
+fn Leg.detours(self, track: Track) -> List<Detour> {
+  gone_by = @gone_by else return []
+  if gone_by >= @until { return [] }
+
+  var sections = Set<Section>()
+  for i in 1..@stops.size {
+    (from, to) = (@stops[i - 1], @stops[i])
+    if track.on_any_route(from, to).any(section => @checked[section] < gone_by) { break }
+    sections.extend(track.on_any_path(from, to).filter(section => not @checked.has(section)))
+  }
+
+  [Detour { sections, since: @since, cause: :train(@train) }]
+}
