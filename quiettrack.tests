@@ -1296,3 +1296,42 @@ test "it counts while it's still in the inbox, but a window that was collected s
   finder.play("97 T leaves A; 200 vacant S")
   expect finder.finish().lines() == ["S 97-200 outage end"]
 }
+
+test "every route of a refused step that skips sections is busy since its train's last report" {
+  news = each(
+    "81; late 80 T B J; 82 T J A; 83 T leaves A",
+    "79; untimed T B J; 82 T J A; 83 T leaves A",
+    "40 vacant S; 82 T J A; late 80 T B J; 83 T leaves A",
+    "40 vacant S; 82 T J A; 83 T leaves A; late 82 T B J; 83",
+  )
+
+  reports = finished(setup_with_siding("AJA JBSJ"), "5 T enters A; {news}; 94; 200 vacant S")
+  expect reports.lines() == ["S 0-5 start outage", "S 94-200 outage end"]
+  expect reports.judgments() == ["unknown 94-100 outage end"]
+  expect reports.journeys() == ["A 5-82 inferred, J 5-82 inferred, A 82-83 reported"]
+}
+
+test "a siding that's on none of its routes isn't" {
+  script = "5 T enters A; 81; late 80 T B J; 82 T J A; 83 T leaves A; 94; 200 vacant S"
+  expect finished(setup_with_siding("AJA JBCJ ASA"), script).lines()
+    == ["S 0-80 start outage", "S 94-200 outage end"]
+}
+
+test "if no known train could have got to its first section, they're busy as for a found one" {
+  script = "5 T enters A; 30 vacant S; 81; late 80 T B J; 82 T leaves J; 94; 200 vacant S"
+  expect finished(setup_with_siding("AJ BSJ"), script).lines()
+    == ["S 0-30 start outage", "S 82-200 outage end"]
+}
+
+test "they're busy before a window is collected, if the step is still in the inbox" {
+  var finder = Finder(setup_with_siding("AJA JBSJ", Limits { ..patient, max_silence: 24h }))
+  finder.play_nights("5 T enters A; 30 U enters S; 31 U leaves S; 50; 82 T J A; 88")
+  finder.play_nights("late {each(80, 82)} T B J")
+  expect finder.collect().lines() == ["S 0-5 start outage"]
+}
+
+test "a train's own refused step shows that it came back round a loop" {
+  script = "5 T enters A; 7; late 6 T A B; 8 vacant B; 19; 150 T in A; 151 T leaves A; 200 vacant S"
+  expect finished(setup_with_siding("ABSA"), script).lines()
+    == ["S 0-6 start outage", "S 150-200 outage end"]
+}

@@ -458,3 +458,20 @@ func TestAMalformedVacantShowsThatATrainTurnedBack(t *testing.T) {
 		}
 	}
 }
+
+func TestAMalformedStepReachesBackToItsTrainsLastReport(t *testing.T) {
+	setup := diamond()
+	setup.Links = []Link{{"A", "D"}, {"D", "C"}, {"C", "B"}, {"B", "D"}}
+	finder := must(New(setup))
+	push(t, finder,
+		Message{At: minute(5), Kind: Enter, Label: "T", Section: "A"},
+		Message{At: minute(20), Kind: Vacant, Section: "B"},
+		Message{At: minute(39), Kind: Heartbeat},
+	)
+	err := finder.Push(Message{At: minute(40), Kind: Step, Label: "T", From: "C", To: "D", Section: "\xff"})
+	expect(t, errors.Is(err, ErrMalformed), true)
+	push(t, finder, Message{At: minute(41), Kind: Leave, Label: "T", Section: "D"})
+	expect(t, must(finder.Finish()).Windows, []Window{
+		{"bridge", minute(0), minute(5), Cause{Reason: StartOfRecord}, Cause{Reason: Outage}},
+	})
+}
