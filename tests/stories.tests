@@ -5,6 +5,7 @@ import random { Rng }
 import /quiettrack { Finder, Reports, Setup }
 import /src/events { Event }
 import /src/feed { Limits }
+import /src/runs { Run }
 import ./railway { random_setup }
 import ./truth { overlaps }
 
@@ -25,6 +26,7 @@ pub type Story {
   pub readonly now: Int = 0,
   finder: Finder,
   delayed: List<Delayed> = [],
+  told: List<(Int, Event)> = [],
   collected: Reports = Reports { runs: [], windows: [] },
 }
 
@@ -51,12 +53,14 @@ fn Story.keep(edit self, reports: Reports) {
 
 pub fn Story.tell(edit self, event: Event) {
   @wait(1)
+  @told.push((@now, event))
   @finder.push(Moment.from_seconds(@now), event)
 }
 
 // If it's late, the next `lag` ticks of the story may overtake it.
 pub fn Story.refuse(edit self, event: Event, lag: Int, edit rng: Rng) {
   @wait(1)
+  @told.push((@now, event))
   at = Moment.from_seconds(@now)
   match rng.below(6) {
     0 => @finder.push_untimed(event)
@@ -73,6 +77,17 @@ pub fn Story.refuse(edit self, event: Event, lag: Int, edit rng: Rng) {
 // One time in three, the message is refused.
 pub fn Story.offer(edit self, event: Event, lag: Int, edit rng: Rng) {
   if rng.below(3) == 0 { @refuse(event, lag, edit rng) } else { @tell(event) }
+}
+
+// The runs that the story has given so far, had nothing been refused.
+pub fn Story.accepted_runs(self) -> List<Run> {
+  var twin = Story(@setup)
+  for (tick, event) in @told {
+    twin.wait(tick - 1 - twin.now)
+    twin.tell(event)
+  }
+
+  twin.collected.runs + twin.finder.finish().runs
 }
 
 // Ends it by saying that every section is vacant, unless a train is left in it.

@@ -185,3 +185,42 @@ test "no window overlaps a train that met another on its routes, and no other tr
     }
   }
 }
+
+// Says that a train has gone on from `walk[last]` to `walk[next]`, in any way that's true.
+fn any_report(setup: Setup, walk: [Text], last: Int, next: Int, edit rng: Rng) -> Event {
+  first = last + rng.below(next - last + 1)
+  (from, to) = (walk[first], walk[next])
+  if first == next or (first < next - 1 and setup.links.has(Link { from, to })) {
+    return :seen(Position { label: "T", section: to })
+  }
+
+  :step(Step { label: "T", from, to })
+}
+
+// A train is reported at some points of its walk, and sections are said to be vacant in between.
+fn expect_refused_reports_count(seed: u64) {
+  var rng = random.new(seed), story = Story(story_setup(edit rng)), last = 0
+  walk = random_walk(story.setup, edit rng)
+  story.tell(:enter(Position { label: "T", section: walk[0] }))
+  for next in 1..walk.size {
+    story.wait(2)
+    section = story.setup.sections[rng.below(story.setup.sections.size)]
+    if section != walk[next - 1] and rng.below(2) == 0 { story.tell(:vacant(section)) }
+    if rng.below(2) == 0 { continue }
+    story.offer(any_report(story.setup, walk, last, next, edit rng), 20, edit rng)
+    last = next
+  }
+
+  story.wait(2)
+  story.tell(:leave(Position { label: "T", section: walk[walk.size - 1] }))
+  visits = story.accepted_runs().flat_map(run => run.visits)
+  reports = story.finish("")
+  for visit in visits {
+    expect_busy(reports, visit.section, visit.from.seconds(), visit.until.seconds())
+  }
+}
+
+test "wherever a train's reports would have put it if they were accepted, it's busy if they aren't" {
+  set_time_limit(120s)
+  for seed in 0..3000 { expect_refused_reports_count(u64(seed)) }
+}
