@@ -69,6 +69,11 @@
   map already puts it there. If just one train fits, and it has no later report and hasn't turned
   back, that's every route since its last report. Otherwise it's all that's upstream, at least as for
   a train that was found at the message's own time.
+- Every route between the ends of a refused step that skips sections is busy from its train's last
+  report before it. If no known train fits, it's busy as for a found one.
+- A refused message that's dated between two reports of a train with its label may be that train's, if
+  it could have gone that way. Wherever the message would then have put it, on the way there or on to
+  the second report, is busy until that report. One at the very time of a report counts on both sides.
 - A message of an unknown kind may have told of a train in each section that it names.
 - Every window is reported, however short, as long as it has some length. It may start at the instant
   that a train leaves. In a tie, it names the last train to open it and the first to close it.

@@ -170,9 +170,11 @@ No program can see a train that the feed never mentions. You set `MaxSilence`, `
 - No train comes and goes with no message. One that comes in during an outage, stands in a site and
   leaves the map during the next leaves the time between called quiet.
 - Between two reports, a train doesn't come back to where it was last seen, or go beyond where it's
-  next seen and return. That's allowed for in two cases. In one, its section, and from then on every
-  other one on its routes, is said to be vacant or to hold another train, even by a refused or untimed
-  message. In the other, it meets a train that steps into its section from another on its routes.
+  next seen and return. That's allowed for in three cases:
+  - Its section, and from then on every other one on its routes, is said to be vacant or to hold
+    another train, even by a refused or untimed message.
+  - It meets a train that steps into its section from another on its routes.
+  - A refused or untimed message with its label shows where it went.
 - A late message that shows where a train went between two reports comes before the second, or before
   the next `Collect`. Otherwise a window that the second made final may have been collected, and stays.
 - A meeting shows only in an accepted `Step` that ends where the train was last seen, and starts on

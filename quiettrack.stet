@@ -450,14 +450,14 @@ fn Finder.block_refused(edit self) {
   }
 
   since = @inbox.earliest_outage() else return
-  if since >= @feed.now { return }
+  if since > @feed.now { return }
 
-  for message in @inbox.take_overtaken(@feed.now) {
+  for message in @inbox.take_overtaken(@feed.now + 1us) {
     @block_ways(message.at, message.event)
     @add_hint(message.at, message.event)
   }
 
-  @block_since(since)
+  if since < @feed.now { @block_since(since) }
 }
 
 // Whether no train, hidden or known, could still turn out to have been in the site before then.
@@ -705,10 +705,12 @@ fn Finder.add_hint(edit self, at: Moment, event: Event) {
   claim identical(self, Finder { ..old self, legs: @legs, sites: @sites })
   claim @sites.has_released_as(old @sites)
 
-  if @tracker.known_sections(event).is_empty() { return }
+  end = @tracker.known_sections(event).last() else return
   hint = Hint {
     at: if at - @feed.now > @feed.limits.max_lead() { @feed.now } else { at },
     label: if event is :enter(_) | :leave(_) { none } else { event.label() },
+    stops: @stops(event),
+    end,
     checked: @tracker.checked_by(event),
   }
 
@@ -722,25 +724,41 @@ fn Finder.block_ways(edit self, at: Moment, event: Event) {
 
   label = event.label() else return
   if event is :enter(_) or event.has_only(@tracker.reminders) { return }
-  named = @tracker.known_sections(event)
-  is_link = named is [from, to] and @tracker.track.has_link(from, to)
-  for section in if is_link { named[..1] } else { named[..] } { @block_way_to(label, section, at) }
+  stops = @stops(event)
+  for section in stops {
+    onward = if stops is [from, to] and section == from {
+      @tracker.track.on_any_route(from, to)
+    } else {
+      []
+    }
+
+    @block_way_to(label, section, onward, at)
+  }
 }
 
-// Blocks the way by which a refused message's train may have come to the section.
-fn Finder.block_way_to(edit self, label: Str, to: Section, at: Moment) {
+// The sections that a message's train may have come to by any route. A step along a link is taken
+// at its word, so that's only its first.
+fn Finder.stops(self, event: Event) -> List<Section> {
+  named = @tracker.known_sections(event)
+  if named is [from, to] and @tracker.track.has_link(from, to) { [from] } else { named }
+}
+
+// Blocks the way by which a refused message's train may have come to the section, and then gone
+// through those that are `onward`. If its run has it there, its leg will show the rest.
+fn Finder.block_way_to(edit self, label: Str, to: Section, onward: [Section], at: Moment) {
   claim identical(self, Finder { ..old self, sites: @sites }) and @sites.has_released_as(old @sites)
 
   if @tracker.has_visit(label, to, at) { return }
   if @tracker.way_to(label, to, at) is some((routes, since)) {
-    way = Detour { sections: Set.of(routes), since, cause: :outage }
-    return block_detours(edit @sites, [way], @feed.now)
+    detour = Detour { sections: Set.of(routes + onward), since, cause: :outage }
+    return block_detours(edit @sites, [detour], @feed.now)
   }
 
-  upstream = @tracker.track.upstream(to)
+  var way = @tracker.track.upstream(to)
+  way.extend(onward)
   horizon = @feed.horizon_at(at)
   @sites.block_unreleased(@feed.now, site => {
-    sections = site.sections.filter(section => upstream.has(section))
+    sections = site.sections.filter(section => way.has(section))
     if sections.is_empty() { return none }
     known = horizon else return site.timeline.settled
     sections.map(section => @checks.doubtful_at(section, known, @feed.limits)).min()

@@ -1302,7 +1302,7 @@ test "every route of a refused step that skips sections is busy since its train'
     "81; late 80 T B J; 82 T J A; 83 T leaves A",
     "79; untimed T B J; 82 T J A; 83 T leaves A",
     "40 vacant S; 82 T J A; late 80 T B J; 83 T leaves A",
-    "40 vacant S; 82 T J A; 83 T leaves A; late 82 T B J; 83",
+    "40 vacant S; 82 T J A; 83 T leaves A; late 80 T B J; 83",
   )
 
   reports = finished(setup_with_siding("AJA JBSJ"), "5 T enters A; {news}; 94; 200 vacant S")

@@ -20,14 +20,20 @@ pub data Leg {
 
   // The sections on its routes, which are busy already, and when that was last said of each.
   checked: Map<Section, Moment> = Map(),
+
+  // The refused messages that may be its own, in time order.
+  own: List<Hint> = [],
 }
 
 // What a refused message said.
 pub data Hint {
   at: Moment,
 
-  // It may be about a train with this label, which it leaves on the map.
+  // It may be about a train with this label, which came by any route to each of `stops`, and is
+  // left in `end`. That's the last of them, unless the train stepped along a link from there.
   label: Text?,
+  stops: List<Section>,
+  end: Section,
 
   // The sections that it says are vacant or hold a train.
   checked: List<Section>,
@@ -82,7 +88,11 @@ fn Legs.hints_before(self, at: Moment) -> Size { @hints.partition_point(hint => 
 
 // Notes a hint that's dated in the leg. Returns whether it says anything about it.
 fn Leg.allow_for(edit self, hint: Hint) -> Bool {
-  if hint.label == @train.label { return false }
+  if hint.label == @train.label {
+    if @own.has(hint) { return false }
+    @own.insert(@own.partition_point(other => other.at <= hint.at), hint)
+    return true
+  }
 
   var is_relevant = false
   for section in hint.checked {
@@ -95,17 +105,60 @@ fn Leg.allow_for(edit self, hint: Hint) -> Bool {
   is_relevant
 }
 
-// As in the tracker, a train that had nowhere on its routes to wait may have been on any path.
+// Follows the train from its first report to its second, by way of each of its own hints that fits.
 fn Leg.detours(self, track: Track) -> List<Detour> {
-  gone_by = @gone_by else return []
-  if gone_by >= @until { return [] }
+  var detours = List<Detour>(), cause = Cause.train(@train)
+  var start = @stops[0], since = @since, gone_by = @gone_by
+  var ahead = copy @stops[1..]
+  for hint in @own {
+    stops = [start] + hint.stops
+    if not can_visit(track, stops) { continue }
+    next =
+      ahead.find_where(stop => hint.end == start or track.has_route(hint.end, stop)) else continue
 
-  var sections = Set<Section>()
-  for i in 1..@stops.size {
-    (from, to) = (@stops[i - 1], @stops[i])
-    if track.on_any_route(from, to).any(section => @checked[section] < gone_by) { break }
-    sections.extend(track.on_any_path(from, to).filter(section => not @checked.has(section)))
+    ahead.remove_range(0, next)
+    cause = :outage
+    detours.push(Detour { sections: @beyond_routes(track, stops, gone_by, hint.at), since, cause })
+    (start, since) = (hint.end, hint.at)
+    gone_by = if @is_checked_since(start, since) { since } else { none }
   }
 
-  [Detour { sections, since: @since, cause: :train(@train) }]
+  sections = @beyond_routes(track, [start] + ahead, gone_by, @until)
+  detours + [Detour { sections, since, cause }]
+}
+
+fn can_visit(track: Track, stops: [Section]) -> Bool {
+  for i in 1..stops.size {
+    if not track.has_route(stops[i - 1], stops[i]) { return false }
+  }
+
+  true
+}
+
+// Where the train may have been on its way through these stops, apart from the leg's own routes. As
+// in the tracker, if it had nowhere to wait once it had gone, it may have been on any path.
+fn Leg.beyond_routes(
+  self,
+  track: Track,
+  stops: [Section],
+  gone_by: Moment?,
+  until: Moment,
+) -> Set<Section> {
+  var sections = Set<Section>(), has_left = gone_by is some(at) and at < until
+  for i in 1..stops.size {
+    (from, to) = (stops[i - 1], stops[i])
+    routes = track.on_any_route(from, to)
+    has_left =
+      has_left and gone_by is some(at) and routes.all(section => @is_checked_since(section, at))
+    found = if has_left { track.on_any_path(from, to) } else { routes }
+    sections.extend(found.filter(section => not @checked.has(section)))
+  }
+
+  sections
+}
+
+// Nothing is kept of a section that's off the leg's routes, so that may have been.
+fn Leg.is_checked_since(self, section: Section, since: Moment) -> Bool {
+  checked = @checked.get(section) else return true
+  checked >= since
 }

@@ -94,7 +94,7 @@ func (m Message) check() error {
 }
 
 // salvage returns what a message that failed its check may have said about the trains. Each part passes
-// the check, and keeps only a label that's a reminder's, which shows that there's no train to allow for.
+// the check. A label isn't trusted to say which train it was, but a reminder's shows that there's none.
 func (m Message) salvage(reminders []string) []Message {
 	at := m.At
 	if at.Before(earliest) {
@@ -117,6 +117,11 @@ func (m Message) salvage(reminders []string) []Message {
 		}
 		if slices.Contains(reminders, m.NewLabel) {
 			part.NewLabel = m.NewLabel
+		}
+		if m.Kind == Step && m.Label != part.Label && utf8.ValidString(m.Label) {
+			labeled := part // It may be that train's too, and so reach back to its last report.
+			labeled.Label = m.Label
+			return []Message{part, labeled}
 		}
 		return []Message{part}
 	}
