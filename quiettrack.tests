@@ -1335,3 +1335,25 @@ test "a train's own refused step shows that it came back round a loop" {
   expect finished(setup_with_siding("ABSA"), script).lines()
     == ["S 0-6 start outage", "S 150-200 outage end"]
 }
+
+test "a late message shows that what was taken for a train's last reports may have been a reminder's" {
+  news = each("12 vacant A", "12 U in A", "13 BLOK enters A")
+  reports = finished(
+    setup_with_reminders(),
+    "{relabeled}; 14 BLOK leaves A; late {news}; 15; 50; 200 vacant B",
+  )
+  expect reports.lines() == ["B 0-11 start outage"]
+  expect reports.trains() == ["1 T BLOK entered left"]
+}
+
+test "a step under a reminder's label that's overtaken by the next shows where the train had been" {
+  script = "5 T enters A; 6 T in A becomes BLOK; 81 BLOK A C; late 80 BLOK S A; 82 BLOK leaves C"
+  expect finished(setup_with_siding(), "{script}; 93; 200 vacant S").lines()
+    == ["S 0-6 start outage"]
+}
+
+test "a refused relabeling of a reminder isn't taken for a train elsewhere that has its label" {
+  news = "{each("83; late 82", "82; untimed")} BLOK in C becomes T"
+  script = "5 V enters A; 6 V in A becomes BLOK; 80 vacant S; {news}; 84; 200 vacant S"
+  expect finished(setup_with_siding("ACD SC"), script).lines() == ["S 84-200 outage end"]
+}
