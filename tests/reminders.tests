@@ -177,5 +177,24 @@ fn expect_bearer_is_kept(seed: u64, lag: Int) {
 
 test "no window overlaps it, whatever steps it misses and whatever reminders come and go" {
   set_time_limit(120s)
-  for seed in 0..1000 { expect_bearer_is_kept(u64(seed), 0) }
+  lag = each(0, 20)
+  for seed in 0..1000 { expect_bearer_is_kept(u64(seed), lag) }
+}
+
+test "a reminder's refused relabeling as a train costs what a refused sighting of it does" {
+  set_time_limit(120s)
+  for seed in 0..100 {
+    world = railway_in_disguise(u64(seed))
+    var rng = random.new(u64(seed)), relabeled = copy world, seen = copy world
+    for position in reverse 0..world.calls.size {
+      :push(tick, _) = world.calls[position] else continue
+      if rng.below(150) > 0 { continue }
+      (section, label) = (pick(edit rng, world.setup.sections), "T{rng.below(9)}")
+      change = Relabeling { label: "BLOK", section, new_label: label }
+      relabeled.calls.insert(position + 1, :refused(tick - 1, :relabel(change)))
+      seen.calls.insert(position + 1, :refused(tick - 1, :seen(Position { label, section })))
+    }
+
+    expect replay(relabeled, 1) == replay(seen, 1)
+  }
 }
