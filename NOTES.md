@@ -94,7 +94,8 @@
   since only one of its values could be used.
 - A reminder's message is a repeat only of the same message, and not of a heartbeat at its time.
 - A reminder that's relabeled with another reminder's label is still one. If it gets any other label,
-  that counts as a `Seen` of a train with the new one, which may have been there before.
+  that counts as a `Seen` of a train with the new one, which may have been there before. So does any
+  refused relabeling from a reminder's label to another kind.
 - A train is still there once it's given a reminder's label.
 - A train that has been given a reminder's label is followed only by accepted messages that have that
   label and start in the section of its last report. `Enter` is never about it, and nor is a step that
@@ -106,7 +107,8 @@
 - No later message is taken for that train's own once the section of its last report is said to be
   vacant or to hold another train, or a reminder with its label is put up, moved or relabeled there.
   A refused message counts, unless it's dated before that report. So does a step out of that section
-  that may have been the train's but wasn't followed.
+  that may have been the train's but wasn't followed. If it comes too late for that, the run stands,
+  but a train also counts as left in that section, and is lost only by standing too long.
 - The train of a refused or untimed relabeling to a reminder's label is lost only by standing too
   long, though any run that it had ends as usual. If the section is unknown, that goes for each train
   on the map with the old label, from where it was last reported.

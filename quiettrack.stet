@@ -14,8 +14,9 @@ import ./src/checks { Checks }
 import ./src/diary { Handover }
 import ./src/events { Event }
 import ./src/feed { Feed, Limits }
+import ./src/hints { Hint }
 import ./src/inbox { Inbox, Message, News }
-import ./src/legs { Detour, Hint, Legs }
+import ./src/legs { Detour, Finding, Legs }
 import ./src/nights { Night, are_in_order, is_valid_job }
 import ./src/planner { Planner, Verdict }
 import ./src/runs { Run }
@@ -362,7 +363,7 @@ fn Finder.end_leg(edit self) {
   claim identical(@feed, old @feed) and @sites.has_released_as(old @sites)
 
   leg = @tracker.take_leg() else return
-  block_detours(edit @sites, @legs.add(leg, @tracker.track, @feed), @feed.now)
+  @allow_for(@legs.add(leg, @tracker.track, @feed))
 }
 
 // Blocks what has passed of an outage, and keeps the feed down for the rest.
@@ -669,7 +670,8 @@ fn Finder.add_handovers(edit self, at: Moment?, event: Event) {
       @add_handover(step.to, before)
 
       // One that skips sections doesn't say when its train left the first.
-      if @tracker.known_sections(event) is [from, to] and @tracker.track.has_link(from, to) {
+      if @tracker.track.find_all(event.sections()) is [from, to]
+          and @tracker.track.has_link(from, to) {
         @add_handover(step.from, after)
       }
     }
@@ -689,7 +691,7 @@ fn Finder.add_stray(edit self, at: Moment, event: Event) {
   if event.label() is none or event is :leave(_) or event.has_only(@tracker.reminders) { return }
   when = Span { from: min(at, @feed.now), until: at }
   is_bearer = event is :relabel(change) and @tracker.reminders.has(change.new_label)
-  if @tracker.known_sections(event).last() is some(section) {
+  if @tracker.track.find_all(event.sections()).last() is some(section) {
     @strays.add(section, when, is_bearer)
   } else if is_bearer {
     // It doesn't say where, so it may be about any train that had the old label.
@@ -702,19 +704,32 @@ fn Finder.add_stray(edit self, at: Moment, event: Event) {
 // Keeps what a refused message says about the trains that are followed, and blocks what it shows of
 // the legs that have ended. If it has no believable time, it comes just after the latest one.
 fn Finder.add_hint(edit self, at: Moment, event: Event) {
-  claim identical(self, Finder { ..old self, legs: @legs, sites: @sites })
+  claim identical(self, Finder { ..old self, legs: @legs, strays: @strays, sites: @sites })
   claim @sites.has_released_as(old @sites)
 
-  end = @tracker.known_sections(event).last() else return
-  hint = Hint {
-    at: if at - @feed.now > @feed.limits.max_lead() { @feed.now } else { at },
-    label: if event is :enter(_) | :leave(_) { none } else { event.label() },
-    stops: @stops(event),
-    end,
-    checked: @tracker.checked_by(event),
-  }
+  time = if at - @feed.now > @feed.limits.max_lead() { @feed.now } else { at }
+  hint = Hint.of(time, event, @tracker.track, @tracker.reminders) else return
+  @allow_for(@legs.add_hint(hint, @tracker.track, @feed))
+}
 
-  block_detours(edit @sites, @legs.add_hint(hint, @tracker.track, @feed), @feed.now)
+fn Finder.allow_for(edit self, findings: [Finding]) {
+  claim identical(self, Finder { ..old self, strays: @strays, sites: @sites })
+  claim @sites.has_released_as(old @sites)
+
+  for finding in findings {
+    match finding {
+      :detour(detour) => @block_detour(detour)
+      :stray(section, at) => @strays.add(section, Span { from: at, until: at }, is_bearer: true)
+    }
+  }
+}
+
+fn Finder.block_detour(edit self, detour: Detour) {
+  claim identical(self, Finder { ..old self, sites: @sites }) and @sites.has_released_as(old @sites)
+
+  @sites.block_unreleased(@feed.now, site => {
+    if site.sections.any(section => detour.sections.has(section)) { detour.since } else { none }
+  }, detour.cause)
 }
 
 // Blocks wherever a refused message's train may have come from.
@@ -722,36 +737,25 @@ fn Finder.block_ways(edit self, at: Moment, event: Event) {
   claim identical(self, Finder { ..old self, sites: @sites }) and @sites.has_released_as(old @sites)
   claim if event.has_only(@tracker.reminders) { identical(self, old self) }
 
-  label = event.label() else return
+  label = event.subject(@tracker.reminders) else return
   if event is :enter(_) or event.has_only(@tracker.reminders) { return }
-  stops = @stops(event)
-  for section in stops {
-    onward = if stops is [from, to] and section == from {
-      @tracker.track.on_any_route(from, to)
-    } else {
-      []
-    }
-
-    @block_way_to(label, section, onward, at)
+  named = @tracker.track.find_all(event.sections())
+  if named is [from, to] and not @tracker.track.has_link(from, to) {
+    @block_way_to(label, from, at, onward: @tracker.track.on_any_route(from, to))
+    @block_way_to(label, to, at)
+  } else if named.first() is some(section) {
+    @block_way_to(label, section, at)
   }
-}
-
-// The sections that a message's train may have come to by any route. A step along a link is taken
-// at its word, so that's only its first.
-fn Finder.stops(self, event: Event) -> List<Section> {
-  named = @tracker.known_sections(event)
-  if named is [from, to] and @tracker.track.has_link(from, to) { [from] } else { named }
 }
 
 // Blocks the way by which a refused message's train may have come to the section, and then gone
 // through those that are `onward`. If its run has it there, its leg will show the rest.
-fn Finder.block_way_to(edit self, label: Str, to: Section, onward: [Section], at: Moment) {
+fn Finder.block_way_to(edit self, label: Str, to: Section, at: Moment, onward: [Section] = []) {
   claim identical(self, Finder { ..old self, sites: @sites }) and @sites.has_released_as(old @sites)
 
   if @tracker.has_visit(label, to, at) { return }
   if @tracker.way_to(label, to, at) is some((routes, since)) {
-    detour = Detour { sections: Set.of(routes + onward), since, cause: :outage }
-    return block_detours(edit @sites, [detour], @feed.now)
+    return @block_detour(Detour { sections: Set.of(routes + onward), since, cause: :outage })
   }
 
   var way = @tracker.track.upstream(to)
@@ -763,21 +767,6 @@ fn Finder.block_way_to(edit self, label: Str, to: Section, onward: [Section], at
     known = horizon else return site.timeline.settled
     sections.map(section => @checks.doubtful_at(section, known, @feed.limits)).min()
   })
-}
-
-fn block_detours(edit watched: Sites, detours: [Detour], now: Moment) {
-  proved require watched.ends_by(now)
-
-  claim watched.ends_by(now)
-    and watched.remembers(old watched)
-    and watched.has_released_as(old watched)
-
-  for detour in detours {
-    if detour.sections.is_empty() { continue }
-    watched.block_unreleased(now, site => {
-      if site.sections.any(section => detour.sections.has(section)) { detour.since } else { none }
-    }, detour.cause)
-  }
 }
 
 // A stray may be anywhere downstream. Blocking that before each collection saves holding windows.

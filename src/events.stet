@@ -39,6 +39,15 @@ pub fn Event.label(self) -> Str? {
   }
 }
 
+// The same, but if a reminder is given any other label, it's the train that has that.
+pub fn Event.subject(self, reminders: Set<Text>) -> Text? {
+  if self is :relabel(change) and reminders.has(change.label) and not @has_only(reminders) {
+    return change.new_label
+  }
+
+  @label()
+}
+
 // Where the message finds a train that was already on the map.
 pub spec fn Event.known_position(self) -> Position? {
   match self {

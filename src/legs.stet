@@ -4,11 +4,15 @@
 
 import ./causes { Cause, Train }
 import ./feed { Feed }
+import ./hints { Hint }
 import ./track { Section, Track }
 
 // A train's way from one accepted report to its next.
 pub data Leg {
   train: Train,
+
+  // Whether its label is a reminder's.
+  is_bearer: Bool,
   since: Moment,
   until: Moment,
 
@@ -23,24 +27,18 @@ pub data Leg {
 
   // The refused messages that may be its own, in time order.
   own: List<Hint> = [],
-}
 
-// What a refused message said.
-pub data Hint {
-  at: Moment,
-
-  // It may be about a train with this label, which came by any route to each of `stops`, and is
-  // left in `end`. That's the last of them, unless the train stepped along a link from there.
-  label: Text?,
-  stops: List<Section>,
-  end: Section,
-
-  // The sections that it says are vacant or hold a train.
-  checked: List<Section>,
+  // Whether one shows that the second report may have been a reminder's.
+  is_ousted: Bool = false,
 }
 
 // Where a train may also have been, up to the present.
 pub data Detour { sections: Set<Section>, since: Moment, cause: Cause }
+
+pub type Finding =
+  | detour(Detour)
+  // This may have been the last report of a train with a reminder's label.
+  | stray(Section, Moment)
 
 pub type Legs {
   // These are in the order that they ended, and the hints are in time order.
@@ -55,39 +53,44 @@ const spare_legs = 10_000
 pub fn Legs.new() -> Legs { Legs {} }
 
 // Takes a leg that has just ended.
-pub fn Legs.add(edit self, take leg: Leg, track: Track, feed: Feed) -> List<Detour> {
+pub fn Legs.add(edit self, take leg: Leg, track: Track, feed: Feed) -> List<Finding> {
   var is_hinted = false
   for hint in @hints[@hints_before(leg.since)..] {
     if hint.at > leg.until { break }
     if leg.allow_for(hint) { is_hinted = true }
   }
 
-  detours = if is_hinted { leg.detours(track) } else { [] }
+  findings = if is_hinted { leg.findings(track) } else { [] }
   @recent.push_back(leg)
   oldest = feed.now - max(feed.limits.max_unseen, feed.limits.max_delay)
   while @recent.size > spare_legs and @recent[0].until < oldest { @recent.pop_front() }
-  detours
+  findings
 }
 
 // Takes a hint, which changes nothing if it has been taken before.
-pub fn Legs.add_hint(edit self, take hint: Hint, track: Track, feed: Feed) -> List<Detour> {
-  var detours = List<Detour>()
+pub fn Legs.add_hint(edit self, take hint: Hint, track: Track, feed: Feed) -> List<Finding> {
+  var findings = List<Finding>()
   for i in reverse 0..@recent.size {
     edit leg = @recent[i]
     if leg.until < hint.at { break }
-    if leg.since <= hint.at and leg.allow_for(hint) { detours.append(leg.detours(track)) }
+    if leg.since <= hint.at and leg.allow_for(hint) { findings.append(leg.findings(track)) }
   }
 
   // No train that's still on the map was last reported before this.
   @hints.remove_range(0, @hints_before(feed.horizon - feed.limits.max_stand))
   @hints.insert(@hints_before(hint.at + 1us), hint)
-  detours
+  findings
 }
 
 fn Legs.hints_before(self, at: Moment) -> Size { @hints.partition_point(hint => hint.at < at) }
 
 // Notes a hint that's dated in the leg. Returns whether it says anything about it.
 fn Leg.allow_for(edit self, hint: Hint) -> Bool {
+  if @is_bearer and hint.at < @until and hint.ousts(@train.label, @stops[0]) {
+    @is_ousted = true
+    return true
+  }
+
   if hint.label == @train.label {
     if @own.has(hint) { return false }
     @own.insert(@own.partition_point(other => other.at <= hint.at), hint)
@@ -103,6 +106,11 @@ fn Leg.allow_for(edit self, hint: Hint) -> Bool {
   }
 
   is_relevant
+}
+
+fn Leg.findings(self, track: Track) -> List<Finding> {
+  if @is_ousted { return [:stray(@stops[0], @since)] }
+  @detours(track).filter(detour => not detour.sections.is_empty()).map(it => Finding.detour(it))
 }
 
 // Follows the train from its first report to its second, by way of each of its own hints that fits.

@@ -76,6 +76,9 @@ pub fn Track.find(self, name: Str) -> Section? {
   try @positions.get(name)
 }
 
+// It leaves out any name that isn't on the map.
+pub fn Track.find_all(self, names: [Str]) -> List<Section> { names.filter_map(name => @find(name)) }
+
 pub fn Track.has_link(self, from: Section, to: Section) -> Bool { @next[from].has(to) }
 
 pub fn Track.has_route(self, from: Section, to: Section) -> Bool {

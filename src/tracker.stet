@@ -6,6 +6,7 @@
 import ./causes { Evidence, RunId, Train }
 import ./events { Event }
 import ./feed { Feed }
+import ./hints { Hint }
 import ./legs { Leg }
 import ./runs { Ending, Origin, Run, Visit }
 import ./track { Section, Track, is_no_later }
@@ -399,16 +400,17 @@ fn Tracker.is_about_reminder(self, event: Event) -> Bool {
 pub fn Tracker.doubt_bearers(edit self, at: Moment, event: Event) {
   claim if (old self).knows_as_reminder(event) { identical(self, old self) }
 
-  named = @known_sections(event)
+  hint = Hint.of(at, event, @track, @reminders) else return
+  named = @track.find_all(event.sections())
   for section in named {
     for id in @occupants[section] {
-      if @trains[id].last_seen <= at and @ousts(event, @trains[id].label(), section) {
-        @trains[id].gone_by = @trains[id].gone_by else @feed.now
-      }
+      edit train = @trains[id]
+      if not @reminders.has(train.label()) or train.last_seen > at { continue }
+      if hint.ousts(train.label(), section) { train.gone_by = train.gone_by else @feed.now }
     }
   }
 
-  if event is :enter(_) | :leave(_) or not event.has_only(@reminders) or named.is_empty() { return }
+  if event is :enter(_) | :leave(_) or not event.has_only(@reminders) { return }
   for _, edit train in @trains {
     if train.label() != event.label() or train.gone_by is not none { continue }
     if not named.all(section => @track.has_route(train.section, section)) { continue }
@@ -417,26 +419,6 @@ pub fn Tracker.doubt_bearers(edit self, at: Moment, event: Event) {
       train.gone_by = @feed.now
     }
   }
-}
-
-// Whether this is a reminder's label, and the message leaves it unknown whether what has that label
-// in the section is the train that bore it there.
-pub fn Tracker.ousts(self, event: Event, label: Str, section: Section) -> Bool {
-  if not @reminders.has(label) { return false }
-  @checked_by(event).has(section)
-    or (event.arrival() is some(it) and it.label == label and it.section == @track.names[section])
-}
-
-// The sections that a message names, apart from any that aren't on the map.
-pub fn Tracker.known_sections(self, event: Event) -> List<Section> {
-  event.sections().filter_map(name => @track.find(name))
-}
-
-// Those that it says are vacant or hold a train.
-pub fn Tracker.checked_by(self, event: Event) -> List<Section> {
-  if event.has_only(@reminders) { return [] }
-  named = @known_sections(event)
-  if named is [from, to] and not @track.has_link(from, to) { [to] } else { named }
 }
 
 // Labels aren't unique, so a train that comes onto the map is always a new one.
@@ -690,6 +672,7 @@ fn Tracker.extend_leg(edit self, id: RunId, to: Section, routes: [Section]) {
   train = @trains[id]
   var leg = @leg.take() else Leg {
     train: Train { run: id, label: train.label(), evidence: :possible },
+    is_bearer: @reminders.has(train.label()),
     since: train.last_seen,
     until: @feed.now,
     stops: [train.section],

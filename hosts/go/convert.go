@@ -118,8 +118,8 @@ func (m Message) salvage(reminders []string) []Message {
 		if slices.Contains(reminders, m.NewLabel) {
 			part.NewLabel = m.NewLabel
 		}
-		if m.Kind == Step && m.Label != part.Label && utf8.ValidString(m.Label) {
-			labeled := part // It may be that train's too, and so reach back to its last report.
+		if m.Label != part.Label && utf8.ValidString(m.Label) {
+			labeled := part // If it was that train's, it may show more of where that has been.
 			labeled.Label = m.Label
 			return []Message{part, labeled}
 		}

@@ -475,3 +475,15 @@ func TestAMalformedStepReachesBackToItsTrainsLastReport(t *testing.T) {
 		{"bridge", minute(0), minute(5), Cause{Reason: StartOfRecord}, Cause{Reason: Outage}},
 	})
 }
+
+func TestAMalformedRelabelingKeepsATrainThatGetsARemindersLabel(t *testing.T) {
+	for _, section := range []string{"A", "\xff"} {
+		windows := windowsAround(t, []string{"BLOK"}, func(finder *Finder) {
+			push(t, finder, Message{At: minute(10), Kind: Enter, Label: "T", Section: "A"})
+			err := finder.Push(Message{At: minute(11), Kind: Relabel, Label: "T", Section: section, NewLabel: "BLOK", To: "\xff"})
+			expect(t, errors.Is(err, ErrMalformed), true)
+			push(t, finder, Message{At: minute(12), Kind: Vacant, Section: "A"})
+		})
+		expect(t, slices.ContainsFunc(windows, func(window Window) bool { return window.Until.After(minute(10)) }), false)
+	}
+}
