@@ -16,7 +16,7 @@ import ./src/events { Event }
 import ./src/feed { Feed, Limits }
 import ./src/hints { Hint }
 import ./src/inbox { Inbox, Message, News }
-import ./src/legs { Detour, Finding, Legs }
+import ./src/legs { Detour, Finding, Leg, Legs }
 import ./src/nights { Night, are_in_order, is_valid_job }
 import ./src/planner { Planner, Verdict }
 import ./src/runs { Run }
@@ -343,11 +343,11 @@ fn Finder.record(edit self, at: Moment, event: Event) {
   if @feed.horizon > horizon { block_strays(edit @sites, @strays.take_lost(@checks), at) }
   @tracker.advance(@feed)
   @tracker.follow(event)
+  leg = @tracker.take_leg()
   spec marked = @tracker
   marks = @tracker.take_marks()
   @planner.add_stays(marks, @sites, at)
-  @end_leg()
-  @apply_all(marks)
+  @apply_report(leg, marks)
   proof marks_reach_sites(marked, @sites, at)
 
   // A reminder's label doesn't rule out a hidden train, even if it's taken for another train's.
@@ -358,12 +358,17 @@ fn Finder.record(edit self, at: Moment, event: Event) {
   }
 }
 
-// A refused message may have shown that the train which has just been reported went further.
-fn Finder.end_leg(edit self) {
-  claim identical(@feed, old @feed) and @sites.has_released_as(old @sites)
+// Blocks what the tracker has marked. If that ends a leg, a refused message may have shown that its
+// train went further. The marks come last, so that a window names the surest train that opened it.
+fn Finder.apply_report(edit self, take leg: Leg?, marks: [Mark]) {
+  proved require every mark in marks { mark.keeps(@tracker.promised, @feed.now) }
 
-  leg = @tracker.take_leg() else return
-  @allow_for(@legs.add(leg, @tracker.track, @feed))
+  claim identical(self, Finder { ..old self, legs: @legs, strays: @strays, sites: @sites })
+  claim every mark in marks { is_recorded(mark, @sites, @feed.now) }
+  claim @sites.has_released_as(old @sites)
+
+  if take leg is some(ended) { @allow_for(@legs.add(ended, @tracker.track, @feed)) }
+  @apply_all(marks)
 }
 
 // Blocks what has passed of an outage, and keeps the feed down for the rest.

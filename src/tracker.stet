@@ -256,7 +256,12 @@ pub fn Tracker.promise(edit self, flags: [Bool], until: Moment) {
 
 pub fn Tracker.take_marks(edit self) -> List<Mark> { replace(edit @marks, []) }
 pub fn Tracker.take_runs(edit self) -> List<Run> { replace(edit @runs, []) }
-pub fn Tracker.take_leg(edit self) -> Leg? { @leg.take() }
+
+pub fn Tracker.take_leg(edit self) -> Leg? {
+  claim identical(self, Tracker { ..old self, leg: none })
+
+  @leg.take()
+}
 
 pub spec fn Tracker.is_listed_by(self, sightings: [Sighting]) -> Bool {
   (every _, train in @trains {
