@@ -23,7 +23,7 @@ pub data Leg {
   gone_by: Moment?,
 
   // The sections on its routes, which are busy already, and when that was last said of each.
-  checked: Map<Section, Moment> = Map(),
+  checked: List<(Section, Moment)>,
 
   // The refused messages that may be its own, in time order.
   own: List<Hint> = [],
@@ -98,9 +98,10 @@ fn Leg.allow_for(edit self, hint: Hint) -> Bool {
   }
 
   var is_relevant = false
-  for section in hint.checked {
-    edit checked = @checked.get(section) else continue
-    checked = max(checked, hint.at)
+  for edit checked in @checked {
+    section = checked.0
+    if not hint.checked.has(section) { continue }
+    checked.1 = max(checked.1, hint.at)
     if section == @stops[0] { @gone_by = min(@gone_by else hint.at, hint.at) }
     is_relevant = true
   }
@@ -118,6 +119,7 @@ fn Leg.detours(self, track: Track) -> List<Detour> {
   var detours = List<Detour>(), cause = Cause.train(@train)
   var start = @stops[0], since = @since, gone_by = @gone_by
   var ahead = copy @stops[1..]
+  checked = Map.of_pairs(@checked)
   for hint in @own {
     stops = [start] + hint.stops
     if not can_visit(track, stops) { continue }
@@ -126,12 +128,17 @@ fn Leg.detours(self, track: Track) -> List<Detour> {
 
     ahead.remove_range(0, next)
     cause = :outage
-    detours.push(Detour { sections: @beyond_routes(track, stops, gone_by, hint.at), since, cause })
+    detours.push(Detour {
+      sections: beyond_routes(track, checked, stops, gone_by, hint.at),
+      since,
+      cause,
+    })
+
     (start, since) = (hint.end, hint.at)
-    gone_by = if @is_checked_since(start, since) { since } else { none }
+    gone_by = if is_checked_since(checked, start, since) { since } else { none }
   }
 
-  sections = @beyond_routes(track, [start] + ahead, gone_by, @until)
+  sections = beyond_routes(track, checked, [start] + ahead, gone_by, @until)
   detours + [Detour { sections, since, cause }]
 }
 
@@ -145,9 +152,9 @@ fn can_visit(track: Track, stops: [Section]) -> Bool {
 
 // Where the train may have been on its way through these stops, apart from the leg's own routes. As
 // in the tracker, if it had nowhere to wait once it had gone, it may have been on any path.
-fn Leg.beyond_routes(
-  self,
+fn beyond_routes(
   track: Track,
+  checked: Map<Section, Moment>,
   stops: [Section],
   gone_by: Moment?,
   until: Moment,
@@ -156,17 +163,18 @@ fn Leg.beyond_routes(
   for i in 1..stops.size {
     (from, to) = (stops[i - 1], stops[i])
     routes = track.on_any_route(from, to)
-    has_left =
-      has_left and gone_by is some(at) and routes.all(section => @is_checked_since(section, at))
+    has_left = has_left
+      and gone_by is some(at)
+      and routes.all(section => is_checked_since(checked, section, at))
     found = if has_left { track.on_any_path(from, to) } else { routes }
-    sections.extend(found.filter(section => not @checked.has(section)))
+    sections.extend(found.filter(section => not checked.has(section)))
   }
 
   sections
 }
 
 // Nothing is kept of a section that's off the leg's routes, so that may have been.
-fn Leg.is_checked_since(self, section: Section, since: Moment) -> Bool {
-  checked = @checked.get(section) else return true
-  checked >= since
+fn is_checked_since(checked: Map<Section, Moment>, section: Section, since: Moment) -> Bool {
+  at = checked.get(section) else return true
+  at >= since
 }

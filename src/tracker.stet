@@ -674,19 +674,22 @@ fn Tracker.catch_up(edit self, id: RunId, to: Section, routes: [Section]) {
 fn Tracker.extend_leg(edit self, id: RunId, to: Section, routes: [Section]) {
   claim identical(self, Tracker { ..old self, leg: @leg })
 
+  checked = routes.map(section => (section, @last_checked[section]))
+  if edit @leg is some(leg) {
+    leg.stops.push(to)
+    return leg.checked.append(checked)
+  }
+
   train = @trains[id]
-  var leg = @leg.take() else Leg {
+  @leg = Leg {
     train: Train { run: id, label: train.label(), evidence: :possible },
     is_bearer: @reminders.has(train.label()),
     since: train.last_seen,
     until: @feed.now,
-    stops: [train.section],
+    stops: [train.section, to],
     gone_by: train.gone_by,
+    checked,
   }
-
-  leg.stops.push(to)
-  for section in routes { leg.checked[section] = @last_checked[section] }
-  @leg = leg
 }
 
 // Whether the train has nowhere on its routes that it could have stood since it moved on. A section
