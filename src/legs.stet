@@ -92,7 +92,8 @@ fn Leg.allow_for(edit self, hint: Hint) -> Bool {
   }
 
   if hint.label == @train.label {
-    if @own.has(hint) { return false }
+    // One that leaves the train just where and when the first report did says nothing new.
+    if @own.has(hint) or (hint.at == @since and hint.end == @stops[0]) { return false }
     @own.insert(@own.partition_point(other => other.at <= hint.at), hint)
     return true
   }
@@ -121,48 +122,43 @@ fn Leg.detours(self, track: Track) -> List<Detour> {
   var ahead = copy @stops[1..]
   checked = Map.of_pairs(@checked)
   for hint in @own {
-    stops = [start] + hint.stops
-    if not can_visit(track, stops) { continue }
+    sections = beyond_routes(track, checked, [start] + hint.stops, gone_by, hint.at) else continue
+    way_there = Detour { sections, since, cause: :outage }
+
+    // At the time of the second report, there's no way on to look for.
+    if hint.at == @until {
+      detours.push(way_there)
+      continue
+    }
+
     next =
       ahead.find_where(stop => hint.end == start or track.has_route(hint.end, stop)) else continue
-
     ahead.remove_range(0, next)
-    cause = :outage
-    detours.push(Detour {
-      sections: beyond_routes(track, checked, stops, gone_by, hint.at),
-      since,
-      cause,
-    })
-
-    (start, since) = (hint.end, hint.at)
+    detours.push(way_there)
+    (start, since, cause) = (hint.end, hint.at, :outage)
     gone_by = if is_checked_since(checked, start, since) { since } else { none }
   }
 
   sections = beyond_routes(track, checked, [start] + ahead, gone_by, @until)
+    else panic("a hint is followed only if it has a way on")
   detours + [Detour { sections, since, cause }]
 }
 
-fn can_visit(track: Track, stops: [Section]) -> Bool {
-  for i in 1..stops.size {
-    if not track.has_route(stops[i - 1], stops[i]) { return false }
-  }
-
-  true
-}
-
 // Where the train may have been on its way through these stops, apart from the leg's own routes. As
-// in the tracker, if it had nowhere to wait once it had gone, it may have been on any path.
+// in the tracker, if it had nowhere to wait once it had gone, it may have been on any path. It's
+// none if there's no such way.
 fn beyond_routes(
   track: Track,
   checked: Map<Section, Moment>,
   stops: [Section],
   gone_by: Moment?,
   until: Moment,
-) -> Set<Section> {
+) -> Set<Section>? {
   var sections = Set<Section>(), has_left = gone_by is some(at) and at < until
   for i in 1..stops.size {
     (from, to) = (stops[i - 1], stops[i])
     routes = track.on_any_route(from, to)
+    if routes.is_empty() { return none }
     has_left = has_left
       and gone_by is some(at)
       and routes.all(section => is_checked_since(checked, section, at))
