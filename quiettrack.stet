@@ -85,7 +85,7 @@ pub type Finder {
 }
   claim @feed.now <= @inbox.passed and @inbox.limits == @feed.limits
   claim @tracker.feed.now == @feed.now and @tracker.feed.horizon == @feed.horizon
-  claim @tracker.marks.size == 0
+  claim @tracker.feed.limits == @feed.limits and @tracker.marks.size == 0
   claim @checks.confirmed.size == @tracker.track.names.size
   claim @checks.follows(@feed) and @sites.ends_by(@feed.now)
   claim every site in @sites.all { site.fits(@tracker.track) }

@@ -108,6 +108,10 @@ pub type Tracker {
   claim every mark in @marks {
     mark.sure_since is none or not @reminders.has(mark.train.label)
   }
+  // A bearer's time is up only once it has stood too long.
+  claim every _, train in @trains {
+    if @reminders.has(train.label()) { train.deadline == train.last_seen + @feed.limits.max_stand }
+  }
   claim every method {
     identical(@track, old @track) and identical(@reminders, old @reminders)
   }
@@ -319,7 +323,16 @@ pub fn Tracker.has_just_checked(self, section: Section) -> Bool {
 // Catches up with the feed's clock, and gives up on the trains that are overdue.
 pub fn Tracker.advance(edit self, feed: Feed) {
   proved require feed.now >= @feed.now and feed.horizon >= @feed.horizon
+  proved require feed.limits == @feed.limits
   claim identical(@feed, feed)
+
+  // A bearer isn't lost while it could still be standing, whatever the feed has said.
+  claim every id, train in old @trains {
+    if @reminders.has(train.label()) and feed.horizon <= train.last_seen + feed.limits.max_stand {
+      @trains.has(id)
+    }
+  }
+
   claim every seen: Sighting {
     if (old self).is_only(seen) { @is_only(seen) or @has_lost(seen.section, seen.at) }
   }
@@ -328,7 +341,13 @@ pub fn Tracker.advance(edit self, feed: Feed) {
   if @next_deadline >= feed.horizon { return }
 
   overdue = @trains.filter_map((id, train) => if train.deadline < feed.horizon { id } else { none })
-  for id in overdue.sorted() { @end(id, :lost) }
+  for id in overdue.sorted() {
+    invariant every other, train in old @trains {
+      train.deadline < feed.horizon or @trains.has(other)
+    }
+
+    @end(id, :lost)
+  }
 
   @next_deadline = @trains.map((_, train) => train.deadline).min() else feed.now
 }
@@ -557,6 +576,7 @@ fn Tracker.place(edit self, label: Str, section: Section) -> RunId {
 
   claim @is_in(result, label, section)
   claim @has_marked(section, @feed.now) and @trains[result].last_seen == @feed.now
+  claim @trains[result].deadline == @feed.now + @feed.limits.max_stand
   claim @has_caught_up(old self, label, section)
 
   was_here = @occupant(label, section) is not none
@@ -782,6 +802,7 @@ fn Tracker.confirm(edit self, id: RunId, from: Section? = none, has_stood: Bool 
   claim @has_marked(old @trains[id].section, old @trains[id].last_seen)
   claim @trains.has(id) and @trains[id].section == old @trains[id].section
   claim @trains[id].labels == old @trains[id].labels and @trains[id].last_seen == @feed.now
+  claim @trains[id].deadline == @feed.now + @feed.limits.max_stand
 
   since = @trains[id].last_seen
   sure_since = if has_stood { since } else { @feed.now }
@@ -813,6 +834,8 @@ fn Tracker.mix_up_namesakes(edit self, id: RunId) {
 // The trains that came into this section before `by` have gone, so they should be reported soon.
 // But a bearer's reports wouldn't be recognized, so it's kept for as long as it could stand.
 fn Tracker.displace(edit self, section: Section, by: RunId?, from: Section?) {
+  claim if by is some(id) and (old @trains).has(id) { identical(@trains[id], old @trains[id]) }
+
   @last_checked[section] = @feed.now
   var is_earlier = true
   for id in @occupants[section] {
@@ -865,6 +888,7 @@ fn Tracker.end(edit self, id: RunId, ending: Ending) {
   claim ending == :left or @has_lost(old @trains[id].section, old @trains[id].last_seen)
   claim every mark in @marks { (old @marks).has(mark) or (old self).would_lose(mark) }
   claim every other, train in @trains { identical((old @trains).get(other), train) }
+  claim every other, _ in old @trains { other == id or @trains.has(other) }
   claim every seen: Sighting {
     if (old self).is_only(seen) and seen.run != id { @is_only(seen) }
   }
