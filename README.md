@@ -223,7 +223,8 @@ or bytes that aren't UTF-8, and what such a message costs is only tested. REVIEW
   train was last seen at its start, and no other has its label, they're busy since that report.
 - **Reminders.** No run begins with a reminder's label, and no train is marked as surely in a section
   while it has one. A message with only reminders' labels moves no train and uses no run number,
-  unless a train on the map has been given one of them.
+  unless a train on the map has been given one of them. A run that has such a label doesn't time out
+  until over `MaxStand` after the last report that was taken for its own.
 - **Outages.** These are recorded as busy for every site, and no window overlaps one that's still
   waiting to be recorded:
   - A silence that's too long, once a message ends it.
@@ -253,14 +254,15 @@ or bytes that aren't UTF-8, and what such a message costs is only tested. REVIEW
 - That ties keep the order pushed, and that an untidy feed gives exactly the reports of the tidy one.
 - That a train stays on the map, with its label and last report, until it leaves or is lost. The
   proofs about missed steps and holding cover only the trains that are on the map.
-- When a section stops being in doubt, when a train is given up as lost, and where a lost or found
-  train may have been.
+- When a section stops being in doubt, when any other train is given up as lost, and where a lost or
+  found train may have been.
 - Trains that share a label, and trains that meet or turn back.
-- That a refused or untimed message's train is allowed for at all. Only its outage is proved.
+- That a refused or untimed message's train is allowed for at all, and what such a message shows of
+  where other trains went. Only its outage is proved.
 - That a reminder keeps no site busy, spoils no slot and does all that a heartbeat does, and that a
   refused one costs only its outage.
-- Following a train that has been given a reminder's label, and the way by which a train came if it
-  takes over from a reminder. The proofs about missed and skipping steps cover neither.
+- Which messages are taken for a train that has been given a reminder's label, and the way by which a
+  train came if it takes over from a reminder. The proofs about missed and skipping steps cover neither.
 - Which stays are sure, and so that a train really was there in a spoiled slot or a blocked night. That
   each night's diary gets all of its windows and stays.
 - Which other setups are refused, when a verdict comes, and that each night gets just one. Ties between
@@ -281,6 +283,11 @@ every slot of every night. A slot that's called spoiled has to have had a real t
 perfect feed has to give exactly the true verdicts and trains. Reminders in place of its heartbeats
 have to change no report, and no window may overlap a train that's given a reminder's label, even if
 its steps are refused.
+
+Single trains also take random walks, with messages that are late, untimed, malformed or far ahead. No
+window may overlap one that has a reminder's label and misses steps, or one that only such messages
+show to have turned back. Nor may it overlap any visit that a train's refused reports would have given
+if they'd been accepted. A message before `Start` has to cost just what one at `Start` does.
 
 Three days on 10,000 sections and 1,000 sites, which is 1.6 million messages with 1% of them a second
 late, took about 13 seconds and 140 MB. A year of eight-hour nights on 300 sites, with 70 trains

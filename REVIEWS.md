@@ -1,5 +1,10 @@
 # Reviews
 
+Bugs 2, 3, 4 and 10 below are open. Bugs 1 and 5 to 9 are fixed, and bug 11 is now the rule in NOTES.md.
+Of the gaps, these are closed: a relabeled train that misses a step or whose relabeling is refused, a
+reminder that's put up behind it or taken for it once it has gone, a train's own refused step on a loop,
+and unknown keys in the setup.
+
 ## 2027-01-09, at 1ccd309
 I read the code and its claims, and ran the built library from Go, and the command. I tried most of
 the ticket's cases, reminders against relabelings, refusals and missed steps, the limits and times at
