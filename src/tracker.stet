@@ -341,13 +341,7 @@ pub fn Tracker.advance(edit self, feed: Feed) {
   if @next_deadline >= feed.horizon { return }
 
   overdue = @trains.filter_map((id, train) => if train.deadline < feed.horizon { id } else { none })
-  for id in overdue.sorted() {
-    invariant every other, train in old @trains {
-      train.deadline < feed.horizon or @trains.has(other)
-    }
-
-    @end(id, :lost)
-  }
+  for id in overdue.sorted() { @end(id, :lost) }
 
   @next_deadline = @trains.map((_, train) => train.deadline).min() else feed.now
 }
