@@ -35,7 +35,8 @@
   holds another train, even if it comes after the second. It does so for each section that it names,
   apart from the first of a step that skips sections, unless it may be the train's own or is about a
   reminder. A missing label counts as another train's. The paths are then busy and name the train,
-  but its run doesn't change, and it isn't lost any sooner.
+  but its run doesn't change, and it isn't lost any sooner. One that's dated at the very time of the
+  first report counts as after it.
 - Labels needn't be unique. `Enter` always starts a run. Any other message is about the latest
   train with that label in that section, or else the only one with it that could have got there, or
   else a new train, whose run begins as found. So is a step that skips sections, if several
@@ -95,7 +96,7 @@
 - A reminder's message is a repeat only of the same message, and not of a heartbeat at its time.
 - A reminder that's relabeled with another reminder's label is still one. If it gets any other label,
   that counts as a `Seen` of a train with the new one, which may have been there before. So does any
-  refused relabeling from a reminder's label to another kind.
+  refused relabeling from a reminder's label to one that isn't.
 - A train is still there once it's given a reminder's label.
 - A train that has been given a reminder's label is followed only by accepted messages that have that
   label and start in the section of its last report. `Enter` is never about it, and nor is a step that

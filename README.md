@@ -157,8 +157,8 @@ No program can see a train that the feed never mentions. You set `MaxSilence`, `
 - The feed announces each relabeling. A label that changes without one is taken for a second train,
   which gives two runs and less quiet time.
 - A train has a reminder's label only by a `Relabel` that you push, even if that's refused. It has left
-  the map or has a label of its own within `MaxStand` of that, or of the last report that was followed.
-  Otherwise it's taken for a reminder, and its section may be called quiet.
+  the map or has a label of its own within `MaxStand` of losing its own, or of the last report that
+  was followed. Otherwise it's taken for a reminder, and its section may be called quiet.
 - While such a train is followed, a message with its label that starts where it was last reported is
   its own. A reminder with that label is taken for the train if it was there before that report, or got
   there with no message. The train's run can then end while it still stands in a site.

@@ -1260,6 +1260,17 @@ test "it does even if it comes after the train's next report, or long after its 
   expect reports.lines() == ["S 0-10 start T?", window]
 }
 
+test "if it's within max_unseen, it does however many reports have come since" {
+  var finder = Finder(setup_with_siding())
+  finder.play("10 T enters A; 90 T leaves A; 90 U enters C")
+  for i in 0..10_100 {
+    finder.push(minute(91) + i * 1ms, event_of(["U", "in", "C"]))
+  }
+
+  finder.play_nights("late 85 vacant A; 92; 200 vacant S")
+  expect finder.finish().lines() == ["S 0-10 start T?", "S 92-200 outage end"]
+}
+
 test "it shows nothing if the train had somewhere to wait, or wasn't there" {
   (before, section, after) = each(
     ("10 T enters A", "C", "90 T in A; 91 T leaves A"),
