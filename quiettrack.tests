@@ -1368,3 +1368,63 @@ test "a refused relabeling of a reminder isn't taken for a train elsewhere that 
   script = "5 V enters A; 6 V in A becomes BLOK; 80 vacant S; {news}; 84; 200 vacant S"
   expect finished(setup_with_siding("ACD SC"), script).lines() == ["S 84-200 outage end"]
 }
+
+// T enters A at 10 and is seen there again at 90, so it can only have been away in the siding.
+const siding_start = "10 T enters A"
+const siding_end = "90 T in A; 91 T leaves A; 200 vacant S"
+
+fn Reports.outcomes(self) -> List<Outcome> { @verdicts.map(verdict => verdict.outcome) }
+
+test "a refused Vacant still shows that a train turned back after a much later refusal" {
+  news = "21; late 20 vacant A; 22; 50; late 49 vacant C; 51"
+  reports = finished(setup_with_siding(), "{siding_start}; {news}; {siding_end}")
+  expect reports.lines() == ["S 0-10 start T?", "S 90-200 T? end"]
+  expect reports.outcomes() == [:unknown]
+}
+
+test "a refused Vacant that's dated at the very time of a train's report counts as after it" {
+  (time, lines, outcome) = each(
+    (10, "S 0-10 start outage, S 90-200 T? end", Outcome.unknown),
+    (9, "S 0-9 start outage, S 22-200 outage end", :fits),
+  )
+
+  news = "21; late {time} vacant A; 22"
+  reports = finished(setup_with_siding(), "{siding_start}; {news}; {siding_end}")
+  expect reports.lines().join(", ") == lines and reports.outcomes() == [outcome]
+}
+
+test "a refused message with no label shows that a train turned back, as another train's would" {
+  var finder = Finder(setup_with_siding())
+  finder.play("{siding_start}; 19")
+  expect finder.push(minute(20), event_of(["", "leaves", "A"])) fails :no_label
+  finder.play("22; {siding_end}")
+  reports = finder.finish()
+  expect reports.lines() == ["S 90-200 T? end"] and reports.outcomes() == [:unknown]
+}
+
+test "a refused message about a reminder doesn't show that a train turned back" {
+  news = "21; late 20 BLOK leaves A; 22"
+  reports = finished(setup_with_siding(), "{siding_start}; {news}; {siding_end}")
+  expect reports.lines() == ["S 0-20 start outage", "S 22-200 outage end"]
+  expect reports.outcomes() == [:fits]
+}
+
+test "a relabeling that's dated far ahead keeps its train no longer than max_unseen ahead would" {
+  var finder = Finder(setup_with_reminders())
+  expect finder.play("10; 9000 T in A becomes BLOK") fails :future(minute(10))
+  finder.play("12; 30; 1400; 2800; 4200; 4352; 4353; 5000 vacant B")
+  reports = finder.finish()
+  expect reports.lines() == ["B 0-10 start outage", "B 4353-5000 outage end"]
+  expect reports.outcomes() == [:unknown]
+}
+
+test "a refused relabeling in an unknown section keeps only the trains with its old label" {
+  (label, lines, outcome) = each(
+    ("U", "B 0-15 start outage, B 17-200 outage end", Outcome.fits),
+    ("T", "B 0-15 start outage", :unknown),
+  )
+
+  script = "10 {label} enters A; 16; late 15 T in X becomes BLOK; 17 {label} leaves A; 30"
+  reports = finished(setup_with_reminders(), "{script}; 200 vacant B")
+  expect reports.lines().join(", ") == lines and reports.outcomes() == [outcome]
+}

@@ -487,3 +487,35 @@ func TestAMalformedRelabelingKeepsATrainThatGetsARemindersLabel(t *testing.T) {
 		expect(t, slices.ContainsFunc(windows, func(window Window) bool { return window.Until.After(minute(10)) }), false)
 	}
 }
+
+func TestAMalformedVacantKeepsItsOwnTimeIfThatIsInRange(t *testing.T) {
+	for _, test := range []struct {
+		before   int
+		vacant   Message
+		after    []int
+		down, up int
+		outcome  Outcome
+	}{
+		{10, Message{At: minute(20), Kind: Vacant, Section: "B", NewLabel: "\xff"}, []int{12, 21}, 10, 21, Fits},
+		{50, Message{At: minute(40), Kind: Vacant, Section: "B", NewLabel: "\xff"}, []int{60}, 40, 60, Unknown},
+		{10, Message{At: minute(0).AddDate(190_000, 0, 0), Kind: Vacant, Section: "B"}, []int{12, 21}, 10, 12, Fits},
+	} {
+		setup := diamond()
+		setup.Links = []Link{{"A", "B"}, {"B", "C"}, {"C", "D"}}
+		setup.Limits = Limits{MaxSilence: 24 * time.Hour, MaxUnseen: 10 * time.Minute, MaxStand: 72 * time.Hour}
+		setup.Nights, setup.Sites[0].Job, setup.Reminders = []Night{night(0, 100)}, time.Hour, []string{"BLOK"}
+		finder := must(New(setup))
+		push(t, finder, Message{At: minute(test.before), Kind: Heartbeat})
+		expect(t, errors.Is(finder.Push(test.vacant), ErrMalformed), true)
+		for _, at := range test.after {
+			push(t, finder, Message{At: minute(at), Kind: Heartbeat})
+		}
+		push(t, finder, Message{At: minute(200), Kind: Vacant, Section: "B"})
+		reports := must(finder.Finish())
+		expect(t, reports.Windows, []Window{
+			{"bridge", minute(0), minute(test.down), Cause{Reason: StartOfRecord}, Cause{Reason: Outage}},
+			{"bridge", minute(test.up), minute(200), Cause{Reason: Outage}, Cause{Reason: EndOfRecord}},
+		})
+		expect(t, reports.Verdicts[0].Outcome, test.outcome)
+	}
+}
