@@ -1428,3 +1428,28 @@ test "a refused relabeling in an unknown section keeps only the trains with its 
   reports = finished(setup_with_reminders(), "{script}; 200 vacant B")
   expect reports.lines().join(", ") == lines and reports.outcomes() == [outcome]
 }
+
+test "a refused time far ahead that follows on from another breaks no stay that's under way" {
+  (is_second, outcome) = each((false, Outcome.unknown), (true, Outcome.blocked))
+  var finder = Finder(setup_with("0..100"))
+  finder.play("10 T enters B")
+  if is_second { expect finder.play("3000") fails :future(minute(10)) }
+  finder.push_malformed(minute(3001), :vacant("B"))
+  finder.play("90 T leaves B; 200 vacant B")
+  expect finder.finish().outcomes() == [outcome]
+}
+
+test "a refused Vacant far ahead shows that a train turned back, even if it follows on from another" {
+  var finder = Finder(setup_with_siding())
+  finder.play("{siding_start}; 19")
+  if each(false, true) { expect finder.play("3000") fails :future(minute(19)) }
+  finder.push_malformed(minute(3001), :vacant("A"))
+  finder.play("22; {siding_end}")
+  expect finder.finish().lines() == ["S 0-10 start T?", "S 90-200 T? end"]
+}
+
+test "a bearer's run accounts for a late message only until a reminder may have taken its place" {
+  (news, window) = each(("13", "B 0-25 start outage"), ("13 BLOK enters A", "B 0-5 start outage"))
+  script = "5 vacant B; {relabeled}; {news}; 30 vacant A; late 25 T in A; 31; 200 vacant B"
+  expect finished(setup_with_reminders("BA"), script).lines() == [window, "B 31-200 outage end"]
+}
