@@ -1,92 +1,34 @@
 import ./src/causes { Evidence }
 import ./src/diary { Outcome }
-import ./src/events { Position, Relabeling, Step }
-import ./src/maps { links_of, sections_of }
-
-// These tests count in minutes. The feed may be silent for a day, unless a test says otherwise.
-fn minute(n: Int) -> Moment { Moment.from_seconds(n * 60) }
-
-const usual = Limits { max_silence: 24h, max_unseen: 10m, max_stand: 72h }
-
-// Each site is named by its sections.
-fn setup_of(lines: Str, sites: Str, limits: Limits = usual) -> Setup {
-  Setup {
-    sections: sections_of(lines),
-    links: links_of(lines),
-    sites: sites.words().map(name => Site { name, sections: sections_of(name) }),
-    limits,
-    start: minute(0),
-  }
+import ./tests/cases/scripts {
+  evening, event_of, finished, minute, morning, outcomes_of, patient, play, runs_of, setup_of,
+  setup_with_nights, setup_with_reminders, setup_with_siding, slots_of, usual, verdicts_of,
+  visits_of, windows_after, windows_of,
 }
-
-fn event_of(words: [Str]) -> Event {
-  match words {
-    [] => :heartbeat
-    ["vacant", section] => :vacant(section)
-    [label, "enters", section] => :enter(Position { label, section })
-    [label, "leaves", section] => :leave(Position { label, section })
-    [label, "in", section] => :seen(Position { label, section })
-    [label, "in", section, "becomes", new_label] =>
-      :relabel(Relabeling { label, section, new_label })
-    [label, from, to] => :step(Step { label, from, to })
-    else => panic("not a message")
-  }
-}
-
-// Pushes messages such as "5 1A01 enters A; 6 1A01 A B". A time by itself is a heartbeat.
-fn Finder.play(edit self, script: Str) {
-  for line in script.split(';') {
-    words = line.words().list()
-    @push(minute(words[0].to_int() else panic("not a time")), event_of(words[1..]))
-  }
-}
-
-fn describe(cause: Cause) -> Text {
-  match cause {
-    :train(train) => if train.evidence == :reported { train.label } else { "{train.label}?" }
-    :outage => "outage"
-    :start_of_record => "start"
-    :end_of_record => "end"
-  }
-}
-
-// Each window, as in "B 7-300 1A01 2B02". A train has a ? unless the feed gave that time.
-fn Reports.lines(self) -> List<Text> {
-  @windows.map(window => {
-    times = "{window.from.seconds() / 60}-{window.until.seconds() / 60}"
-    "{window.site} {times} {describe(window.opened_by)} {describe(window.closed_by)}"
-  })
-}
-
-fn Finder.windows_after(edit self, script: Str) -> List<Text> {
-  @play(script)
-  @collect().lines()
-}
-
-// The last train of the evening and the first of the morning, on the line ABCD.
-const evening = "0 1A01 enters A; 0 1A01 A B; 0 1A01 B C; 3 1A01 C D; 4 1A01 leaves D"
-const morning = "300 2B02 enters A; 301 2B02 A B; 302 2B02 B C; 303 2B02 C D; 304 2B02 leaves D"
 
 test "a window runs from the last train out of any section to the first train into any" {
   var finder = Finder(setup_of("ABCD", "BC"))
-  expect finder.windows_after("{evening}; {morning}; 312").is_empty()
-  expect finder.windows_after("313") == ["BC 3-301 1A01 2B02"]
-  expect finder.finish().lines().is_empty()
+  expect windows_after(edit finder, "{evening}; {morning}; 312").is_empty()
+  expect windows_after(edit finder, "313") == ["BC 3-301 1A01 2B02"]
+  expect windows_of(finder.finish()).is_empty()
 }
 
 test "a window names each train by the label that it had then" {
   var finder = Finder(setup_of("AB", "A"))
-  finder.play("5 1A01 enters A; 6 1A01 in A becomes 5A01; 7 5A01 A B; 8 5A01 leaves B; 20 vacant A")
+  play(
+    edit finder,
+    "5 1A01 enters A; 6 1A01 in A becomes 5A01; 7 5A01 A B; 8 5A01 leaves B; 20 vacant A",
+  )
   reports = finder.finish()
-  expect reports.lines() == ["A 0-5 start 1A01", "A 7-20 5A01 end"]
+  expect windows_of(reports) == ["A 0-5 start 1A01", "A 7-20 5A01 end"]
   expect reports.runs.map(run => run.labels.join(" ")) == ["1A01 5A01"]
   expect reports.windows[1].opened_by is :train(train) and train.run == reports.runs[0].id
 }
 
 test "a missed step blocks every route that it allows, and nothing else" {
   var finder = Finder(setup_of("ABD ACD AE", "B C E"))
-  finder.play("10 1A01 enters A; 15 1A01 leaves D; 60 vacant B; 60 vacant C; 60 vacant E")
-  expect finder.finish().lines() == [
+  play(edit finder, "10 1A01 enters A; 15 1A01 leaves D; 60 vacant B; 60 vacant C; 60 vacant E")
+  expect windows_of(finder.finish()) == [
     "B 0-10 start 1A01?",
     "B 15-60 1A01? end",
     "C 0-10 start 1A01?",
@@ -97,7 +39,7 @@ test "a missed step blocks every route that it allows, and nothing else" {
 
 test "a window says whether a train that missed steps must have crossed the site" {
   var finder = Finder(setup_of("ABCE BDE", "B C"))
-  finder.play("10 1A01 enters A; 15 1A01 leaves E; 15 vacant B; 15 vacant C")
+  play(edit finder, "10 1A01 enters A; 15 1A01 leaves E; 15 vacant B; 15 vacant C")
   expect finder.finish().windows.map(it => it.closed_by)
     == [Evidence.inferred, :possible].map(evidence => {
       Cause.train(Train { run: 1, label: "1A01", evidence })
@@ -106,25 +48,25 @@ test "a window says whether a train that missed steps must have crossed the site
 
 test "a silence that's too long, or an interruption, isn't quiet" {
   var finder = Finder(setup_of("AB", "A", Limits { ..usual, max_silence: 5m }))
-  finder.play("5; 10; 16; 20")
+  play(edit finder, "5; 10; 16; 20")
   finder.interrupt()
-  finder.play("21; 25 vacant A")
-  expect finder.finish().lines()
+  play(edit finder, "21; 25 vacant A")
+  expect windows_of(finder.finish())
     == ["A 0-10 start outage", "A 16-20 outage outage", "A 21-25 outage end"]
 }
 
 test "a refused message counts as an outage, even where its train can't get" {
   var finder = Finder(setup_of("AB S", "S"))
-  finder.play("20")
-  expect finder.play("21 1A01 A Z") fails Refusal.unknown_section("Z")
-  finder.play("22; 30")
-  expect finder.play("27 1A01 enters A") fails :late(minute(30))
-  finder.play("31; 40")
+  play(edit finder, "20")
+  expect play(edit finder, "21 1A01 A Z") fails Refusal.unknown_section("Z")
+  play(edit finder, "22; 30")
+  expect play(edit finder, "27 1A01 enters A") fails :late(minute(30))
+  play(edit finder, "31; 40")
   expect finder.push(minute(40), event_of(["", "in", "A"])) fails :no_label
-  finder.play("42; 50 vacant S")
+  play(edit finder, "42; 50 vacant S")
   reports = finder.finish()
   expect reports.runs.is_empty()
-  expect reports.lines() == [
+  expect windows_of(reports) == [
     "S 0-20 start outage",
     "S 22-27 outage outage",
     "S 31-40 outage outage",
@@ -134,27 +76,28 @@ test "a refused message counts as an outage, even where its train can't get" {
 
 test "a late message's outage starts at its own time, however long ago" {
   var finder = Finder(setup_of("ABC", "B"))
-  finder.play("100")
-  expect finder.play("50") fails :late(minute(100))
-  finder.play("101; 200 vacant B")
-  expect finder.finish().lines() == ["B 0-50 start outage", "B 101-200 outage end"]
+  play(edit finder, "100")
+  expect play(edit finder, "50") fails :late(minute(100))
+  play(edit finder, "101; 200 vacant B")
+  expect windows_of(finder.finish()) == ["B 0-50 start outage", "B 101-200 outage end"]
 }
 
 test "a late message leaves alone a window that was given out, but not another site's" {
   var finder = Finder(setup_of("AB C", "B C"))
-  expect finder.windows_after("60 1A01 enters B; 61 1A01 leaves B; 100") == ["B 0-60 start 1A01"]
-  expect finder.play("50") fails :late(minute(100))
-  finder.play("101; 200 vacant B; 200 vacant C")
-  expect finder.finish().lines()
+  expect windows_after(edit finder, "60 1A01 enters B; 61 1A01 leaves B; 100")
+    == ["B 0-60 start 1A01"]
+  expect play(edit finder, "50") fails :late(minute(100))
+  play(edit finder, "101; 200 vacant B; 200 vacant C")
+  expect windows_of(finder.finish())
     == ["B 101-200 outage end", "C 0-50 start outage", "C 101-200 outage end"]
 }
 
 test "no window overlaps the train of a late step, before the step or after it" {
   var finder = Finder(setup_of("ABC", "A B C"))
-  finder.play("100")
-  expect finder.play("50 1A01 A B") fails :late(minute(100))
-  finder.play("101; 200 vacant A; 200 vacant B; 200 vacant C")
-  expect finder.finish().lines()
+  play(edit finder, "100")
+  expect play(edit finder, "50 1A01 A B") fails :late(minute(100))
+  play(edit finder, "101; 200 vacant A; 200 vacant B; 200 vacant C")
+  expect windows_of(finder.finish())
     == ["A 101-200 outage end", "B 0-50 start outage", "C 0-50 start outage"]
 }
 
@@ -162,56 +105,56 @@ test "a refused message's train is lost once its section has been used or empty 
   words: List<Str> =
     each(["", "enters", "A"], ["", "in", "A"], ["1A01", "A", "Z"], ["1A01", "Z", "A"])
   var finder = Finder(setup_of("AB", "B"))
-  finder.play("20")
+  play(edit finder, "20")
   expect finder.push(minute(20), event_of(words)) fails _
-  expect finder.windows_after("21; 30 vacant B; 50 vacant A; 60") == ["B 0-20 start outage"]
-  finder.play("61; 100 vacant B")
-  expect finder.finish().lines() == ["B 61-100 outage end"]
+  expect windows_after(edit finder, "21; 30 vacant B; 50 vacant A; 60") == ["B 0-20 start outage"]
+  play(edit finder, "61; 100 vacant B")
+  expect windows_of(finder.finish()) == ["B 61-100 outage end"]
 }
 
 test "a late message takes no earlier quiet time if its train is already followed" {
   var finder = Finder(setup_of("ABC", "A"))
-  finder.play("70 2B02 enters A; 71 2B02 A B; 72 2B02 in B becomes 5B02")
-  expect finder.play("71 2B02 in B") fails :late(minute(72))
-  expect finder.finish().lines() == ["A 0-70 start 2B02"]
+  play(edit finder, "70 2B02 enters A; 71 2B02 A B; 72 2B02 in B becomes 5B02")
+  expect play(edit finder, "71 2B02 in B") fails :late(minute(72))
+  expect windows_of(finder.finish()) == ["A 0-70 start 2B02"]
 }
 
 test "a late message's train isn't taken for one with its label that can't have got there" {
   var finder = Finder(setup_of("ABC X", "B"))
-  finder.play("5 0Z00 enters X; 100")
-  expect finder.play("95 0Z00 leaves B") fails :late(minute(100))
-  finder.play("101; 200 vacant B")
-  expect finder.finish().lines() == ["B 101-200 outage end"]
+  play(edit finder, "5 0Z00 enters X; 100")
+  expect play(edit finder, "95 0Z00 leaves B") fails :late(minute(100))
+  play(edit finder, "101; 200 vacant B")
+  expect windows_of(finder.finish()) == ["B 101-200 outage end"]
 }
 
 test "a late message shows that a followed train was in a siding that its run leaves out" {
-  (earlier, later, lines) = each(
+  (earlier, later, windows) = each(
     ("61 1A01 A B", "62", "S 90-200 outage end"),
     ("61", "62 1A01 A B", "S 0-10 start outage, S 90-200 outage end"),
   )
 
   var finder = Finder(setup_of("ASAB", "S"))
-  finder.play("10 1A01 enters A; {earlier}")
-  expect finder.play("60 1A01 S A") fails :late(minute(61))
-  finder.play("{later}; 63 1A01 leaves B; 70 vacant A; 90; 200 vacant S")
-  expect finder.finish().lines().join(", ") == lines
+  play(edit finder, "10 1A01 enters A; {earlier}")
+  expect play(edit finder, "60 1A01 S A") fails :late(minute(61))
+  play(edit finder, "{later}; 63 1A01 leaves B; 70 vacant A; 90; 200 vacant S")
+  expect windows_of(finder.finish()).join(", ") == windows
 }
 
 test "a followed train's late message reaches back to its last report, unless it turned back" {
-  (news, lines) = each(
+  (news, windows) = each(
     ("75", "B 0-70 start outage, B 81-200 1A01? end, S 0-79 start outage, S 81-200 outage end"),
     ("75 vacant A; 76 vacant B; 77 vacant C", "B 81-200 1A01? end, S 81-200 outage end"),
   )
 
   var finder = Finder(setup_of("ABC SA", "B S"))
-  finder.play("70 1A01 enters A; {news}; 80")
-  expect finder.play("79 1A01 leaves C") fails :late(minute(80))
-  finder.play("81 1A01 leaves C; 200 vacant B; 200 vacant S")
-  expect finder.finish().lines().join(", ") == lines
+  play(edit finder, "70 1A01 enters A; {news}; 80")
+  expect play(edit finder, "79 1A01 leaves C") fails :late(minute(80))
+  play(edit finder, "81 1A01 leaves C; 200 vacant B; 200 vacant S")
+  expect windows_of(finder.finish()).join(", ") == windows
 }
 
 test "a late message's train may have come by any route, since each section was last checked" {
-  (news, lines) = each(
+  (news, windows) = each(
     ("95 1A01 leaves B", "B 0-30 start outage, B 101-200 outage end"),
     ("95 1A01 A C", "B 0-30 start outage, B 101-200 outage end"),
     ("95 1A01 enters C", "B 0-95 start outage, B 101-200 outage end"),
@@ -219,14 +162,14 @@ test "a late message's train may have come by any route, since each section was 
   )
 
   var finder = Finder(setup_of("ABC", "B"))
-  finder.play("30 vacant B; 100")
-  expect finder.play(news) fails :late(minute(100))
-  finder.play("101; 200 vacant B")
-  expect finder.finish().lines().join(", ") == lines
+  play(edit finder, "30 vacant B; 100")
+  expect play(edit finder, news) fails :late(minute(100))
+  play(edit finder, "101; 200 vacant B")
+  expect windows_of(finder.finish()).join(", ") == windows
 }
 
 test "a late train may have been in any section of a site, for as long as it can stand" {
-  (time, max_stand, lines) = each(
+  (time, max_stand, windows) = each(
     (95, 72h, "BC 0-30 start outage"),
     (61, 72h, "BC 0-30 start outage"),
     (60, 72h, ""),
@@ -235,69 +178,69 @@ test "a late train may have been in any section of a site, for as long as it can
   )
 
   var finder = Finder(setup_of("ABC", "BC", Limits { ..usual, max_stand }))
-  finder.play("30 vacant B; 50 vacant C; 100")
-  expect finder.play("{time} 1A01 leaves C") fails :late(minute(100))
-  expect finder.finish().lines().join(", ") == lines
+  play(edit finder, "30 vacant B; 50 vacant C; 100")
+  expect play(edit finder, "{time} 1A01 leaves C") fails :late(minute(100))
+  expect windows_of(finder.finish()).join(", ") == windows
 }
 
 test "a check just before a very late message's time doesn't rule out its train" {
   var finder = Finder(setup_of("ABC", "B"))
-  finder.play("51 vacant B; 100")
-  expect finder.play("59 1A01 leaves C") fails :late(minute(100))
-  finder.play("101; 200 vacant B")
-  expect finder.finish().lines() == ["B 101-200 outage end"]
+  play(edit finder, "51 vacant B; 100")
+  expect play(edit finder, "59 1A01 leaves C") fails :late(minute(100))
+  play(edit finder, "101; 200 vacant B")
+  expect windows_of(finder.finish()) == ["B 101-200 outage end"]
 }
 
 test "nor does a check that an outage kept from counting until after the message's time" {
   var finder = Finder(setup_of("ABC", "B"))
-  finder.play("51 vacant B; 52")
+  play(edit finder, "51 vacant B; 52")
   finder.interrupt()
-  finder.play("80; 92")
-  expect finder.play("85 1A01 leaves C") fails :late(minute(92))
-  expect finder.finish().lines().is_empty()
+  play(edit finder, "80; 92")
+  expect play(edit finder, "85 1A01 leaves C") fails :late(minute(92))
+  expect windows_of(finder.finish()).is_empty()
 }
 
 test "a late message counts for a train that has been found since, with visits that reach back" {
   var finder = Finder(setup_of("ABCD", "A"))
-  finder.play("51 vacant A; 65 1A01 B D")
-  expect finder.play("59 1A01 in C") fails :late(minute(65))
-  expect finder.finish().lines().is_empty()
+  play(edit finder, "51 vacant A; 65 1A01 B D")
+  expect play(edit finder, "59 1A01 in C") fails :late(minute(65))
+  expect windows_of(finder.finish()).is_empty()
 }
 
 test "a second refused train doesn't hide the first, and a time in the future doesn't prolong it" {
   var finder = Finder(setup_of("AB", "B"))
   for time in [20, 30] {
-    finder.play("{time}")
+    play(edit finder, "{time}")
     expect finder.push(minute(9000), event_of(["", "enters", "A"])) fails :no_label
-    finder.play("{time + 1}")
+    play(edit finder, "{time + 1}")
   }
 
-  finder.play("50 vacant A; 61; 100 vacant B")
-  expect finder.finish().lines() == ["B 0-20 start outage", "B 61-100 outage end"]
+  play(edit finder, "50 vacant A; 61; 100 vacant B")
+  expect windows_of(finder.finish()) == ["B 0-20 start outage", "B 61-100 outage end"]
 }
 
 test "a step over several sections doesn't show that a refused train has left its first" {
   var finder = Finder(setup_of("ABC", "A"))
-  finder.play("10 1A01 enters A")
+  play(edit finder, "10 1A01 enters A")
   expect finder.push(minute(20), event_of(["", "enters", "A"])) fails :no_label
-  finder.play("21; 22 1A01 A C; 23 1A01 leaves C; 40; 200 vacant A")
-  expect finder.finish().lines() == ["A 0-10 start 1A01"]
+  play(edit finder, "21; 22 1A01 A C; 23 1A01 leaves C; 40; 200 vacant A")
+  expect windows_of(finder.finish()) == ["A 0-10 start 1A01"]
 }
 
 test "a refused train may stand for max_stand from its own time, however long the feed was silent" {
   var finder = Finder(setup_of("AB", "A", Limits { ..usual, max_stand: 2h }))
-  finder.play("20")
+  play(edit finder, "20")
   expect finder.push(minute(300), event_of(["", "enters", "A"])) fails :no_label
-  finder.play("301; 312; 400 vacant A")
-  expect finder.finish().lines() == ["A 0-20 start outage"]
+  play(edit finder, "301; 312; 400 vacant A")
+  expect windows_of(finder.finish()) == ["A 0-20 start outage"]
 }
 
 test "a refused message that overtook others still counts at its own time" {
   var finder = Finder(setup_of("AB", "A B"))
-  finder.play("20")
+  play(edit finder, "20")
   expect finder.push(minute(25), event_of(["", "A", "B"])) fails :no_label
-  finder.play("22 vacant B; 26; 40; 200 vacant A; 200 vacant B")
-  expect finder.finish().lines() == ["A 26-200 outage end", "B 0-20 start outage"]
+  play(edit finder, "22 vacant B; 26; 40; 200 vacant A; 200 vacant B")
+  expect windows_of(finder.finish()) == ["A 26-200 outage end", "B 0-20 start outage"]
 }
 
 test "every kind of message needs its labels" {
@@ -316,26 +259,32 @@ test "every kind of message needs its labels" {
 
 test "a train that's found by a step over several sections may have stood in one for long" {
   var finder = Finder(setup_of("ABC", "B"))
-  finder.play("5 vacant B; 10 1A01 enters A; 12 vacant A; 40; 100 1A01 A C; 101 1A01 leaves C")
-  finder.play("200 vacant B")
+  play(
+    edit finder,
+    "5 vacant B; 10 1A01 enters A; 12 vacant A; 40; 100 1A01 A C; 101 1A01 leaves C",
+  )
+  play(edit finder, "200 vacant B")
   reports = finder.finish()
-  expect reports.lines() == ["B 0-5 start 1A01?", "B 100-200 1A01? end"]
+  expect windows_of(reports) == ["B 0-5 start 1A01?", "B 100-200 1A01? end"]
   expect reports.runs[1].visits.map(it => "{it.section} {it.from.seconds() / 60} {it.evidence}")
     == ["A 100 inferred", "B 90 possible", "C 90 inferred"]
 }
 
 test "a step over several sections may be that of either train with its label there" {
   var finder = Finder(setup_of("ABC", "B"))
-  finder.play("5 vacant B; 20 0Z00 enters A; 30 0Z00 enters A; 31 0Z00 A C; 32 0Z00 leaves C; 45")
+  play(
+    edit finder,
+    "5 vacant B; 20 0Z00 enters A; 30 0Z00 enters A; 31 0Z00 A C; 32 0Z00 leaves C; 45",
+  )
   expect finder.tracker.sightings().map(seen => (seen.run, seen.section)) == [(2, 0)]
-  finder.play("50 0Z00 leaves A; 60 vacant B")
-  expect finder.finish().lines() == ["B 0-5 start 0Z00?", "B 45-60 0Z00? end"]
+  play(edit finder, "50 0Z00 leaves A; 60 vacant B")
+  expect windows_of(finder.finish()) == ["B 0-5 start 0Z00?", "B 45-60 0Z00? end"]
 }
 
 test "a train that's found by a step with no route may have gone on for max_unseen" {
   var finder = Finder(setup_of("AB C", "B"))
-  finder.play("30 1A01 A C; 60 vacant B")
-  expect finder.finish().lines() == ["B 0-20 start 1A01?", "B 30-60 1A01? end"]
+  play(edit finder, "30 1A01 A C; 60 vacant B")
+  expect windows_of(finder.finish()) == ["B 0-20 start 1A01?", "B 30-60 1A01? end"]
 }
 
 expect Finder(setup_of("AB", "Z")) fails SetupProblem.unknown_section("Z")
@@ -356,196 +305,198 @@ fn Finder.obstacle(self) -> Text {
 
 test "a window waits for a stabled train that could have crossed the site" {
   var finder = Finder(setup_of("ABCD SB", "BC"))
-  expect finder.windows_after("0 5S01 enters S; {evening}; {morning}; 400").is_empty()
+  expect windows_after(edit finder, "0 5S01 enters S; {evening}; {morning}; 400").is_empty()
   expect finder.obstacle() == "5S01 since 0"
 
   // Only its next report shows whether it stayed in the siding.
   (news, count) = each(("401 5S01 S B", 1), ("401 5S01 leaves D", 0))
-  finder.play(news)
+  play(edit finder, news)
   expect finder.finish().windows.count(window => window.from == minute(3)) == count
 }
 
 test "a window doesn't wait for a train that can't get to the site" {
   var finder = Finder(setup_of("ABCD DS", "BC"))
-  expect finder.windows_after("0 5S01 enters S; {evening}; {morning}; 400")
+  expect windows_after(edit finder, "0 5S01 enters S; {evening}; {morning}; 400")
     == ["BC 3-301 1A01 2B02"]
 }
 
 test "a window waits until every section of the site has been checked" {
   var finder = Finder(setup_of("ABCD SB", "BCS"))
-  expect finder.windows_after("{evening}; {morning}; 400").is_empty()
+  expect windows_after(edit finder, "{evening}; {morning}; 400").is_empty()
   expect finder.obstacle() == "S since 0"
-  expect finder.windows_after("401 vacant S; 412") == ["BCS 3-301 1A01 2B02"]
+  expect windows_after(edit finder, "401 vacant S; 412") == ["BCS 3-301 1A01 2B02"]
 }
 
 test "a step checks the section that it leaves, as well as the one that it enters" {
   var finder = Finder(setup_of("AB", "A"))
-  finder.play("5 1A01 enters A; 20 1A01 A B; 20 1A01 leaves B; 40")
+  play(edit finder, "5 1A01 enters A; 20 1A01 A B; 20 1A01 leaves B; 40")
   expect finder.obstacle() == "A since 20"
 }
 
 test "a window on an unused section waits no longer than a train could stand there" {
   var finder = Finder(setup_of("ABCD SB", "BCS", Limits { ..usual, max_stand: 10h }))
-  expect finder.windows_after("{evening}; {morning}; 910").is_empty()
-  expect finder.windows_after("911") == ["BCS 3-301 1A01 2B02"]
+  expect windows_after(edit finder, "{evening}; {morning}; 910").is_empty()
+  expect windows_after(edit finder, "911") == ["BCS 3-301 1A01 2B02"]
 }
 
 test "a train that stood in the site since before the record began leaves no window" {
   var finder = Finder(setup_of("ABCD SD", "BCS"))
-  expect finder.windows_after("{evening}; {morning}; 400 5S01 S D; 401 5S01 leaves D; 500")
+  expect windows_after(edit finder, "{evening}; {morning}; 400 5S01 S D; 401 5S01 leaves D; 500")
     .is_empty()
-  expect finder.finish().lines().is_empty()
+  expect windows_of(finder.finish()).is_empty()
 }
 
 test "a train that came in during an outage and stayed leaves no window" {
   var finder = Finder(setup_of("ABCD ASD", "BCS"))
-  finder.play("{evening}; 20 vacant S")
+  play(edit finder, "{evening}; 20 vacant S")
   finder.interrupt()
-  expect finder.windows_after("25; {morning}; 400 5S01 S D; 500") == ["BCS 3-20 1A01 outage"]
-  expect finder.finish().lines().is_empty()
+  expect windows_after(edit finder, "25; {morning}; 400 5S01 S D; 500") == ["BCS 3-20 1A01 outage"]
+  expect windows_of(finder.finish()).is_empty()
 }
 
 test "a train whose step into a siding was missed is lost, but the siding isn't called quiet" {
   var finder = Finder(setup_of("AS AB SB", "S"))
-  finder.play("5 vacant S; 10 5S01 enters A; 20 1A01 enters A; 21 1A01 A B; 22 1A01 leaves B; 40")
+  play(
+    edit finder,
+    "5 vacant S; 10 5S01 enters A; 20 1A01 enters A; 21 1A01 A B; 22 1A01 leaves B; 40",
+  )
   reports = finder.collect()
   expect reports.runs.map(run => run.ending) == [:left, :lost] and reports.windows.is_empty()
-  finder.play("300 5S01 S B; 301 5S01 leaves B")
-  expect finder.finish().lines() == ["S 0-5 start 5S01?"]
+  play(edit finder, "300 5S01 S B; 301 5S01 leaves B")
+  expect windows_of(finder.finish()) == ["S 0-5 start 5S01?"]
 }
 
 test "a train that's on the map at the end may have been anywhere downstream" {
   var finder = Finder(setup_of("ABC", "A C"))
-  finder.play("10 5S01 enters B; 60 vacant A; 60 vacant C")
-  expect finder.finish().lines() == ["A 0-60 start end", "C 0-10 start 5S01?"]
+  play(edit finder, "10 5S01 enters B; 60 vacant A; 60 vacant C")
+  expect windows_of(finder.finish()) == ["A 0-60 start end", "C 0-10 start 5S01?"]
 }
 
 test "a message from the far future is an outage, and an empty record has no windows" {
   var finder = Finder(setup_of("AB", "A"))
   expect Finder(setup_of("AB", "A")).finish() == Reports { runs: [], windows: [] }
-  expect finder.play("10 vacant A; 9000000000") fails :future(minute(10))
-  finder.play("9000000001 vacant A")
-  expect finder.finish().lines() == ["A 0-10 start outage"]
+  expect play(edit finder, "10 vacant A; 9000000000") fails :future(minute(10))
+  play(edit finder, "9000000001 vacant A")
+  expect windows_of(finder.finish()) == ["A 0-10 start outage"]
 }
 
 test "a hidden train is still in time exactly max_unseen after an outage" {
   var finder = Finder(setup_of("AB", "A"))
-  finder.play("20 vacant A; 21")
+  play(edit finder, "20 vacant A; 21")
   finder.interrupt()
-  expect finder.windows_after("30; 40").is_empty()
-  finder.play("40 1A01 leaves B")
-  expect finder.finish().lines().is_empty()
+  expect windows_after(edit finder, "30; 40").is_empty()
+  play(edit finder, "40 1A01 leaves B")
+  expect windows_of(finder.finish()).is_empty()
 }
 
 test "a train that left its section and came back may have been wherever it could return from" {
   var finder = Finder(setup_of("ABCBA CD", "C D"))
-  finder.play("10 T enters A; 11 T A B; 15 vacant B; 20 T B A; 31 T leaves A")
-  finder.play("100 vacant C; 100 vacant D")
+  play(edit finder, "10 T enters A; 11 T A B; 15 vacant B; 20 T B A; 31 T leaves A")
+  play(edit finder, "100 vacant C; 100 vacant D")
   reports = finder.finish()
-  expect reports.lines() == ["C 0-11 start T?", "C 20-100 T? end", "D 0-100 start end"]
+  expect windows_of(reports) == ["C 0-11 start T?", "C 20-100 T? end", "D 0-100 start end"]
   expect reports.runs[0].visits.map(visit => "{visit.section} {visit.evidence}")
     == ["A reported", "B inferred", "C possible", "A possible", "B inferred", "A reported"]
 }
 
 test "a train that had nowhere to wait may have turned back, though its step starts further on" {
   var finder = Finder(setup_of("ABCDED", "E"))
-  finder.play("10 T enters A; 11 vacant A; 12 vacant B; 13 vacant C; 14 vacant D")
-  finder.play("15 T B D; 16 T leaves D; 200 vacant E")
-  expect finder.finish().lines() == ["E 0-10 start T?", "E 15-200 T? end"]
+  play(edit finder, "10 T enters A; 11 vacant A; 12 vacant B; 13 vacant C; 14 vacant D")
+  play(edit finder, "15 T B D; 16 T leaves D; 200 vacant E")
+  expect windows_of(finder.finish()) == ["E 0-10 start T?", "E 15-200 T? end"]
 }
 
 test "a train that let an oncoming one by may have been in the siding behind it" {
   var finder = Finder(setup_of("WABCBAW ASA", "S"))
-  finder.play("10 T enters A; 15 U enters C; 20 U C B; 21 U B A; 22 U A W; 23 U leaves W")
-  finder.play("28 T leaves C; 100 vacant S")
+  play(edit finder, "10 T enters A; 15 U enters C; 20 U C B; 21 U B A; 22 U A W; 23 U leaves W")
+  play(edit finder, "28 T leaves C; 100 vacant S")
   reports = finder.finish()
-  expect reports.lines() == ["S 0-10 start T?", "S 28-100 T? end"]
+  expect windows_of(reports) == ["S 0-10 start T?", "S 28-100 T? end"]
   expect reports.runs.map(run => run.labels.join(" ")) == ["U", "T"]
 }
 
 test "a train that's merely followed hasn't been in the siding behind it" {
   var finder = Finder(setup_of("WABCBAW ASA", "S"))
-  finder.play("10 T enters A; 20 U enters W; 21 U W A; 28 T leaves C")
-  finder.play("29 U A B; 30 U B C; 31 U leaves C; 100 vacant S")
-  expect finder.finish().lines() == ["S 0-100 start end"]
+  play(edit finder, "10 T enters A; 20 U enters W; 21 U W A; 28 T leaves C")
+  play(edit finder, "29 U A B; 30 U B C; 31 U leaves C; 100 vacant S")
+  expect windows_of(finder.finish()) == ["S 0-100 start end"]
 }
 
 test "a meeting counts for all of a step that skips sections, and not after it" {
   var finder = Finder(setup_of("ABA BCDED", "E"))
-  finder.play("10 T enters A; 11 U enters B; 12 U B A; 13 U leaves A")
-  finder.play("15 T B D; 20 T leaves D; 200 vacant E")
-  expect finder.finish().lines() == ["E 0-10 start T?", "E 15-200 T? end"]
-}
-
-const patient = Limits { ..usual, max_silence: 2h, max_delay: 5m }
-
-// Each run, as in "A 10-20 reported, B 20-22 inferred".
-fn Reports.journeys(self) -> List<Text> {
-  @runs.map(run => {
-    run.visits
-      .map(it => "{it.section} {it.from.seconds() / 60}-{it.until.seconds() / 60} {it.evidence}")
-      .join(", ")
-  })
+  play(edit finder, "10 T enters A; 11 U enters B; 12 U B A; 13 U leaves A")
+  play(edit finder, "15 T B D; 20 T leaves D; 200 vacant E")
+  expect windows_of(finder.finish()) == ["E 0-10 start T?", "E 15-200 T? end"]
 }
 
 expect Finder(setup_of("AB", "A", Limits { ..usual, max_delay: -1us })) fails :invalid_limits
 
 test "a message that's within max_delay takes its place in time order" {
   var finder = Finder(setup_of("ABC", "B", patient))
-  finder.play("10 T enters A; 22 T B C; 20 T A B; 23 T leaves C; 100 vacant B")
+  play(edit finder, "10 T enters A; 22 T B C; 20 T A B; 23 T leaves C; 100 vacant B")
   reports = finder.finish()
-  expect reports.journeys() == ["A 10-20 reported, B 20-22 reported, C 22-23 reported"]
-  expect reports.lines() == ["B 0-20 start T", "B 22-100 T end"]
+  expect visits_of(reports) == ["A 10-20 reported, B 20-22 reported, C 22-23 reported"]
+  expect windows_of(reports) == ["B 0-20 start T", "B 22-100 T end"]
 }
 
 test "a message may be exactly max_delay late, and no more" {
   var finder = Finder(setup_of("ABC", "B", patient))
-  finder.play("30")
+  play(edit finder, "30")
   is_late = each(false, true)
-  if is_late { expect finder.play("24") fails :late(minute(30)) } else { finder.play("25") }
-  finder.play("40; 100 vacant B")
-  expect finder.finish().lines().join(", ")
+  if is_late {
+    expect play(edit finder, "24") fails :late(minute(30))
+  } else {
+    play(edit finder, "25")
+  }
+
+  play(edit finder, "40; 100 vacant B")
+  expect windows_of(finder.finish()).join(", ")
     == if is_late { "B 0-24 start outage, B 40-100 outage end" } else { "B 0-100 start end" }
 }
 
 test "a message within max_delay still has its own error, and none may be before the start" {
   var finder = Finder(setup_of("ABC", "B", patient))
-  finder.play("2; 0")
-  expect finder.play("-1") fails :late(minute(2))
-  expect finder.play("1 vacant Z") fails Refusal.unknown_section("Z")
+  play(edit finder, "2; 0")
+  expect play(edit finder, "-1") fails :late(minute(2))
+  expect play(edit finder, "1 vacant Z") fails Refusal.unknown_section("Z")
   expect finder.push(minute(1), event_of(["", "in", "A"])) fails :no_label
 }
 
 test "an outage lasts until the next message that's no earlier, whatever is dated in between" {
   var finder = Finder(setup_of("ABC", "B", patient))
-  finder.play("10")
-  if each(true, false) { finder.interrupt() } else { expect finder.play("10 vacant Z") fails _ }
-  finder.play("8; 20; 18; 100 vacant B")
-  expect finder.finish().lines() == ["B 0-10 start outage", "B 20-100 outage end"]
+  play(edit finder, "10")
+  if each(true, false) {
+    finder.interrupt()
+  } else {
+    expect play(edit finder, "10 vacant Z") fails _
+  }
+
+  play(edit finder, "8; 20; 18; 100 vacant B")
+  expect windows_of(finder.finish()) == ["B 0-10 start outage", "B 20-100 outage end"]
 }
 
 test "a window is collected once the feed is max_delay past the message that makes it final" {
   var finder = Finder(setup_of("AB", "B", patient))
-  expect finder.windows_after("60 T enters B; 61 T leaves B; 71; 75").is_empty()
-  expect finder.windows_after("76") == ["B 0-60 start T"]
+  expect windows_after(edit finder, "60 T enters B; 61 T leaves B; 71; 75").is_empty()
+  expect windows_after(edit finder, "76") == ["B 0-60 start T"]
 }
 
 test "a late message cuts a window that's collected while it's still in the inbox" {
-  (news, lines) =
+  (news, windows) =
     each(("50", "B 0-50 start outage"), ("80 U leaves B", "B 0-60 start T"), ("50 U leaves B", ""))
 
   var finder = Finder(setup_of("AB", "B", patient))
-  finder.play("30 vacant B; 60 T enters B; 61 T leaves B; 100; 110")
-  expect finder.play(news) fails :late(minute(110))
-  expect finder.collect().lines().join(", ") == lines
+  play(edit finder, "30 vacant B; 60 T enters B; 61 T leaves B; 100; 110")
+  expect play(edit finder, news) fails :late(minute(110))
+  expect windows_of(finder.collect()).join(", ") == windows
 }
 
 test "a refused message that overtook others by up to max_delay counts at its own time" {
   var finder = Finder(setup_of("AB", "B", Limits { ..patient, max_delay: 30m }))
-  finder.play("10")
+  play(edit finder, "10")
   expect finder.push(minute(35), event_of(["", "enters", "B"])) fails :no_label
-  finder.play("12; 25 vacant B; 36; 50; 100 vacant B")
-  expect finder.finish().lines() == ["B 0-10 start outage"]
+  play(edit finder, "12; 25 vacant B; 36; 50; 100 vacant B")
+  expect windows_of(finder.finish()) == ["B 0-10 start outage"]
 }
 
 test "a message that's sent twice changes nothing" {
@@ -555,26 +506,26 @@ test "a message that's sent twice changes nothing" {
   )
 
   var finder = Finder(setup_of("ABC", "A", Limits { ..patient, max_delay }))
-  finder.play("{script}; 13 T leaves C; 100 vacant A")
+  play(edit finder, "{script}; 13 T leaves C; 100 vacant A")
   reports = finder.finish()
-  expect reports.journeys() == ["A 10-11 reported, B 11-12 reported, C 12-13 reported"]
-  expect reports.lines() == ["A 0-10 start T", "A 11-100 T end"]
+  expect visits_of(reports) == ["A 10-11 reported, B 11-12 reported, C 12-13 reported"]
+  expect windows_of(reports) == ["A 0-10 start T", "A 11-100 T end"]
 }
 
 test "a repeat doesn't end an outage, and is late once it's over max_delay old" {
   var finder = Finder(setup_of("ABC", "B", patient))
-  finder.play("10")
+  play(edit finder, "10")
   finder.interrupt()
-  finder.play("10; 20; 25; 20; 26")
-  expect finder.play("20") fails :late(minute(26))
-  expect finder.windows_after("27; 30 vacant B; 41; 50") == ["B 0-10 start outage"]
+  play(edit finder, "10; 20; 25; 20; 26")
+  expect play(edit finder, "20") fails :late(minute(26))
+  expect windows_after(edit finder, "27; 30 vacant B; 41; 50") == ["B 0-10 start outage"]
 }
 
 test "a message that differs in any field, or was refused before, isn't a repeat" {
   var finder = Finder(setup_of("ABC", "B", patient))
-  finder.play("10 T enters A; 10 U enters A; 10 T enters B; 11 T enters A")
+  play(edit finder, "10 T enters A; 10 U enters A; 10 T enters B; 11 T enters A")
   for _ in 0..2 {
-    expect finder.play("11 vacant Z") fails Refusal.unknown_section("Z")
+    expect play(edit finder, "11 vacant Z") fails Refusal.unknown_section("Z")
   }
 
   expect finder.finish().runs.size == 4
@@ -582,33 +533,32 @@ test "a message that differs in any field, or was refused before, isn't a repeat
 
 test "one time far in the future doesn't end the record" {
   var finder = Finder(setup_of("ABC", "B", Limits { ..patient, max_delay: each(0m, 5m, 1h) }))
-  finder.play("10")
-  expect finder.play("525610") fails :future(minute(10))
-  finder.play("12; 25; 30 T enters B; 31 T leaves B; 100 vacant B")
+  play(edit finder, "10")
+  expect play(edit finder, "525610") fails :future(minute(10))
+  play(edit finder, "12; 25; 30 T enters B; 31 T leaves B; 100 vacant B")
   reports = finder.finish()
-  expect reports.journeys() == ["B 30-31 reported"]
-  expect reports.lines() == ["B 0-10 start outage", "B 25-30 outage T", "B 31-100 T end"]
+  expect visits_of(reports) == ["B 30-31 reported"]
+  expect windows_of(reports) == ["B 0-10 start outage", "B 25-30 outage T", "B 31-100 T end"]
 }
 
 test "a long outage ends at its second message" {
   var finder = Finder(setup_of("ABC", "B", patient))
-  expect finder.play("10; 3000") fails :future(minute(10))
-  finder.play("3001; 3060 vacant B")
-  expect finder.finish().lines() == ["B 0-10 start outage", "B 3001-3060 outage end"]
+  expect play(edit finder, "10; 3000") fails :future(minute(10))
+  play(edit finder, "3001; 3060 vacant B")
+  expect windows_of(finder.finish()) == ["B 0-10 start outage", "B 3001-3060 outage end"]
 }
 
 test "a time may be a day ahead, or max_silence if that's longer" {
-  (max_silence, last, lines) = each(
+  (max_silence, last, windows) = each(
     (2h, 1450, "B 0-10 start outage, B 1450-1510 outage end"),
     (48h, 2890, "B 0-2950 start end"),
   )
 
-  var finder = Finder(setup_of("ABC", "B", Limits { ..usual, max_silence }))
-  expect (copy finder).play("{last - 9}") fails :future(minute(0))
-  finder.play("10")
-  expect (copy finder).play("{last + 1}") fails :future(minute(10))
-  finder.play("{last}; {last + 1}; {last + 60} vacant B")
-  expect finder.finish().lines().join(", ") == lines
+  setup = setup_of("ABC", "B", Limits { ..usual, max_silence })
+  expect finished(setup, "{last - 9}") fails :future(minute(0))
+  expect finished(setup, "10; {last + 1}") fails :future(minute(10))
+  reports = finished(setup, "10; {last}; {last + 1}; {last + 60} vacant B")
+  expect windows_of(reports).join(", ") == windows
 }
 
 test "a time far ahead is accepted only straight after an earlier one that was refused as such" {
@@ -624,105 +574,53 @@ test "a time far ahead is accepted only straight after an earlier one that was r
   )
 
   var finder = Finder(setup_of("ABC", "B", patient))
-  expect finder.play("10; 3000") fails :future(minute(10))
-  finder.play(between) catch _ {}
+  expect play(edit finder, "10; 3000") fails :future(minute(10))
+  play(edit finder, between) catch _ {}
   finder.interrupt()  // That isn't a message.
-  if is_accepted { finder.play(next) } else { expect finder.play(next) fails :future(_) }
+  if is_accepted {
+    play(edit finder, next)
+  } else {
+    expect play(edit finder, next) fails :future(_)
+  }
 }
 
 test "the train of a message that's far ahead counts" {
   var finder = Finder(setup_of("ABC", "B", patient))
-  expect finder.play("10; 3000 T enters B") fails :future(minute(10))
-  finder.play("12; 25; 100 vacant B")
-  expect finder.finish().lines() == ["B 0-10 start outage"]
-}
-
-// The one site is B, and the nights are written as in "0..100 200..300".
-fn setup_with(nights: Str, job: Duration = 60m, lines: Str = "ABCD") -> Setup {
-  Setup {
-    ..setup_of(lines, ""),
-    sites: [Site { name: "B", sections: ["B"], job }],
-    nights: nights.words().map(night => {
-      [start, end] = night.split_text("..").filter_map(it => it.to_int()) else panic("not a night")
-      Night { start: minute(start), end: minute(end) }
-    }),
-  }
+  expect play(edit finder, "10; 3000 T enters B") fails :future(minute(10))
+  play(edit finder, "12; 25; 100 vacant B")
+  expect windows_of(finder.finish()) == ["B 0-10 start outage"]
 }
 
 test "nights have some length, are in order, and don't overlap or begin before the record" {
   nights = each("50..50", "60..50", "0..100 99..200", "200..300 0..100", "-1..100")
-  expect Finder(setup_with(nights, each(0m, 60m))) fails :invalid_nights
+  expect Finder(setup_with_nights(nights, each(0m, 60m))) fails :invalid_nights
 }
 
 test "a job is neither negative nor longer than any night" {
   (nights, job) = each(("0..100", 101m), ("0..100", -1m), ("", -1us), ("0..200 200..300", 101m))
-  expect Finder(setup_with(nights, job)) fails :invalid_job("B")
+  expect Finder(setup_with_nights(nights, job)) fails :invalid_job("B")
 }
 
 test "nights may touch, a job may fill one, and there needn't be any" {
-  _ = Finder(setup_with(each("0..100 100..200", ""), 100m))
-}
-
-// Like `play`, but "T 20..30" is a stay in B, and "down" is an interruption. A message that begins
-// with "late" has to be refused as that, and one may have "untimed" in place of its time.
-fn Finder.play_nights(edit self, script: Str) {
-  for line in script.split(';') {
-    match line.words().list() {
-      ["down"] => @interrupt()
-      ["late", ..] => expect @play(line.trim().trim_prefix("late")) fails :late(_)
-      ["untimed", ..] => @push_untimed(event_of(line.words().list()[1..]))
-      [label, times] if times.cut_text("..") is (from, some(until)) =>
-        @play("{from} {label} enters B; {until} {label} leaves B")
-      else => @play(line)
-    }
-  }
-}
-
-fn finished(setup: Setup, script: Str) -> Reports {
-  var finder = Finder(setup)
-  finder.play_nights(script)
-  finder.finish()
-}
-
-// Each verdict, as in "fits 30-100 T U", with its longest stretch.
-fn Reports.judgments(self) -> List<Text> {
-  @verdicts.map(verdict => {
-    longest = verdict.longest else return "{verdict.outcome}"
-    times = "{longest.from.seconds() / 60}-{longest.until.seconds() / 60}"
-    "{verdict.outcome} {times} {describe(longest.opened_by)} {describe(longest.closed_by)}"
-  })
-}
-
-// Each best slot, as in "30+10, clear 0 200, spoiled 400 U V, unknown". A night is named by its
-// start.
-fn summaries(slots: [BestSlot]) -> List<Text> {
-  slots.map(slot => {
-    clear = slot.clear.map(night => " {night.start.seconds() / 60}").join("")
-    unknown = slot.unknown.map(night => " {night.start.seconds() / 60}").join("")
-    spoiled = slot.spoiled
-      .map(it => " {it.night.start.seconds() / 60} {it.trains.map(train => train.label).join(" ")}")
-      .join("")
-    times = "{slot.offset.seconds() / 60}+{slot.spare.seconds() / 60}"
-    "{times}, clear{clear}, spoiled{spoiled}, unknown{unknown}"
-  })
+  _ = Finder(setup_with_nights(each("0..100 100..200", ""), 100m))
 }
 
 const three_nights = "0..100 200..300 400..500"
 
 test "a night fits, is blocked, or is unknown if the feed lost it" {
-  setup = setup_with(three_nights)
+  setup = setup_with_nights(three_nights)
   reports = finished(setup, "T 20..30; U 245..255; 440; down; 460; 600 vacant B")
-  expect reports.judgments()
+  expect verdicts_of(reports)
     == ["fits 30-100 T U", "blocked 200-245 T U", "unknown 400-440 U outage"]
   expect reports.verdicts.map(it => it.night) == setup.nights
-  expect summaries(reports.best_slots) == ["30+10, clear 0, spoiled 200 U, unknown 400"]
+  expect slots_of(reports.best_slots) == ["30+10, clear 0, spoiled 200 U, unknown 400"]
 }
 
 test "every night may fit though no slot is clear on all of them" {
   script = "T 10..20; U 225..230; V 280..285; W 450..451; X 460..461; 600 vacant B"
-  reports = finished(setup_with(three_nights, 40m), script)
-  expect reports.judgments() == ["fits 20-100 T U", "fits 230-280 U V", "fits 400-450 V W"]
-  expect summaries(reports.best_slots) == ["30+10, clear 0 200, spoiled 400 W X, unknown"]
+  reports = finished(setup_with_nights(three_nights, 40m), script)
+  expect verdicts_of(reports) == ["fits 20-100 T U", "fits 230-280 U V", "fits 400-450 V W"]
+  expect slots_of(reports.best_slots) == ["30+10, clear 0 200, spoiled 400 W X, unknown"]
 }
 
 test "a slot may touch a train, but not have one inside it for even a moment" {
@@ -732,12 +630,12 @@ test "a slot may touch a train, but not have one inside it for even a moment" {
     ("50..50", "blocked 0-50 start T", ""),
   )
 
-  reports = finished(setup_with("0..100"), "T {stay}; 200 vacant B")
-  expect reports.judgments() == [verdict] and summaries(reports.best_slots).join("") == best
+  reports = finished(setup_with_nights("0..100"), "T {stay}; 200 vacant B")
+  expect verdicts_of(reports) == [verdict] and slots_of(reports.best_slots).join("") == best
 }
 
 test "only a train that was surely there blocks a night" {
-  (lines, script, verdict) = each(
+  (layout, script, verdict) = each(
     ("ABCD", "45 T enters A; 55 T leaves C", "unknown 0-45 start T?"),
     ("ABCD", "45 T enters A; 50 T B C; 55 T leaves C", "blocked 50-100 T end"),
     ("ABCD", "10 T enters B; down; 90 T leaves B", "blocked 0-10 start T"),
@@ -746,44 +644,44 @@ test "only a train that was surely there blocks a night" {
     ("ABCD", "10 T enters B", "unknown 0-10 start T"),
   )
 
-  reports = finished(setup_with("0..100", 60m, lines), "{script}; 200 vacant B")
-  expect reports.judgments() == [verdict] and reports.best_slots.is_empty()
+  reports = finished(setup_with_nights("0..100", 60m, layout), "{script}; 200 vacant B")
+  expect verdicts_of(reports) == [verdict] and reports.best_slots.is_empty()
 }
 
 test "a refused message's train doesn't block a night" {
-  var finder = Finder(setup_with("0..100"))
-  expect finder.play("51; 50 T enters B") fails :late(minute(51))
-  finder.play("200 vacant B")
+  var finder = Finder(setup_with_nights("0..100"))
+  expect play(edit finder, "51; 50 T enters B") fails :late(minute(51))
+  play(edit finder, "200 vacant B")
   reports = finder.finish()
-  expect reports.judgments() == ["unknown 0-50 start outage"] and reports.best_slots.is_empty()
+  expect verdicts_of(reports) == ["unknown 0-50 start outage"] and reports.best_slots.is_empty()
 }
 
 test "a verdict waits for the window that's open, and then nothing changes it" {
-  var finder = Finder(setup_with("0..100"))
-  finder.play_nights("T 10..20; 150 vacant B; 200")
+  var finder = Finder(setup_with_nights("0..100"))
+  play(edit finder, "T 10..20; 150 vacant B; 200")
   first = finder.collect()
-  expect first.lines() == ["B 0-10 start T"] and first.verdicts.is_empty()
+  expect windows_of(first) == ["B 0-10 start T"] and first.verdicts.is_empty()
   expect finder.best_slots().is_empty()
-  finder.play_nights("U 210..211; 230")
+  play(edit finder, "U 210..211; 230")
   second = finder.collect()
-  expect second.lines() == ["B 20-210 T U"] and second.judgments() == ["fits 20-100 T U"]
+  expect windows_of(second) == ["B 20-210 T U"] and verdicts_of(second) == ["fits 20-100 T U"]
   best = finder.best_slots()
-  expect summaries(best) == ["20+20, clear 0, spoiled, unknown"] and second.best_slots.is_empty()
-  expect finder.play("50") fails :late(minute(230))
-  finder.play("240")
+  expect slots_of(best) == ["20+20, clear 0, spoiled, unknown"] and second.best_slots.is_empty()
+  expect play(edit finder, "50") fails :late(minute(230))
+  play(edit finder, "240")
   last = finder.finish()
   expect last.verdicts.is_empty() and last.best_slots == best
 }
 
 test "a late message counts for a night that has had no verdict" {
-  var finder = Finder(setup_with("0..100"))
-  finder.play_nights("T 10..20; 150 vacant B; 200")
+  var finder = Finder(setup_with_nights("0..100"))
+  play(edit finder, "T 10..20; 150 vacant B; 200")
   expect finder.collect().verdicts.is_empty()
-  expect finder.play("50") fails :late(minute(200))
-  finder.play_nights("U 210..211; 230")
+  expect play(edit finder, "50") fails :late(minute(200))
+  play(edit finder, "U 210..211; 230")
   second = finder.collect()
-  expect second.lines() == ["B 20-50 T outage"]
-  expect second.judgments() == ["unknown 20-50 T outage"] and finder.best_slots().is_empty()
+  expect windows_of(second) == ["B 20-50 T outage"]
+  expect verdicts_of(second) == ["unknown 20-50 T outage"] and finder.best_slots().is_empty()
 }
 
 test "a verdict waits for a window that's held back, and for a train that stands in the site" {
@@ -792,31 +690,31 @@ test "a verdict waits for a window that's held back, and for a train that stands
     ("0 T enters B; 150", "160 T leaves B; 171", "blocked"),
   )
 
-  var finder = Finder(setup_with("0..100"))
-  finder.play_nights(before)
+  var finder = Finder(setup_with_nights("0..100"))
+  play(edit finder, before)
   expect finder.collect().verdicts.is_empty()
-  finder.play_nights(after)
-  expect finder.collect().judgments() == [verdict]
+  play(edit finder, after)
+  expect verdicts_of(finder.collect()) == [verdict]
 }
 
 test "finishing judges each night that began before the record ended" {
   nights = "0..70 100..200 300..400 500..600 700..800"
-  reports = finished(setup_with(nights), "T 110..130; U 310..330; 550 vacant B")
-  expect reports.judgments()
+  reports = finished(setup_with_nights(nights), "T 110..130; U 310..330; 550 vacant B")
+  expect verdicts_of(reports)
     == ["fits 0-70 start T", "fits 130-200 T U", "fits 330-400 U end", "unknown 500-550 U end"]
-  expect summaries(reports.best_slots) == ["30+10, clear 100 300, spoiled, unknown 0 500"]
-  expect finished(setup_with("0..100 100..200"), "100 vacant B").verdicts.size == 1
+  expect slots_of(reports.best_slots) == ["30+10, clear 100 300, spoiled, unknown 0 500"]
+  expect finished(setup_with_nights("0..100 100..200"), "100 vacant B").verdicts.size == 1
 }
 
 test "one window or stay counts on every night that it overlaps" {
-  setup = setup_with("0..100 100..200", 100m)
-  expect finished(setup, "200 vacant B").judgments()
+  setup = setup_with_nights("0..100 100..200", 100m)
+  expect verdicts_of(finished(setup, "200 vacant B"))
     == ["fits 0-100 start end", "fits 100-200 start end"]
   expect finished(setup, "T 99..101; 200 vacant B").verdicts.all(it => it.outcome == :blocked)
 }
 
 test "verdicts come by site and then by night, and a site with no job gets none" {
-  var setup = setup_with("0..100 100..200")
+  var setup = setup_with_nights("0..100 100..200")
   setup.sites.insert(0, Site { name: "DC", sections: ["D", "C"], job: 100m })
   setup.sites.push(Site { name: "A", sections: ["A"] })
   reports = finished(setup, "150 T enters C; 151 T leaves C; 200 vacant B; 200 vacant D")
@@ -826,23 +724,23 @@ test "verdicts come by site and then by night, and a site with no job gets none"
 }
 
 test "the best slot leaves out a night that has windows but no verdict yet" {
-  var finder = Finder(setup_with("0..100 100..200"))
-  finder.play_nights("T 30..31; U 170..171; 190")
-  expect finder.collect().lines() == ["B 0-30 start T", "B 31-170 T U"]
-  expect summaries(finder.best_slots()) == ["31+9, clear 0, spoiled, unknown"]
+  var finder = Finder(setup_with_nights("0..100 100..200"))
+  play(edit finder, "T 30..31; U 170..171; 190")
+  expect windows_of(finder.collect()) == ["B 0-30 start T", "B 31-170 T U"]
+  expect slots_of(finder.best_slots()) == ["31+9, clear 0, spoiled, unknown"]
 }
 
 test "a slot that overruns a short night is unknown on it, even if a train was there" {
-  reports = finished(setup_with("0..70 100..200"), "T 35..36; U 110..130; 300 vacant B")
-  expect summaries(reports.best_slots) == ["30+10, clear 100, spoiled, unknown 0"]
+  reports = finished(setup_with_nights("0..70 100..200"), "T 35..36; U 110..130; 300 vacant B")
+  expect slots_of(reports.best_slots) == ["30+10, clear 100, spoiled, unknown 0"]
 }
 
 test "a spoiled night names each train once, in order of run, by a label that it had in the slot" {
-  var finder = Finder(setup_with("0..100 100..200"))
-  finder.play_nights("S 0..20; 101 T enters A; 110 U enters B; 120 U in B becomes V; 125 V in B")
-  finder.play_nights("130 V leaves B; 140 T A B; 150 T in B becomes W; 160 W leaves B; X 180..181")
+  var finder = Finder(setup_with_nights("0..100 100..200"))
+  play(edit finder, "S 0..20; 101 T enters A; 110 U enters B; 120 U in B becomes V; 125 V in B")
+  play(edit finder, "130 V leaves B; 140 T A B; 150 T in B becomes W; 160 W leaves B; X 180..181")
   reports = finder.finish()
-  expect summaries(reports.best_slots) == ["20+20, clear 0, spoiled 100 T V, unknown"]
+  expect slots_of(reports.best_slots) == ["20+20, clear 0, spoiled 100 T V, unknown"]
   expect reports.best_slots[0].spoiled[0].trains.map(train => train.run) == [2, 3]
 }
 
@@ -863,28 +761,28 @@ test "a stay isn't sure if a refused message shows that it was broken, whenever 
   )
 
   // It's refused for having no label if it's in order, and otherwise for being late.
-  var finder = Finder(setup_with("0..100", 60m, "ABCD BA"))
-  finder.play("10 T enters B")
+  var finder = Finder(setup_with_nights("0..100", 60m, "ABCD BA"))
+  play(edit finder, "10 T enters B")
   words = news.words().list()
   if each(true, false) and words[1] != "vacant" {
     at = minute(words[0].to_int() else panic("not a time"))
     expect finder.push(at, event_of([""] + words[2..])) fails _
-    finder.play("90")
+    play(edit finder, "90")
     expect finder.collect().verdicts.is_empty()
-    finder.play("90 T leaves B")
+    play(edit finder, "90 T leaves B")
   } else {
-    finder.play("90 T leaves B; 95")
-    expect finder.play(news) fails :late(_)
+    play(edit finder, "90 T leaves B; 95")
+    expect play(edit finder, news) fails :late(_)
   }
 
-  finder.play("200 vacant B")
-  expect finder.finish().verdicts.map(it => it.outcome) == [outcome]
+  play(edit finder, "200 vacant B")
+  expect outcomes_of(finder.finish()) == [outcome]
 }
 
 test "a message with no believable time breaks the stay that's under way, but not its reports" {
   (job, outcome) = each((60m, Outcome.unknown), (100m, Outcome.blocked))
-  var finder = Finder(setup_with("0..100", job, "ABA"))
-  finder.play("10 T enters B")
+  var finder = Finder(setup_with_nights("0..100", job, "ABA"))
+  play(edit finder, "10 T enters B")
   step = event_of(["T", "A", "B"])
   if each(true, false) {
     finder.push_untimed(step)
@@ -892,12 +790,8 @@ test "a message with no believable time breaks the stay that's under way, but no
     expect finder.push(minute(9000), step) fails _
   }
 
-  finder.play("90 T leaves B; 200 vacant B")
-  expect finder.finish().verdicts.map(it => it.outcome) == [outcome]
-}
-
-fn setup_with_reminders(lines: Str = "ABCD") -> Setup {
-  Setup { ..setup_with("0..100", 60m, lines), reminders: ["BLOK", "T3"] }
+  play(edit finder, "90 T leaves B; 200 vacant B")
+  expect outcomes_of(finder.finish()) == [outcome]
 }
 
 test "a reminder's label can't be empty, but may be listed twice" {
@@ -905,39 +799,34 @@ test "a reminder's label can't be empty, but may be listed twice" {
   _ = Finder(Setup { ..setup_with_reminders(), reminders: ["BLOK", "BLOK"] })
 }
 
-// Each run, as in "1 T BLOK entered left".
-fn Reports.trains(self) -> List<Text> {
-  @runs.map(run => "{run.id} {run.labels.join(" ")} {run.origin} {run.ending}")
-}
-
 test "a reminder has no run, and neither keeps a site busy nor spoils a slot" {
   reminders: List<Text> = each(["BLOK", "T3"], ["BLOK", "BLOK"])
   reports = finished(Setup { ..setup_with_reminders(), reminders }, "BLOK 10..90; 200 vacant B")
-  expect reports.runs.is_empty() and reports.lines() == ["B 0-200 start end"]
-  expect reports.judgments() == ["fits 0-100 start end"]
-  expect summaries(reports.best_slots) == ["0+40, clear 0, spoiled, unknown"]
+  expect reports.runs.is_empty() and windows_of(reports) == ["B 0-200 start end"]
+  expect verdicts_of(reports) == ["fits 0-100 start end"]
+  expect slots_of(reports.best_slots) == ["0+40, clear 0, spoiled, unknown"]
 }
 
 test "with no reminder labels, a reminder is taken for a train" {
-  reports = finished(setup_with("0..100"), "BLOK 10..90; 200 vacant B")
-  expect reports.trains() == ["1 BLOK entered left"]
-  expect reports.lines() == ["B 0-10 start BLOK", "B 90-200 BLOK end"]
-  expect reports.judgments() == ["blocked 0-10 start BLOK"]
+  reports = finished(setup_with_nights("0..100"), "BLOK 10..90; 200 vacant B")
+  expect runs_of(reports) == ["1 BLOK entered left"]
+  expect windows_of(reports) == ["B 0-10 start BLOK", "B 90-200 BLOK end"]
+  expect verdicts_of(reports) == ["blocked 0-10 start BLOK"]
 }
 
 test "a reminder uses up no run number, and holds back no window or verdict" {
   var finder = Finder(setup_with_reminders())
-  finder.play_nights("5 BLOK enters A; T 20..30; 40 T3 in B; 50 T3 B D; U 150..151; 170")
+  play(edit finder, "5 BLOK enters A; T 20..30; 40 T3 in B; 50 T3 B D; U 150..151; 170")
   first = finder.collect()
-  expect first.trains() == ["1 T entered left", "2 U entered left"]
-  expect first.lines() == ["B 0-20 start T", "B 30-150 T U"]
-  expect first.judgments() == ["fits 30-100 T U"]
+  expect runs_of(first) == ["1 T entered left", "2 U entered left"]
+  expect windows_of(first) == ["B 0-20 start T", "B 30-150 T U"]
+  expect verdicts_of(first) == ["fits 30-100 T U"]
   last = finder.finish()
-  expect last.runs.is_empty() and summaries(last.best_slots) == ["30+10, clear 0, spoiled, unknown"]
+  expect last.runs.is_empty() and slots_of(last.best_slots) == ["30+10, clear 0, spoiled, unknown"]
 }
 
 test "a message about a reminder shows that the feed is up" {
-  (news, lines, verdict) = each(
+  (news, windows, verdict) = each(
     ("45 BLOK in B;", "B 0-95 start end", Outcome.fits),
     ("45 BLOK in B becomes T3;", "B 0-95 start end", :fits),
     ("", "B 0-20 start outage, B 70-95 outage end", :unknown),
@@ -945,44 +834,44 @@ test "a message about a reminder shows that the feed is up" {
 
   setup = Setup { ..setup_with_reminders(), limits: Limits { ..usual, max_silence: 30m } }
   reports = finished(setup, "20 BLOK enters B; {news} 70 BLOK leaves B; 95 vacant B")
-  expect reports.runs.is_empty() and reports.lines().join(", ") == lines
-  expect reports.verdicts.map(it => it.outcome) == [verdict]
+  expect reports.runs.is_empty() and windows_of(reports).join(", ") == windows
+  expect outcomes_of(reports) == [verdict]
 }
 
 test "it ends an outage too, unless it's a repeat" {
-  (news, lines) = each(
+  (news, windows) = each(
     ("10 BLOK in B", "B 0-10 start outage, B 20-200 outage end"),
     ("10 T3 in B", "B 0-10 start outage, B 10-200 outage end"),
     ("15 BLOK in B", "B 0-10 start outage, B 15-200 outage end"),
   )
 
   reports = finished(setup_with_reminders(), "10; 10 BLOK in B; down; {news}; 20; 200 vacant B")
-  expect reports.lines().join(", ") == lines
+  expect windows_of(reports).join(", ") == windows
 }
 
 test "a reminder doesn't show that a section is empty, or that its train has gone" {
   news = each("BLOK enters B", "BLOK in B", "BLOK A B", "BLOK B C", "BLOK leaves B")
   expect finished(setup_with_reminders(), "50 {news}; 200").windows.is_empty()
   reports = finished(setup_with_reminders(), "10 T enters B; 50 {news}; 70; 90 T leaves B")
-  expect reports.trains() == ["1 T entered left"]
-  expect reports.judgments() == ["blocked 0-10 start T"]
+  expect runs_of(reports) == ["1 T entered left"]
+  expect verdicts_of(reports) == ["blocked 0-10 start T"]
 }
 
 test "a reminder's label has to match exactly" {
   reports = finished(setup_with_reminders(), "blok 10..20; BLOK1 30..40; 200 vacant B")
-  expect reports.trains() == ["1 blok entered left", "2 BLOK1 entered left"]
-  expect reports.lines() == ["B 0-10 start blok", "B 20-30 blok BLOK1", "B 40-200 BLOK1 end"]
+  expect runs_of(reports) == ["1 blok entered left", "2 BLOK1 entered left"]
+  expect windows_of(reports) == ["B 0-10 start blok", "B 20-30 blok BLOK1", "B 40-200 BLOK1 end"]
 }
 
 test "a train whose label takes a reminder's place is seen there, and may have come earlier" {
-  (before, train, lines) = each(
+  (before, train, windows) = each(
     ("20 vacant B; 40", "1 T found left", "B 0-20 start T?, B 60-200 T end"),
     ("40 T enters A", "1 T entered left", "B 0-40 start T?, B 60-200 T end"),
   )
 
   script = "10 BLOK enters B; {before}; 50 BLOK in B becomes T; 60 T leaves B; 200 vacant B"
   reports = finished(setup_with_reminders(), script)
-  expect reports.trains() == [train] and reports.lines().join(", ") == lines
+  expect runs_of(reports) == [train] and windows_of(reports).join(", ") == windows
 }
 
 test "a train that's given a reminder's label stays one run, and keeps its site busy" {
@@ -998,16 +887,16 @@ test "a train that's given a reminder's label stays one run, and keeps its site 
   end = if train.ends_with("lost") { 5000 } else { 200 }
   script = "10 T enters B; 20 T in B becomes BLOK; {rest}; {end} vacant B"
   reports = finished(setup_with_reminders(), script)
-  expect reports.trains() == [train] and reports.lines() == ["B 0-10 start T", window]
-  expect reports.judgments() == ["unknown 0-10 start T"]
+  expect runs_of(reports) == [train] and windows_of(reports) == ["B 0-10 start T", window]
+  expect verdicts_of(reports) == ["unknown 0-10 start T"]
 }
 
 test "reminders with that label in other sections neither move the train nor become trains" {
   news = each("BLOK enters C", "BLOK in C", "BLOK C D", "BLOK B A", "BLOK leaves D", "BLOK A C")
   script = "10 T enters B; 20 T in B becomes BLOK; 30 {news}; 90 BLOK leaves B; 200 vacant B"
   reports = finished(setup_with_reminders(), script)
-  expect reports.journeys() == ["B 10-90 reported"]
-  expect reports.lines() == ["B 0-10 start T", "B 90-200 BLOK end"]
+  expect visits_of(reports) == ["B 10-90 reported"]
+  expect windows_of(reports) == ["B 0-10 start T", "B 90-200 BLOK end"]
 }
 
 test "a step over several sections starts no run if two trains there bear its label" {
@@ -1018,62 +907,62 @@ test "a step over several sections starts no run if two trains there bear its la
 test "a train under a reminder's label doesn't rule out a hidden one" {
   script = "10 T enters A; 11 T in A becomes BLOK; 50 BLOK A B; 51 BLOK leaves B; 100"
   var finder = Finder(setup_with_reminders())
-  expect finder.windows_after(script).is_empty()
-  expect finder.windows_after("101 vacant B; 112") == ["B 0-50 start BLOK"]
+  expect windows_after(edit finder, script).is_empty()
+  expect windows_after(edit finder, "101 vacant B; 112") == ["B 0-50 start BLOK"]
 }
 
 test "a refused message about a reminder is an outage, with no train to allow for" {
   news = each("enters B", "in B", "A B", "leaves B", "leaves C", "in B becomes T3")
   var late = Finder(setup_with_reminders()), unknown = copy late, untimed = copy late
-  expect late.play("50; 40 BLOK {news}") fails :late(minute(50))
-  expect unknown.play("40; 50 BLOK A X") fails Refusal.unknown_section("X")
-  untimed.play("40")
+  expect play(edit late, "50; 40 BLOK {news}") fails :late(minute(50))
+  expect play(edit unknown, "40; 50 BLOK A X") fails Refusal.unknown_section("X")
+  play(edit untimed, "40")
   untimed.push_untimed(event_of("BLOK {news}".words().list()))
 
   var finder = each(late, unknown, untimed)
-  finder.play("60; 200 vacant B")
+  play(edit finder, "60; 200 vacant B")
   reports = finder.finish()
   expect reports.runs.is_empty()
-  expect reports.lines() == ["B 0-40 start outage", "B 60-200 outage end"]
+  expect windows_of(reports) == ["B 0-40 start outage", "B 60-200 outage end"]
 }
 
 test "a reminder's message may be too far ahead, like any other" {
   var finder = Finder(setup_with_reminders())
-  expect finder.play("40; 9000 BLOK enters B") fails :future(minute(40))
-  finder.play("41; 60; 200 vacant B")
-  expect finder.finish().lines() == ["B 0-40 start outage", "B 60-200 outage end"]
+  expect play(edit finder, "40; 9000 BLOK enters B") fails :future(minute(40))
+  play(edit finder, "41; 60; 200 vacant B")
+  expect windows_of(finder.finish()) == ["B 0-40 start outage", "B 60-200 outage end"]
 }
 
 test "with no reminder labels, a refused reminder is a train to allow for" {
-  var finder = Finder(setup_with("0..100"))
-  expect finder.play("50; 40 BLOK enters B") fails :late(minute(50))
-  finder.play("60; 200 vacant B")
-  expect finder.finish().lines() == ["B 0-40 start outage"]
+  var finder = Finder(setup_with_nights("0..100"))
+  expect play(edit finder, "50; 40 BLOK enters B") fails :late(minute(50))
+  play(edit finder, "60; 200 vacant B")
+  expect windows_of(finder.finish()) == ["B 0-40 start outage"]
 }
 
 test "a refused relabeling has a train to allow for unless both its labels are listed" {
   (label, new_label) = each(("BLOK", "T"), ("BLOK", ""), ("T", "BLOK"), ("", "BLOK"))
   var finder = Finder(setup_with_reminders())
-  finder.play("20 vacant B; 50")
+  play(edit finder, "20 vacant B; 50")
   expect finder.push(minute(40), event_of([label, "in", "B", "becomes", new_label])) fails _
-  finder.play("60; 200 vacant B")
-  expect finder.finish().lines() == ["B 0-20 start outage"]
+  play(edit finder, "60; 200 vacant B")
+  expect windows_of(finder.finish()) == ["B 0-20 start outage"]
 }
 
 test "a late reminder that's still in the inbox cuts a window only by its outage" {
   var finder = Finder(Setup { ..setup_with_reminders(), limits: patient })
-  finder.play("60 T enters B; 61 T leaves B; 100; 110")
-  expect finder.play("50 BLOK leaves B") fails :late(minute(110))
-  expect finder.collect().lines() == ["B 0-50 start outage"]
+  play(edit finder, "60 T enters B; 61 T leaves B; 100; 110")
+  expect play(edit finder, "50 BLOK leaves B") fails :late(minute(110))
+  expect windows_of(finder.collect()) == ["B 0-50 start outage"]
 }
 
 test "a refused message about a reminder doesn't break a train's stay" {
   var finder = Finder(setup_with_reminders())
-  finder.play("10 T enters B; 90 T leaves B")
+  play(edit finder, "10 T enters B; 90 T leaves B")
   news = each("enters B", "leaves B", "A B", "B C")
-  expect finder.play("50 BLOK {news}") fails :late(minute(90))
-  finder.play("200 vacant B")
-  expect finder.finish().verdicts.map(it => it.outcome) == [:blocked]
+  expect play(edit finder, "50 BLOK {news}") fails :late(minute(90))
+  play(edit finder, "200 vacant B")
+  expect outcomes_of(finder.finish()) == [:blocked]
 }
 
 test "a train that bears a reminder's label isn't lost early, whatever reminders are shown" {
@@ -1090,10 +979,10 @@ test "a train that bears a reminder's label isn't lost early, whatever reminders
 
   (first, second) = each(("; 25 vacant A", ""), ("", "31 vacant A; "))
   var finder = Finder(setup_with_reminders("SABC"))
-  finder.play("10 T enters A; 11 T in A becomes BLOK; 20{first}")
-  finder.play(news) catch :late(_) {}
-  finder.play("{second}42; 200 vacant B")
-  expect finder.finish().lines() == ["B 0-11 start BLOK?"]
+  play(edit finder, "10 T enters A; 11 T in A becomes BLOK; 20{first}")
+  play(edit finder, news) catch :late(_) {}
+  play(edit finder, "{second}42; 200 vacant B")
+  expect windows_of(finder.finish()) == ["B 0-11 start BLOK?"]
 }
 
 test "it's still lost once it has stood too long since the last report that was followed" {
@@ -1104,43 +993,43 @@ test "it's still lost once it has stood too long since the last report that was 
 
   setup = Setup { ..setup_with_reminders(), limits: Limits { ..usual, max_stand: 2h } }
   script = "10 T enters A; 11 T in A becomes BLOK; 30 BLOK in B; {rest}; 200 vacant B"
-  expect finished(setup, script).lines().last() == window
+  expect windows_of(finished(setup, script)).last() == window
 }
 
 test "it may have been where a reminder was shown, if it could have come back" {
-  (map, lines) =
+  (layout, windows) =
     each(("AB", "B 0-200 start end"), ("ABA", "B 0-11 start BLOK?, B 50-200 BLOK? end"))
   script = "10 T enters A; 11 T in A becomes BLOK; 30 BLOK in B; 50 BLOK leaves A; 200 vacant B"
-  expect finished(setup_with_reminders(map), script).lines().join(", ") == lines
+  expect windows_of(finished(setup_with_reminders(layout), script)).join(", ") == windows
 }
 
 test "a reminder that's put up behind it isn't taken for it, once it's known to have gone" {
   var finder = Finder(setup_with_reminders())
-  finder.play("10 T enters A; 11 T in A becomes BLOK; 20")
-  finder.play(each("19 BLOK A B", "21 BLOK in B; 22 vacant A")) catch :late(_) {}
-  finder.play("{each("30 BLOK enters A", "30")}; 40 BLOK leaves A; 200 vacant B")
+  play(edit finder, "10 T enters A; 11 T in A becomes BLOK; 20")
+  play(edit finder, each("19 BLOK A B", "21 BLOK in B; 22 vacant A")) catch :late(_) {}
+  play(edit finder, "{each("30 BLOK enters A", "30")}; 40 BLOK leaves A; 200 vacant B")
   reports = finder.finish()
-  expect reports.trains() == ["1 T BLOK entered unfinished"]
-  expect reports.lines() == ["B 0-11 start BLOK?"]
+  expect runs_of(reports) == ["1 T BLOK entered unfinished"]
+  expect windows_of(reports) == ["B 0-11 start BLOK?"]
 }
 
 test "the train of a message that's dated before the start counts from the start" {
   news = "{each(-1, -500, -100_000)} T {each("A B", "enters B", "in B")}"
   script = "late {news}; 1; 12; 150 vacant B; 170; 199 T leaves C; 200 vacant B"
   reports = finished(setup_with_reminders(), script)
-  expect reports.lines() == ["B 199-200 T? end"] and reports.judgments() == ["unknown"]
+  expect windows_of(reports) == ["B 199-200 T? end"] and verdicts_of(reports) == ["unknown"]
 }
 
 test "a reminder that's dated before the start leaves no train to allow for" {
   reports = finished(setup_with_reminders(), "late -1 BLOK enters B; 1; 12; 200 vacant B")
-  expect reports.lines() == ["B 1-200 outage end"]
-  expect reports.judgments() == ["fits 1-100 outage end"]
+  expect windows_of(reports) == ["B 1-200 outage end"]
+  expect verdicts_of(reports) == ["fits 1-100 outage end"]
 }
 
 const relabeled = "10 T enters A; 11 T in A becomes BLOK"
 
 test "a train that bears a reminder's label and misses a step is lost only by standing too long" {
-  (rest, train, lines) = each(
+  (rest, train, windows) = each(
     ("150 BLOK B C; 200", "1 T BLOK entered unfinished", "B 0-11 start BLOK?"),
     (
       "1400; 2800; 4200; 4345; 5000",
@@ -1150,8 +1039,8 @@ test "a train that bears a reminder's label and misses a step is lost only by st
   )
 
   reports = finished(setup_with_reminders(), "{relabeled}; 20 vacant A; 31; {rest} vacant B")
-  expect reports.trains() == [train] and reports.lines().join(", ") == lines
-  expect reports.judgments() == ["unknown 0-11 start BLOK?"]
+  expect runs_of(reports) == [train] and windows_of(reports).join(", ") == windows
+  expect verdicts_of(reports) == ["unknown 0-11 start BLOK?"]
 }
 
 test "a reminder that's put up and taken down where it was last reported doesn't end its run" {
@@ -1168,8 +1057,8 @@ test "a reminder that's put up and taken down where it was last reported doesn't
   )
 
   reports = finished(setup_with_reminders(), "{script}; 200 vacant B")
-  expect reports.trains() == ["1 T BLOK entered unfinished"]
-  expect reports.lines() == ["B {window}"] and reports.judgments() == ["unknown {window}"]
+  expect runs_of(reports) == ["1 T BLOK entered unfinished"]
+  expect windows_of(reports) == ["B {window}"] and verdicts_of(reports) == ["unknown {window}"]
 }
 
 // Each of these says that A is vacant or holds another train, or puts a BLOK there.
@@ -1192,8 +1081,7 @@ fn any_news_of_a() -> Str {
 test "no message is taken for its own once its section may hold something else" {
   news = "{each("20", "untimed", "21; late 20")} {any_news_of_a()}"
   script = "{each("", "5 U enters A; ")}{relabeled}; {news}; 22 BLOK leaves A; 200 vacant B"
-  expect finished(setup_with_reminders("SABC"), script)
-    .trains()
+  expect runs_of(finished(setup_with_reminders("SABC"), script))
     .any(train => train.ends_with("T BLOK entered unfinished"))
 }
 
@@ -1211,40 +1099,34 @@ test "it's still followed after news of other labels, other sections or earlier 
   )
 
   script = "{relabeled}; {news}; 22 BLOK leaves A; 200 vacant B"
-  expect finished(setup_with_reminders("SABC"), script).trains().has("1 T BLOK entered left")
+  expect runs_of(finished(setup_with_reminders("SABC"), script)).has("1 T BLOK entered left")
 }
 
 test "a train whose messages all arrive is still followed under a reminder's label" {
   script = "10 T enters A; 15 T in A becomes BLOK; 20 BLOK A B; 25 vacant A; 90 BLOK B C"
   reports = finished(setup_with_reminders(), "{script}; 95 BLOK leaves C; 200 vacant B")
-  expect reports.trains() == ["1 T BLOK entered left"]
-  expect reports.lines() == ["B 0-20 start BLOK", "B 90-200 BLOK end"]
+  expect runs_of(reports) == ["1 T BLOK entered left"]
+  expect windows_of(reports) == ["B 0-20 start BLOK", "B 90-200 BLOK end"]
 }
 
 test "the train of a refused relabeling to a reminder's label is lost only by standing too long" {
   news = "{each("16; late 15", "15; untimed")} T in {each("A", "X")} becomes BLOK"
-  (rest, lines) = each(
+  (rest, windows) = each(
     ("90 BLOK leaves B; 200", "B 0-10 start T?"),
     ("1400; 2800; 4200; 4345; 4346; 5000", "B 0-10 start T?, B 4346-5000 outage end"),
   )
 
   script = "10 T enters A; {news}; 20 BLOK A B; 25 vacant A; 50; {rest} vacant B"
-  expect finished(setup_with_reminders(), script).lines().join(", ") == lines
-}
-
-// The one site is S.
-fn setup_with_siding(lines: Str = "ASA AC", limits: Limits = usual) -> Setup {
-  sites: List<Site> = [Site { name: "S", sections: ["S"], job: 60m }]
-  Setup { ..setup_with_reminders(lines), sites, limits }
+  expect windows_of(finished(setup_with_reminders(), script)).join(", ") == windows
 }
 
 test "a refused Vacant shows that a train turned back, and changes no run" {
   news = each("21; late 20 vacant A", "19; untimed vacant A")
   script = "10 T enters A; {news}; 22; 90 T in A; 91 T leaves A; 200 vacant S"
   reports = finished(setup_with_siding(), script)
-  expect reports.lines() == ["S 0-10 start T?", "S 90-200 T? end"]
-  expect reports.judgments() == ["unknown 0-10 start T?"]
-  expect reports.journeys() == ["A 10-91 reported"]
+  expect windows_of(reports) == ["S 0-10 start T?", "S 90-200 T? end"]
+  expect verdicts_of(reports) == ["unknown 0-10 start T?"]
+  expect visits_of(reports) == ["A 10-91 reported"]
 }
 
 test "it does even if it comes after the train's next report, or long after its run has ended" {
@@ -1257,18 +1139,18 @@ test "it does even if it comes after the train's next report, or long after its 
   )
 
   reports = finished(setup_with_siding(), "10 T enters A; 90 T in A; {rest}; 200 vacant S")
-  expect reports.lines() == ["S 0-10 start T?", window]
+  expect windows_of(reports) == ["S 0-10 start T?", window]
 }
 
 test "if it's within max_unseen, it does however many reports have come since" {
   var finder = Finder(setup_with_siding())
-  finder.play("10 T enters A; 90 T leaves A; 90 U enters C")
+  play(edit finder, "10 T enters A; 90 T leaves A; 90 U enters C")
   for i in 0..10_100 {
     finder.push(minute(91) + i * 1ms, event_of(["U", "in", "C"]))
   }
 
-  finder.play_nights("late 85 vacant A; 92; 200 vacant S")
-  expect finder.finish().lines() == ["S 0-10 start T?", "S 92-200 outage end"]
+  play(edit finder, "late 85 vacant A; 92; 200 vacant S")
+  expect windows_of(finder.finish()) == ["S 0-10 start T?", "S 92-200 outage end"]
 }
 
 test "it shows nothing if the train had somewhere to wait, or wasn't there" {
@@ -1281,7 +1163,7 @@ test "it shows nothing if the train had somewhere to wait, or wasn't there" {
   )
 
   script = "{before}; 21; late 20 vacant {section}; 22; {after}; 200 vacant S"
-  expect finished(setup_with_siding(), script).lines()
+  expect windows_of(finished(setup_with_siding(), script))
     == ["S 0-20 start outage", "S 22-200 outage end"]
 }
 
@@ -1299,13 +1181,13 @@ test "it may be the last of the news that leaves a train nowhere on its routes t
 
 test "it counts while it's still in the inbox, but a window that was collected stays final" {
   var finder = Finder(setup_with_siding("ASA", Limits { ..patient, max_silence: 24h }))
-  finder.play("10 T enters A; 30 U enters S; 31 U leaves S; 90 T in A; 96")
+  play(edit finder, "10 T enters A; 30 U enters S; 31 U leaves S; 90 T in A; 96")
   is_collected = each(false, true)
-  if is_collected { expect finder.collect().lines() == ["S 0-30 start U"] }
-  finder.play_nights("late 85 vacant A")
-  expect finder.collect().lines().join("") == if is_collected { "" } else { "S 0-10 start T?" }
-  finder.play("97 T leaves A; 200 vacant S")
-  expect finder.finish().lines() == ["S 97-200 outage end"]
+  if is_collected { expect windows_of(finder.collect()) == ["S 0-30 start U"] }
+  play(edit finder, "late 85 vacant A")
+  expect windows_of(finder.collect()).join("") == if is_collected { "" } else { "S 0-10 start T?" }
+  play(edit finder, "97 T leaves A; 200 vacant S")
+  expect windows_of(finder.finish()) == ["S 97-200 outage end"]
 }
 
 test "every route of a refused step that skips sections is busy since its train's last report" {
@@ -1317,33 +1199,33 @@ test "every route of a refused step that skips sections is busy since its train'
   )
 
   reports = finished(setup_with_siding("AJA JBSJ"), "5 T enters A; {news}; 94; 200 vacant S")
-  expect reports.lines() == ["S 0-5 start outage", "S 94-200 outage end"]
-  expect reports.judgments() == ["unknown 94-100 outage end"]
-  expect reports.journeys() == ["A 5-82 inferred, J 5-82 inferred, A 82-83 reported"]
+  expect windows_of(reports) == ["S 0-5 start outage", "S 94-200 outage end"]
+  expect verdicts_of(reports) == ["unknown 94-100 outage end"]
+  expect visits_of(reports) == ["A 5-82 inferred, J 5-82 inferred, A 82-83 reported"]
 }
 
 test "a siding that's on none of its routes isn't" {
   script = "5 T enters A; 81; late 80 T B J; 82 T J A; 83 T leaves A; 94; 200 vacant S"
-  expect finished(setup_with_siding("AJA JBCJ ASA"), script).lines()
+  expect windows_of(finished(setup_with_siding("AJA JBCJ ASA"), script))
     == ["S 0-80 start outage", "S 94-200 outage end"]
 }
 
 test "if no known train could have got to its first section, they're busy as for a found one" {
   script = "5 T enters A; 30 vacant S; 81; late 80 T B J; 82 T leaves J; 94; 200 vacant S"
-  expect finished(setup_with_siding("AJ BSJ"), script).lines()
+  expect windows_of(finished(setup_with_siding("AJ BSJ"), script))
     == ["S 0-30 start outage", "S 82-200 outage end"]
 }
 
 test "they're busy before a window is collected, if the step is still in the inbox" {
   var finder = Finder(setup_with_siding("AJA JBSJ", Limits { ..patient, max_silence: 24h }))
-  finder.play_nights("5 T enters A; 30 U enters S; 31 U leaves S; 50; 82 T J A; 88")
-  finder.play_nights("late {each(80, 82)} T B J")
-  expect finder.collect().lines() == ["S 0-5 start outage"]
+  play(edit finder, "5 T enters A; 30 U enters S; 31 U leaves S; 50; 82 T J A; 88")
+  play(edit finder, "late {each(80, 82)} T B J")
+  expect windows_of(finder.collect()) == ["S 0-5 start outage"]
 }
 
 test "a train's own refused step shows that it came back round a loop" {
   script = "5 T enters A; 7; late 6 T A B; 8 vacant B; 19; 150 T in A; 151 T leaves A; 200 vacant S"
-  expect finished(setup_with_siding("ABSA"), script).lines()
+  expect windows_of(finished(setup_with_siding("ABSA"), script))
     == ["S 0-6 start outage", "S 150-200 outage end"]
 }
 
@@ -1353,103 +1235,101 @@ test "a late message shows that what was taken for a train's last reports may ha
     setup_with_reminders(),
     "{relabeled}; 14 BLOK leaves A; late {news}; 15; 50; 200 vacant B",
   )
-  expect reports.lines() == ["B 0-11 start outage"]
-  expect reports.trains() == ["1 T BLOK entered left"]
+  expect windows_of(reports) == ["B 0-11 start outage"]
+  expect runs_of(reports) == ["1 T BLOK entered left"]
 }
 
 test "a step under a reminder's label that's overtaken by the next shows where the train had been" {
   script = "5 T enters A; 6 T in A becomes BLOK; 81 BLOK A C; late 80 BLOK S A; 82 BLOK leaves C"
-  expect finished(setup_with_siding(), "{script}; 93; 200 vacant S").lines()
+  expect windows_of(finished(setup_with_siding(), "{script}; 93; 200 vacant S"))
     == ["S 0-6 start outage"]
 }
 
 test "a refused relabeling of a reminder isn't taken for a train elsewhere that has its label" {
   news = "{each("83; late 82", "82; untimed")} BLOK in C becomes T"
   script = "5 V enters A; 6 V in A becomes BLOK; 80 vacant S; {news}; 84; 200 vacant S"
-  expect finished(setup_with_siding("ACD SC"), script).lines() == ["S 84-200 outage end"]
+  expect windows_of(finished(setup_with_siding("ACD SC"), script)) == ["S 84-200 outage end"]
 }
 
 // T enters A at 10 and is seen there again at 90, so it can only have been away in the siding.
 const siding_start = "10 T enters A"
 const siding_end = "90 T in A; 91 T leaves A; 200 vacant S"
 
-fn Reports.outcomes(self) -> List<Outcome> { @verdicts.map(verdict => verdict.outcome) }
-
 test "a refused Vacant still shows that a train turned back after a much later refusal" {
   news = "21; late 20 vacant A; 22; 50; late 49 vacant C; 51"
   reports = finished(setup_with_siding(), "{siding_start}; {news}; {siding_end}")
-  expect reports.lines() == ["S 0-10 start T?", "S 90-200 T? end"]
-  expect reports.outcomes() == [:unknown]
+  expect windows_of(reports) == ["S 0-10 start T?", "S 90-200 T? end"]
+  expect outcomes_of(reports) == [:unknown]
 }
 
 test "a refused Vacant that's dated at the very time of a train's report counts as after it" {
-  (time, lines, outcome) = each(
+  (time, windows, outcome) = each(
     (10, "S 0-10 start outage, S 90-200 T? end", Outcome.unknown),
     (9, "S 0-9 start outage, S 22-200 outage end", :fits),
   )
 
   news = "21; late {time} vacant A; 22"
   reports = finished(setup_with_siding(), "{siding_start}; {news}; {siding_end}")
-  expect reports.lines().join(", ") == lines and reports.outcomes() == [outcome]
+  expect windows_of(reports).join(", ") == windows and outcomes_of(reports) == [outcome]
 }
 
 test "a refused message with no label shows that a train turned back, as another train's would" {
   var finder = Finder(setup_with_siding())
-  finder.play("{siding_start}; 19")
+  play(edit finder, "{siding_start}; 19")
   expect finder.push(minute(20), event_of(["", "leaves", "A"])) fails :no_label
-  finder.play("22; {siding_end}")
+  play(edit finder, "22; {siding_end}")
   reports = finder.finish()
-  expect reports.lines() == ["S 90-200 T? end"] and reports.outcomes() == [:unknown]
+  expect windows_of(reports) == ["S 90-200 T? end"] and outcomes_of(reports) == [:unknown]
 }
 
 test "a refused message about a reminder doesn't show that a train turned back" {
   news = "21; late 20 BLOK leaves A; 22"
   reports = finished(setup_with_siding(), "{siding_start}; {news}; {siding_end}")
-  expect reports.lines() == ["S 0-20 start outage", "S 22-200 outage end"]
-  expect reports.outcomes() == [:fits]
+  expect windows_of(reports) == ["S 0-20 start outage", "S 22-200 outage end"]
+  expect outcomes_of(reports) == [:fits]
 }
 
 test "a relabeling that's dated far ahead keeps its train no longer than max_unseen ahead would" {
   var finder = Finder(setup_with_reminders())
-  expect finder.play("10; 9000 T in A becomes BLOK") fails :future(minute(10))
-  finder.play("12; 30; 1400; 2800; 4200; 4352; 4353; 5000 vacant B")
+  expect play(edit finder, "10; 9000 T in A becomes BLOK") fails :future(minute(10))
+  play(edit finder, "12; 30; 1400; 2800; 4200; 4352; 4353; 5000 vacant B")
   reports = finder.finish()
-  expect reports.lines() == ["B 0-10 start outage", "B 4353-5000 outage end"]
-  expect reports.outcomes() == [:unknown]
+  expect windows_of(reports) == ["B 0-10 start outage", "B 4353-5000 outage end"]
+  expect outcomes_of(reports) == [:unknown]
 }
 
 test "a refused relabeling in an unknown section keeps only the trains with its old label" {
-  (label, lines, outcome) = each(
+  (label, windows, outcome) = each(
     ("U", "B 0-15 start outage, B 17-200 outage end", Outcome.fits),
     ("T", "B 0-15 start outage", :unknown),
   )
 
   script = "10 {label} enters A; 16; late 15 T in X becomes BLOK; 17 {label} leaves A; 30"
   reports = finished(setup_with_reminders(), "{script}; 200 vacant B")
-  expect reports.lines().join(", ") == lines and reports.outcomes() == [outcome]
+  expect windows_of(reports).join(", ") == windows and outcomes_of(reports) == [outcome]
 }
 
 test "a refused time far ahead that follows on from another breaks no stay that's under way" {
   (is_second, outcome) = each((false, Outcome.unknown), (true, Outcome.blocked))
-  var finder = Finder(setup_with("0..100"))
-  finder.play("10 T enters B")
-  if is_second { expect finder.play("3000") fails :future(minute(10)) }
+  var finder = Finder(setup_with_nights("0..100"))
+  play(edit finder, "10 T enters B")
+  if is_second { expect play(edit finder, "3000") fails :future(minute(10)) }
   finder.push_malformed(minute(3001), :vacant("B"))
-  finder.play("90 T leaves B; 200 vacant B")
-  expect finder.finish().outcomes() == [outcome]
+  play(edit finder, "90 T leaves B; 200 vacant B")
+  expect outcomes_of(finder.finish()) == [outcome]
 }
 
 test "a refused Vacant far ahead shows that a train turned back, even if it follows on from another" {
   var finder = Finder(setup_with_siding())
-  finder.play("{siding_start}; 19")
-  if each(false, true) { expect finder.play("3000") fails :future(minute(19)) }
+  play(edit finder, "{siding_start}; 19")
+  if each(false, true) { expect play(edit finder, "3000") fails :future(minute(19)) }
   finder.push_malformed(minute(3001), :vacant("A"))
-  finder.play("22; {siding_end}")
-  expect finder.finish().lines() == ["S 0-10 start T?", "S 90-200 T? end"]
+  play(edit finder, "22; {siding_end}")
+  expect windows_of(finder.finish()) == ["S 0-10 start T?", "S 90-200 T? end"]
 }
 
 test "a bearer's run accounts for a late message only until a reminder may have taken its place" {
   (news, window) = each(("13", "B 0-25 start outage"), ("13 BLOK enters A", "B 0-5 start outage"))
   script = "5 vacant B; {relabeled}; {news}; 30 vacant A; late 25 T in A; 31; 200 vacant B"
-  expect finished(setup_with_reminders("BA"), script).lines() == [window, "B 31-200 outage end"]
+  expect windows_of(finished(setup_with_reminders("BA"), script)) == [window, "B 31-200 outage end"]
 }
