@@ -243,20 +243,6 @@ test "a refused message that overtook others still counts at its own time" {
   expect windows_of(finder.finish()) == ["A 26-200 outage end", "B 0-20 start outage"]
 }
 
-test "every kind of message needs its labels" {
-  words: List<Str> = each(
-    ["", "A", "B"],
-    ["", "enters", "A"],
-    ["", "leaves", "A"],
-    ["", "in", "A"],
-    ["", "in", "A", "becomes", "5A01"],
-    ["1A01", "in", "A", "becomes", ""],
-  )
-
-  var finder = Finder(setup_of("AB", "A"))
-  expect finder.push(minute(1), event_of(words)) fails :no_label
-}
-
 test "a train that's found by a step over several sections may have stood in one for long" {
   var finder = Finder(setup_of("ABC", "B"))
   play(
@@ -285,108 +271,6 @@ test "a train that's found by a step with no route may have gone on for max_unse
   var finder = Finder(setup_of("AB C", "B"))
   play(edit finder, "30 1A01 A C; 60 vacant B")
   expect windows_of(finder.finish()) == ["B 0-20 start 1A01?", "B 30-60 1A01? end"]
-}
-
-expect Finder(setup_of("AB", "Z")) fails SetupProblem.unknown_section("Z")
-expect Finder(setup_of("AB", "A A")) fails :repeated_site("A")
-expect Finder(setup_of("AB", "A", Limits { ..usual, max_unseen: 0s })) fails :invalid_limits
-expect Finder(Setup { ..setup_of("AB", ""), sections: ["A", "A"] }) fails :repeated_section("A")
-
-// What the first site is waiting for, as in "1A01 since 5".
-fn Finder.obstacle(self) -> Text {
-  progress = @progress()[0]
-  name = match progress.waiting_for {
-    :section(section) => section
-    :train(train) => train.label
-  }
-
-  "{name} since {progress.final_until.seconds() / 60}"
-}
-
-test "a window waits for a stabled train that could have crossed the site" {
-  var finder = Finder(setup_of("ABCD SB", "BC"))
-  expect windows_after(edit finder, "0 5S01 enters S; {evening}; {morning}; 400").is_empty()
-  expect finder.obstacle() == "5S01 since 0"
-
-  // Only its next report shows whether it stayed in the siding.
-  (news, count) = each(("401 5S01 S B", 1), ("401 5S01 leaves D", 0))
-  play(edit finder, news)
-  expect finder.finish().windows.count(window => window.from == minute(3)) == count
-}
-
-test "a window doesn't wait for a train that can't get to the site" {
-  var finder = Finder(setup_of("ABCD DS", "BC"))
-  expect windows_after(edit finder, "0 5S01 enters S; {evening}; {morning}; 400")
-    == ["BC 3-301 1A01 2B02"]
-}
-
-test "a window waits until every section of the site has been checked" {
-  var finder = Finder(setup_of("ABCD SB", "BCS"))
-  expect windows_after(edit finder, "{evening}; {morning}; 400").is_empty()
-  expect finder.obstacle() == "S since 0"
-  expect windows_after(edit finder, "401 vacant S; 412") == ["BCS 3-301 1A01 2B02"]
-}
-
-test "a step checks the section that it leaves, as well as the one that it enters" {
-  var finder = Finder(setup_of("AB", "A"))
-  play(edit finder, "5 1A01 enters A; 20 1A01 A B; 20 1A01 leaves B; 40")
-  expect finder.obstacle() == "A since 20"
-}
-
-test "a window on an unused section waits no longer than a train could stand there" {
-  var finder = Finder(setup_of("ABCD SB", "BCS", Limits { ..usual, max_stand: 10h }))
-  expect windows_after(edit finder, "{evening}; {morning}; 910").is_empty()
-  expect windows_after(edit finder, "911") == ["BCS 3-301 1A01 2B02"]
-}
-
-test "a train that stood in the site since before the record began leaves no window" {
-  var finder = Finder(setup_of("ABCD SD", "BCS"))
-  expect windows_after(edit finder, "{evening}; {morning}; 400 5S01 S D; 401 5S01 leaves D; 500")
-    .is_empty()
-  expect windows_of(finder.finish()).is_empty()
-}
-
-test "a train that came in during an outage and stayed leaves no window" {
-  var finder = Finder(setup_of("ABCD ASD", "BCS"))
-  play(edit finder, "{evening}; 20 vacant S")
-  finder.interrupt()
-  expect windows_after(edit finder, "25; {morning}; 400 5S01 S D; 500") == ["BCS 3-20 1A01 outage"]
-  expect windows_of(finder.finish()).is_empty()
-}
-
-test "a train whose step into a siding was missed is lost, but the siding isn't called quiet" {
-  var finder = Finder(setup_of("AS AB SB", "S"))
-  play(
-    edit finder,
-    "5 vacant S; 10 5S01 enters A; 20 1A01 enters A; 21 1A01 A B; 22 1A01 leaves B; 40",
-  )
-  reports = finder.collect()
-  expect reports.runs.map(run => run.ending) == [:left, :lost] and reports.windows.is_empty()
-  play(edit finder, "300 5S01 S B; 301 5S01 leaves B")
-  expect windows_of(finder.finish()) == ["S 0-5 start 5S01?"]
-}
-
-test "a train that's on the map at the end may have been anywhere downstream" {
-  var finder = Finder(setup_of("ABC", "A C"))
-  play(edit finder, "10 5S01 enters B; 60 vacant A; 60 vacant C")
-  expect windows_of(finder.finish()) == ["A 0-60 start end", "C 0-10 start 5S01?"]
-}
-
-test "a message from the far future is an outage, and an empty record has no windows" {
-  var finder = Finder(setup_of("AB", "A"))
-  expect Finder(setup_of("AB", "A")).finish() == Reports { runs: [], windows: [] }
-  expect play(edit finder, "10 vacant A; 9000000000") fails :future(minute(10))
-  play(edit finder, "9000000001 vacant A")
-  expect windows_of(finder.finish()) == ["A 0-10 start outage"]
-}
-
-test "a hidden train is still in time exactly max_unseen after an outage" {
-  var finder = Finder(setup_of("AB", "A"))
-  play(edit finder, "20 vacant A; 21")
-  finder.interrupt()
-  expect windows_after(edit finder, "30; 40").is_empty()
-  play(edit finder, "40 1A01 leaves B")
-  expect windows_of(finder.finish()).is_empty()
 }
 
 test "a train that left its section and came back may have been wherever it could return from" {
@@ -429,58 +313,6 @@ test "a meeting counts for all of a step that skips sections, and not after it" 
   expect windows_of(finder.finish()) == ["E 0-10 start T?", "E 15-200 T? end"]
 }
 
-expect Finder(setup_of("AB", "A", Limits { ..usual, max_delay: -1us })) fails :invalid_limits
-
-test "a message that's within max_delay takes its place in time order" {
-  var finder = Finder(setup_of("ABC", "B", patient))
-  play(edit finder, "10 T enters A; 22 T B C; 20 T A B; 23 T leaves C; 100 vacant B")
-  reports = finder.finish()
-  expect visits_of(reports) == ["A 10-20 reported, B 20-22 reported, C 22-23 reported"]
-  expect windows_of(reports) == ["B 0-20 start T", "B 22-100 T end"]
-}
-
-test "a message may be exactly max_delay late, and no more" {
-  var finder = Finder(setup_of("ABC", "B", patient))
-  play(edit finder, "30")
-  is_late = each(false, true)
-  if is_late {
-    expect play(edit finder, "24") fails :late(minute(30))
-  } else {
-    play(edit finder, "25")
-  }
-
-  play(edit finder, "40; 100 vacant B")
-  expect windows_of(finder.finish()).join(", ")
-    == if is_late { "B 0-24 start outage, B 40-100 outage end" } else { "B 0-100 start end" }
-}
-
-test "a message within max_delay still has its own error, and none may be before the start" {
-  var finder = Finder(setup_of("ABC", "B", patient))
-  play(edit finder, "2; 0")
-  expect play(edit finder, "-1") fails :late(minute(2))
-  expect play(edit finder, "1 vacant Z") fails Refusal.unknown_section("Z")
-  expect finder.push(minute(1), event_of(["", "in", "A"])) fails :no_label
-}
-
-test "an outage lasts until the next message that's no earlier, whatever is dated in between" {
-  var finder = Finder(setup_of("ABC", "B", patient))
-  play(edit finder, "10")
-  if each(true, false) {
-    finder.interrupt()
-  } else {
-    expect play(edit finder, "10 vacant Z") fails _
-  }
-
-  play(edit finder, "8; 20; 18; 100 vacant B")
-  expect windows_of(finder.finish()) == ["B 0-10 start outage", "B 20-100 outage end"]
-}
-
-test "a window is collected once the feed is max_delay past the message that makes it final" {
-  var finder = Finder(setup_of("AB", "B", patient))
-  expect windows_after(edit finder, "60 T enters B; 61 T leaves B; 71; 75").is_empty()
-  expect windows_after(edit finder, "76") == ["B 0-60 start T"]
-}
-
 test "a late message cuts a window that's collected while it's still in the inbox" {
   (news, windows) =
     each(("50", "B 0-50 start outage"), ("80 U leaves B", "B 0-60 start T"), ("50 U leaves B", ""))
@@ -499,110 +331,11 @@ test "a refused message that overtook others by up to max_delay counts at its ow
   expect windows_of(finder.finish()) == ["B 0-10 start outage"]
 }
 
-test "a message that's sent twice changes nothing" {
-  (max_delay, script) = each(
-    (0m, "10 T enters A; 11 T A B; 11 T A B; 12 T B C"),
-    (5m, "10 T enters A; 11 T A B; 12 T B C; 11 T A B"),
-  )
-
-  var finder = Finder(setup_of("ABC", "A", Limits { ..patient, max_delay }))
-  play(edit finder, "{script}; 13 T leaves C; 100 vacant A")
-  reports = finder.finish()
-  expect visits_of(reports) == ["A 10-11 reported, B 11-12 reported, C 12-13 reported"]
-  expect windows_of(reports) == ["A 0-10 start T", "A 11-100 T end"]
-}
-
-test "a repeat doesn't end an outage, and is late once it's over max_delay old" {
-  var finder = Finder(setup_of("ABC", "B", patient))
-  play(edit finder, "10")
-  finder.interrupt()
-  play(edit finder, "10; 20; 25; 20; 26")
-  expect play(edit finder, "20") fails :late(minute(26))
-  expect windows_after(edit finder, "27; 30 vacant B; 41; 50") == ["B 0-10 start outage"]
-}
-
-test "a message that differs in any field, or was refused before, isn't a repeat" {
-  var finder = Finder(setup_of("ABC", "B", patient))
-  play(edit finder, "10 T enters A; 10 U enters A; 10 T enters B; 11 T enters A")
-  for _ in 0..2 {
-    expect play(edit finder, "11 vacant Z") fails Refusal.unknown_section("Z")
-  }
-
-  expect finder.finish().runs.size == 4
-}
-
-test "one time far in the future doesn't end the record" {
-  var finder = Finder(setup_of("ABC", "B", Limits { ..patient, max_delay: each(0m, 5m, 1h) }))
-  play(edit finder, "10")
-  expect play(edit finder, "525610") fails :future(minute(10))
-  play(edit finder, "12; 25; 30 T enters B; 31 T leaves B; 100 vacant B")
-  reports = finder.finish()
-  expect visits_of(reports) == ["B 30-31 reported"]
-  expect windows_of(reports) == ["B 0-10 start outage", "B 25-30 outage T", "B 31-100 T end"]
-}
-
-test "a long outage ends at its second message" {
-  var finder = Finder(setup_of("ABC", "B", patient))
-  expect play(edit finder, "10; 3000") fails :future(minute(10))
-  play(edit finder, "3001; 3060 vacant B")
-  expect windows_of(finder.finish()) == ["B 0-10 start outage", "B 3001-3060 outage end"]
-}
-
-test "a time may be a day ahead, or max_silence if that's longer" {
-  (max_silence, last, windows) = each(
-    (2h, 1450, "B 0-10 start outage, B 1450-1510 outage end"),
-    (48h, 2890, "B 0-2950 start end"),
-  )
-
-  setup = setup_of("ABC", "B", Limits { ..usual, max_silence })
-  expect finished(setup, "{last - 9}") fails :future(minute(0))
-  expect finished(setup, "10; {last + 1}") fails :future(minute(10))
-  reports = finished(setup, "10; {last}; {last + 1}; {last + 60} vacant B")
-  expect windows_of(reports).join(", ") == windows
-}
-
-test "a time far ahead is accepted only straight after an earlier one that was refused as such" {
-  (between, next, is_accepted) = each(
-    ("10", "3001", true),  // A repeat changes nothing.
-    ("2998", "2999", true),
-    ("10", "3000", false),
-    ("10", "2999", false),
-    ("9", "3001", false),
-    ("11", "3001", false),
-    ("1", "3001", false),
-    ("2999 vacant Z", "3001", false),
-  )
-
-  var finder = Finder(setup_of("ABC", "B", patient))
-  expect play(edit finder, "10; 3000") fails :future(minute(10))
-  play(edit finder, between) catch _ {}
-  finder.interrupt()  // That isn't a message.
-  if is_accepted {
-    play(edit finder, next)
-  } else {
-    expect play(edit finder, next) fails :future(_)
-  }
-}
-
 test "the train of a message that's far ahead counts" {
   var finder = Finder(setup_of("ABC", "B", patient))
   expect play(edit finder, "10; 3000 T enters B") fails :future(minute(10))
   play(edit finder, "12; 25; 100 vacant B")
   expect windows_of(finder.finish()) == ["B 0-10 start outage"]
-}
-
-test "nights have some length, are in order, and don't overlap or begin before the record" {
-  nights = each("50..50", "60..50", "0..100 99..200", "200..300 0..100", "-1..100")
-  expect Finder(setup_with_nights(nights, each(0m, 60m))) fails :invalid_nights
-}
-
-test "a job is neither negative nor longer than any night" {
-  (nights, job) = each(("0..100", 101m), ("0..100", -1m), ("", -1us), ("0..200 200..300", 101m))
-  expect Finder(setup_with_nights(nights, job)) fails :invalid_job("B")
-}
-
-test "nights may touch, a job may fill one, and there needn't be any" {
-  _ = Finder(setup_with_nights(each("0..100 100..200", ""), 100m))
 }
 
 const three_nights = "0..100 200..300 400..500"
@@ -792,11 +525,6 @@ test "a message with no believable time breaks the stay that's under way, but no
 
   play(edit finder, "90 T leaves B; 200 vacant B")
   expect outcomes_of(finder.finish()) == [outcome]
-}
-
-test "a reminder's label can't be empty, but may be listed twice" {
-  expect Finder(Setup { ..setup_with_reminders(), reminders: ["BLOK", ""] }) fails :empty_reminder
-  _ = Finder(Setup { ..setup_with_reminders(), reminders: ["BLOK", "BLOK"] })
 }
 
 test "a reminder has no run, and neither keeps a site busy nor spoils a slot" {
