@@ -2,10 +2,11 @@
 
 import ./track { Link }
 
-// Reads lines such as "ABC BD", in which each letter is a section that leads to the one after it.
-pub fn links_of(lines: Str) -> List<Link> {
+// Reads a layout such as "ABC BD", in which each letter is a section that leads to the one after
+// it.
+pub fn links_of(layout: Str) -> List<Link> {
   var links = List<Link>()
-  for line in lines.words() {
+  for line in layout.words() {
     for i in 1..line.size {
       links.push(Link { from: line[i - 1..i], to: line[i..i + 1] })
     }
@@ -15,8 +16,8 @@ pub fn links_of(lines: Str) -> List<Link> {
 }
 
 // Each letter once, in order.
-pub fn sections_of(lines: Str) -> List<Text> {
-  var names = lines.char_list().filter(letter => letter != ' ').map(letter => "{letter}").sorted()
+pub fn sections_of(layout: Str) -> List<Text> {
+  var names = layout.char_list().filter(letter => letter != ' ').map(letter => "{letter}").sorted()
   names.dedup()
   names
 }

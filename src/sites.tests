@@ -1,11 +1,11 @@
 import ./maps { links_of, sections_of }
 
-const lines = "ABCD BE"
+const layout = "ABCD BE"
 
 fn site(name: Str, sections: Str) -> Site { Site { name, sections: sections_of(sections) } }
 
 fn sites_of(sites: [Site]) -> Sites {
-  Sites(sites, Track(sections_of(lines), links_of(lines)), Moment.epoch())
+  Sites(sites, Track(sections_of(layout), links_of(layout)), Moment.epoch())
 }
 
 expect sites_of([site("bridge", "A"), site("bridge", "B")]) fails :repeated_site("bridge")

@@ -1,11 +1,11 @@
 import ./maps { links_of, sections_of }
 
-fn track_of(lines: Str) -> Track { Track(sections_of(lines), links_of(lines)) }
+fn track_of(layout: Str) -> Track { Track(sections_of(layout), links_of(layout)) }
 
 fn Track.section(self, name: Str) -> Section { @find(name) else panic("no section {name}") }
 
-fn upstream_of(lines: Str, to: Str) -> Text {
-  track = track_of(lines)
+fn upstream_of(layout: Str, to: Str) -> Text {
+  track = track_of(layout)
   track.upstream(track.section(to)).map(section => track.names[section]).sorted().join("")
 }
 
@@ -25,8 +25,8 @@ expect upstream_of("ABCA CD", "A") == "ABC"
 expect upstream_of("A B", "A") == "A"
 
 // The sections between two, with those that some route avoids in lower case.
-fn routes_of(lines: Str, from: Str, to: Str) -> Text {
-  track = track_of(lines)
+fn routes_of(layout: Str, from: Str, to: Str) -> Text {
+  track = track_of(layout)
   (start, end) = (track.section(from), track.section(to))
   sections = track.on_any_route(start, end)
   if sections.is_empty() { return "" }

@@ -1,9 +1,9 @@
 import ./feed { Limits }
 import ./maps { links_of, sections_of }
 
-fn tracker_of(lines: Str) -> Tracker {
+fn tracker_of(layout: Str) -> Tracker {
   limits = Limits { max_silence: 1h, max_unseen: 10s, max_stand: 100s }
-  Tracker(Track(sections_of(lines), links_of(lines)), Feed(Moment.epoch(), limits))
+  Tracker(Track(sections_of(layout), links_of(layout)), Feed(Moment.epoch(), limits))
 }
 
 fn Tracker.wait_until(edit self, seconds: Int) {

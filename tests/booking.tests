@@ -179,7 +179,7 @@ test "a train really was there at every tick that's called blocked" {
   }
 }
 
-test "and so it was when a refused message is the only news that it left and came back" {
+test "a blocked tick had a train, though only a refused message shows that one left and came back" {
   set_time_limit(120s)
   max_delay = each(0, 3)
   for seed in 0..400 {

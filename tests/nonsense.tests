@@ -60,9 +60,9 @@ fn push_nonsense(setup: Setup, edit rng: Rng) -> Outcome {
 }
 
 test "windows never overlap a visit, an outage or each other" (seed: u64, start: Moment) {
-  lines = each("ABCDE", "ABDE ACD", "ABCDEDCBA", "ABCA DD E")
+  layout = each("ABCDE", "ABDE ACD", "ABCDEDCBA", "ABCA DD E")
   sites = "A C E BD".words().map(name => Site { name, sections: sections_of(name) })
-  var setup = Setup { sections: sections_of(lines), links: links_of(lines), sites, limits, start }
+  var setup = Setup { sections: sections_of(layout), links: links_of(layout), sites, limits, start }
   setup.limits.max_delay = each(0s, 4s)
   var rng = random.new(seed)
   Outcome { batches, outages } = push_nonsense(setup, edit rng)

@@ -119,7 +119,7 @@ fn expect_safe_when_refused(seed: u64) {
   expect_no_reminders(replay(world, 1))
 }
 
-test "no window overlaps it when its steps are refused either" {
+test "no window overlaps a train that bears a reminder's label when its steps are refused" {
   set_time_limit(120s)
   for seed in 0..400 { expect_safe_when_refused(u64(seed)) }
 }
@@ -175,7 +175,7 @@ fn expect_bearer_is_kept(seed: u64, lag: Int) {
   for (name, from, until) in stays { expect_busy(reports, name, from, until) }
 }
 
-test "no window overlaps it, whatever steps it misses and whatever reminders come and go" {
+test "no window overlaps a bearer, whatever steps it misses and whatever reminders come and go" {
   set_time_limit(120s)
   lag = each(0, 20)
   for seed in 0..1000 { expect_bearer_is_kept(u64(seed), lag) }

@@ -211,7 +211,7 @@ test "no window that's yet to be collected overlaps a hidden train whose report 
   }
 }
 
-// Reporting nothing would pass the first test.
+// Reporting nothing would pass the tests that no window overlaps a train.
 test "most of the quiet time is still found when a few messages are lost" {
   var found = 0, quiet = 0
   for seed in 0..40 {

@@ -106,7 +106,7 @@ fn expect_refused_news_counts(seed: u64) {
   for section in walk { expect_busy(reports, section, 1, until) }
 }
 
-test "nor does one if that news is refused, however and whenever that is" {
+test "no window overlaps a train that had nowhere to wait, however the news of that is refused" {
   set_time_limit(120s)
   for seed in 0..5000 { expect_refused_news_counts(u64(seed)) }
 }
