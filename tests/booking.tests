@@ -6,7 +6,7 @@ import /src/nights { Night }
 import /src/sites { Site, Window }
 import /src/slots { BestSlot }
 import ./railway { Faults, Railway, Stay, last_tick }
-import ./truth { any_faults, is_in_site, replay }
+import ./replays { any_faults, is_in_site, replay }
 
 data Slot { from: Int, until: Int }
 

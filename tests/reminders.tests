@@ -4,8 +4,8 @@ import random { Rng }
 import /quiettrack { Reports }
 import /src/events { Event, Position, Relabeling, Step }
 import ./railway { Call, Faults, Railway }
+import ./replays { expect_safe_windows, replay }
 import ./stories { Story, expect_busy, max_unseen, story_setup }
-import ./truth { expect_safe_windows, replay }
 
 // The simulated trains are T1, T2 and so on.
 const reminders: List<Text> = ["BLOK", "POSS"]

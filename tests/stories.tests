@@ -7,7 +7,7 @@ import /src/events { Event }
 import /src/feed { Limits }
 import /src/runs { Run }
 import ./railway { random_setup }
-import ./truth { overlaps }
+import ./replays { overlaps }
 
 pub const max_unseen = 30
 

@@ -1,52 +1,8 @@
 // Compares the library's reports with what really happened on a simulated railway.
 
-import /quiettrack { Finder, Reports }
 import /src/runs { Run, Visit }
-import /src/sites { Site, Window }
 import ./railway { Faults, Railway, Stay, last_tick, shared_label }
-
-pub fn replay(world: Railway, collect_every: Int) -> Reports {
-  var finder = Finder(world.setup), batches = List<Reports>()
-  for i, call in world.calls {
-    match call {
-      :push(tick, event) => finder.push(Moment.from_seconds(tick), event)
-      :refused(tick, event) => expect finder.push(Moment.from_seconds(tick), event) fails _
-      :interrupt => finder.interrupt()
-      :collect => if i % collect_every == 0 { batches.push(finder.collect()) }
-    }
-  }
-
-  batches.push(finder.finish())
-  windows = batches.flat_map(batch => batch.windows).sorted_by(window => window.site[..])
-  Reports {
-    runs: batches.flat_map(batch => batch.runs),
-    windows,
-    verdicts: batches.flat_map(batch => batch.verdicts).sorted_by(verdict => verdict.site[..]),
-    best_slots: batches.flat_map(batch => batch.best_slots),
-  }
-}
-
-pub fn overlaps(window: Window, from: Int, until: Int) -> Bool {
-  from < window.until.seconds() and until > window.from.seconds()
-}
-
-// A site's name is its sections.
-pub fn is_in_site(stay: Stay, site: Str) -> Bool { site.contains(stay.section) }
-
-pub fn expect_safe_windows(world: Railway) {
-  for window in replay(world, 1).windows {
-    for stay in world.stays {
-      expect not (is_in_site(stay, window.site) and overlaps(window, stay.from, stay.until))
-    }
-
-    for (from, until) in world.outages { expect not overlaps(window, from, until) }
-  }
-}
-
-pub fn any_faults() -> Faults {
-  (refusal_percent, max_delay) = each((0, 0), (5, 0), (5, 10))
-  Faults { loss_percent: each(0, 3, 15, 50), refusal_percent, longest_delay: 20, max_delay }
-}
+import ./replays { any_faults, expect_safe_windows, is_in_site, replay }
 
 test "no window overlaps a real train or an outage, whatever the feed loses or spoils" (seed: u64) {
   expect_safe_windows(Railway.run(seed, any_faults()))

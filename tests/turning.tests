@@ -6,8 +6,8 @@ import /quiettrack { Finder, Reports, Setup }
 import /src/events { Event, Position, Step }
 import /src/track { Link, Track }
 import ./railway { random_setup }
+import ./replays { overlaps }
 import ./stories { Story, expect_busy, story_setup }
-import ./truth { overlaps }
 
 fn random_walk(setup: Setup, edit rng: Rng) -> List<Text> {
   var walk: List<Text> = [setup.sections[rng.below(setup.sections.size)]]

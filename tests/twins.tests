@@ -5,7 +5,7 @@ import random
 import /src/events { Event, Position, Relabeling, Step }
 import /src/track { Track }
 import ./railway { Call, Faults, Railway, last_tick }
-import ./truth { overlaps, replay }
+import ./replays { overlaps, replay }
 
 // Makes the call just before the first message of this tick or a later one.
 fn with_call(world: Railway, tick: Int, call: Call) -> Railway {

@@ -2,7 +2,7 @@
 
 import random { Rng }
 import ./railway { Call, Faults, Railway }
-import ./truth { replay }
+import ./replays { replay }
 
 fn with_max_delay(world: Railway, ticks: Int) -> Railway {
   var twin = copy world
