@@ -3,30 +3,40 @@
 
 import random { Rng }
 import /quiettrack { Finder, Reports, Setup }
-import /src/events { Event, Position, Relabeling, Step }
+import /src/events { Event, Position }
 import /src/feed { Limits }
 import /src/maps { links_of, sections_of }
 import /src/sites { Site }
+import ./draws { Kind, any_event, pick }
 
 const limits = Limits { max_silence: 5s, max_unseen: 3s, max_stand: 20s }
 
-fn pick(edit rng: Rng, letters: Str) -> Text {
-  at = rng.below(letters.size)
-  letters[at..at + 1]
-}
+const labels: List<Text> = ["1", "2", "3"]
+const sections: List<Text> = ["A", "B", "C", "D", "E"]
 
-fn any_event(edit rng: Rng) -> Event {
-  label = pick(edit rng, "123")
-  section = if rng.below(50) == 0 { "?" } else { pick(edit rng, "ABCDE") }
-  match rng.below(16) {
-    0..=2 => :step(Step { label, from: section, to: pick(edit rng, "ABCDE") })
-    3 => :enter(Position { label, section })
-    4..=6 => :leave(Position { label, section })
-    7 => :seen(Position { label, section })
-    8 => :relabel(Relabeling { label, section, new_label: pick(edit rng, "123") })
-    9..=12 => :vacant(section)
-    else => :heartbeat
-  }
+const kinds: List<Kind> = [
+  :step,
+  :step,
+  :step,
+  :enter,
+  :leave,
+  :leave,
+  :leave,
+  :seen,
+  :relabel,
+  :vacant,
+  :vacant,
+  :vacant,
+  :vacant,
+  :heartbeat,
+  :heartbeat,
+  :heartbeat,
+]
+
+fn any_nonsense(edit rng: Rng) -> Event {
+  label = pick(edit rng, labels)
+  section = if rng.below(50) == 0 { "?" } else { pick(edit rng, sections) }
+  any_event(edit rng, kinds, Position { label, section }, sections, labels)
 }
 
 data Outcome { batches: List<Reports>, outages: List<(Moment, Moment)> }
@@ -36,7 +46,7 @@ fn push_nonsense(setup: Setup, edit rng: Rng) -> Outcome {
   var now = setup.start, is_down = false, times: List<Moment> = [setup.start]
   for _ in 0..150 {
     at = now + if rng.below(20) == 0 { (rng.below(16) - 6) * 1s } else { rng.below(4) * 1s }
-    finder.push(at, any_event(edit rng)) catch _ {
+    finder.push(at, any_nonsense(edit rng)) catch _ {
       is_down = true
       continue
     }

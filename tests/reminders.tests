@@ -3,6 +3,7 @@
 import random { Rng }
 import /quiettrack { Reports }
 import /src/events { Event, Position, Relabeling, Step }
+import ./draws { any_event, kinds_with_a_label, pick }
 import ./railway { Call, Faults, Railway }
 import ./replays { expect_safe_windows, replay }
 import ./stories { Story, expect_busy, max_unseen, story_setup }
@@ -10,18 +11,10 @@ import ./stories { Story, expect_busy, max_unseen, story_setup }
 // The simulated trains are T1, T2 and so on.
 const reminders: List<Text> = ["BLOK", "POSS"]
 
-fn pick(edit rng: Rng, names: [Text]) -> Text { names[rng.below(names.size)] }
-
 // It needn't have been put up, or move along a link.
 fn any_reminder(edit rng: Rng, sections: [Text]) -> Event {
-  (label, section) = (pick(edit rng, reminders), pick(edit rng, sections))
-  match rng.below(5) {
-    0 => :enter(Position { label, section })
-    1 => :seen(Position { label, section })
-    2 => :step(Step { label, from: section, to: pick(edit rng, sections) })
-    3 => :leave(Position { label, section })
-    else => :relabel(Relabeling { label, section, new_label: pick(edit rng, reminders) })
-  }
+  position = Position { label: pick(edit rng, reminders), section: pick(edit rng, sections) }
+  any_event(edit rng, kinds_with_a_label, position, sections, reminders)
 }
 
 // Sends a message about a reminder in place of each heartbeat, even one that's refused.

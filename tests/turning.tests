@@ -5,12 +5,13 @@ import random { Rng }
 import /quiettrack { Finder, Reports, Setup }
 import /src/events { Event, Position, Step }
 import /src/track { Link, Track }
+import ./draws { pick }
 import ./railway { random_setup }
 import ./replays { overlaps }
 import ./stories { Story, expect_busy, story_setup }
 
 fn random_walk(setup: Setup, edit rng: Rng) -> List<Text> {
-  var walk: List<Text> = [setup.sections[rng.below(setup.sections.size)]]
+  var walk: List<Text> = [pick(edit rng, setup.sections)]
   for _ in 0..3 + rng.below(5) {
     link = rng.choice(setup.links.filter(link => link.from == walk.last())) else break
     walk.push(link.to)
@@ -77,7 +78,7 @@ fn expect_refused_news_counts(seed: u64) {
   map = Track(story.setup.sections, story.setup.links)
   walk = random_walk(story.setup, edit rng)
   (start, end) = (walk[0], walk[walk.size - 1])
-  (siding, from) = (walk[rng.below(walk.size)], walk[rng.below(walk.size)])
+  (siding, from) = (pick(edit rng, walk), pick(edit rng, walk))
   via = if from == end or story.setup.links.has(Link { from, to: end }) { end } else { from }
   if is_between(map, siding, start, via) or is_between(map, siding, via, end) { return }
 
@@ -204,7 +205,7 @@ fn expect_refused_reports_count(seed: u64) {
   story.tell(:enter(Position { label: "T", section: walk[0] }))
   for next in 1..walk.size {
     story.wait(2)
-    section = story.setup.sections[rng.below(story.setup.sections.size)]
+    section = pick(edit rng, story.setup.sections)
     if section != walk[next - 1] and rng.below(2) == 0 { story.tell(:vacant(section)) }
     if rng.below(2) == 0 { continue }
     story.offer(any_report(story.setup, walk, last, next, edit rng), 20, edit rng)

@@ -2,8 +2,9 @@
 // its twin. The train is never heard of again, so only that message can keep windows off it.
 
 import random
-import /src/events { Event, Position, Relabeling, Step }
+import /src/events { Position }
 import /src/track { Track }
+import ./draws { any_event, kinds_with_a_label, pick }
 import ./railway { Call, Faults, Railway, last_tick }
 import ./replays { overlaps, replay }
 
@@ -61,15 +62,8 @@ test "however early a refused message is, its train counts as if it were dated a
     world = Railway.run(u64(seed), Faults { loss_percent: 30, max_delay: seed % 2 })
     var rng = random.new(u64(seed))
     sections = world.setup.sections
-    (from, section) = (sections[rng.below(sections.size)], sections[rng.below(sections.size)])
-    event: Event = match rng.below(5) {
-      0 => :enter(Position { label: "Z", section })
-      1 => :seen(Position { label: "Z", section })
-      2 => :leave(Position { label: "Z", section })
-      3 => :relabel(Relabeling { label: "Z", section, new_label: "Y" })
-      else => :step(Step { label: "Z", from, to: section })
-    }
-
+    train = Position { label: "Z", section: pick(edit rng, sections) }
+    event = any_event(edit rng, kinds_with_a_label, train, sections, ["Y"])
     (arrival, early) = (12 + rng.below(20), -1 - rng.below([3, 100, 1_000_000_000][seed % 3]))
     expect replay(with_call(world, arrival, :refused(early, event)), 1)
       == replay(with_call(world, arrival, :refused(0, event)), 1)
