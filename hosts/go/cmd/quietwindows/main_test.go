@@ -3,7 +3,7 @@ package main
 import (
 	"encoding/json"
 	"errors"
-	"io"
+	"fmt"
 	"os"
 	"path/filepath"
 	"regexp"
@@ -15,33 +15,54 @@ import (
 	"quiettrack"
 )
 
-func replay(t *testing.T, feed string, maxDelay time.Duration) (string, string) {
-	limits := quiettrack.Limits{
-		MaxSilence: time.Hour, MaxUnseen: 15 * time.Minute, MaxStand: 72 * time.Hour, MaxDelay: maxDelay,
-	}
-	var out, warnings strings.Builder
-	if err := run("testdata/setup.json", limits, 0, strings.NewReader(feed), &out, &warnings); err != nil {
-		t.Fatal(err)
-	}
-	return out.String(), warnings.String()
+// roomy lets a feed be silent for a day.
+var roomy = quiettrack.Limits{MaxSilence: 24 * time.Hour, MaxUnseen: 10 * time.Minute, MaxStand: 72 * time.Hour}
+
+// hourly suits testdata/night.jsonl, which has a message each hour while its feed is up.
+var hourly = quiettrack.Limits{MaxSilence: time.Hour, MaxUnseen: 15 * time.Minute, MaxStand: 72 * time.Hour}
+
+// printed is all that a replay gives.
+type printed struct {
+	out, warnings string
+	err           error
 }
 
+func replay(setupPath string, limits quiettrack.Limits, job time.Duration, feed string) printed {
+	var out, warnings strings.Builder
+	err := run(setupPath, limits, job, strings.NewReader(feed), &out, &warnings)
+	return printed{out.String(), warnings.String(), err}
+}
+
+func (p printed) String() string { return fmt.Sprintf("%s%serror: %v", p.out, p.warnings, p.err) }
+
+func expect(t *testing.T, got, want printed) {
+	t.Helper()
+	if got != want {
+		t.Errorf("got\n%s\nwant\n%s", got, want)
+	}
+}
+
+func read(t *testing.T, path string) string {
+	contents, err := os.ReadFile(path)
+	if err != nil {
+		t.Fatal(err)
+	}
+	return string(contents)
+}
+
+// check replays the feed on testdata/setup.json, with and without a MaxDelay.
 func check(t *testing.T, feed, wantOut, wantWarnings string) {
 	t.Helper()
 	for _, maxDelay := range []time.Duration{0, time.Minute} {
-		if out, warnings := replay(t, feed, maxDelay); out != wantOut || warnings != wantWarnings {
-			t.Errorf("got\n%s%s\nwant\n%s%s", out, warnings, wantOut, wantWarnings)
-		}
+		limits := hourly
+		limits.MaxDelay = maxDelay
+		expect(t, replay("testdata/setup.json", limits, 0, feed), printed{out: wantOut, warnings: wantWarnings})
 	}
 }
 
 // The night has a relabeling, missed steps with two routes, and an outage from 02:30 to 04:00.
 func TestNight(t *testing.T) {
-	feed, err := os.ReadFile("testdata/night.jsonl")
-	if err != nil {
-		t.Fatal(err)
-	}
-	check(t, string(feed), `run 1, 1A01 then 5A01: entered, West Bridge Main East, left
+	check(t, read(t, "testdata/night.jsonl"), `run 1, 1A01 then 5A01: entered, West Bridge Main East, left
 run 2, 6F22: entered, West Bridge(inferred) Main(possible) Loop(possible) East(inferred), left
 run 3, 2B02: entered, West Bridge Main East, left
 bridge works: quiet for 11m0s from 2027-01-08T23:00:00Z, opened by start of record, closed by 1A01
@@ -82,11 +103,7 @@ func TestALineWithNoUsableTimeKeepsItsTrain(t *testing.T) {
 // Each line of the night loses its time in turn, just after a heartbeat. It has to cost just what it
 // does if it has that heartbeat's time, and is refused for being a microsecond late.
 func TestALineWithNoUsableTimeIsARefusedMessage(t *testing.T) {
-	night, err := os.ReadFile("testdata/night.jsonl")
-	if err != nil {
-		t.Fatal(err)
-	}
-	lines := strings.Split(strings.TrimSpace(string(night)), "\n")
+	lines := strings.Split(strings.TrimSpace(read(t, "testdata/night.jsonl")), "\n")
 	for i, line := range lines {
 		var message quiettrack.Message
 		if err := json.Unmarshal([]byte(line), &message); err != nil {
@@ -98,8 +115,11 @@ func TestALineWithNoUsableTimeIsARefusedMessage(t *testing.T) {
 		heartbeat := func(microseconds time.Duration) string { return "{" + at(microseconds) + `"kind": "heartbeat"}` }
 		output := func(middle ...string) string {
 			feed := slices.Concat(lines[:i], []string{heartbeat(1)}, middle, []string{heartbeat(3)}, lines[i+1:])
-			out, _ := replay(t, strings.Join(feed, "\n"), 0)
-			return out
+			got := replay("testdata/setup.json", hourly, 0, strings.Join(feed, "\n"))
+			if got.err != nil {
+				t.Fatal(got.err)
+			}
+			return got.out
 		}
 
 		_, rest, _ := strings.Cut(line, ",")
@@ -113,18 +133,9 @@ func TestALineWithNoUsableTimeIsARefusedMessage(t *testing.T) {
 }
 
 // The nights are minutes 0-100, 200-300 and 400-500, and the feed's unreadable line is an interruption.
-func replayNights(job time.Duration, moreLines string) (string, error) {
-	feed, err := os.ReadFile("testdata/nights.jsonl")
-	if err != nil {
-		return "", err
-	}
-	limits := quiettrack.Limits{MaxSilence: 24 * time.Hour, MaxUnseen: 10 * time.Minute, MaxStand: 72 * time.Hour}
-	var out strings.Builder
-	err = run("testdata/nights.json", limits, job, strings.NewReader(string(feed)+moreLines), &out, io.Discard)
-	return out.String(), err
-}
-
 func TestAJobAddsVerdictsAndTheBestSlot(t *testing.T) {
+	feed := read(t, "testdata/nights.jsonl")
+	const warning = "line 6 counts as an outage: invalid character 'c' looking for beginning of value\n"
 	const usual = `run 1, T: entered, B, left
 run 2, U: entered, B, left
 B: quiet for 20m0s from 2027-01-09T00:00:00Z, opened by start of record, closed by T
@@ -148,61 +159,47 @@ B: best slot on night of 2027-01-09T06:40:00Z: unknown
 `,
 		80 * time.Minute: usual + verdicts("blocked") + "B: no best slot, since none is ever clear\n",
 	} {
-		if out, err := replayNights(job, ""); out != want || err != nil {
-			t.Errorf("a job of %s gave %v and\n%swant\n%s", job, err, out, want)
-		}
+		expect(t, replay("testdata/nights.json", roomy, job, feed), printed{out: want, warnings: warning})
 	}
 
 	for _, job := range []time.Duration{-time.Minute, 101 * time.Minute} {
-		if _, err := replayNights(job, ""); !errors.Is(err, quiettrack.ErrSetup) {
+		if err := replay("testdata/nights.json", roomy, job, feed).err; !errors.Is(err, quiettrack.ErrSetup) {
 			t.Errorf("a job of %s gave %v", job, err)
 		}
 	}
 }
 
 func TestVerdictsArePrintedAsTheyCome(t *testing.T) {
-	out, err := replayNights(time.Hour, strings.Repeat("\n", 1000))
-	before, after, _ := strings.Cut(out, "closed by end of record")
-	if strings.Count(before, "B: night of") != 1 || strings.Count(after, "B: night of") != 2 || err != nil {
-		t.Errorf("got %v and\n%s", err, out)
+	feed := read(t, "testdata/nights.jsonl") + strings.Repeat("\n", 1000)
+	got := replay("testdata/nights.json", roomy, time.Hour, feed)
+	before, after, _ := strings.Cut(got.out, "closed by end of record")
+	if strings.Count(before, "B: night of") != 1 || strings.Count(after, "B: night of") != 2 || got.err != nil {
+		t.Errorf("got\n%s", got)
 	}
-}
-
-func replayReminders(t *testing.T, job time.Duration, feed string) string {
-	limits := quiettrack.Limits{MaxSilence: 24 * time.Hour, MaxUnseen: 10 * time.Minute, MaxStand: 72 * time.Hour}
-	feed += `{"at": "2027-01-09T03:20:00Z", "kind": "vacant", "section": "B"}`
-	var out strings.Builder
-	if err := run("testdata/reminders.json", limits, job, strings.NewReader(feed), &out, io.Discard); err != nil {
-		t.Fatal(err)
-	}
-	return out.String()
 }
 
 func TestTheSetupListsTheReminders(t *testing.T) {
-	out := replayReminders(t, time.Hour, `{"at": "2027-01-09T00:10:00Z", "kind": "enter", "label": "BLOK", "section": "B"}
+	const feed = `{"at": "2027-01-09T00:10:00Z", "kind": "enter", "label": "BLOK", "section": "B"}
 {"at": "2027-01-09T01:30:00Z", "kind": "leave", "label": "BLOK", "section": "B"}
-`)
+{"at": "2027-01-09T03:20:00Z", "kind": "vacant", "section": "B"}`
 	const want = `B: quiet for 3h20m0s from 2027-01-09T00:00:00Z, opened by start of record, closed by end of record
 B: night of 2027-01-09T00:00:00Z: fits, longest quiet for 1h40m0s from 2027-01-09T00:00:00Z, opened by start of record, closed by end of record
 B: best slot begins 0s into the night, with 40m0s spare
 B: best slot on night of 2027-01-09T00:00:00Z: clear
 `
-	if out != want {
-		t.Errorf("got\n%swant\n%s", out, want)
-	}
+	expect(t, replay("testdata/reminders.json", roomy, time.Hour, feed), printed{out: want})
 }
 
 func TestAReminderWithNoUsableTimeIsJustAnOutage(t *testing.T) {
-	out := replayReminders(t, 0, `{"at": "2027-01-09T00:40:00Z", "kind": "heartbeat"}
+	const feed = `{"at": "2027-01-09T00:40:00Z", "kind": "heartbeat"}
 {"kind": "enter", "label": "BLOK", "section": "B"}
 {"at": "2027-01-09T01:00:00Z", "kind": "heartbeat"}
-`)
+{"at": "2027-01-09T03:20:00Z", "kind": "vacant", "section": "B"}`
 	const want = `B: quiet for 40m0s from 2027-01-09T00:00:00Z, opened by start of record, closed by outage
 B: quiet for 2h20m0s from 2027-01-09T01:00:00Z, opened by outage, closed by end of record
 `
-	if out != want {
-		t.Errorf("got\n%swant\n%s", out, want)
-	}
+	const warning = "line 2 counts as an outage: it has no time\n"
+	expect(t, replay("testdata/reminders.json", roomy, 0, feed), printed{out: want, warnings: warning})
 }
 
 const soundSetup = `{
@@ -215,18 +212,17 @@ const soundSetup = `{
 }`
 
 // A train crosses the site unreported. Its first line has a key that the command doesn't use.
-func replaySetup(t *testing.T, setup string) (string, error) {
-	const feed = `{"at": "2027-01-09T00:10:00Z", "kind": "enter", "label": "T", "section": "A", "area": "West"}
+const crossing = `{"at": "2027-01-09T00:10:00Z", "kind": "enter", "label": "T", "section": "A", "area": "West"}
 {"at": "2027-01-09T01:30:00Z", "kind": "leave", "label": "T", "section": "C"}
 {"at": "2027-01-09T03:19:00Z", "kind": "vacant", "section": "B"}`
+
+// save returns the path of a new file that has this setup.
+func save(t *testing.T, setup string) string {
 	path := filepath.Join(t.TempDir(), "setup.json")
 	if err := os.WriteFile(path, []byte(setup), 0o600); err != nil {
 		t.Fatal(err)
 	}
-	limits := quiettrack.Limits{MaxSilence: 24 * time.Hour, MaxUnseen: 10 * time.Minute, MaxStand: 72 * time.Hour}
-	var out strings.Builder
-	err := run(path, limits, time.Hour, strings.NewReader(feed), &out, &out)
-	return out.String(), err
+	return path
 }
 
 func TestASoundSetupIsAccepted(t *testing.T) {
@@ -243,16 +239,15 @@ B: quiet for 1h49m0s from 2027-01-09T01:30:00Z, opened by T(inferred), closed by
 		strings.Replace(soundSetup, "links", "Links", 1): want + unknown + noSlot,
 		strings.Join(slices.Delete(lines, 4, 6), "\n"):   want + noSlot, // It has no nights or reminders.
 	} {
-		if out, err := replaySetup(t, setup); out != want || err != nil {
-			t.Errorf("%s gave %v and\n%s", setup, err, out)
-		}
+		expect(t, replay(save(t, setup), roomy, time.Hour, crossing), printed{out: want})
 	}
 }
 
 func expectRefused(t *testing.T, setup, key string) {
 	t.Helper()
-	if out, err := replaySetup(t, setup); out != "" || err == nil || !strings.Contains(err.Error(), `"`+key+`"`) {
-		t.Errorf("%s gave %v and\n%s", setup, err, out)
+	got := replay(save(t, setup), roomy, time.Hour, crossing)
+	if got.out != "" || got.warnings != "" || got.err == nil || !strings.Contains(got.err.Error(), `"`+key+`"`) {
+		t.Errorf("%s gave\n%s", setup, got)
 	}
 }
 
