@@ -55,6 +55,73 @@ func expect[T any](t *testing.T, got, want T) {
 	}
 }
 
+func heartbeat(at int) Message { return Message{At: minute(at), Kind: Heartbeat} }
+
+func vacant(at int) Message { return Message{At: minute(at), Kind: Vacant, Section: "B"} }
+
+func unusedField(m *Message) *string {
+	if m.Kind == Step {
+		return &m.Section
+	}
+	return &m.From
+}
+
+// A scene is a feed that has a place in it for some news.
+type scene struct {
+	setup         Setup
+	before, after []Message
+}
+
+// usualScene has the feed up at 10 and again at 12, and the site vacant at 50.
+func usualScene() scene {
+	return scene{diamond(), []Message{heartbeat(10)}, []Message{heartbeat(12), vacant(50)}}
+}
+
+// reminderScene is the same with these reminders, and the feed up at 20 too.
+func reminderScene(reminders ...string) scene {
+	s := usualScene()
+	s.setup.Reminders, s.after = reminders, []Message{heartbeat(12), heartbeat(20), vacant(50)}
+	return s
+}
+
+func (s scene) reportsAround(t *testing.T, news func(*Finder)) Reports {
+	s.setup.Reminders = slices.Clone(s.setup.Reminders)
+	finder := must(New(s.setup))
+	clear(s.setup.Reminders) // The Finder has its own copy.
+	push(t, finder, s.before...)
+	news(finder)
+	push(t, finder, s.after...)
+	return must(finder.Finish())
+}
+
+func (s scene) windowsAround(t *testing.T, news func(*Finder)) []Window {
+	return s.reportsAround(t, news).Windows
+}
+
+// refused is the news of a message that has to give this error.
+func refused(t *testing.T, message Message, want error) func(*Finder) {
+	return func(finder *Finder) {
+		if err := finder.Push(message); !errors.Is(err, want) {
+			t.Errorf("%+v gave %v, want %v", message, err, want)
+		}
+	}
+}
+
+// untimed is the news of a message that has no usable time.
+func untimed(t *testing.T, message Message) func(*Finder) {
+	return func(finder *Finder) { expect(t, finder.PushUntimed(message), nil) }
+}
+
+// quietUntil is the window from the start of the record until an outage.
+func quietUntil(down int) Window {
+	return Window{"bridge", minute(0), minute(down), Cause{Reason: StartOfRecord}, Cause{Reason: Outage}}
+}
+
+// quietFrom is the window from an outage until the end of the record.
+func quietFrom(up, end int) Window {
+	return Window{"bridge", minute(up), minute(end), Cause{Reason: Outage}, Cause{Reason: EndOfRecord}}
+}
+
 func TestRunsAndWindows(t *testing.T) {
 	finder := open(t,
 		Message{At: minute(10), Kind: Enter, Label: "1A01", Section: "A"},
@@ -147,19 +214,13 @@ func TestRefusedMessageIsAnOutage(t *testing.T) {
 		"time":       {Message{At: minute(0).AddDate(300_000, 0, 0), Kind: Heartbeat}, ErrMalformed},
 	} {
 		t.Run(name, func(t *testing.T) {
-			finder := open(t, Message{At: minute(10), Kind: Heartbeat})
-			if err := finder.Push(test.message); !errors.Is(err, test.want) {
-				t.Errorf("got %v, want %v", err, test.want)
-			}
-			push(t, finder, Message{At: minute(12), Kind: Heartbeat}, Message{At: minute(20), Kind: Vacant, Section: "B"})
-			down := minute(10)
+			s := usualScene()
+			s.after = []Message{heartbeat(12), vacant(20)}
+			down := 10
 			if test.want == ErrLate {
-				down = test.message.At
+				down = 9
 			}
-			expect(t, must(finder.Finish()).Windows, []Window{
-				{"bridge", minute(0), down, Cause{Reason: StartOfRecord}, Cause{Reason: Outage}},
-				{"bridge", minute(12), minute(20), Cause{Reason: Outage}, Cause{Reason: EndOfRecord}},
-			})
+			expect(t, s.windowsAround(t, refused(t, test.message, test.want)), []Window{quietUntil(down), quietFrom(12, 20)})
 		})
 	}
 }
@@ -190,61 +251,44 @@ func TestARepeatMayDifferInAnUnusedField(t *testing.T) {
 }
 
 func TestALongOutageEndsAtTwoMessagesInARow(t *testing.T) {
-	finder := open(t, Message{At: minute(10), Kind: Heartbeat})
-	refuse := func(message Message, want error) { expect(t, errors.Is(finder.Push(message), want), true) }
-	refuse(Message{At: minute(2998), Kind: Heartbeat}, ErrFuture)
-	refuse(Message{At: minute(2999), Kind: Heartbeat, Label: "\xff"}, ErrMalformed)
-	refuse(Message{At: minute(3000), Kind: Heartbeat}, ErrFuture)
-	push(t, finder, Message{At: minute(3001), Kind: Heartbeat}, Message{At: minute(3060), Kind: Vacant, Section: "B"})
-	expect(t, must(finder.Finish()).Windows, []Window{
-		{"bridge", minute(0), minute(10), Cause{Reason: StartOfRecord}, Cause{Reason: Outage}},
-		{"bridge", minute(3001), minute(3060), Cause{Reason: Outage}, Cause{Reason: EndOfRecord}},
+	s := usualScene()
+	s.after = []Message{heartbeat(3001), vacant(3060)}
+	windows := s.windowsAround(t, func(finder *Finder) {
+		refused(t, heartbeat(2998), ErrFuture)(finder)
+		refused(t, Message{At: minute(2999), Kind: Heartbeat, Label: "\xff"}, ErrMalformed)(finder)
+		refused(t, heartbeat(3000), ErrFuture)(finder)
 	})
+	expect(t, windows, []Window{quietUntil(10), quietFrom(3001, 3060)})
 }
 
 func TestNoWindowOverlapsALateTrain(t *testing.T) {
-	finder := open(t, Message{At: minute(30), Kind: Heartbeat})
-	err := finder.Push(Message{At: minute(10), Kind: Step, Label: "1A01", From: "A", To: "B"})
-	expect(t, errors.Is(err, ErrLate), true)
-	push(t, finder, Message{At: minute(31), Kind: Heartbeat}, Message{At: minute(50), Kind: Vacant, Section: "B"})
-	expect(t, must(finder.Finish()).Windows, []Window{
-		{"bridge", minute(0), minute(10), Cause{Reason: StartOfRecord}, Cause{Reason: Outage}},
-	})
+	s := scene{diamond(), []Message{heartbeat(30)}, []Message{heartbeat(31), vacant(50)}}
+	step := Message{At: minute(10), Kind: Step, Label: "1A01", From: "A", To: "B"}
+	expect(t, s.windowsAround(t, refused(t, step, ErrLate)), []Window{quietUntil(10)})
 }
 
 func TestNoWindowOverlapsATrainWhoseLabelIsNotUTF8(t *testing.T) {
-	finder := open(t, Message{At: minute(10), Kind: Heartbeat})
-	err := finder.Push(Message{At: minute(11), Kind: Enter, Label: "5\xc501", Section: "B"})
-	expect(t, errors.Is(err, ErrMalformed), true)
-	push(t, finder, Message{At: minute(12), Kind: Heartbeat}, Message{At: minute(50), Kind: Vacant, Section: "B"})
-	expect(t, must(finder.Finish()).Windows, []Window{
-		{"bridge", minute(0), minute(10), Cause{Reason: StartOfRecord}, Cause{Reason: Outage}},
-	})
+	enter := Message{At: minute(11), Kind: Enter, Label: "5\xc501", Section: "B"}
+	expect(t, usualScene().windowsAround(t, refused(t, enter, ErrMalformed)), []Window{quietUntil(10)})
 }
 
 func TestAnUntimedMessageMayBeMalformedToo(t *testing.T) {
-	for message, count := range map[Message]int{
-		{Kind: Enter, Label: "\xff", Section: "B"}: 1,
-		{Kind: "jump", Label: "1A01", To: "B"}:     0,
-		{Kind: Vacant, Section: "\xff"}:            2,
+	for message, want := range map[Message][]Window{
+		{Kind: Enter, Label: "\xff", Section: "B"}: {quietUntil(10)},
+		{Kind: "jump", Label: "1A01", To: "B"}:     {},
+		{Kind: Vacant, Section: "\xff"}:            {quietUntil(10), quietFrom(12, 50)},
 	} {
-		finder := open(t, Message{At: minute(10), Kind: Heartbeat})
-		expect(t, finder.PushUntimed(message), nil)
-		push(t, finder, Message{At: minute(12), Kind: Heartbeat}, Message{At: minute(50), Kind: Vacant, Section: "B"})
-		expect(t, must(finder.Finish()).Windows, []Window{
-			{"bridge", minute(0), minute(10), Cause{Reason: StartOfRecord}, Cause{Reason: Outage}},
-			{"bridge", minute(12), minute(50), Cause{Reason: Outage}, Cause{Reason: EndOfRecord}},
-		}[:count])
+		expect(t, usualScene().windowsAround(t, untimed(t, message)), want)
 	}
 }
 
 // Whatever is wrong with a message, it can't leave quiet any time that it makes busy when it's right.
 func TestSpoilingAMessageGivesNoMoreQuietTime(t *testing.T) {
-	windows := func(message Message) ([]Window, error) {
-		finder := open(t, Message{At: minute(2), Kind: Vacant, Section: "B"}, Message{At: minute(10), Kind: Heartbeat})
-		err := finder.Push(message)
-		push(t, finder, Message{At: minute(12), Kind: Heartbeat}, Message{At: minute(50), Kind: Vacant, Section: "B"})
-		return must(finder.Finish()).Windows, err
+	s := usualScene()
+	s.before = []Message{vacant(2), heartbeat(10)}
+	windows := func(message Message) (found []Window, err error) {
+		found = s.windowsAround(t, func(finder *Finder) { err = finder.Push(message) })
+		return found, err
 	}
 	var messages []Message
 	for _, link := range diamond().Links {
@@ -285,19 +329,6 @@ func TestSpoilingAMessageGivesNoMoreQuietTime(t *testing.T) {
 	}
 }
 
-// windowsAround gives the windows if the feed is up at 10, and then again from 12.
-func windowsAround(t *testing.T, reminders []string, news func(*Finder)) []Window {
-	setup := diamond()
-	setup.Reminders = slices.Clone(reminders)
-	finder := must(New(setup))
-	clear(setup.Reminders) // The Finder has its own copy.
-	push(t, finder, Message{At: minute(10), Kind: Heartbeat})
-	news(finder)
-	push(t, finder, Message{At: minute(12), Kind: Heartbeat}, Message{At: minute(20), Kind: Heartbeat},
-		Message{At: minute(50), Kind: Vacant, Section: "B"})
-	return must(finder.Finish()).Windows
-}
-
 func TestAMalformedReminderIsAnOutageWithNoTrain(t *testing.T) {
 	for _, test := range []struct {
 		message  Message
@@ -308,16 +339,10 @@ func TestAMalformedReminderIsAnOutageWithNoTrain(t *testing.T) {
 		{Message{At: minute(0).AddDate(300_000, 0, 0), Kind: Seen, Label: "BLOK", Section: "B"}, 10, 20},
 		{Message{At: minute(11), Kind: Relabel, Label: "BLOK", Section: "B", NewLabel: "T3", To: "\xff"}, 10, 12},
 	} {
-		outage := func(down, up int) []Window {
-			return []Window{
-				{"bridge", minute(0), minute(down), Cause{Reason: StartOfRecord}, Cause{Reason: Outage}},
-				{"bridge", minute(up), minute(50), Cause{Reason: Outage}, Cause{Reason: EndOfRecord}},
-			}
-		}
-		timed := func(finder *Finder) { expect(t, errors.Is(finder.Push(test.message), ErrMalformed), true) }
-		untimed := func(finder *Finder) { expect(t, finder.PushUntimed(test.message), nil) }
-		expect(t, windowsAround(t, []string{"BLOK", "T3"}, timed), outage(test.down, test.up))
-		expect(t, windowsAround(t, []string{"BLOK", "T3"}, untimed), outage(10, 12))
+		s := reminderScene("BLOK", "T3")
+		expect(t, s.windowsAround(t, refused(t, test.message, ErrMalformed)),
+			[]Window{quietUntil(test.down), quietFrom(test.up, 50)})
+		expect(t, s.windowsAround(t, untimed(t, test.message)), []Window{quietUntil(10), quietFrom(12, 50)})
 	}
 }
 
@@ -328,16 +353,74 @@ func TestAMalformedMessageThatMayBeATrainsIsAllowedFor(t *testing.T) {
 		{At: minute(11), Kind: Seen, Label: "BLOK\xff", Section: "B", NewLabel: "BLOK"},
 		{At: minute(11), Kind: "jump", Label: "BLOK", Section: "B"},
 	} {
-		news := func(finder *Finder) { expect(t, errors.Is(finder.Push(message), ErrMalformed), true) }
-		expect(t, windowsAround(t, []string{"BLOK"}, news), []Window{})
+		expect(t, reminderScene("BLOK").windowsAround(t, refused(t, message, ErrMalformed)), []Window{})
 	}
 }
 
-func unusedField(m *Message) *string {
-	if m.Kind == Step {
-		return &m.Section
+func TestAMalformedRelabelingKeepsATrainThatGetsARemindersLabel(t *testing.T) {
+	for _, section := range []string{"A", "\xff"} {
+		relabel := Message{At: minute(11), Kind: Relabel, Label: "T", Section: section, NewLabel: "BLOK", To: "\xff"}
+		windows := reminderScene("BLOK").windowsAround(t, func(finder *Finder) {
+			push(t, finder, Message{At: minute(10), Kind: Enter, Label: "T", Section: "A"})
+			refused(t, relabel, ErrMalformed)(finder)
+			push(t, finder, Message{At: minute(12), Kind: Vacant, Section: "A"})
+		})
+		expect(t, slices.ContainsFunc(windows, func(window Window) bool { return window.Until.After(minute(10)) }), false)
 	}
-	return &m.From
+}
+
+func TestAMalformedStepReachesBackToItsTrainsLastReport(t *testing.T) {
+	s := scene{
+		setup:  diamond(),
+		before: []Message{{At: minute(5), Kind: Enter, Label: "T", Section: "A"}, vacant(20), heartbeat(39)},
+		after:  []Message{{At: minute(41), Kind: Leave, Label: "T", Section: "D"}},
+	}
+	s.setup.Links = []Link{{"A", "D"}, {"D", "C"}, {"C", "B"}, {"B", "D"}}
+	step := Message{At: minute(40), Kind: Step, Label: "T", From: "C", To: "D", Section: "\xff"}
+	expect(t, s.windowsAround(t, refused(t, step, ErrMalformed)), []Window{quietUntil(5)})
+}
+
+func TestAMalformedVacantShowsThatATrainTurnedBack(t *testing.T) {
+	s := scene{
+		setup:  diamond(),
+		before: []Message{{At: minute(10), Kind: Enter, Label: "T", Section: "A"}, heartbeat(19)},
+		after:  []Message{heartbeat(22), {At: minute(90), Kind: Leave, Label: "T", Section: "A"}, vacant(200)},
+	}
+	s.setup.Links = []Link{{"A", "B"}, {"B", "A"}}
+	s.setup.Limits.MaxSilence = 24 * time.Hour
+	train := Cause{ByTrain, Train{1, "T", Possible}}
+	want := []Window{
+		{"bridge", minute(0), minute(10), Cause{Reason: StartOfRecord}, train},
+		{"bridge", minute(90), minute(200), train, Cause{Reason: EndOfRecord}},
+	}
+	for _, at := range []time.Time{minute(20), latest.Add(time.Hour), earliest.Add(-time.Hour)} {
+		message := Message{At: at, Kind: Vacant, Section: "A", NewLabel: "\xff"}
+		expect(t, s.windowsAround(t, refused(t, message, ErrMalformed)), want)
+		expect(t, s.windowsAround(t, untimed(t, message)), want)
+	}
+}
+
+func TestAMalformedVacantKeepsItsOwnTimeIfThatIsInRange(t *testing.T) {
+	setup := diamond()
+	setup.Links = []Link{{"A", "B"}, {"B", "C"}, {"C", "D"}}
+	setup.Limits = Limits{MaxSilence: 24 * time.Hour, MaxUnseen: 10 * time.Minute, MaxStand: 72 * time.Hour}
+	setup.Nights, setup.Sites[0].Job, setup.Reminders = []Night{night(0, 100)}, time.Hour, []string{"BLOK"}
+	early := scene{setup, []Message{heartbeat(10)}, []Message{heartbeat(12), heartbeat(21), vacant(200)}}
+	late := scene{setup, []Message{heartbeat(50)}, []Message{heartbeat(60), vacant(200)}}
+	for _, test := range []struct {
+		scene
+		message  Message
+		down, up int
+		outcome  Outcome
+	}{
+		{early, Message{At: minute(20), Kind: Vacant, Section: "B", NewLabel: "\xff"}, 10, 21, Fits},
+		{late, Message{At: minute(40), Kind: Vacant, Section: "B", NewLabel: "\xff"}, 40, 60, Unknown},
+		{early, Message{At: minute(0).AddDate(190_000, 0, 0), Kind: Vacant, Section: "B"}, 10, 12, Fits},
+	} {
+		reports := test.reportsAround(t, refused(t, test.message, ErrMalformed))
+		expect(t, reports.Windows, []Window{quietUntil(test.down), quietFrom(test.up, 200)})
+		expect(t, reports.Verdicts[0].Outcome, test.outcome)
+	}
 }
 
 func TestInvalidSetup(t *testing.T) {
@@ -429,93 +512,4 @@ func TestGoroutinesShareAFinder(t *testing.T) {
 		}
 	}
 	expect(t, []int{count, len(labels)}, []int{workers * trains, workers * trains})
-}
-
-func TestAMalformedVacantShowsThatATrainTurnedBack(t *testing.T) {
-	setup := diamond()
-	setup.Links = []Link{{"A", "B"}, {"B", "A"}}
-	setup.Limits.MaxSilence = 24 * time.Hour
-	for _, at := range []time.Time{minute(20), latest.Add(time.Hour), earliest.Add(-time.Hour)} {
-		for _, isTimed := range []bool{true, false} {
-			finder := must(New(setup))
-			push(t, finder, Message{At: minute(10), Kind: Enter, Label: "T", Section: "A"}, Message{At: minute(19), Kind: Heartbeat})
-			vacant := Message{At: at, Kind: Vacant, Section: "A", NewLabel: "\xff"}
-			if isTimed {
-				expect(t, errors.Is(finder.Push(vacant), ErrMalformed), true)
-			} else {
-				expect(t, finder.PushUntimed(vacant), nil)
-			}
-			push(t, finder,
-				Message{At: minute(22), Kind: Heartbeat},
-				Message{At: minute(90), Kind: Leave, Label: "T", Section: "A"},
-				Message{At: minute(200), Kind: Vacant, Section: "B"},
-			)
-			train := Cause{ByTrain, Train{1, "T", Possible}}
-			expect(t, must(finder.Finish()).Windows, []Window{
-				{"bridge", minute(0), minute(10), Cause{Reason: StartOfRecord}, train},
-				{"bridge", minute(90), minute(200), train, Cause{Reason: EndOfRecord}},
-			})
-		}
-	}
-}
-
-func TestAMalformedStepReachesBackToItsTrainsLastReport(t *testing.T) {
-	setup := diamond()
-	setup.Links = []Link{{"A", "D"}, {"D", "C"}, {"C", "B"}, {"B", "D"}}
-	finder := must(New(setup))
-	push(t, finder,
-		Message{At: minute(5), Kind: Enter, Label: "T", Section: "A"},
-		Message{At: minute(20), Kind: Vacant, Section: "B"},
-		Message{At: minute(39), Kind: Heartbeat},
-	)
-	err := finder.Push(Message{At: minute(40), Kind: Step, Label: "T", From: "C", To: "D", Section: "\xff"})
-	expect(t, errors.Is(err, ErrMalformed), true)
-	push(t, finder, Message{At: minute(41), Kind: Leave, Label: "T", Section: "D"})
-	expect(t, must(finder.Finish()).Windows, []Window{
-		{"bridge", minute(0), minute(5), Cause{Reason: StartOfRecord}, Cause{Reason: Outage}},
-	})
-}
-
-func TestAMalformedRelabelingKeepsATrainThatGetsARemindersLabel(t *testing.T) {
-	for _, section := range []string{"A", "\xff"} {
-		windows := windowsAround(t, []string{"BLOK"}, func(finder *Finder) {
-			push(t, finder, Message{At: minute(10), Kind: Enter, Label: "T", Section: "A"})
-			err := finder.Push(Message{At: minute(11), Kind: Relabel, Label: "T", Section: section, NewLabel: "BLOK", To: "\xff"})
-			expect(t, errors.Is(err, ErrMalformed), true)
-			push(t, finder, Message{At: minute(12), Kind: Vacant, Section: "A"})
-		})
-		expect(t, slices.ContainsFunc(windows, func(window Window) bool { return window.Until.After(minute(10)) }), false)
-	}
-}
-
-func TestAMalformedVacantKeepsItsOwnTimeIfThatIsInRange(t *testing.T) {
-	for _, test := range []struct {
-		before   int
-		vacant   Message
-		after    []int
-		down, up int
-		outcome  Outcome
-	}{
-		{10, Message{At: minute(20), Kind: Vacant, Section: "B", NewLabel: "\xff"}, []int{12, 21}, 10, 21, Fits},
-		{50, Message{At: minute(40), Kind: Vacant, Section: "B", NewLabel: "\xff"}, []int{60}, 40, 60, Unknown},
-		{10, Message{At: minute(0).AddDate(190_000, 0, 0), Kind: Vacant, Section: "B"}, []int{12, 21}, 10, 12, Fits},
-	} {
-		setup := diamond()
-		setup.Links = []Link{{"A", "B"}, {"B", "C"}, {"C", "D"}}
-		setup.Limits = Limits{MaxSilence: 24 * time.Hour, MaxUnseen: 10 * time.Minute, MaxStand: 72 * time.Hour}
-		setup.Nights, setup.Sites[0].Job, setup.Reminders = []Night{night(0, 100)}, time.Hour, []string{"BLOK"}
-		finder := must(New(setup))
-		push(t, finder, Message{At: minute(test.before), Kind: Heartbeat})
-		expect(t, errors.Is(finder.Push(test.vacant), ErrMalformed), true)
-		for _, at := range test.after {
-			push(t, finder, Message{At: minute(at), Kind: Heartbeat})
-		}
-		push(t, finder, Message{At: minute(200), Kind: Vacant, Section: "B"})
-		reports := must(finder.Finish())
-		expect(t, reports.Windows, []Window{
-			{"bridge", minute(0), minute(test.down), Cause{Reason: StartOfRecord}, Cause{Reason: Outage}},
-			{"bridge", minute(test.up), minute(200), Cause{Reason: Outage}, Cause{Reason: EndOfRecord}},
-		})
-		expect(t, reports.Verdicts[0].Outcome, test.outcome)
-	}
 }
