@@ -7,17 +7,9 @@ import (
 	"cmp"
 	"fmt"
 	"runtime"
-	"slices"
-	"strings"
 	"time"
-	"unicode/utf8"
 	"unsafe"
 )
-
-// The library's times are within 2^59 microseconds of 1970.
-var earliest, latest = time.UnixMicro(-1 << 59), time.UnixMicro(1 << 59)
-
-func isInRange(at time.Time) bool { return !at.Before(earliest) && !at.After(latest) }
 
 // payload reads a C union as one of its members.
 func payload[Member, Union any](union *Union) *Member { return (*Member)(unsafe.Pointer(union)) }
@@ -74,62 +66,6 @@ func (l *lender) setup(setup Setup) (out C.quiettrack_Setup) {
 // jobLength rounds away from zero, so that a job is never shortened or taken for no job.
 func jobLength(job time.Duration) C.quiettrack_Duration {
 	return C.quiettrack_Duration(job.Microseconds() + int64(cmp.Compare(job%time.Microsecond, 0)))
-}
-
-// check refuses what the library's types can't hold, since passing that would close the Finder.
-func (m Message) check() error {
-	if !isInRange(m.At) {
-		return fmt.Errorf("%w: its time is out of range", ErrMalformed)
-	}
-	for _, text := range []string{m.Label, m.From, m.To, m.Section, m.NewLabel} {
-		if !utf8.ValidString(text) {
-			return fmt.Errorf("%w: %q isn't UTF-8", ErrMalformed, text)
-		}
-	}
-	switch m.Kind {
-	case Step, Enter, Leave, Seen, Relabel, Vacant, Heartbeat:
-		return nil
-	}
-	return fmt.Errorf("%w: there's no kind %q", ErrMalformed, m.Kind)
-}
-
-// salvage returns what a message that failed its check may have said about the trains. Each part passes
-// the check. A label isn't trusted to say which train it was, but a reminder's shows that there's none.
-func (m Message) salvage(reminders []string) []Message {
-	at := m.At
-	if at.Before(earliest) {
-		at = earliest
-	} else if at.After(latest) {
-		at = latest
-	}
-	valid := func(name string) string { return strings.ToValidUTF8(name, "\uFFFD") }
-	from, to, section := valid(m.From), valid(m.To), valid(m.Section)
-
-	switch m.Kind {
-	case Heartbeat:
-		return nil
-	case Vacant:
-		return []Message{{At: at, Kind: Vacant, Section: section}}
-	case Step, Enter, Leave, Seen, Relabel:
-		part := Message{At: at, Kind: m.Kind, From: from, To: to, Section: section}
-		if slices.Contains(reminders, m.Label) {
-			part.Label = m.Label
-		}
-		if slices.Contains(reminders, m.NewLabel) {
-			part.NewLabel = m.NewLabel
-		}
-		if m.Label != part.Label && utf8.ValidString(m.Label) {
-			labeled := part // If it was that train's, it may show more of where that has been.
-			labeled.Label = m.Label
-			return []Message{part, labeled}
-		}
-		return []Message{part}
-	}
-	return []Message{
-		{At: at, Kind: Seen, Section: from},
-		{At: at, Kind: Seen, Section: to},
-		{At: at, Kind: Seen, Section: section},
-	}
 }
 
 func (l *lender) event(m Message) *C.quiettrack_Event {

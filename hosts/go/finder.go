@@ -74,20 +74,20 @@ func New(setup Setup) (*Finder, error) {
 //
 // A message about a reminder counts as a heartbeat. If it's refused, it's an outage with no train.
 func (f *Finder) Push(message Message) error {
-	malformed := message.check()
-	if malformed == nil {
-		return errors.Join(f.push(message))
+	if malformed := message.check(); malformed != nil {
+		return errors.Join(malformed, f.pushMalformed(message, message.keepsItsTime()))
 	}
-	if message.Kind == Vacant && !isInRange(message.At) {
-		return errors.Join(malformed, f.PushUntimed(message))
+	return errors.Join(f.push(message))
+}
+
+// PushUntimed takes a message that has no usable time, and ignores its At. It counts as a refused
+// message that's dated at the latest accepted one. The only errors are ErrClosed and ErrStopped.
+func (f *Finder) PushUntimed(message Message) error {
+	message.At = time.Time{}
+	if message.check() != nil {
+		return f.pushMalformed(message, false)
 	}
-	for _, news := range message.salvage(f.reminders) {
-		if err := f.pushMalformed(news); err != nil {
-			return errors.Join(malformed, err)
-		}
-	}
-	// It's an outage even with no train. Unlike Interrupt, this also counts as the last message.
-	return errors.Join(malformed, f.PushUntimed(Message{Kind: Heartbeat}))
+	return f.pushRefused(message, false)
 }
 
 // push takes a message that has passed its check. The library may still refuse it, or stop.
@@ -109,35 +109,27 @@ func (f *Finder) push(message Message) (refused, err error) {
 	return refused, err
 }
 
-// pushMalformed takes a part of a message that failed its check.
-func (f *Finder) pushMalformed(part Message) error {
-	var loan lender
-	defer loan.Unpin()
-	event := loan.event(part)
-	return f.call(func(heap *C.quiettrack_Heap, finder *C.quiettrack_Finder) C.quiettrack_TryStatus {
-		return C.quiettrack_try_Finder_push_malformed(heap, finder, C.quiettrack_Moment(part.At.UnixMicro()), event)
-	})
-}
-
-// PushUntimed takes a message that has no usable time, and ignores its At. It counts as a refused
-// message that's dated at the latest accepted one. The only errors are ErrClosed and ErrStopped.
-func (f *Finder) PushUntimed(message Message) error {
-	message.At = time.Time{}
-	parts := []Message{message}
-	if message.check() != nil {
-		parts = append(message.salvage(f.reminders), Message{Kind: Heartbeat}) // It's an outage even with no train.
-	}
-	var loan lender
-	defer loan.Unpin()
-	for _, part := range parts {
-		event := loan.event(part)
-		if err := f.call(func(heap *C.quiettrack_Heap, finder *C.quiettrack_Finder) C.quiettrack_TryStatus {
-			return C.quiettrack_try_Finder_push_untimed(heap, finder, event)
-		}); err != nil {
+// pushMalformed takes a message that has failed its check.
+func (f *Finder) pushMalformed(message Message, isTimed bool) error {
+	for _, part := range message.salvage(f.reminders) {
+		if err := f.pushRefused(part, isTimed); err != nil {
 			return err
 		}
 	}
 	return nil
+}
+
+// pushRefused takes a message that has passed its check, but is to count as refused.
+func (f *Finder) pushRefused(message Message, isTimed bool) error {
+	var loan lender
+	defer loan.Unpin()
+	event := loan.event(message)
+	return f.call(func(heap *C.quiettrack_Heap, finder *C.quiettrack_Finder) C.quiettrack_TryStatus {
+		if !isTimed {
+			return C.quiettrack_try_Finder_push_untimed(heap, finder, event)
+		}
+		return C.quiettrack_try_Finder_push_malformed(heap, finder, C.quiettrack_Moment(message.At.UnixMicro()), event)
+	})
 }
 
 // Interrupt says that the feed is down, from the latest message until the next that's no earlier.
