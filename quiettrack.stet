@@ -367,7 +367,7 @@ fn Finder.apply_report(edit self, take leg: Leg?, marks: [Mark]) {
   claim every mark in marks { is_recorded(mark, @sites, @feed.now) }
   claim @sites.has_released_as(old @sites)
 
-  if take leg is some(ended) { @allow_for(@legs.add(ended, @tracker.track, @feed)) }
+  if take leg is some(ended) { @apply_findings(@legs.add(ended, @tracker.track, @feed)) }
   @apply_all(marks)
 }
 
@@ -714,10 +714,10 @@ fn Finder.add_hint(edit self, at: Moment, event: Event) {
 
   time = if at - @feed.now > @feed.limits.max_lead() { @feed.now } else { at }
   hint = Hint.of(time, event, @tracker.track, @tracker.reminders) else return
-  @allow_for(@legs.add_hint(hint, @tracker.track, @feed))
+  @apply_findings(@legs.add_hint(hint, @tracker.track, @feed))
 }
 
-fn Finder.allow_for(edit self, findings: [Finding]) {
+fn Finder.apply_findings(edit self, findings: [Finding]) {
   claim identical(self, Finder { ..old self, strays: @strays, sites: @sites })
   claim @sites.has_released_as(old @sites)
 

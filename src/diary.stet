@@ -13,7 +13,7 @@ pub data Stay { run: RunId, label: Text, section: Section, from: Moment, until: 
 pub data Handover { section: Section, at: Moment }
 
 // Shrinks the stay to its last report, if the train can't have stood there for all of it.
-pub fn Stay.allow_for(edit self, handover: Handover) {
+pub fn Stay.cut_by(edit self, handover: Handover) {
   if @section == handover.section and @from <= handover.at < @until { @from = @until }
 }
 
@@ -130,9 +130,9 @@ pub fn Diary.add_window(edit self, window: Window) {
 // They have to come in the order that they ended.
 pub fn Diary.add_stay(edit self, stay: Stay) { @stays.push(stay) }
 
-pub fn Diary.allow_for(edit self, handover: Handover) {
+pub fn Diary.cut_stays_by(edit self, handover: Handover) {
   first = @stays.partition_point(stay => stay.until <= handover.at)
-  for edit stay in @stays[first..] { stay.allow_for(handover) }
+  for edit stay in @stays[first..] { stay.cut_by(handover) }
 }
 
 // Joins each train's stays that meet, since a year of them is kept. They may be in different

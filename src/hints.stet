@@ -6,10 +6,10 @@ import ./track { Section, Track }
 pub data Hint {
   at: Moment,
 
-  // It may be about a train with this label, which came by any route to each of `stops`, and is
+  // It may be about a train with this label, which came by any route to each of `reached`, and is
   // left in `end`. That's the last of them, unless the train stepped along a link from there.
   label: Text?,
-  stops: List<Section>,
+  reached: List<Section>,
   end: Section,
 
   // The sections that it says are vacant or hold a train.
@@ -31,7 +31,7 @@ pub fn Hint.of(at: Moment, event: Event, track: Track, reminders: Set<Text>) -> 
   Hint {
     at,
     label: if event is :enter(_) | :leave(_) { none } else { event.subject(reminders) },
-    stops: if is_link { [named[0]] } else { named },
+    reached: if is_link { [named[0]] } else { named },
     end,
     checked: if event.has_only(reminders) { [] } else { checked },
     arrival: if arrival?.section == track.names[end] { arrival?.label } else { none },

@@ -57,7 +57,7 @@ pub fn Legs.add(edit self, take leg: Leg, track: Track, feed: Feed) -> List<Find
   var is_hinted = false
   for hint in @hints[@hints_before(leg.since)..] {
     if hint.at > leg.until { break }
-    if leg.allow_for(hint) { is_hinted = true }
+    if leg.note(hint) { is_hinted = true }
   }
 
   findings = if is_hinted { leg.findings(track) } else { [] }
@@ -73,7 +73,7 @@ pub fn Legs.add_hint(edit self, take hint: Hint, track: Track, feed: Feed) -> Li
   for i in reverse 0..@recent.size {
     edit leg = @recent[i]
     if leg.until < hint.at { break }
-    if leg.since <= hint.at and leg.allow_for(hint) { findings.append(leg.findings(track)) }
+    if leg.since <= hint.at and leg.note(hint) { findings.append(leg.findings(track)) }
   }
 
   // No train that's still on the map was last reported before this.
@@ -85,7 +85,7 @@ pub fn Legs.add_hint(edit self, take hint: Hint, track: Track, feed: Feed) -> Li
 fn Legs.hints_before(self, at: Moment) -> Size { @hints.partition_point(hint => hint.at < at) }
 
 // Notes a hint that's dated in the leg. Returns whether it says anything about it.
-fn Leg.allow_for(edit self, hint: Hint) -> Bool {
+fn Leg.note(edit self, hint: Hint) -> Bool {
   if @is_bearer and hint.at < @until and hint.ousts(@train.label, @stops[0]) {
     @is_ousted = true
     return true
@@ -122,7 +122,7 @@ fn Leg.detours(self, track: Track) -> List<Detour> {
   var ahead = copy @stops[1..]
   checked = Map.of_pairs(@checked)
   for hint in @own {
-    sections = beyond_routes(track, checked, [start] + hint.stops, gone_by, hint.at) else continue
+    sections = beyond_routes(track, checked, [start] + hint.reached, gone_by, hint.at) else continue
     way_there = Detour { sections, since, cause: :outage }
 
     // At the time of the second report, there's no way on to look for.

@@ -113,7 +113,7 @@ pub fn Planner.add_stays(edit self, marks: [Mark], sites: Sites, now: Moment) {
 pub fn Planner.add_handover(edit self, handover: Handover, sites: Sites) {
   for position in sites.by_section[handover.section] {
     edit plan = @plans.get(sites.all[position].name) else continue
-    for edit diary in plan.diaries[plan.judged..] { diary.allow_for(handover) }
+    for edit diary in plan.diaries[plan.judged..] { diary.cut_stays_by(handover) }
     plan.handovers.insert(plan.handovers_before(handover.at), handover)
   }
 }
@@ -168,7 +168,7 @@ fn Plan.add_stay(edit self, take stay: Stay) {
   claim @follows_from(old self)
     and every i, diary in @diaries { diary.windows == old @diaries[i].windows }
 
-  for handover in @handovers[@handovers_before(stay.from)..] { stay.allow_for(handover) }
+  for handover in @handovers[@handovers_before(stay.from)..] { stay.cut_by(handover) }
   for i in @first_after(stay.from)..@diaries.size {
     if @diaries[i].night.start >= stay.until { break }
     @diaries[i].add_stay(stay)
