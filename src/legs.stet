@@ -6,6 +6,7 @@ import ./causes { Cause, Train }
 import ./feed { Feed }
 import ./hints { Hint }
 import ./track { Section, Track }
+import ./turning { off_routes_since }
 
 // A train's way from one accepted report to its next.
 pub data Leg {
@@ -117,60 +118,75 @@ fn Leg.findings(self, track: Track) -> List<Finding> {
 
 // Follows the train from its first report to its second, by way of each of its own hints that fits.
 fn Leg.detours(self, track: Track) -> List<Detour> {
-  var detours = List<Detour>(), cause = Cause.train(@train)
-  var start = @stops[0], since = @since, gone_by = @gone_by
-  var ahead = copy @stops[1..]
-  checked = Map.of_pairs(@checked)
+  var detours = List<Detour>(), walk = Walk(self)
   for hint in @own {
-    sections = beyond_routes(track, checked, [start] + hint.reached, gone_by, hint.at) else continue
-    way_there = Detour { sections, since, cause: :outage }
+    sections = walk.way_through(hint.reached, hint.at, track) else continue
+    way_there = Detour { sections, since: walk.since, cause: :outage }
 
     // At the time of the second report, there's no way on to look for.
-    if hint.at == @until {
-      detours.push(way_there)
-      continue
-    }
-
-    next =
-      ahead.find_where(stop => hint.end == start or track.has_route(hint.end, stop)) else continue
-    ahead.remove_range(0, next)
-    detours.push(way_there)
-    (start, since, cause) = (hint.end, hint.at, :outage)
-    gone_by = if is_checked_since(checked, start, since) { since } else { none }
+    if hint.at == @until or walk.follow(hint, track) { detours.push(way_there) }
   }
 
-  sections = beyond_routes(track, checked, [start] + ahead, gone_by, @until)
+  sections = walk.way_through(walk.ahead, @until, track)
     else panic("a hint is followed only if it has a way on")
-  detours + [Detour { sections, since, cause }]
+  detours + [Detour { sections, since: walk.since, cause: walk.cause }]
 }
 
-// Where the train may have been on its way through these stops, apart from the leg's own routes. As
-// in the tracker, if it had nowhere to wait once it had gone, it may have been on any path. It's
-// none if there's no such way.
-fn beyond_routes(
-  track: Track,
-  checked: Map<Section, Moment>,
-  stops: [Section],
+// How far a leg's train has been followed through its own hints.
+type Walk {
+  // Where and when it was last placed, and when it was known to have left there.
+  section: Section,
+  since: Moment,
   gone_by: Moment?,
+
+  // That's an outage once it has been placed by a hint.
+  cause: Cause,
+
+  // The leg's stops that it has yet to get to.
+  ahead: List<Section>,
+
+  // These are the leg's.
+  checked: Map<Section, Moment>,
   until: Moment,
-) -> Set<Section>? {
-  var sections = Set<Section>(), has_left = gone_by is some(at) and at < until
-  for i in 1..stops.size {
-    (from, to) = (stops[i - 1], stops[i])
+}
+
+fn Walk.new(leg: Leg) -> Walk {
+  Walk {
+    section: leg.stops[0],
+    since: leg.since,
+    gone_by: leg.gone_by,
+    cause: :train(leg.train),
+    ahead: copy leg.stops[1..],
+    checked: Map.of_pairs(leg.checked),
+    until: leg.until,
+  }
+}
+
+// Nothing is kept of a section that's off the leg's routes, so that may have been at any time.
+fn Walk.last_checked(self, section: Section) -> Moment { @checked.get(section) else @until }
+
+// Where the train may have been, apart from the leg's own routes, if it went on through each of
+// these sections by that time. It's none if there's no such way.
+fn Walk.way_through(self, targets: [Section], at: Moment, track: Track) -> Set<Section>? {
+  var sections = Set<Section>(), from = @section, gone_by = @gone_by
+  for to in targets {
     routes = track.on_any_route(from, to)
     if routes.is_empty() { return none }
-    has_left = has_left
-      and gone_by is some(at)
-      and routes.all(section => is_checked_since(checked, section, at))
-    found = if has_left { track.on_any_path(from, to) } else { routes }
-    sections.extend(found.filter(section => not checked.has(section)))
+    gone_by = off_routes_since(gone_by, routes, at, section => @last_checked(section))
+    way = if gone_by is none { routes } else { track.on_any_path(from, to) }
+    sections.extend(way.filter(section => not @checked.has(section)))
+    from = to
   }
 
   sections
 }
 
-// Nothing is kept of a section that's off the leg's routes, so that may have been.
-fn is_checked_since(checked: Map<Section, Moment>, section: Section, since: Moment) -> Bool {
-  at = checked.get(section) else return true
-  at >= since
+// Places the train where the hint leaves it. Returns false if it would have no way on from there.
+fn Walk.follow(edit self, hint: Hint, track: Track) -> Bool {
+  next = @ahead.find_where(stop => hint.end == @section or track.has_route(hint.end, stop))
+    else return false
+  @ahead.remove_range(0, next)
+  (@section, @since, @cause) = (hint.end, hint.at, :outage)
+  @gone_by = if @last_checked(hint.end) >= hint.at { hint.at } else { none }
+  true
 }

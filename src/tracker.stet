@@ -10,6 +10,7 @@ import ./hints { Hint }
 import ./legs { Leg }
 import ./runs { Ending, Origin, Run, Visit }
 import ./track { Section, Track, is_no_later }
+import ./turning { off_routes_since }
 
 // Where a train was or may have been, up to the present.
 pub data Mark {
@@ -300,7 +301,7 @@ pub fn Tracker.has_visit(self, label: Str, section: Section, at: Moment) -> Bool
   @trains.any((id, train) => {
     began = train.past.first()?.from else train.entered
     if not train.labels.has(label) or began > at { return false }
-    (train.section == section and train.entered <= at and not @has_left(id, [section], at))
+    (train.section == section and train.entered <= at and @could_wait(id, [section], at))
       or train.past.any(visit => visit.section == name and visit.from <= at <= visit.until)
   })
 }
@@ -310,7 +311,10 @@ pub fn Tracker.has_visit(self, label: Str, section: Section, at: Moment) -> Bool
 pub fn Tracker.way_to(self, label: Str, to: Section, at: Moment) -> (List<Section>, Moment)? {
   (id, routes) = try @only_candidate(label, to)
   last_seen = @trains[id].last_seen
-  if last_seen > at or @has_left(id, routes, at) or @trains[id].has_met(routes, at) { return none }
+  if last_seen > at or not @could_wait(id, routes, at) or @trains[id].has_met(routes, at) {
+    return none
+  }
+
   (routes, last_seen)
 }
 
@@ -575,7 +579,7 @@ fn Tracker.place(edit self, label: Str, section: Section) -> RunId {
 
   was_here = @occupant(label, section) is not none
   id = @locate(label, section)
-  has_stood = was_here and not @has_left(id, [section], @feed.now) and not @trains[id].is_mixed_up
+  has_stood = was_here and @could_wait(id, [section], @feed.now) and not @trains[id].is_mixed_up
   if was_here { @catch_up(id, section, [section]) }  // It may have left and come back.
   @confirm(id, has_stood: has_stood)
   id
@@ -672,13 +676,11 @@ fn Tracker.catch_up(edit self, id: RunId, to: Section, routes: [Section]) {
   @extend_leg(id, to, routes)
   from = @trains[id].section
   if @trains[id].has_met(routes, @feed.now) { @trains[id].has_turned = true }
-  if @trains[id].has_turned or @trains[id].may_have_moved or @has_left(id, routes, @feed.now) {
+  @trains[id].gone_by = @off_routes_since(id, routes, @feed.now)
+  if @trains[id].has_turned or @trains[id].may_have_moved or @trains[id].gone_by is not none {
     direct = Set.of(routes)
     detours = @track.on_any_path(from, to).filter(section => not direct.has(section))
     if not detours.is_empty() { return @fill_in(id, to, routes + detours) }
-  } else {
-    // It may have waited on these routes, so it needn't have left any that come after them.
-    @trains[id].gone_by = none
   }
 
   if from != to { @fill_in(id, to, routes) }
@@ -706,11 +708,13 @@ fn Tracker.extend_leg(edit self, id: RunId, to: Section, routes: [Section]) {
   }
 }
 
-// Whether the train has nowhere on its routes that it could have stood since it moved on. A section
-// that's cleared at the very time of the train's report shows only the order of the two messages.
-fn Tracker.has_left(self, id: RunId, routes: [Section], at: Moment) -> Bool {
-  gone_by = @trains[id].gone_by else return false
-  gone_by < at and routes.all(section => @last_checked[section] >= gone_by)
+fn Tracker.off_routes_since(self, id: RunId, routes: [Section], at: Moment) -> Moment? {
+  off_routes_since(@trains[id].gone_by, routes, at, section => @last_checked[section])
+}
+
+// Whether the train could have been somewhere on these routes from its last report until then.
+fn Tracker.could_wait(self, id: RunId, routes: [Section], at: Moment) -> Bool {
+  @off_routes_since(id, routes, at) is none
 }
 
 // Whether another train had come at it along its routes by then, so it may have turned back.
