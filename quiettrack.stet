@@ -3,11 +3,17 @@
 // The inbox puts messages in time order, and the rest of the Finder records them as they come due.
 // The tracker marks wherever a train may have been, and each mark or outage is cut out of the
 // timelines of the sites that it touches. A mark can reach into the past, so a window is held back
-// until no later message could produce one that overlaps it. A refused message can reach further
-// back than that, so it cuts whatever hasn't been given out.
+// until no later message could produce one that overlaps it.
+//
+// A refused message can reach further back than that, so it cuts whatever hasn't been given out. It
+// changes no run. Its train is kept among the strays, and what it shows of the other trains is
+// tried against their legs, which are their ways between two reports. src/refusals.stet has all
+// that such a message costs.
 //
 // The planner is told of each window that's given out and each mark that's sure, and judges the
 // nights from those.
+
+part src/refusals
 
 import ./src/causes { Cause, Train }
 import ./src/checks { Checks }
@@ -227,18 +233,23 @@ export fn Finder.push(edit self, at: Moment, event: Event) fails Refusal {
   if @inbox.accept(Message { at, event }) { @record_due() }
 }
 
+fn Finder.refusal(self, at: Moment, event: Event) -> Refusal? {
+  if at < @inbox.earliest { return :late(@inbox.latest) }
+  if event.lacks_label() { return :no_label }
+  for name in event.sections() {
+    if @tracker.track.find(name) is none { return :unknown_section(name) }
+  }
+
+  if @inbox.is_too_far_ahead(at) { return :future(@inbox.latest) }
+  none
+}
+
 // Takes what could be read of a message that the caller has found fault with. It counts as refused.
 export fn Finder.push_malformed(edit self, at: Moment, event: Event) {
   claim @inbox.is_down and @inbox.latest == old @inbox.latest
   claim @has_taken(:outage(Span { from: min(at, @inbox.latest), until: @inbox.latest }))
 
   @refuse(at, event, is_leap: false)
-}
-
-fn Finder.refuse(edit self, at: Moment, event: Event, is_leap: Bool) {
-  @add_handovers(if @inbox.is_too_far_ahead(at) { none } else { at }, event)
-  @inbox.refuse(Message { at, event }, is_leap)
-  @record_due()
 }
 
 // Whether the news is waiting in the inbox, or has been recorded.
@@ -270,12 +281,7 @@ fn Finder.record_due(edit self) {
   while @inbox.take_due() is some(news) {
     match news {
       :accepted(message) => @record(message.at, message.event)
-      :refused(message) => {
-        @add_stray(message.at, message.event)
-        @block_ways(message.at, message.event)
-        @add_hint(message.at, message.event)
-        @tracker.doubt_bearers(message.at, message.event)
-      }
+      :refused(message) => @record_refused(message)
       :outage(span) => @record_outage(span)
     }
   }
@@ -441,29 +447,6 @@ export fn Finder.collect(edit self) -> Reports {
   windows = @sites.release_each(times)
   @planner.add_windows(windows)
   Reports { runs: @tracker.take_runs(), windows, verdicts: @planner.judge(@sites, times) }
-}
-
-// A refused message that's still in the inbox may be dated in a window that's about to be given
-// out. So its outage and its train's way are blocked now, as far as the record has got.
-fn Finder.block_refused(edit self) {
-  claim identical(@feed, old @feed) and @sites.has_released_as(old @sites)
-  claim every span: Span {
-    if @inbox.has(:outage(span)) and span.from < @feed.now {
-      every site in @sites.all {
-        site.was_busy_during(max(span.from, site.timeline.settled), @feed.now)
-      }
-    }
-  }
-
-  since = @inbox.earliest_outage() else return
-  if since > @feed.now { return }
-
-  for message in @inbox.take_overtaken(@feed.now + 1us) {
-    @block_ways(message.at, message.event)
-    @add_hint(message.at, message.event)
-  }
-
-  if since < @feed.now { @block_since(since) }
 }
 
 // Whether no train, hidden or known, could still turn out to have been in the site before then.
@@ -641,153 +624,6 @@ fn Finder.close_trains(edit self) {
   @tracker.finish()
   @apply_all(@tracker.take_marks())
   block_strays(edit @sites, @strays.told, @feed.now)
-}
-
-fn Finder.refusal(self, at: Moment, event: Event) -> Refusal? {
-  if at < @inbox.earliest { return :late(@inbox.latest) }
-  if event.lacks_label() { return :no_label }
-  for name in event.sections() {
-    if @tracker.track.find(name) is none { return :unknown_section(name) }
-  }
-
-  if @inbox.is_too_far_ahead(at) { return :future(@inbox.latest) }
-  none
-}
-
-// A refused message makes nothing sure, but it can show that a train didn't stay between its
-// reports. If it has no believable time, it comes just after the latest accepted one.
-fn Finder.add_handovers(edit self, at: Moment?, event: Event) {
-  claim identical(self, Finder { ..old self, planner: @planner })
-  claim if event.has_only(@tracker.reminders) { identical(self, old self) }
-
-  if event.has_only(@tracker.reminders) { return }
-  (after, before) = if at is some(time) {
-    (time, time - 1us)
-  } else {
-    (@inbox.latest, @inbox.latest)
-  }
-
-  match event {
-    :enter(train) => @add_handover(train.section, before)
-    :leave(train) => @add_handover(train.section, after)
-    :vacant(name) => @add_handover(name, after)
-    :step(step) => {
-      @add_handover(step.to, before)
-
-      // One that skips sections doesn't say when its train left the first.
-      if @tracker.track.find_all(event.sections()) is [from, to]
-          and @tracker.track.has_link(from, to) {
-        @add_handover(step.from, after)
-      }
-    }
-    :seen(_) | :relabel(_) | :heartbeat => {}
-  }
-}
-
-fn Finder.add_handover(edit self, name: Str, at: Moment) {
-  section = @tracker.track.find(name) else return
-  @planner.add_handover(Handover { section, at }, @sites)
-}
-
-// Remembers where a refused message's train was left.
-fn Finder.add_stray(edit self, at: Moment, event: Event) {
-  claim if event.has_only(@tracker.reminders) { identical(self, old self) }
-
-  if event.label() is none or event is :leave(_) or event.has_only(@tracker.reminders) { return }
-  when = Span { from: min(at, @feed.now), until: at }
-  is_bearer = event is :relabel(change) and @tracker.reminders.has(change.new_label)
-  if @tracker.track.find_all(event.sections()).last() is some(section) {
-    @strays.add(section, when, is_bearer)
-  } else if is_bearer {
-    // It doesn't say where, so it may be about any train that had the old label.
-    for seen in @tracker.sightings() {
-      if seen.label == event.label() { @strays.add(seen.section, when, is_bearer) }
-    }
-  }
-}
-
-// Keeps what a refused message says about the trains that are followed, and blocks what it shows of
-// the legs that have ended. If it has no believable time, it comes just after the latest one.
-fn Finder.add_hint(edit self, at: Moment, event: Event) {
-  claim identical(self, Finder { ..old self, legs: @legs, strays: @strays, sites: @sites })
-  claim @sites.has_released_as(old @sites)
-
-  time = if at - @feed.now > @feed.limits.max_lead() { @feed.now } else { at }
-  hint = Hint.of(time, event, @tracker.track, @tracker.reminders) else return
-  @apply_findings(@legs.add_hint(hint, @tracker.track, @feed))
-}
-
-fn Finder.apply_findings(edit self, findings: [Finding]) {
-  claim identical(self, Finder { ..old self, strays: @strays, sites: @sites })
-  claim @sites.has_released_as(old @sites)
-
-  for finding in findings {
-    match finding {
-      :detour(detour) => @block_detour(detour)
-      :stray(section, at) => @strays.add(section, Span { from: at, until: at }, is_bearer: true)
-    }
-  }
-}
-
-fn Finder.block_detour(edit self, detour: Detour) {
-  claim identical(self, Finder { ..old self, sites: @sites }) and @sites.has_released_as(old @sites)
-
-  @sites.block_unreleased(@feed.now, site => {
-    if site.sections.any(section => detour.sections.has(section)) { detour.since } else { none }
-  }, detour.cause)
-}
-
-// Blocks wherever a refused message's train may have come from.
-fn Finder.block_ways(edit self, at: Moment, event: Event) {
-  claim identical(self, Finder { ..old self, sites: @sites }) and @sites.has_released_as(old @sites)
-  claim if event.has_only(@tracker.reminders) { identical(self, old self) }
-
-  label = event.subject(@tracker.reminders) else return
-  if event is :enter(_) or event.has_only(@tracker.reminders) { return }
-  named = @tracker.track.find_all(event.sections())
-  if named is [from, to] and not @tracker.track.has_link(from, to) {
-    @block_way_to(label, from, at, onward: @tracker.track.on_any_route(from, to))
-    @block_way_to(label, to, at)
-  } else if named.first() is some(section) {
-    @block_way_to(label, section, at)
-  }
-}
-
-// Blocks the way by which a refused message's train may have come to the section, and then gone
-// through those that are `onward`. If its run has it there, its leg will show the rest.
-fn Finder.block_way_to(edit self, label: Str, to: Section, at: Moment, onward: [Section] = []) {
-  claim identical(self, Finder { ..old self, sites: @sites }) and @sites.has_released_as(old @sites)
-
-  if @tracker.has_visit(label, to, at) { return }
-  if @tracker.way_to(label, to, at) is some((routes, since)) {
-    return @block_detour(Detour { sections: Set.of(routes + onward), since, cause: :outage })
-  }
-
-  var way = @tracker.track.upstream(to)
-  way.extend(onward)
-  horizon = @feed.horizon_at(at)
-  @sites.block_unreleased(@feed.now, site => {
-    sections = site.sections.filter(section => way.has(section))
-    if sections.is_empty() { return none }
-    known = horizon else return site.timeline.settled
-    sections.map(section => @checks.doubtful_at(section, known, @feed.limits)).min()
-  })
-}
-
-// A stray may be anywhere downstream. Blocking that before each collection saves holding windows.
-fn block_strays(edit watched: Sites, told: Map<Section, Span>, now: Moment) {
-  proved require watched.ends_by(now)
-
-  claim watched.ends_by(now)
-    and watched.remembers(old watched)
-    and watched.has_released_as(old watched)
-  claim if told.is_empty() { identical(watched, old watched) }
-
-  for section, span in told {
-    watched.block_unreleased(now, site => {
-      if site.is_reachable_from(section) { span.from } else { none }
-    })
-  }
 }
 
 fn Finder.apply_all(edit self, marks: [Mark]) {
