@@ -25,6 +25,7 @@ import ./src/inbox { Inbox, Message, News }
 import ./src/legs { Detour, Finding, Leg, Legs }
 import ./src/nights { Night, are_in_order, is_valid_job }
 import ./src/planner { Planner, Verdict }
+import ./src/readings { Reading }
 import ./src/runs { Run }
 import ./src/sites { Site, Sites, Watched, Window, has_no_repeats }
 import ./src/slots { BestSlot }
@@ -403,7 +404,7 @@ fn Finder.block_since(edit self, since: Moment) {
 export fn Finder.push_untimed(edit self, event: Event) {
   claim @inbox.is_down and @inbox.latest == old @inbox.latest and @inbox.ahead == old @inbox.ahead
 
-  @add_handovers(none, event)
+  @add_handovers(none, @reading_of(event))
   @inbox.refuse(Message { at: @inbox.latest, event })
   @record_due()
 }

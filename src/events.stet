@@ -39,15 +39,6 @@ pub fn Event.label(self) -> Str? {
   }
 }
 
-// The same, but if a reminder is given any other label, it's the train that has that.
-pub fn Event.subject(self, reminders: Set<Text>) -> Text? {
-  if self is :relabel(change) and reminders.has(change.label) and not @has_only(reminders) {
-    return change.new_label
-  }
-
-  @label()
-}
-
 // Where the message finds a train that was already on the map.
 pub spec fn Event.known_position(self) -> Position? {
   match self {
@@ -68,15 +59,12 @@ pub spec fn Event.new_position(self) -> Position? {
   }
 }
 
-// Where it puts a label that wasn't there before.
-pub fn Event.arrival(self) -> Position? {
+// The label that it puts in a section where that wasn't before, and the section.
+pub fn Event.arrival(self) -> (Str, Str)? {
   match self {
-    :step(step) => Position { label: step.label, section: step.to }
-    :enter(train) => train
-    :relabel(train) if train.new_label != train.label => Position {
-      label: train.new_label,
-      section: train.section,
-    }
+    :step(step) => (step.label, step.to)
+    :enter(train) => (train.label, train.section)
+    :relabel(train) if train.new_label != train.label => (train.new_label, train.section)
     else => none
   }
 }

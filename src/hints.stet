@@ -1,7 +1,7 @@
 // What a message says about the trains that are followed, if it can't be fitted into a run.
 
-import ./events { Event }
-import ./track { Section, Track }
+import ./readings { Reading }
+import ./track { Section }
 
 pub data Hint {
   at: Moment,
@@ -20,21 +20,15 @@ pub data Hint {
 }
 
 // It's none if the message names no section of the map.
-pub fn Hint.of(at: Moment, event: Event, track: Track, reminders: Set<Text>) -> Hint? {
-  named = track.find_all(event.sections())
-  end = try named.last()
-  is_link = named is [from, to] and track.has_link(from, to)
-
-  // A step that skips sections doesn't say when its train left the first.
-  checked: List<Section> = if is_link { named } else { [end] }
-  arrival = event.arrival()
+pub fn Hint.of(at: Moment, reading: Reading) -> Hint? {
+  end = try reading.sections.last()
   Hint {
     at,
-    label: if event is :enter(_) | :leave(_) { none } else { event.subject(reminders) },
-    reached: if is_link { [named[0]] } else { named },
+    label: if reading.event is :enter(_) | :leave(_) { none } else { reading.subject },
+    reached: if reading.is_link { [reading.sections[0]] } else { reading.sections },
     end,
-    checked: if event.has_only(reminders) { [] } else { checked },
-    arrival: if arrival?.section == track.names[end] { arrival?.label } else { none },
+    checked: reading.checked(),
+    arrival: reading.arrival,
   }
 }
 

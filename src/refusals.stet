@@ -9,17 +9,24 @@
 part of quiettrack
 
 fn Finder.refuse(edit self, at: Moment, event: Event, is_leap: Bool) {
-  @add_handovers(if @inbox.is_too_far_ahead(at) { none } else { at }, event)
+  @add_handovers(if @inbox.is_too_far_ahead(at) { none } else { at }, @reading_of(event))
   @inbox.refuse(Message { at, event }, is_leap)
   @record_due()
 }
 
 // Records a refused message that has come due. Its outage has just been recorded.
 fn Finder.record_refused(edit self, message: Message) {
-  @add_stray(message.at, message.event)
-  @block_ways(message.at, message.event)
-  @add_hint(message.at, message.event)
-  @tracker.doubt_bearers(message.at, message.event)
+  reading = @reading_of(message.event)
+  @add_stray(message.at, reading)
+  @block_ways(message.at, reading)
+  @add_hint(message.at, reading)
+  @tracker.doubt_bearers(message.at, reading)
+}
+
+fn Finder.reading_of(self, event: Event) -> Reading {
+  from event
+
+  Reading.of(event, @tracker.track, @tracker.reminders)
 }
 
 // A refused message that's still in the inbox may be dated in a window that's about to be given
@@ -38,8 +45,9 @@ fn Finder.block_refused(edit self) {
   if since > @feed.now { return }
 
   for message in @inbox.take_overtaken(@feed.now + 1us) {
-    @block_ways(message.at, message.event)
-    @add_hint(message.at, message.event)
+    reading = @reading_of(message.event)
+    @block_ways(message.at, reading)
+    @add_hint(message.at, reading)
   }
 
   if since < @feed.now { @block_since(since) }
@@ -47,64 +55,58 @@ fn Finder.block_refused(edit self) {
 
 // A refused message makes nothing sure, but it can show that a train didn't stay between its
 // reports. If it has no believable time, it comes just after the latest accepted one.
-fn Finder.add_handovers(edit self, at: Moment?, event: Event) {
+fn Finder.add_handovers(edit self, at: Moment?, reading: Reading) {
   claim identical(self, Finder { ..old self, planner: @planner })
-  claim if event.has_only(@tracker.reminders) { identical(self, old self) }
+  claim if reading.is_reminder { identical(self, old self) }
 
-  if event.has_only(@tracker.reminders) { return }
+  if reading.is_reminder { return }
+  end = reading.sections.last() else return
   (after, before) = if at is some(time) {
     (time, time - 1us)
   } else {
     (@inbox.latest, @inbox.latest)
   }
 
-  match event {
-    :enter(train) => @add_handover(train.section, before)
-    :leave(train) => @add_handover(train.section, after)
-    :vacant(name) => @add_handover(name, after)
-    :step(step) => {
-      @add_handover(step.to, before)
-
-      // One that skips sections doesn't say when its train left the first.
-      if @tracker.track.find_all(event.sections()) is [from, to]
-          and @tracker.track.has_link(from, to) {
-        @add_handover(step.from, after)
-      }
-    }
+  match reading.event {
+    :enter(_) | :step(_) => if reading.arrival is not none { @add_handover(end, before) }
+    :leave(_) | :vacant(_) => @add_handover(end, after)
     :seen(_) | :relabel(_) | :heartbeat => {}
   }
+
+  // A step that skips sections doesn't say when its train left the first.
+  if reading.is_link { @add_handover(reading.sections[0], after) }
 }
 
-fn Finder.add_handover(edit self, name: Str, at: Moment) {
-  section = @tracker.track.find(name) else return
+fn Finder.add_handover(edit self, section: Section, at: Moment) {
   @planner.add_handover(Handover { section, at }, @sites)
 }
 
 // Remembers where a refused message's train was left.
-fn Finder.add_stray(edit self, at: Moment, event: Event) {
-  claim if event.has_only(@tracker.reminders) { identical(self, old self) }
+fn Finder.add_stray(edit self, at: Moment, reading: Reading) {
+  claim if reading.is_reminder { identical(self, old self) }
 
-  if event.label() is none or event is :leave(_) or event.has_only(@tracker.reminders) { return }
+  label = reading.event.label() else return
+  if reading.is_reminder or reading.event is :leave(_) { return }
   when = Span { from: min(at, @feed.now), until: at }
-  is_bearer = event is :relabel(change) and @tracker.reminders.has(change.new_label)
-  if @tracker.track.find_all(event.sections()).last() is some(section) {
+  is_bearer = reading.event is :relabel(change) and @tracker.reminders.has(change.new_label)
+  if reading.sections.last() is some(section) {
     @strays.add(section, when, is_bearer)
   } else if is_bearer {
     // It doesn't say where, so it may be about any train that had the old label.
     for seen in @tracker.sightings() {
-      if seen.label == event.label() { @strays.add(seen.section, when, is_bearer) }
+      if seen.label == label { @strays.add(seen.section, when, is_bearer) }
     }
   }
 }
 
 // Keeps what a refused message says about the trains that are followed, and blocks what it shows of
 // the legs that have ended. If it has no believable time, it comes just after the latest one.
-fn Finder.add_hint(edit self, at: Moment, event: Event) {
+fn Finder.add_hint(edit self, at: Moment, reading: Reading) {
   claim identical(self, Finder { ..old self, legs: @legs, strays: @strays, sites: @sites })
   claim @sites.has_released_as(old @sites)
 
   time = if at - @feed.now > @feed.limits.max_lead() { @feed.now } else { at }
-  hint = Hint.of(time, event, @tracker.track, @tracker.reminders) else return
+  hint = Hint.of(time, reading) else return
   @apply_findings(@legs.add_hint(hint, @tracker.track, @feed))
 }
 
@@ -129,17 +131,16 @@ fn Finder.block_detour(edit self, detour: Detour) {
 }
 
 // Blocks wherever a refused message's train may have come from.
-fn Finder.block_ways(edit self, at: Moment, event: Event) {
+fn Finder.block_ways(edit self, at: Moment, reading: Reading) {
   claim identical(self, Finder { ..old self, sites: @sites }) and @sites.has_released_as(old @sites)
-  claim if event.has_only(@tracker.reminders) { identical(self, old self) }
+  claim if reading.is_reminder { identical(self, old self) }
 
-  label = event.subject(@tracker.reminders) else return
-  if event is :enter(_) or event.has_only(@tracker.reminders) { return }
-  named = @tracker.track.find_all(event.sections())
-  if named is [from, to] and not @tracker.track.has_link(from, to) {
+  label = reading.subject else return
+  if reading.is_reminder or reading.event is :enter(_) { return }
+  if reading.sections is [from, to] and not reading.is_link {
     @block_way_to(label, from, at, onward: @tracker.track.on_any_route(from, to))
     @block_way_to(label, to, at)
-  } else if named.first() is some(section) {
+  } else if reading.sections.first() is some(section) {
     @block_way_to(label, section, at)
   }
 }

@@ -8,6 +8,7 @@ import ./events { Event }
 import ./feed { Feed }
 import ./hints { Hint }
 import ./legs { Leg }
+import ./readings { Reading }
 import ./runs { Ending, Origin, Run, Visit }
 import ./track { Section, Track, is_no_later }
 import ./turning { off_routes_since }
@@ -383,7 +384,7 @@ pub fn Tracker.follow(edit self, event: Event) {
       return @see(change.new_label, @section(change.section))
     }
 
-    return @doubt_bearers(@feed.now, event)
+    return @doubt_bearers(@feed.now, Reading.of(event, @track, @reminders))
   }
 
   match event {
@@ -419,12 +420,13 @@ fn Tracker.is_about_reminder(self, event: Event) -> Bool {
 // Allows for a message that's refused, or is taken for a reminder's. A bearer that it ousts is no
 // longer followed. And if it shows or moves the label where a bearer could have got, it may really
 // be about that train.
-pub fn Tracker.doubt_bearers(edit self, at: Moment, event: Event) {
-  claim if (old self).knows_as_reminder(event) { identical(self, old self) }
+pub fn Tracker.doubt_bearers(edit self, at: Moment, reading: Reading) {
+  proved require reading.is_of(@reminders)
 
-  hint = Hint.of(at, event, @track, @reminders) else return
-  named = @track.find_all(event.sections())
-  for section in named {
+  claim if (old self).knows_as_reminder(reading.event) { identical(self, old self) }
+
+  hint = Hint.of(at, reading) else return
+  for section in reading.sections {
     for id in @occupants[section] {
       edit train = @trains[id]
       if not @reminders.has(train.label()) or train.last_seen > at { continue }
@@ -432,12 +434,12 @@ pub fn Tracker.doubt_bearers(edit self, at: Moment, event: Event) {
     }
   }
 
-  if event is :enter(_) | :leave(_) or not event.has_only(@reminders) { return }
+  if not reading.is_reminder or hint.label is none { return }
   for _, edit train in @trains {
-    if train.label() != event.label() or train.gone_by is not none { continue }
-    if not named.all(section => @track.has_route(train.section, section)) { continue }
+    if train.label() != hint.label or train.gone_by is not none { continue }
+    if not reading.sections.all(section => @track.has_route(train.section, section)) { continue }
     train.may_have_moved = true
-    if event is :step(step) and step.from == @track.names[train.section] {
+    if reading.event is :step(step) and step.from == @track.names[train.section] {
       train.gone_by = @feed.now
     }
   }
