@@ -21,7 +21,7 @@ import ./src/diary { Handover }
 import ./src/events { Event }
 import ./src/feed { Feed, Limits }
 import ./src/hints { Hint }
-import ./src/inbox { Inbox, Message, News }
+import ./src/inbox { Inbox, Message, News, Refused }
 import ./src/legs { Detour, Finding, Leg, Legs }
 import ./src/nights { Night, are_in_order, is_valid_job }
 import ./src/planner { Planner, Verdict }
@@ -241,7 +241,7 @@ fn Finder.refusal(self, at: Moment, event: Event) -> Refusal? {
     if @tracker.track.find(name) is none { return :unknown_section(name) }
   }
 
-  if @inbox.is_too_far_ahead(at) { return :future(@inbox.latest) }
+  if @inbox.timing(at) == :unusable { return :future(@inbox.latest) }
   none
 }
 
@@ -250,7 +250,7 @@ export fn Finder.push_malformed(edit self, at: Moment, event: Event) {
   claim @inbox.is_down and @inbox.latest == old @inbox.latest
   claim @has_taken(:outage(Span { from: min(at, @inbox.latest), until: @inbox.latest }))
 
-  @refuse(at, event, is_leap: false)
+  @refuse(at, event)
 }
 
 // Whether the news is waiting in the inbox, or has been recorded.
@@ -404,9 +404,7 @@ fn Finder.block_since(edit self, since: Moment) {
 export fn Finder.push_untimed(edit self, event: Event) {
   claim @inbox.is_down and @inbox.latest == old @inbox.latest and @inbox.ahead == old @inbox.ahead
 
-  @add_handovers(none, @reading_of(event))
-  @inbox.refuse(Message { at: @inbox.latest, event })
-  @record_due()
+  @refuse(none, event)
 }
 
 // Says that the feed is down, from the latest message until the next that's no earlier.

@@ -9,9 +9,19 @@ import ./timeline { Span }
 
 pub data Message { at: Moment, event: Event }
 
+// How far a message's time is believed.
+pub type Timing =
+  | believable
+  // It's far ahead, but follows on from another such time, as a long outage's end does.
+  | after_leap
+  | unusable  // It's missing, or too far ahead.
+
+// One that has no time is dated at the latest accepted message.
+pub data Refused { at: Moment, event: Event, timing: Timing }
+
 pub type News =
   | accepted(Message)
-  | refused(Message)  // Its outage comes just before it.
+  | refused(Refused)  // Its outage comes just before it.
   | outage(Span)
 
 pub type Inbox {
@@ -94,8 +104,15 @@ pub fn Inbox.new(start: Moment, limits: Limits) -> Inbox {
 
 // A time that's far ahead is either garbled or the end of a long outage. It's taken for the second
 // once a message follows on from it.
-pub fn Inbox.is_too_far_ahead(self, at: Moment) -> Bool {
-  at - @latest > @limits.max_lead() and not (@leap is some(before) and before < at)
+pub fn Inbox.timing(self, at: Moment) -> Timing {
+  if at - @latest <= @limits.max_lead() { return :believable }
+  if @leap is some(before) and before < at { :after_leap } else { :unusable }
+}
+
+// Judges the time of a message that's about to be refused.
+pub fn Inbox.dated(self, at: Moment?, event: Event) -> Refused {
+  time = at else return Refused { at: @latest, event, timing: :unusable }
+  Refused { at: time, event, timing: @timing(time) }
 }
 
 // Returns false for a repeat. That changes nothing, so it doesn't end an outage either.
@@ -162,7 +179,7 @@ pub fn Inbox.end_of_outage(self, next: Moment) -> Moment {
   end
 }
 
-pub fn Inbox.refuse(edit self, message: Message, is_leap: Bool = false) {
+pub fn Inbox.refuse(edit self, message: Refused, is_leap: Bool = false) {
   claim @has(:refused(message)) and @is_down
   claim @has(:outage(Span { from: min(message.at, @latest), until: @latest }))
   claim @ahead == if message.at > @latest { old @ahead + [message.at] } else { old @ahead }
@@ -230,7 +247,7 @@ pub fn Inbox.earliest_outage(self) -> Moment? {
 
 // Returns the refused messages that are still waiting and are dated before `now`, apart from those
 // that it has returned before.
-pub fn Inbox.take_overtaken(edit self, now: Moment) -> List<Message> {
+pub fn Inbox.take_overtaken(edit self, now: Moment) -> List<Refused> {
   claim identical(self, Inbox { ..old self, covered: @covered })
 
   (count, before) = replace(edit @covered, (@count, now))

@@ -1,5 +1,10 @@
 fn at(seconds: Int) -> Moment { Moment.from_seconds(seconds) }
 fn heartbeat(seconds: Int) -> Message { Message { at: at(seconds), event: :heartbeat } }
+
+fn refusal(seconds: Int) -> Refused {
+  Refused { at: at(seconds), event: :heartbeat, timing: :believable }
+}
+
 fn outage(from: Int, until: Int) -> News { :outage(Span { from: at(from), until: at(until) }) }
 
 fn new_inbox(max_delay: Duration) -> Inbox {
@@ -30,19 +35,19 @@ test "a refusal's outage lasts until its own time, or max_unseen beyond the next
     each((4, 0s, 6), (12, 0s, 12), (99, 0s, 21), (36, 30s, 36), (37, 30s, 21))
   var inbox = new_inbox(max_delay)
   inbox.accept(heartbeat(5))
-  inbox.refuse(heartbeat(time))
+  inbox.refuse(refusal(time))
   inbox.accept(heartbeat(6))
   inbox.close()
   expect inbox.all_due()[1..]
-    == [outage(min(time, 5), 5), :refused(heartbeat(time)), outage(5, end), :accepted(heartbeat(6))]
+    == [outage(min(time, 5), 5), :refused(refusal(time)), outage(5, end), :accepted(heartbeat(6))]
 }
 
 test "a waiting refusal is taken once, when the record has passed its time" {
   var inbox = new_inbox(5s)
   inbox.accept(heartbeat(20))
-  for seconds in [12, 8] { inbox.refuse(heartbeat(seconds)) }
-  expect inbox.take_overtaken(at(12)) == [heartbeat(8)]
-  inbox.refuse(heartbeat(9))
-  expect inbox.take_overtaken(at(13)) == [heartbeat(12), heartbeat(9)]
+  for seconds in [12, 8] { inbox.refuse(refusal(seconds)) }
+  expect inbox.take_overtaken(at(12)) == [refusal(8)]
+  inbox.refuse(refusal(9))
+  expect inbox.take_overtaken(at(13)) == [refusal(12), refusal(9)]
   expect inbox.take_overtaken(at(14)).is_empty() and inbox.earliest_outage() == at(8)
 }

@@ -8,18 +8,19 @@
 
 part of quiettrack
 
-fn Finder.refuse(edit self, at: Moment, event: Event, is_leap: Bool) {
-  @add_handovers(if @inbox.is_too_far_ahead(at) { none } else { at }, @reading_of(event))
-  @inbox.refuse(Message { at, event }, is_leap)
+fn Finder.refuse(edit self, at: Moment?, event: Event, is_leap: Bool = false) {
+  message = @inbox.dated(at, event)
+  @add_handovers(message, @reading_of(event))
+  @inbox.refuse(message, is_leap)
   @record_due()
 }
 
 // Records a refused message that has come due. Its outage has just been recorded.
-fn Finder.record_refused(edit self, message: Message) {
+fn Finder.record_refused(edit self, message: Refused) {
   reading = @reading_of(message.event)
   @add_stray(message.at, reading)
   @block_ways(message.at, reading)
-  @add_hint(message.at, reading)
+  @add_hint(message, reading)
   @tracker.doubt_bearers(message.at, reading)
 }
 
@@ -47,24 +48,23 @@ fn Finder.block_refused(edit self) {
   for message in @inbox.take_overtaken(@feed.now + 1us) {
     reading = @reading_of(message.event)
     @block_ways(message.at, reading)
-    @add_hint(message.at, reading)
+    @add_hint(message, reading)
   }
 
   if since < @feed.now { @block_since(since) }
 }
 
 // A refused message makes nothing sure, but it can show that a train didn't stay between its
-// reports. If it has no believable time, it comes just after the latest accepted one.
-fn Finder.add_handovers(edit self, at: Moment?, reading: Reading) {
+// reports. If its time is unusable, it comes just after the latest accepted one.
+fn Finder.add_handovers(edit self, message: Refused, reading: Reading) {
   claim identical(self, Finder { ..old self, planner: @planner })
   claim if reading.is_reminder { identical(self, old self) }
 
   if reading.is_reminder { return }
   end = reading.sections.last() else return
-  (after, before) = if at is some(time) {
-    (time, time - 1us)
-  } else {
-    (@inbox.latest, @inbox.latest)
+  (after, before) = match message.timing {
+    :believable | :after_leap => (message.at, message.at - 1us)
+    :unusable => (@inbox.latest, @inbox.latest)
   }
 
   match reading.event {
@@ -100,13 +100,13 @@ fn Finder.add_stray(edit self, at: Moment, reading: Reading) {
 }
 
 // Keeps what a refused message says about the trains that are followed, and blocks what it shows of
-// the legs that have ended. If it has no believable time, it comes just after the latest one.
-fn Finder.add_hint(edit self, at: Moment, reading: Reading) {
+// the legs that have ended. Unless its time is believable, it comes just after the latest one.
+fn Finder.add_hint(edit self, message: Refused, reading: Reading) {
   claim identical(self, Finder { ..old self, legs: @legs, strays: @strays, sites: @sites })
   claim @sites.has_released_as(old @sites)
 
-  time = if at - @feed.now > @feed.limits.max_lead() { @feed.now } else { at }
-  hint = Hint.of(time, reading) else return
+  at = if message.timing == :believable { message.at } else { @feed.now }
+  hint = Hint.of(at, reading) else return
   @apply_findings(@legs.add_hint(hint, @tracker.track, @feed))
 }
 
