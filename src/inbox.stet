@@ -49,7 +49,7 @@ pub type Inbox {
   // The time of the last message, if that was refused for being too far ahead.
   pub readonly leap: Moment? = none,
 
-  // What `take_overtaken` has covered: the news up to this number, if it's dated before this time.
+  // What `take_overtaken` has covered: the news up to this number, if it's dated by this time.
   covered: (Int, Moment),
 
   // The time of the last news that was taken out, and every message that has been accepted.
@@ -245,15 +245,15 @@ pub fn Inbox.earliest_outage(self) -> Moment? {
   earliest
 }
 
-// Returns the refused messages that are still waiting and are dated before `now`, apart from those
-// that it has returned before.
+// Returns the refused messages that are still waiting and are dated no later than `now`, apart from
+// those that it has returned before.
 pub fn Inbox.take_overtaken(edit self, now: Moment) -> List<Refused> {
   claim identical(self, Inbox { ..old self, covered: @covered })
 
-  (count, before) = replace(edit @covered, (@count, now))
+  (count, until) = replace(edit @covered, (@count, now))
   @queue.iter().filter_map((key, news) => {
     :refused(message) = news else return none
-    is_new = key.1 > count or message.at >= before
-    if is_new and message.at < now { message } else { none }
+    is_new = key.1 > count or message.at > until
+    if is_new and message.at <= now { message } else { none }
   })
 }

@@ -42,12 +42,12 @@ test "a refusal's outage lasts until its own time, or max_unseen beyond the next
     == [outage(min(time, 5), 5), :refused(refusal(time)), outage(5, end), :accepted(heartbeat(6))]
 }
 
-test "a waiting refusal is taken once, when the record has passed its time" {
+test "a waiting refusal is taken once, when the record has reached its time" {
   var inbox = new_inbox(5s)
   inbox.accept(heartbeat(20))
   for seconds in [12, 8] { inbox.refuse(refusal(seconds)) }
-  expect inbox.take_overtaken(at(12)) == [refusal(8)]
+  expect inbox.take_overtaken(at(11)) == [refusal(8)]
   inbox.refuse(refusal(9))
-  expect inbox.take_overtaken(at(13)) == [refusal(12), refusal(9)]
-  expect inbox.take_overtaken(at(14)).is_empty() and inbox.earliest_outage() == at(8)
+  expect inbox.take_overtaken(at(12)) == [refusal(12), refusal(9)]
+  expect inbox.take_overtaken(at(13)).is_empty() and inbox.earliest_outage() == at(8)
 }

@@ -19,9 +19,17 @@ fn Finder.refuse(edit self, at: Moment?, event: Event, is_leap: Bool = false) {
 fn Finder.record_refused(edit self, message: Refused) {
   reading = @reading_of(message.event)
   @add_stray(message.at, reading)
+  @block_past(message, reading)
+  @tracker.doubt_bearers(message.at, reading)
+}
+
+// These are the steps that can reach back before the message's own time.
+fn Finder.block_past(edit self, message: Refused, reading: Reading) {
+  claim identical(self, Finder { ..old self, legs: @legs, strays: @strays, sites: @sites })
+  claim @sites.has_released_as(old @sites)
+
   @block_ways(message.at, reading)
   @add_hint(message, reading)
-  @tracker.doubt_bearers(message.at, reading)
 }
 
 fn Finder.reading_of(self, event: Event) -> Reading {
@@ -31,7 +39,11 @@ fn Finder.reading_of(self, event: Event) -> Reading {
 }
 
 // A refused message that's still in the inbox may be dated in a window that's about to be given
-// out. So its outage and its train's way are blocked now, as far as the record has got.
+// out. So its outage and what it shows of the past are blocked now, as far as the record has got.
+//
+// The other steps wait until it comes due. Its stray is busy only from the message's own time,
+// which the outage covers so far. And doubting a bearer blocks nothing: it changes how the messages
+// after this one are followed, so it has to keep its place among them.
 fn Finder.block_refused(edit self) {
   claim identical(@feed, old @feed) and @sites.has_released_as(old @sites)
   claim every span: Span {
@@ -45,10 +57,9 @@ fn Finder.block_refused(edit self) {
   since = @inbox.earliest_outage() else return
   if since > @feed.now { return }
 
-  for message in @inbox.take_overtaken(@feed.now + 1us) {
-    reading = @reading_of(message.event)
-    @block_ways(message.at, reading)
-    @add_hint(message, reading)
+  // One that's dated at this very time has no outage yet, but its train came from somewhere.
+  for message in @inbox.take_overtaken(@feed.now) {
+    @block_past(message, @reading_of(message.event))
   }
 
   if since < @feed.now { @block_since(since) }
