@@ -1,7 +1,9 @@
 // Follows each train over the map. It writes their runs, and marks wherever they may have been.
 //
 // A signaler's reminder isn't followed. But a train that's relabeled with a reminder's label is
-// still a train, and is said here to bear that label.
+// still a train, and is called a bearer. bearers.stet says how such a train differs.
+
+part bearers
 
 import ./causes { Evidence, RunId, Train }
 import ./events { Event }
@@ -46,8 +48,7 @@ type Tracked {
   // Any step that was missed came after this.
   last_seen: Moment,
 
-  // The section of its last report was first said to be vacant or to hold another train then. If it
-  // bears a reminder's label, other news counts too, and no later message is taken for its own.
+  // When the feed first showed that it had left the section of its last report.
   gone_by: Moment? = none,
 
   // The sections from which other trains have since stepped into that one, and when each first did.
@@ -60,8 +61,8 @@ type Tracked {
   // Whether it may have been mixed up with another train that has its label.
   is_mixed_up: Bool = false,
 
-  // Whether a message since its last report was taken for a reminder's, but may have been its own.
-  may_have_moved: Bool = false,
+  // Only a bearer's is ever anything but firm.
+  hold: Hold = :firm,
 
   // The train is given up as lost when the feed's horizon passes this.
   deadline: Moment,
@@ -132,16 +133,6 @@ pub spec fn Tracker.knows_as_reminder(self, event: Event) -> Bool {
   event.has_only(@reminders) and every _, train in @trains {
     every label in event.labels() { train.label() != label }
   }
-}
-
-// Whether a message with this label and section can be placed without a reminder becoming a train.
-spec fn Tracker.may_place(self, label: Str, section: Section) -> Bool {
-  not @reminders.has(label) or @occupant(label, section) is not none
-}
-
-// The same, for a step that skips sections.
-spec fn Tracker.may_skip(self, label: Str, from: Section, to: Section) -> Bool {
-  not @reminders.has(label) or (@namesakes(label, from).size == 1 and @track.has_route(from, to))
 }
 
 pub spec fn Mark.keeps(self, promised: [Moment], now: Moment) -> Bool {
@@ -398,53 +389,6 @@ pub fn Tracker.follow(edit self, event: Event) {
   }
 }
 
-// Whether the message has a reminder's label, and doesn't fit a train that bears it. No missed step
-// is filled in to make it fit, since another reminder would then draw the train out of its section.
-fn Tracker.is_about_reminder(self, event: Event) -> Bool {
-  label = event.label() else return false
-  if not @reminders.has(label) { return false }
-  if event is :enter(_) { return true }
-
-  from = @section(event.sections()[0])
-  id = @occupant(label, from) else return true
-
-  // The label that's there now may be a reminder.
-  if @trains[id].gone_by is not none { return true }
-
-  :step(step) = event else return false
-  to = @section(step.to)
-  if @track.has_link(from, to) { return false }
-  @namesakes(label, from).size != 1 or not @track.has_route(from, to)
-}
-
-// Allows for a message that's refused, or is taken for a reminder's. A bearer that it ousts is no
-// longer followed. And if it shows or moves the label where a bearer could have got, it may really
-// be about that train.
-pub fn Tracker.doubt_bearers(edit self, at: Moment, reading: Reading) {
-  proved require reading.is_of(@reminders)
-
-  claim if (old self).knows_as_reminder(reading.event) { identical(self, old self) }
-
-  hint = Hint.of(at, reading) else return
-  for section in reading.sections {
-    for id in @occupants[section] {
-      edit train = @trains[id]
-      if not @reminders.has(train.label()) or train.last_seen > at { continue }
-      if hint.ousts(train.label(), section) { train.gone_by = train.gone_by else @feed.now }
-    }
-  }
-
-  if not reading.is_reminder or hint.label is none { return }
-  for _, edit train in @trains {
-    if train.label() != hint.label or train.gone_by is not none { continue }
-    if not reading.sections.all(section => @track.has_route(train.section, section)) { continue }
-    train.may_have_moved = true
-    if reading.event is :step(step) and step.from == @track.names[train.section] {
-      train.gone_by = @feed.now
-    }
-  }
-}
-
 // Labels aren't unique, so a train that comes onto the map is always a new one.
 fn Tracker.enter(edit self, label: Str, section: Section) {
   proved require not @reminders.has(label)
@@ -679,7 +623,7 @@ fn Tracker.catch_up(edit self, id: RunId, to: Section, routes: [Section]) {
   from = @trains[id].section
   if @trains[id].has_met(routes, @feed.now) { @trains[id].has_turned = true }
   @trains[id].gone_by = @off_routes_since(id, routes, @feed.now)
-  if @trains[id].has_turned or @trains[id].may_have_moved or @trains[id].gone_by is not none {
+  if @trains[id].has_turned or @trains[id].hold == :loose or @trains[id].gone_by is not none {
     direct = Set.of(routes)
     detours = @track.on_any_path(from, to).filter(section => not direct.has(section))
     if not detours.is_empty() { return @fill_in(id, to, routes + detours) }
@@ -701,7 +645,7 @@ fn Tracker.extend_leg(edit self, id: RunId, to: Section, routes: [Section]) {
   train = @trains[id]
   @leg = Leg {
     train: Train { run: id, label: train.label(), evidence: :possible },
-    is_bearer: @reminders.has(train.label()),
+    is_bearer: train.is_bearer(@reminders),
     since: train.last_seen,
     until: @feed.now,
     stops: [train.section, to],
@@ -805,18 +749,15 @@ fn Tracker.confirm(edit self, id: RunId, from: Section? = none, has_stood: Bool 
   claim @trains[id].deadline == @feed.now + @feed.limits.max_stand
 
   since = @trains[id].last_seen
-  sure_since = if has_stood { since } else { @feed.now }
-
-  // A reminder's label may have stayed up after its train had gone.
-  is_sure = not @reminders.has(@trains[id].label())
-  @mark(id, @trains[id].section, :within(since), :reported, if is_sure { sure_since } else { none })
+  sure_since = @sure_since(id, if has_stood { since } else { @feed.now })
+  @mark(id, @trains[id].section, :within(since), :reported, sure_since)
   if @trains[id].is_mixed_up { @mix_up_namesakes(id) }
   edit train = @trains[id]
   train.last_seen = @feed.now
   train.gone_by = none
   train.approaches.clear()
   train.has_turned = false
-  train.may_have_moved = false
+  train.hold = :firm
   train.deadline = @feed.now + @feed.limits.max_stand
   @next_deadline = min(@next_deadline, train.deadline)
   @displace(train.section, id, from)
@@ -832,7 +773,6 @@ fn Tracker.mix_up_namesakes(edit self, id: RunId) {
 }
 
 // The trains that came into this section before `by` have gone, so they should be reported soon.
-// But a bearer's reports wouldn't be recognized, so it's kept for as long as it could stand.
 fn Tracker.displace(edit self, section: Section, by: RunId?, from: Section?) {
   claim if by is some(id) and (old @trains).has(id) { identical(@trains[id], old @trains[id]) }
 
@@ -845,16 +785,17 @@ fn Tracker.displace(edit self, section: Section, by: RunId?, from: Section?) {
     }
 
     edit train = @trains[id]
-    is_bearer = @reminders.has(train.label())
-    if not is_earlier and not is_bearer { continue }
-    train.gone_by = train.gone_by else @feed.now
-    if from is some(start) and start != section {
-      _ = train.approaches.get_or_insert(start, @feed.now)
-    }
+    if train.is_bearer(@reminders) {
+      train.oust(@feed.now)
+    } else if is_earlier {
+      train.gone_by = train.gone_by else @feed.now
+      if from is some(start) and start != section {
+        _ = train.approaches.get_or_insert(start, @feed.now)
+      }
 
-    if is_bearer { continue }
-    train.deadline = min(train.deadline, @feed.now)
-    @next_deadline = min(@next_deadline, @feed.now)
+      train.deadline = min(train.deadline, @feed.now)
+      @next_deadline = min(@next_deadline, @feed.now)
+    }
   }
 }
 
