@@ -19,9 +19,10 @@ pub type Timing =
 // One that has no time is dated at the latest accepted message.
 pub data Refused { at: Moment, event: Event, timing: Timing }
 
+// A refusal is boxed, so that its extra field doesn't make every entry of the queue larger.
 pub type News =
   | accepted(Message)
-  | refused(Refused)  // Its outage comes just before it.
+  | refused(Box<Refused>)  // Its outage comes just before it.
   | outage(Span)
 
 pub type Inbox {
@@ -180,14 +181,14 @@ pub fn Inbox.end_of_outage(self, next: Moment) -> Moment {
 }
 
 pub fn Inbox.refuse(edit self, message: Refused, is_leap: Bool = false) {
-  claim @has(:refused(message)) and @is_down
+  claim @has(:refused(Box.of(message))) and @is_down
   claim @has(:outage(Span { from: min(message.at, @latest), until: @latest }))
   claim @ahead == if message.at > @latest { old @ahead + [message.at] } else { old @ahead }
 
   @leap = if is_leap { message.at } else { none }
   @interrupt(min(message.at, @latest))
   if message.at > @latest { @ahead.push(message.at) }
-  @add(@latest, :refused(message))
+  @add(@latest, :refused(Box.of(message)))
 }
 
 // Takes the feed to be down since this time, until a message is accepted that's no earlier than the

@@ -38,8 +38,12 @@ test "a refusal's outage lasts until its own time, or max_unseen beyond the next
   inbox.refuse(refusal(time))
   inbox.accept(heartbeat(6))
   inbox.close()
-  expect inbox.all_due()[1..]
-    == [outage(min(time, 5), 5), :refused(refusal(time)), outage(5, end), :accepted(heartbeat(6))]
+  expect inbox.all_due()[1..] == [
+    outage(min(time, 5), 5),
+    :refused(Box.of(refusal(time))),
+    outage(5, end),
+    :accepted(heartbeat(6)),
+  ]
 }
 
 test "a waiting refusal is taken once, when the record has reached its time" {
