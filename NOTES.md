@@ -53,10 +53,10 @@ These are the ones that neither SPEC.md nor README.md gives.
 - **Errors.** One that's within `max_delay` but unsound gives the error for its fault, and costs as much
   as a late one. One with bytes that aren't UTF-8 is malformed and never a repeat, even if they're in a
   field that its kind doesn't use.
-- **Its time.** If it's dated ahead of the next accepted message, its train counts at the time when its
-  outage ends. In what it shows of other trains, one that has no usable time or is too far ahead counts
-  as just after the latest accepted one. A malformed heartbeat from Go has no usable time, and nor has
-  a `Vacant` whose time is out of range.
+- **Its time.** If it's dated ahead of the next accepted message, its train counts at its own time, or
+  at the end of the outage if that's earlier. In what it shows of other trains, one that has no usable
+  time or is too far ahead counts as just after the latest accepted one. A malformed heartbeat from Go
+  has no usable time, and nor has a `Vacant` whose time is out of range.
 - **Its train.** It changes no run, but its train counts, with an outage named as the cause. Every
   section that the train could get to is busy until it's lost, from the last known section that's
   named. A message of an unknown kind may have told of a train in each section that it names.

@@ -79,7 +79,7 @@ pub fn Tracker.doubt_bearers(edit self, at: Moment, reading: Reading) {
     }
   }
 
-  if not reading.is_reminder or hint.label is none { return }
+  if not reading.is_reminder or reading.event is :enter(_) | :leave(_) { return }
   for _, edit train in @trains {
     if train.label() != hint.label or train.hold == :ousted { continue }
     if not reading.sections.all(section => @track.has_route(train.section, section)) { continue }
